@@ -1,0 +1,55 @@
+// best-ads --listen HOST:PORT
+//
+// A UDP server that picks the most relevant ads for a page's words. README.md has the protocol.
+
+import cli
+import net
+import serving
+import tasks
+import ./answer
+
+// No datagram is larger, so a request that's too long gets a refusal and not silence.
+const max_datagram_size = 65_535
+
+data Options is cli.Cli {
+  listen: net.Address,  // where requests arrive
+}
+
+data Datagram { sender: net.Peer, bytes: List<u8> }
+
+fn next_datagram(socket: net.Socket) -> tasks.Next<Datagram> {
+  var bytes = List<u8>()
+  match Udp.receive(socket, edit bytes, max_datagram_size) {
+    :ok(_, sender) => :ok(Datagram { sender, bytes })
+    :refused | :timed_out => :not_yet
+    :closed | :canceled | :malformed => :done
+  }
+}
+
+fn handle_datagram(socket: net.Socket, datagram: Datagram) {
+  reply = answer.reply_to(datagram.bytes) else return
+
+  // To the caller, a reply that can't be sent is one more lost datagram.
+  _ = Udp.reply(socket, datagram.sender, reply)
+}
+
+// Each datagram has a task of its own, so that a panic ends only that request.
+fn serve(socket: net.Socket) {
+  tasks.workers<Datagram>(
+    limits: tasks.request_limits,
+    () => next_datagram(socket),
+    datagram => handle_datagram(socket, datagram),
+  )
+  if not tasks.is_canceled() { fail SocketFailed {} }
+}
+
+data SocketFailed {}
+
+// The exit code is 2 for a bad option, and 1 for any other failure.
+fn main() {
+  Options { listen: address } = cli.read<Options>("best-ads")
+  _serving = serving.begin()
+  socket = net.listen_udp(address.host, address.port)
+  Console.line("listening on {address}")
+  tasks.cancel_when(() => serve(socket), () => { _ = Signal.wait_for_term() })
+}

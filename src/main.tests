@@ -1,0 +1,44 @@
+// These tests run the real main on a simulated network and clock.
+import server/scenarios { checkpoint, send_sigterm, udp_connect_to, write_bytes }
+
+with scenarios
+
+fn with_server(scenario: fn()) {
+  scenarios.run(main, settings: ["--listen", "127.0.0.1:8090"], scenario)
+}
+
+// Sends one datagram, and returns the reply, which is empty if there's none.
+fn ask(request: Str, client: Str = "client") -> Text {
+  udp_connect_to(client, 8090)
+  write_bytes(client, request, 1s).bytes().utf8_lossy()
+}
+
+test "a request is answered under its id" {
+  with_server(() => {
+    expect ask(`{"id":"a","terms":{"tea":1}}`) == `{"status":"complete","id":"a","ads":[]}`
+  })
+}
+
+test "a bad request is refused with the reason, and the server carries on" {
+  with_server(() => {
+    expect ask(`{"id":"a"}`) == `{"status":"refused","id":"a","reason":"\"terms\": is needed"}`
+    expect ask(`{"terms":{}}`.pad_end(60_000))
+      == `{"status":"refused","reason":"a request can have at most 4096 bytes"}`
+    expect ask(`{"terms":{}}`).starts_with(`{"status":"complete"`)
+  })
+}
+
+test "a datagram that isn't a request gets no reply" {
+  with_server(() => {
+    expect ask("GET / HTTP/1.1") == ""
+    expect ask(ask(`{}`)) == ""
+  })
+}
+
+test "the server stops at once when it's told to" {
+  with_server(() => {
+    since = checkpoint()
+    send_sigterm()
+    expect since.exit_codes() == [0] and checkpoint().at - since.at < 1000
+  })
+}
