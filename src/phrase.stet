@@ -1,0 +1,50 @@
+// Turns text into words. Keywords, exclusions and a page's terms all go through here, so that how
+// a phrase is written doesn't change what it matches.
+import unicode
+
+pub type Phrase = List<Text>
+
+const zero_width_space = '\u{200b}'
+
+// Case, punctuation, invisible characters and variants such as full-width letters make no
+// difference. Accents do.
+pub fn words_of(text: Str) -> Phrase {
+  var words = List<Text>(), word = ""
+  for c in fold(text).chars {
+    if is_word_part(c) and not is_word_by_itself(c) {
+      word.push_char(c)
+      continue
+    }
+
+    if not word.is_empty() { words.push(replace(edit word, "")) }
+    if is_word_part(c) { words.push("{c}") }
+  }
+
+  if not word.is_empty() { words.push(word) }
+  words
+}
+
+fn fold(text: Str) -> Text {
+  if text.is_ascii() { return text.lower_ascii() }
+
+  // Symbols go first, because normalizing would turn "Acme™" into the one word "acmetm".
+  var visible = ""
+  for c in text.chars {
+    if unicode.is_default_ignorable(c) and c != zero_width_space { continue }
+    visible.push_char(if is_word_part(c) { c } else { ' ' })
+  }
+
+  unicode.nfkc(unicode.fold_full(unicode.nfkc(visible)))
+}
+
+fn is_word_part(c: Char) -> Bool {
+  unicode.is_letter(c)
+    or unicode.category(c) is :decimal_number | :letter_number | :nonspacing_mark | :spacing_mark
+}
+
+// These scripts put no spaces between words. With each character as a word, an excluded phrase is
+// still found inside a longer run.
+fn is_word_by_itself(c: Char) -> Bool {
+  c > '\u{7f}'
+    and unicode.script(c) is :han | :hiragana | :katakana | :thai | :lao | :khmer | :myanmar
+}
