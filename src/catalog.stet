@@ -1,0 +1,114 @@
+// The advertisers and their ads, as read from the operator's file.
+import json { Json }
+import ./phrase { Phrase }
+
+const max_keywords_per_ad = 1000
+const max_phrase_words = 32
+
+// The size and the characters are limited so that a whole list of ads fits in one datagram.
+pub type Name = Text
+  where 1 <= it.size <= 64 and it.bytes.all(b => b >= ' '),
+    "must have 1 to 64 bytes, and no control characters"
+
+pub type Weight = u16 where 1 <= it <= 1000
+
+// One line of the file.
+pub data AdvertiserEntry is Json { advertiser: Name, ads: List<AdEntry> }
+pub data AdEntry { id: Name, keywords: Map<Text, Weight> }
+
+// Each different phrase has a number, so that a search compares no text.
+pub type KeywordId = u32
+
+pub data Keyword { id: KeywordId, weight: Weight }
+pub data Advertiser { name: Name }
+
+// `advertiser` is a position in the catalog's list of them.
+pub data Ad { id: Name, advertiser: Size, keywords: List<Keyword> }
+
+pub type Catalog {
+  pub readonly advertisers: List<Advertiser> = [],
+  pub readonly ads: List<Ad> = [],  // in the file's order, which breaks ties
+  pub readonly keyword_ids: Map<Phrase, KeywordId> = Map(),
+  names: Set<Text> = Set(),
+}
+
+pub fn empty() -> Catalog { Catalog {} }
+
+pub type Problem =
+  | repeated_advertiser(Text)
+  | repeated_ad(Text)
+  | too_many_keywords(ad: Text)
+  | bad_phrase(Text)
+  | bad_json(json.Error)
+
+Problem is Shown {
+  fn text(self) -> LogLine {
+    match self {
+      :repeated_advertiser(name) => "the advertiser {name} is listed twice"
+      :repeated_ad(id) => "the ad {id} is listed twice"
+      :too_many_keywords(ad) => "the ad {ad} has over {max_keywords_per_ad} keywords"
+      :bad_phrase(text) => "the phrase {text} must have 1 to {max_phrase_words} words"
+      :bad_json(e) => "{e}"
+    }
+  }
+}
+
+pub data BadLine { number: Int, problem: Problem }
+
+BadLine is Shown {
+  fn text(self) -> LogLine { "line {@number} of the catalog: {@problem}" }
+}
+
+// One bad line fails the whole file. An unknown field is bad too, since it may be a misspelling.
+pub fn parse(contents: [u8]) -> Catalog fails BadLine {
+  var catalog = empty(), number = 0
+  for line in contents.split('\n') {
+    number += 1
+    if line.trim().is_empty() { continue }
+    entry = json.decode_strict<AdvertiserEntry>(line) catch e {
+      fail BadLine { number, problem: :bad_json(e) }
+    }
+
+    catalog.add(entry) catch problem { fail BadLine { number, problem } }
+  }
+
+  catalog
+}
+
+pub fn Catalog.add(edit self, entry: AdvertiserEntry) fails Problem {
+  if @names.has(entry.advertiser) { fail :repeated_advertiser(entry.advertiser) }
+
+  var ads = List<Ad>(), ad_ids = Set<Text>()
+  for ad in entry.ads {
+    if not ad_ids.add(ad.id) { fail :repeated_ad(ad.id) }
+    keywords = number_keywords(edit @keyword_ids, ad)
+    ads.push(Ad { id: ad.id, advertiser: @advertisers.size, keywords })
+  }
+
+  @names.add(entry.advertiser)
+  @advertisers.push(Advertiser { name: entry.advertiser })
+  @ads.append(ads)
+}
+
+// Two spellings of one phrase become one keyword, with the greater weight.
+fn number_keywords(edit ids: Map<Phrase, KeywordId>, ad: AdEntry) -> List<Keyword> fails Problem {
+  if ad.keywords.size > max_keywords_per_ad { fail :too_many_keywords(ad.id) }
+
+  var keywords = List<Keyword>()
+  for text, weight in ad.keywords {
+    next_id = KeywordId(ids.size)
+    id = ids.get_or_insert(checked_phrase(text), next_id)
+    match keywords.find_where(keyword => keyword.id == id) {
+      some(at) => keywords[at].weight = max(keywords[at].weight, weight)
+      none => keywords.push(Keyword { id, weight })
+    }
+  }
+
+  keywords
+}
+
+fn checked_phrase(text: Str) -> Phrase fails Problem {
+  words = phrase.words_of(text)
+  if not 1 <= words.size <= max_phrase_words { fail :bad_phrase(text) }
+  words
+}
