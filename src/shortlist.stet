@@ -1,0 +1,62 @@
+// The best ads that a search has found so far, with one at most for each advertiser.
+
+// `ad` and `advertiser` are positions in the catalog.
+pub data Hit { ad: Size, advertiser: Size, score: Int }
+
+// The order of every list: the higher score wins, and then the ad that's earlier in the catalog.
+pub fn beats(score: Int, ad: Size, other: Hit) -> Bool {
+  score > other.score or (score == other.score and ad < other.ad)
+}
+
+pub type Shortlist { pub readonly capacity: Size, pub readonly hits: List<Hit> = [] }
+  claim @capacity >= 1 and @hits.size <= @capacity
+  claim is_ranked(@hits)
+  claim has_no_advertiser_twice(@hits)
+
+pub spec fn is_ranked(hits: [Hit]) -> Bool {
+  every later in 0..hits.size {
+    every earlier in 0..later { beats(hits[earlier].score, hits[earlier].ad, hits[later]) }
+  }
+}
+
+pub spec fn has_no_advertiser_twice(hits: [Hit]) -> Bool {
+  every later in 0..hits.size {
+    every earlier in 0..later { hits[earlier].advertiser != hits[later].advertiser }
+  }
+}
+
+// The list has this hit or a better one from its advertiser, or else it's full of better ones.
+pub spec fn Shortlist.accounts_for(self, hit: Hit) -> Bool {
+  (any held in @hits { held.advertiser == hit.advertiser and not beats(hit.score, hit.ad, held) })
+    or not @is_within_reach(hit.score, hit.ad)
+}
+
+pub fn new(capacity: Size) -> Shortlist {
+  require capacity >= 1
+
+  Shortlist { capacity }
+}
+
+// Whether an ad with this score would make the list, if its advertiser had no better one.
+pub fn Shortlist.is_within_reach(self, score: Int, ad: Size) -> Bool {
+  @hits.size < @capacity or beats(score, ad, @hits[@capacity - 1])
+}
+
+pub fn Shortlist.offer(edit self, hit: Hit) {
+  proved require every held in @hits { held.ad != hit.ad }
+  claim @capacity == old @capacity
+  claim every held in @hits { held == hit or (old @hits).has(held) }
+  claim @accounts_for(hit)
+  claim every other: Hit { if (old self).accounts_for(other) { @accounts_for(other) } }
+
+  if not @is_within_reach(hit.score, hit.ad) { return }
+  if @hits.find_where(held => held.advertiser == hit.advertiser) is some(rival) {
+    if not beats(hit.score, hit.ad, @hits[rival]) { return }
+    _ = @hits.remove(rival)
+  } else if @hits.size == @capacity {
+    _ = @hits.pop()
+  }
+
+  place = @hits.find_where(held => beats(hit.score, hit.ad, held)) else @hits.size
+  @hits.insert(place, hit)
+}
