@@ -1,13 +1,33 @@
 // Turns a datagram into its reply.
 import json
-import ./protocol { Listing, Reply }
+import ./catalog { Catalog }
+import ./page as pages { Page }
+import ./protocol { ListedAd, Listing, Reply, Request }
+import ./search
+import ./shortlist { Hit }
 
 // This sees no sender, clock or earlier request, so nothing about the reader can change a reply.
-pub fn reply_to(datagram: [u8]) -> Text? uses nothing {
+pub fn reply_to(catalog: Catalog, datagram: [u8]) -> Text? uses nothing {
   if not protocol.deserves_reply(datagram) { return none }
   request = protocol.read_request(datagram) catch refusal {
     return json.encode(Reply.refused(refusal))
   }
 
-  json.encode(Reply.complete(Listing { id: request.id, ads: [] }))
+  json.encode(answer(catalog, request))
+}
+
+fn answer(catalog: Catalog, request: Request) -> Reply {
+  page = pages.new(catalog, request.terms)
+  hits = search.best_ads(catalog, page, request.count)
+  :complete(Listing { id: request.id, ads: hits.map(hit => listed(catalog, page, hit)) })
+}
+
+fn listed(catalog: Catalog, page: Page, hit: Hit) -> ListedAd {
+  ad = catalog.ads[hit.ad]
+  ListedAd {
+    advertiser: catalog.advertisers[hit.advertiser].name,
+    ad: ad.id,
+    score: hit.score,
+    terms: Map.of(page.explain(ad), share => (share.term, share.points)),
+  }
 }

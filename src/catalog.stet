@@ -10,7 +10,7 @@ pub type Name = Text
   where 1 <= it.size <= 64 and it.bytes.all(b => b >= ' '),
     "must have 1 to 64 bytes, and no control characters"
 
-pub type Weight = u16 where 1 <= it <= 1000
+pub type Weight = Int where 1 <= it <= 1000
 
 // One line of the file.
 pub data AdvertiserEntry is Json { advertiser: Name, ads: List<AdEntry> }

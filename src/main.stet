@@ -1,18 +1,21 @@
-// best-ads --listen HOST:PORT
+// best-ads --listen HOST:PORT --catalog FILE
 //
 // A UDP server that picks the most relevant ads for a page's words. README.md has the protocol.
 
 import cli
+import io
 import net
 import serving
 import tasks
 import ./answer
+import ./catalog as catalogs { Catalog }
 
 // No datagram is larger, so a request that's too long gets a refusal and not silence.
 const max_datagram_size = 65_535
 
 data Options is cli.Cli {
   listen: net.Address,  // where requests arrive
+  catalog: cli.File,    // the ads, with one line of JSON for each advertiser
 }
 
 data Datagram { sender: net.Peer, bytes: List<u8> }
@@ -26,19 +29,19 @@ fn next_datagram(socket: net.Socket) -> tasks.Next<Datagram> {
   }
 }
 
-fn handle_datagram(socket: net.Socket, datagram: Datagram) {
-  reply = answer.reply_to(datagram.bytes) else return
+fn handle_datagram(socket: net.Socket, catalog: Catalog, datagram: Datagram) {
+  reply = answer.reply_to(catalog, datagram.bytes) else return
 
   // To the caller, a reply that can't be sent is one more lost datagram.
   _ = Udp.reply(socket, datagram.sender, reply)
 }
 
 // Each datagram has a task of its own, so that a panic ends only that request.
-fn serve(socket: net.Socket) {
+fn serve(socket: net.Socket, catalog: Catalog) {
   tasks.workers<Datagram>(
     limits: tasks.request_limits,
     () => next_datagram(socket),
-    datagram => handle_datagram(socket, datagram),
+    datagram => handle_datagram(socket, catalog, datagram),
   )
   if not tasks.is_canceled() { fail SocketFailed {} }
 }
@@ -47,9 +50,10 @@ data SocketFailed {}
 
 // The exit code is 2 for a bad option, and 1 for any other failure.
 fn main() {
-  Options { listen: address } = cli.read<Options>("best-ads")
+  Options { listen: address, catalog: file } = cli.read<Options>("best-ads")
+  catalog = catalogs.parse(io.read(file.path()))
   _serving = serving.begin()
   socket = net.listen_udp(address.host, address.port)
   Console.line("listening on {address}")
-  tasks.cancel_when(() => serve(socket), () => { _ = Signal.wait_for_term() })
+  tasks.cancel_when(() => serve(socket, catalog), () => { _ = Signal.wait_for_term() })
 }

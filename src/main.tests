@@ -1,10 +1,13 @@
 // These tests run the real main on a simulated network and clock.
-import server/scenarios { checkpoint, send_sigterm, udp_connect_to, write_bytes }
+import server/scenarios { checkpoint, run_command, send_sigterm, udp_connect_to, write_bytes }
 
 with scenarios
 
+const example: [u8] = embed "../example/catalog.jsonl"
+const arguments: List<Str> = ["--listen", "127.0.0.1:8090", "--catalog", "ads.jsonl"]
+
 fn with_server(scenario: fn()) {
-  scenarios.run(main, settings: ["--listen", "127.0.0.1:8090"], scenario)
+  scenarios.run(main, settings: arguments, files: [("ads.jsonl", example)], scenario)
 }
 
 // Sends one datagram, and returns the reply, which is empty if there's none.
@@ -16,6 +19,16 @@ fn ask(request: Str, client: Str = "client") -> Text {
 test "a request is answered under its id" {
   with_server(() => {
     expect ask(`{"id":"a","terms":{"tea":1}}`) == `{"status":"complete","id":"a","ads":[]}`
+  })
+}
+
+test "a page gets each advertiser's best ad, with the terms behind its score" {
+  with_server(() => {
+    expect ask(`{"terms":{"Marathon":10,"running shoes":5,"Boston":2},"count":2}`)
+      == `{"status":"complete","ads":[`
+        + `{"advertiser":"stride","ad":"racer","score":1050,`
+        + `"terms":{"Marathon":600,"running shoes":450}},`
+        + `{"advertiser":"quench","ad":"sport","score":500,"terms":{"Marathon":500}}]}`
   })
 }
 
@@ -32,6 +45,13 @@ test "a datagram that isn't a request gets no reply" {
   with_server(() => {
     expect ask("GET / HTTP/1.1") == ""
     expect ask(ask(`{}`)) == ""
+  })
+}
+
+test "the server doesn't start with a bad catalog" {
+  scenarios.run(main, autostart: false, files: [("ads.jsonl", "\n[]")], () => {
+    result = run_command(arguments.join(" "))
+    expect result.exit_code == 1 and result.stderr.contains("line 2 of the catalog")
   })
 }
 

@@ -3,7 +3,7 @@ import ./catalog { Ad, Catalog, Keyword, KeywordId, Weight }
 import ./phrase
 
 // A term of weight 0 adds to no score.
-pub type PageWeight = u16 where it <= 1000
+pub type PageWeight = Int where 0 <= it <= 1000
 
 // `text` is spelled as it was in the request.
 pub data Term { text: Text, keyword: KeywordId, weight: Weight }
@@ -43,7 +43,7 @@ fn Page.add_term(edit self, take term: Term) {
 
 pub fn Page.points(self, keyword: Keyword) -> Int {
   at = @positions.get(keyword.id) else return 0
-  Int(@terms[at].weight) * keyword.weight
+  @terms[at].weight * keyword.weight
 }
 
 pub fn Page.score(self, ad: Ad) -> Int { ad.keywords.sum(keyword => @points(keyword)) }

@@ -1,10 +1,10 @@
 // What goes over the wire. A request is one datagram of JSON, and so is its reply.
 import json { Json }
+import ./page { PageWeight }
 
 pub const max_request_size = 4096
 
 pub type RequestId = Text where it.size <= 64
-pub type PageWeight = Int where 0 <= it <= 1000
 pub type Count = Int where 1 <= it <= 10
 
 pub data Request is Json {
@@ -13,7 +13,10 @@ pub data Request is Json {
   count: Count = 3,
 }
 
-pub data Listing { id: RequestId?, ads: List<Text> }
+// `terms` has each term's share of the score.
+pub data ListedAd { advertiser: Text, ad: Text, score: Int, terms: Map<Text, Int> }
+
+pub data Listing { id: RequestId?, ads: List<ListedAd> }
 pub data Refusal { id: RequestId?, reason: Text }
 
 pub type Reply = complete(Listing) | refused(Refusal)

@@ -27,8 +27,9 @@ pub spec fn has_no_advertiser_twice(hits: [Hit]) -> Bool {
 
 // The list has this hit or a better one from its advertiser, or else it's full of better ones.
 pub spec fn Shortlist.accounts_for(self, hit: Hit) -> Bool {
-  (any held in @hits { held.advertiser == hit.advertiser and not beats(hit.score, hit.ad, held) })
-    or not @is_within_reach(hit.score, hit.ad)
+  (any held in @hits {
+    held.advertiser == hit.advertiser and not beats(hit.score, hit.ad, held)
+  }) or not @is_within_reach(hit.score, hit.ad)
 }
 
 pub fn new(capacity: Size) -> Shortlist {
@@ -47,7 +48,9 @@ pub fn Shortlist.offer(edit self, hit: Hit) {
   claim @capacity == old @capacity
   claim every held in @hits { held == hit or (old @hits).has(held) }
   claim @accounts_for(hit)
-  claim every other: Hit { if (old self).accounts_for(other) { @accounts_for(other) } }
+  claim every other: Hit {
+    if (old self).accounts_for(other) { @accounts_for(other) }
+  }
 
   if not @is_within_reach(hit.score, hit.ad) { return }
   if @hits.find_where(held => held.advertiser == hit.advertiser) is some(rival) {
