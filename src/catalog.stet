@@ -3,7 +3,7 @@ import json { Json }
 import ./phrase { Phrase }
 
 const max_keywords_per_ad = 1000
-const max_phrase_words = 32
+pub const max_phrase_words = 32
 
 // The size and the characters are limited so that a whole list of ads fits in one datagram.
 pub type Name = Text
@@ -13,14 +13,14 @@ pub type Name = Text
 pub type Weight = Int where 1 <= it <= 1000
 
 // One line of the file.
-pub data AdvertiserEntry is Json { advertiser: Name, ads: List<AdEntry> }
+pub data AdvertiserEntry is Json { advertiser: Name, excluded: List<Text> = [], ads: List<AdEntry> }
 pub data AdEntry { id: Name, keywords: Map<Text, Weight> }
 
 // Each different phrase has a number, so that a search compares no text.
 pub type KeywordId = u32
 
 pub data Keyword { id: KeywordId, weight: Weight }
-pub data Advertiser { name: Name }
+pub data Advertiser { name: Name, excluded: Set<Phrase> }
 
 // `advertiser` is a position in the catalog's list of them.
 pub data Ad { id: Name, advertiser: Size, keywords: List<Keyword> }
@@ -29,8 +29,14 @@ pub type Catalog {
   pub readonly advertisers: List<Advertiser> = [],
   pub readonly ads: List<Ad> = [],  // in the file's order, which breaks ties
   pub readonly keyword_ids: Map<Phrase, KeywordId> = Map(),
+  pub readonly all_excluded: Set<Phrase> = Set(),  // what any advertiser has excluded
   names: Set<Text> = Set(),
 }
+  claim every advertiser in @advertisers {
+    every words in advertiser.excluded {
+      @all_excluded.has(words) and 1 <= words.size <= max_phrase_words
+    }
+  }
 
 pub fn empty() -> Catalog { Catalog {} }
 
@@ -59,7 +65,8 @@ BadLine is Shown {
   fn text(self) -> LogLine { "line {@number} of the catalog: {@problem}" }
 }
 
-// One bad line fails the whole file. An unknown field is bad too, since it may be a misspelling.
+// One bad line fails the whole file. An unknown field is bad too, since it may be a misspelled
+// `excluded`.
 pub fn parse(contents: [u8]) -> Catalog fails BadLine {
   var catalog = empty(), number = 0
   for line in contents.split('\n') {
@@ -78,6 +85,9 @@ pub fn parse(contents: [u8]) -> Catalog fails BadLine {
 pub fn Catalog.add(edit self, entry: AdvertiserEntry) fails Problem {
   if @names.has(entry.advertiser) { fail :repeated_advertiser(entry.advertiser) }
 
+  var excluded = Set<Phrase>()
+  for text in entry.excluded { excluded.add(checked_phrase(text)) }
+
   var ads = List<Ad>(), ad_ids = Set<Text>()
   for ad in entry.ads {
     if not ad_ids.add(ad.id) { fail :repeated_ad(ad.id) }
@@ -85,8 +95,9 @@ pub fn Catalog.add(edit self, entry: AdvertiserEntry) fails Problem {
     ads.push(Ad { id: ad.id, advertiser: @advertisers.size, keywords })
   }
 
+  @all_excluded.add_all(excluded)
   @names.add(entry.advertiser)
-  @advertisers.push(Advertiser { name: entry.advertiser })
+  @advertisers.push(Advertiser { name: entry.advertiser, excluded })
   @ads.append(ads)
 }
 

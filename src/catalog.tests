@@ -27,6 +27,8 @@ test "a catalog may be empty" { expect parse("").ads.is_empty() }
 test "a bad line is named, with its problem" {
   expect problem_with("{tea_shop}\n\n{tea_shop}")
     == `line 3 of the catalog: the advertiser leaf is listed twice`
+  expect problem_with(`{"advertiser":"x","excluded":[""],"ads":[]}`)
+    == `line 1 of the catalog: the phrase "" must have 1 to 32 words`
   expect problem_with(with_keywords(`"?!":1`))
     == `line 1 of the catalog: the phrase "?!" must have 1 to 32 words`
   expect problem_with(

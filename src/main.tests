@@ -32,6 +32,13 @@ test "a page gets each advertiser's best ad, with the terms behind its score" {
   })
 }
 
+test "an advertiser is left off a page that has a phrase it excluded" {
+  with_server(() => {
+    expect ask(`{"terms":{"flights":9,"plane":1}}`).contains("skyway")
+    expect ask(`{"terms":{"flights":9,"Fatal plane-crash":0}}`) == `{"status":"complete","ads":[]}`
+  })
+}
+
 test "a bad request is refused with the reason, and the server carries on" {
   with_server(() => {
     expect ask(`{"id":"a"}`) == `{"status":"refused","id":"a","reason":"\"terms\": is needed"}`

@@ -1,8 +1,8 @@
 // A request's terms in the catalog's numbering, and what they make each ad worth.
-import ./catalog { Ad, Catalog, Keyword, KeywordId, Weight }
-import ./phrase
+import ./catalog { Ad, Advertiser, Catalog, Keyword, KeywordId, Weight, max_phrase_words }
+import ./phrase { Phrase }
 
-// A term of weight 0 adds to no score.
+// A term of weight 0 adds to no score, but exclusions still see it.
 pub type PageWeight = Int where 0 <= it <= 1000
 
 // `text` is spelled as it was in the request.
@@ -12,22 +12,64 @@ pub data Term { text: Text, keyword: KeywordId, weight: Weight }
 pub data Match { term: Text, points: Int }
 
 pub type Page {
-  pub readonly terms: List<Term> = [],                   // only those that can add to a score
+  pub readonly terms: List<Term> = [],  // only those that can add to a score
   pub readonly positions: Map<KeywordId, Size> = Map(),  // where each keyword is in `terms`
+  pub readonly topics: Set<Phrase> = Set(),  // the phrases on the page that someone has excluded
 }
   claim every keyword, at in @positions { at < @terms.size and @terms[at].keyword == keyword }
   claim every at, term in @terms { @positions.get(term.keyword) == at }
 
+// The words of `part` stand together and in order, somewhere in `words`.
+pub spec fn has_run(words: [Text], part: [Text]) -> Bool {
+  any start in 0..words.size - part.size + 1 { words[start..start + part.size] == part }
+}
+
 pub fn new(catalog: Catalog, terms: Map<Text, PageWeight>) -> Page {
+  claim every advertiser in catalog.advertisers {
+    every excluded in advertiser.excluded {
+      result.topics.has(excluded)
+        == any text, _ in terms { has_run(phrase.words_of(text), excluded) }
+    }
+  }
+
   var page = Page {}
   for text, page_weight in terms {
+    invariant every topic in page.topics {
+      any term, _ in terms { has_run(phrase.words_of(term), topic) }
+    }
+
     words = phrase.words_of(text)
+    add_topics(edit page.topics, catalog.all_excluded, words)
     if catalog.keyword_ids.get(words) is some(keyword) and Weight.of(page_weight) is some(weight) {
       page.add_term(Term { text, keyword, weight })
     }
   }
 
   page
+}
+
+// An excluded phrase counts wherever it stands in a term, so this tries each run of its words.
+fn add_topics(edit topics: Set<Phrase>, all_excluded: Set<Phrase>, words: [Text]) {
+  claim every topic in old topics { topics.has(topic) }
+  claim every topic in topics { (old topics).has(topic) or has_run(words, topic) }
+  claim every topic in all_excluded {
+    if 1 <= topic.size <= max_phrase_words and has_run(words, topic) { topics.has(topic) }
+  }
+
+  for size in 1..min(words.size, max_phrase_words) + 1 {
+    invariant every topic in all_excluded {
+      if 1 <= topic.size < size and has_run(words, topic) { topics.has(topic) }
+    }
+
+    for start in 0..words.size - size + 1 {
+      invariant every at in 0..start {
+        if all_excluded.has(words[at..at + size]) { topics.has(words[at..at + size]) }
+      }
+
+      run = words[start..start + size]
+      if all_excluded.has(run) { topics.add(copy run) }
+    }
+  }
 }
 
 // Of two spellings of one phrase, only the heavier counts, or else the first.
@@ -39,6 +81,10 @@ fn Page.add_term(edit self, take term: Term) {
       @terms.push(term)
     }
   }
+}
+
+pub fn Page.is_excluded_by(self, advertiser: Advertiser) -> Bool {
+  @topics.any(topic => advertiser.excluded.has(topic))
 }
 
 pub fn Page.points(self, keyword: Keyword) -> Int {

@@ -22,3 +22,24 @@ test "a term of no weight adds nothing" { expect worth([("tea", 0)]) == (0, []) 
 test "a term that's spelled twice counts once, at the greater weight" {
   expect worth([("tea", 1), ("TEA", 4), ("Tea", 4), ("tea.", 2)]) == (20, [("TEA", 20)])
 }
+
+fn excludes(excluded: Str, terms: [Text]) -> Bool {
+  var catalog = catalogs.empty()
+  catalog.add(catalogs.AdvertiserEntry { advertiser: "x", excluded: [excluded], ads: [] })
+  new(catalog, Map.of(terms, term => (term, 0))).is_excluded_by(catalog.advertisers[0])
+}
+
+test excludes {
+  "plane crash", ["tea", "plane crash"]            => true
+  "Plane Crash", ["a fatal PLANE-CRASH today"]     => true
+  "事故", ["交通事故現場"]                         => true
+  "plane crash", ["plane", "crash"]                => false
+  "plane crash", ["crash plane", "plane to crash"] => false
+  "war", ["software", "warm"]                      => false
+  "war", []                                        => false
+}
+
+test "the longest excluded phrase is found at the end of a longer term" {
+  longest = List.filled_by(32, i => "w{i}").join(" ")
+  expect excludes(longest, ["and then {longest}"])
+}

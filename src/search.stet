@@ -9,7 +9,8 @@ pub fn best_ads(catalog: Catalog, page: Page, count: Size) -> List<Hit> {
   var best = shortlist.new(count)
   for at, ad in catalog.ads {
     score = page.score(ad)
-    if score > 0 { best.offer(Hit { ad: at, advertiser: ad.advertiser, score }) }
+    if score == 0 or page.is_excluded_by(catalog.advertisers[ad.advertiser]) { continue }
+    best.offer(Hit { ad: at, advertiser: ad.advertiser, score })
   }
 
   best.hits
