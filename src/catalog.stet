@@ -38,6 +38,18 @@ pub type Catalog {
     }
   }
 
+  claim every _, id in @keyword_ids { id < @keyword_ids.size }
+  claim every ad in @ads { ad.advertiser < @advertisers.size }
+  claim every ad in @ads { is_keyword_list(ad.keywords, @keyword_ids.size) }
+
+// Each keyword has a number that's in use, and none appears twice.
+pub spec fn is_keyword_list(keywords: [Keyword], id_count: Int) -> Bool {
+  keywords.size <= max_keywords_per_ad and every later in 0..keywords.size {
+    keywords[later].id < id_count
+      and every earlier in 0..later { keywords[earlier].id != keywords[later].id }
+  }
+}
+
 pub fn empty() -> Catalog { Catalog {} }
 
 pub type Problem =

@@ -21,6 +21,7 @@ pub type Page {
 
 // The words of `part` stand together and in order, somewhere in `words`.
 pub spec fn has_run(words: [Text], part: [Text]) -> Bool {
+  opaque
   any start in 0..words.size - part.size + 1 { words[start..start + part.size] == part }
 }
 
@@ -38,6 +39,10 @@ pub fn new(catalog: Catalog, terms: Map<Text, PageWeight>) -> Page {
       any term, _ in terms { has_run(phrase.words_of(term), topic) }
     }
 
+    invariant every term, _ in terms {
+      _rest.has(term) or has_topics_of(page.topics, catalog.all_excluded, phrase.words_of(term))
+    }
+
     words = phrase.words_of(text)
     add_topics(edit page.topics, catalog.all_excluded, words)
     if catalog.keyword_ids.get(words) is some(keyword) and Weight.of(page_weight) is some(weight) {
@@ -48,13 +53,17 @@ pub fn new(catalog: Catalog, terms: Map<Text, PageWeight>) -> Page {
   page
 }
 
+spec fn has_topics_of(topics: Set<Phrase>, all_excluded: Set<Phrase>, words: [Text]) -> Bool {
+  every topic in all_excluded {
+    if 1 <= topic.size <= max_phrase_words and has_run(words, topic) { topics.has(topic) }
+  }
+}
+
 // An excluded phrase counts wherever it stands in a term, so this tries each run of its words.
 fn add_topics(edit topics: Set<Phrase>, all_excluded: Set<Phrase>, words: [Text]) {
   claim every topic in old topics { topics.has(topic) }
   claim every topic in topics { (old topics).has(topic) or has_run(words, topic) }
-  claim every topic in all_excluded {
-    if 1 <= topic.size <= max_phrase_words and has_run(words, topic) { topics.has(topic) }
-  }
+  claim has_topics_of(topics, all_excluded, words)
 
   for size in 1..min(words.size, max_phrase_words) + 1 {
     invariant every topic in all_excluded {
