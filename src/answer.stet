@@ -1,25 +1,26 @@
 // Turns a datagram into its reply.
 import json
 import ./catalog { Catalog }
+import ./index { Index }
 import ./page as pages { Page }
 import ./protocol { ListedAd, Listing, Reply, Request }
 import ./search
 import ./shortlist { Hit }
 
 // This sees no sender, clock or earlier request, so nothing about the reader can change a reply.
-pub fn reply_to(catalog: Catalog, datagram: [u8]) -> Text? uses nothing {
+pub fn reply_to(index: Index, datagram: [u8]) -> Text? uses nothing {
   if not protocol.deserves_reply(datagram) { return none }
   request = protocol.read_request(datagram) catch refusal {
     return json.encode(Reply.refused(refusal))
   }
 
-  json.encode(answer(catalog, request))
+  json.encode(answer(index, request))
 }
 
-fn answer(catalog: Catalog, request: Request) -> Reply {
-  page = pages.new(catalog, request.terms)
-  hits = search.best_ads(catalog, page, request.count)
-  :complete(Listing { id: request.id, ads: hits.map(hit => listed(catalog, page, hit)) })
+fn answer(index: Index, request: Request) -> Reply {
+  page = pages.new(index.catalog, request.terms)
+  hits = search.best_ads(index, page, request.count)
+  :complete(Listing { id: request.id, ads: hits.map(hit => listed(index.catalog, page, hit)) })
 }
 
 fn listed(catalog: Catalog, page: Page, hit: Hit) -> ListedAd {

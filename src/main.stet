@@ -8,7 +8,8 @@ import net
 import serving
 import tasks
 import ./answer
-import ./catalog as catalogs { Catalog }
+import ./catalog
+import ./index as indexes { Index }
 
 // No datagram is larger, so a request that's too long gets a refusal and not silence.
 const max_datagram_size = 65_535
@@ -29,19 +30,19 @@ fn next_datagram(socket: net.Socket) -> tasks.Next<Datagram> {
   }
 }
 
-fn handle_datagram(socket: net.Socket, catalog: Catalog, datagram: Datagram) {
-  reply = answer.reply_to(catalog, datagram.bytes) else return
+fn handle_datagram(socket: net.Socket, index: Index, datagram: Datagram) {
+  reply = answer.reply_to(index, datagram.bytes) else return
 
   // To the caller, a reply that can't be sent is one more lost datagram.
   _ = Udp.reply(socket, datagram.sender, reply)
 }
 
 // Each datagram has a task of its own, so that a panic ends only that request.
-fn serve(socket: net.Socket, catalog: Catalog) {
+fn serve(socket: net.Socket, index: Index) {
   tasks.workers<Datagram>(
     limits: tasks.request_limits,
     () => next_datagram(socket),
-    datagram => handle_datagram(socket, catalog, datagram),
+    datagram => handle_datagram(socket, index, datagram),
   )
   if not tasks.is_canceled() { fail SocketFailed {} }
 }
@@ -51,9 +52,9 @@ data SocketFailed {}
 // The exit code is 2 for a bad option, and 1 for any other failure.
 fn main() {
   Options { listen: address, catalog: file } = cli.read<Options>("best-ads")
-  catalog = catalogs.parse(io.read(file.path()))
+  index = indexes.new(catalog.parse(io.read(file.path())))
   _serving = serving.begin()
   socket = net.listen_udp(address.host, address.port)
   Console.line("listening on {address}")
-  tasks.cancel_when(() => serve(socket, catalog), () => { _ = Signal.wait_for_term() })
+  tasks.cancel_when(() => serve(socket, index), () => { _ = Signal.wait_for_term() })
 }

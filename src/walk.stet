@@ -1,0 +1,73 @@
+// Reads the index's lists for a page's terms, each from its heaviest entry down, and keeps a
+// ceiling on the score of any ad that hasn't come up yet. This is Fagin's threshold algorithm.
+import ./index { Entry, Index }
+import ./page { Page }
+
+// A term whose list has entries left. Their order only decides how soon a search ends.
+data Turn { term: Size, urgency: F64 }
+
+fn is_sooner(a: Turn, b: Turn) -> Bool { a.urgency > b.urgency }
+
+pub type Walk {
+  pub readonly index: read Index,
+  pub readonly page: read Page,
+  pub readonly seen: Set<Size> = Set(),  // the ads that have come up
+  pub readonly ceiling: Int,             // the total of `term_ceilings`
+  term_ceilings: List<Int>,              // the most that each term can add to an unseen ad's score
+  depths: List<Size>,                    // how many entries of each term's list have been read
+  turns: Heap<Turn>,
+}
+
+fn list_of(index: Index, page: Page, term: Size) -> [Entry] {
+  index.lists[page.terms[term].keyword]
+}
+
+fn term_ceiling(index: Index, page: Page, term: Size, depth: Size) -> Int {
+  list = list_of(index, page, term)
+  if depth < list.size { page.terms[term].weight * list[depth].weight } else { 0 }
+}
+
+// Each list is read in proportion to its ceiling. So a search that's cut short has looked where the
+// most points are, and one long list can't hold up the short ones.
+fn turn(term: Size, ceiling: Int, depth: Size) -> Turn {
+  Turn { term, urgency: F64(ceiling) / F64(depth + 1) }
+}
+
+pub fn new(index: Index, page: Page) -> Walk {
+  term_ceilings = List.filled_by(page.terms.size, term => term_ceiling(index, page, term, 0))
+  var turns = Heap<Turn>()
+  for term, ceiling in term_ceilings {
+    if ceiling > 0 { turns.push(turn(term, ceiling, 0), is_sooner) }
+  }
+
+  depths = List<Size>.filled(page.terms.size, 0)
+  Walk { index, page, ceiling: term_ceilings.sum(), term_ceilings, depths, turns }
+}
+
+fn Walk.next_term(self) -> Size {
+  @turns.peek()?.term else panic("a term with a ceiling always has a turn")
+}
+
+// The ad in the next entry, or none once every list has been read.
+pub fn Walk.next_ad(self) -> Size? {
+  if @ceiling == 0 { return none }
+  term = @next_term()
+  list_of(@index, @page, term)[@depths[term]].ad
+}
+
+// Moves past the next entry, and returns false if its ad had come up before.
+pub fn Walk.advance(edit self) -> Bool {
+  term = @next_term()
+  is_new = @seen.add(list_of(@index, @page, term)[@depths[term]].ad)
+  @depths[term] += 1
+  lowered = term_ceiling(@index, @page, term, @depths[term])
+  @ceiling += lowered - @term_ceilings[term]
+  @term_ceilings[term] = lowered
+  if lowered > 0 {
+    @turns.replace_first(turn(term, lowered, @depths[term]), is_sooner)
+  } else {
+    @turns.pop(is_sooner)
+  }
+
+  is_new
+}
