@@ -8,19 +8,22 @@ import ./search
 import ./shortlist { Hit }
 
 // This sees no sender, clock or earlier request, so nothing about the reader can change a reply.
-pub fn reply_to(index: Index, datagram: [u8]) -> Text? uses nothing {
+pub fn reply_to(index: Index, max_allowance: Size, datagram: [u8]) -> Text? uses nothing {
   if not protocol.deserves_reply(datagram) { return none }
   request = protocol.read_request(datagram) catch refusal {
     return json.encode(Reply.refused(refusal))
   }
 
-  json.encode(answer(index, request))
+  json.encode(answer(index, max_allowance, request))
 }
 
-fn answer(index: Index, request: Request) -> Reply {
+fn answer(index: Index, max_allowance: Size, request: Request) -> Reply {
   page = pages.new(index.catalog, request.terms)
-  hits = search.best_ads(index, page, request.count)
-  :complete(Listing { id: request.id, ads: hits.map(hit => listed(index.catalog, page, hit)) })
+  allowance = min(request.allowance else max_allowance, max_allowance)
+  outcome = search.best_ads(index, page, request.count, allowance)
+  ads = outcome.hits.map(hit => listed(index.catalog, page, hit))
+  listing = Listing { id: request.id, ads, steps: outcome.steps }
+  if outcome.is_complete { :complete(listing) } else { :best_so_far(listing) }
 }
 
 fn listed(catalog: Catalog, page: Page, hit: Hit) -> ListedAd {

@@ -28,7 +28,7 @@ fn some_case(seed: u64) -> Case {
     advertisers.push(AdvertiserEntry { advertiser: "{number}", excluded, ads })
   }
 
-  var request = Request { id: none, terms: Map(), count: 1 + rng.below(4) }
+  var request = Request { id: none, terms: Map(), count: 1 + rng.below(4), allowance: none }
   for _ in 0..rng.below(10) {
     request.terms.put(some_phrase(edit rng, 3), rng.below(heaviest + 1))
   }
@@ -74,10 +74,58 @@ fn Case.best_ads(self) -> List<ListedAd> {
 }
 
 fn ask(index: Index, request: Request) -> Reply {
-  json.decode<Reply>(reply_to(index, json.encode(request)) else panic("a request gets a reply"))
+  reply = reply_to(index, 1_000_000, json.encode(request)) else panic("a request gets a reply")
+  json.decode<Reply>(reply)
+}
+
+fn ask_unhurried(index: Index, request: Request) -> Listing {
+  :complete(listing) = ask(index, request) else panic("the search didn't finish")
+  listing
 }
 
 test "a complete reply is what scoring every ad gives" {
   case = some_case(u64(each(0..1000)))
-  expect ask(case.index(), case.request) == :complete(Listing { id: none, ads: case.best_ads() })
+  expect ask_unhurried(case.index(), case.request).ads == case.best_ads()
+}
+
+test "wherever a search is cut short, it says so and lists only what may be shown" {
+  case = some_case(u64(each(0..300)))
+  index = case.index()
+  eligible = case.eligible_ads()
+  unhurried = ask_unhurried(index, case.request)
+  expect ask(index, Request { ..case.request, allowance: unhurried.steps }) == :complete(unhurried)
+
+  var earlier = List<ListedAd>()
+  for allowance in 0..unhurried.steps {
+    :best_so_far(listing) = ask(index, Request { ..case.request, allowance })
+      else panic("the reply isn't marked as the best so far")
+    expect listing.steps <= allowance and listing.ads.size <= case.request.count
+    expect listing.ads.all(ad => eligible.has(ad))
+    expect Set.of(listing.ads.map(ad => ad.advertiser)).size == listing.ads.size
+    expect listing.ads.map(ad => -ad.score).is_sorted()
+
+    // More work never makes the list worse.
+    for place, ad in earlier { expect listing.ads[place].score >= ad.score }
+    earlier = listing.ads
+  }
+}
+
+// A thousand advertisers each have one ad for tea.
+fn tea_shops(weight_of: fn(Int) -> Int) -> Index {
+  var catalog = catalogs.empty()
+  for number in 0..1000 {
+    ad = AdEntry { id: "tea", keywords: Map.of_pairs([("tea", weight_of(number))]) }
+    catalog.add(AdvertiserEntry { advertiser: "{number}", ads: [ad] })
+  }
+
+  indexes.new(catalog)
+}
+
+test "ads that can't win are skipped, even if they tie with the winners" {
+  request = protocol.read_request(`{"terms":{"tea":1}}`)
+  rising = ask_unhurried(tea_shops(number => number + 1), request)
+  expect rising.ads.map(ad => ad.advertiser) == ["999", "998", "997"] and rising.steps == 6
+
+  level = ask_unhurried(tea_shops(_ => 7), request)
+  expect level.ads.map(ad => ad.advertiser) == ["0", "1", "2"] and level.steps == 6
 }

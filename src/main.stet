@@ -1,4 +1,4 @@
-// best-ads --listen HOST:PORT --catalog FILE
+// best-ads --listen HOST:PORT --catalog FILE [--allowance STEPS]
 //
 // A UDP server that picks the most relevant ads for a page's words. README.md has the protocol.
 
@@ -15,10 +15,12 @@ import ./index as indexes { Index }
 const max_datagram_size = 65_535
 
 data Options is cli.Cli {
-  listen: net.Address,  // where requests arrive
-  catalog: cli.File,    // the ads, with one line of JSON for each advertiser
+  listen: net.Address,        // where requests arrive
+  catalog: cli.File,          // the ads, with one line of JSON for each advertiser
+  allowance: Size = 200_000,  // the most steps of work that a request gets
 }
 
+data Server { index: Index, allowance: Size }
 data Datagram { sender: net.Peer, bytes: List<u8> }
 
 fn next_datagram(socket: net.Socket) -> tasks.Next<Datagram> {
@@ -30,19 +32,19 @@ fn next_datagram(socket: net.Socket) -> tasks.Next<Datagram> {
   }
 }
 
-fn handle_datagram(socket: net.Socket, index: Index, datagram: Datagram) {
-  reply = answer.reply_to(index, datagram.bytes) else return
+fn handle_datagram(socket: net.Socket, server: Server, datagram: Datagram) {
+  reply = answer.reply_to(server.index, server.allowance, datagram.bytes) else return
 
   // To the caller, a reply that can't be sent is one more lost datagram.
   _ = Udp.reply(socket, datagram.sender, reply)
 }
 
 // Each datagram has a task of its own, so that a panic ends only that request.
-fn serve(socket: net.Socket, index: Index) {
+fn serve(socket: net.Socket, server: Server) {
   tasks.workers<Datagram>(
     limits: tasks.request_limits,
     () => next_datagram(socket),
-    datagram => handle_datagram(socket, index, datagram),
+    datagram => handle_datagram(socket, server, datagram),
   )
   if not tasks.is_canceled() { fail SocketFailed {} }
 }
@@ -51,10 +53,11 @@ data SocketFailed {}
 
 // The exit code is 2 for a bad option, and 1 for any other failure.
 fn main() {
-  Options { listen: address, catalog: file } = cli.read<Options>("best-ads")
+  Options { listen: address, catalog: file, allowance } = cli.read<Options>("best-ads")
   index = indexes.new(catalog.parse(io.read(file.path())))
+  server = Server { index, allowance }
   _serving = serving.begin()
   socket = net.listen_udp(address.host, address.port)
   Console.line("listening on {address}")
-  tasks.cancel_when(() => serve(socket, index), () => { _ = Signal.wait_for_term() })
+  tasks.cancel_when(() => serve(socket, server), () => { _ = Signal.wait_for_term() })
 }

@@ -6,8 +6,8 @@ with scenarios
 const example: [u8] = embed "../example/catalog.jsonl"
 const arguments: List<Str> = ["--listen", "127.0.0.1:8090", "--catalog", "ads.jsonl"]
 
-fn with_server(scenario: fn()) {
-  scenarios.run(main, settings: arguments, files: [("ads.jsonl", example)], scenario)
+fn with_server(options: [Str] = [], scenario: fn()) {
+  scenarios.run(main, settings: arguments + options, files: [("ads.jsonl", example)], scenario)
 }
 
 // Sends one datagram, and returns the reply, which is empty if there's none.
@@ -18,7 +18,8 @@ fn ask(request: Str, client: Str = "client") -> Text {
 
 test "a request is answered under its id" {
   with_server(() => {
-    expect ask(`{"id":"a","terms":{"tea":1}}`) == `{"status":"complete","id":"a","ads":[]}`
+    expect ask(`{"id":"a","terms":{"tea":1}}`)
+      == `{"status":"complete","id":"a","ads":[],"steps":0}`
   })
 }
 
@@ -28,14 +29,30 @@ test "a page gets each advertiser's best ad, with the terms behind its score" {
       == `{"status":"complete","ads":[`
         + `{"advertiser":"stride","ad":"racer","score":1050,`
         + `"terms":{"Marathon":600,"running shoes":450}},`
-        + `{"advertiser":"quench","ad":"sport","score":500,"terms":{"Marathon":500}}]}`
+        + `{"advertiser":"quench","ad":"sport","score":500,"terms":{"Marathon":500}}],"steps":10}`
   })
 }
 
 test "an advertiser is left off a page that has a phrase it excluded" {
   with_server(() => {
     expect ask(`{"terms":{"flights":9,"plane":1}}`).contains("skyway")
-    expect ask(`{"terms":{"flights":9,"Fatal plane-crash":0}}`) == `{"status":"complete","ads":[]}`
+    expect ask(`{"terms":{"flights":9,"Fatal plane-crash":0}}`)
+      == `{"status":"complete","ads":[],"steps":4}`
+  })
+}
+
+test "a search that runs out of steps returns the best so far" {
+  with_server(() => {
+    expect ask(`{"terms":{"marathon":10},"allowance":5}`)
+      == `{"status":"best_so_far","ads":[`
+        + `{"advertiser":"stride","ad":"racer","score":600,"terms":{"marathon":600}}],"steps":4}`
+  })
+}
+
+test "a request can't raise the server's allowance" {
+  with_server(["--allowance", "2"], () => {
+    request = each(`{"terms":{"marathon":10}}`, `{"terms":{"marathon":10},"allowance":99}`)
+    expect ask(request) == `{"status":"best_so_far","ads":[],"steps":1}`
   })
 }
 

@@ -11,15 +11,16 @@ pub data Request is Json {
   id: RequestId?,  // comes back in the reply, since datagrams can be lost or reordered
   terms: Map<Text, PageWeight>,
   count: Count = 3,
+  allowance: Size?,  // in steps, for a caller that's in more of a hurry than the server
 }
 
 // `terms` has each term's share of the score.
 pub data ListedAd { advertiser: Text, ad: Text, score: Int, terms: Map<Text, Int> }
 
-pub data Listing { id: RequestId?, ads: List<ListedAd> }
+pub data Listing { id: RequestId?, ads: List<ListedAd>, steps: Size }
 pub data Refusal { id: RequestId?, reason: Text }
 
-pub type Reply = complete(Listing) | refused(Refusal)
+pub type Reply = complete(Listing) | best_so_far(Listing) | refused(Refusal)
 pub Reply is Json { tag = :member("status") }
 
 // Returns false for another protocol's datagram, and for a reply. Two servers that refused each

@@ -5,7 +5,7 @@ fn reason_for(datagram: Str) -> Text {
 
 test "a request needs only its terms" {
   expect read_request(`{"terms":{"tea":5}}`)
-    == Request { id: none, terms: Map.of_pairs([("tea", 5)]), count: 3 }
+    == Request { id: none, terms: Map.of_pairs([("tea", 5)]), count: 3, allowance: none }
 }
 
 test reason_for {
@@ -17,6 +17,7 @@ test reason_for {
   `{"terms":{},"count":0}`      => `"count": must be 1 to 10`
   `{"terms":{},"count":11}`     => `"count": must be 1 to 10`
   `{"terms":{},"reader":"ann"}` => `"reader": line 1: the name at column 13 isn't allowed here`
+  `{"terms":{},"allowance":-1}` => `"allowance": must be at least 0, and not too large`
   `{}`                          => `"terms": is needed`
   `{"terms":`                   => `must be JSON, but ends too soon`
 }
