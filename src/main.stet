@@ -17,7 +17,7 @@ const max_datagram_size = 65_535
 data Options is cli.Cli {
   listen: net.Address,        // where requests arrive
   catalog: cli.File,          // the ads, with one line of JSON for each advertiser
-  allowance: Size = 200_000,  // the most steps of work that a request gets
+  allowance: Size = 100_000,  // the most steps of work that a request gets
 }
 
 data Server { index: Index, allowance: Size }

@@ -1,5 +1,6 @@
 // Reads the index's lists for a page's terms, each from its heaviest entry down, and keeps a
 // ceiling on the score of any ad that hasn't come up yet. This is Fagin's threshold algorithm.
+import bitset { BitSet }
 import ./index { Entry, Index }
 import ./page { Page }
 
@@ -11,10 +12,10 @@ fn is_sooner(a: Turn, b: Turn) -> Bool { a.urgency > b.urgency }
 pub type Walk {
   pub readonly index: read Index,
   pub readonly page: read Page,
-  pub readonly seen: Set<Size> = Set(),  // the ads that have come up
-  pub readonly ceiling: Int,             // the total of `term_ceilings`
-  term_ceilings: List<Int>,              // the most that each term can add to an unseen ad's score
-  depths: List<Size>,                    // how many entries of each term's list have been read
+  pub readonly seen: BitSet = BitSet.new(),  // the ads that have come up
+  pub readonly ceiling: Int,  // the total of `term_ceilings`
+  term_ceilings: List<Int>,  // the most that each term can add to an unseen ad's score
+  depths: List<Size>,  // how many entries of each term's list have been read
   turns: Heap<Turn>,
 }
 
@@ -31,6 +32,15 @@ fn term_ceiling(index: Index, page: Page, term: Size, depth: Size) -> Int {
 // most points are, and one long list can't hold up the short ones.
 fn turn(term: Size, ceiling: Int, depth: Size) -> Turn {
   Turn { term, urgency: F64(ceiling) / F64(depth + 1) }
+}
+
+// A search spends most of its time waiting for memory. An ad's record points to its keywords, so
+// it's asked for earlier than they are.
+fn prefetch(index: Index, upcoming: [Entry]) {
+  if upcoming.get(3) is some(entry) { index.catalog.ads.prefetch(entry.ad) }
+  if upcoming.get(1) is some(entry) {
+    for at in 0..12 by 4 { index.catalog.ads[entry.ad].keywords.prefetch(at) }
+  }
 }
 
 pub fn new(index: Index, page: Page) -> Walk {
@@ -60,6 +70,7 @@ pub fn Walk.advance(edit self) -> Bool {
   term = @next_term()
   is_new = @seen.add(list_of(@index, @page, term)[@depths[term]].ad)
   @depths[term] += 1
+  prefetch(@index, list_of(@index, @page, term)[@depths[term]..])
   lowered = term_ceiling(@index, @page, term, @depths[term])
   @ceiling += lowered - @term_ceilings[term]
   @term_ceilings[term] = lowered
