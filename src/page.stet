@@ -26,6 +26,7 @@ pub spec fn has_run(words: [Text], part: [Text]) -> Bool {
 }
 
 pub fn new(catalog: Catalog, terms: Map<Text, PageWeight>) -> Page {
+  claim every term in result.terms { term.keyword < catalog.keyword_ids.size }
   claim every advertiser in catalog.advertisers {
     every excluded in advertiser.excluded {
       result.topics.has(excluded)
@@ -96,16 +97,33 @@ pub fn Page.is_excluded_by(self, advertiser: Advertiser) -> Bool {
   @topics.any(topic => advertiser.excluded.has(topic))
 }
 
-pub fn Page.points(self, keyword: Keyword) -> Int {
+pub spec fn Page.worth(self, keyword: Keyword) -> Int {
+  if @positions.get(keyword.id) is some(at) { keyword.weight * @terms[at].weight } else { 0 }
+}
+
+// What a score means: the total, over an ad's keywords, of its weight times the page's.
+pub spec fn Page.relevance(self, keywords: [Keyword]) -> Int {
+  claim result >= 0
+
+  keywords.sum(keyword => @worth(keyword))
+}
+
+fn Page.points(self, keyword: Keyword) -> Int {
+  claim result == @worth(keyword)
+
   at = @positions.get(keyword.id) else return 0
   @terms[at].weight * keyword.weight
 }
 
-pub fn Page.score(self, ad: Ad) -> Int { ad.keywords.sum(keyword => @points(keyword)) }
+pub fn Page.score(self, ad: Ad) -> Int {
+  claim result == @relevance(ad.keywords)
+
+  ad.keywords.sum(keyword => @points(keyword))
+}
 
 // The terms behind an ad's score, with the largest share first.
 pub fn Page.explain(self, ad: Ad) -> List<Match> {
-  claim result.sum(share => share.points) == @score(ad)
+  claim result.sum(share => share.points) == @relevance(ad.keywords)
 
   var matches = List<Match>()
   for keyword in ad.keywords {

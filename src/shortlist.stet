@@ -4,7 +4,11 @@
 pub data Hit { ad: Size, advertiser: Size, score: Int }
 
 // The order of every list: the higher score wins, and then the ad that's earlier in the catalog.
-pub fn beats(score: Int, ad: Size, other: Hit) -> Bool {
+pub spec fn outranks(a: Hit, b: Hit) -> Bool {
+  if a.score == b.score { a.ad < b.ad } else { a.score > b.score }
+}
+
+fn beats(score: Int, ad: Size, other: Hit) -> Bool {
   score > other.score or (score == other.score and ad < other.ad)
 }
 
@@ -15,7 +19,7 @@ pub type Shortlist { pub readonly capacity: Size, pub readonly hits: List<Hit> =
 
 pub spec fn is_ranked(hits: [Hit]) -> Bool {
   every later in 0..hits.size {
-    every earlier in 0..later { beats(hits[earlier].score, hits[earlier].ad, hits[later]) }
+    every earlier in 0..later { outranks(hits[earlier], hits[later]) }
   }
 }
 
@@ -26,10 +30,10 @@ pub spec fn has_no_advertiser_twice(hits: [Hit]) -> Bool {
 }
 
 // The list has this hit or a better one from its advertiser, or else it's full of better ones.
-pub spec fn Shortlist.accounts_for(self, hit: Hit) -> Bool {
-  (any held in @hits {
-    held.advertiser == hit.advertiser and not beats(hit.score, hit.ad, held)
-  }) or not @is_within_reach(hit.score, hit.ad)
+pub spec fn accounts_for(hits: [Hit], capacity: Int, hit: Hit) -> Bool {
+  (any held in hits {
+    held == hit or (held.advertiser == hit.advertiser and outranks(held, hit))
+  }) or (hits.size == capacity and every held in hits { outranks(held, hit) })
 }
 
 pub fn new(capacity: Size) -> Shortlist {
@@ -40,6 +44,12 @@ pub fn new(capacity: Size) -> Shortlist {
 
 // Whether an ad with this score would make the list, if its advertiser had no better one.
 pub fn Shortlist.is_within_reach(self, score: Int, ad: Size) -> Bool {
+  claim if not result {
+    @hits.size == @capacity and every held in @hits {
+      held.score > score or (held.score == score and held.ad <= ad)
+    }
+  }
+
   @hits.size < @capacity or beats(score, ad, @hits[@capacity - 1])
 }
 
@@ -47,9 +57,9 @@ pub fn Shortlist.offer(edit self, hit: Hit) {
   proved require every held in @hits { held.ad != hit.ad }
   claim @capacity == old @capacity
   claim every held in @hits { held == hit or (old @hits).has(held) }
-  claim @accounts_for(hit)
+  claim accounts_for(@hits, @capacity, hit)
   claim every other: Hit {
-    if (old self).accounts_for(other) { @accounts_for(other) }
+    if accounts_for(old @hits, @capacity, other) { accounts_for(@hits, @capacity, other) }
   }
 
   if not @is_within_reach(hit.score, hit.ad) { return }

@@ -1,6 +1,9 @@
 // Reads the index's lists for a page's terms, each from its heaviest entry down, and keeps a
 // ceiling on the score of any ad that hasn't come up yet. This is Fagin's threshold algorithm.
+part proofs/walk
+
 import bitset { BitSet }
+import ./catalog { Keyword }
 import ./index { Entry, Index }
 import ./page { Page }
 
@@ -18,6 +21,15 @@ pub type Walk {
   depths: List<Size>,  // how many entries of each term's list have been read
   turns: Heap<Turn>,
 }
+  claim @depths.size == @page.terms.size and @term_ceilings.size == @page.terms.size
+  claim every term in @page.terms { term.keyword < @index.lists.size }
+  claim every term, depth in @depths {
+    depth <= list_of(@index, @page, term).size
+      and @term_ceilings[term] == term_ceiling(@index, @page, term, depth)
+      and every at in 0..depth { @seen.has(list_of(@index, @page, term)[at].ad) }
+  }
+
+  claim @ceiling == @term_ceilings.sum()
 
 fn list_of(index: Index, page: Page, term: Size) -> [Entry] {
   index.lists[page.terms[term].keyword]
@@ -44,6 +56,10 @@ fn prefetch(index: Index, upcoming: [Entry]) {
 }
 
 pub fn new(index: Index, page: Page) -> Walk {
+  proved require every term in page.terms { term.keyword < index.lists.size }
+  claim identical(result.index, index) and identical(result.page, page)
+  claim every ad: Int { not result.seen.has(ad) }
+
   term_ceilings = List.filled_by(page.terms.size, term => term_ceiling(index, page, term, 0))
   var turns = Heap<Turn>()
   for term, ceiling in term_ceilings {
@@ -60,13 +76,46 @@ fn Walk.next_term(self) -> Size {
 
 // The ad in the next entry, or none once every list has been read.
 pub fn Walk.next_ad(self) -> Size? {
+  // An unseen ad can at best tie with the ceiling, and then it isn't earlier than this one.
+  claim every at, ad in @index.catalog.ads {
+    if not @seen.has(at) {
+      @page.relevance(ad.keywords) <= @ceiling
+        and if result is some(next) and at < next { @page.relevance(ad.keywords) < @ceiling }
+    }
+  }
+
+  claim (result is none) == (@ceiling == 0)
+
+  prove every at, ad in @index.catalog.ads {
+    if not @seen.has(at) { @page.relevance(ad.keywords) <= @ceiling }
+  } by {
+    unseen_is_under_ceiling(self, at)
+  }
+
   if @ceiling == 0 { return none }
   term = @next_term()
+  prove every at, ad in @index.catalog.ads {
+    if not @seen.has(at)
+        and term < @depths.size
+        and @depths[term] < list_of(@index, @page, term).size
+        and at < list_of(@index, @page, term)[@depths[term]].ad {
+      @page.relevance(ad.keywords) < @ceiling
+    }
+  } by {
+    earlier_is_below_ceiling(self, at, term)
+  }
+
   list_of(@index, @page, term)[@depths[term]].ad
 }
 
 // Moves past the next entry, and returns false if its ad had come up before.
 pub fn Walk.advance(edit self) -> Bool {
+  proved require @ceiling != 0
+  claim identical(@index, old @index) and identical(@page, old @page)
+  claim (old self).next_ad() is some(next)
+    and result == (not (old @seen).has(next))
+    and every ad: Int { @seen.has(ad) == (ad == next or (old @seen).has(ad)) }
+
   term = @next_term()
   is_new = @seen.add(list_of(@index, @page, term)[@depths[term]].ad)
   @depths[term] += 1

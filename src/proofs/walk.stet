@@ -1,0 +1,79 @@
+// Why no unseen ad can score more than a walk's ceiling.
+part of walk
+
+// No two keywords draw on the same term, so if each is within its term's ceiling, their total is
+// within the ceilings' total.
+proof fn within_total(page: Page, keywords: [Keyword], ceilings: [Int]) {
+  require ceilings.size == page.terms.size, every ceiling in ceilings { ceiling >= 0 }
+  require every later in 0..keywords.size {
+    every earlier in 0..later { keywords[earlier].id != keywords[later].id }
+  }
+
+  require every keyword in keywords {
+    if page.positions.get(keyword.id) is some(term) { page.worth(keyword) <= ceilings[term] }
+  }
+
+  claim page.relevance(keywords) <= ceilings.sum()
+  decreases keywords.size
+
+  if keywords.last() is some(last) {
+    others = keywords[..keywords.size - 1]
+    match page.positions.get(last.id) {
+      some(term) => within_total(page, others, ceilings.with_item_at(term, 0))
+      none => within_total(page, others, ceilings)
+    }
+  }
+}
+
+// An unseen ad's entry is in the part of the list that's left, so it's no heavier than the next
+// one. If it's earlier in the catalog than that one, it has to be lighter.
+proof fn entry_is_unread(walk: Walk, at: Size, keyword: Keyword, term: Size) {
+  require at < walk.index.catalog.ads.size, not walk.seen.has(at)
+  require walk.index.catalog.ads[at].keywords.has(keyword)
+  require walk.page.positions.get(keyword.id) == term
+  claim walk.depths[term] < list_of(walk.index, walk.page, term).size
+  claim walk.page.worth(keyword) <= walk.term_ceilings[term]
+  claim if at < list_of(walk.index, walk.page, term)[walk.depths[term]].ad {
+    walk.page.worth(keyword) < walk.term_ceilings[term]
+  }
+}
+
+proof fn unseen_is_under_ceiling(walk: Walk, at: Size) {
+  require at < walk.index.catalog.ads.size, not walk.seen.has(at)
+  claim walk.page.relevance(walk.index.catalog.ads[at].keywords) <= walk.ceiling
+
+  keywords = walk.index.catalog.ads[at].keywords
+  prove every keyword in keywords {
+    if walk.page.positions.get(keyword.id) is some(term) {
+      walk.page.worth(keyword) <= walk.term_ceilings[term]
+    }
+  } by {
+    if walk.page.positions.get(keyword.id) is some(term) {
+      entry_is_unread(walk, at, keyword, term)
+    }
+  }
+
+  within_total(walk.page, keywords, walk.term_ceilings)
+}
+
+// An unseen ad that's earlier than some list's next one falls at least a point short on that term.
+proof fn earlier_is_below_ceiling(walk: Walk, at: Size, short: Size) {
+  require at < walk.index.catalog.ads.size, not walk.seen.has(at)
+  require short < walk.depths.size, walk.depths[short] < list_of(walk.index, walk.page, short).size
+  require at < list_of(walk.index, walk.page, short)[walk.depths[short]].ad
+  claim walk.page.relevance(walk.index.catalog.ads[at].keywords) < walk.ceiling
+
+  keywords = walk.index.catalog.ads[at].keywords
+  lowered = walk.term_ceilings.with_item_at(short, walk.term_ceilings[short] - 1)
+  prove every keyword in keywords {
+    if walk.page.positions.get(keyword.id) is some(term) {
+      walk.page.worth(keyword) <= lowered[term]
+    }
+  } by {
+    if walk.page.positions.get(keyword.id) is some(term) {
+      entry_is_unread(walk, at, keyword, term)
+    }
+  }
+
+  within_total(walk.page, keywords, lowered)
+}
