@@ -2,7 +2,8 @@
 import json
 import ./catalog { Catalog }
 import ./index { Index }
-import ./page as pages { Page }
+import ./page as pages { Page, has_run }
+import ./phrase
 import ./protocol { ListedAd, Listing, Reply, Request }
 import ./search
 import ./shortlist { Hit }
@@ -17,7 +18,30 @@ pub fn reply_to(index: Index, max_allowance: Size, datagram: [u8]) -> Text? uses
   json.encode(answer(index, max_allowance, request))
 }
 
+spec fn has_different_advertisers(ads: [ListedAd]) -> Bool {
+  every later in 0..ads.size {
+    every earlier in 0..later { ads[earlier].advertiser != ads[later].advertiser }
+  }
+}
+
+// None of the request's terms has a phrase that the ad's advertiser excluded.
+spec fn respects_exclusions(catalog: Catalog, request: Request, ad: ListedAd) -> Bool {
+  every advertiser in catalog.advertisers {
+    if advertiser.name == ad.advertiser {
+      every excluded in advertiser.excluded {
+        every term, _ in request.terms { not has_run(phrase.words_of(term), excluded) }
+      }
+    }
+  }
+}
+
 fn answer(index: Index, max_allowance: Size, request: Request) -> Reply {
+  claim result is :complete(listing) | :best_so_far(listing)
+    and listing.steps <= max_allowance
+    and (if request.allowance is some(asked) { listing.steps <= asked })
+    and has_different_advertisers(listing.ads)
+    and every ad in listing.ads { respects_exclusions(index.catalog, request, ad) }
+
   page = pages.new(index.catalog, request.terms)
   allowance = min(request.allowance else max_allowance, max_allowance)
   outcome = search.best_ads(index, page, request.count, allowance)

@@ -38,6 +38,11 @@ pub type Catalog {
     }
   }
 
+  claim every later, advertiser in @advertisers {
+    @names.has(advertiser.name)
+      and every earlier in 0..later { @advertisers[earlier].name != advertiser.name }
+  }
+
   claim every _, id in @keyword_ids { id < @keyword_ids.size }
   claim every ad in @ads { ad.advertiser < @advertisers.size }
   claim every ad in @ads { is_keyword_list(ad.keywords, @keyword_ids.size) }
@@ -98,7 +103,11 @@ pub fn Catalog.add(edit self, entry: AdvertiserEntry) fails Problem {
   if @names.has(entry.advertiser) { fail :repeated_advertiser(entry.advertiser) }
 
   var excluded = Set<Phrase>()
-  for text in entry.excluded { excluded.add(checked_phrase(text)) }
+  for text in entry.excluded {
+    invariant every words in excluded { 1 <= words.size <= max_phrase_words }
+
+    excluded.add(checked_phrase(text))
+  }
 
   var ads = List<Ad>(), ad_ids = Set<Text>()
   for ad in entry.ads {
@@ -131,6 +140,8 @@ fn number_keywords(edit ids: Map<Phrase, KeywordId>, ad: AdEntry) -> List<Keywor
 }
 
 fn checked_phrase(text: Str) -> Phrase fails Problem {
+  claim if succeeds { 1 <= result.size <= max_phrase_words }
+
   words = phrase.words_of(text)
   if not 1 <= words.size <= max_phrase_words { fail :bad_phrase(text) }
   words

@@ -43,6 +43,18 @@ pub spec fn misses_nothing(catalog: Catalog, page: Page, count: Int, hits: [Hit]
   }
 }
 
+// Those two rules leave only one list, so it's the one that scoring every ad would give.
+pub proof fn only_one_list_is_right(catalog: Catalog, page: Page, count: Int, a: [Hit], b: [Hit]) {
+  require is_fit_to_show(catalog, page, count, a), misses_nothing(catalog, page, count, a)
+  require is_fit_to_show(catalog, page, count, b), misses_nothing(catalog, page, count, b)
+  claim a == b
+
+  prove every hit in a { accounts_for(b, count, hit) }
+  prove every hit in b { accounts_for(a, count, hit) }
+
+  shortlist.agree_up_to(a, b, count, min(a.size, b.size))
+}
+
 pub fn best_ads(index: Index, page: Page, count: Size, allowance: Size) -> Outcome {
   require count >= 1
   proved require every term in page.terms { term.keyword < index.lists.size }
