@@ -1,7 +1,8 @@
-// best-ads --listen HOST:PORT --catalog FILE [--allowance STEPS]
+// best-ads --listen HOST:PORT --catalog FILE [--allowance STEPS] [--trust NETWORK]...
 //
 // A UDP server that picks the most relevant ads for a page's words. README.md has the protocol.
 
+import addr
 import cli
 import io
 import net
@@ -18,9 +19,10 @@ data Options is cli.Cli {
   listen: net.Address,        // where requests arrive
   catalog: cli.File,          // the ads, with one line of JSON for each advertiser
   allowance: Size = 100_000,  // the most steps of work that a request gets
+  trust: List<addr.Net>,      // a network to answer besides this machine, such as 10.1.0.0/16
 }
 
-data Server { index: Index, allowance: Size }
+data Server { index: Index, allowance: Size, trusted: List<addr.Net> }
 data Datagram { sender: net.Peer, bytes: List<u8> }
 
 fn next_datagram(socket: net.Socket) -> tasks.Next<Datagram> {
@@ -32,7 +34,15 @@ fn next_datagram(socket: net.Socket) -> tasks.Next<Datagram> {
   }
 }
 
+// A reply can be many times the size of its request, and a sender's address can be forged. If
+// anyone were answered, the server could be used to flood a stranger.
+fn is_trusted(sender: addr.Addr, trusted: [addr.Net]) -> Bool {
+  sender.unmapped().scope() is :loopback or trusted.any(network => network.contains(sender))
+}
+
 fn handle_datagram(socket: net.Socket, server: Server, datagram: Datagram) {
+  sender = datagram.sender.endpoint() else return
+  if not is_trusted(sender.address, server.trusted) { return }
   reply = answer.reply_to(server.index, server.allowance, datagram.bytes) else return
 
   // To the caller, a reply that can't be sent is one more lost datagram.
@@ -53,9 +63,9 @@ data SocketFailed {}
 
 // The exit code is 2 for a bad option, and 1 for any other failure.
 fn main() {
-  Options { listen: address, catalog: file, allowance } = cli.read<Options>("best-ads")
+  Options { listen: address, catalog: file, allowance, trust } = cli.read<Options>("best-ads")
   index = indexes.new(catalog.parse(io.read(file.path())))
-  server = Server { index, allowance }
+  server = Server { index, allowance, trusted: trust }
   _serving = serving.begin()
   socket = net.listen_udp(address.host, address.port)
   Console.line("listening on {address}")

@@ -1,4 +1,5 @@
 // These tests run the real main on a simulated network and clock.
+import tasks
 import server/scenarios { checkpoint, run_command, send_sigterm, udp_connect_to, write_bytes }
 
 with scenarios
@@ -69,6 +70,37 @@ test "a datagram that isn't a request gets no reply" {
   with_server(() => {
     expect ask("GET / HTTP/1.1") == ""
     expect ask(ask(`{}`)) == ""
+  })
+}
+
+fn trusts(sender: Str, networks: Str) -> Bool {
+  is_trusted(addr.parse(sender) else panic("a bad address"), addr.parse_nets(networks))
+}
+
+test trusts {
+  "127.0.0.1", ""                  => true
+  "::1", ""                        => true
+  "::ffff:127.0.0.1", ""           => true
+  "10.1.2.3", ""                   => false
+  "10.1.2.3", "10.1.0.0/16"        => true
+  "::ffff:10.1.2.3", "10.1.0.0/16" => true
+  "10.2.2.3", "10.1.0.0/16"        => false
+  "127.0.0.1", "10.1.0.0/16"       => true
+}
+
+test "another machine is answered only if its network is trusted" {
+  (network, is_answered) = each(("0.0.0.0/0", true), ("192.0.2.0/24", false))
+  settings = ["--listen", "0.0.0.0:8090", "--catalog", "ads.jsonl", "--trust", network]
+  scenarios.run(main, settings: settings, files: [("ads.jsonl", example)], () => {
+    server = scenarios.main_host().address()
+    got_reply = scenarios.host("caller").run_function(() => {
+      :ok(socket) = Udp.connect(net.any_host(server), 8090) else panic("no socket")
+      expect Udp.write(socket, `{"terms":{}}`) is :sent
+      var reply = List<u8>()
+      tasks.limit_waits(1s, () => Udp.receive(socket, edit reply, 1000) is :ok(_, _))
+    })
+
+    expect got_reply == is_answered
   })
 }
 
