@@ -4,10 +4,12 @@
 
 import addr
 import cli
+import cores
 import io
 import net
 import serving
 import tasks
+import server/config
 import ./answer
 import ./catalog
 import ./index as indexes { Index }
@@ -24,6 +26,7 @@ data Options is cli.Cli {
 
 data Server { index: Index, allowance: Size, trusted: List<addr.Net> }
 data Datagram { sender: net.Peer, bytes: List<u8> }
+data SocketFailed {}
 
 fn next_datagram(socket: net.Socket) -> tasks.Next<Datagram> {
   var bytes = List<u8>()
@@ -59,15 +62,20 @@ fn serve(socket: net.Socket, server: Server) {
   if not tasks.is_canceled() { fail SocketFailed {} }
 }
 
-data SocketFailed {}
-
 // The exit code is 2 for a bad option, and 1 for any other failure.
 fn main() {
   Options { listen: address, catalog: file, allowance, trust } = cli.read<Options>("best-ads")
   index = indexes.new(catalog.parse(io.read(file.path())))
   server = Server { index, allowance, trusted: trust }
   _serving = serving.begin()
-  socket = net.listen_udp(address.host, address.port)
-  Console.line("listening on {address}")
-  tasks.cancel_when(() => serve(socket, server), () => { _ = Signal.wait_for_term() })
+
+  // The cores only read the index, so they share it with no lock.
+  cores.each(config.core_count(address.port, at_most: 256), core => {
+    socket = net.listen_udp(address.host, address.port)
+    if core == 0 {
+      Console.line("listening on {address} with {server.index.catalog.ads.size} ads")
+    }
+
+    tasks.cancel_when(() => serve(socket, server), () => { _ = Signal.wait_for_term() })
+  })
 }

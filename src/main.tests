@@ -57,6 +57,19 @@ test "a request can't raise the server's allowance" {
   })
 }
 
+test "callers that ask at once each get the reply that they would get alone" {
+  requests = [
+    `{"id":"a","terms":{"marathon":1}}`,
+    `{"id":"b","terms":{"marathon":1,"doping":0}}`,
+    `{"id":"c","terms":{"marathon":1},"allowance":3}`,
+  ]
+  with_server(() => {
+    alone = requests.map(request => ask(request))
+    together = simulate(only: [], () => tasks.map_index(3, i => ask(requests[i], "client-{i}")))
+    expect together == alone
+  })
+}
+
 test "a bad request is refused with the reason, and the server carries on" {
   with_server(() => {
     expect ask(`{"id":"a"}`) == `{"status":"refused","id":"a","reason":"\"terms\": is needed"}`
