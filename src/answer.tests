@@ -129,3 +129,33 @@ test "ads that can't win are skipped, even if they tie with the winners" {
   level = ask_unhurried(tea_shops(_ => 7), request)
   expect level.ads.map(ad => ad.advertiser) == ["0", "1", "2"] and level.steps == 6
 }
+
+// Each of ten ads repeats all of a request's terms, and so its characters mustn't grow on the way.
+test "the largest reply fits in a datagram" {
+  filler = each("", "\u{7f}", "\u{2028}", "<", "/", "\"", "\u{1}")
+  var request = Request { id: none, terms: Map(), count: 10, allowance: none }
+  var keywords = Map<Text, catalogs.Weight>(), size = json.encode(request).size - 1
+  for number in 0..1000 {
+    term = number.to_radix(36, 1) + filler.repeat(30)
+    size += json.quote(term).size + ":9,".size
+    if size > 4096 { break }
+    request.terms[term] = 9
+    keywords[term] = 1000
+  }
+
+  var catalog = catalogs.empty()
+  for number in 0..10 {
+    name = "{number}".pad_end(64, '"')
+    catalog.add(AdvertiserEntry { advertiser: name, ads: [AdEntry { id: name, keywords }] })
+  }
+
+  listing = ask_unhurried(indexes.new(catalog), request)
+  expect listing.ads.size == 10 and listing.ads[9].terms.size == keywords.size
+  expect json.encode(Reply.complete(listing)).size <= 65_507
+}
+
+test "a term is never longer in a reply than a request could spell it" {
+  c = each("\u{7f}", "\u{85}", "\u{2028}", "\u{feff}", "\u{1f600}", "<", "&", "/", "'")
+  expect json.quote(c) == "\"{c}\""
+  expect json.quote("\n\t\r\u{8}\u{c}") == `"\n\t\r\b\f"`
+}

@@ -1,0 +1,122 @@
+#!/usr/bin/env python3
+"""Runs the built server on a large catalog, with several callers at once.
+
+It checks some replies against scoring every ad, and prints how long they all took.
+The catalog has 50 ads for each of ADVERTISERS, so ADVERTISERS=20000 makes a million.
+"""
+import itertools
+import json
+import math
+import os
+import random
+import socket
+import subprocess
+import time
+from concurrent.futures import ThreadPoolExecutor
+
+PORT = int(os.environ["PORT"])
+ADVERTISERS = int(os.environ.get("ADVERTISERS", 2000))
+UNHURRIED = 100_000_000
+rng = random.Random(1)
+
+
+def popularity(count):
+    return list(itertools.accumulate(1 / rank for rank in range(1, count + 1)))
+
+
+SUBJECTS, SUBJECT_WORDS, COMMON_WORDS = popularity(500), popularity(400), popularity(5000)
+
+
+def draw(table, count):
+    return rng.choices(range(len(table)), cum_weights=table, k=count)
+
+
+def terms(subject, own, common):
+    """Heavy phrases about one subject, and lighter words that any subject has."""
+    heavy = {f"s{subject} w{word}": rng.randint(200, 1000) for word in draw(SUBJECT_WORDS, own)}
+    light = {
+        f"c{word}": int(rng.randint(12, 60) * math.log(word + 2))
+        for word in draw(COMMON_WORDS, common)
+    }
+    return heavy | light
+
+
+def advertiser(number):
+    [subject] = draw(SUBJECTS, 1)
+    return {
+        "advertiser": f"a{number}",
+        "excluded": [f"c{rng.randrange(5000)}" for _ in range(10)],
+        "ads": [{"id": str(ad), "keywords": terms(subject, 8, 2)} for ad in range(50)],
+    }
+
+
+def page():
+    main, other = draw(SUBJECTS, 2)
+    return terms(main, 12, 15) | terms(other, 4, 0)
+
+
+def score_every_ad(catalog, weights):
+    best = []
+    for entry in catalog:
+        if any(word in weights for word in entry["excluded"]):
+            continue
+        ads = []
+        for ad in entry["ads"]:
+            points = {t: w * weights[t] for t, w in ad["keywords"].items() if t in weights}
+            ads.append({"ad": ad["id"], "score": sum(points.values()), "terms": points})
+        best.append({"advertiser": entry["advertiser"]} | max(ads, key=lambda ad: ad["score"]))
+    return sorted((ad for ad in best if ad["score"] > 0), key=lambda ad: -ad["score"])[:5]
+
+
+def ask(weights, allowance):
+    """Returns the reply, and how many milliseconds it took."""
+    request = json.dumps({"terms": weights, "count": 5, "allowance": allowance}).encode()
+    with socket.socket(socket.AF_INET, socket.SOCK_DGRAM) as caller:
+        caller.settimeout(30)
+        start = time.monotonic()
+        caller.sendto(request, ("127.0.0.1", PORT))
+        reply = caller.recv(65535)
+        return json.loads(reply), (time.monotonic() - start) * 1000
+
+
+def check(catalog):
+    pages = [page() for _ in range(200)]
+    right = [ask(weights, UNHURRIED)[0] for weights in pages]
+    assert all(reply["status"] == "complete" for reply in right)
+    for weights, reply in zip(pages[:10], right):
+        assert reply["ads"] == score_every_ad(catalog, weights), weights
+
+    with ThreadPoolExecutor(16) as callers:
+        assert list(callers.map(lambda weights: ask(weights, UNHURRIED)[0], pages)) == right
+
+    for allowance in [10_000, 100_000, UNHURRIED]:
+        replies, times = zip(*(ask(weights, allowance) for weights in pages))
+        for reply, full in zip(replies, right):
+            assert reply["steps"] <= allowance
+            assert reply == full or reply["status"] == "best_so_far"
+        complete = sum(reply["status"] == "complete" for reply in replies) / len(pages)
+        same = sum(a["ads"] == b["ads"] for a, b in zip(replies, right)) / len(pages)
+        times = sorted(times)
+        print(
+            f"{allowance} steps: {complete:.0%} complete, {same:.0%} the right list, "
+            f"{times[100]:.1f} ms at the median, {times[197]:.1f} ms at the 99th percentile"
+        )
+
+
+def main():
+    catalog = [advertiser(number) for number in range(ADVERTISERS)]
+    with open("large.jsonl", "w") as file:
+        file.writelines(json.dumps(entry) + "\n" for entry in catalog)
+
+    command = [os.environ["PROGRAM"], "--listen", f"127.0.0.1:{PORT}", "--catalog", "large.jsonl"]
+    server = subprocess.Popen(command + ["--allowance", str(UNHURRIED)], stdout=subprocess.PIPE)
+    try:
+        assert server.stdout.readline().startswith(b"listening")
+        check(catalog)
+        server.terminate()
+        assert server.wait(10) == 0
+    finally:
+        server.kill()
+
+
+main()
