@@ -1,4 +1,4 @@
-// best-ads --listen HOST:PORT --catalog FILE [--allowance STEPS] [--trust NETWORK]...
+// best-ads --listen HOST:PORT --catalog FILE [OPTIONS]
 //
 // A UDP server that picks the most relevant ads for a page's words. README.md has the protocol.
 
@@ -11,6 +11,7 @@ import serving
 import tasks
 import server/config
 import ./answer
+import ./backlog as backlogs { Backlog }
 import ./catalog
 import ./index as indexes { Index }
 
@@ -21,21 +22,13 @@ data Options is cli.Cli {
   listen: net.Address,        // where requests arrive
   catalog: cli.File,          // the ads, with one line of JSON for each advertiser
   allowance: Size = 100_000,  // the most steps of work that a request gets
+  max_wait: Duration = 50ms,  // a request that has waited longer for its turn is dropped
   trust: List<addr.Net>,      // a network to answer besides this machine, such as 10.1.0.0/16
 }
 
-data Server { index: Index, allowance: Size, trusted: List<addr.Net> }
+data Server { index: Index, allowance: Size, max_wait: Duration, trusted: List<addr.Net> }
 data Datagram { sender: net.Peer, bytes: List<u8> }
 data SocketFailed {}
-
-fn next_datagram(socket: net.Socket) -> tasks.Next<Datagram> {
-  var bytes = List<u8>()
-  match Udp.receive(socket, edit bytes, max_datagram_size) {
-    :ok(_, sender) => :ok(Datagram { sender, bytes })
-    :refused | :timed_out => :not_yet
-    :closed | :canceled | :malformed => :done
-  }
-}
 
 // A reply can be many times the size of its request, and a sender's address can be forged. If
 // anyone were answered, the server could be used to flood a stranger.
@@ -43,30 +36,57 @@ fn is_trusted(sender: addr.Addr, trusted: [addr.Net]) -> Bool {
   sender.unmapped().scope() is :loopback or trusted.any(network => network.contains(sender))
 }
 
-fn handle_datagram(socket: net.Socket, server: Server, datagram: Datagram) {
-  sender = datagram.sender.endpoint() else return
-  if not is_trusted(sender.address, server.trusted) { return }
-  reply = answer.reply_to(server.index, server.allowance, datagram.bytes) else return
-
-  // To the caller, a reply that can't be sent is one more lost datagram.
-  _ = Udp.reply(socket, datagram.sender, reply)
+fn Server.admit(self, edit backlog: Backlog<Datagram>, take datagram: Datagram) {
+  if datagram.sender.endpoint() is some(sender) and is_trusted(sender.address, @trusted) {
+    backlog.push(datagram, Clock.monotonic())
+  }
 }
 
-// Each datagram has a task of its own, so that a panic ends only that request.
-fn serve(socket: net.Socket, server: Server) {
-  tasks.workers<Datagram>(
-    limits: tasks.request_limits,
-    () => next_datagram(socket),
-    datagram => handle_datagram(socket, server, datagram),
-  )
-  if not tasks.is_canceled() { fail SocketFailed {} }
+// Moves what has arrived into the backlog, which starts its clock. Waits only if there's no work.
+fn Server.receive(self, socket: net.Socket, edit backlog: Backlog<Datagram>) {
+  if backlog.is_empty() {
+    var bytes = List<u8>()
+    match Udp.receive(socket, edit bytes, max_datagram_size) {
+      :ok(_, sender) => @admit(edit backlog, Datagram { sender, bytes })
+      :refused | :timed_out | :canceled => return
+      :closed | :malformed => fail SocketFailed {}
+    }
+  }
+
+  for _ in 0..backlog.room() {
+    var bytes = List<u8>()
+    :ok(_, sender) = Udp.receive_now(socket, edit bytes, max_datagram_size) else return
+    @admit(edit backlog, Datagram { sender, bytes })
+  }
+}
+
+// A panic ends only this request.
+fn Server.handle(self, socket: net.Socket, datagram: Datagram) {
+  reply = tasks.isolated(limits: tasks.request_limits, () => {
+    answer.reply_to(@index, @allowance, datagram.bytes)
+  }) catch stop {
+    return Log.line("a request was stopped: {stop}")
+  }
+
+  // To the caller, a reply that can't be sent is one more lost datagram.
+  if reply is some(text) { _ = Udp.reply(socket, datagram.sender, text) }
+}
+
+fn Server.serve(self, socket: net.Socket) {
+  var backlog = backlogs.new<Datagram>(@max_wait)
+  while not tasks.is_canceled() {
+    @receive(socket, edit backlog)
+    if backlog.pop(Clock.monotonic()) is some(datagram) { @handle(socket, datagram) }
+    _ = tasks.yield_now()  // so that a flood can't put off a shutdown
+  }
 }
 
 // The exit code is 2 for a bad option, and 1 for any other failure.
 fn main() {
-  Options { listen: address, catalog: file, allowance, trust } = cli.read<Options>("best-ads")
+  Options { listen: address, catalog: file, allowance, max_wait, trust } =
+    cli.read<Options>("best-ads")
   index = indexes.new(catalog.parse(io.read(file.path())))
-  server = Server { index, allowance, trusted: trust }
+  server = Server { index, allowance, max_wait, trusted: trust }
   _serving = serving.begin()
 
   // The cores only read the index, so they share it with no lock.
@@ -76,6 +96,6 @@ fn main() {
       Console.line("listening on {address} with {server.index.catalog.ads.size} ads")
     }
 
-    tasks.cancel_when(() => serve(socket, server), () => { _ = Signal.wait_for_term() })
+    tasks.cancel_when(() => server.serve(socket), () => { _ = Signal.wait_for_term() })
   })
 }

@@ -4,6 +4,7 @@
 It checks some replies against scoring every ad, and prints how long they all took.
 The catalog has 50 ads for each of ADVERTISERS, so ADVERTISERS=20000 makes a million.
 """
+import contextlib
 import itertools
 import json
 import math
@@ -79,7 +80,7 @@ def ask(weights, allowance):
         return json.loads(reply), (time.monotonic() - start) * 1000
 
 
-def check(catalog):
+def check_replies(catalog):
     pages = [page() for _ in range(200)]
     right = [ask(weights, UNHURRIED)[0] for weights in pages]
     assert all(reply["status"] == "complete" for reply in right)
@@ -103,20 +104,43 @@ def check(catalog):
         )
 
 
+def check_overload():
+    """Of a burst of slow requests, most are dropped, and then the server answers again."""
+    slow = json.dumps({"terms": {f"c{word}": 9 for word in range(50)}, "count": 1}).encode()
+    with socket.socket(socket.AF_INET, socket.SOCK_DGRAM) as caller:
+        caller.settimeout(2)
+        for _ in range(60):
+            caller.sendto(slow, ("127.0.0.1", PORT))
+        answered = 0
+        with contextlib.suppress(TimeoutError):
+            while caller.recv(65535):
+                answered += 1
+    assert 1 <= answered < 30, answered
+    assert ask(page(), UNHURRIED)[0]["status"] == "complete"
+
+
+@contextlib.contextmanager
+def serving(*options):
+    command = [os.environ["PROGRAM"], "--listen", f"127.0.0.1:{PORT}", "--catalog", "large.jsonl"]
+    server = subprocess.Popen([*command, *options], stdout=subprocess.PIPE)
+    try:
+        assert server.stdout.readline().startswith(b"listening")
+        yield
+        server.terminate()
+        assert server.wait(10) == 0
+    finally:
+        server.kill()
+
+
 def main():
     catalog = [advertiser(number) for number in range(ADVERTISERS)]
     with open("large.jsonl", "w") as file:
         file.writelines(json.dumps(entry) + "\n" for entry in catalog)
 
-    command = [os.environ["PROGRAM"], "--listen", f"127.0.0.1:{PORT}", "--catalog", "large.jsonl"]
-    server = subprocess.Popen(command + ["--allowance", str(UNHURRIED)], stdout=subprocess.PIPE)
-    try:
-        assert server.stdout.readline().startswith(b"listening")
-        check(catalog)
-        server.terminate()
-        assert server.wait(10) == 0
-    finally:
-        server.kill()
+    with serving("--allowance", str(UNHURRIED), "--max-wait", "30s"):
+        check_replies(catalog)
+    with serving("--allowance", str(UNHURRIED), "--max-wait", "1ms"):
+        check_overload()
 
 
 main()
