@@ -3,7 +3,7 @@ import json { Json }
 import ./phrase { Phrase }
 
 const max_keywords_per_ad = 1000
-pub const max_phrase_words = 32
+const max_phrase_words = 32
 
 // The size and the characters are limited so that a whole list of ads fits in one datagram.
 pub type Name = Text
@@ -30,11 +30,12 @@ pub type Catalog {
   pub readonly ads: List<Ad> = [],  // in the file's order, which breaks ties
   pub readonly keyword_ids: Map<Phrase, KeywordId> = Map(),
   pub readonly all_excluded: Set<Phrase> = Set(),  // what any advertiser has excluded
+  pub readonly longest_excluded: Size = 0,         // in words
   names: Set<Text> = Set(),
 }
   claim every advertiser in @advertisers {
     every words in advertiser.excluded {
-      @all_excluded.has(words) and 1 <= words.size <= max_phrase_words
+      @all_excluded.has(words) and 1 <= words.size <= @longest_excluded
     }
   }
 
@@ -102,11 +103,14 @@ pub fn parse(contents: [u8]) -> Catalog fails BadLine {
 pub fn Catalog.add(edit self, entry: AdvertiserEntry) fails Problem {
   if @names.has(entry.advertiser) { fail :repeated_advertiser(entry.advertiser) }
 
-  var excluded = Set<Phrase>()
+  var excluded = Set<Phrase>(), longest = @longest_excluded
   for text in entry.excluded {
-    invariant every words in excluded { 1 <= words.size <= max_phrase_words }
+    invariant longest >= @longest_excluded
+    invariant every known in excluded { 1 <= known.size <= longest }
 
-    excluded.add(checked_phrase(text))
+    words = checked_phrase(text)
+    longest = max(longest, words.size)
+    excluded.add(words)
   }
 
   var ads = List<Ad>(), ad_ids = Set<Text>()
@@ -117,6 +121,7 @@ pub fn Catalog.add(edit self, entry: AdvertiserEntry) fails Problem {
   }
 
   @all_excluded.add_all(excluded)
+  @longest_excluded = longest
   @names.add(entry.advertiser)
   @advertisers.push(Advertiser { name: entry.advertiser, excluded })
   @ads.append(ads)

@@ -1,5 +1,5 @@
 // A request's terms in the catalog's numbering, and what they make each ad worth.
-import ./catalog { Ad, Advertiser, Catalog, Keyword, KeywordId, Weight, max_phrase_words }
+import ./catalog { Ad, Advertiser, Catalog, Keyword, KeywordId, Weight }
 import ./phrase { Phrase }
 
 // A term of weight 0 adds to no score, but exclusions still see it.
@@ -41,11 +41,11 @@ pub fn new(catalog: Catalog, terms: Map<Text, PageWeight>) -> Page {
     }
 
     invariant every term, _ in terms {
-      _rest.has(term) or has_topics_of(page.topics, catalog.all_excluded, phrase.words_of(term))
+      _rest.has(term) or has_topics_of(page.topics, catalog, phrase.words_of(term))
     }
 
     words = phrase.words_of(text)
-    add_topics(edit page.topics, catalog.all_excluded, words)
+    add_topics(edit page.topics, catalog, words)
     if catalog.keyword_ids.get(words) is some(keyword) and Weight.of(page_weight) is some(weight) {
       page.add_term(Term { text, keyword, weight })
     }
@@ -54,30 +54,30 @@ pub fn new(catalog: Catalog, terms: Map<Text, PageWeight>) -> Page {
   page
 }
 
-spec fn has_topics_of(topics: Set<Phrase>, all_excluded: Set<Phrase>, words: [Text]) -> Bool {
-  every topic in all_excluded {
-    if 1 <= topic.size <= max_phrase_words and has_run(words, topic) { topics.has(topic) }
+spec fn has_topics_of(topics: Set<Phrase>, catalog: Catalog, words: [Text]) -> Bool {
+  every topic in catalog.all_excluded {
+    if 1 <= topic.size <= catalog.longest_excluded and has_run(words, topic) { topics.has(topic) }
   }
 }
 
 // An excluded phrase counts wherever it stands in a term, so this tries each run of its words.
-fn add_topics(edit topics: Set<Phrase>, all_excluded: Set<Phrase>, words: [Text]) {
+fn add_topics(edit topics: Set<Phrase>, catalog: Catalog, words: [Text]) {
   claim every topic in old topics { topics.has(topic) }
   claim every topic in topics { (old topics).has(topic) or has_run(words, topic) }
-  claim has_topics_of(topics, all_excluded, words)
+  claim has_topics_of(topics, catalog, words)
 
-  for size in 1..min(words.size, max_phrase_words) + 1 {
-    invariant every topic in all_excluded {
+  for size in 1..min(words.size, catalog.longest_excluded) + 1 {
+    invariant every topic in catalog.all_excluded {
       if 1 <= topic.size < size and has_run(words, topic) { topics.has(topic) }
     }
 
     for start in 0..words.size - size + 1 {
       invariant every at in 0..start {
-        if all_excluded.has(words[at..at + size]) { topics.has(words[at..at + size]) }
+        if catalog.all_excluded.has(words[at..at + size]) { topics.has(words[at..at + size]) }
       }
 
       run = words[start..start + size]
-      if all_excluded.has(run) { topics.add(copy run) }
+      if catalog.all_excluded.has(run) { topics.add(copy run) }
     }
   }
 }
