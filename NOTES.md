@@ -2,9 +2,10 @@
 
 ## Open questions
 SPEC.md is a brief, so these were decided without the owner.
-- **What is the allowance counted in?** Steps of work, and not time. The same request then always gets the same reply, on any machine. README.md says what a step costs.
+- **What is the allowance counted in?** Steps of work, and not time. The same request then always gets the same reply, on any machine. README.md says what a step is, and how long they take.
 - **How far does an exclusion reach?** "plane crash" disqualifies when those words stand together inside one of the request's terms, as in "fatal plane crash". It doesn't when "plane" and "crash" come as two terms, since the server can't tell that they stood together. There is no stemming and no list of related words, so "crashes" has to be excluded by itself.
 - **What makes an ad relevant?** Only the weights of the terms that equal its keywords. There are no bids and no budgets.
+- **How do ads change?** By restarting the server with a new catalog. A new exclusion doesn't apply until then.
 - **Who wins a tie?** The ad that comes first in the catalog.
 
 ## Rules that must always hold
@@ -14,3 +15,13 @@ SPEC.md is a brief, so these were decided without the owner.
 4. Every score is the ad's real score, even in a hurried reply, and the terms shown add up to it.
 5. A search never does more work than it was allowed.
 6. A reply depends on the request and the catalog alone, and on nothing about the reader.
+
+## Other rules
+- A word is a run of letters and digits, so "C++" is the word "c". Accents count, and invisible characters don't. In Chinese, Japanese, Thai, Lao, Khmer and Burmese, each character is a word.
+- If an ad or a request spells one phrase in two ways, only the heavier counts. The very same spelling twice is refused.
+- A request's term that has no words matches nothing. In the catalog, such a keyword or exclusion is an error.
+- One bad line in the catalog stops the server from starting, with exit code 1 and the line's number. So does an unknown field, an advertiser that's listed twice, or an ad's id that's used twice by one advertiser.
+- An ad's terms are listed with the most points first, and spelled as the request spelled them.
+- A datagram gets no reply if it doesn't begin as a JSON object does, or if it begins as a reply does.
+- Requests and their senders aren't logged or saved.
+- SIGTERM stops the server at once, and requests that are still waiting get no reply.

@@ -1,3 +1,77 @@
 # Best Ads Before the Deadline
 
-A UDP server that picks the most relevant ads for a page's words.
+A UDP server that picks the most relevant ads for a page's words. It reads an index of advertisers' keywords from the heaviest entries down, stops as soon as no unseen ad can win, and says whether it got that far within its allowance of work. It uses nothing about the reader.
+
+## Try it
+
+    stet build
+    tmp/main --listen 127.0.0.1:9000 --catalog example/catalog.jsonl
+
+Then, in bash:
+
+    exec 3<>/dev/udp/127.0.0.1/9000
+    printf '{"id":"p1","terms":{"Marathon":10,"boston":2,"rail strike":0}}' >&3
+    dd bs=65535 count=1 status=none <&3
+
+The reply is one line, which is wrapped here. Skyway's ad for Boston is missing because Skyway excludes "strike".
+
+    {"status":"complete","id":"p1","ads":[
+      {"advertiser":"stride","ad":"racer","score":600,"terms":{"Marathon":600}},
+      {"advertiser":"quench","ad":"sport","score":500,"terms":{"Marathon":500}}],"steps":12}
+
+| Option | Default | Meaning |
+|-|-|-|
+| `--allowance STEPS` | 100000 | The most work that a request gets |
+| `--max-wait TIME` | 50ms | A request that has waited longer for its turn is dropped, unless no other is waiting |
+| `--trust NETWORK` | none | A network to answer besides this machine, such as `10.1.0.0/16`. It can be repeated. Replies are larger than requests and senders can be forged, so name only your own |
+
+## The catalog
+Each line is one advertiser. It's read once, at the start.
+
+    {"advertiser": "skyway", "excluded": ["plane crash"], "ads": [{"id": "boston", "keywords": {"boston": 80, "flights": 90}}]}
+
+Weights are whole numbers from 1 to 1000. An ad has up to 1000 keywords, a phrase up to 32 words, and a name or an id up to 64 bytes. `excluded` may be left out.
+
+## Requests and replies
+A request is one datagram of JSON, of up to 4096 bytes. Any other field is refused.
+
+| Field | Meaning |
+|-|-|
+| `terms` | The page's words and phrases, each with a weight from 0 to 1000. One of weight 0 counts only for exclusions |
+| `count` | How many ads to list at most, from 1 to 10. The default is 3 |
+| `allowance` | Optional. A number of steps, which counts if it's lower than the server's |
+| `id` | Optional. Text of up to 64 bytes, which comes back in the reply |
+
+The reply is one datagram, so read it with a buffer of 64 KB. Its `status` is `complete`, `best_so_far`, or `refused` with a `reason`.
+
+- **Scores.** Each term that equals one of an ad's keywords adds the page's weight times the ad's, and the ad's `terms` shows those points. Case and punctuation don't matter. An ad with no points isn't listed.
+- **Order.** The higher score comes first, and in a tie, the ad that's earlier in the catalog. Each advertiser gets only its best ad.
+- **Exclusions.** An advertiser is left out if a phrase that it excluded stands anywhere inside one of the terms. The server sees only the terms, so send any phrase that might be excluded whole.
+- **Steps.** It takes a step to read an entry of the index, to look for one of an ad's keywords on the page, or to check an advertiser against one excludable phrase that the page has. Reading the request and writing the reply aren't counted.
+
+## Speed
+These are for a made-up catalog of a million ads with about ten keywords each, and pages of about 30 terms, from test/large.py with `ADVERTISERS=20000`. It loads in about 5 s and takes 500 MB. A request runs on one core, and callers' sockets are spread over all of them.
+
+| Allowance | Marked complete | Had the right list | Median | 99th percentile |
+|-|-|-|-|-|
+| 10,000 | 3% | 46% | 0.6 ms | 0.7 ms |
+| 100,000 | 44% | 92% | 2.6 ms | 3.4 ms |
+| 100,000,000 | 100% | 100% | 3.7 ms | 29 ms |
+
+## What's proved, and what's tested
+Proved, for every catalog and request that gets an answer:
+- A search that ends as complete has found the one list that scoring every ad would give, ties included.
+- No reply, however hurried, lists an advertiser whose excluded phrase stands in one of the request's terms.
+- No reply lists an advertiser twice.
+- Every ad that a search finds has its real score, the list is in order, and the points that explain a score add up to it.
+- The steps that a search counts never pass the request's allowance, or the server's.
+
+The compiler also checks that a reply is worked out from the request, the catalog and the allowance alone.
+
+Only tested, mostly against a separate model that scores every ad:
+- Reading the catalog and the request, splitting text into words, and pairing a page's terms with keywords.
+- Copying a search's ads, scores, terms and status into the reply, and writing that as JSON that fits in a datagram.
+- That searches finish, that they skip hopeless ads, and that all of their work is counted as steps.
+- Whom the server answers, what it drops under overload, and how it starts and stops.
+
+Indexes and sums that aren't proved safe are checked at run time. One that failed in a search would end only that request.
