@@ -51,8 +51,6 @@ pub proof fn only_one_list_is_right(catalog: Catalog, page: Page, count: Int, a:
 
   prove every hit in a { accounts_for(b, count, hit) }
   prove every hit in b { accounts_for(a, count, hit) }
-
-  shortlist.agree_up_to(a, b, count, min(a.size, b.size))
 }
 
 pub fn best_ads(index: Index, page: Page, count: Size, allowance: Size) -> Outcome {

@@ -36,27 +36,6 @@ pub spec fn accounts_for(hits: [Hit], capacity: Int, hit: Hit) -> Bool {
   }) or (hits.size == capacity and every held in hits { outranks(held, hit) })
 }
 
-// If two lists account for each other's hits, they can't differ at any place.
-pub proof fn agree_up_to(a: [Hit], b: [Hit], capacity: Int, end: Int) {
-  require a.size <= capacity, is_ranked(a), has_no_advertiser_twice(a)
-  require b.size <= capacity, is_ranked(b), has_no_advertiser_twice(b)
-  require every hit in a { accounts_for(b, capacity, hit) }
-  require every hit in b { accounts_for(a, capacity, hit) }
-  require every x in a {
-    every y in b {
-      if x.ad == y.ad { x == y }
-    }
-  }
-
-  require 0 <= end <= min(a.size, b.size)
-  claim every place in 0..end { a[place] == b[place] }
-  claim if end < a.size { end < b.size and not outranks(a[end], b[end]) }
-  claim if end < b.size { end < a.size and not outranks(b[end], a[end]) }
-  decreases end
-
-  if end > 0 { agree_up_to(a, b, capacity, end - 1) }
-}
-
 pub fn new(capacity: Size) -> Shortlist {
   require capacity >= 1
 

@@ -25,38 +25,18 @@ proof fn within_total(page: Page, keywords: [Keyword], ceilings: [Int]) {
   }
 }
 
-// An unseen ad's entry is in the part of the list that's left, so it's no heavier than the next
-// one. If it's earlier in the catalog than that one, it has to be lighter.
-proof fn entry_is_unread(walk: Walk, at: Size, keyword: Keyword, term: Size) {
-  require at < walk.index.catalog.ads.size, not walk.seen.has(at)
-  require walk.index.catalog.ads[at].keywords.has(keyword)
-  require walk.page.positions.get(keyword.id) == term
-  claim walk.depths[term] < list_of(walk.index, walk.page, term).size
-  claim walk.page.worth(keyword) <= walk.term_ceilings[term]
-  claim if at < list_of(walk.index, walk.page, term)[walk.depths[term]].ad {
-    walk.page.worth(keyword) < walk.term_ceilings[term]
-  }
-}
-
+// An unseen ad's entries are all in the unread parts of their lists, so none is heavier than its
+// list's next one.
 proof fn unseen_is_under_ceiling(walk: Walk, at: Size) {
   require at < walk.index.catalog.ads.size, not walk.seen.has(at)
   claim walk.page.relevance(walk.index.catalog.ads[at].keywords) <= walk.ceiling
 
   keywords = walk.index.catalog.ads[at].keywords
-  prove every keyword in keywords {
-    if walk.page.positions.get(keyword.id) is some(term) {
-      walk.page.worth(keyword) <= walk.term_ceilings[term]
-    }
-  } by {
-    if walk.page.positions.get(keyword.id) is some(term) {
-      entry_is_unread(walk, at, keyword, term)
-    }
-  }
-
   within_total(walk.page, keywords, walk.term_ceilings)
 }
 
-// An unseen ad that's earlier than some list's next one falls at least a point short on that term.
+// An unseen ad that's earlier than some list's next one falls at least a point short on that term,
+// since equal weights are listed in the catalog's order.
 proof fn earlier_is_below_ceiling(walk: Walk, at: Size, short: Size) {
   require at < walk.index.catalog.ads.size, not walk.seen.has(at)
   require short < walk.depths.size, walk.depths[short] < list_of(walk.index, walk.page, short).size
@@ -65,15 +45,5 @@ proof fn earlier_is_below_ceiling(walk: Walk, at: Size, short: Size) {
 
   keywords = walk.index.catalog.ads[at].keywords
   lowered = walk.term_ceilings.with_item_at(short, walk.term_ceilings[short] - 1)
-  prove every keyword in keywords {
-    if walk.page.positions.get(keyword.id) is some(term) {
-      walk.page.worth(keyword) <= lowered[term]
-    }
-  } by {
-    if walk.page.positions.get(keyword.id) is some(term) {
-      entry_is_unread(walk, at, keyword, term)
-    }
-  }
-
   within_total(walk.page, keywords, lowered)
 }
