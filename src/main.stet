@@ -10,10 +10,10 @@ import net
 import serving
 import tasks
 import server/config
-import ./answer
+import ./plain/answer
 import ./backlog as backlogs { Backlog }
-import ./catalog
-import ./index as indexes { Index }
+import ./plain/catalog
+import ./plain/index as indexes { Index }
 
 // No datagram is larger, so a request that's too long gets a refusal and not silence.
 const max_datagram_size = 65_535

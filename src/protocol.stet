@@ -1,11 +1,13 @@
 // What goes over the wire. A request is one datagram of JSON, and so is its reply.
 import json { Json }
-import ./page { PageWeight }
 
 pub const max_request_size = 4096
 
 pub type RequestId = Text where it.size <= 64
 pub type Count = Int where 1 <= it <= 10
+
+// A term of weight 0 adds to no score, but exclusions still see it.
+pub type PageWeight = Int where 0 <= it <= 1000
 
 pub data Request is Json {
   id: RequestId?,  // comes back in the reply, since datagrams can be lost or reordered

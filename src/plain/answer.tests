@@ -1,6 +1,7 @@
 // Compares replies with a model that scores every ad, and that shares no code with the server.
 import random
-import ./catalog as catalogs { AdEntry, AdvertiserEntry }
+import ../entry as entries { AdEntry, AdvertiserEntry }
+import ./catalog as catalogs
 import ./index as indexes
 
 data Case { advertisers: List<AdvertiserEntry>, request: Request }
@@ -134,7 +135,7 @@ test "ads that can't win are skipped, even if they tie with the winners" {
 test "the largest reply fits in a datagram" {
   filler = each("", "\u{7f}", "\u{2028}", "<", "/", "\"", "\u{1}")
   var request = Request { id: none, terms: Map(), count: 10, allowance: none }
-  var keywords = Map<Text, catalogs.Weight>(), size = json.encode(request).size - 1
+  var keywords = Map<Text, entries.Weight>(), size = json.encode(request).size - 1
   for number in 0..1000 {
     term = number.to_radix(36, 1) + filler.repeat(30)
     size += json.quote(term).size + ":9,".size

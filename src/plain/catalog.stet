@@ -1,20 +1,9 @@
 // The advertisers and their ads, as read from the operator's file.
-import json { Json }
-import ./phrase { Phrase }
-
-const max_keywords_per_ad = 1000
-const max_phrase_words = 32
-
-// The size and the characters are limited so that a whole list of ads fits in one datagram.
-pub type Name = Text
-  where 1 <= it.size <= 64 and it.bytes.all(b => b >= ' '),
-    "must have 1 to 64 bytes, and no control characters"
-
-pub type Weight = Int where 1 <= it <= 1000
-
-// One line of the file.
-pub data AdvertiserEntry is Json { advertiser: Name, excluded: List<Text> = [], ads: List<AdEntry> }
-pub data AdEntry { id: Name, keywords: Map<Text, Weight> }
+import json
+import ../entry {
+  AdEntry, AdvertiserEntry, BadLine, Name, Problem, Weight, max_keywords_per_ad, max_phrase_words,
+}
+import ../phrase { Phrase }
 
 // Each different phrase has a number, so that a search compares no text.
 pub type KeywordId = u32
@@ -57,31 +46,6 @@ pub spec fn is_keyword_list(keywords: [Keyword], id_count: Int) -> Bool {
 }
 
 pub fn empty() -> Catalog { Catalog {} }
-
-pub type Problem =
-  | repeated_advertiser(Text)
-  | repeated_ad(Text)
-  | too_many_keywords(ad: Text)
-  | bad_phrase(Text)
-  | bad_json(json.Error)
-
-Problem is Shown {
-  fn text(self) -> LogLine {
-    match self {
-      :repeated_advertiser(name) => "the advertiser {name} is listed twice"
-      :repeated_ad(id) => "the ad {id} is listed twice"
-      :too_many_keywords(ad) => "the ad {ad} has over {max_keywords_per_ad} keywords"
-      :bad_phrase(text) => "the phrase {text} must have 1 to {max_phrase_words} words"
-      :bad_json(e) => "{e}"
-    }
-  }
-}
-
-pub data BadLine { number: Int, problem: Problem }
-
-BadLine is Shown {
-  fn text(self) -> LogLine { "line {@number} of the catalog: {@problem}" }
-}
 
 // One bad line fails the whole file. An unknown field is bad too, since it may be a misspelled
 // `excluded`.

@@ -2,7 +2,7 @@
 import ./catalog { Catalog }
 import ./index { Index }
 import ./page { Page }
-import ./shortlist { Hit, Shortlist, accounts_for, has_no_advertiser_twice, is_ranked }
+import ../shortlist { Hit, Shortlist, accounts_for, has_no_advertiser_twice, is_ranked }
 import ./walk as walks
 
 pub data Outcome { hits: List<Hit>, is_complete: Bool, steps: Size }

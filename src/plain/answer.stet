@@ -3,10 +3,10 @@ import json
 import ./catalog { Catalog }
 import ./index { Index }
 import ./page as pages { Page, has_run }
-import ./phrase
-import ./protocol { ListedAd, Listing, Reply, Request }
+import ../phrase
+import ../protocol { ListedAd, Listing, Reply, Request }
 import ./search
-import ./shortlist { Hit }
+import ../shortlist { Hit }
 
 // This sees no sender, clock or earlier request, so nothing about the reader can change a reply.
 pub fn reply_to(index: Index, max_allowance: Size, datagram: [u8]) -> Text? uses nothing {

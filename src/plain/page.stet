@@ -1,9 +1,8 @@
 // A request's terms in the catalog's numbering, and what they make each ad worth.
-import ./catalog { Ad, Advertiser, Catalog, Keyword, KeywordId, Weight }
-import ./phrase { Phrase }
-
-// A term of weight 0 adds to no score, but exclusions still see it.
-pub type PageWeight = Int where 0 <= it <= 1000
+import ./catalog { Ad, Advertiser, Catalog, Keyword, KeywordId }
+import ../entry { Weight }
+import ../phrase { Phrase }
+import ../protocol { PageWeight }
 
 // `text` is spelled as it was in the request.
 pub data Term { text: Text, keyword: KeywordId, weight: Weight }

@@ -25,7 +25,7 @@ test "a term that's spelled twice counts once, at the greater weight" {
 
 fn excludes(excluded: Str, terms: [Text]) -> Bool {
   var catalog = catalogs.empty()
-  catalog.add(catalogs.AdvertiserEntry { advertiser: "x", excluded: [excluded], ads: [] })
+  catalog.add(entry.AdvertiserEntry { advertiser: "x", excluded: [excluded], ads: [] })
   new(catalog, Map.of(terms, term => (term, 0))).is_excluded_by(catalog.advertisers[0])
 }
 

@@ -1,6 +1,7 @@
 // For each keyword, the ads that have it, heaviest first. So one entry's weight is a ceiling for
 // all the entries after it.
-import ./catalog { Catalog, Weight }
+import ../entry { Weight }
+import ./catalog { Catalog }
 
 // `ad` is a position in the catalog.
 pub data Entry { ad: Size, weight: Weight }
