@@ -1,0 +1,134 @@
+// A list of numbers that each take the same number of bits, which is as few as the largest needs.
+import parallel
+
+// Up to this width, one load of eight bytes covers a number wherever it starts.
+pub type Width = Int where 1 <= it <= 56
+
+pub type Packed {
+  pub readonly width: Width,
+  pub readonly size: Size = 0,
+  bytes: List<u8> = List.filled(padding, u8(0)),  // Every bit after the last number is 0.
+}
+
+// Any number can be read or written as part of a whole word.
+const padding = 16
+
+// The numbers that a core packs at a time. They fill whole words at any width.
+const batch_size = 1 << 16
+
+pub fn width_of(largest: Size) -> Width { max(u64(largest).bit_width(), 1) }
+
+fn byte_count(size: Size, width: Width) -> Size { size * width / 8 + padding }
+
+pub fn new(width: Width) -> Packed { Packed { width } }
+
+pub fn of(numbers: [Size]) -> Packed {
+  var packed = new(width_of(numbers.max() else 0))
+  packed.extend_by(numbers.size, at => numbers[at])
+  packed
+}
+
+// Calls `number_at` on every core.
+pub inline fn filled_by(size: Size, width: Width, number_at: pure fn(Size) -> Size) -> Packed {
+  var bytes = List.filled(byte_count(size, width), u8(0))
+  parallel.parts(edit bytes, batch_bounds(size, width), (batch, edit part) => {
+    first = batch * batch_size
+    pack(edit part, 0, width, min(batch_size, size - first), at => number_at(first + at))
+  })
+
+  Packed { width, size, bytes }
+}
+
+fn batch_bounds(size: Size, width: Width) -> List<Int> {
+  List.filled_by(size.ceil_div(batch_size), batch => batch * batch_size * width / 8)
+    + [byte_count(size, width)]
+}
+
+// Writes `count` numbers from the bit `start` on, a whole word at a time.
+inline fn pack(
+  edit bytes: [u8],
+  start: Size,
+  width: Width,
+  count: Size,
+  number_at: fn(Size) -> Size,
+) {
+  var at = start / 8, used = start % 8, word = u64(bytes[start / 8]), all: u64 = 0
+  for i in 0..count {
+    number = u64(number_at(i))
+    all |= number
+    word |= number <<% used
+    used += width
+    if used >= 64 {
+      bytes.store_le64(at, word)
+      at += 8
+      used -= 64
+      word = number >> (width - used)
+    }
+  }
+
+  if used > 0 { bytes.store_le64(at, word) }
+  if (all >> width) != 0 { panic("a number is too wide for its list") }
+}
+
+pub inline fn Packed.at(self, at: Size) -> Size {
+  require at < @size
+
+  bit = at * @width
+  Int((@bytes.load_le64(bit >> 3) >> (bit & 7)) & ((u64(1) << @width) - 1))
+}
+
+pub inline fn Packed.prefetch(self, at: Size) { @bytes.prefetch((at * @width) >> 3) }
+
+// Whether the numbers from `start` to `end`, which must be in order, have this one.
+pub fn Packed.has_in_order(self, start: Size, end: Size, number: Size) -> Bool {
+  at = @first_at_least(start, end, number)
+  at < end and @at(at) == number
+}
+
+// Returns `end` if there's none. The numbers from `start` to `end` must be in order.
+pub fn Packed.first_at_least(self, start: Size, end: Size, number: Size) -> Size {
+  var low = start, count = end - start
+  while count > 1 {
+    half = count / 2
+    low += half * Int(@at(low + half - 1) < number)
+    count -= half
+  }
+
+  low + Int(count == 1 and @at(low) < number)
+}
+
+pub fn Packed.reserve(edit self, more: Size) {
+  @bytes.reserve_exact(byte_count(@size + more, @width) - @bytes.size)
+}
+
+// Empties the list, and keeps its memory for numbers of another width.
+pub fn Packed.reset(edit self, width: Width) {
+  @bytes.clear()
+  @bytes.grow_to(padding, 0)
+  (@width, @size) = (width, 0)
+}
+
+pub inline fn Packed.extend_by(edit self, count: Size, number_at: fn(Size) -> Size) {
+  @bytes.grow_to(byte_count(@size + count, @width), 0)
+  pack(edit @bytes, @size * @width, @width, count, number_at)
+  @size += count
+}
+
+// The list gets wider if `more` is.
+pub fn Packed.append(edit self, more: Packed) {
+  if more.width > @width {
+    var wider = new(more.width)
+    wider.append(self)
+    self = wider
+  }
+
+  if more.width < @width { return @extend_by(more.size, at => more.at(at)) }
+
+  // At one width, the bits can be copied seven bytes at a time.
+  @bytes.grow_to(byte_count(@size + more.size, @width), 0)
+  pack(edit @bytes, @size * @width, 56, (more.size * @width).ceil_div(56), at => {
+    Int(more.bytes.load_le64(at * 7) & ((1 << 56) - 1))
+  })
+
+  @size += more.size
+}
