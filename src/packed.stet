@@ -28,6 +28,17 @@ pub fn of(numbers: [Size]) -> Packed {
   packed
 }
 
+// Begins with 0, and so has one number more than `counts`.
+pub fn running_totals(counts: [u16]) -> Packed {
+  var packed = new(width_of(counts.sum(count => Int(count)))), total: Size = 0
+  packed.extend_by(counts.size + 1, at => {
+    if at > 0 { total += counts[at - 1] }
+    total
+  })
+
+  packed
+}
+
 // Calls `number_at` on every core.
 pub inline fn filled_by(size: Size, width: Width, number_at: pure fn(Size) -> Size) -> Packed {
   var bytes = List.filled(byte_count(size, width), u8(0))

@@ -1,0 +1,79 @@
+// Every ad's keywords, in the catalog's order. Each is split in two. Its sketch is 16 bits, which
+// are enough to put a ceiling on an ad's score. Its detail is the rest, which a search seldom
+// needs.
+import ./dictionary { Id }
+import ./entry { Weight }
+import ./packed { Packed }
+
+// A keyword's bucket is the low bits of its number.
+pub const bucket_bits = 12
+pub const bucket_count = 1 << bucket_bits
+
+// The catalog's weights are ranked, heaviest first, and the ranks are divided into this many
+// grades.
+pub const grade_bits = 4
+pub const grade_count = 1 << grade_bits
+
+// The sketches are followed by this many that are no ad's, so that a vector can load any of them.
+pub const spare_sketches = 32
+
+pub data Keyword { id: Id, rank: Size }
+
+pub type Keywords {
+  pub readonly weights: List<Weight>,  // for each rank
+  pub readonly starts: Packed,         // where each ad's keywords begin, and where the last's end
+  pub readonly sketches: List<u16>,    // a bucket, and then a grade
+  details: Packed,                     // the rest of the number, and then the rest of the rank
+  fine_bits: Size,                     // how many bits of a rank its grade leaves out
+}
+
+// While the catalog is being read, its weights can't be ranked, so a keyword is kept as one number.
+pub const weight_bits = 10
+
+pub inline fn joined(id: Id, weight: u16) -> Size { (Int(id) << weight_bits) | weight }
+
+// `all` has each keyword as `joined` gives it, and `counts` says how many each ad has.
+pub fn new(take all: Packed, counts: [u16], take weights: List<Weight>) -> Keywords {
+  weights.sort_by_int(weight => -weight)
+  var ranks = [u16(0); 1 << weight_bits]
+  for rank, weight in weights { ranks[weight] = u16(rank) }
+  fine_bits = max(packed.width_of(max(weights.size - 1, 0)) - grade_bits, 0)
+
+  var sketches = List.filled(all.size + spare_sketches, u16(0))
+  sketches[..all.size].parallel_chunks(1 << 16, (first, edit chunk) => {
+    for at in 0..chunk.size {
+      keyword = all.at(first + at)
+      bucket = (keyword >> weight_bits) % bucket_count
+      chunk[at] = u16(bucket << grade_bits) | (ranks[keyword % ranks.size] >> fine_bits)
+    }
+  })
+
+  width = max(max(all.width - weight_bits - bucket_bits, 0) + fine_bits, 1)
+  fine_mask = (1 << fine_bits) - 1
+  details = packed.filled_by(all.size, width, at => {
+    keyword = all.at(at)
+    ((keyword >> (weight_bits + bucket_bits)) << fine_bits)
+      | (ranks[keyword % ranks.size] & fine_mask)
+  })
+
+  Keywords { weights, starts: packed.running_totals(counts), sketches, details, fine_bits }
+}
+
+pub inline fn bucket_of(sketch: u16) -> Size { sketch >> grade_bits }
+pub inline fn grade_of(sketch: u16) -> Size { sketch % grade_count }
+
+pub inline fn Keywords.ad_count(self) -> Size { @starts.size - 1 }
+
+pub inline fn Keywords.at(self, at: Size) -> Keyword {
+  sketch = @sketches[at]
+  detail = @details.at(at)
+  Keyword {
+    id: Id(((detail >> @fine_bits) << bucket_bits) | bucket_of(sketch)),
+    rank: (grade_of(sketch) << @fine_bits) | (detail & ((1 << @fine_bits) - 1)),
+  }
+}
+
+pub inline fn Keywords.prefetch_detail(self, at: Size) { @details.prefetch(at) }
+
+// The heaviest weight in a grade, or 0 if it has none.
+pub fn Keywords.grade_ceiling(self, grade: Size) -> Int { @weights.get(grade << @fine_bits) else 0 }
