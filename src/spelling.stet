@@ -56,6 +56,10 @@ pub inline fn span(text: [u8], start: Size, end: Size) -> Span {
   Span { start, end, hash: hash_row(row_at(text, start, end - start)) }
 }
 
+pub fn Span.is_same_phrase(self, other: Span, text: [u8]) -> Bool {
+  @hash == other.hash and text[@start..@end] == text[other.start..other.end]
+}
+
 pub fn Span.word_count(self, text: [u8]) -> Size {
   if @start == @end { 0 } else { 1 + text[@start..@end].count(byte => byte == ' ') }
 }

@@ -1,0 +1,55 @@
+// Each different phrase has a number, so that a search compares no text.
+import ./dictionary { Dictionary, Id, absent }
+import ./spelling { Span }
+
+pub data Vocabulary {
+  keywords: Dictionary,
+  topics: Dictionary,       // what any advertiser has excluded
+  longest_topic: Size = 0,  // in words
+}
+
+// While the catalog is read, the cores share one vocabulary. Which number a phrase gets depends on their timing, and no reply
+// depends on that.
+pub locked port Numbering = Vocabulary { find_all, add_all, hand_over }
+
+pub type Kind = keyword | topic
+
+fn Vocabulary.find_all(self, kind: Kind, text: [u8], spans: [Span], edit ids: [Id]) {
+  match kind {
+    :keyword => @keywords.find_all(text, spans, edit ids)
+    :topic => @topics.find_all(text, spans, edit ids)
+  }
+}
+
+fn Vocabulary.add_all(edit self, kind: Kind, text: [u8], spans: [Span]) -> List<Id> {
+  if kind is :keyword { return @keywords.add_all(text, spans) }
+  for span in spans { @longest_topic = max(@longest_topic, span.word_count(text)) }
+  @topics.add_all(text, spans)
+}
+
+fn Vocabulary.hand_over(edit self) -> Vocabulary { replace(edit self, new(0)) }
+
+pub fn new(seed: u64) -> Vocabulary {
+  Vocabulary { keywords: dictionary.new(seed), topics: dictionary.new(seed) }
+}
+
+// Cores look phrases up side by side, and a few at a time, so that one with new phrases to add
+// doesn't wait long for the lock.
+const lookups_per_lock = 512
+
+pub fn number_all(kind: Kind, text: [u8], spans: [Span]) -> List<Id> {
+  var ids = List.filled(spans.size, absent)
+  for first in 0..spans.size by lookups_per_lock {
+    end = min(first + lookups_per_lock, spans.size)
+    Numbering.find_all(kind, text, spans[first..end], edit ids[first..end])
+  }
+
+  var missing = List<Size>()
+  for at, id in ids {
+    if id == absent { missing.push(at) }
+  }
+
+  if missing.is_empty() { return ids }
+  for at, id in Numbering.add_all(kind, text, missing.map(at => spans[at])) { ids[missing[at]] = id }
+  ids
+}
