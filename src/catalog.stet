@@ -27,7 +27,10 @@ fn total(sizes: [u8]) -> Size { sizes.sum(size => Int(size)) }
 
 pub fn ad_ids(take ads: Ads) -> AdIds {
   var marks: List<Size> = [0]
-  for sizes in ads.id_sizes.chunks(ids_per_mark) { marks.push(marks[marks.size - 1] + total(sizes)) }
+  for sizes in ads.id_sizes.chunks(ids_per_mark) {
+    marks.push(marks[marks.size - 1] + total(sizes))
+  }
+
   AdIds { text: ads.ids, sizes: ads.id_sizes, marks }
 }
 

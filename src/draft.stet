@@ -17,7 +17,7 @@ pub data Draft {
   exclusions: List<Span> = [],
   ads: Ads = Ads {},
   keywords: List<Span> = [],
-  weights: List<u16> = [],   // for each keyword
+  weights: List<u16> = [],    // for each keyword
   bad_line: BadLine? = none,  // The draft ends here, and may have part of this line.
 }
 

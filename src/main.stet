@@ -5,15 +5,14 @@
 import addr
 import cli
 import cores
-import io
 import net
 import serving
 import tasks
 import server/config
-import ./plain/answer
+import ./answer
 import ./backlog as backlogs { Backlog }
-import ./plain/catalog
-import ./plain/index as indexes { Index }
+import ./index as indexes { Index }
+import ./loading
 
 // No datagram is larger, so a request that's too long gets a refusal and not silence.
 const max_datagram_size = 65_535
@@ -85,7 +84,7 @@ fn Server.serve(self, socket: net.Socket) {
 fn main() {
   Options { listen: address, catalog: file, allowance, max_wait, trust } =
     cli.read<Options>("best-ads")
-  index = indexes.new(catalog.parse(io.read(file.path())))
+  index = indexes.new(loading.load(file.path(), u64(Random.below(Int.max_value()))))
   server = Server { index, allowance, max_wait, trusted: trust }
   _serving = serving.begin()
 
@@ -93,7 +92,7 @@ fn main() {
   cores.each(config.core_count(address.port, at_most: 256), core => {
     socket = net.listen_udp(address.host, address.port)
     if core == 0 {
-      Console.line("listening on {address} with {server.index.catalog.ads.size} ads")
+      Console.line("listening on {address} with {server.index.catalog.ad_count()} ads")
     }
 
     tasks.cancel_when(() => server.serve(socket), () => { _ = Signal.wait_for_term() })

@@ -53,6 +53,11 @@ pub fn Shortlist.is_within_reach(self, score: Int, ad: Size) -> Bool {
   @hits.size < @capacity or beats(score, ad, @hits[@capacity - 1])
 }
 
+// No ad that scores less than this can make the list.
+pub fn Shortlist.lowest_score(self) -> Int {
+  if @hits.size < @capacity { 0 } else { @hits[@capacity - 1].score }
+}
+
 pub fn Shortlist.offer(edit self, hit: Hit) {
   proved require every held in @hits { held.ad != hit.ad }
   claim @capacity == old @capacity

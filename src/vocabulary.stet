@@ -8,8 +8,8 @@ pub data Vocabulary {
   longest_topic: Size = 0,  // in words
 }
 
-// While the catalog is read, the cores share one vocabulary. Which number a phrase gets depends on their timing, and no reply
-// depends on that.
+// While the catalog is read, the cores share one vocabulary. Which number a phrase gets depends on
+// their timing, and no reply depends on that.
 pub locked port Numbering = Vocabulary { find_all, add_all, hand_over }
 
 pub type Kind = keyword | topic
@@ -50,6 +50,9 @@ pub fn number_all(kind: Kind, text: [u8], spans: [Span]) -> List<Id> {
   }
 
   if missing.is_empty() { return ids }
-  for at, id in Numbering.add_all(kind, text, missing.map(at => spans[at])) { ids[missing[at]] = id }
+  for at, id in Numbering.add_all(kind, text, missing.map(at => spans[at])) {
+    ids[missing[at]] = id
+  }
+
   ids
 }

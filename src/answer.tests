@@ -1,8 +1,8 @@
 // Compares replies with a model that scores every ad, and that shares no code with the server.
 import random
-import ../entry as entries { AdEntry, AdvertiserEntry }
-import ./catalog as catalogs
+import ./entry as entries { AdEntry, AdvertiserEntry }
 import ./index as indexes
+import ./loading
 
 data Case { advertisers: List<AdvertiserEntry>, request: Request }
 
@@ -37,9 +37,11 @@ fn some_case(seed: u64) -> Case {
   Case { advertisers, request }
 }
 
-fn Case.index(self) -> Index {
-  indexes.new(catalogs.parse(@advertisers.map(entry => json.encode(entry)).join("\n")))
+fn index_of(advertisers: [AdvertiserEntry]) -> Index {
+  indexes.new(loading.parse(advertisers.map(entry => json.encode(entry)).join("\n"), 1))
 }
+
+fn Case.index(self) -> Index { index_of(@advertisers) }
 
 // Every ad that matches the page and may be shown on it, in the catalog's order.
 fn Case.eligible_ads(self) -> List<ListedAd> {
@@ -113,13 +115,13 @@ test "wherever a search is cut short, it says so and lists only what may be show
 
 // A thousand advertisers each have one ad for tea.
 fn tea_shops(weight_of: fn(Int) -> Int) -> Index {
-  var catalog = catalogs.empty()
+  var catalog = List<AdvertiserEntry>()
   for number in 0..1000 {
     ad = AdEntry { id: "tea", keywords: Map.of_pairs([("tea", weight_of(number))]) }
-    catalog.add(AdvertiserEntry { advertiser: "{number}", ads: [ad] })
+    catalog.push(AdvertiserEntry { advertiser: "{number}", ads: [ad] })
   }
 
-  indexes.new(catalog)
+  index_of(catalog)
 }
 
 test "ads that can't win are skipped, even if they tie with the winners" {
@@ -144,13 +146,13 @@ test "the largest reply fits in a datagram" {
     keywords[term] = 1000
   }
 
-  var catalog = catalogs.empty()
+  var catalog = List<AdvertiserEntry>()
   for number in 0..10 {
     name = "{number}".pad_end(64, '"')
-    catalog.add(AdvertiserEntry { advertiser: name, ads: [AdEntry { id: name, keywords }] })
+    catalog.push(AdvertiserEntry { advertiser: name, ads: [AdEntry { id: name, keywords }] })
   }
 
-  listing = ask_unhurried(indexes.new(catalog), request)
+  listing = ask_unhurried(index_of(catalog), request)
   expect listing.ads.size == 10 and listing.ads[9].terms.size == keywords.size
   expect json.encode(Reply.complete(listing)).size <= 65_507
 }

@@ -1,0 +1,38 @@
+// Turns a datagram into its reply.
+import json
+import ./catalog as catalogs { Catalog }
+import ./index { Index }
+import ./page as pages { Page }
+import ./protocol { ListedAd, Listing, Reply, Request }
+import ./search
+import ./shortlist { Hit }
+
+// This sees no sender, clock or earlier request, so nothing about the reader can change a reply.
+pub fn reply_to(index: Index, max_allowance: Size, datagram: [u8]) -> Text? uses nothing {
+  if not protocol.deserves_reply(datagram) { return none }
+  request = protocol.read_request(datagram) catch refusal {
+    return json.encode(Reply.refused(refusal))
+  }
+
+  json.encode(answer(index, max_allowance, request))
+}
+
+fn answer(index: Index, max_allowance: Size, request: Request) -> Reply {
+  page = pages.new(index.catalog.vocabulary, request.terms)
+  allowance = min(request.allowance else max_allowance, max_allowance)
+  outcome = search.best_ads(index, page, request.count, allowance)
+  ads = outcome.hits.map(hit => listed(index.catalog, request, page, hit))
+  listing = Listing { id: request.id, ads, steps: outcome.steps }
+  if outcome.is_complete { :complete(listing) } else { :best_so_far(listing) }
+}
+
+fn listed(catalog: Catalog, request: Request, page: Page, hit: Hit) -> ListedAd {
+  ListedAd {
+    advertiser: catalog.advertisers[hit.advertiser].name,
+    ad: catalog.ad_ids.at(hit.ad),
+    score: hit.score,
+    terms: Map.of(page.explain(catalog.keywords, hit.ad), share => {
+      (request.terms.key_at(page.terms[share.term].position), share.points)
+    }),
+  }
+}

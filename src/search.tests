@@ -1,0 +1,84 @@
+// Compares whole replies, steps included, with those of the plain search.
+import json
+import random
+import ./answer
+import ./entry { AdEntry, AdvertiserEntry }
+import ./index as indexes
+import ./loading
+import ./plain/answer as plain_answer
+import ./plain/catalog as plain_catalog
+import ./plain/index as plain_index
+import ./protocol { Reply, Request }
+
+// Few different weights make ties common, among both scores and urgencies.
+data Shape { word_count: Int, weight_count: Int, weight_step: Int }
+
+fn some_shape(edit rng: random.Rng) -> Shape {
+  (weight_count, weight_step) = [(1, 1), (2, 500), (4, 1), (10, 100), (1000, 1)][rng.below(5)]
+  Shape { word_count: [3, 12, 60, 200][rng.below(4)], weight_count, weight_step }
+}
+
+fn Shape.word(self, edit rng: random.Rng) -> Text { "w{rng.below(1 + rng.below(@word_count))}" }
+
+fn Shape.weighted_words(self, edit rng: random.Rng, most: Int) -> Map<Text, Int> {
+  var words = Map<Text, Int>()
+  for _ in 0..rng.below(most + 1) {
+    words.put(@word(edit rng), @weight_step * (1 + rng.below(@weight_count)))
+  }
+
+  words
+}
+
+fn Shape.catalog(self, edit rng: random.Rng) -> Text {
+  most_ads = [1, 5, 40][rng.below(3)]
+  most_keywords = [2, 6, 40][rng.below(3)]
+  lines = List.filled_by(1 + rng.below(400 / most_ads), number => {
+    ads = List.filled_by(rng.below(most_ads + 1), id => {
+      var ad = AdEntry { id: "{id}", keywords: Map() }
+      for word, weight in @weighted_words(edit rng, most_keywords) { ad.keywords[word] = weight }
+      ad
+    })
+
+    excluded = List.filled_by(rng.below(3), _ => "topic {rng.below(8)}")
+    json.encode(AdvertiserEntry { advertiser: "{number}", excluded, ads })
+  })
+
+  lines.join("\n")
+}
+
+fn Shape.request(self, edit rng: random.Rng) -> Request {
+  var request = Request { id: none, terms: Map(), count: 1 + rng.below(10), allowance: none }
+  for word, weight in @weighted_words(edit rng, [3, 10, 150][rng.below(3)]) {
+    request.terms[word] = weight
+  }
+
+  for _ in 0..rng.below(3) { request.terms["the topic {rng.below(8)}"] = 0 }
+  request
+}
+
+fn expect_same_replies(seed: u64) {
+  var rng = random.new(seed)
+  shape = some_shape(edit rng)
+  contents = shape.catalog(edit rng)
+  fast = indexes.new(loading.parse(contents, seed))
+  plain = plain_index.new(plain_catalog.parse(contents))
+  for _ in 0..4 {
+    request = json.encode(shape.request(edit rng))
+    unhurried = plain_answer.reply_to(plain, 1 << 56, request) else panic("no reply")
+    expect answer.reply_to(fast, 1 << 56, request) == unhurried
+
+    :complete(listing) = json.decode<Reply>(unhurried) else panic("the search didn't finish")
+    steps = listing.steps
+    for allowance in [steps, max(steps - 1, 0), rng.below(steps + 1), rng.below(steps / 8 + 1)] {
+      expect answer.reply_to(fast, allowance, request)
+        == plain_answer.reply_to(plain, allowance, request)
+    }
+  }
+}
+
+test "a reply is the plain search's, byte for byte, at any allowance" {
+  set_time_limit(120s)
+  for seed in 0..300 { expect_same_replies(u64(seed)) }
+}
+
+test "so it is in any other catalog" (seed: u64) { expect_same_replies(seed) }
