@@ -1,8 +1,11 @@
 // Some whole lines of the catalog, checked and taken apart, with their phrases not yet numbered.
+part draft_scanning
+
 import json
 import ./entry {
   AdEntry, AdvertiserEntry, BadLine, Name, Problem, max_keywords_per_ad, max_phrase_words,
 }
+import ./scanner { Repeats, Unusual, accept_name, begin, begin_string, has_more, need }
 import ./spelling { Span }
 
 // `line` counts from the first of the draft's lines, which is 1.
@@ -24,11 +27,14 @@ pub data Draft {
 // Reads the lines from `start` to `end` of `text`.
 pub fn read(take text: List<u8>, start: Size, end: Size) -> Draft {
   text.truncate(end)
+  text.push('\n')
   text.extend(spelling.blank())
-  var draft = Draft { text }, at = start
+  var draft = Draft { text }, checks = Checks {}, at = start
   while at < end {
-    line_end = at + draft.text[at..end].find_or_end('\n')
     draft.line_count += 1
+    if draft.scan_line(edit checks, edit at) { continue }
+
+    line_end = at + draft.text[at..].find_or_end('\n')
     draft.decode_line(at, line_end) catch problem {
       draft.bad_line = BadLine { number: draft.line_count, problem }
       break

@@ -1,0 +1,138 @@
+// Reads the usual kinds of JSON token in place. For anything else, right or wrong, these fail with
+// Unusual, and the caller leaves the input to the json package.
+//
+// Each function moves `at` past what it read. The input is one line of `text`, which has a line
+// break and a row of other bytes after it. No function moves past a line break.
+import json
+import masks
+import ./spelling { Span, row_size }
+
+pub data Unusual {}
+
+pub inline fn skip_space(text: [u8], edit at: Size) {
+  while text[at] is ' ' | '\t' | '\r' { at += 1 }
+}
+
+// Returns false if the next token is another.
+pub inline fn accept(text: [u8], edit at: Size, token: u8) -> Bool {
+  if text[at] != token {
+    skip_space(text, edit at)
+    if text[at] != token { return false }
+  }
+
+  at += 1
+  if text[at] == ' ' { at += 1 }
+  true
+}
+
+pub inline fn need(text: [u8], edit at: Size, token: u8) fails Unusual {
+  if not accept(text, edit at, token) { fail Unusual {} }
+}
+
+// Reads the start of a list or an object, and returns whether it has an item.
+pub inline fn begin(text: [u8], edit at: Size, open: u8, close: u8) -> Bool fails Unusual {
+  need(text, edit at, open)
+  not accept(text, edit at, close)
+}
+
+// Reads what follows an item, and returns whether there's another.
+pub inline fn has_more(text: [u8], edit at: Size, close: u8) -> Bool fails Unusual {
+  if accept(text, edit at, ',') { return true }
+  need(text, edit at, close)
+  false
+}
+
+// Reads a member's name, which is given with its quotes, and the colon after it.
+pub inline fn accept_name(text: [u8], edit at: Size, quoted: Str) -> Bool fails Unusual {
+  skip_space(text, edit at)
+  if text[at..at + quoted.size] != quoted.bytes { return false }
+  at += quoted.size
+  need(text, edit at, ':')
+  true
+}
+
+// Reads up to four digits with no branch on how many there are, since that can't be predicted.
+pub inline fn number(text: [u8], edit at: Size, least: Int, most: Int) -> Int fails Unusual {
+  digits = u64(text.load_le32(at) ^ 0x3030_3030)
+  others = ((digits + 0x7676_7676) | digits) & 0x8080_8080
+  count = (others | (1 << 39)).trailing_zeros() >> 3
+  aligned = (digits << (32 - 8 * count)) & 0x0f0f_0f0f
+  pairs = (aligned * 10 + (aligned >> 8)) & 0x00ff_00ff
+  value = Int((pairs & 0xff) * 100 + (pairs >> 16))
+  has_leading_zero = ((digits & 0xff) == 0) & (count > 1)
+  if (count == 0) | has_leading_zero | (value < least) | (value > most) { fail Unusual {} }
+  at += count
+  value
+}
+
+// Reads the rest of a string if it's a short phrase in the standard spelling, as most are.
+pub inline fn standard_phrase(text: [u8], edit at: Size) -> Span? {
+  row = text[at..at + row_size]
+  spaces = u64(masks.bitmask_x32(k => row[k] == ' '))
+  letters = u64(masks.bitmask_x32(k => (row[k] -% 'a' < 26) | (row[k] -% '0' < 10)))
+  size = (~(spaces | letters)).trailing_zeros()
+
+  // A word has to begin at the start, and after each space.
+  gaps = ((spaces << 1) | 1) & ~letters
+  if size >= row_size or gaps.trailing_zeros() <= size or row[size] != '"' { return none }
+  span = spelling.span(text, at, at + size)
+  at += size + 1
+  span
+}
+
+// Reads the rest of a string if it's short ASCII with no escapes.
+pub inline fn simple_string(text: [u8], edit at: Size) -> Span? {
+  row = text[at..at + row_size]
+  stops = masks.bitmask_x32(k => (i8.wrap(row[k]) < 32) | (row[k] == '"') | (row[k] == '\\'))
+  size = stops.trailing_zeros()
+  if size >= row_size or row[size] != '"' { return none }
+  span = spelling.span(text, at, at + size)
+  at += size + 1
+  span
+}
+
+// Reads the rest of any string.
+pub fn string(text: [u8], edit at: Size) -> Text fails Unusual {
+  start = at
+  var is_simple = true
+  while text[at] != '"' {
+    is_escape = text[at] == '\\'
+    if text[at] < ' ' or (is_escape and text[at + 1] < ' ') { fail Unusual {} }
+    is_simple &= not is_escape
+    at += 1 + Int(is_escape)
+  }
+
+  at += 1
+  if is_simple { return text[start..at - 1].utf8() else fail Unusual {} }
+  json.decode_strict<Text>(text[start - 1..at]) catch _ { fail Unusual {} }
+}
+
+// Reads a string's opening quote.
+pub inline fn begin_string(text: [u8], edit at: Size) fails Unusual {
+  if text[at] != '"' {
+    skip_space(text, edit at)
+    if text[at] != '"' { fail Unusual {} }
+  }
+
+  at += 1
+}
+
+// Notices a phrase that comes twice in a group. It goes by hashes alone, so it may be too wary.
+pub type Repeats { slots: List<Size> = [] }  // 0, or one more than a position in the list of spans
+
+pub fn repeats() -> Repeats { Repeats {} }
+
+// The group is the spans from `first` on. Each call must be given a later group of the same list.
+pub inline fn Repeats.refuse(edit self, spans: [Span], first: Size) fails Unusual {
+  @slots.grow_to(max(1024, 4 * (spans.size - first)), 0)
+  for at in first..spans.size {
+    hash = spans[at].hash
+    var slot = Int(hash.mul_high(u64(@slots.size)))
+    while @slots[slot] > first {
+      if spans[@slots[slot] - 1].hash == hash { fail Unusual {} }
+      slot = if slot == 0 { @slots.size - 1 } else { slot - 1 }
+    }
+
+    @slots[slot] = at + 1
+  }
+}
