@@ -13,7 +13,11 @@ data Bucket { starts: Packed = packed.new(1), entries: Packed = packed.new(1) }
 pub type Index { pub readonly catalog: Catalog, ad_bits: packed.Width, buckets: List<Bucket> }
 
 // One keyword's list, which is `size` of the entries from `start` on.
-pub data Postings { entries: read Packed, start: Size, size: Size }
+pub type Postings { entries: read Packed, start: Size, pub readonly size: Size }
+
+pub fn Index.prefetch_postings(self, keyword: Id) {
+  @buckets[keyword % bucket_count].starts.prefetch(keyword / bucket_count)
+}
 
 pub fn Index.postings(self, keyword: Id) -> Postings {
   bucket = @buckets[keyword % bucket_count]
@@ -26,6 +30,15 @@ pub fn Index.postings(self, keyword: Id) -> Postings {
 }
 
 pub inline fn Postings.at(self, depth: Size) -> Size { @entries.at(@start + depth) }
+
+pub inline fn Postings.prefetch(self, from: Size, to: Size) {
+  @entries.prefetch_range(@start + from, @start + to)
+}
+
+// Where an entry is, or `to` if it isn't before that. It can't be before `from`.
+pub fn Postings.depth_of(self, entry: Size, from: Size, to: Size) -> Size {
+  @entries.first_at_least(@start + from, @start + to, entry) - @start
+}
 
 pub inline fn Index.entry(self, rank: Size, ad: Size) -> Size { (rank << @ad_bits) | ad }
 pub inline fn Index.ad_of(self, entry: Size) -> Size { entry & ((1 << @ad_bits) - 1) }
@@ -74,7 +87,7 @@ pub fn new(take catalog: Catalog) -> Index {
 }
 
 fn first_keyword_of(all: Keywords, batch: Size) -> Size {
-  all.starts.at(min(batch * batch_size, all.ad_count()))
+  all.start(min(batch * batch_size, all.ad_count()))
 }
 
 fn count(all: Keywords, batch: Size, bucket_total: Size) -> Counts {
@@ -128,7 +141,7 @@ fn Hand.deal(edit self, all: Keywords, batch: Size, counts: [u32], layout: Layou
   // Marking where ads begin saves a loop for each ad, whose end the processor couldn't predict.
   var ads_begun = List.filled(size + 1, u16(0))
   for ad in batch * batch_size + 1..min((batch + 1) * batch_size, all.ad_count()) {
-    ads_begun[all.starts.at(ad) - first] += 1
+    ads_begun[all.start(ad) - first] += 1
   }
 
   var place: Size = 0

@@ -2,7 +2,7 @@
 // are enough to put a ceiling on an ad's score. Its detail is the rest, which a search seldom
 // needs.
 import ./dictionary { Id }
-import ./entry { Weight }
+import ./entry { Weight, max_keywords_per_ad }
 import ./packed { Packed }
 
 // A keyword's bucket is the low bits of its number.
@@ -21,10 +21,30 @@ pub data Keyword { id: Id, rank: Size }
 
 pub type Keywords {
   pub readonly weights: List<Weight>,  // for each rank
-  pub readonly starts: Packed,         // where each ad's keywords begin, and where the last's end
-  pub readonly sketches: List<u16>,    // a bucket, and then a grade
-  details: Packed,                     // the rest of the number, and then the rest of the rank
-  fine_bits: Size,                     // how many bits of a rank its grade leaves out
+  pub readonly most_per_ad: Size,
+  starts: Starts,
+  pub readonly sketches: List<u16>,  // a bucket, and then a grade
+  details: Packed,                   // the rest of the number, and then the rest of the rank
+  fine_bits: Size,                   // how many bits of a rank its grade leaves out
+}
+
+// A group of ads has under 65,536 keywords, so the low bits of an ad's start, and the whole of its
+// group's, say where it is.
+data Starts { low_bits: List<u16>, of_groups: List<Size> }
+
+const group_bits = 6
+expect max_keywords_per_ad << group_bits <= u16.max_value()
+
+fn starts_of(counts: [u16]) -> Starts {
+  var starts = Starts { low_bits: List.filled(counts.size + 1, u16(0)), of_groups: [] }
+  var total: Size = 0
+  for ad in 0..=counts.size {
+    if ad % (1 << group_bits) == 0 { starts.of_groups.push(total) }
+    starts.low_bits[ad] = u16.wrap(total)
+    if ad < counts.size { total += counts[ad] }
+  }
+
+  starts
 }
 
 // While the catalog is being read, its weights can't be ranked, so a keyword is kept as one number.
@@ -56,13 +76,35 @@ pub fn new(take all: Packed, counts: [u16], take weights: List<Weight>) -> Keywo
       | (ranks[keyword % ranks.size] & fine_mask)
   })
 
-  Keywords { weights, starts: packed.running_totals(counts), sketches, details, fine_bits }
+  Keywords {
+    weights,
+    most_per_ad: counts.max() else 0,
+    starts: starts_of(counts),
+    sketches,
+    details,
+    fine_bits,
+  }
 }
 
 pub inline fn bucket_of(sketch: u16) -> Size { sketch >> grade_bits }
 pub inline fn grade_of(sketch: u16) -> Size { sketch % grade_count }
 
-pub inline fn Keywords.ad_count(self) -> Size { @starts.size - 1 }
+pub inline fn Keywords.ad_count(self) -> Size { @starts.low_bits.size - 1 }
+
+// Where an ad's keywords begin. One past the last ad, it's where they all end.
+pub inline fn Keywords.start(self, ad: Size) -> Size {
+  first = @starts.of_groups[ad >> group_bits]
+  first + (@starts.low_bits[ad] -% u16.wrap(first))
+}
+
+pub inline fn Keywords.count(self, ad: Size) -> Size {
+  @starts.low_bits[ad + 1] -% @starts.low_bits[ad]
+}
+
+pub inline fn Keywords.prefetch_start(self, ad: Size) {
+  @starts.low_bits.prefetch(ad)
+  @starts.of_groups.prefetch(ad >> group_bits)
+}
 
 pub inline fn Keywords.at(self, at: Size) -> Keyword {
   sketch = @sketches[at]

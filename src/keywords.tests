@@ -9,9 +9,7 @@ test "each keyword keeps its number and weight, and is within its grade's ceilin
   )
 
   expect keywords.ad_count() == ads.size
-  for at, ad in ads {
-    expect keywords.starts.at(at + 1) - keywords.starts.at(at) == ad.size
-  }
+  for at, ad in ads { expect keywords.count(at) == ad.size }
 
   for at, (id, weight) in all {
     expect keywords.at(at).id == id and keywords.weights[keywords.at(at).rank] == weight
@@ -24,4 +22,13 @@ test "a catalog may use any number of weights" {
   weights = List<Weight>.filled_by(count, at => at + 1)
   keywords = new(packed.of(weights.map(weight => joined(0, u16(weight)))), [u16(count)], weights)
   expect List.filled_by(count, at => keywords.weights[keywords.at(at).rank]) == weights
+}
+
+test "an ad's keywords are found after any number of the largest ads" {
+  keywords = new(packed.filled_by(192_000, 1, _ => 1), List.filled(192, u16(1000)), [1])
+  for ad in 0..192 {
+    expect keywords.start(ad) == ad * 1000 and keywords.count(ad) == 1000
+  }
+
+  expect keywords.start(192) == 192_000
 }

@@ -96,6 +96,7 @@ fn Joined.finish(take self, take vocabulary: Vocabulary) -> Catalog {
 
   Catalog {
     vocabulary,
+    owners: catalog.owners(advertisers, ads.id_sizes.size),
     advertisers,
     exclusions,
     keywords: keywords.new(all, ads.keyword_counts, weights),

@@ -15,8 +15,8 @@ fn expect_same_catalog(fast: Catalog, expected: plain.Catalog) {
   expect fast.ad_count() == expected.ads.size
   for at, ad in expected.ads {
     expect fast.ad_ids.at(at) == ad.id and fast.advertiser_of(at) == ad.advertiser
-    first = fast.keywords.starts.at(at)
-    expect fast.keywords.starts.at(at + 1) - first == ad.keywords.size
+    first = fast.keywords.start(at)
+    expect fast.keywords.count(at) == ad.keywords.size
     for offset, keyword in ad.keywords {
       found = fast.keywords.at(first + offset)
       expect found.id == ids[keyword.id] and fast.keywords.weights[found.rank] == keyword.weight

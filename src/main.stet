@@ -84,6 +84,7 @@ fn Server.serve(self, socket: net.Socket) {
 fn main() {
   Options { listen: address, catalog: file, allowance, max_wait, trust } =
     cli.read<Options>("best-ads")
+  cores.use_huge_pages()
   index = indexes.new(loading.load(file.path(), u64(Random.below(Int.max_value()))))
   server = Server { index, allowance, max_wait, trusted: trust }
   _serving = serving.begin()

@@ -28,17 +28,6 @@ pub fn of(numbers: [Size]) -> Packed {
   packed
 }
 
-// Begins with 0, and so has one number more than `counts`.
-pub fn running_totals(counts: [u16]) -> Packed {
-  var packed = new(width_of(counts.sum(count => Int(count)))), total: Size = 0
-  packed.extend_by(counts.size + 1, at => {
-    if at > 0 { total += counts[at - 1] }
-    total
-  })
-
-  packed
-}
-
 // Calls `number_at` on every core.
 pub inline fn filled_by(size: Size, width: Width, number_at: pure fn(Size) -> Size) -> Packed {
   var bytes = List.filled(byte_count(size, width), u8(0))
@@ -89,6 +78,12 @@ pub inline fn Packed.at(self, at: Size) -> Size {
 }
 
 pub inline fn Packed.prefetch(self, at: Size) { @bytes.prefetch((at * @width) >> 3) }
+
+// Past the first few lines of a long range, the processor's own prefetching takes over.
+pub inline fn Packed.prefetch_range(self, start: Size, end: Size) {
+  first = (start * @width) >> 3
+  for at in first..min(((end * @width) >> 3) + 64, first + 2048) by 64 { @bytes.prefetch(at) }
+}
 
 // Whether the numbers from `start` to `end`, which must be in order, have this one.
 pub fn Packed.has_in_order(self, start: Size, end: Size, number: Size) -> Bool {

@@ -78,31 +78,28 @@ pub fn Page.is_excluded_by(self, catalog: Catalog, advertiser: Size) -> Bool {
   @topics.any(topic => catalog.excludes(advertiser, topic))
 }
 
-// Calls `found` for each of the ad's keywords that the page has, in the ad's order.
-pub inline fn Page.each_match(self, all: Keywords, ad: Size, found: fn(Match)) {
-  for at in all.starts.at(ad)..all.starts.at(ad + 1) {
+// Replaces `matches` with those of an ad's keywords that the page has, in the ad's order, and
+// returns the ad's score.
+pub fn Page.score(self, all: Keywords, ad: Size, edit matches: List<Match>) -> Int {
+  var score = 0
+  matches.clear()
+  start = all.start(ad)
+  for at in start..start + all.count(ad) {
     if @bucket_weights[bucket_of(all.sketches[at])] == 0 { continue }
     keyword = all.at(at)
     term = @positions.get(keyword.id) else continue
-    found(Match {
-      term,
-      rank: keyword.rank,
-      points: @terms[term].weight * all.weights[keyword.rank],
-    })
+    points = @terms[term].weight * all.weights[keyword.rank]
+    matches.push(Match { term, rank: keyword.rank, points })
+    score += points
   }
-}
 
-// The total, over an ad's keywords, of its weight times the page's.
-pub fn Page.score(self, all: Keywords, ad: Size) -> Int {
-  var score = 0
-  @each_match(all, ad, share => { score += share.points })
   score
 }
 
 // The terms behind an ad's score, with the largest share first.
 pub fn Page.explain(self, all: Keywords, ad: Size) -> List<Match> {
   var matches = List<Match>()
-  @each_match(all, ad, share => matches.push(share))
+  _ = @score(all, ad, edit matches)
   matches.sort_by(share => -share.points)
   matches
 }

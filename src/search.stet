@@ -4,16 +4,16 @@
 // can make the list. plain/search.stet does that an entry at a time. This gets the same outcome,
 // steps included, by leaping over whole stretches of the walk, and closing in on where it stops.
 import ./index { Index }
-import ./page { Page }
+import ./page { Match, Page }
 import ./shortlist { Hit, Shortlist }
 import ./sieve as sieves { Sieve }
 import ./ties as all_ties { Ties }
-import ./walk as walks { Point, Urgency, Walk }
+import ./walk as walks { Stretch, Urgency, Walk }
 
 pub data Outcome { hits: List<Hit>, is_complete: Bool, steps: Size }
 
 // An ad that may make the list, and when it first comes up.
-data Candidate { ad: Size, score: Int, urgency: Urgency }
+data Candidate { hit: Hit, urgency: Urgency }
 
 type Ending = complete | out_of_steps
 
@@ -23,44 +23,42 @@ type Search {
   walk: read Walk,
   allowance: Size,
   steps: Size = 0,
-  reached: Point,
+  depth: Size = 0,  // how many entries have been read
+  ceiling: Int,     // the most that an ad can score if it hasn't come up yet
   best: Shortlist,
   sieve: Sieve,
   ties: Ties = all_ties.new(),
-  scored_depth: Size = 0,            // how far the search has looked for candidates
-  candidates: List<Candidate> = [],  // those from `reached` up to there, the soonest last
+  sifted_depth: Size = 0,            // how far the search has looked for candidates
+  candidates: List<Candidate> = [],  // those from `depth` up to there, the soonest last
 }
 
-// Each stretch aims to make the part that has been walked this many times as long.
+// Each new stretch aims to make the part that has been walked this many times as long.
 const growth = 2
 
 pub fn best_ads(index: Index, page: Page, count: Size, allowance: Size) -> Outcome {
   require count >= 1
 
   walk = walks.new(index, page)
-  end = walk.end()
+  var rest = walk.whole()
   var search = Search {
     walk,
     allowance,
-    reached: walk.start(),
+    ceiling: rest.drop,
     best: shortlist.new(count),
     sieve: sieves.new(index.catalog.ad_count()),
   }
 
-  // The points to reach, with the nearest last.
-  var goals = List<Point>(), ending = search.ending()
+  // The stretches that come before `rest`, the soonest last.
+  var coming = List<Stretch>(), ending = search.ending()
   while ending is none {
-    goal = goals.pop() else walk.point_within(
-      growth * search.reached.depth + page.terms.size + 1,
-      search.reached,
-      end,
-    )
-    if search.leap_to(goal) { continue }
-    if walk.point_between(search.reached, goal) is some(middle) {
-      goals.push(goal)
-      goals.push(middle)
+    var stretch = coming.pop() else search.next_stretch(edit rest)
+    if search.leap_over(stretch) { continue }
+    if walk.middle_of(stretch) is some(middle) {
+      first = walk.split_off(edit stretch, middle)
+      coming.push(stretch)
+      coming.push(first)
     } else {
-      ending = search.step_to(goal) else search.ending()
+      ending = search.step_through(stretch) else search.ending()
     }
   }
 
@@ -68,7 +66,15 @@ pub fn best_ads(index: Index, page: Page, count: Size, allowance: Size) -> Outco
 }
 
 fn Search.ending(self) -> Ending? {
-  if @reached.ceiling < max(@best.lowest_score(), 1) { :complete } else { none }
+  if @ceiling < max(@best.lowest_score(), 1) { :complete } else { none }
+}
+
+// If no weight fell, the lists would be read to a total depth of `place`, less what's rounded off
+// each. So this has at least one entry.
+fn Search.next_stretch(self, edit rest: Stretch) -> Stretch {
+  least = Urgency { points: @ceiling, place: growth * @depth + rest.runs.size }
+  @walk.prefetch(rest, least)
+  @walk.split_off(edit rest, least)
 }
 
 // Returns false, and spends nothing, if there aren't that many steps left.
@@ -78,23 +84,20 @@ fn Search.spend(edit self, steps: Size) -> Bool {
   true
 }
 
-// Reads every entry up to `goal`, list by list. Returns false, and stays where it is, if the search
-// might stop on the way.
-fn Search.leap_to(edit self, goal: Point) -> Bool {
-  entry_count = goal.depth - @reached.depth
-  left = @allowance - @steps
-  if goal.ceiling <= @best.lowest_score() or not @seems_affordable(entry_count) { return false }
+// Reads the stretch list by list. Returns false, and stays where it is, if the search might stop
+// on the way.
+fn Search.leap_over(edit self, stretch: Stretch) -> Bool {
+  ceiling = @ceiling - stretch.drop
+  if ceiling <= @best.lowest_score() or not @seems_affordable(stretch.size) { return false }
 
-  var steps = entry_count + @sieve.read(@walk, @reached, goal)
-  if steps <= left {
-    if goal.depth > @scored_depth { @find_candidates(goal) }
+  @sieve.read(@walk, stretch)
+  if @sift(stretch) is some(steps) {
     var best = copy @best
-    (checks, waiting) = @offer_candidates(edit best, goal)
-    steps += checks * @walk.page.topics.size
-    if steps <= left and goal.ceiling > best.lowest_score() {
+    (checks, waiting) = @offer_candidates(edit best, stretch.least)
+    if ceiling > best.lowest_score() and @spend(steps + checks * @walk.page.topics.size) {
       @candidates.truncate(waiting)
-      (@best, @reached) = (best, goal)
-      return @spend(steps)
+      (@best, @ceiling, @depth) = (best, ceiling, @depth + stretch.size)
+      return true
     }
   }
 
@@ -104,48 +107,60 @@ fn Search.leap_to(edit self, goal: Point) -> Bool {
 
 // Judges by what entries have cost so far, which saves reading a stretch only to undo it.
 fn Search.seems_affordable(self, entry_count: Size) -> Bool {
-  entry_count <= 1 or entry_count * ((@steps + 1) / (@reached.depth + 1) + 1) <= @allowance - @steps
+  entry_count <= 1 or entry_count * ((@steps + 1) / (@depth + 1) + 1) <= @allowance - @steps
 }
 
-fn Search.find_candidates(edit self, goal: Point) {
+// Finds the stretch's candidates, unless it's part of one that has been sifted. Returns the steps
+// that its entries and its new ads take, or none, with nothing scored, if too few are left.
+fn Search.sift(edit self, stretch: Stretch) -> Size? {
   all = @walk.index.catalog.keywords
-  @candidates.clear()
-  for ad in @sieve.promising(all, @walk.page, @best.lowest_score()) {
-    score = @walk.page.score(all, ad)
-    if @best.is_within_reach(score, ad) {
-      @candidates.push(Candidate { ad, score, urgency: @walk.first_sight(ad, @reached, goal) })
-    }
+  left = @allowance - @steps
+  is_sifted = @depth < @sifted_depth
+  if is_sifted or stretch.size * (1 + all.most_per_ad) > left {
+    steps = stretch.size + @sieve.keyword_count(all)
+    if steps > left { return none }
+    if is_sifted { return steps }
   }
 
-  @candidates.sort_with((a, b) => b.urgency.is_above(a.urgency))
-  @scored_depth = goal.depth
+  sifted = @sieve.sift(all, @walk.page, @best.lowest_score())
+  @candidates = @candidates_among(sifted.promising, stretch)
+  @sifted_depth = @depth + stretch.size
+  stretch.size + sifted.keyword_count
 }
 
-// Offers those that come up before `goal`, in order. Returns how many of them had their exclusions
-// checked, and how many candidates are left.
-fn Search.offer_candidates(edit self, edit best: Shortlist, goal: Point) -> (Size, Size) {
+fn Search.candidates_among(self, ads: [Size], stretch: Stretch) -> List<Candidate> {
+  catalog = @walk.index.catalog
+  var candidates = List<Candidate>(), matches = List<Match>()
+  for ad in ads { catalog.prefetch_advertiser(ad) }
+  for ad in ads {
+    score = @walk.page.score(catalog.keywords, ad, edit matches)
+    if not @best.is_within_reach(score, ad) { continue }
+    hit = Hit { ad, advertiser: catalog.advertiser_of(ad), score }
+    if not @walk.page.topics.is_empty() { catalog.prefetch_exclusions(hit.advertiser) }
+    candidates.push(Candidate { hit, urgency: @walk.first_sight(stretch, ad, matches) })
+  }
+
+  candidates.sort_with((a, b) => b.urgency.is_above(a.urgency))
+  candidates
+}
+
+// Offers, in order, those that are as urgent as `least`. Returns how many of them had their
+// exclusions checked, and how many candidates are left.
+fn Search.offer_candidates(edit self, edit best: Shortlist, least: Urgency) -> (Size, Size) {
   var checks: Size = 0, end = @candidates.size
-  if end == 0 { return (0, 0) }
-  next = goal.next_urgency()
-  while end > 0 and @candidates[end - 1].urgency.is_above(next) {
+  while end > 0 and not least.is_above(@candidates[end - 1].urgency) {
     urgency = @candidates[end - 1].urgency
     var start = end - 1
     while start > 0 and not urgency.is_above(@candidates[start - 1].urgency) { start -= 1 }
-
-    // Their order can't change the list, but one may put another out of reach, and save its check.
-    if end - start > 1
-        and not @walk.page.topics.is_empty()
-        and @candidates[start..end].count(it => best.is_within_reach(it.score, it.ad)) > 1 {
+    if end - start > 1 and order_matters(best, @walk, @candidates[start..end]) {
       ads = @ties.entries_at(@walk, urgency).map(entry => @walk.ad_at(entry.term, entry.depth))
-      @candidates[start..end].sort_by(
-        candidate => ads.find(candidate.ad) else panic("a candidate has an entry")
-      )
+      @candidates[start..end].sort_by(it => ads.find(it.hit.ad) else panic("it has an entry"))
     }
 
     for candidate in @candidates[start..end] {
-      if not best.is_within_reach(candidate.score, candidate.ad) { continue }
+      if not best.is_within_reach(candidate.hit.score, candidate.hit.ad) { continue }
       checks += 1
-      offer(edit best, @walk, candidate.ad, candidate.score)
+      offer(edit best, @walk, candidate.hit)
     }
 
     end = start
@@ -154,38 +169,50 @@ fn Search.offer_candidates(edit self, edit best: Shortlist, goal: Point) -> (Siz
   (checks, end)
 }
 
-fn offer(edit best: Shortlist, walk: Walk, ad: Size, score: Int) {
-  advertiser = walk.index.catalog.advertiser_of(ad)
-  if not walk.page.is_excluded_by(walk.index.catalog, advertiser) {
-    best.offer(Hit { ad, advertiser, score })
-  }
+// The order of offers can't change the list. But one may put another out of reach, and so save the
+// steps of its check.
+fn order_matters(best: Shortlist, walk: Walk, tied: [Candidate]) -> Bool {
+  if walk.page.topics.is_empty() { return false }
+  hits = tied.map(candidate => candidate.hit).filter(hit => best.is_within_reach(hit.score, hit.ad))
+  if hits.size < 2 { return false }
+
+  var after = copy best
+  for hit in hits { offer(edit after, walk, hit) }
+  hits.any(hit => not after.hits.has(hit) and not after.is_within_reach(hit.score, hit.ad))
+}
+
+fn offer(edit best: Shortlist, walk: Walk, hit: Hit) {
+  if not walk.page.is_excluded_by(walk.index.catalog, hit.advertiser) { best.offer(hit) }
 }
 
 // Reads entries that all tie, one at a time. Returns none if the search goes on after them.
-fn Search.step_to(edit self, goal: Point) -> Ending? {
-  urgency = @reached.next_urgency()
-  terms = if goal.depth == @reached.depth + 1 {
-    [@reached.busiest_term(goal)].list()
-  } else {
-    @ties.entries_at(@walk, urgency).map(entry => entry.term)
+fn Search.step_through(edit self, stretch: Stretch) -> Ending? {
+  var runs = copy stretch.runs, matches = List<Match>()
+  if runs.size > 1 {
+    entries = @ties.entries_at(@walk, runs[0].from.urgency())
+    runs.sort_by(run => entries.find_where(it => it.term == run.term) else panic("it has an entry"))
   }
 
-  all = @walk.index.catalog.keywords
-  for term in terms {
+  catalog = @walk.index.catalog
+  for run in runs {
     // An unseen ad can at best tie with the ceiling, and then it isn't earlier than this one.
-    ad = @walk.ad_at(term, @reached.marks[term].depth)
-    if not @best.is_within_reach(@reached.ceiling, ad) { return :complete }
+    ad = @walk.ad_at(run.term, run.from.depth)
+    if not @best.is_within_reach(@ceiling, ad) { return :complete }
     if not @spend(1) { return :out_of_steps }
-    @reached.move_mark(term, goal.marks[term])
+    @depth += 1
+    @ceiling -= run.from.ceiling - run.to.ceiling
     if not @sieve.see(ad) { continue }
 
-    if not @spend(all.starts.at(ad + 1) - all.starts.at(ad)) { return :out_of_steps }
-    score = @walk.page.score(all, ad)
+    if not @spend(catalog.keywords.count(ad)) { return :out_of_steps }
+    score = @walk.page.score(catalog.keywords, ad, edit matches)
     if not @best.is_within_reach(score, ad) { continue }
     if not @spend(@walk.page.topics.size) { return :out_of_steps }
-    offer(edit @best, @walk, ad, score)
+    offer(edit @best, @walk, Hit { ad, advertiser: catalog.advertiser_of(ad), score })
   }
 
-  @candidates.retain(candidate => urgency.is_above(candidate.urgency))
+  while @candidates.last() is some(next) and not stretch.least.is_above(next.urgency) {
+    @candidates.pop()
+  }
+
   none
 }

@@ -3,14 +3,11 @@
 import cpu/simd
 import ./keywords { Keywords, bucket_count, grade_bits, grade_count }
 import ./page { Page }
-import ./walk { Point, Walk }
-
-// An ad, and where its keywords are.
-data Sighting { ad: Size, start: Size, size: Size }
+import ./walk { Stretch, Walk }
 
 pub type Sieve {
   seen: List<u64>,  // a bit for each ad that has come up
-  new: List<Sighting> = [],
+  new: List<Size> = [],
   new_count: Size = 0,  // how many of `new` are from the last stretch
 }
 
@@ -25,54 +22,63 @@ inline fn see(edit seen: [u64], ad: Size) -> Bool {
   ((word >> (ad & 63)) & 1) == 0
 }
 
-// Returns how many keywords the stretch's new ads have.
-pub simd fn Sieve.read(edit self, walk: Walk, from: Point, to: Point) -> Size {
-  @new.grow_to(to.depth - from.depth, Sighting { ad: 0, start: 0, size: 0 })
-  starts = walk.index.catalog.keywords.starts
+// Notes which of the stretch's ads are new.
+pub fn Sieve.read(edit self, walk: Walk, stretch: Stretch) {
+  @new.grow_to(stretch.size, 0)
   var count: Size = 0
-  for term, list in walk.lists {
-    for depth in from.marks[term].depth..to.marks[term].depth {
-      ad = walk.index.ad_of(list.at(depth))
-      starts.prefetch(ad)
-      @new[count].ad = ad
+  for run in stretch.runs {
+    entries = walk.entries(run.term)
+    for depth in run.from.depth..run.to.depth {
+      ad = walk.index.ad_of(entries.at(depth))
+      @new[count] = ad
       count += Int(see(edit @seen, ad))
     }
   }
 
   @new_count = count
-  var total: Size = 0
-  for edit sighting in @new[..count] {
-    sighting.start = starts.at(sighting.ad)
-    sighting.size = starts.at(sighting.ad + 1) - sighting.start
-    total += sighting.size
-  }
-
-  total
 }
 
 // Undoes the last `read`.
 pub fn Sieve.forget(edit self) {
-  for sighting in @new[..@new_count] { @seen[sighting.ad >> 6] &= ~(u64(1) << (sighting.ad & 63)) }
+  for ad in @new[..@new_count] { @seen[ad >> 6] &= ~(u64(1) << (ad & 63)) }
 }
 
-const lanes = 16
-const look_ahead = 16
+// How many keywords the new ads have.
+pub fn Sieve.keyword_count(self, all: Keywords) -> Size {
+  @new[..@new_count].sum(ad => Int(all.count(ad)))
+}
 
-// The last stretch's new ads whose sketches say that they may score `least` or more.
-pub simd fn Sieve.promising(self, all: Keywords, page: Page, least: Int) -> List<Size> {
+pub data Sifted { promising: List<Size>, keyword_count: Size }
+
+const lanes = 16
+
+// An ad's start is asked for twice this many ads ahead, and its sketches this many.
+const look_ahead = 32
+
+data Place { start: Size, count: u16 }
+
+// Finds the new ads whose sketches say that they may score `least` or more.
+pub simd fn Sieve.sift(self, all: Keywords, page: Page, least: Int) -> Sifted {
   simd.enable_gathers()
-  var grade_ceilings = [u32(0); grade_count], promising = List<Size>()
+  var grade_ceilings = [u32(0); grade_count], promising = List<Size>(), keyword_count = 0
   for grade in 0..grade_count { grade_ceilings[grade] = u32(all.grade_ceiling(grade)) }
   bucket_weights = page.bucket_weights[..bucket_count]
   sketches = all.sketches[..]
   new = @new[..@new_count]
-  for sighting in new.first_items(look_ahead) { prefetch(sketches, sighting) }
-  for at, sighting in new {
-    if new.get(at + look_ahead) is some(later) { prefetch(sketches, later) }
+
+  var places = [Place { start: 0, count: 0 }; look_ahead]
+  for ad in new.first_items(2 * look_ahead) { all.prefetch_start(ad) }
+  for at, ad in new.first_items(look_ahead) { places[at] = locate(all, ad) }
+  for at, ad in new {
+    Place { start, count } = places[at % look_ahead]
+    if new.get(at + look_ahead) is some(later) { places[at % look_ahead] = locate(all, later) }
+    if new.get(at + 2 * look_ahead) is some(later) { all.prefetch_start(later) }
+
+    // An ad's points can't pass 1,000 keywords times 1,000 times 1,000, which fits.
     var totals = [u32(0); lanes], done = 0
     loop {
-      row = sketches[sighting.start + done..][..lanes]
-      left = i32.wrap(sighting.size - done)
+      row = sketches[start + done..start + done + lanes]
+      left = i32.wrap(count - done)
       for k in 0..lanes {
         sketch = u32(row[k])
         points =
@@ -81,21 +87,24 @@ pub simd fn Sieve.promising(self, all: Keywords, page: Page, least: Int) -> List
       }
 
       done += lanes
-      if done >= sighting.size { break }
+      if done >= count { break }
     }
 
     var ceiling: u32 = 0
     for k in 0..lanes { ceiling +%= totals[k] }
+    keyword_count += count
     if ceiling >= least {
-      all.prefetch_detail(sighting.start)
-      promising.push(sighting.ad)
+      all.prefetch_detail(start)
+      promising.push(ad)
     }
   }
 
-  promising
+  Sifted { promising, keyword_count }
 }
 
-inline fn prefetch(sketches: [u16], sighting: Sighting) {
-  sketches.prefetch(sighting.start)
-  sketches.prefetch(sighting.start + lanes - 1)
+inline fn locate(all: Keywords, ad: Size) -> Place {
+  place = Place { start: all.start(ad), count: u16(all.count(ad)) }
+  all.sketches.prefetch(place.start)
+  all.sketches.prefetch(place.start + max(place.count, lanes) - 1)
+  place
 }

@@ -15,9 +15,9 @@ pub type Ties { turns: Heap<Turn> = Heap(), depths: List<Size> = [], last_asked:
 pub fn new() -> Ties { Ties {} }
 
 fn Ties.restart(edit self, walk: Walk) {
-  @depths = List<Size>.filled(walk.lists.size, 0)
+  @depths = List<Size>.filled(walk.page.terms.size, 0)
   @turns.clear()
-  for term in 0..walk.lists.size {
+  for term in 0..walk.page.terms.size {
     @turns.push(Turn { term, urgency: as_float(walk.mark(term, 0).urgency()) }, is_sooner)
   }
 }

@@ -4,8 +4,9 @@
 //
 // The order needn't be followed to find out where it leads, except among entries that tie. Those
 // are left to ties.stet.
+import ./entry { Weight }
 import ./index { Index, Postings }
-import ./page { Page }
+import ./page { Match, Page }
 
 // An entry's points over its place in its list, counting from 1. The more urgent entry comes first.
 pub data Urgency { points: Int, place: Int }
@@ -19,130 +20,142 @@ pub data Mark { depth: Size, ceiling: Int }
 
 pub inline fn Mark.urgency(self) -> Urgency { Urgency { points: @ceiling, place: @depth + 1 } }
 
-// A point in the walk, with a mark for each term and their totals. `ceiling` is the most that an
-// ad can score if it hasn't come up yet.
-pub data Point { marks: List<Mark>, depth: Size, ceiling: Int }
+// The entries of one term's list from one mark up to another.
+pub data Run { term: Size, from: Mark, to: Mark }
 
-fn point(take marks: List<Mark>) -> Point {
-  Point {
-    depth: marks.sum(mark => Int(mark.depth)),
-    ceiling: marks.sum(mark => mark.ceiling),
-    marks,
-  }
+pub inline fn Run.size(self) -> Size { @to.depth - @from.depth }
+
+// A part of the walk: the entries after those of earlier stretches that are as urgent as `least`.
+pub type Stretch {
+  pub readonly least: Urgency,
+  pub readonly runs: List<Run> = [],  // none of which is empty
+  pub readonly size: Size = 0,        // in entries
+  pub readonly drop: Int = 0,         // how much lower the ceiling is at its end
 }
 
-// That of the first entry after this point. At the end, it's below any entry's.
-pub fn Point.next_urgency(self) -> Urgency {
-  var next = Urgency { points: 0, place: 1 }
-  for mark in @marks {
-    if mark.urgency().is_above(next) { next = mark.urgency() }
-  }
-
-  next
+inline fn Stretch.add(edit self, run: Run) {
+  if run.size() == 0 { return }
+  @runs.push(run)
+  @size += run.size()
+  @drop += run.from.ceiling - run.to.ceiling
 }
 
-// The term that has the most entries between this point and a later one.
-pub fn Point.busiest_term(self, later: Point) -> Size {
-  var busiest: Size = 0, most = 0
-  for term, mark in @marks {
-    count = later.marks[term].depth - mark.depth
-    if count > most { (busiest, most) = (term, count) }
-  }
-
-  busiest
+fn empty_stretch(least: Urgency, room: Size) -> Stretch {
+  var stretch = Stretch { least }
+  stretch.runs.reserve_exact(room)
+  stretch
 }
 
-pub fn Point.move_mark(edit self, term: Size, mark: Mark) {
-  @depth += mark.depth - @marks[term].depth
-  @ceiling += mark.ceiling - @marks[term].ceiling
-  @marks[term] = mark
-}
+data TermList { entries: Postings, page_weight: Weight }
 
-pub data Walk { index: read Index, page: read Page, lists: List<Postings> }
+pub type Walk {
+  pub readonly index: read Index,
+  pub readonly page: read Page,
+  lists: List<TermList>,
+}
 
 pub fn new(index: Index, page: Page) -> Walk {
-  lists = page.terms.map(term => index.postings(term.keyword))
-  for list in lists { list.entries.prefetch(list.start) }
+  for term in page.terms { index.prefetch_postings(term.keyword) }
+  lists = page.terms.map(term => TermList {
+    entries: index.postings(term.keyword),
+    page_weight: term.weight,
+  })
+
+  for list in lists { list.entries.prefetch(0, 1) }
   Walk { index, page, lists }
 }
 
+pub inline fn Walk.entries(self, term: Size) -> read Postings { @lists[term].entries }
+pub fn Walk.ad_at(self, term: Size, depth: Size) -> Size { @index.ad_of(@entries(term).at(depth)) }
+
 pub inline fn Walk.mark(self, term: Size, depth: Size) -> Mark {
   list = @lists[term]
-  if depth == list.size { return Mark { depth, ceiling: 0 } }
-  Mark { depth, ceiling: @page.terms[term].weight * @index.weight_of(list.at(depth)) }
+  if depth == list.entries.size { return Mark { depth, ceiling: 0 } }
+  Mark { depth, ceiling: list.page_weight * @index.weight_of(list.entries.at(depth)) }
 }
 
-pub fn Walk.start(self) -> Point { point(List.filled_by(@lists.size, term => @mark(term, 0))) }
+// The whole walk, as one stretch.
+pub fn Walk.whole(self) -> Stretch {
+  var whole = empty_stretch(Urgency { points: 0, place: 1 }, @lists.size)
+  for term, list in @lists {
+    whole.add(Run { term, from: @mark(term, 0), to: Mark { depth: list.entries.size, ceiling: 0 } })
+  }
 
-pub fn Walk.end(self) -> Point {
-  point(@lists.map(list => Mark { depth: list.size, ceiling: 0 }))
+  whole
 }
 
-// The point just after every entry that's as urgent as `least`, which must be between these two.
-fn Walk.point_after(self, least: Urgency, from: Point, to: Point) -> Point {
-  var after = copy from
-  for term, mark in from.marks {
-    if mark.depth < to.marks[term].depth and not least.is_above(mark.urgency()) {
-      after.move_mark(term, @mark_after(least, term, mark, to.marks[term].depth))
+// Removes and returns the entries that are as urgent as `least`.
+pub fn Walk.split_off(self, edit stretch: Stretch, least: Urgency) -> Stretch {
+  var first = empty_stretch(least, stretch.runs.size), kept: Size = 0
+  for at in 0..stretch.runs.size {
+    run = stretch.runs[at]
+    middle = if least.is_above(run.from.urgency()) { run.from } else { @mark_after(least, run) }
+    first.add(Run { ..run, to: middle })
+    stretch.runs[kept] = Run { ..run, from: middle }
+    kept += Int(middle.depth < run.to.depth)
+  }
+
+  stretch.runs.truncate(kept)
+  stretch.size -= first.size
+  stretch.drop -= first.drop
+  first
+}
+
+// Asks for the memory that `split_off` will read, so that its waits overlap.
+pub fn Walk.prefetch(self, stretch: Stretch, least: Urgency) {
+  for run in stretch.runs {
+    @entries(run.term).prefetch(run.from.depth, least.last_place(run.from.ceiling, run.to.depth))
+  }
+}
+
+// How deep a list would be read if all of its entries had these points.
+inline fn Urgency.last_place(self, points: Int, limit: Size) -> Size {
+  min(points * @place / @points, limit)
+}
+
+// The run's first entry must be as urgent as `least`.
+inline fn Walk.mark_after(self, least: Urgency, run: Run) -> Mark {
+  var high = least.last_place(run.from.ceiling, run.to.depth)
+  lightest = @mark(run.term, high - 1).ceiling
+  if lightest < run.from.ceiling {
+    var low = max(run.from.depth + 1, least.last_place(lightest, high))
+    while low < high {
+      middle = (low + high) / 2
+      is_late = least.is_above(@mark(run.term, middle).urgency())
+      (low, high) = (if is_late { low } else { middle + 1 }, if is_late { middle } else { high })
     }
   }
 
-  after
+  @mark(run.term, high)
 }
 
-fn Walk.mark_after(self, least: Urgency, term: Size, from: Mark, limit: Size) -> Mark {
-  // If the list's weight stays as it is, then `high` is the answer.
-  var high = min(from.ceiling * least.place / least.points, limit)
-  var low =
-    max(from.depth + 1, min(@mark(term, high - 1).ceiling * least.place / least.points, high))
-  while low < high {
-    middle = (low + high) / 2
-    if least.is_above(@mark(term, middle).urgency()) { high = middle } else { low = middle + 1 }
+// An urgency that splits a stretch into two that aren't empty, or none if all of its entries tie.
+pub fn Walk.middle_of(self, stretch: Stretch) -> Urgency? {
+  longest = try stretch.runs.max_by(run => run.size())
+  if longest.size() > 1 {
+    return @mark(longest.term, longest.from.depth + (longest.size() - 1) / 2).urgency()
   }
 
-  @mark(term, low)
-}
-
-// A point that's later than `from`, and at most `count` entries later. `from` can't be the end.
-pub fn Walk.point_within(self, count: Size, from: Point, end: Point) -> Point {
-  require count > from.depth + from.marks.size
-
-  @point_after(Urgency { points: from.ceiling, place: count }, from, end)
-}
-
-// A point between two others, or none if all of the entries between them tie.
-pub fn Walk.point_between(self, from: Point, to: Point) -> Point? {
-  widest = from.busiest_term(to)
-  width = to.marks[widest].depth - from.marks[widest].depth
-  if width > 1 {
-    middle = @mark(widest, from.marks[widest].depth + (width - 1) / 2)
-    return @point_after(middle.urgency(), from, to)
-  }
-
-  // No list has more than one entry here, so stop after the more urgent of two that differ.
-  one = from.marks[widest].urgency()
-  for term, mark in from.marks {
-    if mark.depth == to.marks[term].depth { continue }
-    if mark.urgency().is_above(one) { return @point_after(mark.urgency(), from, to) }
-    if one.is_above(mark.urgency()) { return @point_after(one, from, to) }
+  // Each run is one entry, so take the more urgent of two that differ.
+  one = longest.from.urgency()
+  for run in stretch.runs {
+    if run.from.urgency().is_above(one) { return run.from.urgency() }
+    if one.is_above(run.from.urgency()) { return one }
   }
 
   none
 }
 
-pub fn Walk.ad_at(self, term: Size, depth: Size) -> Size { @index.ad_of(@lists[term].at(depth)) }
-
-// The urgency of the first entry that has this ad, which must be between the points.
-pub fn Walk.first_sight(self, ad: Size, from: Point, to: Point) -> Urgency {
+// The urgency of the first entry that has this ad, which must be in the stretch.
+pub fn Walk.first_sight(self, stretch: Stretch, ad: Size, matches: [Match]) -> Urgency {
   var first = Urgency { points: 0, place: 1 }
-  @page.each_match(@index.catalog.keywords, ad, share => {
-    list = @lists[share.term]
-    end = list.start + to.marks[share.term].depth
-    start = list.start + from.marks[share.term].depth
-    at = list.entries.first_at_least(start, end, @index.entry(share.rank, ad))
-    urgency = Urgency { points: share.points, place: at - list.start + 1 }
-    if at < end and urgency.is_above(first) { first = urgency }
-  })
+  for share in matches {
+    run = stretch.runs.get(stretch.runs.partition_point(run => run.term < share.term)) else continue
+    if run.term != share.term or not run.to.ceiling <= share.points <= run.from.ceiling { continue }
+    depth = @entries(run.term).depth_of(@index.entry(share.rank, ad), run.from.depth, run.to.depth)
+    urgency = Urgency { points: share.points, place: depth + 1 }
+    if depth < run.to.depth and urgency.is_above(first) { first = urgency }
+  }
 
   first
 }
