@@ -80,19 +80,27 @@ fn Server.serve(self, socket: net.Socket) {
   }
 }
 
+// Each thread has a socket, and the system gives a caller to the same one every time, however busy
+// that is. With a thread for each core, a few callers would often share one and leave others idle.
+// With many more, most callers have a thread to themselves, which runs on any core that's free.
+const threads_per_core = 16
+
+fn thread_count(core_count: Int) -> Int {
+  if core_count == 1 { 1 } else { min(threads_per_core * core_count, 256) }
+}
+
 // The exit code is 2 for a bad option, and 1 for any other failure.
 fn main() {
   Options { listen: address, catalog: file, allowance, max_wait, trust } =
     cli.read<Options>("best-ads")
-  cores.use_huge_pages()
   index = indexes.new(loading.load(file.path(), u64(Random.below(Int.max_value()))))
   server = Server { index, allowance, max_wait, trusted: trust }
   _serving = serving.begin()
 
-  // The cores only read the index, so they share it with no lock.
-  cores.each(config.core_count(address.port, at_most: 256), core => {
+  // The threads only read the index, so they share it with no lock.
+  cores.each(thread_count(config.core_count(address.port, at_most: 256)), thread => {
     socket = net.listen_udp(address.host, address.port)
-    if core == 0 {
+    if thread == 0 {
       Console.line("listening on {address} with {server.index.catalog.ad_count()} ads")
     }
 
