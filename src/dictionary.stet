@@ -72,7 +72,9 @@ pub fn Dictionary.find_all(self, text: [u8], spans: [Span], edit ids: [Id]) {
 
     for at, span in group {
       if spans.get(first + group_size + at) is some(later) { @slots.prefetch(@home(later.hash)) }
-      ids[first + at] = if places[at] != 0 and @is_at(places[at], text, span) {
+      ids[first + at] = if places[at] == 0 {
+        absent
+      } else if @is_at(places[at], text, span) {
         @records.load_le32(places[at] - id_size)
       } else {
         @find(text, span)

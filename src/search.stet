@@ -33,7 +33,7 @@ type Search {
 }
 
 // Each new stretch aims to make the part that has been walked this many times as long.
-const growth = 2
+const growth = 4
 
 pub fn best_ads(index: Index, page: Page, count: Size, allowance: Size) -> Outcome {
   require count >= 1

@@ -116,6 +116,10 @@ inline fn Urgency.last_place(self, points: Int, limit: Size) -> Size {
 // The run's first entry must be as urgent as `least`.
 inline fn Walk.mark_after(self, least: Urgency, run: Run) -> Mark {
   var high = least.last_place(run.from.ceiling, run.to.depth)
+  if run.to.ceiling == run.from.ceiling { return Mark { ..run.from, depth: high } }
+  deepest = @mark(run.term, high)
+  if deepest.ceiling == run.from.ceiling { return deepest }
+
   lightest = @mark(run.term, high - 1).ceiling
   if lightest < run.from.ceiling {
     var low = max(run.from.depth + 1, least.last_place(lightest, high))
