@@ -1,5 +1,6 @@
 // Numbers phrases from 0 up. It looks up many at a time, so that their waits for memory overlap.
-import ./spelling { Span, row_at, row_size }
+import masks
+import ./spelling { Span, row_size }
 
 pub type Id = u32
 
@@ -39,12 +40,12 @@ inline fn Dictionary.is_at(self, place: Size, text: [u8], span: Span) -> Bool {
     return @records[place..].starts_with(text[span.start..span.end]) and @records[place + size] == 0
   }
 
-  a = row_at(text, span.start, size)
-  b = row_at(@records, place, size + 1)
-  ((a[0] ^ b[0]) | (a[1] ^ b[1]) | (a[2] ^ b[2]) | (a[3] ^ b[3])) == 0
+  a = text[span.start..span.start + row_size]
+  b = @records[place..place + row_size]
+  masks.bitmask_x32(k => a[k] != b[k]).trailing_zeros() >= size and b[size] == 0
 }
 
-pub fn Dictionary.find(self, text: [u8], span: Span) -> Id {
+pub simd fn Dictionary.find(self, text: [u8], span: Span) -> Id {
   var slot = @home(span.hash)
   loop {
     slot = @probe(slot, span.hash)
@@ -57,7 +58,7 @@ pub fn Dictionary.find(self, text: [u8], span: Span) -> Id {
 
 const group_size = 64
 
-pub fn Dictionary.find_all(self, text: [u8], spans: [Span], edit ids: [Id]) {
+pub simd fn Dictionary.find_all(self, text: [u8], spans: [Span], edit ids: [Id]) {
   require ids.size == spans.size
 
   var places: [Size; group_size] = [0; group_size]
@@ -85,22 +86,29 @@ pub fn Dictionary.find_all(self, text: [u8], spans: [Span], edit ids: [Id]) {
 
 // Returns each phrase's number, which is the next one if the phrase is new.
 pub fn Dictionary.add_all(edit self, text: [u8], spans: [Span]) -> List<Id> {
-  spans.map(span => {
-    known = @find(text, span)
-    if known != absent { return known }
-
-    if @size * 4 >= @slots.size * 3 { @grow() }
-    id = Id.of(@size + 1) else panic("too many phrases to number")
-    _ = spelling.add_exactly(edit @records, (id - 1).le_bytes())
-    place = spelling.add_exactly(edit @records, text[span.start..span.end]).start
-    @records.push(0)
-    @occupy(span.hash, place)
-    @size += 1
-    id - 1
+  List.filled_by(spans.size, at => {
+    if spans.get(at + 8) is some(later) { @slots.prefetch(@home(later.hash)) }
+    known = @find(text, spans[at])
+    if known == absent { @add(text, spans[at]) } else { known }
   })
 }
 
-fn Dictionary.occupy(edit self, hash: u64, place: Size) {
+fn Dictionary.add(edit self, text: [u8], span: Span) -> Id {
+  if @size == absent { panic("too many phrases to number") }
+  if @size * 4 >= @slots.size * 3 { @grow() }
+
+  // The new record begins in the row of zeros that follows the last.
+  place = @records.size - row_size + id_size
+  size = span.end - span.start
+  @records.grow_by(id_size + size + 1, 0)
+  @records.store_le32(place - id_size, Id(@size))
+  @records[place..place + size].copy_from(text[span.start..span.end])
+  @occupy(span.hash, place)
+  @size += 1
+  Id(@size - 1)
+}
+
+inline fn Dictionary.occupy(edit self, hash: u64, place: Size) {
   var slot = @home(hash)
   while @slots[slot] != 0 { slot = @after(slot) }
   @slots[slot] = (hash & ~place_mask) | u64(place)
@@ -109,10 +117,16 @@ fn Dictionary.occupy(edit self, hash: u64, place: Size) {
 // The earliest phrases tend to be the commonest, and going in order leaves them at their homes.
 fn Dictionary.grow(edit self) {
   @slots = List.filled(@slots.size * 2, u64(0))
-  var start = id_size
-  for _ in 0..@size {
-    end = start + @records[start..].find_or_end(0)
-    @occupy(spelling.span(@records, start, end).hash, start)
-    start = end + 1 + id_size
+  var start = id_size, group = List<Span>()
+  for first in 0..@size by group_size {
+    group.clear()
+    for _ in first..min(first + group_size, @size) {
+      span = spelling.span(@records, start, start + @records[start..].find_or_end(0))
+      @slots.prefetch(@home(span.hash))
+      group.push(span)
+      start = span.end + 1 + id_size
+    }
+
+    for span in group { @occupy(span.hash, span.start) }
   }
 }

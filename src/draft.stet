@@ -24,12 +24,16 @@ pub data Draft {
   bad_line: BadLine? = none,  // The draft ends here, and may have part of this line.
 }
 
+const usual_keyword_size = 20
+
 // Reads the lines from `start` to `end` of `text`.
 pub fn read(take text: List<u8>, start: Size, end: Size) -> Draft {
   text.truncate(end)
   text.push('\n')
   text.extend(spelling.blank())
   var draft = Draft { text }, checks = Checks {}, at = start
+  draft.keywords.reserve_exact((end - start) / usual_keyword_size)
+  draft.weights.reserve_exact((end - start) / usual_keyword_size)
   while at < end {
     draft.line_count += 1
     if draft.scan_line(edit checks, edit at) { continue }

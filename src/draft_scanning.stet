@@ -112,10 +112,9 @@ inline fn Draft.scan_id(edit self, edit at: Size) -> Span fails Unusual {
 inline fn Draft.scan_keywords(edit self, edit checks: Checks, edit at: Size) fails Unusual {
   first = @keywords.size
   var goes_on = begin(@text, edit at, '{', '}')
-  while goes_on {
+  while goes_on and not scanner.standard_members(@text, edit at, edit @keywords, edit @weights) {
     @keywords.push(scan_phrase(edit @text, edit at))
     need(@text, edit at, ':')
-    if @text[at] <= ' ' { scanner.skip_space(@text, edit at) }
     @weights.push(u16(scanner.number(@text, edit at, 1, 1000)))
     goes_on = has_more(@text, edit at, '}')
   }

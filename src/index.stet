@@ -10,7 +10,10 @@ import ./packed { Packed }
 // ad, so each list is in rising order.
 data Bucket { starts: Packed = packed.new(1), entries: Packed = packed.new(1) }
 
-pub type Index { pub readonly catalog: Catalog, ad_bits: packed.Width, buckets: List<Bucket> }
+// With a rank, an ad has to fit in a packed number. No memory could hold more ads than that.
+type AdBits = Int where 1 <= it <= 46
+
+pub type Index { pub readonly catalog: Catalog, ad_bits: AdBits, buckets: List<Bucket> }
 
 // One keyword's list, which is `size` of the entries from `start` on.
 pub type Postings { entries: read Packed, start: Size, pub readonly size: Size }
@@ -53,9 +56,11 @@ const batch_bits = 13
 const batch_size = 1 << batch_bits
 const batches_at_once = 4
 
+type RankBits = Int where 1 <= it <= 10
+
 // Until its bucket is sorted, an entry is the rest of the keyword's number, which is called its
 // slot, and then the rank, and then the ad's place in its batch.
-data Layout { ad_bits: packed.Width, rank_bits: packed.Width, rank_count: Size, slot_count: Size }
+data Layout { ad_bits: AdBits, rank_bits: RankBits, rank_count: Size, slot_count: Size }
 
 fn Layout.dealt_width(self) -> packed.Width {
   packed.width_of(@slot_count) + @rank_bits + batch_bits
@@ -144,9 +149,9 @@ fn Hand.deal(edit self, all: Keywords, batch: Size, counts: [u32], layout: Layou
     ads_begun[all.start(ad) - first] += 1
   }
 
-  var place: Size = 0
-  for at in 0..size {
-    place += ads_begun[at]
+  var place: u16 = 0
+  for at, begun in ads_begun[..size] {
+    place += begun
     keyword = all.at(first + at)
     edit end = @ends[keyword.id % bucket_count]
     slot = Int(keyword.id >> bucket_bits)

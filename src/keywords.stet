@@ -17,7 +17,10 @@ pub const grade_count = 1 << grade_bits
 // The sketches are followed by this many that are no ad's, so that a vector can load any of them.
 pub const spare_sketches = 32
 
-pub data Keyword { id: Id, rank: Size }
+pub type Rank = Int where 0 <= it < 1024
+type FineBits = Int where 0 <= it <= 6
+
+pub data Keyword { id: Id, rank: Rank }
 
 pub type Keywords {
   pub readonly weights: List<Weight>,  // for each rank
@@ -25,7 +28,7 @@ pub type Keywords {
   starts: Starts,
   pub readonly sketches: List<u16>,  // a bucket, and then a grade
   details: Packed,                   // the rest of the number, and then the rest of the rank
-  fine_bits: Size,                   // how many bits of a rank its grade leaves out
+  fine_bits: FineBits,               // how many bits of a rank its grade leaves out
 }
 
 // A group of ads has under 65,536 keywords, so the low bits of an ad's start, and the whole of its
@@ -57,7 +60,7 @@ pub fn new(take all: Packed, counts: [u16], take weights: List<Weight>) -> Keywo
   weights.sort_by_int(weight => -weight)
   var ranks = [u16(0); 1 << weight_bits]
   for rank, weight in weights { ranks[weight] = u16(rank) }
-  fine_bits = max(packed.width_of(max(weights.size - 1, 0)) - grade_bits, 0)
+  fine_bits: FineBits = max(packed.width_of(max(weights.size - 1, 0)) - grade_bits, 0)
 
   var sketches = List.filled(all.size + spare_sketches, u16(0))
   sketches[..all.size].parallel_chunks(1 << 16, (first, edit chunk) => {
@@ -108,7 +111,7 @@ pub inline fn Keywords.prefetch_start(self, ad: Size) {
 
 pub inline fn Keywords.at(self, at: Size) -> Keyword {
   sketch = @sketches[at]
-  detail = @details.at(at)
+  detail = Int(u32(@details.at(at)))
   Keyword {
     id: Id(((detail >> @fine_bits) << bucket_bits) | bucket_of(sketch)),
     rank: (grade_of(sketch) << @fine_bits) | (detail & ((1 << @fine_bits) - 1)),

@@ -51,33 +51,82 @@ pub inline fn accept_name(text: [u8], edit at: Size, quoted: Str) -> Bool fails 
   true
 }
 
-// Reads up to four digits with no branch on how many there are, since that can't be predicted.
-pub inline fn number(text: [u8], edit at: Size, least: Int, most: Int) -> Int fails Unusual {
-  digits = u64(text.load_le32(at) ^ 0x3030_3030)
-  others = ((digits + 0x7676_7676) | digits) & 0x8080_8080
-  count = (others | (1 << 39)).trailing_zeros() >> 3
+// The number that these bytes begin with, and how many digits it has, which is 0 if it isn't
+// written as JSON's are. It doesn't branch on how many there are, since that can't be predicted.
+inline fn leading_number(four_bytes: u32) -> (Int, Int) {
+  digits = u64(four_bytes ^ 0x3030_3030)
+  count = ((((digits + 0x7676_7676) | digits) & 0x8080_8080) | (1 << 39)).trailing_zeros() >> 3
+  if (digits & 0xff) == 0 and count > 1 { return (0, 0) }
   aligned = (digits << (32 - 8 * count)) & 0x0f0f_0f0f
-  pairs = (aligned * 10 + (aligned >> 8)) & 0x00ff_00ff
-  value = Int((pairs & 0xff) * 100 + (pairs >> 16))
-  has_leading_zero = ((digits & 0xff) == 0) & (count > 1)
-  if (count == 0) | has_leading_zero | (value < least) | (value > most) { fail Unusual {} }
+  pairs = ((aligned * (10 * 256 + 1)) >> 8) & 0x00ff_00ff
+  (Int(((pairs * (100 * 65_536 + 1)) >> 16) & 0xffff), count)
+}
+
+// Reads up to four digits.
+pub inline fn number(text: [u8], edit at: Size, least: Int, most: Int) -> Int fails Unusual {
+  skip_space(text, edit at)
+  (value, count) = leading_number(text.load_le32(at))
+  if count == 0 or not least <= value <= most { fail Unusual {} }
   at += count
   value
 }
 
-// Reads the rest of a string if it's a short phrase in the standard spelling, as most are.
-pub inline fn standard_phrase(text: [u8], edit at: Size) -> Span? {
-  row = text[at..at + row_size]
+inline fn is_among(byte: u8, first: u8, count: i8) -> Bool {
+  i8.wrap(byte +% (128 -% first)) < -128 + count
+}
+
+// The size of the short phrase in the standard spelling that the row begins with, if a quote is
+// next.
+inline fn standard_size(row: [u8]) -> Int? {
+  require row.size >= row_size
+  claim if result is some(size) { 0 <= size < row_size }
+
   spaces = u64(masks.bitmask_x32(k => row[k] == ' '))
-  letters = u64(masks.bitmask_x32(k => (row[k] -% 'a' < 26) | (row[k] -% '0' < 10)))
+  letters = u64(masks.bitmask_x32(k => is_among(row[k], 'a', 26) | is_among(row[k], '0', 10)))
   size = (~(spaces | letters)).trailing_zeros()
 
   // A word has to begin at the start, and after each space.
   gaps = ((spaces << 1) | 1) & ~letters
-  if size >= row_size or gaps.trailing_zeros() <= size or row[size] != '"' { return none }
+  if size >= row_size or gaps.trailing_zeros() <= size or row[size] != '"' { none } else { size }
+}
+
+// Reads the rest of a string if it's a short phrase in the standard spelling, as most are.
+pub inline fn standard_phrase(text: [u8], edit at: Size) -> Span? {
+  size = try standard_size(text[at..at + row_size])
   span = spelling.span(text, at, at + size)
   at += size + 1
   span
+}
+
+// Enough for a short phrase in quotes, four digits, and the punctuation and spaces between.
+const member_size = 48
+
+// Reads an object's members for as long as each is a standard phrase with a weight from 1 to 1000,
+// and no space but one after its colon and its comma. Returns true if it read the object's end.
+pub inline fn standard_members(
+  text: [u8],
+  edit at: Size,
+  edit phrases: List<Span>,
+  edit weights: List<u16>,
+) -> Bool {
+  while at + member_size <= text.size {
+    member = text[at..at + member_size]
+    if member[0] != '"' { break }
+    size = standard_size(member[1..]) else break
+    if member[size + 2] != ':' { break }
+    digits_at = if member[size + 3] == ' ' { size + 4 } else { size + 3 }
+    (weight, count) = leading_number(member.load_le32(digits_at))
+    end = digits_at + count
+    if not 1 <= weight <= 1000 or member[end] is not ',' | '}' { break }
+
+    phrases.push(spelling.span(text, at + 1, at + 1 + size))
+    weights.push(u16(weight))
+    at += end + 1
+    if member[end] == '}' { return true }
+    if member[end + 1] == ' ' { at += 1 }
+  }
+
+  false
 }
 
 // Reads the rest of a string if it's short ASCII with no escapes.

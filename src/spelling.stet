@@ -6,7 +6,7 @@ import ./phrase
 // Most phrases fit in a row of this many bytes, which is hashed and compared with no loop.
 pub const row_size = 32
 
-pub type Row = [u64; 4]
+type Row = [u64; 4]
 
 // Where a phrase is in some text. That text goes on for at least a row after it.
 pub data Span { start: Size, end: Size, hash: u64 }
@@ -20,7 +20,7 @@ const row_masks: List<Row> = List.filled_by(row_size + 1, size => {
 })
 
 // The `size` bytes at `start`, and then zeros.
-pub inline fn row_at(text: [u8], start: Size, size: Size) -> Row {
+inline fn row_at(text: [u8], start: Size, size: Size) -> Row {
   bytes = text[start..start + row_size]
   mask = row_masks[size]
   [

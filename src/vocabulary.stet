@@ -44,9 +44,10 @@ pub fn number_all(kind: Kind, text: [u8], spans: [Span]) -> List<Id> {
     Numbering.find_all(kind, text, spans[first..end], edit ids[first..end])
   }
 
-  var missing = List<Size>()
-  for at, id in ids {
-    if id == absent { missing.push(at) }
+  var missing = List<Size>(), next: Size = 0
+  while ids[next..].find(absent) is some(offset) {
+    missing.push(next + offset)
+    next += offset + 1
   }
 
   if missing.is_empty() { return ids }
