@@ -10,7 +10,7 @@ pub const absent: Id = 0xffff_ffff
 pub type Dictionary {
   pub readonly size: Size = 0,
   seed: u64,  // It's odd. Nobody who doesn't know it can choose phrases that crowd together.
-  slots: List<u64> = List.filled(16, u64(0)),  // 0, or some bits of a hash and a phrase's place
+  slots: List<u64> = List.filled(32, u64(0)),  // 0, or some bits of a hash and a phrase's place
   records: List<u8> = spelling.blank(),  // For each phrase, its number, its bytes and a 0.
 }
 
@@ -95,7 +95,7 @@ pub fn Dictionary.add_all(edit self, text: [u8], spans: [Span]) -> List<Id> {
 
 fn Dictionary.add(edit self, text: [u8], span: Span) -> Id {
   if @size == absent { panic("too many phrases to number") }
-  if @size * 4 >= @slots.size * 3 { @grow() }
+  if @size * 2 >= @slots.size { @grow() }
 
   // The new record begins in the row of zeros that follows the last.
   place = @records.size - row_size + id_size

@@ -99,10 +99,10 @@ pub inline fn standard_phrase(text: [u8], edit at: Size) -> Span? {
 }
 
 // Enough for a short phrase in quotes, four digits, and the punctuation and spaces between.
-const member_size = 48
+const member_size = 64
 
 // Reads an object's members for as long as each is a standard phrase with a weight from 1 to 1000,
-// and no space but one after its colon and its comma. Returns true if it read the object's end.
+// and no space but one before it and after its colon. Returns true if it read the object's end.
 pub inline fn standard_members(
   text: [u8],
   edit at: Size,
@@ -111,19 +111,22 @@ pub inline fn standard_members(
 ) -> Bool {
   while at + member_size <= text.size {
     member = text[at..at + member_size]
-    if member[0] != '"' { break }
-    size = standard_size(member[1..]) else break
-    if member[size + 2] != ':' { break }
-    digits_at = if member[size + 3] == ' ' { size + 4 } else { size + 3 }
-    (weight, count) = leading_number(member.load_le32(digits_at))
-    end = digits_at + count
-    if not 1 <= weight <= 1000 or member[end] is not ',' | '}' { break }
 
-    phrases.push(spelling.span(text, at + 1, at + 1 + size))
+    // The end is found first, so that the processor can begin on the next member meanwhile.
+    end = masks.bitmask_x64(k => (member[k] == ',') | (member[k] == '}')).trailing_zeros()
+    start = if member[0] == ' ' { 2 } else { 1 }
+    if end >= member_size or member[start - 1] != '"' { break }
+    size = standard_size(member[start..]) else break
+    colon = start + size + 1
+    if member[colon] != ':' { break }
+    digits_at = if member[colon + 1] == ' ' { colon + 2 } else { colon + 1 }
+    (weight, count) = leading_number(member.load_le32(digits_at))
+    if digits_at + count != end or not 1 <= weight <= 1000 { break }
+
+    phrases.push(spelling.span(text, at + start, at + start + size))
     weights.push(u16(weight))
     at += end + 1
     if member[end] == '}' { return true }
-    if member[end + 1] == ' ' { at += 1 }
   }
 
   false
