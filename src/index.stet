@@ -60,7 +60,7 @@ type RankBits = Int where 1 <= it <= 10
 
 // Until its bucket is sorted, an entry is the rest of the keyword's number, which is called its
 // slot, and then the rank, and then the ad's place in its batch.
-data Layout { ad_bits: AdBits, rank_bits: RankBits, rank_count: Size, slot_count: Size }
+data Layout { ad_bits: AdBits, rank_bits: RankBits, slot_count: Size }
 
 fn Layout.dealt_width(self) -> packed.Width {
   packed.width_of(@slot_count) + @rank_bits + batch_bits
@@ -77,7 +77,6 @@ pub fn new(take catalog: Catalog) -> Index {
   layout = Layout {
     ad_bits: packed.width_of(all.ad_count()),
     rank_bits: packed.width_of(max(all.weights.size - 1, 0)),
-    rank_count: all.weights.size,
     slot_count: keyword_count.ceil_div(bucket_count),
   }
 
@@ -111,7 +110,7 @@ fn to_starts(edit counts: [Size]) {
 }
 
 // A batch's entries, bucket by bucket.
-type Hand { entries: List<Size> = [], ends: List<Size> = [] }
+type Hand { entries: List<Size>, ends: List<Size> = [] }
 
 fn fill(edit buckets: [Bucket], all: Keywords, counts: [Counts], layout: Layout) {
   buckets.parallel_each((number, edit bucket) => {
@@ -120,7 +119,8 @@ fn fill(edit buckets: [Bucket], all: Keywords, counts: [Counts], layout: Layout)
     bucket.entries.reset(layout.dealt_width())
   })
 
-  var hands = List.filled(batches_at_once, Hand {})
+  largest = counts.map(it => it.sum(count => Int(count))).max() else 0
+  var hands = List.filled_by(batches_at_once, _ => Hand { entries: List<Size>.filled(largest, 0) })
   for first in 0..counts.size by batches_at_once {
     hands.truncate(counts.size - first)
     hands.parallel_each((at, edit hand) => hand.deal(all, first + at, counts[first + at], layout))
@@ -139,7 +139,6 @@ fn fill(edit buckets: [Bucket], all: Keywords, counts: [Counts], layout: Layout)
 fn Hand.deal(edit self, all: Keywords, batch: Size, counts: [u32], layout: Layout) {
   first = first_keyword_of(all, batch)
   size = first_keyword_of(all, batch + 1) - first
-  @entries.grow_to(size, 0)
   @ends = counts.map(count => Size(count))
   to_starts(edit @ends)
 
@@ -161,29 +160,27 @@ fn Hand.deal(edit self, all: Keywords, batch: Size, counts: [u32], layout: Layou
 }
 
 // The entries come in the catalog's order, and `batch_counts` says how many are from each batch.
-// They're sorted by rank and then by slot, and both sorts keep that order.
+// They're sorted by slot and rank with counting sorts, which keep that order.
 fn Bucket.sort(edit self, batch_counts: [u32], layout: Layout) {
+  Layout { ad_bits, rank_bits, slot_count } = layout
   size = @entries.size
-  rank_mask = (1 << layout.rank_bits) - 1
-  var by_rank = List<Size>.filled(layout.rank_count, 0)
-  var by_slot = List<Size>.filled(layout.slot_count + 1, 0)
-  for at in 0..size {
-    key = @entries.at(at) >> batch_bits
-    by_rank[key & rank_mask] += 1
-    by_slot[key >> layout.rank_bits] += 1
-  }
 
-  to_starts(edit by_rank)
-  to_starts(edit by_slot)
-  @starts = packed.of(by_slot)
+  // One sort does it, unless that needs many more counts than there are entries. Otherwise the
+  // first goes by rank, and a second by slot.
+  is_one_sort = (slot_count << rank_bits) <= 4 * size
+  digit_mask = if is_one_sort { -1 } else { (1 << rank_bits) - 1 }
+  var places =
+    List<Size>.filled(if is_one_sort { slot_count << rank_bits } else { 1 << rank_bits }, 0)
+  for at in 0..size { places[(@entries.at(at) >> batch_bits) & digit_mask] += 1 }
+  to_starts(edit places)
 
-  var ranked = List.filled(size, u64(0)), first: Size = 0
+  var sorted = List.filled(size, u64(0)), first: Size = 0
   for batch, batch_count in batch_counts {
     for at in first..first + batch_count {
       dealt = @entries.at(at)
       key = dealt >> batch_bits
-      edit place = by_rank[key & rank_mask]
-      ranked[place] = (u64(key) << layout.ad_bits) | u64(batch * batch_size + dealt % batch_size)
+      edit place = places[key & digit_mask]
+      sorted[place] = (u64(key) << ad_bits) | u64(batch * batch_size + dealt % batch_size)
       place += 1
     }
 
@@ -191,13 +188,28 @@ fn Bucket.sort(edit self, batch_counts: [u32], layout: Layout) {
   }
 
   width = layout.sorted_width()
-  var sorted = List<Size>.filled(size, 0)
-  for entry in ranked {
-    edit place = by_slot[Int(entry >> width)]
-    sorted[place] = Int(entry & ((u64(1) << width) - 1))
+  ends = if is_one_sort {
+    List.filled_by(slot_count, slot => places[((slot + 1) << rank_bits) - 1])
+  } else {
+    sort_by_slot(edit sorted, slot_count, width)
+  }
+
+  @starts = packed.of([Size(0)] + ends)
+  @entries.reset(width)
+  @entries.extend_by(size, at => Int(sorted[at] & ((u64(1) << width) - 1)))
+}
+
+// An entry's slot is above its lowest `width` bits. Returns where each slot's entries end.
+fn sort_by_slot(edit entries: List<u64>, slot_count: Size, width: packed.Width) -> List<Size> {
+  var places = List<Size>.filled(slot_count, 0), sorted = List.filled(entries.size, u64(0))
+  for entry in entries { places[Int(entry >> width)] += 1 }
+  to_starts(edit places)
+  for entry in entries {
+    edit place = places[Int(entry >> width)]
+    sorted[place] = entry
     place += 1
   }
 
-  @entries.reset(width)
-  @entries.extend_by(size, at => sorted[at])
+  entries = sorted
+  places
 }

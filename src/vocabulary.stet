@@ -1,4 +1,5 @@
 // Each different phrase has a number, so that a search compares no text.
+import masks
 import ./dictionary { Dictionary, Id, absent }
 import ./spelling { Span }
 
@@ -44,16 +45,30 @@ pub fn number_all(kind: Kind, text: [u8], spans: [Span]) -> List<Id> {
     Numbering.find_all(kind, text, spans[first..end], edit ids[first..end])
   }
 
-  var missing = List<Size>(), next: Size = 0
-  while ids[next..].find(absent) is some(offset) {
-    missing.push(next + offset)
-    next += offset + 1
-  }
-
+  missing = places_of_absent(ids)
   if missing.is_empty() { return ids }
   for at, id in Numbering.add_all(kind, text, missing.map(at => spans[at])) {
     ids[missing[at]] = id
   }
 
   ids
+}
+
+simd fn places_of_absent(ids: [Id]) -> List<Size> {
+  var places = List<Size>(), first: Size = 0
+  while first + 32 <= ids.size {
+    var found = u64(masks.bitmask_x32(k => ids[first + k] == absent))
+    while found != 0 {
+      places.push(first + masks.first_set_bit(found))
+      found = masks.clear_first_set_bit(found)
+    }
+
+    first += 32
+  }
+
+  for at in first..ids.size {
+    if ids[at] == absent { places.push(at) }
+  }
+
+  places
 }
