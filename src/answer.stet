@@ -17,7 +17,19 @@ pub fn reply_to(index: Index, max_allowance: Size, datagram: [u8]) -> Text? uses
   json.encode(answer(index, max_allowance, request))
 }
 
+spec fn has_different_advertisers(ads: [ListedAd]) -> Bool {
+  every later in 0..ads.size {
+    every earlier in 0..later { ads[earlier].advertiser != ads[later].advertiser }
+  }
+}
+
 fn answer(index: Index, max_allowance: Size, request: Request) -> Reply {
+  claim result is :complete(listing) | :best_so_far(listing)
+    and listing.steps <= max_allowance
+    and (if request.allowance is some(asked) { listing.steps <= asked })
+  tested claim result is :complete(listing) | :best_so_far(listing)
+    and has_different_advertisers(listing.ads)
+
   page = pages.new(index.catalog.vocabulary, request.terms)
   allowance = min(request.allowance else max_allowance, max_allowance)
   outcome = search.best_ads(index, page, request.count, allowance)

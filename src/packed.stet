@@ -124,7 +124,7 @@ pub inline fn Packed.extend_by(edit self, count: Size, number_at: fn(Size) -> Si
 pub fn Packed.append(edit self, more: Packed) {
   if more.width > @width {
     var wider = new(more.width)
-    wider.append(self)
+    wider.extend_by(@size, at => @at(at))
     self = wider
   }
 

@@ -2,7 +2,7 @@
 import ./catalog { Catalog }
 import ./dictionary { Id, absent }
 import ./entry { Weight }
-import ./keywords { Keywords, bucket_count, bucket_of }
+import ./keywords { Keyword, Keywords, bucket_count, bucket_of }
 import ./protocol { PageWeight }
 import ./spelling { Span }
 import ./vocabulary { Vocabulary }
@@ -78,9 +78,25 @@ pub fn Page.is_excluded_by(self, catalog: Catalog, advertiser: Size) -> Bool {
   @topics.any(topic => catalog.excludes(advertiser, topic))
 }
 
+// What a score means: the total, over an ad's keywords, of its weight times the page's.
+pub spec fn Page.relevance(self, all: Keywords, ad: Size) -> Int {
+  range_list(all.start(ad), all.start(ad) + all.count(ad)).sum(at => @worth(all, all.at(at)))
+}
+
+spec fn Page.worth(self, all: Keywords, keyword: Keyword) -> Int {
+  if @positions.get(keyword.id) is some(at) {
+    @terms[at].weight * all.weights[keyword.rank]
+  } else {
+    0
+  }
+}
+
 // Replaces `matches` with those of an ad's keywords that the page has, in the ad's order, and
 // returns the ad's score.
 pub fn Page.score(self, all: Keywords, ad: Size, edit matches: List<Match>) -> Int {
+  claim result == matches.sum(share => share.points)
+  tested claim result == @relevance(all, ad)
+
   var score = 0
   matches.clear()
   start = all.start(ad)
@@ -98,6 +114,8 @@ pub fn Page.score(self, all: Keywords, ad: Size, edit matches: List<Match>) -> I
 
 // The terms behind an ad's score, with the largest share first.
 pub fn Page.explain(self, all: Keywords, ad: Size) -> List<Match> {
+  tested claim result.sum(share => share.points) == @relevance(all, ad)
+
   var matches = List<Match>()
   _ = @score(all, ad, edit matches)
   matches.sort_by(share => -share.points)

@@ -3,9 +3,10 @@
 // This is Fagin's threshold algorithm: it walks the index, and stops once no ad that it hasn't seen
 // can make the list. plain/search.stet does that an entry at a time. This gets the same outcome,
 // steps included, by leaping over whole stretches of the walk, and closing in on where it stops.
+import ./catalog as catalogs { Catalog }
 import ./index { Index }
 import ./page { Match, Page }
-import ./shortlist { Hit, Shortlist }
+import ./shortlist { Hit, Shortlist, accounts_for, has_no_advertiser_twice, is_ranked }
 import ./sieve as sieves { Sieve }
 import ./ties as all_ties { Ties }
 import ./walk as walks { Stretch, Urgency, Walk }
@@ -31,12 +32,48 @@ type Search {
   sifted_depth: Size = 0,            // how far the search has looked for candidates
   candidates: List<Candidate> = [],  // those from `depth` up to there, the soonest last
 }
+  claim @steps <= @allowance
+  claim is_allowed(@walk, @best)
+
+spec fn is_allowed(walk: Walk, best: Shortlist) -> Bool {
+  every hit in best.hits {
+    not walk.page.is_excluded_by(walk.index.catalog, hit.advertiser)
+  }
+}
+
+// The hit is a real ad with its real score, which matches the page and isn't excluded from it.
+spec fn is_eligible(catalog: Catalog, page: Page, hit: Hit) -> Bool {
+  hit.ad < catalog.ad_count()
+    and hit == hit_for(catalog, page, hit.ad)
+    and hit.score > 0
+    and every topic in page.topics { not catalog.excludes(hit.advertiser, topic) }
+}
+
+spec fn hit_for(catalog: Catalog, page: Page, ad: Size) -> Hit {
+  Hit { ad, advertiser: catalog.advertiser_of(ad), score: page.relevance(catalog.keywords, ad) }
+}
+
+// Any eligible ad that isn't listed has lost to its own advertiser's, or to a full list.
+spec fn misses_nothing(catalog: Catalog, page: Page, count: Int, hits: [Hit]) -> Bool {
+  every ad in 0..catalog.ad_count() {
+    if is_eligible(catalog, page, hit_for(catalog, page, ad)) {
+      accounts_for(hits, count, hit_for(catalog, page, ad))
+    }
+  }
+}
 
 // Each new stretch aims to make the part that has been walked this many times as long.
 const growth = 4
 
 pub fn best_ads(index: Index, page: Page, count: Size, allowance: Size) -> Outcome {
   require count >= 1
+  claim result.steps <= allowance
+  claim result.hits.size <= count
+    and is_ranked(result.hits)
+    and has_no_advertiser_twice(result.hits)
+  claim every hit in result.hits { not page.is_excluded_by(index.catalog, hit.advertiser) }
+  tested claim every hit in result.hits { is_eligible(index.catalog, page, hit) }
+  tested claim if result.is_complete { misses_nothing(index.catalog, page, count, result.hits) }
 
   walk = walks.new(index, page)
   var rest = walk.whole()
@@ -147,6 +184,9 @@ fn Search.candidates_among(self, ads: [Size], stretch: Stretch) -> List<Candidat
 // Offers, in order, those that are as urgent as `least`. Returns how many of them had their
 // exclusions checked, and how many candidates are left.
 fn Search.offer_candidates(edit self, edit best: Shortlist, least: Urgency) -> (Size, Size) {
+  proved require is_allowed(@walk, best)
+  claim is_allowed(@walk, best)
+
   var checks: Size = 0, end = @candidates.size
   while end > 0 and not least.is_above(@candidates[end - 1].urgency) {
     urgency = @candidates[end - 1].urgency
@@ -182,6 +222,8 @@ fn order_matters(best: Shortlist, walk: Walk, tied: [Candidate]) -> Bool {
 }
 
 fn offer(edit best: Shortlist, walk: Walk, hit: Hit) {
+  claim if is_allowed(walk, old best) { is_allowed(walk, best) }
+
   if not walk.page.is_excluded_by(walk.index.catalog, hit.advertiser) { best.offer(hit) }
 }
 

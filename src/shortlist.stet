@@ -59,7 +59,7 @@ pub fn Shortlist.lowest_score(self) -> Int {
 }
 
 pub fn Shortlist.offer(edit self, hit: Hit) {
-  proved require every held in @hits { held.ad != hit.ad }
+  require @hits.all(held => held.ad != hit.ad)
   claim @capacity == old @capacity
   claim every held in @hits { held == hit or (old @hits).has(held) }
   claim accounts_for(@hits, @capacity, hit)
