@@ -91,24 +91,23 @@ spec fn Page.worth(self, all: Keywords, keyword: Keyword) -> Int {
   }
 }
 
-// Replaces `matches` with those of an ad's keywords that the page has, in the ad's order, and
-// returns the ad's score.
-pub fn Page.score(self, all: Keywords, ad: Size, edit matches: List<Match>) -> Int {
-  claim result == matches.sum(share => share.points)
-  tested claim result == @relevance(all, ad)
-
-  var score = 0
-  matches.clear()
+// Calls `found` for each of an ad's keywords that the page has, in the ad's order.
+pub inline fn Page.each_match(self, all: Keywords, ad: Size, found: fn(Match)) {
   start = all.start(ad)
   for at in start..start + all.count(ad) {
     if @bucket_weights[bucket_of(all.sketches[at])] == 0 { continue }
     keyword = all.at(at)
     term = @positions.get(keyword.id) else continue
     points = @terms[term].weight * all.weights[keyword.rank]
-    matches.push(Match { term, rank: keyword.rank, points })
-    score += points
+    found(Match { term, rank: keyword.rank, points })
   }
+}
 
+pub fn Page.score(self, all: Keywords, ad: Size) -> Int {
+  tested claim result == @relevance(all, ad)
+
+  var score = 0
+  @each_match(all, ad, share => { score += share.points })
   score
 }
 
@@ -117,7 +116,7 @@ pub fn Page.explain(self, all: Keywords, ad: Size) -> List<Match> {
   tested claim result.sum(share => share.points) == @relevance(all, ad)
 
   var matches = List<Match>()
-  _ = @score(all, ad, edit matches)
+  @each_match(all, ad, share => matches.push(share))
   matches.sort_by(share => -share.points)
   matches
 }

@@ -5,7 +5,7 @@
 // steps included, by leaping over whole stretches of the walk, and closing in on where it stops.
 import ./catalog as catalogs { Catalog }
 import ./index { Index }
-import ./page { Match, Page }
+import ./page { Page }
 import ./shortlist { Hit, Shortlist, accounts_for, has_no_advertiser_twice, is_ranked }
 import ./sieve as sieves { Sieve }
 import ./ties as all_ties { Ties }
@@ -124,22 +124,18 @@ fn Search.spend(edit self, steps: Size) -> Bool {
 // Reads the stretch list by list. Returns false, and stays where it is, if the search might stop
 // on the way.
 fn Search.leap_over(edit self, stretch: Stretch) -> Bool {
-  ceiling = @ceiling - stretch.drop
-  if ceiling <= @best.lowest_score() or not @seems_affordable(stretch.size) { return false }
+  if @ceiling - stretch.drop <= @best.lowest_score() { return false }
+  if not @seems_affordable(stretch.size) { return false }
 
   @sieve.read(@walk, stretch)
-  if @sift(stretch) is some(steps) {
-    var best = copy @best
-    (checks, waiting) = @offer_candidates(edit best, stretch.least)
-    if ceiling > best.lowest_score() and @spend(steps + checks * @walk.page.topics.size) {
-      @candidates.truncate(waiting)
-      (@best, @ceiling, @depth) = (best, ceiling, @depth + stretch.size)
-      return true
-    }
+  has_landed = if @depth < @sifted_depth {
+    @land_in_order(stretch, @sieve.keyword_count(@walk.index.catalog.keywords))
+  } else {
+    @sift(stretch)
   }
 
-  @sieve.forget()
-  false
+  if not has_landed { @sieve.forget() }
+  has_landed
 }
 
 // Judges by what entries have cost so far, which saves reading a stretch only to undo it.
@@ -147,38 +143,67 @@ fn Search.seems_affordable(self, entry_count: Size) -> Bool {
   entry_count <= 1 or entry_count * ((@steps + 1) / (@depth + 1) + 1) <= @allowance - @steps
 }
 
-// Finds the stretch's candidates, unless it's part of one that has been sifted. Returns the steps
-// that its entries and its new ads take, or none, with nothing scored, if too few are left.
-fn Search.sift(edit self, stretch: Stretch) -> Size? {
+// Scores the new ads of a stretch that has just been read, and tries to land after it.
+fn Search.sift(edit self, stretch: Stretch) -> Bool {
   all = @walk.index.catalog.keywords
-  left = @allowance - @steps
-  is_sifted = @depth < @sifted_depth
-  if is_sifted or stretch.size * (1 + all.most_per_ad) > left {
-    steps = stretch.size + @sieve.keyword_count(all)
-    if steps > left { return none }
-    if is_sifted { return steps }
-  }
+
+  // Nothing is scored that the allowance doesn't cover.
+  left = @allowance - @steps - stretch.size
+  if stretch.size * all.most_per_ad > left and @sieve.keyword_count(all) > left { return false }
 
   sifted = @sieve.sift(all, @walk.page, @best.lowest_score())
-  @candidates = @candidates_among(sifted.promising, stretch)
+  hits = @hits_among(sifted.promising)
+  var best = copy @best
+  if offer_in_any_order(edit best, @walk, hits)
+      and @land(stretch, best, sifted.keyword_count, hits.size) {
+    return true
+  }
+
+  @candidates = hits.map(hit => Candidate { hit, urgency: @walk.first_sight(stretch, hit.ad) })
+  @candidates.sort_with((a, b) => b.urgency.is_above(a.urgency))
   @sifted_depth = @depth + stretch.size
-  stretch.size + sifted.keyword_count
+  @land_in_order(stretch, sifted.keyword_count)
 }
 
-fn Search.candidates_among(self, ads: [Size], stretch: Stretch) -> List<Candidate> {
+// Those that are within reach.
+fn Search.hits_among(self, ads: [Size]) -> List<Hit> {
   catalog = @walk.index.catalog
-  var candidates = List<Candidate>(), matches = List<Match>()
+  var hits = List<Hit>()
   for ad in ads { catalog.prefetch_advertiser(ad) }
   for ad in ads {
-    score = @walk.page.score(catalog.keywords, ad, edit matches)
+    score = @walk.page.score(catalog.keywords, ad)
     if not @best.is_within_reach(score, ad) { continue }
     hit = Hit { ad, advertiser: catalog.advertiser_of(ad), score }
     if not @walk.page.topics.is_empty() { catalog.prefetch_exclusions(hit.advertiser) }
-    candidates.push(Candidate { hit, urgency: @walk.first_sight(stretch, ad, matches) })
+    hits.push(hit)
   }
 
-  candidates.sort_with((a, b) => b.urgency.is_above(a.urgency))
-  candidates
+  hits
+}
+
+fn Search.land_in_order(edit self, stretch: Stretch, keyword_count: Size) -> Bool {
+  var best = copy @best
+  (checks, waiting) = @offer_candidates(edit best, stretch.least)
+  if not @land(stretch, best, keyword_count, checks) { return false }
+  @candidates.truncate(waiting)
+  true
+}
+
+// Moves past the stretch with this list, unless the search might have stopped inside it.
+fn Search.land(
+  edit self,
+  stretch: Stretch,
+  take best: Shortlist,
+  keyword_count: Size,
+  checks: Size,
+) -> Bool {
+  proved require is_allowed(@walk, best)
+
+  ceiling = @ceiling - stretch.drop
+  steps = stretch.size + keyword_count + checks * @walk.page.topics.size
+  if ceiling <= best.lowest_score() or not @spend(steps) { return false }
+  (@best, @ceiling, @depth) = (best, ceiling, @depth + stretch.size)
+  true
 }
 
 // Offers, in order, those that are as urgent as `least`. Returns how many of them had their
@@ -209,27 +234,32 @@ fn Search.offer_candidates(edit self, edit best: Shortlist, least: Urgency) -> (
   (checks, end)
 }
 
-// The order of offers can't change the list. But one may put another out of reach, and so save the
-// steps of its check.
 fn order_matters(best: Shortlist, walk: Walk, tied: [Candidate]) -> Bool {
-  if walk.page.topics.is_empty() { return false }
   hits = tied.map(candidate => candidate.hit).filter(hit => best.is_within_reach(hit.score, hit.ad))
-  if hits.size < 2 { return false }
-
   var after = copy best
-  for hit in hits { offer(edit after, walk, hit) }
-  hits.any(hit => not after.hits.has(hit) and not after.is_within_reach(hit.score, hit.ad))
+  hits.size > 1 and not offer_in_any_order(edit after, walk, hits)
+}
+
+// The order of offers can't change the list. But one may put another out of reach, and so save the
+// steps of its check. Returns false if that could have happened.
+fn offer_in_any_order(edit best: Shortlist, walk: Walk, hits: [Hit]) -> Bool {
+  claim if is_allowed(walk, old best) { is_allowed(walk, best) }
+
+  for hit in hits { offer(edit best, walk, hit) }
+  walk.page.topics.is_empty()
+    or hits.all(hit => best.is_within_reach(hit.score, hit.ad) or best.hits.has(hit))
 }
 
 fn offer(edit best: Shortlist, walk: Walk, hit: Hit) {
   claim if is_allowed(walk, old best) { is_allowed(walk, best) }
 
+  if not best.would_take(hit) { return }
   if not walk.page.is_excluded_by(walk.index.catalog, hit.advertiser) { best.offer(hit) }
 }
 
 // Reads entries that all tie, one at a time. Returns none if the search goes on after them.
 fn Search.step_through(edit self, stretch: Stretch) -> Ending? {
-  var runs = copy stretch.runs, matches = List<Match>()
+  var runs = copy stretch.runs
   if runs.size > 1 {
     entries = @ties.entries_at(@walk, runs[0].from.urgency())
     runs.sort_by(run => entries.find_where(it => it.term == run.term) else panic("it has an entry"))
@@ -246,7 +276,7 @@ fn Search.step_through(edit self, stretch: Stretch) -> Ending? {
     if not @sieve.see(ad) { continue }
 
     if not @spend(catalog.keywords.count(ad)) { return :out_of_steps }
-    score = @walk.page.score(catalog.keywords, ad, edit matches)
+    score = @walk.page.score(catalog.keywords, ad)
     if not @best.is_within_reach(score, ad) { continue }
     if not @spend(@walk.page.topics.size) { return :out_of_steps }
     offer(edit @best, @walk, Hit { ad, advertiser: catalog.advertiser_of(ad), score })

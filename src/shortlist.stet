@@ -58,6 +58,11 @@ pub fn Shortlist.lowest_score(self) -> Int {
   if @hits.size < @capacity { 0 } else { @hits[@capacity - 1].score }
 }
 
+pub fn Shortlist.would_take(self, hit: Hit) -> Bool {
+  @is_within_reach(hit.score, hit.ad)
+    and @hits.all(held => held.advertiser != hit.advertiser or beats(hit.score, hit.ad, held))
+}
+
 pub fn Shortlist.offer(edit self, hit: Hit) {
   require @hits.all(held => held.ad != hit.ad)
   claim @capacity == old @capacity

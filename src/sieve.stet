@@ -78,7 +78,7 @@ pub simd fn Sieve.sift(self, all: Keywords, page: Page, least: Int) -> Sifted {
     var totals = [u32(0); lanes], done = 0
     loop {
       row = sketches[start + done..start + done + lanes]
-      left = i32.wrap(count - done)
+      left = i32(count - done)
       for k in 0..lanes {
         sketch = u32(row[k])
         points =

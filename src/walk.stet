@@ -6,7 +6,7 @@
 // are left to ties.stet.
 import ./entry { Weight }
 import ./index { Index, Postings }
-import ./page { Match, Page }
+import ./page { Page }
 
 // An entry's points over its place in its list, counting from 1. The more urgent entry comes first.
 pub data Urgency { points: Int, place: Int }
@@ -151,15 +151,15 @@ pub fn Walk.middle_of(self, stretch: Stretch) -> Urgency? {
 }
 
 // The urgency of the first entry that has this ad, which must be in the stretch.
-pub fn Walk.first_sight(self, stretch: Stretch, ad: Size, matches: [Match]) -> Urgency {
+pub fn Walk.first_sight(self, stretch: Stretch, ad: Size) -> Urgency {
   var first = Urgency { points: 0, place: 1 }
-  for share in matches {
-    run = stretch.runs.get(stretch.runs.partition_point(run => run.term < share.term)) else continue
-    if run.term != share.term or not run.to.ceiling <= share.points <= run.from.ceiling { continue }
+  @page.each_match(@index.catalog.keywords, ad, share => {
+    run = stretch.runs.get(stretch.runs.partition_point(run => run.term < share.term)) else return
+    if run.term != share.term or not run.to.ceiling <= share.points <= run.from.ceiling { return }
     depth = @entries(run.term).depth_of(@index.entry(share.rank, ad), run.from.depth, run.to.depth)
     urgency = Urgency { points: share.points, place: depth + 1 }
     if depth < run.to.depth and urgency.is_above(first) { first = urgency }
-  }
+  })
 
   first
 }
