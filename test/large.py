@@ -119,10 +119,35 @@ def check_overload():
     assert ask(page(), UNHURRIED)[0]["status"] == "complete"
 
 
+def command(catalog):
+    return [os.environ["PROGRAM"], "--listen", f"127.0.0.1:{PORT}", "--catalog", catalog]
+
+
+def check_pipe():
+    """A catalog that can't be read in pieces gives the same replies."""
+    weights = page()
+    with serving():
+        expected = ask(weights, UNHURRIED)[0]
+    os.mkfifo("piped.jsonl")
+    with subprocess.Popen("cat large.jsonl > piped.jsonl", shell=True):
+        with serving(catalog="piped.jsonl"):
+            assert ask(weights, UNHURRIED)[0] == expected
+
+
+def check_first_bad_line(catalog):
+    """The cores read different parts of the file, and it's the first bad line that's named."""
+    middle = len(catalog) // 2
+    with open("bad.jsonl", "w") as file:
+        entries = catalog[:middle] + [catalog[0]] + [[]] * 100_000
+        file.writelines(json.dumps(entry) + "\n" for entry in entries)
+    result = subprocess.run(command("bad.jsonl"), capture_output=True, text=True, timeout=60)
+    assert result.returncode == 1
+    assert f"line {middle + 1} of the catalog: the advertiser a0 is listed twice" in result.stderr
+
+
 @contextlib.contextmanager
-def serving(*options):
-    command = [os.environ["PROGRAM"], "--listen", f"127.0.0.1:{PORT}", "--catalog", "large.jsonl"]
-    server = subprocess.Popen([*command, *options], stdout=subprocess.PIPE)
+def serving(*options, catalog="large.jsonl"):
+    server = subprocess.Popen([*command(catalog), *options], stdout=subprocess.PIPE)
     try:
         assert server.stdout.readline().startswith(b"listening")
         yield
@@ -141,6 +166,8 @@ def main():
         check_replies(catalog)
     with serving("--allowance", str(UNHURRIED), "--max-wait", "1ms"):
         check_overload()
+    check_pipe()
+    check_first_bad_line(catalog)
 
 
 main()
