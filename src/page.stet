@@ -20,6 +20,9 @@ pub type Page {
   pub readonly bucket_weights: List<u32> = List.filled(bucket_count, u32(0)),
   positions: Map<Id, Size> = Map(),  // where each keyword is in `terms`
 }
+  claim every keyword, at in @positions { at < @terms.size and @terms[at].keyword == keyword }
+  claim @bucket_weights.size == bucket_count
+  claim every term in @terms { @bucket_weights[term.keyword % bucket_count] >= term.weight }
 
 pub fn new(vocabulary: Vocabulary, terms: Map<Text, PageWeight>) -> Page {
   var text = spelling.blank(), ids = List.filled(terms.size, absent)

@@ -34,6 +34,9 @@ type Search {
 }
   claim @steps <= @allowance
   claim is_allowed(@walk, @best)
+  claim every method {
+    @best.capacity == old @best.capacity and @allowance == old @allowance
+  }
 
 spec fn is_allowed(walk: Walk, best: Shortlist) -> Bool {
   every hit in best.hits {
@@ -88,6 +91,9 @@ pub fn best_ads(index: Index, page: Page, count: Size, allowance: Size) -> Outco
   // The stretches that come before `rest`, the soonest last.
   var coming = List<Stretch>(), ending = search.ending()
   while ending is none {
+    invariant search.best.capacity == count and search.allowance == allowance
+    invariant identical(search.walk, walk)
+
     var stretch = coming.pop() else search.next_stretch(edit rest)
     if search.leap_over(stretch) { continue }
     if walk.middle_of(stretch) is some(middle) {
@@ -197,7 +203,7 @@ fn Search.land(
   keyword_count: Size,
   checks: Size,
 ) -> Bool {
-  proved require is_allowed(@walk, best)
+  proved require is_allowed(@walk, best) and best.capacity == @best.capacity
 
   ceiling = @ceiling - stretch.drop
   steps = stretch.size + keyword_count + checks * @walk.page.topics.size
@@ -210,7 +216,7 @@ fn Search.land(
 // exclusions checked, and how many candidates are left.
 fn Search.offer_candidates(edit self, edit best: Shortlist, least: Urgency) -> (Size, Size) {
   proved require is_allowed(@walk, best)
-  claim is_allowed(@walk, best)
+  claim is_allowed(@walk, best) and best.capacity == old best.capacity
 
   var checks: Size = 0, end = @candidates.size
   while end > 0 and not least.is_above(@candidates[end - 1].urgency) {
@@ -244,6 +250,7 @@ fn order_matters(best: Shortlist, walk: Walk, tied: [Candidate]) -> Bool {
 // steps of its check. Returns false if that could have happened.
 fn offer_in_any_order(edit best: Shortlist, walk: Walk, hits: [Hit]) -> Bool {
   claim if is_allowed(walk, old best) { is_allowed(walk, best) }
+  claim best.capacity == old best.capacity
 
   for hit in hits { offer(edit best, walk, hit) }
   walk.page.topics.is_empty()
@@ -252,6 +259,7 @@ fn offer_in_any_order(edit best: Shortlist, walk: Walk, hits: [Hit]) -> Bool {
 
 fn offer(edit best: Shortlist, walk: Walk, hit: Hit) {
   claim if is_allowed(walk, old best) { is_allowed(walk, best) }
+  claim best.capacity == old best.capacity
 
   if not best.would_take(hit) { return }
   if not walk.page.is_excluded_by(walk.index.catalog, hit.advertiser) { best.offer(hit) }

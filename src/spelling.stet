@@ -1,6 +1,5 @@
 // Phrases in their one standard spelling, which is their words with a space between each two. Many
 // of them share one run of bytes, so that none needs memory of its own.
-import arrays
 import ./phrase
 
 // Most phrases fit in a row of this many bytes, which is hashed and compared with no loop.
@@ -11,12 +10,13 @@ type Row = [u64; 4]
 // Where a phrase is in some text. That text goes on for at least a row after it.
 pub data Span { start: Size, end: Size, hash: u64 }
 
+// A mask for a word's first `count` bytes, which may be under 0 or over 8.
+fn word_mask(count: Int) -> u64 {
+  if count >= 8 { u64.max_value() } else { (u64(1) << (8 * max(count, 0))) - 1 }
+}
+
 const row_masks: List<Row> = List.filled_by(row_size + 1, size => {
-  arrays.map([0, 8, 16, 24], at => if size - at >= 8 {
-    u64.max_value()
-  } else {
-    (u64(1) << (8 * max(size - at, 0))) - 1
-  })
+  [word_mask(size), word_mask(size - 8), word_mask(size - 16), word_mask(size - 24)]
 })
 
 // The `size` bytes at `start`, and then zeros.

@@ -1,6 +1,5 @@
 // Puts equally urgent entries in order. That order is the one in which they leave a heap of the
 // lists, so it depends on the whole walk before them, and is only worked out where it matters.
-import hint
 import ./walk { Urgency, Walk }
 
 pub data Entry { term: Size, depth: Size }
@@ -43,11 +42,7 @@ pub fn Ties.entries_at(edit self, walk: Walk, urgency: Urgency) -> List<Entry> {
   while @turns.urgencies[1] >= wanted {
     term = @turns.terms[1]
     Cursor { depth, following } = @cursors[term]
-    if @turns.urgencies[1] == wanted {
-      hint.cold_path()
-      tied.push(Entry { term, depth })
-    }
-
+    if @turns.urgencies[1] == wanted { tied.push(Entry { term, depth }) }
     if following > 0.0 {
       @cursors[term] = cursor_at(walk, term, depth + 1)
       @turns.replace_first(term, following)
