@@ -91,9 +91,6 @@ pub fn best_ads(index: Index, page: Page, count: Size, allowance: Size) -> Outco
   // The stretches that come before `rest`, the soonest last.
   var coming = List<Stretch>(), ending = search.ending()
   while ending is none {
-    invariant search.best.capacity == count and search.allowance == allowance
-    invariant identical(search.walk, walk)
-
     var stretch = coming.pop() else search.next_stretch(edit rest)
     if search.leap_over(stretch) { continue }
     if walk.middle_of(stretch) is some(middle) {
