@@ -6,6 +6,7 @@ import addr
 import cli
 import cores
 import net
+import semaphore
 import serving
 import tasks
 import server/config
@@ -75,7 +76,12 @@ fn Server.serve(self, socket: net.Socket) {
   var backlog = backlogs.new<Datagram>(@max_wait)
   while not tasks.is_canceled() {
     @receive(socket, edit backlog)
-    if backlog.pop(Clock.monotonic()) is some(datagram) { @handle(socket, datagram) }
+    semaphore.with_permit(Searching, () => {
+      if backlog.pop(Clock.monotonic()) is some(datagram) { @handle(socket, datagram) }
+    }) catch _ {
+      return  // The server is stopping.
+    }
+
     _ = tasks.yield_now()  // so that a flood can't put off a shutdown
   }
 }
@@ -84,6 +90,12 @@ fn Server.serve(self, socket: net.Socket) {
 // that is. With a thread for each core, a few callers would often share one and leave others idle.
 // With many more, most callers have a thread to themselves, which runs on any core that's free.
 const threads_per_core = 16
+
+// Only a few threads search at once. Otherwise a flood would have them all share the cores, which
+// makes every reply late and starves the machine's other programs.
+const searches_per_core = 4
+
+locked port Searching = semaphore.Semaphore
 
 fn thread_count(core_count: Int) -> Int {
   if core_count == 1 { 1 } else { min(threads_per_core * core_count, 256) }
@@ -98,12 +110,15 @@ fn main() {
   _serving = serving.begin()
 
   // The threads only read the index, so they share it with no lock.
-  cores.each(thread_count(config.core_count(address.port, at_most: 256)), thread => {
-    socket = net.listen_udp(address.host, address.port)
-    if thread == 0 {
-      Console.line("listening on {address} with {server.index.catalog.ad_count()} ads")
-    }
+  core_count = config.core_count(address.port, at_most: 256)
+  with Searching = semaphore.Semaphore.new(searches_per_core * core_count) {
+    cores.each(thread_count(core_count), thread => {
+      socket = net.listen_udp(address.host, address.port)
+      if thread == 0 {
+        Console.line("listening on {address} with {server.index.catalog.ad_count()} ads")
+      }
 
-    tasks.cancel_when(() => server.serve(socket), () => { _ = Signal.wait_for_term() })
-  })
+      tasks.cancel_when(() => server.serve(socket), () => { _ = Signal.wait_for_term() })
+    })
+  }
 }
