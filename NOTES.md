@@ -3,6 +3,7 @@
 ## Open questions
 SPEC.md is a brief, so these were decided without the owner.
 - **What is the allowance counted in?** Steps of work, and not time. The same request then always gets the same reply, on any machine. README.md says what a step is, and how long they take.
+- **Must `steps` and hurried lists stay the same from one version to the next?** They were kept, byte for byte, when the server was tuned. That ties it to the order in which src/plain reads the index. A server that was free to read and count in another way could be faster.
 - **How far does an exclusion reach?** "plane crash" disqualifies when those words stand together inside one of the request's terms, as in "fatal plane crash". It doesn't when "plane" and "crash" come as two terms, since the server can't tell that they stood together. There is no stemming and no list of related words, so "crashes" has to be excluded by itself.
 - **What makes an ad relevant?** Only the weights of the terms that equal its keywords. There are no bids and no budgets.
 - **How do ads change?** By restarting the server with a new catalog. A new exclusion doesn't apply until then.
@@ -13,7 +14,7 @@ SPEC.md is a brief, so these were decided without the owner.
 2. My ad never appears on a page that has a phrase I excluded, even in a hurried reply.
 3. No advertiser appears twice in one list.
 4. Every score is the ad's real score, even in a hurried reply, and the terms shown add up to it.
-5. A search never does more work than it was allowed.
+5. A search never takes more steps than it was allowed, and never scores an ad that its remaining steps don't cover. It may go over an entry of the index more than once to find where it has to stop, and that's one step.
 6. A reply depends on the request and the catalog alone, and on nothing about the reader.
 
 ## Other rules

@@ -47,31 +47,47 @@ The reply is one datagram, so read it with a buffer of 64 KB. Its `status` is `c
 - **Scores.** Each term that equals one of an ad's keywords adds the page's weight times the ad's, and the ad's `terms` shows those points. Case and punctuation don't matter. An ad with no points isn't listed.
 - **Order.** The higher score comes first, and in a tie, the ad that's earlier in the catalog. Each advertiser gets only its best ad.
 - **Exclusions.** An advertiser is left out if a phrase that it excluded stands anywhere inside one of the terms. The server sees only the terms, so send any phrase that might be excluded whole.
-- **Steps.** It takes a step to read an entry of the index, to look for one of an ad's keywords on the page, or to check an advertiser against one excludable phrase that the page has. Reading the request and writing the reply aren't counted.
+- **Steps.** It takes a step to read an entry of the index, to look for one of an ad's keywords on the page, or to check an advertiser against one excludable phrase that the page has. Reading the request and writing the reply aren't counted. The count is that of a search that reads one entry at a time, though the server reads them in bulk.
 
 ## Speed
-These are for a made-up catalog of a million ads with about ten keywords each, and pages of about 30 terms, from test/large.py with `ADVERTISERS=20000`. It loads in about 5 s and takes 500 MB. A request runs on one core, and callers' sockets are spread over all of them.
+These are for four cores. `slow/load.py FOLDER tmp/main` makes up a catalog of a million ads with about twelve keywords each, and has eight callers send 10,000 pages of 25 to 100 terms. Given two programs, it also checks that their replies are the same.
+
+| Allowance | Start | All the answers | Marked complete | Peak memory |
+|-|-|-|-|-|
+| 100,000 | 0.4 s | 0.9 s | 78% | 142 MB |
+| 1,000,000,000 | 0.4 s | 0.9 s | 100% | 142 MB |
+
+Single requests, on another million ads that prune less well, from test/large.py with `ADVERTISERS=20000`:
 
 | Allowance | Marked complete | Had the right list | Median | 99th percentile |
 |-|-|-|-|-|
-| 10,000 | 3% | 46% | 0.6 ms | 0.7 ms |
-| 100,000 | 44% | 92% | 2.6 ms | 3.4 ms |
-| 100,000,000 | 100% | 100% | 3.7 ms | 29 ms |
+| 10,000 | 3% | 46% | 0.4 ms | 0.6 ms |
+| 100,000 | 44% | 92% | 0.6 ms | 1.0 ms |
+| 100,000,000 | 100% | 100% | 0.8 ms | 3.5 ms |
+
+The catalog is read on every core. A request runs on one, and so do all the requests from one socket, so send from several.
 
 ## What's proved, and what's tested
-Proved, for every catalog and request that gets an answer:
-- A search that ends as complete has found the one list that scoring every ad would give, ties included.
-- No reply, however hurried, lists an advertiser whose excluded phrase stands in one of the request's terms.
-- No reply lists an advertiser twice.
-- Every ad that a search finds has its real score, the list is in order, and the points that explain a score add up to it.
+There are two versions of the catalog, the index and the search. The server runs the fast one. The plain one, in src/plain, is only for tests to compare it with.
+
+Proved of the server's, for every catalog and request that gets an answer:
 - The steps that a search counts never pass the request's allowance, or the server's.
+- A search's list is in order, is no longer than was asked for, and has no advertiser's number twice.
+- An ad is listed only if its advertiser passed the check against the page's excluded phrases. Finding the ad's advertiser and those phrases, and the lookup that the check makes, are only tested.
 
 The compiler also checks that a reply is worked out from the request, the catalog and the allowance alone.
 
-Only tested, mostly against a separate model that scores every ad:
+Proved of the plain version, and only tested of the server's:
+- A search that ends as complete has found the one list that scoring every ad would give, ties included.
+- No reply, however hurried, lists an advertiser whose excluded phrase stands in one of the request's terms.
+- No reply names an advertiser twice.
+- Every ad that a search finds has its real score, and the points that explain a score add up to it.
+
+Only tested, mostly against the plain version and a separate model that scores every ad:
+- That the server's replies are the plain version's, byte for byte, at any allowance, and that it refuses the same catalogs in the same words.
 - Reading the catalog and the request, splitting text into words, and pairing a page's terms with keywords.
 - Copying a search's ads, scores, terms and status into the reply, and writing that as JSON that fits in a datagram.
-- That searches finish, that they skip hopeless ads, and that all of their work is counted as steps.
+- That searches finish, and that they skip hopeless ads.
 - Whom the server answers, what it drops under overload, and how it starts and stops.
 
-Indexes and sums that aren't proved safe are checked at run time. One that failed in a search would end only that request.
+Indexes and sums that aren't proved safe are checked at run time, and so is the rule that an ad that's on a list isn't offered to it again. One that failed in a search would end only that request.

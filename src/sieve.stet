@@ -1,5 +1,5 @@
 // Takes the entries of a stretch of the walk, and finds the few new ads that could make the list.
-// It goes over them in several short loops, so that many waits for memory overlap.
+// It asks for each ad's memory well ahead, so that many waits overlap.
 import cpu/simd
 import ./keywords { Keywords, bucket_count, grade_bits, grade_count }
 import ./page { Page }
