@@ -31,6 +31,58 @@ pub type Keywords {
   fine_bits: FineBits,               // how many bits of a rank its grade leaves out
 }
 
+// These say what the layout holds, for claims to use. An ad's keywords are at the positions from
+// `start_of` up to `end_of`.
+pub spec fn Keywords.start_of(self, ad: Int) -> Int {
+  opaque
+
+  claim result >= 0
+
+  first = @starts.of_groups.get(ad / 64) else 0
+  first + ((@starts.low_bits.get(ad) else 0) -% u16.wrap(first))
+}
+
+pub spec fn Keywords.count_of(self, ad: Int) -> Int {
+  opaque
+
+  claim 0 <= result < 65_536
+
+  (@starts.low_bits.get(ad + 1) else 0) -% (@starts.low_bits.get(ad) else 0)
+}
+
+pub spec fn Keywords.end_of(self, ad: Int) -> Int { @start_of(ad) + @count_of(ad) }
+
+pub spec fn Keywords.id_at(self, at: Int) -> Id {
+  opaque
+
+  claim result % bucket_count == (@sketches.get(at) else 0) / grade_count
+
+  Id.wrap(
+    (@details.item(at) >> @fine_bits) * bucket_count + (@sketches.get(at) else 0) / grade_count
+  )
+}
+
+pub spec fn Keywords.rank_at(self, at: Int) -> Int {
+  opaque
+
+  claim result >= (Int(@sketches.get(at) else 0) % grade_count) << @fine_bits
+
+  ((Int(@sketches.get(at) else 0) % grade_count) << @fine_bits)
+    + @details.item(at) % (1 << @fine_bits)
+}
+
+pub spec fn Keywords.weight_at(self, at: Int) -> Int {
+  claim 0 <= result <= 1000
+
+  @weights.get(@rank_at(at)) else 0
+}
+
+pub spec fn Keywords.has_no_repeat(self, ad: Int) -> Bool {
+  every later in @start_of(ad)..@end_of(ad) {
+    every earlier in @start_of(ad)..later { @id_at(earlier) != @id_at(later) }
+  }
+}
+
 // A group of ads has under 65,536 keywords, so the low bits of an ad's start, and the whole of its
 // group's, say where it is.
 data Starts { low_bits: List<u16>, of_groups: List<Size> }
@@ -96,11 +148,15 @@ pub inline fn Keywords.ad_count(self) -> Size { @starts.low_bits.size - 1 }
 
 // Where an ad's keywords begin. One past the last ad, it's where they all end.
 pub inline fn Keywords.start(self, ad: Size) -> Size {
+  claim result == @start_of(ad)
+
   first = @starts.of_groups[ad >> group_bits]
   first + (@starts.low_bits[ad] -% u16.wrap(first))
 }
 
 pub inline fn Keywords.count(self, ad: Size) -> Size {
+  claim result == @count_of(ad) and ad < @ad_count()
+
   @starts.low_bits[ad + 1] -% @starts.low_bits[ad]
 }
 
@@ -110,6 +166,8 @@ pub inline fn Keywords.prefetch_start(self, ad: Size) {
 }
 
 pub inline fn Keywords.at(self, at: Size) -> Keyword {
+  claim result.id == @id_at(at) and result.rank == @rank_at(at)
+
   sketch = @sketches[at]
   detail = Int(u32(@details.at(at)))
   Keyword {

@@ -70,8 +70,25 @@ inline fn pack(
   if (all >> width) != 0 { panic("a number is too wide for its list") }
 }
 
+// The number at a position, for claims to use.
+pub spec fn Packed.item(self, at: Int) -> Int {
+  claim 0 <= result < 1 << 56
+
+  number_at_bit(@bytes, at * @width, @width)
+}
+
+spec fn number_at_bit(bytes: [u8], bit: Int, width: Width) -> Int {
+  opaque
+
+  claim 0 <= result < 1 << 56
+
+  if bit < 0 or bit / 8 + 8 > bytes.size { return 0 }
+  Int((bytes.load_le64(bit / 8) >> (bit % 8)) & ((u64(1) << width) - 1))
+}
+
 pub inline fn Packed.at(self, at: Size) -> Size {
   require at < @size
+  claim result == @item(at)
 
   bit = at * @width
   Int((@bytes.load_le64(bit >> 3) >> (bit & 7)) & ((u64(1) << @width) - 1))

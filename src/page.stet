@@ -2,7 +2,7 @@
 import ./catalog { Catalog }
 import ./dictionary { Id, absent }
 import ./entry { Weight }
-import ./keywords { Keyword, Keywords, bucket_count, bucket_of }
+import ./keywords { Keywords, bucket_count, bucket_of }
 import ./protocol { PageWeight }
 import ./spelling { Span }
 import ./vocabulary { Vocabulary }
@@ -21,7 +21,8 @@ pub type Page {
   positions: Map<Id, Size> = Map(),  // where each keyword is in `terms`
 }
   claim every keyword, at in @positions { at < @terms.size and @terms[at].keyword == keyword }
-  claim @bucket_weights.size == bucket_count
+  claim every at, term in @terms { @positions.get(term.keyword) == at }
+  claim @bucket_weights.size == bucket_count and every weight in @bucket_weights { weight <= 1000 }
   claim every term in @terms { @bucket_weights[term.keyword % bucket_count] >= term.weight }
 
 pub fn new(vocabulary: Vocabulary, terms: Map<Text, PageWeight>) -> Page {
@@ -83,43 +84,83 @@ pub fn Page.is_excluded_by(self, catalog: Catalog, advertiser: Size) -> Bool {
 
 // What a score means: the total, over an ad's keywords, of its weight times the page's.
 pub spec fn Page.relevance(self, all: Keywords, ad: Size) -> Int {
-  range_list(all.start(ad), all.start(ad) + all.count(ad)).sum(at => @worth(all, all.at(at)))
+  claim 0 <= result <= 1_000_000 * all.count_of(ad)
+
+  range_list(all.start_of(ad), all.end_of(ad)).sum(at => @worth(all, at))
 }
 
-spec fn Page.worth(self, all: Keywords, keyword: Keyword) -> Int {
-  if @positions.get(keyword.id) is some(at) {
-    @terms[at].weight * all.weights[keyword.rank]
-  } else {
-    0
-  }
+pub spec fn Page.worth(self, all: Keywords, at: Int) -> Int {
+  claim 0 <= result <= 1_000_000
+
+  @weight_of(all.id_at(at)) * all.weight_at(at)
 }
 
-// Calls `found` for each of an ad's keywords that the page has, in the ad's order.
-pub inline fn Page.each_match(self, all: Keywords, ad: Size, found: fn(Match)) {
-  start = all.start(ad)
-  for at in start..start + all.count(ad) {
-    if @bucket_weights[bucket_of(all.sketches[at])] == 0 { continue }
-    keyword = all.at(at)
-    term = @positions.get(keyword.id) else continue
-    points = @terms[term].weight * all.weights[keyword.rank]
-    found(Match { term, rank: keyword.rank, points })
-  }
+pub spec fn Page.weight_of(self, keyword: Id) -> Int {
+  claim 0 <= result <= 1000
+
+  if @positions.get(keyword) is some(term) { @terms[term].weight } else { 0 }
+}
+
+// What the keyword at this position adds to its ad's score, or none if the page doesn't have it.
+pub inline fn Page.match_at(self, all: Keywords, at: Size) -> Match? {
+  claim if result is some(share) { @is_match(all, at, share) } else { @worth(all, at) == 0 }
+
+  if @bucket_weights[bucket_of(all.sketches[at])] == 0 { return none }
+  keyword = all.at(at)
+  term = try @positions.get(keyword.id)
+  Match { term, rank: keyword.rank, points: @terms[term].weight * all.weights[keyword.rank] }
+}
+
+pub spec fn Page.is_match(self, all: Keywords, at: Int, share: Match) -> Bool {
+  share.term < @terms.size
+    and @terms[share.term].keyword == all.id_at(at)
+    and share.points == @worth(all, at)
+    and share.points > 0
 }
 
 pub fn Page.score(self, all: Keywords, ad: Size) -> Int {
-  tested claim result == @relevance(all, ad)
+  claim result == @relevance(all, ad) and ad < all.ad_count()
 
+  start = all.start(ad)
   var score = 0
-  @each_match(all, ad, share => { score += share.points })
+  for at in start..start + all.count(ad) {
+    invariant score == range_list(start, at).sum(earlier => @worth(all, earlier))
+
+    if @match_at(all, at) is some(share) { score += share.points }
+  }
+
   score
 }
 
 // The terms behind an ad's score, with the largest share first.
 pub fn Page.explain(self, all: Keywords, ad: Size) -> List<Match> {
-  tested claim result.sum(share => share.points) == @relevance(all, ad)
+  claim result.sum(share => share.points) == @relevance(all, ad)
+  claim every share in result {
+    any at in all.start_of(ad)..all.end_of(ad) { @is_match(all, at, share) }
+  }
 
+  claim if all.has_no_repeat(ad) { has_no_term_twice(result) }
+
+  start = all.start(ad)
   var matches = List<Match>()
-  @each_match(all, ad, share => matches.push(share))
+  for at in start..start + all.count(ad) {
+    invariant matches.sum(share => share.points)
+      == range_list(start, at).sum(earlier => @worth(all, earlier))
+    invariant every share in matches {
+      any earlier in start..at { @is_match(all, earlier, share) }
+    }
+
+    invariant if all.has_no_repeat(ad) { has_no_term_twice(matches) }
+
+    if @match_at(all, at) is some(share) { matches.push(share) }
+  }
+
   matches.sort_by(share => -share.points)
   matches
+}
+
+pub spec fn has_no_term_twice(matches: [Match]) -> Bool {
+  every later in 0..matches.size {
+    every earlier in 0..later { matches[earlier].term != matches[later].term }
+  }
 }

@@ -153,13 +153,16 @@ pub fn Walk.middle_of(self, stretch: Stretch) -> Urgency? {
 // The urgency of the first entry that has this ad, which must be in the stretch.
 pub fn Walk.first_sight(self, stretch: Stretch, ad: Size) -> Urgency {
   var first = Urgency { points: 0, place: 1 }
-  @page.each_match(@index.catalog.keywords, ad, share => {
-    run = stretch.runs.get(stretch.runs.partition_point(run => run.term < share.term)) else return
-    if run.term != share.term or not run.to.ceiling <= share.points <= run.from.ceiling { return }
+  all = @index.catalog.keywords
+  start = all.start(ad)
+  for at in start..start + all.count(ad) {
+    share = @page.match_at(all, at) else continue
+    run = stretch.runs.get(stretch.runs.partition_point(run => run.term < share.term)) else continue
+    if run.term != share.term or not run.to.ceiling <= share.points <= run.from.ceiling { continue }
     depth = @entries(run.term).depth_of(@index.entry(share.rank, ad), run.from.depth, run.to.depth)
     urgency = Urgency { points: share.points, place: depth + 1 }
     if depth < run.to.depth and urgency.is_above(first) { first = urgency }
-  })
+  }
 
   first
 }
