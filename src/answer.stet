@@ -27,7 +27,7 @@ fn answer(index: Index, max_allowance: Size, request: Request) -> Reply {
   claim result is :complete(listing) | :best_so_far(listing)
     and listing.steps <= max_allowance
     and (if request.allowance is some(asked) { listing.steps <= asked })
-  tested claim result is :complete(listing) | :best_so_far(listing)
+  claim result is :complete(listing) | :best_so_far(listing)
     and has_different_advertisers(listing.ads)
 
   page = pages.new(index.catalog.vocabulary, request.terms)

@@ -10,13 +10,99 @@ import ./vocabulary { Vocabulary }
 pub data Advertiser { name: Name, first_ad: Size, first_exclusion: Size }
 
 // An advertiser or an ad is named by its position in the file, which for ads breaks ties.
-pub data Catalog {
-  vocabulary: Vocabulary,
-  advertisers: List<Advertiser>,
+pub type Catalog {
+  pub readonly vocabulary: Vocabulary,
+  pub readonly advertisers: List<Advertiser>,
   owners: List<Size>,  // the advertiser of one in every `ads_per_mark` ads
-  exclusions: Packed,  // Each advertiser's topics are in order.
-  ad_ids: AdIds,
-  keywords: Keywords,
+  exclusions: Packed,
+  pub readonly ad_ids: AdIds,
+  pub readonly keywords: Keywords,
+}
+  claim has_no_name_twice(@advertisers)
+  claim is_in_catalog_order(@advertisers)
+  claim every mark, owner in @owners { owner == owner_of(@advertisers, mark * ads_per_mark) }
+  claim every at, advertiser in @advertisers {
+    @exclusions.is_in_order(
+      advertiser.first_exclusion,
+      exclusions_end(@advertisers, @exclusions, at),
+    )
+  }
+
+  claim every ad in 0..@keywords.ad_count() { @keywords.has_no_repeat(ad) }
+
+pub spec fn has_no_name_twice(advertisers: [Advertiser]) -> Bool {
+  every later in 0..advertisers.size {
+    every earlier in 0..later { advertisers[earlier].name != advertisers[later].name }
+  }
+}
+
+spec fn is_in_catalog_order(advertisers: [Advertiser]) -> Bool {
+  every later in 0..advertisers.size {
+    every earlier in 0..later { advertisers[earlier].first_ad <= advertisers[later].first_ad }
+  }
+}
+
+// The last advertiser whose ads begin at or before this one.
+pub spec fn owner_of(advertisers: [Advertiser], ad: Int) -> Int {
+  opaque
+
+  claim 0 <= result < max(advertisers.size, 1)
+  claim result == 0 or advertisers[result].first_ad <= ad
+  claim every later in result + 1..advertisers.size { ad < advertisers[later].first_ad }
+
+  advertisers.find_last_where(advertiser => advertiser.first_ad <= ad) else 0
+}
+
+spec fn exclusions_end(advertisers: [Advertiser], exclusions: Packed, advertiser: Int) -> Int {
+  advertisers.get(advertiser + 1)?.first_exclusion else exclusions.size
+}
+
+pub spec fn Catalog.has_excluded(self, advertiser: Int, topic: Id) -> Bool {
+  opaque
+  @advertisers.get(advertiser) is some(found)
+    and any at in found.first_exclusion..exclusions_end(@advertisers, @exclusions, advertiser) {
+      @exclusions.item(at) == topic
+    }
+}
+
+// Reading a file isn't proved, so this checks what a search will rely on.
+pub fn new(
+  take vocabulary: Vocabulary,
+  take advertisers: List<Advertiser>,
+  take exclusions: Packed,
+  take ads: Ads,
+  take keywords: Keywords,
+) -> Catalog {
+  proved require has_no_name_twice(advertisers)
+
+  for at, advertiser in advertisers {
+    invariant is_in_catalog_order(advertisers[..at])
+    invariant every earlier in 0..at {
+      exclusions.is_in_order(
+        advertisers[earlier].first_exclusion,
+        exclusions_end(advertisers, exclusions, earlier),
+      )
+    }
+
+    if at > 0 and advertiser.first_ad < advertisers[at - 1].first_ad {
+      panic("the ads are out of order")
+    }
+
+    end = advertisers.get(at + 1)?.first_exclusion else exclusions.size
+    if not exclusions.check_order(advertiser.first_exclusion, end) {
+      panic("an advertiser's exclusions are out of order")
+    }
+  }
+
+  if not keywords.check_no_repeats() { panic("an ad has a keyword twice") }
+  Catalog {
+    vocabulary,
+    owners: owners(advertisers, keywords.ad_count()),
+    advertisers,
+    exclusions,
+    ad_ids: ad_ids(ads),
+    keywords,
+  }
 }
 
 // The ids one after another. `marks` has the place of one in every `ads_per_mark`.
@@ -26,7 +112,7 @@ const ads_per_mark = 64
 
 fn total(sizes: [u8]) -> Size { sizes.sum(size => Int(size)) }
 
-pub fn ad_ids(take ads: Ads) -> AdIds {
+fn ad_ids(take ads: Ads) -> AdIds {
   var marks: List<Size> = [0]
   for sizes in ads.id_sizes.chunks(ads_per_mark) {
     marks.push(marks[marks.size - 1] + total(sizes))
@@ -42,18 +128,30 @@ pub fn AdIds.at(self, ad: Size) -> Str {
 
 pub fn Catalog.ad_count(self) -> Size { @keywords.ad_count() }
 
-pub fn owners(advertisers: [Advertiser], ad_count: Size) -> List<Size> {
-  var owner: Size = 0
-  List.filled_by(ad_count / ads_per_mark + 2, mark => {
+fn owners(advertisers: [Advertiser], ad_count: Size) -> List<Size> {
+  proved require is_in_catalog_order(advertisers)
+  claim every mark, owner in result { owner == owner_of(advertisers, mark * ads_per_mark) }
+
+  var found = List<Size>(), owner: Size = 0
+  for mark in 0..ad_count / ads_per_mark + 2 {
+    invariant found.size == mark and owner <= owner_of(advertisers, mark * ads_per_mark)
+    invariant every at in 0..mark { found[at] == owner_of(advertisers, at * ads_per_mark) }
+
     while advertisers.get(owner + 1) is some(next) and next.first_ad <= mark * ads_per_mark {
+      invariant owner <= owner_of(advertisers, mark * ads_per_mark)
+
       owner += 1
     }
 
-    owner
-  })
+    found.push(owner)
+  }
+
+  found
 }
 
 pub fn Catalog.advertiser_of(self, ad: Size) -> Size {
+  claim result == owner_of(@advertisers, ad)
+
   first = @owners[ad / ads_per_mark]
   first + @advertisers[first + 1..@owners[ad / ads_per_mark + 1] + 1].partition_point(
     it => it.first_ad <= ad
@@ -76,6 +174,8 @@ pub fn Catalog.prefetch_exclusions(self, advertiser: Size) {
 }
 
 pub fn Catalog.excludes(self, advertiser: Size, topic: Id) -> Bool {
+  claim result == @has_excluded(advertiser, topic)
+
   (start, end) = @exclusions_of(advertiser)
   @exclusions.has_in_order(start, end, topic)
 }

@@ -1,6 +1,7 @@
 // Every ad's keywords, in the catalog's order. Each is split in two. Its sketch is 16 bits, which
 // are enough to put a ceiling on an ad's score. Its detail is the rest, which a search seldom
 // needs.
+import parallel
 import ./dictionary { Id }
 import ./entry { Weight, max_keywords_per_ad }
 import ./packed { Packed }
@@ -180,3 +181,59 @@ pub inline fn Keywords.prefetch_detail(self, at: Size) { @details.prefetch(at) }
 
 // The heaviest weight in a grade, or 0 if it has none.
 pub fn Keywords.grade_ceiling(self, grade: Size) -> Int { @weights.get(grade << @fine_bits) else 0 }
+
+// The ads that a core checks at a time.
+const batch_size = 1 << 13
+
+pub fn Keywords.check_no_repeats(self) -> Bool {
+  claim if result {
+    every ad in 0..@ad_count() { @has_no_repeat(ad) }
+  }
+
+  verdicts = parallel.filled_by(@ad_count().ceil_div(batch_size), batch => @check_batch(batch))
+  prove every ad in 0..@ad_count() {
+    if verdicts[ad / batch_size] { @has_no_repeat(ad) }
+  }
+
+  verdicts.all(is_good => is_good)
+}
+
+// Two keywords can only be the same if they're in one bucket, which is rare.
+fn Keywords.check_batch(self, batch: Size) -> Bool {
+  claim if result {
+    every ad in batch * batch_size..min((batch + 1) * batch_size, @ad_count()) {
+      @has_no_repeat(ad)
+    }
+  }
+
+  var last_ads = [u16.max_value(); bucket_count]
+  for ad in batch * batch_size..min((batch + 1) * batch_size, @ad_count()) {
+    invariant every earlier in batch * batch_size..ad { @has_no_repeat(earlier) }
+
+    start = @start(ad)
+    stamp = u16(ad % batch_size)
+    for at in start..start + @count(ad) {
+      invariant every later in start..at {
+        last_ads[@id_at(later) % bucket_count] == stamp
+          and every earlier in start..later { @id_at(earlier) != @id_at(later) }
+      }
+
+      bucket = bucket_of(@sketches[at])
+      if last_ads[bucket] == stamp and @is_repeat(start, at) { return false }
+      last_ads[bucket] = stamp
+    }
+  }
+
+  true
+}
+
+fn Keywords.is_repeat(self, start: Size, at: Size) -> Bool {
+  claim result == any earlier in start..at { @id_at(earlier) == @id_at(at) }
+
+  id = @at(at).id
+  for earlier in start..at {
+    if @at(earlier).id == id { return true }
+  }
+
+  false
+}

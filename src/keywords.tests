@@ -32,3 +32,15 @@ test "an ad's keywords are found after any number of the largest ads" {
 
   expect keywords.start(192) == 192_000
 }
+
+fn has_no_repeats(ads: [List<Id>]) -> Bool {
+  all = packed.of(ads.flatten().map(id => joined(id, 1)))
+  new(all, ads.map(ad => u16(ad.size)), [1]).check_no_repeats()
+}
+
+test has_no_repeats {
+  [[1, 2], [2, 1], []]    => true
+  [[1, 4097, 8193]]       => true
+  [[1, 2], [3, 4, 3]]     => false
+  [[1, 4097, 8193, 4097]] => false
+}

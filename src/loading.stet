@@ -3,7 +3,7 @@
 import cores
 import io
 import sorted/numbers
-import ./catalog { Advertiser, Catalog }
+import ./catalog { Advertiser, Catalog, has_no_name_twice }
 import ./draft as drafts { Ads, Draft }
 import ./entry { BadLine, Weight }
 import ./keywords
@@ -58,6 +58,8 @@ type Joined {
   keywords: Packed = packed.new(1),
   has_weight: [Bool; 1001] = [false; 1001],
 }
+  claim has_no_name_twice(@advertisers)
+  claim every advertiser in @advertisers { @names.has(advertiser.name) }
 
 fn Joined.accept(edit self, take section: Section) fails BadLine {
   @early.put(section.piece, section)
@@ -94,14 +96,8 @@ fn Joined.finish(take self, take vocabulary: Vocabulary) -> Catalog {
     if is_used { weights.push(weight) }
   }
 
-  Catalog {
-    vocabulary,
-    owners: catalog.owners(advertisers, ads.id_sizes.size),
-    advertisers,
-    exclusions,
-    keywords: keywords.new(all, ads.keyword_counts, weights),
-    ad_ids: catalog.ad_ids(ads),
-  }
+  ranked = keywords.new(all, ads.keyword_counts, weights)
+  catalog.new(vocabulary, advertisers, exclusions, ads, ranked)
 }
 
 // Reads the lines that begin from `start` up to `end`. `read_at` fills its buffer, if the file goes

@@ -102,16 +102,53 @@ pub inline fn Packed.prefetch_range(self, start: Size, end: Size) {
   for at in first..min(((end * @width) >> 3) + 64, first + 2048) by 64 { @bytes.prefetch(at) }
 }
 
+pub spec fn Packed.is_in_order(self, start: Int, end: Int) -> Bool {
+  start <= end and every later in start..end {
+    every earlier in start..later { @item(earlier) <= @item(later) }
+  }
+}
+
+pub inline fn Packed.check_order(self, start: Size, end: Size) -> Bool {
+  claim result == @is_in_order(start, end)
+
+  var last: Size = 0
+  for at in start..end {
+    invariant @is_in_order(start, at) and last == if at == start { 0 } else { @item(at - 1) }
+
+    number = @at(at)
+    if number < last { return false }
+    last = number
+  }
+
+  start <= end
+}
+
 // Whether the numbers from `start` to `end`, which must be in order, have this one.
 pub fn Packed.has_in_order(self, start: Size, end: Size, number: Size) -> Bool {
+  claim if @is_in_order(start, end) {
+    result == any place in start..end { @item(place) == number }
+  }
+
   at = @first_at_least(start, end, number)
   at < end and @at(at) == number
 }
 
 // Returns `end` if there's none. The numbers from `start` to `end` must be in order.
 pub fn Packed.first_at_least(self, start: Size, end: Size, number: Size) -> Size {
+  claim if @is_in_order(start, end) {
+    start <= result <= end and every at in start..end { (at < result) == (@item(at) < number) }
+  }
+
   var low = start, count = end - start
   while count > 1 {
+    invariant if @is_in_order(start, end) {
+      start <= low
+        and count >= 0
+        and low + count <= end
+        and (every at in start..low { @item(at) < number })
+        and every at in low + count..end { @item(at) >= number }
+    }
+
     half = count / 2
     low += half * Int(@at(low + half - 1) < number)
     count -= half

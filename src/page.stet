@@ -79,6 +79,8 @@ fn Page.add_term(edit self, term: Term) {
 }
 
 pub fn Page.is_excluded_by(self, catalog: Catalog, advertiser: Size) -> Bool {
+  claim result == any topic in @topics { catalog.has_excluded(advertiser, topic) }
+
   @topics.any(topic => catalog.excludes(advertiser, topic))
 }
 
