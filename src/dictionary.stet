@@ -1,6 +1,8 @@
 // Numbers phrases from 0 up. It looks up many at a time, so that their waits for memory overlap.
+part proofs/dictionary
+
 import masks
-import ./spelling { Span, row_size }
+import ./spelling { Span, hash_of, row_size }
 
 pub type Id = u32
 
@@ -12,29 +14,83 @@ pub type Dictionary {
   seed: u64,  // It's odd. Nobody who doesn't know it can choose phrases that crowd together.
   slots: List<u64> = List.filled(32, u64(0)),  // 0, or some bits of a hash and a phrase's place
   records: List<u8> = spelling.blank(),  // For each phrase, its number, its bytes and a 0.
+  pub readonly phrases: ProofOnly<List<List<u8>>> = proof_only([]),  // by their numbers
+  places: ProofOnly<List<Int>> = proof_only([]),  // where each one's bytes are in `records`
+}
+  claim @phrases.size == @size and @size <= absent
+  claim has_no_phrase_twice(@phrases)
+  claim has_records(@records, @phrases, @places)
+  claim has_slots(@slots, @seed, @phrases, @places, @size)
+
+spec fn has_no_phrase_twice(phrases: [List<u8>]) -> Bool {
+  every later in 0..phrases.size {
+    every earlier in 0..later { phrases[earlier] != phrases[later] }
+  }
+}
+
+// The phrase has this number, or it has none and this is `absent`.
+pub spec fn Dictionary.gives(self, phrase: [u8], id: Id) -> Bool {
+  if id == absent {
+    every known in @phrases { known != phrase }
+  } else {
+    id < @phrases.size and @phrases[id] == phrase
+  }
+}
+
+// If the span is a phrase's, this is its number.
+pub spec fn Dictionary.has_found(self, text: [u8], span: Span, id: Id) -> Bool {
+  not span.is_phrase(text) or @gives(text[span.start..span.end], id)
 }
 
 const id_size = 4
 const place_mask: u64 = (1 << 44) - 1
 
-pub fn new(seed: u64) -> Dictionary { Dictionary { seed: seed | 1 } }
+pub fn new(seed: u64) -> Dictionary {
+  claim result.size == 0
 
-inline fn Dictionary.home(self, hash: u64) -> Size {
-  Int((hash *% @seed).mul_high(u64(@slots.size)))
+  Dictionary { seed: seed | 1 }
 }
 
-inline fn Dictionary.after(self, slot: Size) -> Size {
-  if slot + 1 == @slots.size { 0 } else { slot + 1 }
+inline fn home_in(slots: [u64], seed: u64, hash: u64) -> Size {
+  claim result == home_of(slots.size, seed, hash)
+
+  Int((hash *% seed).mul_high(u64(slots.size)))
 }
+
+inline fn after(slots: [u64], slot: Size) -> Size {
+  if slot + 1 == slots.size { 0 } else { slot + 1 }
+}
+
+inline fn Dictionary.home(self, hash: u64) -> Size { home_in(@slots, @seed, hash) }
 
 // The first slot from this one on that's empty or may have the phrase.
 inline fn Dictionary.probe(self, from: Size, hash: u64) -> Size {
+  claim result < @slots.size
+  claim every goal in 0..@slots.size {
+    if leads_to(@slots, from, goal) and (@slots[goal] ^ hash) <= place_mask {
+      leads_to(@slots, result, goal)
+    }
+  }
+
   var slot = from
-  while (@slots[slot] ^ hash) > place_mask and @slots[slot] != 0 { slot = @after(slot) }
+  while (@slots[slot] ^ hash) > place_mask and @slots[slot] != 0 {
+    invariant every goal in 0..@slots.size {
+      if leads_to(@slots, from, goal) and (@slots[goal] ^ hash) <= place_mask {
+        leads_to(@slots, slot, goal)
+      }
+    }
+
+    slot = after(@slots, slot)
+  }
+
   slot
 }
 
 inline fn Dictionary.is_at(self, place: Size, text: [u8], span: Span) -> Bool {
+  claim if span.is_phrase(text) {
+    result == ends_in_zero(@records, place, text[span.start..span.end])
+  }
+
   size = span.end - span.start
   if size >= row_size {
     return @records[place..].starts_with(text[span.start..span.end]) and @records[place + size] == 0
@@ -46,13 +102,19 @@ inline fn Dictionary.is_at(self, place: Size, text: [u8], span: Span) -> Bool {
 }
 
 pub simd fn Dictionary.find(self, text: [u8], span: Span) -> Id {
+  claim @has_found(text, span, result)
+
   var slot = @home(span.hash)
+  proof if span.is_phrase(text) { starts_at_home(self, text[span.start..span.end]) }
   loop {
+    invariant if span.is_phrase(text) { @is_on_way(text[span.start..span.end], slot) }
+
     slot = @probe(slot, span.hash)
+    proof if span.is_phrase(text) { slot_decides(self, text[span.start..span.end], slot) }
     place = Int(@slots[slot] & place_mask)
     if place == 0 { return absent }
     if @is_at(place, text, span) { return @records.load_le32(place - id_size) }
-    slot = @after(slot)
+    slot = after(@slots, slot)
   }
 }
 
@@ -60,18 +122,26 @@ const group_size = 64
 
 pub simd fn Dictionary.find_all(self, text: [u8], spans: [Span], edit ids: [Id]) {
   require ids.size == spans.size
+  claim every at, span in spans { @has_found(text, span, ids[at]) }
 
-  var places: [Size; group_size] = [0; group_size]
+  var places: [Size; group_size] = [0; group_size], first: Size = 0
   for span in spans.first_items(group_size) { @slots.prefetch(@home(span.hash)) }
-  for first in 0..spans.size by group_size {
+  while first < spans.size {
+    invariant every at in 0..min(first, spans.size) { @has_found(text, spans[at], ids[at]) }
+
     group = spans[first..].first_items(group_size)
     for at, span in group {
-      places[at] = Int(@slots[@probe(@home(span.hash), span.hash)] & place_mask)
+      invariant every earlier in 0..at { @is_good_guess(text, group[earlier], places[earlier]) }
+
+      places[at] = @first_guess(text, span)
       @records.prefetch(places[at] - id_size)
       @records.prefetch(places[at] + row_size - 1)
     }
 
     for at, span in group {
+      invariant every earlier in 0..first + at { @has_found(text, spans[earlier], ids[earlier]) }
+
+      prove @is_good_guess(text, span, places[at])
       if spans.get(first + group_size + at) is some(later) { @slots.prefetch(@home(later.hash)) }
       ids[first + at] = if places[at] == 0 {
         absent
@@ -81,52 +151,160 @@ pub simd fn Dictionary.find_all(self, text: [u8], spans: [Span], edit ids: [Id])
         @find(text, span)
       }
     }
+
+    first += group_size
   }
+}
+
+// The place of the first record that may be the phrase's, or 0 if there's none.
+inline fn Dictionary.first_guess(self, text: [u8], span: Span) -> Size {
+  claim @is_good_guess(text, span, result)
+
+  slot = @probe(@home(span.hash), span.hash)
+  proof if span.is_phrase(text) {
+    starts_at_home(self, text[span.start..span.end])
+    slot_decides(self, text[span.start..span.end], slot)
+  }
+
+  Int(@slots[slot] & place_mask)
 }
 
 // Returns each phrase's number, which is the next one if the phrase is new.
 pub fn Dictionary.add_all(edit self, text: [u8], spans: [Span]) -> List<Id> {
-  List.filled_by(spans.size, at => {
+  claim (old @phrases).is_prefix_of(@phrases)
+  claim result.size == spans.size
+  claim every at, span in spans {
+    if span.is_phrase(text) {
+      result[at] < @size and @phrases[result[at]] == text[span.start..span.end]
+    }
+  }
+
+  claim every id in old @size..@size {
+    any span in spans { span.spells(text, @phrases[id]) }
+  }
+
+  var ids = List<Id>()
+  for at, span in spans {
+    invariant (old @phrases).is_prefix_of(@phrases) and ids.size == at
+    invariant every earlier in 0..at {
+      if spans[earlier].is_phrase(text) {
+        ids[earlier] < @size
+          and @phrases[ids[earlier]] == text[spans[earlier].start..spans[earlier].end]
+      }
+    }
+
+    invariant every id in old @size..@size {
+      any each in spans { each.spells(text, @phrases[id]) }
+    }
+
     if spans.get(at + 8) is some(later) { @slots.prefetch(@home(later.hash)) }
-    known = @find(text, spans[at])
-    if known == absent { @add(text, spans[at]) } else { known }
-  })
+    known = @find(text, span)
+    ids.push(if known == absent { @add(text, span) } else { known })
+  }
+
+  ids
 }
 
 fn Dictionary.add(edit self, text: [u8], span: Span) -> Id {
-  if @size == absent { panic("too many phrases to number") }
+  proved require @has_found(text, span, absent)
+  claim span.is_phrase(text)
+  claim result == old @size and @phrases == old @phrases + [text[span.start..span.end]]
+
+  // The scanner that makes the spans isn't proved.
+  if not span.check_phrase(text) { panic("a span isn't a phrase's") }
+  if @size == absent or @records.size >= place_mask { panic("too many phrases to number") }
   if @size * 2 >= @slots.size { @grow() }
 
-  // The new record begins in the row of zeros that follows the last.
-  place = @records.size - row_size + id_size
-  size = span.end - span.start
-  @records.grow_by(id_size + size + 1, 0)
-  @records.store_le32(place - id_size, Id(@size))
-  @records[place..place + size].copy_from(text[span.start..span.end])
-  @occupy(span.hash, place)
+  id = Id(@size)
+  phrase = text[span.start..span.end]
+  place = add_record(edit @records, id, phrase)
+  spec (slots, phrases, places) = (@slots, @phrases, @places)
+  @phrases = proof_only(@phrases + [phrase])
+  @places = proof_only(@places + [place])
+  prove has_records(@records, @phrases, @places) by {
+    one_more_record(old @records, @records, phrases, places, phrase)
+  }
+
+  prove has_slots(@slots, @seed, @phrases, @places, id) by {
+    unfold has_slots(slots, @seed, phrases, places, id)
+    unfold has_slots(slots, @seed, @phrases, @places, id)
+  }
+
+  slot = occupy(edit @slots, @seed, span.hash, place)
+  proof one_more_slot(slots, @seed, @phrases, @places, id, slot)
   @size += 1
-  Id(@size - 1)
+  id
 }
 
-inline fn Dictionary.occupy(edit self, hash: u64, place: Size) {
-  var slot = @home(hash)
-  while @slots[slot] != 0 { slot = @after(slot) }
-  @slots[slot] = (hash & ~place_mask) | u64(place)
+// The new record begins in the row of zeros that follows the last. Returns its phrase's place.
+inline fn add_record(edit records: List<u8>, id: Id, phrase: [u8]) -> Size {
+  claim spelling.keeps_phrases(old records, records)
+  claim result == old records.size - row_size + id_size
+  claim records.size == old records.size + id_size + phrase.size + 1
+  claim records.load_le32(result - id_size) == id and ends_in_zero(records, result, phrase)
+
+  place = records.size - row_size + id_size
+  records.grow_by(id_size + phrase.size + 1, 0)
+  records[place..place + phrase.size].copy_from(phrase)
+  records[place + phrase.size] = 0
+  records.store_le32(place - id_size, id)
+  place
+}
+
+// Returns the slot that it filled.
+inline fn occupy(edit slots: [u64], seed: u64, hash: u64, place: Size) -> Size {
+  claim is_first_gap(old slots, home_of(slots.size, seed, hash), result)
+  claim slots == (old slots).with_item_at(result, slot_for(hash, place))
+
+  home = home_in(slots, seed, hash)
+  var slot = home
+  while slots[slot] != 0 {
+    invariant if home < slots.size { is_full_between(slots, home, slot) } else { slot == home }
+
+    slot = after(slots, slot)
+  }
+
+  slots[slot] = (hash & ~place_mask) | u64(place)
+  slot
 }
 
 // The earliest phrases tend to be the commonest, and going in order leaves them at their homes.
 fn Dictionary.grow(edit self) {
-  @slots = List.filled(@slots.size * 2, u64(0))
-  var start = id_size, group = List<Span>()
-  for first in 0..@size by group_size {
+  claim @phrases == old @phrases and @records == old @records and @size == old @size
+
+  var slots = List.filled(@slots.size * 2, u64(0))
+  var start = id_size, group = List<Span>(), first: Size = 0
+  while first < @size {
+    invariant first <= @size and start == place_of(@records, @places, first)
+    invariant has_slots(slots, @seed, @phrases, @places, first)
+
     group.clear()
-    for _ in first..min(first + group_size, @size) {
+    end = min(first + group_size, @size)
+    for id in first..end {
+      invariant group.size == id - first and start == place_of(@records, @places, id)
+      invariant every at, each in group {
+        each.start == @places[first + at] and each.hash == hash_of(@phrases[first + at])
+      }
+
+      proof record_of(@records, @phrases, @places, id)
       span = spelling.span(@records, start, start + @records[start..].find_or_end(0))
-      @slots.prefetch(@home(span.hash))
+      prove span.end == start + @phrases[id].size
+      slots.prefetch(home_in(slots, @seed, span.hash))
       group.push(span)
       start = span.end + 1 + id_size
     }
 
-    for span in group { @occupy(span.hash, span.start) }
+    for at, span in group {
+      invariant has_slots(slots, @seed, @phrases, @places, first + at)
+
+      spec before = slots
+      slot = occupy(edit slots, @seed, span.hash, span.start)
+      proof record_of(@records, @phrases, @places, first + at)
+      proof one_more_slot(before, @seed, @phrases, @places, first + at, slot)
+    }
+
+    first = end
   }
+
+  @slots = slots
 }

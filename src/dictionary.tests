@@ -23,13 +23,28 @@ test "many phrases keep their numbers as the table grows" {
   expect found == List.filled_by(3000, n => if n < 2000 { Id(n) } else { absent })
 }
 
-test "phrases with the same hash are told apart" {
+test "a lookup with another phrase's hash isn't taken for it" {
   var dictionary = new(1), text = spelling.blank(), found = List.filled(12, Id(0))
   spans = [0, 1, 30, 31, 32, 33, 130, 131, 132, 64, 65, 164].map(n => {
-    Span { ..spelling.add_exactly(edit text, numbered_phrase(n)), hash: u64.max_value() }
+    spelling.add_exactly(edit text, numbered_phrase(n))
   })
 
-  expect dictionary.add_all(text, spans) == List.filled_by(12, n => Id(n))
+  known = each(0..12)
+  _ = dictionary.add_all(text, [spans[known]])
+  dictionary.find_all(text, spans.map(span => Span { ..span, hash: spans[known].hash }), edit found)
+  expect found == List.filled_by(12, n => if n == known { Id(0) } else { absent })
+}
+
+// With a seed of 1, phrases whose slots keep the same bits of their hashes have the same home too.
+test "phrases that look alike in their slots are told apart" {
+  var dictionary = new(1), text = spelling.blank()
+  all = List.filled_by(10_000, n => spelling.add(edit text, "{numbered_phrase(n)} {n}"))
+  groups = all.group_by(span => span.hash & ~place_mask).values()
+  spans = groups.filter(group => group.size > 1).flatten()
+  expect spans.size >= 12
+
+  var found = List.filled(spans.size, Id(0))
+  expect dictionary.add_all(text, spans) == List.filled_by(spans.size, n => Id(n))
   dictionary.find_all(text, spans, edit found)
-  expect found == List.filled_by(12, n => Id(n))
+  expect found == List.filled_by(spans.size, n => Id(n))
 }

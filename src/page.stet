@@ -1,10 +1,10 @@
 // A request's terms in the catalog's numbering, and what they make each ad worth.
 import ./catalog { Catalog }
-import ./dictionary { Id, absent }
+import ./dictionary { Dictionary, Id, absent }
 import ./entry { Weight }
 import ./keywords { Keywords, bucket_count, bucket_of }
 import ./protocol { PageWeight }
-import ./spelling { Span }
+import ./spelling { Span, has_run, is_run, space_count, standard }
 import ./vocabulary { Vocabulary }
 
 // `position` says which of the request's terms this is.
@@ -25,14 +25,58 @@ pub type Page {
   claim @bucket_weights.size == bucket_count and every weight in @bucket_weights { weight <= 1000 }
   claim every term in @terms { @bucket_weights[term.keyword % bucket_count] >= term.weight }
 
+// The page has the request's terms with their weights, and the excluded phrases that stand in them.
+pub spec fn Page.is_for(self, vocabulary: Vocabulary, terms: [MapEntry<Text, PageWeight>]) -> Bool {
+  @has_terms(vocabulary.keywords, terms, terms.size) and every topic: Id {
+    @topics.has(topic) == any term in terms { mentions(vocabulary, standard(term.key), topic) }
+  }
+}
+
+// It has the first `count` of them. Of two spellings of one keyword, it has the heavier.
+pub spec fn Page.has_terms(
+  self,
+  keywords: Dictionary,
+  terms: [MapEntry<Text, PageWeight>],
+  count: Int,
+) -> Bool {
+  require count <= terms.size
+
+  (every term in @terms {
+    term.position < count
+      and term.keyword < keywords.size
+      and keywords.phrases[term.keyword] == standard(terms[term.position].key)
+      and term.weight == terms[term.position].value
+  })
+    and every at in 0..count {
+      every keyword: Id {
+        if keyword < keywords.size and keywords.phrases[keyword] == standard(terms[at].key) {
+          @weight_of(keyword) >= terms[at].value
+        }
+      }
+    }
+}
+
+pub spec fn mentions(vocabulary: Vocabulary, words: [u8], topic: Id) -> Bool {
+  vocabulary.topics.phrases.get(topic) is some(excluded) and has_run(words, excluded)
+}
+
 pub fn new(vocabulary: Vocabulary, terms: Map<Text, PageWeight>) -> Page {
+  claim result.is_for(vocabulary, terms.entry_list())
+
   var text = spelling.blank(), ids = List.filled(terms.size, absent)
-  spans = terms.map((written, _) => spelling.add(edit text, written))
+  spans = spell(edit text, terms)
   vocabulary.keywords.find_all(text, spans, edit ids)
+  prove every at, term in terms.entry_list() {
+    vocabulary.keywords.gives(standard(term.key), ids[at])
+  }
 
   var page = Page { topics: topics_in(vocabulary, text, spans) }
+  spec topics = page.topics
   page.positions.reserve(terms.size)
   for position, keyword in ids {
+    invariant page.topics == topics
+      and page.has_terms(vocabulary.keywords, terms.entry_list(), position)
+
     if keyword != absent and Weight.of(terms.value_at(position)) is some(weight) {
       page.add_term(Term { position, keyword, weight })
     }
@@ -41,33 +85,166 @@ pub fn new(vocabulary: Vocabulary, terms: Map<Text, PageWeight>) -> Page {
   page
 }
 
+fn spell(edit text: List<u8>, terms: Map<Text, PageWeight>) -> List<Span> {
+  claim result.size == terms.size
+  claim every at, span in result { span.spells(text, standard(terms.entry_list()[at].key)) }
+
+  var spans = List<Span>()
+  spans.reserve_exact(terms.size)
+  for position in 0..terms.size {
+    invariant spans.size == position
+    invariant every at, span in spans { span.spells(text, standard(terms.entry_list()[at].key)) }
+
+    spans.push(spelling.add(edit text, terms.key_at(position)))
+  }
+
+  spans
+}
+
 // An excluded phrase counts wherever it stands in a term, so this tries each run of its words.
 fn topics_in(vocabulary: Vocabulary, text: [u8], terms: [Span]) -> List<Id> {
-  var runs = List<Span>(), word_starts = List<Size>()
-  for term in terms {
-    word_starts.clear()
-    var start = term.start
-    while start < term.end {
-      end = start + text[start..term.end].find_or_end(' ')
-      word_starts.push(start)
-      for first in word_starts.last_items(vocabulary.longest_topic) {
-        runs.push(spelling.span(text, first, end))
-      }
+  proved require every term in terms { term.is_phrase(text) }
+  claim every topic: Id {
+    result.has(topic)
+      == any term in terms { mentions(vocabulary, text[term.start..term.end], topic) }
+  }
 
-      start = end + 1
+  var runs = List<Span>(), word_starts = List<Size>()
+  for at, term in terms {
+    invariant every run in runs {
+      any each in terms { is_run_of(text, each, run) }
     }
+
+    invariant every earlier in 0..at {
+      has_runs_of(runs, text, terms[earlier], vocabulary.longest_topic)
+    }
+
+    add_runs(edit runs, edit word_starts, text, term, vocabulary.longest_topic)
   }
 
   var topics = List.filled(runs.size, absent)
   vocabulary.topics.find_all(text, runs, edit topics)
+  prove every at, run in runs {
+    run.is_phrase(text) and vocabulary.topics.gives(text[run.start..run.end], topics[at])
+  }
+
+  prove every topic: Id {
+    (topic != absent and topics.has(topic))
+      == any term in terms { mentions(vocabulary, text[term.start..term.end], topic) }
+  }
+
   topics.retain(topic => topic != absent)
   topics.sort()
   topics.dedup()
   topics
 }
 
+spec fn is_run_of(text: [u8], term: Span, run: Span) -> Bool {
+  term.is_phrase(text)
+    and run.is_phrase(text)
+    and has_run(text[term.start..term.end], text[run.start..run.end])
+}
+
+// They have each run of the term's words that has `longest` of them at most.
+spec fn has_runs_of(runs: [Span], text: [u8], term: Span, longest: Int) -> Bool {
+  term.is_phrase(text) and every part: List<u8> {
+    if has_run(text[term.start..term.end], part) and space_count(part) < longest {
+      any run in runs { run.spells(text, part) }
+    }
+  }
+}
+
+// `word_starts` is scratch space.
+inline fn add_runs(
+  edit runs: List<Span>,
+  edit word_starts: List<Size>,
+  text: [u8],
+  term: Span,
+  longest: Size,
+) {
+  proved require term.is_phrase(text)
+  claim (old runs).is_prefix_of(runs)
+  claim every at in old runs.size..runs.size { is_run_of(text, term, runs[at]) }
+  claim has_runs_of(runs, text, term, longest)
+
+  spec words = text[term.start..term.end]
+  word_starts.clear()
+  var start = term.start
+  while start <= term.end {
+    invariant term.start <= start <= term.end + 1
+    invariant start == term.start or start > term.end or text[start - 1] == ' '
+    invariant (old runs).is_prefix_of(runs)
+    invariant every at in old runs.size..runs.size { is_run_of(text, term, runs[at]) }
+    invariant if start <= term.end { are_word_starts(word_starts, text, term.start, start) }
+    invariant every from in term.start..start {
+      every to in from..start {
+        if is_run(words, from - term.start, to - term.start)
+            and space_count(text[from..to]) < longest {
+          any run in runs { run.spells(text, text[from..to]) }
+        }
+      }
+    }
+
+    end = start + text[start..term.end].find_or_end(' ')
+    proof next_word(word_starts, text, term.start, start, end)
+    word_starts.push(start)
+    spec (before, oldest) = (runs, max(word_starts.size - longest, 0))
+    for at, first in word_starts.last_items(longest) {
+      invariant before.is_prefix_of(runs) and runs.size == before.size + at
+      invariant every k in before.size..runs.size {
+        runs[k].spells(text, text[word_starts[oldest + k - before.size]..end])
+          and is_run_of(text, term, runs[k])
+      }
+
+      prove is_run(words, first - term.start, end - term.start)
+        and words[first - term.start..end - term.start] == text[first..end]
+      runs.push(spelling.span(text, first, end))
+    }
+
+    prove every k in oldest..word_starts.size {
+      runs[before.size + k - oldest].spells(text, text[word_starts[k]..end])
+    }
+
+    start = end + 1
+  }
+}
+
+// They're where the words from `first` up to `end` begin, in order.
+spec fn are_word_starts(starts: [Size], text: [u8], first: Int, end: Int) -> Bool {
+  0 <= first <= end <= text.size
+    and (every k, start in starts {
+      first <= start < end
+        and (start == first or text[start - 1] == ' ')
+        and space_count(text[start..end]) == starts.size - k
+    })
+    and every start in first..end {
+      if start == first or text[start - 1] == ' ' { starts.has(start) }
+    }
+}
+
+proof fn next_word(starts: [Size], text: [u8], first: Int, start: Size, end: Int) {
+  require are_word_starts(starts, text, first, start), start <= end < text.size
+  require start == first or text[start - 1] == ' ', not text[start..end].has(' ')
+  claim every k, from in starts + [start] { space_count(text[from..end]) == starts.size - k }
+  claim every from in first..end + 1 {
+    if from == first or text[from - 1] == ' ' { (starts + [start]).has(from) }
+  }
+
+  claim if text[end] == ' ' { are_word_starts(starts + [start], text, first, end + 1) }
+
+  prove space_count(text[start..end]) == 0
+  prove every from in starts {
+    space_count(text[from..end]) == space_count(text[from..start])
+  }
+}
+
 // Of two spellings of one phrase, only the heavier counts, or else the first.
 fn Page.add_term(edit self, term: Term) {
+  claim @topics == old @topics
+  claim every held in @terms { held == term or (old @terms).has(held) }
+  claim @weight_of(term.keyword) >= term.weight
+  claim every keyword: Id { @weight_of(keyword) >= (old self).weight_of(keyword) }
+
   edit heaviest = @bucket_weights[term.keyword % bucket_count]
   heaviest = max(heaviest, u32(term.weight))
   at = @positions.get_or_insert(term.keyword, @terms.size)
@@ -78,8 +255,12 @@ fn Page.add_term(edit self, term: Term) {
   }
 }
 
+pub spec fn Page.is_barred(self, catalog: Catalog, advertiser: Int) -> Bool {
+  any topic in @topics { catalog.has_excluded(advertiser, topic) }
+}
+
 pub fn Page.is_excluded_by(self, catalog: Catalog, advertiser: Size) -> Bool {
-  claim result == any topic in @topics { catalog.has_excluded(advertiser, topic) }
+  claim result == @is_barred(catalog, advertiser)
 
   @topics.any(topic => catalog.excludes(advertiser, topic))
 }

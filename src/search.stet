@@ -39,9 +39,7 @@ type Search {
   }
 
 spec fn is_allowed(walk: Walk, best: Shortlist) -> Bool {
-  every hit in best.hits {
-    not walk.page.is_excluded_by(walk.index.catalog, hit.advertiser)
-  }
+  every hit in best.hits { not walk.page.is_barred(walk.index.catalog, hit.advertiser) }
 }
 
 // The hit is a real ad with its real score, which matches the page and isn't excluded from it.
@@ -49,7 +47,7 @@ spec fn is_eligible(catalog: Catalog, page: Page, hit: Hit) -> Bool {
   hit.ad < catalog.ad_count()
     and hit == hit_for(catalog, page, hit.ad)
     and hit.score > 0
-    and every topic in page.topics { not catalog.excludes(hit.advertiser, topic) }
+    and not page.is_barred(catalog, hit.advertiser)
 }
 
 spec fn hit_for(catalog: Catalog, page: Page, ad: Size) -> Hit {
@@ -74,7 +72,7 @@ pub fn best_ads(index: Index, page: Page, count: Size, allowance: Size) -> Outco
   claim result.hits.size <= count
     and is_ranked(result.hits)
     and has_no_advertiser_twice(result.hits)
-  claim every hit in result.hits { not page.is_excluded_by(index.catalog, hit.advertiser) }
+  claim every hit in result.hits { not page.is_barred(index.catalog, hit.advertiser) }
   tested claim every hit in result.hits { is_eligible(index.catalog, page, hit) }
   tested claim if result.is_complete { misses_nothing(index.catalog, page, count, result.hits) }
 

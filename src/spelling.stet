@@ -10,6 +10,71 @@ type Row = [u64; 4]
 // Where a phrase is in some text. That text goes on for at least a row after it.
 pub data Span { start: Size, end: Size, hash: u64 }
 
+// The span has these bytes and their hash. A dictionary ends each phrase with a 0, so none has one.
+pub spec fn Span.spells(self, text: [u8], bytes: [u8]) -> Bool {
+  @start <= @end <= text.size - row_size
+    and text[@start..@end] == bytes
+    and @hash == hash_of(bytes)
+    and not bytes.has(0)
+}
+
+pub spec fn Span.is_phrase(self, text: [u8]) -> Bool {
+  @start <= @end <= text.size and @spells(text, text[@start..@end])
+}
+
+pub fn Span.check_phrase(self, text: [u8]) -> Bool {
+  claim result == @is_phrase(text)
+
+  @start <= @end <= text.size - row_size
+    and self == span(text, @start, @end)
+    and not text[@start..@end].has(0)
+}
+
+// A phrase's hash depends on its own bytes alone, and not on where it is or what follows it.
+pub spec fn hash_of(bytes: [u8]) -> u64 {
+  opaque
+  if bytes.size <= row_size { hash_row(row_of(bytes, 0)) } else { hash_before(bytes, bytes.size) }
+}
+
+// The hash of the rows that begin before `end`.
+spec fn hash_before(bytes: [u8], end: Int) -> u64 {
+  decreases end
+
+  if end <= 0 { return 0 }
+  last = (end - 1) / row_size * row_size
+  mix(hash_before(bytes, last), 0x9e37_79b9_7f4a_7c15) ^ hash_row(row_of(bytes, last))
+}
+
+spec fn row_of(bytes: [u8], at: Int) -> Row {
+  [word_of(bytes, at), word_of(bytes, at + 8), word_of(bytes, at + 16), word_of(bytes, at + 24)]
+}
+
+// The eight bytes from `at` on, with zeros for those past the end.
+spec fn word_of(bytes: [u8], at: Int) -> u64 {
+  opaque
+  u64(bytes.get(at) else 0)
+    | (u64(bytes.get(at + 1) else 0) << 8)
+    | (u64(bytes.get(at + 2) else 0) << 16)
+    | (u64(bytes.get(at + 3) else 0) << 24)
+    | (u64(bytes.get(at + 4) else 0) << 32)
+    | (u64(bytes.get(at + 5) else 0) << 40)
+    | (u64(bytes.get(at + 6) else 0) << 48)
+    | (u64(bytes.get(at + 7) else 0) << 56)
+}
+
+proof fn masked_word(text: [u8], start: Int, end: Int, at: Int) {
+  require 0 <= start <= end <= text.size, 0 <= at, start + at + 8 <= text.size
+  claim text.load_le64(start + at) & word_mask((end - start - at).clamp(0, 8))
+    == word_of(text[start..end], at)
+
+  loaded_word_has_bytes(text, start + at)
+  count = (end - start - at).clamp(0, 8)
+  prove text.load_le64(start + at) & word_mask(count) == word_of(text[start..end], at) by {
+    cases count
+    unfold word_of(text[start..end], at)
+  }
+}
+
 // A mask for a word's first `count` bytes, which may be under 0 or over 8.
 fn word_mask(count: Int) -> u64 {
   if count >= 8 { u64.max_value() } else { (u64(1) << (8 * max(count, 0))) - 1 }
@@ -21,8 +86,19 @@ const row_masks: List<Row> = List.filled_by(row_size + 1, size => {
 
 // The `size` bytes at `start`, and then zeros.
 inline fn row_at(text: [u8], start: Size, size: Size) -> Row {
+  claim start + row_size <= text.size and size <= row_size
+  claim result == row_of(text[start..start + size], 0)
+
   bytes = text[start..start + row_size]
   mask = row_masks[size]
+  prove every k in 0..4 { mask[k] == word_mask((size - 8 * k).clamp(0, 8)) }
+  proof {
+    masked_word(text, start, start + size, 0)
+    masked_word(text, start, start + size, 8)
+    masked_word(text, start, start + size, 16)
+    masked_word(text, start, start + size, 24)
+  }
+
   [
     bytes.load_le64(0) & mask[0],
     bytes.load_le64(8) & mask[1],
@@ -40,8 +116,18 @@ inline fn hash_row(row: Row) -> u64 {
 }
 
 fn hash_long(text: [u8], start: Size, end: Size) -> u64 {
+  proved require start <= end
+  claim if end <= text.size { result == hash_before(text[start..end], end - start) }
+
   var hash: u64 = 0
-  for at in start..end by row_size {
+  for row in 0..(end - start).ceil_div(row_size) {
+    invariant if end <= text.size { hash == hash_before(text[start..end], row * row_size) }
+
+    at = start + row * row_size
+    prove if end <= text.size {
+      row_of(text[at..min(end, at + row_size)], 0) == row_of(text[start..end], row * row_size)
+    }
+
     hash = mix(hash, 0x9e37_79b9_7f4a_7c15) ^ hash_row(row_at(text, at, min(end - at, row_size)))
   }
 
@@ -49,6 +135,9 @@ fn hash_long(text: [u8], start: Size, end: Size) -> u64 {
 }
 
 pub inline fn span(text: [u8], start: Size, end: Size) -> Span {
+  claim result.start == start and result.end == end
+  claim if start <= end <= text.size { result.hash == hash_of(text[start..end]) }
+
   if end - start > row_size {
     return Span { start, end, hash: hash_long(text, start, end) }
   }
@@ -60,6 +149,23 @@ pub fn Span.is_same_phrase(self, other: Span, text: [u8]) -> Bool {
   @hash == other.hash and text[@start..@end] == text[other.start..other.end]
 }
 
+pub spec fn space_count(bytes: [u8]) -> Int { bytes.count(byte => byte == ' ') }
+
+// In a standard spelling, the bytes from `start` to `end` are some whole words.
+pub spec fn is_run(words: [u8], start: Int, end: Int) -> Bool {
+  0 <= start <= end <= words.size
+    and (start == 0 or words[start - 1] == ' ')
+    and (end == words.size or words[end] == ' ')
+}
+
+// The words of `part` stand together and in order, somewhere in `words`.
+pub spec fn has_run(words: [u8], part: [u8]) -> Bool {
+  opaque
+  any start in 0..words.size + 1 {
+    is_run(words, start, start + part.size) and words[start..start + part.size] == part
+  }
+}
+
 pub fn Span.word_count(self, text: [u8]) -> Size {
   if @start == @end { 0 } else { 1 + text[@start..@end].count(byte => byte == ' ') }
 }
@@ -68,6 +174,9 @@ pub fn Span.word_count(self, text: [u8]) -> Size {
 pub fn blank() -> List<u8> { List.filled(row_size, u8(0)) }
 
 pub fn add_exactly(edit text: List<u8>, bytes: [u8]) -> Span {
+  claim if not bytes.has(0) { result.spells(text, bytes) }
+  claim keeps_phrases(old text, text)
+
   start = text.size - row_size
   text.truncate(start)
   text.extend(bytes)
@@ -75,20 +184,55 @@ pub fn add_exactly(edit text: List<u8>, bytes: [u8]) -> Span {
   span(text, start, start + bytes.size)
 }
 
+pub spec fn keeps_phrases(before: [u8], after: [u8]) -> Bool {
+  row_size <= before.size <= after.size
+    and after[..before.size - row_size] == before[..before.size - row_size]
+}
+
+// For ASCII, this is worked out a byte at a time. Tests show that it's the phrase's words then too.
+pub spec fn standard(written: Str) -> [u8] {
+  opaque
+  if not written.is_ascii() { return joined_words(written).bytes }
+  spaced = with_single_spaces(written.bytes)
+  if spaced.last() == ' ' { spaced[..spaced.size - 1] } else { spaced }
+}
+
+spec fn with_single_spaces(written: [u8]) -> [u8] {
+  claim result.size <= written.size and not result.has(0)
+
+  last = written.last() else return []
+  before = with_single_spaces(written[..written.size - 1])
+  if last.is_letter() or last.is_digit() { return before + [last.lower_ascii()] }
+  if before.is_empty() or before.last() == ' ' { before } else { before + [' '] }
+}
+
+fn joined_words(written: Str) -> Text { phrase.words_of(written).join(" ") }
+
 // Adds the standard spelling of `written`.
 pub fn add(edit text: List<u8>, written: Str) -> Span {
+  claim result.spells(text, standard(written))
+  claim keeps_phrases(old text, text)
+
   if not written.is_ascii() {
-    return add_exactly(edit text, phrase.words_of(written).join(" "))
+    words = joined_words(written)
+    if words.has(0) { panic("a word has only letters, digits and marks") }
+    return add_exactly(edit text, words)
   }
 
-  start = text.size - row_size
+  start: Size = text.size - row_size
   text.grow_by(written.size, 0)
   var end = start, is_in_word = false
-  for byte in written.bytes {
-    standard = standard_ascii[byte]
-    text[end] = standard
-    end += Int((standard != ' ') | is_in_word)
-    is_in_word = standard != ' '
+  for at, byte in written.bytes {
+    invariant text.size == old text.size + written.size and start <= end <= start + at
+    invariant text[..start] == (old text)[..start]
+    invariant text[start..end] == with_single_spaces(written.bytes[..at])
+    invariant is_in_word == (end > start and text[end - 1] != ' ')
+
+    spelled = standard_ascii[byte]
+    prove spelled == if byte.is_letter() or byte.is_digit() { byte.lower_ascii() } else { ' ' }
+    text[end] = spelled
+    end += Int((spelled != ' ') | is_in_word)
+    is_in_word = spelled != ' '
   }
 
   if end > start and not is_in_word { end -= 1 }

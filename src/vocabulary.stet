@@ -3,11 +3,12 @@ import masks
 import ./dictionary { Dictionary, Id, absent }
 import ./spelling { Span }
 
-pub data Vocabulary {
-  keywords: Dictionary,
-  topics: Dictionary,       // what any advertiser has excluded
-  longest_topic: Size = 0,  // in words
+pub type Vocabulary {
+  pub readonly keywords: Dictionary,
+  pub readonly topics: Dictionary,       // what any advertiser has excluded
+  pub readonly longest_topic: Size = 0,  // in words
 }
+  claim every topic in @topics.phrases { spelling.space_count(topic) < @longest_topic }
 
 // While the catalog is read, the cores share one vocabulary. Which number a phrase gets depends on
 // their timing, and no reply depends on that.
@@ -24,7 +25,17 @@ fn Vocabulary.find_all(self, kind: Kind, text: [u8], spans: [Span], edit ids: [I
 
 fn Vocabulary.add_all(edit self, kind: Kind, text: [u8], spans: [Span]) -> List<Id> {
   if kind is :keyword { return @keywords.add_all(text, spans) }
-  for span in spans { @longest_topic = max(@longest_topic, span.word_count(text)) }
+  for at, span in spans {
+    invariant @longest_topic >= old @longest_topic
+    invariant every earlier in spans[..at] {
+      earlier.start <= earlier.end <= text.size
+        and spelling.space_count(text[earlier.start..earlier.end]) < @longest_topic
+    }
+
+    words = text[span.start..span.end].count(byte => byte == ' ') + 1
+    @longest_topic = max(@longest_topic, words)
+  }
+
   @topics.add_all(text, spans)
 }
 

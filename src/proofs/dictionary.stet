@@ -1,0 +1,242 @@
+// Why a lookup finds each phrase that was added, and no other.
+part of dictionary
+
+spec fn ends_in_zero(records: [u8], place: Int, phrase: [u8]) -> Bool {
+  0 <= place
+    and place + phrase.size < records.size
+    and records[place..place + phrase.size] == phrase
+    and records[place + phrase.size] == 0
+}
+
+// One past the last phrase, it's where the next would go.
+spec fn place_of(records: [u8], places: [Int], id: Int) -> Int {
+  places.get(id) else (records.size - row_size + id_size)
+}
+
+spec fn is_record(records: [u8], phrases: [List<u8>], places: [Int], id: Int) -> Bool {
+  require 0 <= id < phrases.size, places.size == phrases.size
+
+  id_size <= places[id] <= place_mask
+    and places[id] + phrases[id].size < records.size - row_size
+    and records.load_le32(places[id] - id_size) == id
+    and ends_in_zero(records, places[id], phrases[id])
+    and not phrases[id].has(0)
+    and place_of(records, places, id + 1) == places[id] + phrases[id].size + 1 + id_size
+}
+
+spec fn has_records(records: [u8], phrases: [List<u8>], places: [Int]) -> Bool {
+  opaque
+
+  claim if result {
+    places.size == phrases.size and place_of(records, places, 0) == id_size
+  }
+
+  places.size == phrases.size
+    and records.size >= row_size
+    and place_of(records, places, 0) == id_size
+    and every id in 0..phrases.size { is_record(records, phrases, places, id) }
+}
+
+proof fn record_of(records: [u8], phrases: [List<u8>], places: [Int], id: Int) {
+  require has_records(records, phrases, places), 0 <= id < phrases.size
+  claim is_record(records, phrases, places, id)
+}
+
+proof fn one_more_record(
+  before: [u8],
+  after: [u8],
+  phrases: [List<u8>],
+  places: [Int],
+  phrase: [u8],
+) {
+  spec place = before.size - row_size + id_size
+
+  require has_records(before, phrases, places), spelling.keeps_phrases(before, after)
+  require after.size == before.size + id_size + phrase.size + 1, place <= place_mask
+  require after.load_le32(place - id_size) == phrases.size
+  require ends_in_zero(after, place, phrase), not phrase.has(0)
+
+  claim has_records(after, phrases + [phrase], places + [place])
+
+  prove every id in 0..phrases.size {
+    is_record(after, phrases + [phrase], places + [place], id)
+  } by {
+    record_of(before, phrases, places, id)
+    prove after[places[id] - id_size..places[id]] == before[places[id] - id_size..places[id]]
+    loads_32(before, places[id] - id_size)
+    loads_32(after, places[id] - id_size)
+  }
+
+  prove is_record(after, phrases + [phrase], places + [place], phrases.size)
+}
+
+spec fn home_of(slot_count: Int, seed: u64, hash: u64) -> Int {
+  opaque
+  Int((hash *% seed).mul_high(u64.wrap(slot_count)))
+}
+
+spec fn slot_for(hash: u64, place: Int) -> u64 {
+  opaque
+
+  claim if 0 < place <= place_mask {
+    result != 0 and result & place_mask == place and (result ^ hash) <= place_mask
+  }
+
+  (hash & ~place_mask) | u64.wrap(place)
+}
+
+// No slot is empty from one up to another, going round the end of the table if need be.
+spec fn is_full_between(slots: [u64], from: Int, to: Int) -> Bool {
+  0 <= from < slots.size and 0 <= to < slots.size and every at in 0..slots.size {
+    slots[at] != 0 or not if from <= to { from <= at < to } else { at >= from or at < to }
+  }
+}
+
+spec fn leads_to(slots: [u64], from: Int, goal: Int) -> Bool {
+  is_full_between(slots, from, goal) and slots[goal] != 0
+}
+
+spec fn is_first_gap(slots: [u64], from: Int, gap: Int) -> Bool {
+  is_full_between(slots, from, gap) and slots[gap] == 0
+}
+
+spec fn is_reached(slots: [u64], from: Int, value: u64) -> Bool {
+  any goal in 0..slots.size { slots[goal] == value and leads_to(slots, from, goal) }
+}
+
+// The slots hold the first `count` phrases, each where a lookup will come to it.
+spec fn has_slots(slots: [u64], seed: u64, phrases: [List<u8>], places: [Int], count: Int) -> Bool {
+  opaque
+  0 <= count <= phrases.size
+    and places.size == phrases.size
+    and (every slot in slots {
+      slot == 0 or any id in 0..count { slot == slot_for(hash_of(phrases[id]), places[id]) }
+    })
+    and every id in 0..count {
+      is_reached(
+        slots,
+        home_of(slots.size, seed, hash_of(phrases[id])),
+        slot_for(hash_of(phrases[id]), places[id]),
+      )
+    }
+}
+
+proof fn one_more_slot(
+  slots: [u64],
+  seed: u64,
+  phrases: [List<u8>],
+  places: [Int],
+  id: Int,
+  gap: Int,
+) {
+  require 0 <= id < phrases.size, places.size == phrases.size, 0 < places[id] <= place_mask
+
+  spec hash = hash_of(phrases[id])
+
+  require has_slots(slots, seed, phrases, places, id)
+  require is_first_gap(slots, home_of(slots.size, seed, hash), gap)
+
+  claim has_slots(
+    slots.with_item_at(gap, slot_for(hash, places[id])),
+    seed,
+    phrases,
+    places,
+    id + 1,
+  )
+
+  after = slots.with_item_at(gap, slot_for(hash, places[id]))
+  prove leads_to(after, home_of(slots.size, seed, hash), gap)
+  prove every earlier in 0..id {
+    is_reached(
+      after,
+      home_of(slots.size, seed, hash_of(phrases[earlier])),
+      slot_for(hash_of(phrases[earlier]), places[earlier]),
+    )
+  } by {
+    stays_reached(
+      slots,
+      gap,
+      slot_for(hash, places[id]),
+      home_of(slots.size, seed, hash_of(phrases[earlier])),
+      slot_for(hash_of(phrases[earlier]), places[earlier]),
+    )
+  }
+}
+
+proof fn stays_reached(slots: [u64], gap: Int, added: u64, from: Int, value: u64) {
+  require 0 <= gap < slots.size, slots[gap] == 0, is_reached(slots, from, value)
+  claim is_reached(slots.with_item_at(gap, added), from, value)
+}
+
+// If the dictionary has the phrase, a lookup that goes on from this slot will come to it.
+spec fn Dictionary.is_on_way(self, phrase: [u8], slot: Int) -> Bool {
+  every id, known in @phrases {
+    if known == phrase {
+      is_reached(@slots, slot, slot_for(hash_of(phrase), @places[id]))
+        and 0 < @places[id] <= place_mask
+    }
+  }
+}
+
+proof fn starts_at_home(dictionary: Dictionary, phrase: [u8]) {
+  claim dictionary.is_on_way(
+    phrase,
+    home_of(dictionary.slots.size, dictionary.seed, hash_of(phrase)),
+  )
+
+  unfold has_slots(
+    dictionary.slots, dictionary.seed, dictionary.phrases, dictionary.places, dictionary.size,
+  )
+  unfold has_records(dictionary.records, dictionary.phrases, dictionary.places)
+}
+
+// Place 0 means that the phrase has no number. If its bytes are at another, so is its number.
+spec fn Dictionary.is_decided_at(self, phrase: [u8], place: Int) -> Bool {
+  if place == 0 {
+    @gives(phrase, absent)
+  } else {
+    id_size <= place <= @records.size
+      and if ends_in_zero(@records, place, phrase) {
+        @gives(phrase, @records.load_le32(place - id_size))
+      }
+  }
+}
+
+spec fn Dictionary.is_good_guess(self, text: [u8], span: Span, place: Int) -> Bool {
+  not span.is_phrase(text) or @is_decided_at(text[span.start..span.end], place)
+}
+
+proof fn slot_decides(dictionary: Dictionary, phrase: [u8], slot: Int) {
+  spec slots = dictionary.slots
+
+  require 0 <= slot < slots.size, dictionary.is_on_way(phrase, slot), not phrase.has(0)
+
+  spec place = Int(slots[slot] & place_mask)
+  claim dictionary.is_decided_at(phrase, place)
+  claim if place != 0 and not ends_in_zero(dictionary.records, place, phrase) {
+    dictionary.is_on_way(phrase, if slot + 1 == slots.size { 0 } else { slot + 1 })
+  }
+
+  unfold has_slots(slots, dictionary.seed, dictionary.phrases, dictionary.places, dictionary.size)
+  prove every id, known in dictionary.phrases {
+    if slots[slot] == slot_for(hash_of(known), dictionary.places[id]) {
+      place == dictionary.places[id]
+        and id_size <= place <= dictionary.records.size
+        and dictionary.records.load_le32(place - id_size) == id
+        and ends_in_zero(dictionary.records, place, phrase) == (known == phrase)
+    }
+  } by {
+    record_of(dictionary.records, dictionary.phrases, dictionary.places, id)
+    one_phrase_per_place(dictionary.records, place, known, phrase)
+  }
+}
+
+proof fn one_phrase_per_place(records: [u8], place: Int, a: [u8], b: [u8]) {
+  require ends_in_zero(records, place, a), not a.has(0), not b.has(0)
+  claim ends_in_zero(records, place, b) == (a == b)
+
+  if ends_in_zero(records, place, b) {
+    prove if a.size < b.size { b[a.size] == 0 }
+    prove if b.size < a.size { a[b.size] == 0 }
+  }
+}
