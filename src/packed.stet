@@ -1,4 +1,6 @@
 // A list of numbers that each take the same number of bits, which is as few as the largest needs.
+part proofs/packed
+
 import parallel
 
 // Up to this width, one load of eight bytes covers a number wherever it starts.
@@ -7,7 +9,7 @@ pub type Width = Int where 1 <= it <= 56
 pub type Packed {
   pub readonly width: Width,
   pub readonly size: Size = 0,
-  bytes: List<u8> = List.filled(padding, u8(0)),  // Every bit after the last number is 0.
+  bytes: List<u8> = List.filled(padding, u8(0)),
 }
 
 // Any number can be read or written as part of a whole word.
@@ -16,13 +18,19 @@ const padding = 16
 // The numbers that a core packs at a time. They fill whole words at any width.
 const batch_size = 1 << 16
 
-pub fn width_of(largest: Size) -> Width { max(u64(largest).bit_width(), 1) }
+pub fn width_of(largest: Size) -> Width {
+  claim largest < 1 << result
+
+  max(u64(largest).bit_width(), 1)
+}
 
 fn byte_count(size: Size, width: Width) -> Size { size * width / 8 + padding }
 
 pub fn new(width: Width) -> Packed { Packed { width } }
 
 pub fn of(numbers: [Size]) -> Packed {
+  claim result.size == numbers.size and every at, number in numbers { result.item(at) == number }
+
   var packed = new(width_of(numbers.max() else 0))
   packed.extend_by(numbers.size, at => numbers[at])
   packed
@@ -52,9 +60,26 @@ inline fn pack(
   count: Size,
   number_at: fn(Size) -> Size,
 ) {
-  var at = start / 8, used = start % 8, word = u64(bytes[start / 8]), all: u64 = 0
+  claim every k in 0..start { bit_in(bytes, k) == bit_in(old bytes, k) }
+  claim every i in 0..count { has_number(bytes, start + i * width, width, number_at(i)) }
+
+  var at = start / 8, used = start % 8, all: u64 = 0
+  var word = u64(bytes[at]) & ((u64(1) << used) - 1)
+  proof first_word(bytes, start)
   for i in 0..count {
+    invariant 0 <= at and 0 <= used < 64 and 8 * at + used == start + i * width
+    invariant if all >> width == 0 { word >> used == 0 }
+    invariant every k in 0..start { bit_with(bytes, at, word, k) == bit_in(old bytes, k) }
+    invariant if all >> width == 0 {
+      every e in 0..i {
+        start + e * width + width <= 8 * at + used
+          and has_number_with(bytes, at, word, start + e * width, width, number_at(e))
+      }
+    }
+
     number = u64(number_at(i))
+    spec (bytes_before, at_before, word_before, used_before) = (bytes, at, word, used)
+    prove ((all | number) >> width == 0) == (all >> width == 0 and number >> width == 0) by bits
     all |= number
     word |= number <<% used
     used += width
@@ -64,9 +89,19 @@ inline fn pack(
       used -= 64
       word = number >> (width - used)
     }
+
+    proof one_more_number(
+      bytes_before, at_before, word_before, used_before, bytes, at, word, width, number,
+    )
   }
 
-  if used > 0 { bytes.store_le64(at, word) }
+  spec unflushed = bytes
+  if used > 0 {
+    bytes.store_le64(at, word)
+    proof stored_bits(unflushed, bytes, at, word)
+  }
+
+  prove every k in 0..8 * at + used { bit_in(bytes, k) == bit_with(unflushed, at, word, k) }
   if (all >> width) != 0 { panic("a number is too wide for its list") }
 }
 
@@ -82,8 +117,8 @@ spec fn number_at_bit(bytes: [u8], bit: Int, width: Width) -> Int {
 
   claim 0 <= result < 1 << 56
 
-  if bit < 0 or bit / 8 + 8 > bytes.size { return 0 }
-  Int((bytes.load_le64(bit / 8) >> (bit % 8)) & ((u64(1) << width) - 1))
+  if bit < 0 { return 0 }
+  Int((word_in(bytes, bit / 8) >> (bit % 8)) & ((u64(1) << width) - 1))
 }
 
 pub inline fn Packed.at(self, at: Size) -> Size {
@@ -91,6 +126,7 @@ pub inline fn Packed.at(self, at: Size) -> Size {
   claim result == @item(at)
 
   bit = at * @width
+  proof loaded_word(@bytes, bit / 8)
   Int((@bytes.load_le64(bit >> 3) >> (bit & 7)) & ((u64(1) << @width) - 1))
 }
 
@@ -158,6 +194,8 @@ pub fn Packed.first_at_least(self, start: Size, end: Size, number: Size) -> Size
 }
 
 pub fn Packed.reserve(edit self, more: Size) {
+  claim identical(self, old self)
+
   @bytes.reserve_exact(byte_count(@size + more, @width) - @bytes.size)
 }
 
@@ -169,8 +207,23 @@ pub fn Packed.reset(edit self, width: Width) {
 }
 
 pub inline fn Packed.extend_by(edit self, count: Size, number_at: fn(Size) -> Size) {
+  claim @size == old @size + count
+  claim every at in 0..old @size { @item(at) == (old self).item(at) }
+  claim every at in old @size..@size { @item(at) == number_at(at - old @size) }
+
   @bytes.grow_to(byte_count(@size + count, @width), 0)
+  prove every k in 0..@size * @width { bit_in(@bytes, k) == bit_in(old @bytes, k) }
   pack(edit @bytes, @size * @width, @width, count, number_at)
+  prove every at in 0..@size { @item(at) == (old self).item(at) } by {
+    prove (at + 1) * @width <= @size * @width
+    same_bits_same_number(old @bytes, @bytes, at * @width, @width)
+  }
+
+  prove every at in @size..@size + count { @item(at) == number_at(at - @size) } by {
+    prove at * @width == @size * @width + (at - @size) * @width
+    reads_back(@bytes, at * @width, @width, number_at(at - @size))
+  }
+
   @size += count
 }
 
