@@ -2,6 +2,7 @@
 // entry's weight is a ceiling for all the entries after it.
 import parallel
 import ./catalog { Catalog }
+import ./counting { to_starts }
 import ./dictionary { Id }
 import ./keywords { Keywords, bucket_bits, bucket_count, bucket_of }
 import ./packed { Packed }
@@ -101,12 +102,6 @@ fn count(all: Keywords, batch: Size, bucket_total: Size) -> Counts {
   }
 
   counts
-}
-
-// Turns counts into the places where their groups begin.
-fn to_starts(edit counts: [Size]) {
-  var total: Size = 0
-  for edit count in counts { (count, total) = (total, total + count) }
 }
 
 // A batch's entries, bucket by bucket.

@@ -31,25 +31,18 @@ pub type Keywords {
   details: Packed,                   // the rest of the number, and then the rest of the rank
   fine_bits: FineBits,               // how many bits of a rank its grade leaves out
 }
+  claim every later in 0..@weights.size {
+    every earlier in 0..later { @weights[earlier] > @weights[later] }
+  }
+
+  claim @most_per_ad <= max_keywords_per_ad
+  claim @starts.are_adjoining(@most_per_ad)
 
 // These say what the layout holds, for claims to use. An ad's keywords are at the positions from
 // `start_of` up to `end_of`.
-pub spec fn Keywords.start_of(self, ad: Int) -> Int {
-  opaque
+pub spec fn Keywords.start_of(self, ad: Int) -> Int { @starts.start_of(ad) }
 
-  claim result >= 0
-
-  first = @starts.of_groups.get(ad / 64) else 0
-  first + ((@starts.low_bits.get(ad) else 0) -% u16.wrap(first))
-}
-
-pub spec fn Keywords.count_of(self, ad: Int) -> Int {
-  opaque
-
-  claim 0 <= result < 65_536
-
-  (@starts.low_bits.get(ad + 1) else 0) -% (@starts.low_bits.get(ad) else 0)
-}
+pub spec fn Keywords.count_of(self, ad: Int) -> Int { @starts.count_of(ad) }
 
 pub spec fn Keywords.end_of(self, ad: Int) -> Int { @start_of(ad) + @count_of(ad) }
 
@@ -88,16 +81,56 @@ pub spec fn Keywords.has_no_repeat(self, ad: Int) -> Bool {
 // group's, say where it is.
 data Starts { low_bits: List<u16>, of_groups: List<Size> }
 
+spec fn Starts.start_of(self, ad: Int) -> Int {
+  opaque
+
+  claim result >= 0
+
+  first = @of_groups.get(ad / 64) else 0
+  first + ((@low_bits.get(ad) else 0) -% u16.wrap(first))
+}
+
+spec fn Starts.count_of(self, ad: Int) -> Int {
+  opaque
+
+  claim 0 <= result < 65_536
+
+  (@low_bits.get(ad + 1) else 0) -% (@low_bits.get(ad) else 0)
+}
+
+// Each ad's keywords end where the next one's begin.
+spec fn Starts.are_adjoining(self, most: Int) -> Bool {
+  @low_bits.size >= 1 and every ad in 0..@low_bits.size - 1 {
+    @count_of(ad) <= most and @start_of(ad + 1) == @start_of(ad) + @count_of(ad)
+  }
+}
+
 const group_bits = 6
 expect max_keywords_per_ad << group_bits <= u16.max_value()
 
 fn starts_of(counts: [u16]) -> Starts {
+  proved require every count in counts { count <= max_keywords_per_ad }
+  claim result.low_bits.size == counts.size + 1
+  claim every ad in 0..counts.size + 1 { result.start_of(ad) == counts[..ad].sum() }
+  claim every ad, count in counts { result.count_of(ad) == count }
+
   var starts = Starts { low_bits: List.filled(counts.size + 1, u16(0)), of_groups: [] }
   var total: Size = 0
-  for ad in 0..=counts.size {
+  for ad in 0..counts.size + 1 {
+    invariant starts.low_bits.size == counts.size + 1 and starts.of_groups.size == (ad + 63) / 64
+    invariant total == counts[..min(ad, counts.size)].sum()
+    invariant every at in 0..ad { starts.low_bits[at] == u16.wrap(counts[..at].sum()) }
+    invariant every group, first in starts.of_groups { first == counts[..64 * group].sum() }
+
     if ad % (1 << group_bits) == 0 { starts.of_groups.push(total) }
     starts.low_bits[ad] = u16.wrap(total)
     if ad < counts.size { total += counts[ad] }
+  }
+
+  prove every ad in 0..counts.size + 1 { starts.start_of(ad) == counts[..ad].sum() } by {
+    prove 0 <= counts[ad - ad % 64..ad].sum() <= 63 * max_keywords_per_ad
+    prove counts[..ad].sum() == counts[..ad - ad % 64].sum() + counts[ad - ad % 64..ad].sum()
+    unfold starts.start_of(ad)
   }
 
   starts
@@ -110,7 +143,11 @@ pub inline fn joined(id: Id, weight: u16) -> Size { (Int(id) << weight_bits) | w
 
 // `all` has each keyword as `joined` gives it, and `counts` says how many each ad has.
 pub fn new(take all: Packed, counts: [u16], take weights: List<Weight>) -> Keywords {
-  weights.sort_by_int(weight => -weight)
+  most_per_ad = counts.max() else 0
+  if most_per_ad > max_keywords_per_ad { panic("an ad has too many keywords") }
+  weights.sort()
+  weights.dedup()
+  weights.reverse()
   var ranks = [u16(0); 1 << weight_bits]
   for rank, weight in weights { ranks[weight] = u16(rank) }
   fine_bits: FineBits = max(packed.width_of(max(weights.size - 1, 0)) - grade_bits, 0)
@@ -132,14 +169,7 @@ pub fn new(take all: Packed, counts: [u16], take weights: List<Weight>) -> Keywo
       | (ranks[keyword % ranks.size] & fine_mask)
   })
 
-  Keywords {
-    weights,
-    most_per_ad: counts.max() else 0,
-    starts: starts_of(counts),
-    sketches,
-    details,
-    fine_bits,
-  }
+  Keywords { weights, most_per_ad, starts: starts_of(counts), sketches, details, fine_bits }
 }
 
 pub inline fn bucket_of(sketch: u16) -> Size { sketch >> grade_bits }
@@ -180,7 +210,23 @@ pub inline fn Keywords.at(self, at: Size) -> Keyword {
 pub inline fn Keywords.prefetch_detail(self, at: Size) { @details.prefetch(at) }
 
 // The heaviest weight in a grade, or 0 if it has none.
-pub fn Keywords.grade_ceiling(self, grade: Size) -> Int { @weights.get(grade << @fine_bits) else 0 }
+pub fn Keywords.grade_ceiling(self, grade: Size) -> Int {
+  claim 0 <= result <= 1000
+  claim every at, sketch in @sketches {
+    if sketch % grade_count == grade { @weight_at(at) <= result }
+  }
+
+  @weights.get(grade << @fine_bits) else 0
+}
+
+pub proof fn starts_are_in_order(all: Keywords, earlier: Int, later: Int) {
+  require 0 <= earlier <= later <= all.ad_count()
+  claim all.start_of(earlier) <= all.start_of(later)
+  claim if earlier < later { all.end_of(earlier) <= all.start_of(later) }
+  decreases later
+
+  if earlier < later { starts_are_in_order(all, earlier, later - 1) }
+}
 
 // The ads that a core checks at a time.
 const batch_size = 1 << 13
