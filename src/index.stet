@@ -1,8 +1,10 @@
 // For each keyword, the ads that have it, heaviest first and then in the catalog's order. So one
 // entry's weight is a ceiling for all the entries after it.
+part proofs/index
+
 import parallel
 import ./catalog { Catalog }
-import ./counting { to_starts }
+import ./counting { are_counts, are_places, destination, group_start, is_placed, to_starts }
 import ./dictionary { Id }
 import ./keywords { Keywords, bucket_bits, bucket_count, bucket_of }
 import ./packed { Packed }
@@ -15,6 +17,57 @@ data Bucket { starts: Packed = packed.new(1), entries: Packed = packed.new(1) }
 type AdBits = Int where 1 <= it <= 46
 
 pub type Index { pub readonly catalog: Catalog, ad_bits: AdBits, buckets: List<Bucket> }
+  claim every keyword: Id {
+    is_heaviest_first(@catalog.keywords, @ad_bits, list_in(@buckets, keyword))
+  }
+  // No keyword of any ad is missing.
+  claim every ad in 0..@catalog.keywords.ad_count() {
+    every at in @catalog.keywords.start_of(ad)..@catalog.keywords.end_of(ad) {
+      is_listed(@catalog.keywords, @ad_bits, list_in(@buckets, @catalog.keywords.id_at(at)), ad, at)
+    }
+  }
+
+// A keyword's entries, for claims to use.
+pub spec fn Index.list_of(self, keyword: Id) -> [Size] { list_in(@buckets, keyword) }
+
+pub spec fn Index.ad_in(self, entry: Size) -> Size { ad_part(@ad_bits, entry) }
+
+pub spec fn Index.weight_in(self, entry: Size) -> Int {
+  weight_part(@catalog.keywords, @ad_bits, entry)
+}
+
+spec fn ad_part(ad_bits: AdBits, entry: Size) -> Size {
+  opaque
+  entry & ((1 << ad_bits) - 1)
+}
+
+spec fn weight_part(all: Keywords, ad_bits: AdBits, entry: Size) -> Int {
+  opaque
+
+  claim 0 <= result <= 1000
+
+  all.weights.get(entry >> ad_bits) else 0
+}
+
+// Equal weights are in the catalog's order, which lets a search stop in the middle of a tie.
+spec fn is_heaviest_first(all: Keywords, ad_bits: AdBits, list: [Size]) -> Bool {
+  every later in 0..list.size {
+    every earlier in 0..later { may_precede(all, ad_bits, list[earlier], list[later]) }
+  }
+}
+
+spec fn may_precede(all: Keywords, ad_bits: AdBits, a: Size, b: Size) -> Bool {
+  weight_part(all, ad_bits, a) > weight_part(all, ad_bits, b)
+    or weight_part(all, ad_bits, b) == 0
+    or (weight_part(all, ad_bits, a) == weight_part(all, ad_bits, b)
+      and ad_part(ad_bits, a) <= ad_part(ad_bits, b))
+}
+
+spec fn is_listed(all: Keywords, ad_bits: AdBits, list: [Size], ad: Int, at: Int) -> Bool {
+  all.weight_at(at) == 0 or any entry in list {
+    ad_part(ad_bits, entry) == ad and weight_part(all, ad_bits, entry) == all.weight_at(at)
+  }
+}
 
 // One keyword's list, which is `size` of the entries from `start` on.
 pub type Postings { entries: read Packed, start: Size, pub readonly size: Size }
@@ -24,6 +77,8 @@ pub fn Index.prefetch_postings(self, keyword: Id) {
 }
 
 pub fn Index.postings(self, keyword: Id) -> Postings {
+  claim result.items() == @list_of(keyword)
+
   bucket = @buckets[keyword % bucket_count]
   start = bucket.starts.at(keyword / bucket_count)
   Postings {
@@ -33,7 +88,19 @@ pub fn Index.postings(self, keyword: Id) -> Postings {
   }
 }
 
-pub inline fn Postings.at(self, depth: Size) -> Size { @entries.at(@start + depth) }
+pub spec fn Postings.items(self) -> [Size] {
+  opaque
+
+  claim result.size == @size
+
+  items_of(@entries, @start, @start + @size)
+}
+
+pub inline fn Postings.at(self, depth: Size) -> Size {
+  claim if depth < @size { result == @items()[depth] }
+
+  @entries.at(@start + depth)
+}
 
 pub inline fn Postings.prefetch(self, from: Size, to: Size) {
   @entries.prefetch_range(@start + from, @start + to)
@@ -45,9 +112,16 @@ pub fn Postings.depth_of(self, entry: Size, from: Size, to: Size) -> Size {
 }
 
 pub inline fn Index.entry(self, rank: Size, ad: Size) -> Size { (rank << @ad_bits) | ad }
-pub inline fn Index.ad_of(self, entry: Size) -> Size { entry & ((1 << @ad_bits) - 1) }
+
+pub inline fn Index.ad_of(self, entry: Size) -> Size {
+  claim result == @ad_in(entry)
+
+  entry & ((1 << @ad_bits) - 1)
+}
 
 pub inline fn Index.weight_of(self, entry: Size) -> Int {
+  claim result == @weight_in(entry) and result >= 1
+
   @catalog.keywords.weights[entry >> @ad_bits]
 }
 
@@ -73,6 +147,8 @@ fn Layout.sorted_width(self) -> packed.Width { @rank_bits + @ad_bits }
 type Counts = List<u32>
 
 pub fn new(take catalog: Catalog) -> Index {
+  claim identical(result.catalog, catalog)
+
   all = catalog.keywords
   keyword_count = catalog.vocabulary.keywords.size
   layout = Layout {
@@ -86,18 +162,39 @@ pub fn new(take catalog: Catalog) -> Index {
     all.ad_count().ceil_div(batch_size),
     batch => count(all, batch, buckets.size),
   )
+  prove are_batch_counts(all, counts, buckets.size)
   fill(edit buckets, all, counts, layout)
-  buckets.parallel_each((number, edit bucket) => bucket.sort(counts.map(it => it[number]), layout))
+  spec dealt = buckets
+  buckets.parallel_each((number, edit bucket) => {
+    invariant buckets.size == dealt.size
+    invariant every earlier in 0..number { is_finished(buckets[earlier], all, earlier, layout) }
+    invariant every later in number..buckets.size { identical(buckets[later], dealt[later]) }
+
+    bucket.finish(all, counts, number, layout)
+  })
+
+  proof lists_are_right(all, buckets, counts, layout)
   Index { catalog, ad_bits: layout.ad_bits, buckets }
 }
 
 fn first_keyword_of(all: Keywords, batch: Size) -> Size {
+  claim result == batch_start(all, batch)
+
   all.start(min(batch * batch_size, all.ad_count()))
 }
 
 fn count(all: Keywords, batch: Size, bucket_total: Size) -> Counts {
+  claim result.size == bucket_total and are_bucket_counts(all, batch, result)
+
+  spec keys = buckets_in(all, batch)
   var counts = List.filled(bucket_total, u32(0))
-  for sketch in all.sketches[first_keyword_of(all, batch)..first_keyword_of(all, batch + 1)] {
+  for at, sketch in all.sketches[first_keyword_of(all, batch)..first_keyword_of(all, batch + 1)] {
+    invariant counts.size == bucket_total
+      and every bucket, count in counts { count == counting.tally(keys, at, bucket) }
+    invariant every earlier in 0..at { keys[earlier] < bucket_total }
+
+    prove keys[at] == bucket_of(sketch)
+    proof counting.one_more_item(keys, at)
     counts[bucket_of(sketch)] += 1
   }
 
@@ -108,7 +205,14 @@ fn count(all: Keywords, batch: Size, bucket_total: Size) -> Counts {
 type Hand { entries: List<Size>, ends: List<Size> = [] }
 
 fn fill(edit buckets: [Bucket], all: Keywords, counts: [Counts], layout: Layout) {
+  proved require are_batch_counts(all, counts, buckets.size)
+  claim every number, bucket in buckets {
+    has_batches(bucket, all, counts, number, layout, counts.size)
+  }
+
   buckets.parallel_each((number, edit bucket) => {
+    invariant every earlier in 0..number { buckets[earlier].entries.size == 0 }
+
     bucket.entries.reset(max(layout.dealt_width(), layout.sorted_width()))
     bucket.entries.reserve(counts.sum(it => Int(it[number])))
     bucket.entries.reset(layout.dealt_width())
@@ -116,48 +220,199 @@ fn fill(edit buckets: [Bucket], all: Keywords, counts: [Counts], layout: Layout)
 
   largest = counts.map(it => it.sum(count => Int(count))).max() else 0
   var hands = List.filled_by(batches_at_once, _ => Hand { entries: List<Size>.filled(largest, 0) })
-  for first in 0..counts.size by batches_at_once {
+  var first: Size = 0
+  while first < counts.size {
+    invariant first <= counts.size
+    invariant every number, bucket in buckets {
+      has_batches(bucket, all, counts, number, layout, first)
+    }
+
     hands.truncate(counts.size - first)
-    hands.parallel_each((at, edit hand) => hand.deal(all, first + at, counts[first + at], layout))
-    buckets.parallel_chunks(64, (first_bucket, edit some_buckets) => {
-      for at, hand in hands {
-        for offset in 0..some_buckets.size {
-          end = hand.ends[first_bucket + offset]
-          dealt = hand.entries[end - counts[first + at][first_bucket + offset]..end]
-          some_buckets[offset].entries.extend_by(dealt.size, i => dealt[i])
-        }
+    spec hand_count = hands.size
+    hands.parallel_each((at, edit hand) => {
+      invariant hands.size == hand_count
+      invariant every earlier in 0..at {
+        hands[earlier].is_dealt(all, first + earlier, counts[first + earlier], layout)
       }
+
+      hand.deal(all, first + at, counts[first + at], layout)
     })
+
+    buckets.parallel_chunks(64, (first_bucket, edit some_buckets) => {
+      invariant every number, bucket in buckets {
+        has_batches(
+          bucket,
+          all,
+          counts,
+          number,
+          layout,
+          if number < first_bucket { first + hands.size } else { first },
+        )
+      }
+
+      collect(edit some_buckets, first_bucket, hands, first, all, counts, layout)
+    })
+
+    first += hands.size
+  }
+}
+
+// Some buckets, from number `first_bucket` on, take their entries from the batches that begin with
+// `first`.
+inline fn collect(
+  edit buckets: [Bucket],
+  first_bucket: Size,
+  hands: [Hand],
+  first: Size,
+  _all: Keywords,
+  counts: [Counts],
+  _layout: Layout,
+) {
+  proved require first + hands.size <= counts.size
+  proved require every at, hand in hands {
+    hand.is_dealt(_all, first + at, counts[first + at], _layout)
+  }
+
+  proved require every offset, bucket in buckets {
+    has_batches(bucket, _all, counts, first_bucket + offset, _layout, first)
+  }
+
+  claim every offset, bucket in buckets {
+    has_batches(bucket, _all, counts, first_bucket + offset, _layout, first + hands.size)
+  }
+
+  for at, hand in hands {
+    invariant every offset, bucket in buckets {
+      has_batches(bucket, _all, counts, first_bucket + offset, _layout, first + at)
+    }
+
+    for offset in 0..buckets.size {
+      invariant every each, bucket in buckets {
+        has_batches(
+          bucket,
+          _all,
+          counts,
+          first_bucket + each,
+          _layout,
+          first + at + Int(each < offset),
+        )
+      }
+
+      end = hand.ends[first_bucket + offset]
+      dealt = hand.entries[end - counts[first + at][first_bucket + offset]..end]
+      spec before = buckets[offset]
+      buckets[offset].entries.extend_by(dealt.size, i => dealt[i])
+      proof one_more_batch(
+        before,
+        buckets[offset],
+        hand,
+        _all,
+        counts,
+        first_bucket + offset,
+        _layout,
+        first + at,
+      )
+    }
   }
 }
 
 fn Hand.deal(edit self, all: Keywords, batch: Size, counts: [u32], layout: Layout) {
-  first = first_keyword_of(all, batch)
-  size = first_keyword_of(all, batch + 1) - first
-  @ends = counts.map(count => Size(count))
-  to_starts(edit @ends)
+  proved require are_bucket_counts(all, batch, counts)
+  claim @is_dealt(all, batch, counts, layout)
 
-  // Marking where ads begin saves a loop for each ad, whose end the processor couldn't predict.
+  first = first_keyword_of(all, batch)
+  size: Size = first_keyword_of(all, batch + 1) - first
+  spec keys = buckets_in(all, batch)
+  @ends = counts.map(count => Size(count))
+  spec sizes = @ends
+  to_starts(edit @ends)
+  proof counting.starts_are_places(sizes, @ends, keys)
+
+  ads_begun = ads_begun_in(all, batch, first, size)
+  spec items = dealt_in(all, batch, layout)
+  var place: u16 = 0
+  for at, begun in ads_begun[..size] {
+    invariant place == later_ads_before(all, batch, first + at)
+    invariant @ends.size == counts.size
+      and are_places(@ends, keys, at)
+      and is_placed(@entries, items, keys, at)
+
+    place += begun
+    keyword = all.at(first + at)
+    proof counting.one_more_item(keys, at)
+    proof counting.takes_a_new_place(keys, at)
+    edit end = @ends[keyword.id % bucket_count]
+    slot = Int(keyword.id >> bucket_bits)
+    prove end == destination(keys, at)
+    @entries[end] = (((slot << layout.rank_bits) + keyword.rank) << batch_bits) + place
+    end += 1
+  }
+
+  proof hand_is_dealt(self, all, batch, counts, layout)
+}
+
+// Marking where ads begin saves a loop for each ad, whose end the processor couldn't predict.
+inline fn ads_begun_in(all: Keywords, batch: Size, first: Size, size: Size) -> List<u16> {
+  claim result.size == size + 1 and later_ads_before(all, batch, first) == 0
+  claim every at, begun in result {
+    later_ads_before(all, batch, first + at + 1) == later_ads_before(all, batch, first + at) + begun
+  }
+
   var ads_begun = List.filled(size + 1, u16(0))
   for ad in batch * batch_size + 1..min((batch + 1) * batch_size, all.ad_count()) {
+    invariant ads_begun.size == size + 1
+      and begun_before(all, batch * batch_size + 1, ad, first) == 0
+    invariant every at, begun in ads_begun {
+      begun_before(all, batch * batch_size + 1, ad, first + at + 1)
+        == begun_before(all, batch * batch_size + 1, ad, first + at) + begun
+    }
+
     ads_begun[all.start(ad) - first] += 1
   }
 
-  var place: u16 = 0
-  for at, begun in ads_begun[..size] {
-    place += begun
-    keyword = all.at(first + at)
-    edit end = @ends[keyword.id % bucket_count]
-    slot = Int(keyword.id >> bucket_bits)
-    @entries[end] = (((slot << layout.rank_bits) | keyword.rank) << batch_bits) | place
-    end += 1
+  ads_begun
+}
+
+fn Bucket.finish(edit self, _all: Keywords, counts: [Counts], number: Size, layout: Layout) {
+  proved require counts.size == _all.ad_count().ceil_div(batch_size)
+  proved require has_batches(self, _all, counts, number, layout, counts.size)
+  claim is_finished(self, _all, number, layout)
+
+  batch_counts = counts.map(it => it[number])
+  prove batch_counts == column(counts, number)
+  @sort(batch_counts, layout)
+  if not @check_order() { panic("a keyword's list is out of order") }
+  proof bucket_is_finished(old self, self, _all, counts, number, layout)
+}
+
+// That the sort loses nothing is proved. That it works is quicker to check.
+fn Bucket.check_order(self) -> Bool {
+  claim if result { @is_in_order() }
+
+  for slot in 0..@starts.size - 1 {
+    invariant every earlier in 0..slot {
+      @entries.is_in_order(@starts.item(earlier), @starts.item(earlier + 1))
+    }
+
+    if not @entries.check_order(@starts.at(slot), @starts.at(slot + 1)) { return false }
   }
+
+  true
 }
 
 // The entries come in the catalog's order, and `batch_counts` says how many are from each batch.
 // They're sorted by slot and rank with counting sorts, which keep that order.
 fn Bucket.sort(edit self, batch_counts: [u32], layout: Layout) {
-  Layout { ad_bits, rank_bits, slot_count } = layout
+  proved require @entries.size == batch_counts.sum()
+  claim every batch in 0..batch_counts.size {
+    every at in batch_counts[..batch].sum()..batch_counts[..batch + 1].sum() {
+      if fits((old @entries).item(at), batch, layout) {
+        @has(widened((old @entries).item(at), batch, layout), layout)
+      }
+    }
+  }
+
+  Layout { rank_bits, slot_count, .. } = layout
   size = @entries.size
 
   // One sort does it, unless that needs many more counts than there are entries. Otherwise the
@@ -166,21 +421,8 @@ fn Bucket.sort(edit self, batch_counts: [u32], layout: Layout) {
   digit_mask = if is_one_sort { -1 } else { (1 << rank_bits) - 1 }
   var places =
     List<Size>.filled(if is_one_sort { slot_count << rank_bits } else { 1 << rank_bits }, 0)
-  for at in 0..size { places[(@entries.at(at) >> batch_bits) & digit_mask] += 1 }
-  to_starts(edit places)
-
-  var sorted = List.filled(size, u64(0)), first: Size = 0
-  for batch, batch_count in batch_counts {
-    for at in first..first + batch_count {
-      dealt = @entries.at(at)
-      key = dealt >> batch_bits
-      edit place = places[key & digit_mask]
-      sorted[place] = (u64(key) << ad_bits) | u64(batch * batch_size + dealt % batch_size)
-      place += 1
-    }
-
-    first += batch_count
-  }
+  var sorted = sort_by_digit(@entries, batch_counts, digit_mask, edit places, layout)
+  spec (keys, by_digit) = (digits_of(@entries, digit_mask), sorted)
 
   width = layout.sorted_width()
   ends = if is_one_sort {
@@ -189,20 +431,149 @@ fn Bucket.sort(edit self, batch_counts: [u32], layout: Layout) {
     sort_by_slot(edit sorted, slot_count, width)
   }
 
+  prove every batch in 0..batch_counts.size {
+    every at in batch_counts[..batch].sum()..batch_counts[..batch + 1].sum() {
+      if fits(@entries.item(at), batch, layout) {
+        is_in_its_slot(sorted, ends, width, widened(@entries.item(at), batch, layout))
+      }
+    }
+  } by {
+    prove 0 <= at < size
+    prove by_digit[destination(keys, at)] == widened(@entries.item(at), batch, layout)
+    if is_one_sort {
+      one_sort_groups_slots(sorted, ends, places, keys, at, @entries.item(at), batch, layout)
+    }
+  }
+
+  spec slot_ends = ends
   @starts = packed.of([Size(0)] + ends)
   @entries.reset(width)
   @entries.extend_by(size, at => Int(sorted[at] & ((u64(1) << width) - 1)))
+  proof packs_each_slot(self, sorted, slot_ends, layout)
+}
+
+// Gives each entry its ad's whole number. Leaves in `places` where each digit's entries end.
+inline fn sort_by_digit(
+  entries: Packed,
+  batch_counts: [u32],
+  digit_mask: Int,
+  edit places: [Size],
+  layout: Layout,
+) -> List<u64> {
+  spec keys = digits_of(entries, digit_mask)
+  proved require entries.size == batch_counts.sum() and every place in places { place == 0 }
+  claim result.size == entries.size and are_places(places, keys, entries.size)
+  claim every key in keys { 0 <= key < places.size }
+  claim every batch in 0..batch_counts.size {
+    has_placed(
+      result,
+      entries,
+      keys,
+      batch,
+      batch_counts[..batch].sum(),
+      batch_counts[..batch + 1].sum(),
+      layout,
+    )
+  }
+
+  for at in 0..entries.size {
+    invariant are_counts(places, keys, at)
+      and every earlier in 0..at { 0 <= keys[earlier] < places.size }
+
+    proof counting.one_more_item(keys, at)
+    places[(entries.at(at) >> batch_bits) & digit_mask] += 1
+  }
+
+  spec counts = places
+  to_starts(edit places)
+  proof counting.starts_are_places(counts, places, keys)
+
+  var sorted = List.filled(entries.size, u64(0)), first: Size = 0
+  for batch, batch_count in batch_counts {
+    invariant sorted.size == entries.size
+      and first == batch_counts[..batch].sum()
+      and are_places(places, keys, first)
+    invariant every earlier in 0..batch {
+      batch_counts[..earlier + 1].sum() <= first
+        and has_placed(
+          sorted,
+          entries,
+          keys,
+          earlier,
+          batch_counts[..earlier].sum(),
+          batch_counts[..earlier + 1].sum(),
+          layout,
+        )
+    }
+
+    for at in first..first + batch_count {
+      invariant sorted.size == entries.size and are_places(places, keys, at)
+      invariant has_placed(sorted, entries, keys, batch, first, at, layout)
+      invariant every earlier in 0..batch {
+        has_placed(
+          sorted,
+          entries,
+          keys,
+          earlier,
+          batch_counts[..earlier].sum(),
+          batch_counts[..earlier + 1].sum(),
+          layout,
+        )
+      }
+
+      dealt = entries.at(at)
+      key = dealt >> batch_bits
+      proof counting.one_more_item(keys, at)
+      proof counting.takes_a_new_place(keys, at)
+      edit place = places[key & digit_mask]
+      prove place == destination(keys, at)
+      sorted[place] = (u64(key) << layout.ad_bits) + u64(batch * batch_size + dealt % batch_size)
+      prove sorted[place] == widened(dealt, batch, layout)
+      place += 1
+    }
+
+    first += batch_count
+  }
+
+  sorted
 }
 
 // An entry's slot is above its lowest `width` bits. Returns where each slot's entries end.
 fn sort_by_slot(edit entries: List<u64>, slot_count: Size, width: packed.Width) -> List<Size> {
+  claim entries.size == old entries.size
+  claim every entry in old entries { is_in_its_slot(entries, result, width, entry) }
+
+  spec keys = entries.map(entry => Int(entry >> width))
   var places = List<Size>.filled(slot_count, 0), sorted = List.filled(entries.size, u64(0))
-  for entry in entries { places[Int(entry >> width)] += 1 }
+  for at, entry in entries {
+    invariant are_counts(places, keys, at)
+
+    proof counting.one_more_item(keys, at)
+    places[Int(entry >> width)] += 1
+  }
+
+  spec counts = places
   to_starts(edit places)
-  for entry in entries {
+  proof counting.starts_are_places(counts, places, keys)
+  for at, entry in entries {
+    invariant sorted.size == entries.size
+      and are_places(places, keys, at)
+      and is_placed(sorted, entries, keys, at)
+    invariant every earlier in 0..at { keys[earlier] < places.size }
+
+    proof counting.one_more_item(keys, at)
+    proof counting.takes_a_new_place(keys, at)
     edit place = places[Int(entry >> width)]
+    prove place == destination(keys, at)
     sorted[place] = entry
     place += 1
+  }
+
+  prove every at, entry in entries { is_in_its_slot(sorted, places, width, entry) } by {
+    counting.lands_in_its_group(keys, at)
+    counting.groups_adjoin(keys, keys[at])
+    counting.groups_adjoin(keys, max(keys[at] - 1, 0))
+    prove sorted[destination(keys, at)] == entry
   }
 
   entries = sorted
