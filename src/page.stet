@@ -18,7 +18,7 @@ pub type Page {
   pub readonly topics: List<Id> = [],   // the phrases on the page that someone has excluded
   // The weight of the heaviest term in each bucket, or 0.
   pub readonly bucket_weights: List<u32> = List.filled(bucket_count, u32(0)),
-  positions: Map<Id, Size> = Map(),  // where each keyword is in `terms`
+  pub readonly positions: Map<Id, Size> = Map(),  // where each keyword is in `terms`
 }
   claim every keyword, at in @positions { at < @terms.size and @terms[at].keyword == keyword }
   claim every at, term in @terms { @positions.get(term.keyword) == at }

@@ -35,7 +35,9 @@ type Search {
   claim @steps <= @allowance
   claim is_allowed(@walk, @best)
   claim every method {
-    @best.capacity == old @best.capacity and @allowance == old @allowance
+    @best.capacity == old @best.capacity
+      and @allowance == old @allowance
+      and identical(@walk, old @walk)
   }
 
 spec fn is_allowed(walk: Walk, best: Shortlist) -> Bool {
@@ -89,6 +91,9 @@ pub fn best_ads(index: Index, page: Page, count: Size, allowance: Size) -> Outco
   // The stretches that come before `rest`, the soonest last.
   var coming = List<Stretch>(), ending = search.ending()
   while ending is none {
+    invariant identical(search.walk, walk)
+    invariant walk.has(rest) and every stretch in coming { walk.has(stretch) }
+
     var stretch = coming.pop() else search.next_stretch(edit rest)
     if search.leap_over(stretch) { continue }
     if walk.middle_of(stretch) is some(middle) {
@@ -110,6 +115,10 @@ fn Search.ending(self) -> Ending? {
 // If no weight fell, the lists would be read to a total depth of `place`, less what's rounded off
 // each. So this has at least one entry.
 fn Search.next_stretch(self, edit rest: Stretch) -> Stretch {
+  proved require @walk.has(rest)
+  claim @walk.has(result) and @walk.has(rest)
+  claim result.starts == old rest.starts and result.ends == rest.starts
+
   least = Urgency { points: @ceiling, place: growth * @depth + rest.runs.size }
   @walk.prefetch(rest, least)
   @walk.split_off(edit rest, least)

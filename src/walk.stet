@@ -4,8 +4,11 @@
 //
 // The order needn't be followed to find out where it leads, except among entries that tie. Those
 // are left to ties.stet.
+part proofs/walk
+
 import ./entry { Weight }
 import ./index { Index, Postings }
+import ./keywords { Keywords }
 import ./page { Page }
 
 // An entry's points over its place in its list, counting from 1. The more urgent entry comes first.
@@ -20,6 +23,15 @@ pub data Mark { depth: Size, ceiling: Int }
 
 pub inline fn Mark.urgency(self) -> Urgency { Urgency { points: @ceiling, place: @depth + 1 } }
 
+// A point in the walk has a mark for each term. This is how many entries come before it.
+pub spec fn depth_at(marks: [Mark]) -> Int { marks.sum(mark => mark.depth) }
+
+pub spec fn ceiling_at(marks: [Mark]) -> Int { marks.sum(mark => mark.ceiling) }
+
+pub spec fn is_no_later(marks: [Mark], other: [Mark]) -> Bool {
+  marks.size == other.size and every term, mark in marks { mark.depth <= other[term].depth }
+}
+
 // The entries of one term's list from one mark up to another.
 pub data Run { term: Size, from: Mark, to: Mark }
 
@@ -31,17 +43,47 @@ pub type Stretch {
   pub readonly runs: List<Run> = [],  // none of which is empty
   pub readonly size: Size = 0,        // in entries
   pub readonly drop: Int = 0,         // how much lower the ceiling is at its end
+  pub readonly starts: ProofOnly<List<Mark>>,
+  pub readonly ends: ProofOnly<List<Mark>>,
+}
+  claim is_no_later(@starts, @ends) and are_runs_between(@runs, @starts, @ends)
+  claim @size == depth_at(@ends) - depth_at(@starts)
+  claim @drop == ceiling_at(@starts) - ceiling_at(@ends)
+
+// There's one run for each term whose marks differ.
+pub spec fn are_runs_between(runs: [Run], starts: [Mark], ends: [Mark]) -> Bool {
+  starts.size == ends.size
+    and (every run in runs { is_run_between(run, starts, ends) })
+    and (every term, start in starts {
+      start == ends[term] or any run in runs { run.term == term }
+    })
+    and every later in 0..runs.size {
+      every earlier in 0..later { runs[earlier].term != runs[later].term }
+    }
+}
+
+spec fn is_run_between(run: Run, starts: [Mark], ends: [Mark]) -> Bool {
+  starts.get(run.term) == run.from
+    and ends.get(run.term) == run.to
+    and run.from.depth < run.to.depth
 }
 
 inline fn Stretch.add(edit self, run: Run) {
+  proved require @starts.get(run.term) == run.from and @ends[run.term] == run.from
+  proved require if run.from.depth == run.to.depth { run.from == run.to }
+  claim @starts == old @starts and @ends == (old @ends).with_item_at(run.term, run.to)
+
   if run.size() == 0 { return }
+  @ends = proof_only(@ends.with_item_at(run.term, run.to))
   @runs.push(run)
   @size += run.size()
   @drop += run.from.ceiling - run.to.ceiling
 }
 
-fn empty_stretch(least: Urgency, room: Size) -> Stretch {
-  var stretch = Stretch { least }
+fn empty_stretch(least: Urgency, room: Size, take at: ProofOnly<List<Mark>>) -> Stretch {
+  claim result.starts == at and result.ends == at
+
+  var stretch = Stretch { least, starts: at, ends: at }
   stretch.runs.reserve_exact(room)
   stretch
 }
@@ -53,8 +95,53 @@ pub type Walk {
   pub readonly page: read Page,
   lists: List<TermList>,
 }
+  claim @lists.size == @page.terms.size and every term, list in @lists {
+    list.entries.items() == @index.list_of(@page.terms[term].keyword)
+      and list.page_weight == @page.terms[term].weight
+  }
+
+pub spec fn Walk.list_of(self, term: Int) -> [Size] {
+  if @page.terms.get(term) is some(found) { @index.list_of(found.keyword) } else { [] }
+}
+
+// What an entry adds to its ad's score, or 0 past the end of its list.
+pub spec fn Walk.points_at(self, term: Int, depth: Int) -> Int {
+  opaque
+
+  claim 0 <= result <= 1_000_000
+
+  entry = @list_of(term).get(depth) else return 0
+  @page.terms[term].weight * @index.weight_in(entry)
+}
+
+pub spec fn Walk.is_mark(self, term: Int, mark: Mark) -> Bool {
+  mark.depth <= @list_of(term).size and mark.ceiling == @points_at(term, mark.depth)
+}
+
+pub spec fn Walk.is_point(self, marks: [Mark]) -> Bool {
+  marks.size == @page.terms.size and every term, mark in marks { @is_mark(term, mark) }
+}
+
+pub spec fn Walk.has(self, stretch: Stretch) -> Bool {
+  @is_point(stretch.starts) and @is_point(stretch.ends)
+}
+
+// The ad has an entry from one depth up to another of a term's list.
+pub spec fn Walk.is_between(self, term: Int, from: Int, to: Int, ad: Int) -> Bool {
+  any depth in from..to {
+    @list_of(term).get(depth) is some(entry) and @index.ad_in(entry) == ad
+  }
+}
+
+// The ad has an entry before this point.
+pub spec fn Walk.has_come_up(self, marks: [Mark], ad: Int) -> Bool {
+  opaque
+  any term, mark in marks { @is_between(term, 0, mark.depth, ad) }
+}
 
 pub fn new(index: Index, page: Page) -> Walk {
+  claim identical(result.index, index) and identical(result.page, page)
+
   for term in page.terms { index.prefetch_postings(term.keyword) }
   lists = page.terms.map(term => TermList {
     entries: index.postings(term.keyword),
@@ -65,10 +152,21 @@ pub fn new(index: Index, page: Page) -> Walk {
   Walk { index, page, lists }
 }
 
-pub inline fn Walk.entries(self, term: Size) -> read Postings { @lists[term].entries }
-pub fn Walk.ad_at(self, term: Size, depth: Size) -> Size { @index.ad_of(@entries(term).at(depth)) }
+pub inline fn Walk.entries(self, term: Size) -> read Postings {
+  claim result.items() == @list_of(term)
+
+  @lists[term].entries
+}
+
+pub fn Walk.ad_at(self, term: Size, depth: Size) -> Size {
+  claim if @list_of(term).get(depth) is some(entry) { result == @index.ad_in(entry) }
+
+  @index.ad_of(@entries(term).at(depth))
+}
 
 pub inline fn Walk.mark(self, term: Size, depth: Size) -> Mark {
+  claim result.depth == depth and if depth <= @list_of(term).size { @is_mark(term, result) }
+
   list = @lists[term]
   if depth == list.entries.size { return Mark { depth, ceiling: 0 } }
   Mark { depth, ceiling: list.page_weight * @index.weight_of(list.entries.at(depth)) }
@@ -76,8 +174,16 @@ pub inline fn Walk.mark(self, term: Size, depth: Size) -> Mark {
 
 // The whole walk, as one stretch.
 pub fn Walk.whole(self) -> Stretch {
-  var whole = empty_stretch(Urgency { points: 0, place: 1 }, @lists.size)
+  claim @has(result) and every mark in result.starts { mark.depth == 0 }
+
+  spec tops =
+    range_list(0, @lists.size).map(term => Mark { depth: 0, ceiling: @points_at(term, 0) })
+  var whole = empty_stretch(Urgency { points: 0, place: 1 }, @lists.size, proof_only(tops))
   for term, list in @lists {
+    invariant whole.starts == tops and @is_point(whole.ends)
+    invariant every later in term..tops.size { whole.ends[later] == tops[later] }
+
+    prove @points_at(term, list.entries.size) == 0
     whole.add(Run { term, from: @mark(term, 0), to: Mark { depth: list.entries.size, ceiling: 0 } })
   }
 
@@ -86,15 +192,34 @@ pub fn Walk.whole(self) -> Stretch {
 
 // Removes and returns the entries that are as urgent as `least`.
 pub fn Walk.split_off(self, edit stretch: Stretch, least: Urgency) -> Stretch {
-  var first = empty_stretch(least, stretch.runs.size), kept: Size = 0
+  proved require @has(stretch)
+  claim @has(result) and @has(stretch)
+  claim result.starts == old stretch.starts
+    and result.ends == stretch.starts
+    and stretch.ends == old stretch.ends
+
+  spec (runs, starts, ends) = (stretch.runs, stretch.starts, stretch.ends)
+  var first = empty_stretch(least, stretch.runs.size, proof_only(starts)), kept: Size = 0
   for at in 0..stretch.runs.size {
+    invariant kept <= at and stretch.runs.size == runs.size
+    invariant every later in at..runs.size { stretch.runs[later] == runs[later] }
+    invariant first.starts == starts and @is_point(first.ends) and is_no_later(first.ends, ends)
+    invariant are_runs_between(stretch.runs[..kept] + runs[at..], first.ends, ends)
+    invariant every later in at..runs.size { first.ends[runs[later].term] == runs[later].from }
+
     run = stretch.runs[at]
+    spec (earlier, middles) = (stretch.runs[..kept], first.ends)
     middle = if least.is_above(run.from.urgency()) { run.from } else { @mark_after(least, run) }
     first.add(Run { ..run, to: middle })
     stretch.runs[kept] = Run { ..run, from: middle }
     kept += Int(middle.depth < run.to.depth)
+    prove earlier + runs[at..] == earlier + [run] + runs[at + 1..]
+    proof shortens_a_run(earlier, run, runs[at + 1..], middles, ends, middle)
+    prove stretch.runs[..kept]
+      == if middle == run.to { earlier } else { earlier + [Run { ..run, from: middle }] }
   }
 
+  stretch.starts = proof_only(first.ends)
   stretch.runs.truncate(kept)
   stretch.size -= first.size
   stretch.drop -= first.drop
@@ -115,7 +240,18 @@ inline fn Urgency.last_place(self, points: Int, limit: Size) -> Size {
 
 // The run's first entry must be as urgent as `least`.
 inline fn Walk.mark_after(self, least: Urgency, run: Run) -> Mark {
+  proved require @is_mark(run.term, run.from)
+    and @is_mark(run.term, run.to)
+    and run.from.depth < run.to.depth
+  claim result.depth <= run.to.depth
+    and if result.depth >= run.from.depth { @is_mark(run.term, result) }
+
   var high = least.last_place(run.from.ceiling, run.to.depth)
+  proof if high >= run.from.depth {
+    points_fall(self, run.term, run.from.depth, high)
+    points_fall(self, run.term, high, run.to.depth)
+  }
+
   if run.to.ceiling == run.from.ceiling { return Mark { ..run.from, depth: high } }
   deepest = @mark(run.term, high)
   if deepest.ceiling == run.from.ceiling { return deepest }
@@ -124,6 +260,8 @@ inline fn Walk.mark_after(self, least: Urgency, run: Run) -> Mark {
   if lightest < run.from.ceiling {
     var low = max(run.from.depth + 1, least.last_place(lightest, high))
     while low < high {
+      invariant high <= run.to.depth
+
       middle = (low + high) / 2
       is_late = least.is_above(@mark(run.term, middle).urgency())
       (low, high) = (if is_late { low } else { middle + 1 }, if is_late { middle } else { high })
@@ -135,6 +273,10 @@ inline fn Walk.mark_after(self, least: Urgency, run: Run) -> Mark {
 
 // An urgency that splits a stretch into two that aren't empty, or none if all of its entries tie.
 pub fn Walk.middle_of(self, stretch: Stretch) -> Urgency? {
+  claim if result is none {
+    every run in stretch.runs { run.to.depth == run.from.depth + 1 }
+  }
+
   longest = try stretch.runs.max_by(run => run.size())
   if longest.size() > 1 {
     return @mark(longest.term, longest.from.depth + (longest.size() - 1) / 2).urgency()

@@ -1,0 +1,174 @@
+// Why no ad that hasn't come up can score more than the ceiling.
+part of walk
+
+proof fn points_fall(walk: Walk, term: Int, earlier: Int, later: Int) {
+  require 0 <= earlier <= later
+  claim walk.points_at(term, later) <= walk.points_at(term, earlier)
+
+  unfold walk.points_at(term, later)
+  unfold walk.points_at(term, earlier)
+  if earlier < later < walk.list_of(term).size {
+    prove walk.index.weight_in(walk.list_of(term)[later])
+      <= walk.index.weight_in(walk.list_of(term)[earlier])
+  }
+}
+
+pub proof fn shortens_a_run(
+  before: [Run],
+  run: Run,
+  after: [Run],
+  starts: [Mark],
+  ends: [Mark],
+  middle: Mark,
+) {
+  require are_runs_between(before + [run] + after, starts, ends)
+  require middle == run.to or middle.depth < run.to.depth
+
+  spec left = if middle == run.to { before } else { before + [Run { ..run, from: middle }] }
+  claim run.term < starts.size
+    and are_runs_between(left + after, starts.with_item_at(run.term, middle), ends)
+
+  all = before + [run] + after
+  prove all[before.size] == run
+  prove left + after
+    == if middle == run.to {
+      all.without(before.size)
+    } else {
+      all.with_item_at(before.size, Run { ..run, from: middle })
+    }
+}
+
+// The ads that have come up by the end of a stretch are the earlier ones and those in its runs.
+pub proof fn passes_its_runs(walk: Walk, stretch: Stretch) {
+  claim every ad: Size {
+    walk.has_come_up(stretch.ends, ad)
+      == (walk.has_come_up(stretch.starts, ad)
+        or any run in stretch.runs { walk.is_between(run.term, run.from.depth, run.to.depth, ad) })
+  } by {
+    unfold walk.has_come_up(stretch.ends, ad)
+    unfold walk.has_come_up(stretch.starts, ad)
+  }
+}
+
+pub proof fn passes_one_entry(walk: Walk, marks: [Mark], term: Int, next: Mark) {
+  require 0 <= term < marks.size,
+    next.depth == marks[term].depth + 1,
+    next.depth <= walk.list_of(term).size
+  claim every ad: Size {
+    walk.has_come_up(marks.with_item_at(term, next), ad)
+      == (walk.has_come_up(marks, ad) or ad == walk.index.ad_in(walk.list_of(term)[next.depth - 1]))
+  } by {
+    unfold walk.has_come_up(marks.with_item_at(term, next), ad)
+    unfold walk.has_come_up(marks, ad)
+    prove marks.with_item_at(term, next)[term] == next
+  }
+}
+
+pub proof fn stays_come_up(walk: Walk, earlier: [Mark], later: [Mark]) {
+  require is_no_later(earlier, later)
+  claim every ad: Size {
+    if walk.has_come_up(earlier, ad) { walk.has_come_up(later, ad) }
+  } by {
+    unfold walk.has_come_up(earlier, ad)
+    unfold walk.has_come_up(later, ad)
+  }
+}
+
+// No two keywords draw on the same term, so if each is within its term's ceiling, their total is
+// within the ceilings' total.
+proof fn within_total(page: Page, all: Keywords, start: Int, end: Int, marks: [Mark]) {
+  require marks.size == page.terms.size, every mark in marks { mark.ceiling >= 0 }
+  require every later in start..end {
+    every earlier in start..later { all.id_at(earlier) != all.id_at(later) }
+  }
+
+  require every at in start..end {
+    if page.positions.get(all.id_at(at)) is some(term) {
+      page.worth(all, at) <= marks[term].ceiling
+    }
+  }
+
+  claim range_list(start, end).sum(at => page.worth(all, at)) <= ceiling_at(marks)
+  decreases end - start
+
+  if start < end {
+    match page.positions.get(all.id_at(end - 1)) {
+      some(term) => within_total(page, all, start, end - 1, marks.with_item_at(term, Mark {
+        depth: 0,
+        ceiling: 0,
+      }))
+      none => within_total(page, all, start, end - 1, marks)
+    }
+  }
+}
+
+// An ad that hasn't come up has its entry in the unread part of the list, so it's no heavier than
+// the next one. If it's earlier than that one's ad it's lighter, since equal weights are in order.
+proof fn within_its_list(walk: Walk, marks: [Mark], ad: Int, at: Int, term: Int) {
+  spec all = walk.index.catalog.keywords
+
+  require walk.is_point(marks), 0 <= ad < all.ad_count(), not walk.has_come_up(marks, ad)
+  require all.start_of(ad) <= at < all.end_of(ad), walk.page.positions.get(all.id_at(at)) == term
+
+  spec worth = walk.page.worth(all, at)
+  claim worth <= marks[term].ceiling
+  claim if worth > 0
+      and walk.list_of(term).get(marks[term].depth) is some(next)
+      and ad < walk.index.ad_in(next) {
+    worth < marks[term].ceiling
+  }
+
+  list = walk.list_of(term)
+  weight = walk.index.catalog.keywords.weight_at(at)
+  unfold walk.has_come_up(marks, ad)
+  unfold walk.points_at(term, marks[term].depth)
+  prove not walk.is_between(term, 0, marks[term].depth, ad)
+  if weight > 0 {
+    prove any depth in marks[term].depth..list.size {
+      walk.index.ad_in(list[depth]) == ad and walk.index.weight_in(list[depth]) == weight
+    }
+
+    next = list[marks[term].depth]
+    prove weight <= walk.index.weight_in(next) - Int(ad < walk.index.ad_in(next))
+  }
+}
+
+pub proof fn is_under_ceiling(walk: Walk, marks: [Mark], ad: Int) {
+  require walk.is_point(marks),
+    0 <= ad < walk.index.catalog.keywords.ad_count(),
+    not walk.has_come_up(marks, ad)
+  claim walk.page.relevance(walk.index.catalog.keywords, ad) <= ceiling_at(marks)
+
+  all = walk.index.catalog.keywords
+  prove every at in all.start_of(ad)..all.end_of(ad) {
+    if walk.page.positions.get(all.id_at(at)) is some(term) {
+      walk.page.worth(all, at) <= marks[term].ceiling
+    }
+  } by {
+    within_its_list(walk, marks, ad, at, walk.page.positions[all.id_at(at)])
+  }
+
+  within_total(walk.page, all, all.start_of(ad), all.end_of(ad), marks)
+}
+
+// One that's earlier than some list's next ad falls at least a point short on that term.
+pub proof fn is_below_ceiling(walk: Walk, marks: [Mark], ad: Int, short: Int) {
+  require walk.is_point(marks),
+    0 <= ad < walk.index.catalog.keywords.ad_count(),
+    not walk.has_come_up(marks, ad)
+  require 0 <= short < marks.size, marks[short].ceiling > 0
+  require walk.list_of(short).get(marks[short].depth) is some(next) and ad < walk.index.ad_in(next)
+  claim walk.page.relevance(walk.index.catalog.keywords, ad) < ceiling_at(marks)
+
+  all = walk.index.catalog.keywords
+  lowered = marks.with_item_at(short, Mark { depth: 0, ceiling: marks[short].ceiling - 1 })
+  prove every at in all.start_of(ad)..all.end_of(ad) {
+    if walk.page.positions.get(all.id_at(at)) is some(term) {
+      walk.page.worth(all, at) <= lowered[term].ceiling
+    }
+  } by {
+    within_its_list(walk, marks, ad, at, walk.page.positions[all.id_at(at)])
+  }
+
+  within_total(walk.page, all, all.start_of(ad), all.end_of(ad), lowered)
+}
