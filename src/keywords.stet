@@ -211,12 +211,15 @@ pub inline fn Keywords.prefetch_detail(self, at: Size) { @details.prefetch(at) }
 
 // The heaviest weight in a grade, or 0 if it has none.
 pub fn Keywords.grade_ceiling(self, grade: Size) -> Int {
-  claim 0 <= result <= 1000
-  claim every at, sketch in @sketches {
-    if sketch % grade_count == grade { @weight_at(at) <= result }
-  }
+  claim @is_ceiling_of(grade, result)
 
   @weights.get(grade << @fine_bits) else 0
+}
+
+pub spec fn Keywords.is_ceiling_of(self, grade: Int, weight: Int) -> Bool {
+  0 <= weight <= 1000 and every at, sketch in @sketches {
+    if sketch % grade_count == grade { @weight_at(at) <= weight }
+  }
 }
 
 pub proof fn starts_are_in_order(all: Keywords, earlier: Int, later: Int) {

@@ -134,6 +134,8 @@ fn Search.spend(edit self, steps: Size) -> Bool {
 // Reads the stretch list by list. Returns false, and stays where it is, if the search might stop
 // on the way.
 fn Search.leap_over(edit self, stretch: Stretch) -> Bool {
+  proved require @walk.has(stretch)
+
   if @ceiling - stretch.drop <= @best.lowest_score() { return false }
   if not @seems_affordable(stretch.size) { return false }
 
