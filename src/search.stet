@@ -3,13 +3,15 @@
 // This is Fagin's threshold algorithm: it walks the index, and stops once no ad that it hasn't seen
 // can make the list. plain/search.stet does that an entry at a time. This gets the same outcome,
 // steps included, by leaping over whole stretches of the walk, and closing in on where it stops.
-import ./catalog as catalogs { Catalog }
+part proofs/search
+
+import ./catalog as catalogs { Catalog, owner_of }
 import ./index { Index }
 import ./page { Page }
 import ./shortlist { Hit, Shortlist, accounts_for, has_no_advertiser_twice, is_ranked }
 import ./sieve as sieves { Sieve }
 import ./ties as all_ties { Ties }
-import ./walk as walks { Stretch, Urgency, Walk }
+import ./walk as walks { Mark, Run, Stretch, Urgency, Walk, ceiling_at, depth_at, is_no_later }
 
 pub data Outcome { hits: List<Hit>, is_complete: Bool, steps: Size }
 
@@ -29,8 +31,10 @@ type Search {
   best: Shortlist,
   sieve: Sieve,
   ties: Ties = all_ties.new(),
-  sifted_depth: Size = 0,            // how far the search has looked for candidates
-  candidates: List<Candidate> = [],  // those from `depth` up to there, the soonest last
+  sifted_depth: Size = 0,               // how far the search has looked for candidates
+  candidates: List<Candidate> = [],     // those from `depth` up to there, the soonest last
+  marks: ProofOnly<List<Mark>>,         // the point in the walk that has been reached
+  sifted_marks: ProofOnly<List<Mark>>,  // the point at `sifted_depth`
 }
   claim @steps <= @allowance
   claim is_allowed(@walk, @best)
@@ -40,28 +44,31 @@ type Search {
       and identical(@walk, old @walk)
   }
 
-spec fn is_allowed(walk: Walk, best: Shortlist) -> Bool {
-  every hit in best.hits { not walk.page.is_barred(walk.index.catalog, hit.advertiser) }
+// The hit is a real ad with its real score, which matches the page.
+pub spec fn is_real(catalog: Catalog, page: Page, hit: Hit) -> Bool {
+  hit.ad < catalog.keywords.ad_count() and hit == hit_for(catalog, page, hit.ad) and hit.score > 0
 }
 
-// The hit is a real ad with its real score, which matches the page and isn't excluded from it.
-spec fn is_eligible(catalog: Catalog, page: Page, hit: Hit) -> Bool {
-  hit.ad < catalog.ad_count()
-    and hit == hit_for(catalog, page, hit.ad)
-    and hit.score > 0
-    and not page.is_barred(catalog, hit.advertiser)
+pub spec fn is_eligible(catalog: Catalog, page: Page, hit: Hit) -> Bool {
+  is_real(catalog, page, hit) and not page.is_barred(catalog, hit.advertiser)
 }
 
-spec fn hit_for(catalog: Catalog, page: Page, ad: Size) -> Hit {
-  Hit { ad, advertiser: catalog.advertiser_of(ad), score: page.relevance(catalog.keywords, ad) }
+pub spec fn hit_for(catalog: Catalog, page: Page, ad: Size) -> Hit {
+  opaque
+
+  claim result.ad == ad
+
+  Hit {
+    ad,
+    advertiser: owner_of(catalog.advertisers, ad),
+    score: page.relevance(catalog.keywords, ad),
+  }
 }
 
 // Any eligible ad that isn't listed has lost to its own advertiser's, or to a full list.
-spec fn misses_nothing(catalog: Catalog, page: Page, count: Int, hits: [Hit]) -> Bool {
-  every ad in 0..catalog.ad_count() {
-    if is_eligible(catalog, page, hit_for(catalog, page, ad)) {
-      accounts_for(hits, count, hit_for(catalog, page, ad))
-    }
+pub spec fn misses_nothing(catalog: Catalog, page: Page, count: Int, hits: [Hit]) -> Bool {
+  every hit: Hit {
+    if is_eligible(catalog, page, hit) { accounts_for(hits, count, hit) }
   }
 }
 
@@ -74,9 +81,8 @@ pub fn best_ads(index: Index, page: Page, count: Size, allowance: Size) -> Outco
   claim result.hits.size <= count
     and is_ranked(result.hits)
     and has_no_advertiser_twice(result.hits)
-  claim every hit in result.hits { not page.is_barred(index.catalog, hit.advertiser) }
-  tested claim every hit in result.hits { is_eligible(index.catalog, page, hit) }
-  tested claim if result.is_complete { misses_nothing(index.catalog, page, count, result.hits) }
+  claim every hit in result.hits { is_eligible(index.catalog, page, hit) }
+  claim if result.is_complete { misses_nothing(index.catalog, page, count, result.hits) }
 
   walk = walks.new(index, page)
   var rest = walk.whole()
@@ -86,18 +92,32 @@ pub fn best_ads(index: Index, page: Page, count: Size, allowance: Size) -> Outco
     ceiling: rest.drop,
     best: shortlist.new(count),
     sieve: sieves.new(index.catalog.ad_count()),
+    marks: proof_only(rest.starts),
+    sifted_marks: proof_only(rest.starts),
   }
+
+  proof starts_out_sound(search, rest)
 
   // The stretches that come before `rest`, the soonest last.
   var coming = List<Stretch>(), ending = search.ending()
   while ending is none {
     invariant identical(search.walk, walk)
-    invariant walk.has(rest) and every stretch in coming { walk.has(stretch) }
+      and search.allowance == allowance
+      and search.best.capacity == count
+    invariant if ending == :complete { search.is_complete() }
+    invariant if ending is none {
+      search.is_sound() and lie_ahead(walk, search.marks, search.sifted_marks, coming, rest)
+    }
 
     var stretch = coming.pop() else search.next_stretch(edit rest)
+    prove search.is_before(stretch)
+      and lie_ahead(walk, stretch.ends, search.sifted_marks, coming, rest)
+    proof still_lie_ahead(walk, stretch.ends, search.sifted_marks, stretch.ends, coming, rest)
     if search.leap_over(stretch) { continue }
     if walk.middle_of(stretch) is some(middle) {
+      spec (whole, later) = (stretch, coming)
       first = walk.split_off(edit stretch, middle)
+      proof halves_lie_ahead(walk, search.sifted_marks, whole, first, stretch, later, rest)
       coming.push(stretch)
       coming.push(first)
     } else {
@@ -109,6 +129,9 @@ pub fn best_ads(index: Index, page: Page, count: Size, allowance: Size) -> Outco
 }
 
 fn Search.ending(self) -> Ending? {
+  claim if result == :complete and @is_sound() { @is_complete() }
+
+  proof if @is_sound() and @ceiling < max(lowest_score_of(@best), 1) { ends_under_the_list(self) }
   if @ceiling < max(@best.lowest_score(), 1) { :complete } else { none }
 }
 
@@ -126,6 +149,8 @@ fn Search.next_stretch(self, edit rest: Stretch) -> Stretch {
 
 // Returns false, and spends nothing, if there aren't that many steps left.
 fn Search.spend(edit self, steps: Size) -> Bool {
+  claim identical(self, Search { ..old self, steps: @steps })
+
   if steps > @allowance - @steps { return false }
   @steps += steps
   true
@@ -134,18 +159,22 @@ fn Search.spend(edit self, steps: Size) -> Bool {
 // Reads the stretch list by list. Returns false, and stays where it is, if the search might stop
 // on the way.
 fn Search.leap_over(edit self, stretch: Stretch) -> Bool {
-  proved require @walk.has(stretch)
+  proved require @is_sound() and @is_before(stretch)
+  claim @is_sound() and @marks == if result { stretch.ends } else { stretch.starts }
+  claim @sifted_marks == old @sifted_marks or @sifted_marks == stretch.ends
 
   if @ceiling - stretch.drop <= @best.lowest_score() { return false }
   if not @seems_affordable(stretch.size) { return false }
 
   @sieve.read(@walk, stretch)
+  prove @has_read(stretch)
   has_landed = if @depth < @sifted_depth {
     @land_in_order(stretch, @sieve.keyword_count(@walk.index.catalog.keywords))
   } else {
     @sift(stretch)
   }
 
+  proof walks.stays_come_up(@walk, stretch.starts, stretch.ends)
   if not has_landed { @sieve.forget() }
   has_landed
 }
@@ -157,6 +186,10 @@ fn Search.seems_affordable(self, entry_count: Size) -> Bool {
 
 // Scores the new ads of a stretch that has just been read, and tries to land after it.
 fn Search.sift(edit self, stretch: Stretch) -> Bool {
+  proved require @has_read(stretch)
+  claim if result { @has_landed(stretch) } else { @has_read(stretch) }
+  claim @sifted_marks == old @sifted_marks or @sifted_marks == stretch.ends
+
   all = @walk.index.catalog.keywords
 
   // Nothing is scored that the allowance doesn't cover.
@@ -165,6 +198,16 @@ fn Search.sift(edit self, stretch: Stretch) -> Bool {
 
   sifted = @sieve.sift(all, @walk.page, @best.lowest_score())
   hits = @hits_among(sifted.promising)
+  prove every ad: Size {
+    if @walk.has_come_up(stretch.ends, ad) {
+      is_settled(@walk, @best, ad) or any hit in hits { hit.ad == ad }
+    }
+  } by {
+    if @sieve.new_ads().has(ad) and not sifted.promising.has(ad) {
+      low_score_is_settled(@walk, @best, ad)
+    }
+  }
+
   var best = copy @best
   if offer_in_any_order(edit best, @walk, hits)
       and @land(stretch, best, sifted.keyword_count, hits.size) {
@@ -172,19 +215,31 @@ fn Search.sift(edit self, stretch: Stretch) -> Bool {
   }
 
   @candidates = hits.map(hit => Candidate { hit, urgency: @walk.first_sight(stretch, hit.ad) })
+  prove every at, hit in hits { @candidates[at].hit == hit }
   @candidates.sort_with((a, b) => b.urgency.is_above(a.urgency))
+  prove every hit in hits { is_among(@candidates, hit.ad) }
   @sifted_depth = @depth + stretch.size
+  @sifted_marks = proof_only(stretch.ends)
   @land_in_order(stretch, sifted.keyword_count)
 }
 
 // Those that are within reach.
 fn Search.hits_among(self, ads: [Size]) -> List<Hit> {
+  claim every hit in result { is_real(@walk.index.catalog, @walk.page, hit) }
+  claim every ad in ads {
+    is_settled(@walk, @best, ad) or any hit in result { hit.ad == ad }
+  }
+
   catalog = @walk.index.catalog
   var hits = List<Hit>()
   for ad in ads { catalog.prefetch_advertiser(ad) }
-  for ad in ads {
-    score = @walk.page.score(catalog.keywords, ad)
-    if not @best.is_within_reach(score, ad) { continue }
+  for at, ad in ads {
+    invariant every hit in hits { is_real(catalog, @walk.page, hit) }
+    invariant every earlier in ads[..at] {
+      is_settled(@walk, @best, earlier) or any hit in hits { hit.ad == earlier }
+    }
+
+    score = @score_within_reach(ad) else continue
     hit = Hit { ad, advertiser: catalog.advertiser_of(ad), score }
     if not @walk.page.topics.is_empty() { catalog.prefetch_exclusions(hit.advertiser) }
     hits.push(hit)
@@ -193,9 +248,36 @@ fn Search.hits_among(self, ads: [Size]) -> List<Hit> {
   hits
 }
 
+// Returns none if the ad has no points, or too few to make the list.
+inline fn Search.score_within_reach(self, ad: Size) -> Int? {
+  claim if result is some(score) {
+    is_real(@walk.index.catalog, @walk.page, Hit {
+      ad,
+      advertiser: owner_of(@walk.index.catalog.advertisers, ad),
+      score,
+    })
+  } else {
+    is_settled(@walk, @best, ad)
+  }
+
+  score = @walk.page.score(@walk.index.catalog.keywords, ad)
+  proof unfold hit_for(@walk.index.catalog, @walk.page, ad)
+  proof unfold is_settled(@walk, @best, ad)
+  if score > 0 and @best.is_within_reach(score, ad) { score } else { none }
+}
+
 fn Search.land_in_order(edit self, stretch: Stretch, keyword_count: Size) -> Bool {
+  proved require @has_read(stretch) and is_no_later(stretch.ends, @sifted_marks)
+  claim if result { @has_landed(stretch) } else { @has_read(stretch) }
+  claim @sifted_marks == old @sifted_marks
+
   var best = copy @best
   (checks, waiting) = @offer_candidates(edit best, stretch.least)
+
+  // Going by urgency leaves none behind that has come up. With this, a wrong urgency could only
+  // make the search slow or change its count, so none has to be proved right.
+  if @candidates[..waiting].any(candidate => @sieve.has_seen(candidate.hit.ad)) { return false }
+  proof walks.stays_come_up(@walk, stretch.ends, @sifted_marks)
   if not @land(stretch, best, keyword_count, checks) { return false }
   @candidates.truncate(waiting)
   true
@@ -210,34 +292,67 @@ fn Search.land(
   checks: Size,
 ) -> Bool {
   proved require is_allowed(@walk, best) and best.capacity == @best.capacity
+  proved require @has_read(stretch) and settles_as_much(@walk, @best, best)
+  proved require every ad: Size {
+    if @walk.has_come_up(stretch.ends, ad) { is_settled(@walk, best, ad) }
+  }
+
+  claim if result {
+    @has_landed(stretch) and identical(@best, best)
+  } else {
+    identical(self, old self)
+  }
+
+  claim @candidates == old @candidates and @sifted_marks == old @sifted_marks
 
   ceiling = @ceiling - stretch.drop
   steps = stretch.size + keyword_count + checks * @walk.page.topics.size
   if ceiling <= best.lowest_score() or not @spend(steps) { return false }
   (@best, @ceiling, @depth) = (best, ceiling, @depth + stretch.size)
+  @marks = proof_only(stretch.ends)
   true
 }
 
 // Offers, in order, those that are as urgent as `least`. Returns how many of them had their
 // exclusions checked, and how many candidates are left.
 fn Search.offer_candidates(edit self, edit best: Shortlist, least: Urgency) -> (Size, Size) {
-  proved require is_allowed(@walk, best)
-  claim is_allowed(@walk, best) and best.capacity == old best.capacity
+  proved require is_allowed(@walk, best) and are_real(@walk, @candidates)
+  claim is_allowed(@walk, best)
+    and best.capacity == old best.capacity
+    and settles_as_much(@walk, old best, best)
+  claim identical(self, Search { ..old self, ties: @ties, candidates: @candidates })
+  claim are_real(@walk, @candidates) and has_all(@candidates, old @candidates)
+  claim result.1 <= @candidates.size
+    and every at in result.1..@candidates.size { is_settled(@walk, best, @candidates[at].hit.ad) }
 
   var checks: Size = 0, end = @candidates.size
   while end > 0 and not least.is_above(@candidates[end - 1].urgency) {
+    invariant is_allowed(@walk, best)
+      and best.capacity == old best.capacity
+      and settles_as_much(@walk, old best, best)
+    invariant identical(self, Search { ..old self, ties: @ties, candidates: @candidates })
+    invariant are_real(@walk, @candidates) and has_all(@candidates, old @candidates)
+    invariant 0 <= end <= @candidates.size
+      and every at in end..@candidates.size { is_settled(@walk, best, @candidates[at].hit.ad) }
+
     urgency = @candidates[end - 1].urgency
     var start = end - 1
     while start > 0 and not urgency.is_above(@candidates[start - 1].urgency) { start -= 1 }
     if end - start > 1 and order_matters(best, @walk, @candidates[start..end]) {
       ads = @ties.entries_at(@walk, urgency).map(entry => @walk.ad_at(entry.term, entry.depth))
-      @candidates[start..end].sort_by(it => ads.find(it.hit.ad) else panic("it has an entry"))
+      put_in_order(edit @candidates, start, end, ads)
     }
 
-    for candidate in @candidates[start..end] {
-      if not best.is_within_reach(candidate.hit.score, candidate.hit.ad) { continue }
-      checks += 1
-      offer(edit best, @walk, candidate.hit)
+    spec before = best
+    for at in start..end {
+      invariant is_allowed(@walk, best)
+        and best.capacity == before.capacity
+        and settles_as_much(@walk, before, best)
+      invariant every earlier in start..at { is_settled(@walk, best, @candidates[earlier].hit.ad) }
+
+      hit = @candidates[at].hit
+      checks += Int(best.is_within_reach(hit.score, hit.ad))
+      offer(edit best, @walk, hit)
     }
 
     end = start
@@ -246,7 +361,18 @@ fn Search.offer_candidates(edit self, edit best: Shortlist, least: Urgency) -> (
   (checks, end)
 }
 
+// Puts those from `start` to `end` in the order of `ads`.
+fn put_in_order(edit candidates: [Candidate], start: Size, end: Size, ads: [Size]) {
+  claim candidates[end..] == (old candidates)[end..]
+  claim every candidate in candidates { (old candidates).has(candidate) }
+  claim every candidate in old candidates { candidates.has(candidate) }
+
+  candidates[start..end].sort_by(it => ads.find(it.hit.ad) else panic("it has an entry"))
+}
+
 fn order_matters(best: Shortlist, walk: Walk, tied: [Candidate]) -> Bool {
+  proved require is_allowed(walk, best) and are_real(walk, tied)
+
   hits = tied.map(candidate => candidate.hit).filter(hit => best.is_within_reach(hit.score, hit.ad))
   var after = copy best
   hits.size > 1 and not offer_in_any_order(edit after, walk, hits)
@@ -255,17 +381,32 @@ fn order_matters(best: Shortlist, walk: Walk, tied: [Candidate]) -> Bool {
 // The order of offers can't change the list. But one may put another out of reach, and so save the
 // steps of its check. Returns false if that could have happened.
 fn offer_in_any_order(edit best: Shortlist, walk: Walk, hits: [Hit]) -> Bool {
-  claim if is_allowed(walk, old best) { is_allowed(walk, best) }
-  claim best.capacity == old best.capacity
+  proved require is_allowed(walk, best)
+    and every hit in hits { is_real(walk.index.catalog, walk.page, hit) }
+  claim is_allowed(walk, best)
+    and best.capacity == old best.capacity
+    and settles_as_much(walk, old best, best)
+  claim every hit in hits { is_settled(walk, best, hit.ad) }
 
-  for hit in hits { offer(edit best, walk, hit) }
+  for at, hit in hits {
+    invariant is_allowed(walk, best)
+      and best.capacity == old best.capacity
+      and settles_as_much(walk, old best, best)
+    invariant every earlier in hits[..at] { is_settled(walk, best, earlier.ad) }
+
+    offer(edit best, walk, hit)
+  }
+
   walk.page.topics.is_empty()
     or hits.all(hit => best.is_within_reach(hit.score, hit.ad) or best.hits.has(hit))
 }
 
 fn offer(edit best: Shortlist, walk: Walk, hit: Hit) {
-  claim if is_allowed(walk, old best) { is_allowed(walk, best) }
-  claim best.capacity == old best.capacity
+  proved require is_allowed(walk, best) and is_real(walk.index.catalog, walk.page, hit)
+  claim is_allowed(walk, best)
+    and best.capacity == old best.capacity
+    and settles_as_much(walk, old best, best)
+  claim is_settled(walk, best, hit.ad)
 
   if not best.would_take(hit) { return }
   if not walk.page.is_excluded_by(walk.index.catalog, hit.advertiser) { best.offer(hit) }
@@ -273,32 +414,65 @@ fn offer(edit best: Shortlist, walk: Walk, hit: Hit) {
 
 // Reads entries that all tie, one at a time. Returns none if the search goes on after them.
 fn Search.step_through(edit self, stretch: Stretch) -> Ending? {
+  proved require @is_sound() and @is_before(stretch)
+  proved require every run in stretch.runs { run.to.depth == run.from.depth + 1 }
+  claim if result is none { @is_sound() and @marks == stretch.ends }
+  claim if result == :complete { @is_complete() }
+  claim @sifted_marks == old @sifted_marks
+
   var runs = copy stretch.runs
   if runs.size > 1 {
     entries = @ties.entries_at(@walk, runs[0].from.urgency())
     runs.sort_by(run => entries.find_where(it => it.term == run.term) else panic("it has an entry"))
   }
 
-  catalog = @walk.index.catalog
-  for run in runs {
-    // An unseen ad can at best tie with the ceiling, and then it isn't earlier than this one.
-    ad = @walk.ad_at(run.term, run.from.depth)
-    if not @best.is_within_reach(@ceiling, ad) { return :complete }
-    if not @spend(1) { return :out_of_steps }
-    @depth += 1
-    @ceiling -= run.from.ceiling - run.to.ceiling
-    if not @sieve.see(ad) { continue }
+  for at, run in runs {
+    invariant @is_sound() and @sifted_marks == old @sifted_marks
+    invariant walks.are_runs_between(runs[at..], @marks, stretch.ends)
 
-    if not @spend(catalog.keywords.count(ad)) { return :out_of_steps }
-    score = @walk.page.score(catalog.keywords, ad)
-    if not @best.is_within_reach(score, ad) { continue }
-    if not @spend(@walk.page.topics.size) { return :out_of_steps }
-    offer(edit @best, @walk, Hit { ad, advertiser: catalog.advertiser_of(ad), score })
+    prove runs[at..] == [] + [run] + runs[at + 1..]
+    proof walks.shortens_a_run([], run, runs[at + 1..], @marks, stretch.ends, run.to)
+    if @step(run) is some(ending) { return ending }
   }
 
-  while @candidates.last() is some(next) and not stretch.least.is_above(next.urgency) {
+  while @candidates.last() is some(next) and @sieve.has_seen(next.hit.ad) {
+    invariant @is_sound()
+
     @candidates.pop()
   }
 
+  none
+}
+
+// Reads a run of one entry. Returns none if the search goes on after it.
+fn Search.step(edit self, run: Run) -> Ending? {
+  proved require @is_sound() and @marks.get(run.term) == run.from
+  proved require @walk.is_mark(run.term, run.to) and run.to.depth == run.from.depth + 1
+  claim if result is none {
+    @is_sound() and @marks == (old @marks).with_item_at(run.term, run.to)
+  }
+
+  claim if result == :complete { @is_complete() }
+  claim @sifted_marks == old @sifted_marks
+
+  // An unseen ad can at best tie with the ceiling, and then it isn't earlier than this one.
+  ad = @walk.ad_at(run.term, run.from.depth)
+  if not @best.is_within_reach(@ceiling, ad) {
+    proof ends_in_a_tie(self, run.term, ad)
+    return :complete
+  }
+
+  if not @spend(1) { return :out_of_steps }
+  proof walks.passes_one_entry(@walk, @marks, run.term, run.to)
+  @depth += 1
+  @ceiling -= run.from.ceiling - run.to.ceiling
+  @marks = proof_only(@marks.with_item_at(run.term, run.to))
+  if not @sieve.see(ad) { return none }
+
+  catalog = @walk.index.catalog
+  if not @spend(catalog.keywords.count(ad)) { return :out_of_steps }
+  score = @score_within_reach(ad) else return none
+  if not @spend(@walk.page.topics.size) { return :out_of_steps }
+  offer(edit @best, @walk, Hit { ad, advertiser: catalog.advertiser_of(ad), score })
   none
 }

@@ -64,7 +64,7 @@ pub fn Shortlist.would_take(self, hit: Hit) -> Bool {
 }
 
 pub fn Shortlist.offer(edit self, hit: Hit) {
-  require @hits.all(held => held.ad != hit.ad)
+  proved require every held in @hits { held.ad != hit.ad }
   claim @capacity == old @capacity
   claim every held in @hits { held == hit or (old @hits).has(held) }
   claim accounts_for(@hits, @capacity, hit)

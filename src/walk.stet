@@ -115,7 +115,9 @@ pub spec fn Walk.points_at(self, term: Int, depth: Int) -> Int {
 }
 
 pub spec fn Walk.is_mark(self, term: Int, mark: Mark) -> Bool {
-  mark.depth <= @list_of(term).size and mark.ceiling == @points_at(term, mark.depth)
+  mark.depth <= @list_of(term).size
+    and mark.ceiling == @points_at(term, mark.depth)
+    and (mark.ceiling == 0) == (mark.depth == @list_of(term).size)
 }
 
 pub spec fn Walk.is_point(self, marks: [Mark]) -> Bool {
@@ -175,12 +177,19 @@ pub inline fn Walk.mark(self, term: Size, depth: Size) -> Mark {
 // The whole walk, as one stretch.
 pub fn Walk.whole(self) -> Stretch {
   claim @has(result) and every mark in result.starts { mark.depth == 0 }
+  claim every mark in result.ends { mark.ceiling == 0 }
 
   spec tops =
     range_list(0, @lists.size).map(term => Mark { depth: 0, ceiling: @points_at(term, 0) })
   var whole = empty_stretch(Urgency { points: 0, place: 1 }, @lists.size, proof_only(tops))
   for term, list in @lists {
-    invariant whole.starts == tops and @is_point(whole.ends)
+    invariant whole.starts == tops
+    invariant every earlier in 0..term {
+      whole.ends[earlier].ceiling == 0
+        and @is_mark(earlier, tops[earlier])
+        and @is_mark(earlier, whole.ends[earlier])
+    }
+
     invariant every later in term..tops.size { whole.ends[later] == tops[later] }
 
     prove @points_at(term, list.entries.size) == 0
