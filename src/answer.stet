@@ -1,16 +1,21 @@
 // Turns a datagram into its reply.
+part proofs/answer
+
 import json
 import ./catalog as catalogs { Catalog }
-import ./dictionary { Id }
 import ./index { Index }
 import ./page as pages { Page }
 import ./protocol { ListedAd, Listing, Reply, Request }
+import ./rules
 import ./search
-import ./shortlist { Hit }
-import ./spelling
+import ./shortlist { Hit, accounts_for, has_no_advertiser_twice, is_ranked }
 
 // This sees no sender, clock or earlier request, so nothing about the reader can change a reply.
 pub fn reply_to(index: Index, max_allowance: Size, datagram: [u8]) -> Text? uses nothing {
+  claim if protocol.deserves_reply(datagram) and protocol.read_request(datagram) returns request {
+    result == json.encode(answer(index, max_allowance, request))
+  }
+
   if not protocol.deserves_reply(datagram) { return none }
   request = protocol.read_request(datagram) catch refusal {
     return json.encode(Reply.refused(refusal))
@@ -19,57 +24,63 @@ pub fn reply_to(index: Index, max_allowance: Size, datagram: [u8]) -> Text? uses
   json.encode(answer(index, max_allowance, request))
 }
 
-spec fn has_different_advertisers(ads: [ListedAd]) -> Bool {
-  every later in 0..ads.size {
-    every earlier in 0..later { ads[earlier].advertiser != ads[later].advertiser }
-  }
-}
-
-// None of the request's terms has a phrase that the ad's advertiser excluded.
-spec fn respects_exclusions(catalog: Catalog, request: Request, ad: ListedAd) -> Bool {
-  every at, advertiser in catalog.advertisers {
-    if advertiser.name == ad.advertiser { may_appear(catalog, request, at) }
-  }
-}
-
-spec fn may_appear(catalog: Catalog, request: Request, advertiser: Int) -> Bool {
-  opaque
-  every topic: Id {
-    if catalog.has_excluded(advertiser, topic) {
-      every term in request.terms.entry_list() {
-        not pages.mentions(catalog.vocabulary, spelling.standard(term.key), topic)
-      }
-    }
-  }
-}
-
 fn answer(index: Index, max_allowance: Size, request: Request) -> Reply {
+  claim if result is :complete(listing) { rules.is_the_best(index.catalog, request, listing.ads) }
   claim result is :complete(listing) | :best_so_far(listing)
+    and rules.has_different_advertisers(listing.ads)
+    and rules.is_truthful(index.catalog, request, listing.ads)
+    and every ad in listing.ads { rules.respects_exclusions(index.catalog, request, ad) }
+  claim result is :complete(listing) | :best_so_far(listing)
+    and listing.id == request.id
     and listing.steps <= max_allowance
     and (if request.allowance is some(asked) { listing.steps <= asked })
-  claim result is :complete(listing) | :best_so_far(listing)
-    and has_different_advertisers(listing.ads)
-    and every ad in listing.ads { respects_exclusions(index.catalog, request, ad) }
 
   page = pages.new(index.catalog.vocabulary, request.terms)
   allowance = min(request.allowance else max_allowance, max_allowance)
   outcome = search.best_ads(index, page, request.count, allowance)
-  prove every hit in outcome.hits { may_appear(index.catalog, request, hit.advertiser) }
-  ads = outcome.hits.map(hit => listed(index.catalog, request, page, hit))
+  proof page_stands_for_request(index.catalog, request, page)
+  proof if outcome.is_complete {
+    only_one_list_is_right(rules.eligible_ads(index.catalog, request), request.count, outcome.hits)
+  }
+
+  prove every hit in outcome.hits { rules.may_appear(index.catalog, request, hit.advertiser) }
+
+  var ads = List<ListedAd>()
+  for at, hit in outcome.hits {
+    invariant rules.shows_all(index.catalog, request, ads, outcome.hits[..at])
+
+    ads.push(listed(index.catalog, request, page, hit))
+  }
+
   listing = Listing { id: request.id, ads, steps: outcome.steps }
   if outcome.is_complete { :complete(listing) } else { :best_so_far(listing) }
 }
 
 fn listed(catalog: Catalog, request: Request, page: Page, hit: Hit) -> ListedAd {
-  claim hit.advertiser < catalog.advertisers.size
-    and result.advertiser == catalog.advertisers[hit.advertiser].name
+  proved require page.is_for(catalog.vocabulary, request.terms.entry_list())
+    and search.is_real(catalog, page, hit)
+  claim rules.shows(catalog, request, result, hit)
+
+  shares = page.explain(catalog.keywords, hit.ad)
+  var terms = Map<Text, Int>()
+  for at, share in shares {
+    invariant terms.values().sum() == shares[..at].sum(each => each.points)
+    invariant every term, points in terms {
+      rules.is_share(catalog, request, hit.ad, term, points) and any earlier in shares[..at] {
+        term == request.terms.key_at(page.terms[earlier.term].position)
+      }
+    }
+
+    term = request.terms.key_at(page.terms[share.term].position)
+    prove not terms.has(term)
+    prove rules.is_share(catalog, request, hit.ad, term, share.points)
+    terms[term] = share.points
+  }
 
   ListedAd {
     advertiser: catalog.advertisers[hit.advertiser].name,
     ad: catalog.ad_ids.at(hit.ad),
     score: hit.score,
-    terms: Map.of(page.explain(catalog.keywords, hit.ad), share => {
-      (request.terms.key_at(page.terms[share.term].position), share.points)
-    }),
+    terms,
   }
 }

@@ -107,21 +107,41 @@ pub fn new(
 
 // The ids one after another. `marks` has the place of one in every `ads_per_mark`.
 pub type AdIds { text: List<u8>, sizes: List<u8>, marks: List<Size> }
+  claim every mark, place in @marks {
+    place == @sizes[..min(mark * ads_per_mark, @sizes.size)].sum()
+  }
+
+pub spec fn AdIds.id_of(self, ad: Int) -> [u8] {
+  opaque
+  if not 0 <= ad < @sizes.size or @sizes[..ad + 1].sum() > @text.size { return [] }
+  @text[@sizes[..ad].sum()..@sizes[..ad + 1].sum()]
+}
 
 const ads_per_mark = 64
 
-fn total(sizes: [u8]) -> Size { sizes.sum(size => Int(size)) }
+fn total(sizes: [u8]) -> Size {
+  claim result == sizes.sum()
+
+  sizes.sum(size => Int(size))
+}
 
 fn ad_ids(take ads: Ads) -> AdIds {
   var marks: List<Size> = [0]
-  for sizes in ads.id_sizes.chunks(ads_per_mark) {
-    marks.push(marks[marks.size - 1] + total(sizes))
+  for mark in 0..ads.id_sizes.size.ceil_div(ads_per_mark) {
+    invariant marks.size == mark + 1
+    invariant every at, place in marks {
+      place == ads.id_sizes[..min(at * ads_per_mark, ads.id_sizes.size)].sum()
+    }
+
+    marks.push(marks[mark] + total(ads.id_sizes[mark * ads_per_mark..].first_items(ads_per_mark)))
   }
 
   AdIds { text: ads.ids, sizes: ads.id_sizes, marks }
 }
 
 pub fn AdIds.at(self, ad: Size) -> Str {
+  claim result.bytes == @id_of(ad)
+
   start = @marks[ad / ads_per_mark] + total(@sizes[ad - ad % ads_per_mark..ad])
   @text[start..start + @sizes[ad]].utf8() else panic("an ad's id was read as text")
 }

@@ -1,0 +1,73 @@
+// Why what a search finds for a page is what the rules ask for its request.
+part of answer
+
+proof fn has_the_same_score(catalog: Catalog, request: Request, page: Page, ad: Size) {
+  require page.is_for(catalog.vocabulary, request.terms.entry_list())
+  claim search.hit_for(catalog, page, ad) == rules.scored(catalog, request, ad)
+
+  all = catalog.keywords
+  prove every at in all.start_of(ad)..all.end_of(ad) {
+    page.worth(all, at) == rules.points(catalog, request, at)
+  } by {
+    prove page.weight_of(all.id_at(at))
+      == if catalog.vocabulary.keywords.phrases.get(all.id_at(at)) is some(phrase) {
+        rules.weight_on_page(request.terms.entry_list(), phrase)
+      } else {
+        0
+      }
+  }
+
+  sum_same(
+    range_list(all.start_of(ad), all.end_of(ad)),
+    at => page.worth(all, at),
+    at => rules.points(catalog, request, at),
+  )
+  unfold search.hit_for(catalog, page, ad)
+}
+
+proof fn page_stands_for_request(catalog: Catalog, request: Request, page: Page) {
+  require page.is_for(catalog.vocabulary, request.terms.entry_list())
+  claim every advertiser: Size {
+    rules.may_appear(catalog, request, advertiser) != page.is_barred(catalog, advertiser)
+  } by {
+    unfold rules.may_appear(catalog, request, advertiser)
+  }
+
+  claim every hit: Hit {
+    rules.eligible_ads(catalog, request).has(hit) == search.is_eligible(catalog, page, hit)
+  } by {
+    has_the_same_score(catalog, request, page, hit.ad)
+    unfold rules.may_appear(catalog, request, hit.advertiser)
+    is_eligible_if_listed(catalog, request, hit)
+  }
+}
+
+proof fn is_eligible_if_listed(catalog: Catalog, request: Request, hit: Hit) {
+  claim rules.eligible_ads(catalog, request).has(hit)
+    == (hit.ad < catalog.keywords.ad_count()
+      and hit == rules.scored(catalog, request, hit.ad)
+      and hit.score > 0
+      and rules.may_appear(catalog, request, hit.advertiser))
+
+  unfold rules.eligible_ads(catalog, request)
+  all = range_list(0, catalog.keywords.ad_count())
+    .map(ad => rules.scored(catalog, request, Size(ad)))
+  prove if hit.ad < all.size { all[hit.ad] == rules.scored(catalog, request, hit.ad) }
+}
+
+// A list that accounts for every hit is the one that picking the best, again and again, gives.
+proof fn only_one_list_is_right(hits: [Hit], count: Int, list: [Hit]) {
+  require list.size <= count, is_ranked(list), has_no_advertiser_twice(list)
+  require every held in list { hits.has(held) }
+  require every hit in hits { accounts_for(list, count, hit) }
+  claim list == rules.winners(hits, count)
+  decreases count
+
+  if count > 0 and rules.best_of(hits) is some(top) {
+    prove accounts_for(list, count, top) and list.size > 0
+    prove list[0] == top
+    others = hits.filter(hit => hit.advertiser != top.advertiser)
+    prove every hit in others { accounts_for(list[1..], count - 1, hit) }
+    only_one_list_is_right(others, count - 1, list[1..])
+  }
+}

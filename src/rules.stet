@@ -1,0 +1,133 @@
+// What a reply must be, in terms of the request and the catalog alone. Nothing here runs, and
+// nothing here knows of a page, an index or a search. answer.stet claims it of every reply.
+import ./catalog { Catalog, owner_of }
+import ./dictionary { Id }
+import ./protocol { ListedAd, PageWeight, Request }
+import ./shortlist { Hit, is_ranked, outranks }
+import ./spelling { has_run, standard }
+
+// The weight of the heaviest term that spells this phrase, or 0.
+pub spec fn weight_on_page(terms: [MapEntry<Text, PageWeight>], phrase: [u8]) -> Int {
+  claim 0 <= result <= 1000
+  claim every term in terms {
+    if standard(term.key) == phrase { term.value <= result }
+  }
+
+  claim result == 0 or any term in terms { standard(term.key) == phrase and term.value == result }
+
+  last = terms.last() else return 0
+  others = weight_on_page(terms[..terms.size - 1], phrase)
+  if standard(last.key) == phrase { max(last.value, others) } else { others }
+}
+
+// What the keyword at this position adds to its ad's score.
+pub spec fn points(catalog: Catalog, request: Request, at: Int) -> Int {
+  claim 0 <= result <= 1_000_000
+
+  phrase = catalog.vocabulary.keywords.phrases.get(catalog.keywords.id_at(at)) else return 0
+  weight_on_page(request.terms.entry_list(), phrase) * catalog.keywords.weight_at(at)
+}
+
+pub spec fn score(catalog: Catalog, request: Request, ad: Size) -> Int {
+  claim 0 <= result <= 1_000_000 * catalog.keywords.count_of(ad)
+
+  range_list(catalog.keywords.start_of(ad), catalog.keywords.end_of(ad))
+    .sum(at => points(catalog, request, at))
+}
+
+pub spec fn scored(catalog: Catalog, request: Request, ad: Size) -> Hit {
+  Hit { ad, advertiser: owner_of(catalog.advertisers, ad), score: score(catalog, request, ad) }
+}
+
+// No phrase that the advertiser excluded stands in any of the request's terms.
+pub spec fn may_appear(catalog: Catalog, request: Request, advertiser: Int) -> Bool {
+  opaque
+  every topic: Id {
+    if catalog.has_excluded(advertiser, topic)
+        and catalog.vocabulary.topics.phrases.get(topic) is some(excluded) {
+      every term in request.terms.entry_list() { not has_run(standard(term.key), excluded) }
+    }
+  }
+}
+
+// Every ad that matches the page and may be shown on it.
+pub spec fn eligible_ads(catalog: Catalog, request: Request) -> [Hit] {
+  opaque
+  range_list(0, catalog.keywords.ad_count())
+    .map(ad => scored(catalog, request, Size(ad)))
+    .filter(hit => hit.score > 0 and may_appear(catalog, request, hit.advertiser))
+}
+
+// Takes the best, drops its advertiser's others, and goes on until there are `count`.
+pub spec fn winners(hits: [Hit], count: Int) -> [Hit] {
+  decreases count
+
+  if count <= 0 { return [] }
+  top = best_of(hits) else return []
+  [top] + winners(hits.filter(hit => hit.advertiser != top.advertiser), count - 1)
+}
+
+pub spec fn best_of(hits: [Hit]) -> Hit? {
+  claim if result is some(top) {
+    hits.has(top) and every hit in hits { not outranks(hit, top) }
+  } else {
+    hits.is_empty()
+  }
+
+  last = hits.last() else return none
+  if best_of(hits[..hits.size - 1]) is some(top) and not outranks(last, top) { top } else { last }
+}
+
+// The reply shows the hit's own advertiser, ad and score, and terms that add up to that score.
+pub spec fn shows(catalog: Catalog, request: Request, ad: ListedAd, hit: Hit) -> Bool {
+  catalog.advertisers.get(hit.advertiser)?.name == ad.advertiser
+    and ad.ad.bytes == catalog.ad_ids.id_of(hit.ad)
+    and ad.score == hit.score
+    and ad.terms.values().sum() == ad.score
+    and every term, share in ad.terms { is_share(catalog, request, hit.ad, term, share) }
+}
+
+// The request has this term, which is one of the ad's keywords, and these are their two weights
+// multiplied.
+pub spec fn is_share(catalog: Catalog, request: Request, ad: Size, term: Str, share: Int) -> Bool {
+  opaque
+  request.terms.get(term) is some(weight)
+    and share > 0
+    and any at in catalog.keywords.start_of(ad)..catalog.keywords.end_of(ad) {
+      catalog.vocabulary.keywords.phrases.get(catalog.keywords.id_at(at)) is some(phrase)
+        and phrase == standard(term)
+        and share == weight * catalog.keywords.weight_at(at)
+    }
+}
+
+pub spec fn shows_all(catalog: Catalog, request: Request, ads: [ListedAd], hits: [Hit]) -> Bool {
+  ads.size == hits.size and every place, ad in ads { shows(catalog, request, ad, hits[place]) }
+}
+
+// Rule 1. The list is the one that scoring every ad gives.
+pub spec fn is_the_best(catalog: Catalog, request: Request, ads: [ListedAd]) -> Bool {
+  shows_all(catalog, request, ads, winners(eligible_ads(catalog, request), request.count))
+}
+
+// Rule 2. None of the request's terms has a phrase that the ad's advertiser excluded.
+pub spec fn respects_exclusions(catalog: Catalog, request: Request, ad: ListedAd) -> Bool {
+  every at, advertiser in catalog.advertisers {
+    if advertiser.name == ad.advertiser { may_appear(catalog, request, at) }
+  }
+}
+
+// Rule 3.
+pub spec fn has_different_advertisers(ads: [ListedAd]) -> Bool {
+  every later in 0..ads.size {
+    every earlier in 0..later { ads[earlier].advertiser != ads[later].advertiser }
+  }
+}
+
+// Rule 4. Even a hurried list has only eligible ads, in order and with their real scores.
+pub spec fn is_truthful(catalog: Catalog, request: Request, ads: [ListedAd]) -> Bool {
+  ads.size <= request.count and any hits: List<Hit> {
+    shows_all(catalog, request, ads, hits)
+      and is_ranked(hits)
+      and every hit in hits { eligible_ads(catalog, request).has(hit) }
+  }
+}
