@@ -44,6 +44,9 @@ type Search {
       and identical(@walk, old @walk)
   }
 
+// What the checks of exclusions so far would cost, in steps.
+spec fn cost_of_checks(page: Page) -> Int { Page.is_excluded_by.calls.size * page.topics.size }
+
 // The hit is a real ad with its real score, which matches the page.
 pub spec fn is_real(catalog: Catalog, page: Page, hit: Hit) -> Bool {
   hit.ad < catalog.keywords.ad_count() and hit == hit_for(catalog, page, hit.ad) and hit.score > 0
@@ -150,6 +153,8 @@ fn Search.next_stretch(self, edit rest: Stretch) -> Stretch {
 // Returns false, and spends nothing, if there aren't that many steps left.
 fn Search.spend(edit self, steps: Size) -> Bool {
   claim identical(self, Search { ..old self, steps: @steps })
+  claim result == (steps <= @allowance - old @steps)
+    and @steps == old @steps + if result { steps } else { 0 }
 
   if steps > @allowance - @steps { return false }
   @steps += steps
@@ -162,6 +167,9 @@ fn Search.leap_over(edit self, stretch: Stretch) -> Bool {
   proved require @is_sound() and @is_before(stretch)
   claim @is_sound() and @marks == if result { stretch.ends } else { stretch.starts }
   claim @sifted_marks == old @sifted_marks or @sifted_marks == stretch.ends
+
+  // It may try the checks in any order, then among those that tie, and then in their real order.
+  claim cost_of_checks(old @walk.page) <= 3 * (old @allowance - old @steps)
 
   if @ceiling - stretch.drop <= @best.lowest_score() { return false }
   if not @seems_affordable(stretch.size) { return false }
@@ -189,6 +197,7 @@ fn Search.sift(edit self, stretch: Stretch) -> Bool {
   proved require @has_read(stretch)
   claim if result { @has_landed(stretch) } else { @has_read(stretch) }
   claim @sifted_marks == old @sifted_marks or @sifted_marks == stretch.ends
+  claim cost_of_checks(old @walk.page) <= 3 * (old @allowance - old @steps)
 
   all = @walk.index.catalog.keywords
 
@@ -209,7 +218,8 @@ fn Search.sift(edit self, stretch: Stretch) -> Bool {
   }
 
   var best = copy @best
-  if offer_in_any_order(edit best, @walk, hits)
+  if hits.size * @walk.page.topics.size <= left - sifted.keyword_count
+      and offer_in_any_order(edit best, @walk, hits)
       and @land(stretch, best, sifted.keyword_count, hits.size) {
     return true
   }
@@ -270,9 +280,11 @@ fn Search.land_in_order(edit self, stretch: Stretch, keyword_count: Size) -> Boo
   proved require @has_read(stretch) and is_no_later(stretch.ends, @sifted_marks)
   claim if result { @has_landed(stretch) } else { @has_read(stretch) }
   claim @sifted_marks == old @sifted_marks
+  claim cost_of_checks(old @walk.page) <= 2 * (old @allowance - old @steps)
 
+  left = Size.of(@allowance - @steps - stretch.size - keyword_count) else return false
   var best = copy @best
-  (checks, waiting) = @offer_candidates(edit best, stretch.least)
+  (checks, waiting) = @offer_candidates(edit best, stretch.least, left) else return false
 
   // Going by urgency leaves none behind that has come up. With this, a wrong urgency could only
   // make the search slow or change its count, so none has to be proved right.
@@ -314,18 +326,28 @@ fn Search.land(
 }
 
 // Offers, in order, those that are as urgent as `least`. Returns how many of them had their
-// exclusions checked, and how many candidates are left.
-fn Search.offer_candidates(edit self, edit best: Shortlist, least: Urgency) -> (Size, Size) {
+// exclusions checked, and how many candidates are left, or none if that takes over `steps`.
+fn Search.offer_candidates(
+  edit self,
+  edit best: Shortlist,
+  least: Urgency,
+  steps: Size,
+) -> (Size, Size)? {
   proved require is_allowed(@walk, best) and are_real(@walk, @candidates)
   claim is_allowed(@walk, best)
     and best.capacity == old best.capacity
     and settles_as_much(@walk, old best, best)
   claim identical(self, Search { ..old self, ties: @ties, candidates: @candidates })
   claim are_real(@walk, @candidates) and has_all(@candidates, old @candidates)
-  claim result.1 <= @candidates.size
-    and every at in result.1..@candidates.size { is_settled(@walk, best, @candidates[at].hit.ad) }
+  claim if result is some((_, left)) {
+    left <= @candidates.size
+      and every at in left..@candidates.size { is_settled(@walk, best, @candidates[at].hit.ad) }
+  }
 
-  var checks: Size = 0, end = @candidates.size
+  claim cost_of_checks(old @walk.page) <= 2 * steps
+
+  cost = @walk.page.topics.size
+  var checks: Size = 0, end = @candidates.size, trial_steps = steps
   while end > 0 and not least.is_above(@candidates[end - 1].urgency) {
     invariant is_allowed(@walk, best)
       and best.capacity == old best.capacity
@@ -334,11 +356,14 @@ fn Search.offer_candidates(edit self, edit best: Shortlist, least: Urgency) -> (
     invariant are_real(@walk, @candidates) and has_all(@candidates, old @candidates)
     invariant 0 <= end <= @candidates.size
       and every at in end..@candidates.size { is_settled(@walk, best, @candidates[at].hit.ad) }
+    invariant checks * cost <= steps
+      and cost_of_checks(@walk.page) + trial_steps <= checks * cost + steps
 
     urgency = @candidates[end - 1].urgency
     var start = end - 1
     while start > 0 and not urgency.is_above(@candidates[start - 1].urgency) { start -= 1 }
-    if end - start > 1 and order_matters(best, @walk, @candidates[start..end]) {
+    if end - start > 1
+        and order_may_matter(best, @walk, @candidates[start..end], edit trial_steps) {
       ads = @ties.entries_at(@walk, urgency).map(entry => @walk.ad_at(entry.term, entry.depth))
       put_in_order(edit @candidates, start, end, ads)
     }
@@ -349,9 +374,12 @@ fn Search.offer_candidates(edit self, edit best: Shortlist, least: Urgency) -> (
         and best.capacity == before.capacity
         and settles_as_much(@walk, before, best)
       invariant every earlier in start..at { is_settled(@walk, best, @candidates[earlier].hit.ad) }
+      invariant checks * cost <= steps
+        and cost_of_checks(@walk.page) + trial_steps <= checks * cost + steps
 
       hit = @candidates[at].hit
       checks += Int(best.is_within_reach(hit.score, hit.ad))
+      if checks * cost > steps { return none }
       offer(edit best, @walk, hit)
     }
 
@@ -370,12 +398,16 @@ fn put_in_order(edit candidates: [Candidate], start: Size, end: Size, ads: [Size
   candidates[start..end].sort_by(it => ads.find(it.hit.ad) else panic("it has an entry"))
 }
 
-fn order_matters(best: Shortlist, walk: Walk, tied: [Candidate]) -> Bool {
+// Finding out takes some of `steps`. If there aren't enough, it's taken to matter.
+fn order_may_matter(best: Shortlist, walk: Walk, tied: [Candidate], edit steps: Size) -> Bool {
   proved require is_allowed(walk, best) and are_real(walk, tied)
+  claim cost_of_checks(walk.page) + steps <= old steps
 
   hits = tied.map(candidate => candidate.hit).filter(hit => best.is_within_reach(hit.score, hit.ad))
+  if hits.size <= 1 { return false }
+  steps = Size.of(steps - hits.size * walk.page.topics.size) else return true
   var after = copy best
-  hits.size > 1 and not offer_in_any_order(edit after, walk, hits)
+  not offer_in_any_order(edit after, walk, hits)
 }
 
 // The order of offers can't change the list. But one may put another out of reach, and so save the
@@ -387,12 +419,14 @@ fn offer_in_any_order(edit best: Shortlist, walk: Walk, hits: [Hit]) -> Bool {
     and best.capacity == old best.capacity
     and settles_as_much(walk, old best, best)
   claim every hit in hits { is_settled(walk, best, hit.ad) }
+  claim Page.is_excluded_by.calls.size <= hits.size
 
   for at, hit in hits {
     invariant is_allowed(walk, best)
       and best.capacity == old best.capacity
       and settles_as_much(walk, old best, best)
     invariant every earlier in hits[..at] { is_settled(walk, best, earlier.ad) }
+    invariant Page.is_excluded_by.calls.size <= at
 
     offer(edit best, walk, hit)
   }
@@ -407,6 +441,7 @@ fn offer(edit best: Shortlist, walk: Walk, hit: Hit) {
     and best.capacity == old best.capacity
     and settles_as_much(walk, old best, best)
   claim is_settled(walk, best, hit.ad)
+  claim Page.is_excluded_by.calls.size <= Int((old best).is_within_reach(hit.score, hit.ad))
 
   if not best.would_take(hit) { return }
   if not walk.page.is_excluded_by(walk.index.catalog, hit.advertiser) { best.offer(hit) }
@@ -419,6 +454,7 @@ fn Search.step_through(edit self, stretch: Stretch) -> Ending? {
   claim if result is none { @is_sound() and @marks == stretch.ends }
   claim if result == :complete { @is_complete() }
   claim @sifted_marks == old @sifted_marks
+  claim cost_of_checks(old @walk.page) <= @steps - old @steps
 
   var runs = copy stretch.runs
   if runs.size > 1 {
@@ -429,6 +465,7 @@ fn Search.step_through(edit self, stretch: Stretch) -> Ending? {
   for at, run in runs {
     invariant @is_sound() and @sifted_marks == old @sifted_marks
     invariant walks.are_runs_between(runs[at..], @marks, stretch.ends)
+    invariant cost_of_checks(@walk.page) <= @steps - old @steps
 
     prove runs[at..] == [] + [run] + runs[at + 1..]
     proof walks.shortens_a_run([], run, runs[at + 1..], @marks, stretch.ends, run.to)
@@ -454,6 +491,7 @@ fn Search.step(edit self, run: Run) -> Ending? {
 
   claim if result == :complete { @is_complete() }
   claim @sifted_marks == old @sifted_marks
+  claim cost_of_checks(old @walk.page) <= @steps - old @steps
 
   // An unseen ad can at best tie with the ceiling, and then it isn't earlier than this one.
   ad = @walk.ad_at(run.term, run.from.depth)

@@ -82,3 +82,34 @@ test "a reply is the plain search's, byte for byte, at any allowance" {
 }
 
 test "so it is in any other catalog" (seed: u64) { expect_same_replies(seed) }
+
+// The early entries are cheap, so a long stretch seems affordable. But each later ad is within
+// reach, and has to be checked against all of the page's topics.
+test "so it is when the checks of exclusions use up the allowance" {
+  topics = List.filled_by(30, n => "t{n}")
+  var entries: List<AdvertiserEntry> = [
+    AdvertiserEntry { advertiser: "picky", excluded: topics, ads: [] },
+  ]
+  for number in 0..300 {
+    keywords: List<(Text, entry.Weight)> = if number < 200 {
+      [(["a", "b"][number % 2], 1000)]
+    } else {
+      [("a", 900), ("b", 900 - number % 7)]
+    }
+
+    entries.push(AdvertiserEntry {
+      advertiser: "{number}",
+      excluded: if number >= 200 and number % 9 != 0 { ["t29"] } else { [] },
+      ads: [AdEntry { id: "x", keywords: Map.of_pairs(keywords) }],
+    })
+  }
+
+  contents = entries.map(it => json.encode(it)).join("\n")
+  fast = indexes.new(loading.parse(contents, 1))
+  plain = plain_index.new(plain_catalog.parse(contents))
+  request = `{"terms":{"a":1,"b":1,"` + topics.join(" ") + `":0}}`
+  for allowance in 0..4500 by 37 {
+    expect answer.reply_to(fast, allowance, request)
+      == plain_answer.reply_to(plain, allowance, request)
+  }
+}
