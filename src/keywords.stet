@@ -44,6 +44,19 @@ pub spec fn Keywords.start_of(self, ad: Int) -> Int { @starts.start_of(ad) }
 
 pub spec fn Keywords.count_of(self, ad: Int) -> Int { @starts.count_of(ad) }
 
+// The steps that it takes to score an ad.
+pub spec fn Keywords.cost_of(self, ad: Int) -> Int {
+  claim 0 <= result <= @most_per_ad
+
+  if 0 <= ad < @ad_count() { @count_of(ad) } else { 0 }
+}
+
+pub spec fn Keywords.cost_of_all(self, ads: [Size]) -> Int {
+  claim result >= 0
+
+  ads.sum(ad => @cost_of(ad))
+}
+
 pub spec fn Keywords.end_of(self, ad: Int) -> Int { @start_of(ad) + @count_of(ad) }
 
 pub spec fn Keywords.id_at(self, at: Int) -> Id {

@@ -303,10 +303,12 @@ pub spec fn Page.is_match(self, all: Keywords, at: Int, share: Match) -> Bool {
 
 pub fn Page.score(self, all: Keywords, ad: Size) -> Int {
   claim result == @relevance(all, ad) and ad < all.ad_count()
+  claim Page.match_at.calls.size == all.cost_of(ad)
 
   start = all.start(ad)
   var score = 0
   for at in start..start + all.count(ad) {
+    invariant Page.match_at.calls.size == at - start
     invariant score == range_list(start, at).sum(earlier => @worth(all, earlier))
 
     if @match_at(all, at) is some(share) { score += share.points }

@@ -44,6 +44,13 @@ type Search {
       and identical(@walk, old @walk)
   }
 
+// How many keywords have been looked for on the page so far: exactly, and by their sketches alone.
+spec fn keywords_scored() -> Int { Page.match_at.calls.size }
+
+spec fn keywords_sifted() -> Int {
+  Sieve.sift.calls.sum(call => call.result?.keyword_count else 0)
+}
+
 // What the checks of exclusions so far would cost, in steps.
 spec fn cost_of_checks(page: Page) -> Int { Page.is_excluded_by.calls.size * page.topics.size }
 
@@ -75,6 +82,10 @@ pub spec fn misses_nothing(catalog: Catalog, page: Page, count: Int, hits: [Hit]
   }
 }
 
+spec fn is_too_few(catalog: Catalog, page: Page, steps: Int) -> Bool {
+  steps < 1 or steps < catalog.keywords.most_per_ad or steps < page.topics.size
+}
+
 // Each new stretch aims to make the part that has been walked this many times as long.
 const growth = 4
 
@@ -86,6 +97,15 @@ pub fn best_ads(index: Index, page: Page, count: Size, allowance: Size) -> Outco
     and has_no_advertiser_twice(result.hits)
   claim every hit in result.hits { is_eligible(index.catalog, page, hit) }
   claim if result.is_complete { misses_nothing(index.catalog, page, count, result.hits) }
+
+  // The work is tied to the allowance. An ad is sifted once. It may then be scored, looked for in
+  // its stretch, and scored again as the search closes in.
+  claim keywords_sifted() <= allowance and keywords_scored() <= 3 * allowance
+
+  claim never uses Catalog.excludes except [Search.leap_over, Search.step_through]
+
+  // It only gives up when it can't afford its next move.
+  claim result.is_complete or is_too_few(index.catalog, page, allowance - result.steps)
 
   walk = walks.new(index, page)
   var rest = walk.whole()
@@ -112,6 +132,14 @@ pub fn best_ads(index: Index, page: Page, count: Size, allowance: Size) -> Outco
       search.is_sound() and lie_ahead(walk, search.marks, search.sifted_marks, coming, rest)
     }
 
+    invariant if ending == :out_of_steps {
+      is_too_few(index.catalog, page, allowance - search.steps)
+    }
+
+    spec ahead = if ending is none { search.cost_ahead() } else { allowance }
+
+    invariant keywords_sifted() <= ahead and keywords_scored() <= 2 * ahead + search.steps
+
     var stretch = coming.pop() else search.next_stretch(edit rest)
     prove search.is_before(stretch)
       and lie_ahead(walk, stretch.ends, search.sifted_marks, coming, rest)
@@ -132,7 +160,7 @@ pub fn best_ads(index: Index, page: Page, count: Size, allowance: Size) -> Outco
 }
 
 fn Search.ending(self) -> Ending? {
-  claim if result == :complete and @is_sound() { @is_complete() }
+  claim result != :out_of_steps and if result == :complete and @is_sound() { @is_complete() }
 
   proof if @is_sound() and @ceiling < max(lowest_score_of(@best), 1) { ends_under_the_list(self) }
   if @ceiling < max(@best.lowest_score(), 1) { :complete } else { none }
@@ -168,6 +196,15 @@ fn Search.leap_over(edit self, stretch: Stretch) -> Bool {
   claim @is_sound() and @marks == if result { stretch.ends } else { stretch.starts }
   claim @sifted_marks == old @sifted_marks or @sifted_marks == stretch.ends
 
+  claim @steps >= old @steps and keywords_sifted() <= @cost_ahead() - (old self).cost_ahead()
+  claim keywords_scored() <= 2 * (@cost_ahead() - (old self).cost_ahead())
+
+  // No ad is scored, and no more than one entry is read, unless the remaining steps cover it.
+  claim before Sieve.read(_, _, read) { read.size <= max(old @allowance - old @steps, 1) }
+  claim before Sieve.sift(sieve, all) {
+    stretch.size + all.cost_of_all(sieve.new_ads()) <= old @allowance - old @steps
+  }
+
   // It may try the checks in any order, then among those that tie, and then in their real order.
   claim cost_of_checks(old @walk.page) <= 3 * (old @allowance - old @steps)
 
@@ -175,6 +212,10 @@ fn Search.leap_over(edit self, stretch: Stretch) -> Bool {
   if not @seems_affordable(stretch.size) { return false }
 
   @sieve.read(@walk, stretch)
+  proof walks.cost_rises_by(@walk, stretch.starts, stretch.ends, @sieve.new_ads())
+  proof walks.later_is_deeper(@sifted_marks, stretch.starts)
+  proof walks.later_is_deeper(stretch.starts, @sifted_marks)
+  proof walks.cost_never_falls(@walk, @sifted_marks, stretch.starts)
   prove @has_read(stretch)
   has_landed = if @depth < @sifted_depth {
     @land_in_order(stretch, @sieve.keyword_count(@walk.index.catalog.keywords))
@@ -189,15 +230,23 @@ fn Search.leap_over(edit self, stretch: Stretch) -> Bool {
 
 // Judges by what entries have cost so far, which saves reading a stretch only to undo it.
 fn Search.seems_affordable(self, entry_count: Size) -> Bool {
+  claim if result { entry_count <= max(@allowance - @steps, 1) }
+
   entry_count <= 1 or entry_count * ((@steps + 1) / (@depth + 1) + 1) <= @allowance - @steps
 }
 
 // Scores the new ads of a stretch that has just been read, and tries to land after it.
 fn Search.sift(edit self, stretch: Stretch) -> Bool {
-  proved require @has_read(stretch)
+  proved require @has_read(stretch) and @walk.cost_by(@sifted_marks) <= @walk.cost_by(@marks)
   claim if result { @has_landed(stretch) } else { @has_read(stretch) }
   claim @sifted_marks == old @sifted_marks or @sifted_marks == stretch.ends
   claim cost_of_checks(old @walk.page) <= 3 * (old @allowance - old @steps)
+
+  claim @steps >= old @steps and keywords_sifted() <= @cost_ahead() - (old self).cost_ahead()
+  claim keywords_scored() <= 2 * (@cost_ahead() - (old self).cost_ahead())
+  claim before Sieve.sift(sieve, all) {
+    stretch.size + all.cost_of_all(sieve.new_ads()) <= old @allowance - old @steps
+  }
 
   all = @walk.index.catalog.keywords
 
@@ -205,6 +254,9 @@ fn Search.sift(edit self, stretch: Stretch) -> Bool {
   left = @allowance - @steps - stretch.size
   if stretch.size * all.most_per_ad > left and @sieve.keyword_count(all) > left { return false }
 
+  prove all.cost_of_all(@sieve.new_ads())
+    <= @sieve.new_ads().size * all.most_per_ad
+    <= stretch.size * all.most_per_ad
   sifted = @sieve.sift(all, @walk.page, @best.lowest_score())
   hits = @hits_among(sifted.promising)
   prove every ad: Size {
@@ -224,13 +276,29 @@ fn Search.sift(edit self, stretch: Stretch) -> Bool {
     return true
   }
 
-  @candidates = hits.map(hit => Candidate { hit, urgency: @walk.first_sight(stretch, hit.ad) })
-  prove every at, hit in hits { @candidates[at].hit == hit }
-  @candidates.sort_with((a, b) => b.urgency.is_above(a.urgency))
-  prove every hit in hits { is_among(@candidates, hit.ad) }
+  @candidates = as_candidates(@walk, stretch, hits)
   @sifted_depth = @depth + stretch.size
   @sifted_marks = proof_only(stretch.ends)
   @land_in_order(stretch, sifted.keyword_count)
+}
+
+fn as_candidates(walk: Walk, stretch: Stretch, hits: [Hit]) -> List<Candidate> {
+  claim every candidate in result { hits.has(candidate.hit) }
+  claim every hit in hits { is_among(result, hit.ad) }
+  claim keywords_scored() == cost_of_hits(walk, hits)
+
+  var candidates = List<Candidate>()
+  candidates.reserve_exact(hits.size)
+  for at, hit in hits {
+    invariant candidates.size == at
+      and every earlier in 0..at { candidates[earlier].hit == hits[earlier] }
+    invariant keywords_scored() == cost_of_hits(walk, hits[..at])
+
+    candidates.push(Candidate { hit, urgency: walk.first_sight(stretch, hit.ad) })
+  }
+
+  candidates.sort_with((a, b) => b.urgency.is_above(a.urgency))
+  candidates
 }
 
 // Those that are within reach.
@@ -240,6 +308,9 @@ fn Search.hits_among(self, ads: [Size]) -> List<Hit> {
     is_settled(@walk, @best, ad) or any hit in result { hit.ad == ad }
   }
 
+  claim cost_of_hits(@walk, result) <= keywords_scored()
+    and keywords_scored() == @walk.index.catalog.keywords.cost_of_all(ads)
+
   catalog = @walk.index.catalog
   var hits = List<Hit>()
   for ad in ads { catalog.prefetch_advertiser(ad) }
@@ -248,6 +319,9 @@ fn Search.hits_among(self, ads: [Size]) -> List<Hit> {
     invariant every earlier in ads[..at] {
       is_settled(@walk, @best, earlier) or any hit in hits { hit.ad == earlier }
     }
+
+    invariant cost_of_hits(@walk, hits) <= catalog.keywords.cost_of_all(ads[..at])
+    invariant keywords_scored() == catalog.keywords.cost_of_all(ads[..at])
 
     score = @score_within_reach(ad) else continue
     hit = Hit { ad, advertiser: catalog.advertiser_of(ad), score }
@@ -270,6 +344,8 @@ inline fn Search.score_within_reach(self, ad: Size) -> Int? {
     is_settled(@walk, @best, ad)
   }
 
+  claim keywords_scored() == @walk.index.catalog.keywords.cost_of(ad)
+
   score = @walk.page.score(@walk.index.catalog.keywords, ad)
   proof unfold hit_for(@walk.index.catalog, @walk.page, ad)
   proof unfold is_settled(@walk, @best, ad)
@@ -278,6 +354,8 @@ inline fn Search.score_within_reach(self, ad: Size) -> Int? {
 
 fn Search.land_in_order(edit self, stretch: Stretch, keyword_count: Size) -> Bool {
   proved require @has_read(stretch) and is_no_later(stretch.ends, @sifted_marks)
+  proved require keyword_count == cost_of_stretch(@walk, stretch)
+  claim @steps >= old @steps
   claim if result { @has_landed(stretch) } else { @has_read(stretch) }
   claim @sifted_marks == old @sifted_marks
   claim cost_of_checks(old @walk.page) <= 2 * (old @allowance - old @steps)
@@ -305,6 +383,7 @@ fn Search.land(
 ) -> Bool {
   proved require is_allowed(@walk, best) and best.capacity == @best.capacity
   proved require @has_read(stretch) and settles_as_much(@walk, @best, best)
+  proved require keyword_count == cost_of_stretch(@walk, stretch)
   proved require every ad: Size {
     if @walk.has_come_up(stretch.ends, ad) { is_settled(@walk, best, ad) }
   }
@@ -315,7 +394,9 @@ fn Search.land(
     identical(self, old self)
   }
 
-  claim @candidates == old @candidates and @sifted_marks == old @sifted_marks
+  claim @steps >= old @steps
+    and @candidates == old @candidates
+    and @sifted_marks == old @sifted_marks
 
   ceiling = @ceiling - stretch.drop
   steps = stretch.size + keyword_count + checks * @walk.page.topics.size
@@ -455,7 +536,13 @@ fn Search.step_through(edit self, stretch: Stretch) -> Ending? {
   claim if result == :complete { @is_complete() }
   claim @sifted_marks == old @sifted_marks
   claim cost_of_checks(old @walk.page) <= @steps - old @steps
+  claim keywords_scored() <= @steps - old @steps
+  claim if result is none { @cost_ahead() >= (old self).cost_ahead() }
+  claim if result == :out_of_steps {
+    is_too_few(@walk.index.catalog, @walk.page, @allowance - @steps)
+  }
 
+  proof walks.cost_never_falls(@walk, stretch.starts, stretch.ends)
   var runs = copy stretch.runs
   if runs.size > 1 {
     entries = @ties.entries_at(@walk, runs[0].from.urgency())
@@ -466,6 +553,7 @@ fn Search.step_through(edit self, stretch: Stretch) -> Ending? {
     invariant @is_sound() and @sifted_marks == old @sifted_marks
     invariant walks.are_runs_between(runs[at..], @marks, stretch.ends)
     invariant cost_of_checks(@walk.page) <= @steps - old @steps
+    invariant keywords_scored() <= @steps - old @steps
 
     prove runs[at..] == [] + [run] + runs[at + 1..]
     proof walks.shortens_a_run([], run, runs[at + 1..], @marks, stretch.ends, run.to)
@@ -492,6 +580,10 @@ fn Search.step(edit self, run: Run) -> Ending? {
   claim if result == :complete { @is_complete() }
   claim @sifted_marks == old @sifted_marks
   claim cost_of_checks(old @walk.page) <= @steps - old @steps
+  claim keywords_scored() <= @steps - old @steps
+  claim if result == :out_of_steps {
+    is_too_few(@walk.index.catalog, @walk.page, @allowance - @steps)
+  }
 
   // An unseen ad can at best tie with the ceiling, and then it isn't earlier than this one.
   ad = @walk.ad_at(run.term, run.from.depth)
@@ -502,6 +594,12 @@ fn Search.step(edit self, run: Run) -> Ending? {
 
   if not @spend(1) { return :out_of_steps }
   proof walks.passes_one_entry(@walk, @marks, run.term, run.to)
+  proof walks.cost_rises_by(
+    @walk,
+    @marks,
+    @marks.with_item_at(run.term, run.to),
+    if @sieve.is_seen(ad) { [] } else { [ad] },
+  )
   @depth += 1
   @ceiling -= run.from.ceiling - run.to.ceiling
   @marks = proof_only(@marks.with_item_at(run.term, run.to))

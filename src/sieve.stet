@@ -66,6 +66,8 @@ pub fn Sieve.read(edit self, walk: Walk, stretch: Stretch) {
     @new_ads().has(ad) == (@is_seen(ad) and not (old self).is_seen(ad))
   }
 
+  claim @new_ads().size <= stretch.size and walks.has_no_ad_twice(@new_ads())
+
   @new.grow_to(stretch.size, 0)
   var count: Size = 0
   for at, run in stretch.runs {
@@ -77,7 +79,10 @@ pub fn Sieve.read(edit self, walk: Walk, stretch: Stretch) {
         })
     }
 
+    invariant count <= stretch.runs[..at].sum(earlier => earlier.to.depth - earlier.from.depth)
+
     entries = walk.entries(run.term)
+    spec count_before = count
     spec before = @seen
     for depth in run.from.depth..run.to.depth {
       invariant count <= @new.size and are_new(@new[..count], old @seen, @seen)
@@ -85,6 +90,8 @@ pub fn Sieve.read(edit self, walk: Walk, stretch: Stretch) {
         is_marked(@seen, ad)
           == (is_marked(before, ad) or walk.is_between(run.term, run.from.depth, depth, ad))
       }
+
+      invariant count <= count_before + depth - run.from.depth
 
       ad = walk.index.ad_of(entries.at(depth))
       @new[count] = ad
@@ -94,6 +101,7 @@ pub fn Sieve.read(edit self, walk: Walk, stretch: Stretch) {
 
   @new_count = count
   proof walks.passes_its_runs(walk, stretch)
+  proof walks.runs_add_up(stretch.runs, stretch.starts, stretch.ends)
 }
 
 // It has seen just the ads that have come up by this point in the walk.
@@ -102,7 +110,7 @@ pub spec fn Sieve.is_at(self, walk: Walk, marks: [Mark]) -> Bool {
 }
 
 spec fn are_new(ads: [Size], before: [u64], seen: [u64]) -> Bool {
-  every ad: Size {
+  walks.has_no_ad_twice(ads) and every ad: Size {
     ads.has(ad) == (is_marked(seen, ad) and not is_marked(before, ad))
       and (is_marked(seen, ad) or not is_marked(before, ad))
   }
@@ -133,19 +141,17 @@ inline fn unsee(edit seen: [u64], ad: Size) {
 
 // How many keywords the new ads have.
 pub fn Sieve.keyword_count(self, all: Keywords) -> Size {
-  claim result == keywords_in(all, @new_ads())
+  claim result == all.cost_of_all(@new_ads())
 
   var total: Size = 0
   for at, ad in @new[..@new_count] {
-    invariant total == keywords_in(all, @new[..at])
+    invariant total == all.cost_of_all(@new[..at])
 
     total += all.count(ad)
   }
 
   total
 }
-
-pub spec fn keywords_in(all: Keywords, ads: [Size]) -> Int { ads.sum(ad => all.count_of(ad)) }
 
 pub data Sifted { promising: List<Size>, keyword_count: Size }
 
@@ -158,8 +164,8 @@ data Place { start: Size, count: u16 }
 
 // Finds the new ads whose sketches say that they may score `least` or more.
 pub simd fn Sieve.sift(self, all: Keywords, page: Page, least: Int) -> Sifted {
-  claim result.keyword_count == keywords_in(all, @new_ads())
-  claim every ad in result.promising { @new_ads().has(ad) }
+  claim result.keyword_count == all.cost_of_all(@new_ads())
+  claim all.cost_of_all(result.promising) <= result.keyword_count
   claim every ad in @new_ads() { page.relevance(all, ad) < least or result.promising.has(ad) }
 
   simd.enable_gathers()
@@ -187,8 +193,8 @@ pub simd fn Sieve.sift(self, all: Keywords, page: Page, least: Int) -> Sifted {
       is_place_of(all, new[later], places[later % look_ahead])
     }
 
-    invariant keyword_count == keywords_in(all, new[..at])
-    invariant every each in promising { new.has(each) }
+    invariant keyword_count == all.cost_of_all(new[..at])
+    invariant all.cost_of_all(promising) <= keyword_count
     invariant every earlier in 0..at {
       page.relevance(all, new[earlier]) < least or promising.has(new[earlier])
     }

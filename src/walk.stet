@@ -141,6 +141,22 @@ pub spec fn Walk.has_come_up(self, marks: [Mark], ad: Int) -> Bool {
   any term, mark in marks { @is_between(term, 0, mark.depth, ad) }
 }
 
+// The steps that it takes to score every ad that has come up by this point.
+pub spec fn Walk.cost_by(self, marks: [Mark]) -> Int {
+  opaque
+
+  claim result >= 0
+
+  range_list(0, @index.catalog.keywords.ad_count())
+    .sum(ad => if @has_come_up(marks, ad) { @index.catalog.keywords.cost_of(ad) } else { 0 })
+}
+
+pub spec fn has_no_ad_twice(ads: [Size]) -> Bool {
+  every later in 0..ads.size {
+    every earlier in 0..later { ads[earlier] != ads[later] }
+  }
+}
+
 pub fn new(index: Index, page: Page) -> Walk {
   claim identical(result.index, index) and identical(result.page, page)
 
@@ -303,10 +319,14 @@ pub fn Walk.middle_of(self, stretch: Stretch) -> Urgency? {
 
 // The urgency of the first entry that has this ad, which must be in the stretch.
 pub fn Walk.first_sight(self, stretch: Stretch, ad: Size) -> Urgency {
+  claim Page.match_at.calls.size == @index.catalog.keywords.cost_of(ad)
+
   var first = Urgency { points: 0, place: 1 }
   all = @index.catalog.keywords
   start = all.start(ad)
   for at in start..start + all.count(ad) {
+    invariant Page.match_at.calls.size == at - start
+
     share = @page.match_at(all, at) else continue
     run = stretch.runs.get(stretch.runs.partition_point(run => run.term < share.term)) else continue
     if run.term != share.term or not run.to.ceiling <= share.points <= run.from.ceiling { continue }

@@ -43,12 +43,17 @@ spec fn Search.is_settled_so_far(self) -> Bool {
     })
     and @sifted_depth == depth_at(@sifted_marks)
     and are_real(@walk, @candidates)
+    and @depth + @walk.cost_by(@marks) <= @steps
+    and @walk.cost_by(@sifted_marks) <= @allowance
     and every ad: Size {
       if @walk.has_come_up(@sifted_marks, ad) {
         is_settled(@walk, @best, ad) or is_among(@candidates, ad)
       }
     }
 }
+
+// The cost of scoring all the ads that the search has looked at, whether or not it has paid yet.
+spec fn Search.cost_ahead(self) -> Int { max(@walk.cost_by(@marks), @walk.cost_by(@sifted_marks)) }
 
 spec fn Search.is_sound(self) -> Bool { @is_settled_so_far() and @sieve.is_at(@walk, @marks) }
 
@@ -62,10 +67,17 @@ spec fn Search.has_read(self, stretch: Stretch) -> Bool {
     and @marks == stretch.starts
     and @walk.has(stretch)
     and @sieve.is_at(@walk, stretch.ends)
+    and @sieve.new_ads().size <= stretch.size
+    and @walk.index.catalog.keywords.cost_of_all(@sieve.new_ads())
+      == cost_of_stretch(@walk, stretch)
     and every ad: Size {
       @sieve.new_ads().has(ad)
         == (@walk.has_come_up(stretch.ends, ad) and not @walk.has_come_up(stretch.starts, ad))
     }
+}
+
+spec fn cost_of_stretch(walk: Walk, stretch: Stretch) -> Int {
+  walk.cost_by(stretch.ends) - walk.cost_by(stretch.starts)
 }
 
 spec fn Search.has_landed(self, stretch: Stretch) -> Bool { @is_sound() and @marks == stretch.ends }
@@ -78,7 +90,7 @@ spec fn Search.is_complete(self) -> Bool {
 spec fn is_next(walk: Walk, here: [Mark], sifted: [Mark], stretch: Stretch) -> Bool {
   stretch.starts == here
     and walk.has(stretch)
-    and (depth_at(sifted) <= depth_at(here) or is_no_later(stretch.ends, sifted))
+    and (is_no_later(sifted, here) or is_no_later(stretch.ends, sifted))
 }
 
 // The coming stretches follow one another from here, and then so does the rest.
@@ -95,7 +107,7 @@ spec fn lie_ahead(
     is_next(walk, here, sifted, next)
       and lie_ahead(walk, next.ends, sifted, coming[..coming.size - 1], rest)
   } else {
-    rest.starts == here and walk.has(rest) and depth_at(sifted) <= depth_at(here)
+    rest.starts == here and walk.has(rest) and is_no_later(sifted, here)
   }
 }
 
@@ -107,7 +119,7 @@ proof fn still_lie_ahead(
   coming: [Stretch],
   rest: Stretch,
 ) {
-  require lie_ahead(walk, here, sifted, coming, rest), depth_at(now_sifted) <= depth_at(here)
+  require lie_ahead(walk, here, sifted, coming, rest), is_no_later(now_sifted, here)
   claim lie_ahead(walk, here, now_sifted, coming, rest)
   decreases coming.size
 
@@ -142,7 +154,9 @@ proof fn starts_out_sound(search: Search, whole: Stretch) {
     search.ceiling == whole.drop
   require search.depth == 0, search.sifted_depth == 0, search.candidates.is_empty()
   require every ad: Size { not search.sieve.is_seen(ad) }
-  claim search.is_sound()
+  claim search.is_sound() and search.cost_ahead() == 0
+
+  unfold search.walk.cost_by(whole.starts)
 
   prove every ad: Size { not search.walk.has_come_up(whole.starts, ad) } by {
     unfold search.walk.has_come_up(whole.starts, ad)
@@ -217,4 +231,8 @@ proof fn ends_in_a_tie(search: Search, term: Int, next: Size) {
   }
 
   settled_is_complete(search)
+}
+
+spec fn cost_of_hits(walk: Walk, hits: [Hit]) -> Int {
+  hits.sum(hit => walk.index.catalog.keywords.cost_of(hit.ad))
 }

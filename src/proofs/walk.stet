@@ -172,3 +172,77 @@ pub proof fn is_below_ceiling(walk: Walk, marks: [Mark], ad: Int, short: Int) {
 
   within_total(walk.page, all, all.start_of(ad), all.end_of(ad), lowered)
 }
+
+// The rest is about what a part of the walk costs.
+
+pub proof fn runs_add_up(runs: [Run], starts: [Mark], ends: [Mark]) {
+  require are_runs_between(runs, starts, ends)
+  claim runs.sum(run => run.to.depth - run.from.depth) == depth_at(ends) - depth_at(starts)
+  decreases runs.size
+
+  if runs.last() is some(last) {
+    others = runs[..runs.size - 1]
+    prove runs == others + [last] + []
+    shortens_a_run(others, last, [], starts, ends, last.to)
+    runs_add_up(others, starts.with_item_at(last.term, last.to), ends)
+  } else {
+    prove starts == ends
+  }
+}
+
+proof fn cost_of_members(all: Keywords, ads: [Size]) {
+  require has_no_ad_twice(ads)
+  claim all.cost_of_all(ads)
+    == range_list(0, all.ad_count()).sum(ad => if ads.has(ad) { all.cost_of(ad) } else { 0 })
+  decreases ads.size
+
+  if ads.last() is some(last) {
+    others = ads[..ads.size - 1]
+    cost_of_members(all, others)
+    prove not others.has(last) and every ad: Size { ads.has(ad) == (others.has(ad) or ad == last) }
+    if last < all.ad_count() {
+      sum_differs_at(
+        range_list(0, all.ad_count()),
+        last,
+        ad => if ads.has(ad) { all.cost_of(ad) } else { 0 },
+        ad => if others.has(ad) { all.cost_of(ad) } else { 0 },
+      )
+    }
+  }
+}
+
+// From one point to another, the cost rises by that of the ads that first come up between them.
+pub proof fn cost_rises_by(walk: Walk, earlier: [Mark], later: [Mark], ads: [Size]) {
+  require is_no_later(earlier, later), has_no_ad_twice(ads)
+  require every ad: Size {
+    ads.has(ad) == (walk.has_come_up(later, ad) and not walk.has_come_up(earlier, ad))
+  }
+
+  claim walk.cost_by(later) == walk.cost_by(earlier) + walk.index.catalog.keywords.cost_of_all(ads)
+
+  stays_come_up(walk, earlier, later)
+  cost_of_members(walk.index.catalog.keywords, ads)
+  unfold walk.cost_by(later)
+  unfold walk.cost_by(earlier)
+}
+
+pub proof fn cost_never_falls(walk: Walk, earlier: [Mark], later: [Mark]) {
+  claim if is_no_later(earlier, later) { walk.cost_by(earlier) <= walk.cost_by(later) }
+
+  if is_no_later(earlier, later) { stays_come_up(walk, earlier, later) }
+  unfold walk.cost_by(later)
+  unfold walk.cost_by(earlier)
+}
+
+pub proof fn later_is_deeper(earlier: [Mark], later: [Mark]) {
+  claim if is_no_later(earlier, later) {
+    depth_at(earlier) <= depth_at(later)
+      and (depth_at(earlier) < depth_at(later) or is_no_later(later, earlier))
+  }
+
+  decreases earlier.size
+
+  if earlier.size > 0 and later.size > 0 {
+    later_is_deeper(earlier[..earlier.size - 1], later[..later.size - 1])
+  }
+}
