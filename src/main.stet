@@ -62,6 +62,14 @@ fn Server.receive(self, socket: net.Socket, edit backlog: Backlog<Datagram>) {
 
 // A panic ends only this request.
 fn Server.handle(self, socket: net.Socket, datagram: Datagram) {
+  // What goes out is the reply to this datagram at the server's allowance, and it goes to the
+  // sender.
+  claim before Udp.reply(_, receiver, sent) {
+    receiver == datagram.sender and any answer.reply_to(_, allowance, asked) returned some(text) {
+      allowance == @allowance and asked == datagram.bytes and text.bytes == sent
+    }
+  }
+
   reply = tasks.isolated(limits: tasks.request_limits, () => {
     answer.reply_to(@index, @allowance, datagram.bytes)
   }) catch stop {
@@ -103,6 +111,8 @@ fn thread_count(core_count: Int) -> Int {
 
 // The exit code is 2 for a bad option, and 1 for any other failure.
 fn main() {
+  claim never uses Udp.reply except [Server.handle]
+
   Options { listen: address, catalog: file, allowance, max_wait, trust } =
     cli.read<Options>("best-ads")
   index = indexes.new(loading.load(file.path(), u64(Random.below(Int.max_value()))))
