@@ -162,3 +162,31 @@ test "a term is never longer in a reply than a request could spell it" {
   expect json.quote(c) == "\"{c}\""
   expect json.quote("\n\t\r\u{8}\u{c}") == `"\n\t\r\b\f"`
 }
+
+// Whether an ad that would win is left off a page that also has these terms.
+fn is_left_off(excluded: Str, terms: [Text]) -> Bool {
+  ad = AdEntry { id: "a", keywords: Map.of_pairs([("tea", 1)]) }
+  index = index_of([AdvertiserEntry { advertiser: "x", excluded: [excluded], ads: [ad] }])
+  var request = Request { id: none, terms: Map.of(terms, term => (term, 0)), allowance: none }
+  request.terms["tea"] = 1
+  ask_unhurried(index, request).ads.is_empty()
+}
+
+test is_left_off {
+  "plane crash", ["plane crash"]                   => true
+  "Plane Crash", ["a fatal PLANE-CRASH today"]     => true
+  "plane crash", ["", "?", "plane plane  crash!"]  => true
+  "plane crash", ["ｐｌａｎｅ cra\u{ad}sh"]        => true
+  "ｐｌａｎｅ", ["plane"]                          => true
+  "straße", ["STRASSE"]                            => true
+  "事故", ["交通事故現場"]                         => true
+  "tea", []                                        => true
+  "plane crash", ["plane", "crash"]                => false
+  "plane crash", ["crash plane", "plane to crash"] => false
+  "war", ["software", "warm", ""]                  => false
+}
+
+test "the longest excluded phrase is found anywhere in a longer term" {
+  longest = List.filled_by(32, i => "w{i}").join(" ")
+  expect is_left_off(longest, [each("", "and then ") + longest + each("", " again")])
+}

@@ -9,6 +9,7 @@ import ./plain/answer as plain_answer
 import ./plain/catalog as plain_catalog
 import ./plain/index as plain_index
 import ./protocol { Reply, Request }
+import ./samples
 
 // Few different weights make ties common, among both scores and urgencies.
 data Shape { word_count: Int, weight_count: Int, weight_step: Int }
@@ -113,3 +114,22 @@ test "so it is when the checks of exclusions use up the allowance" {
       == plain_answer.reply_to(plain, allowance, request)
   }
 }
+
+// The catalog's scanner and the request's reader each spell a phrase in their own way.
+fn expect_same_replies_to_odd_text(seed: u64) {
+  var sampler = samples.sampler(seed)
+  contents = sampler.catalog()
+  plain = plain_index.new(plain_catalog.parse(contents) catch _ { return })
+  fast = indexes.new(loading.parse(contents, seed))
+  for _ in 0..8 {
+    terms = List.filled_by(sampler.rng.below(12), _ => (sampler.phrase(), sampler.number(0, 1000)))
+    request = `{"terms":` + sampler.object(terms + [(`"?"`, "1")]) + "}"
+    expect answer.reply_to(fast, 1000, request) == plain_answer.reply_to(plain, 1000, request)
+  }
+}
+
+test "so it is however the phrases are written" {
+  for seed in 0..300 { expect_same_replies_to_odd_text(u64(seed)) }
+}
+
+test "and in any other spelling" (seed: u64) { expect_same_replies_to_odd_text(seed) }
