@@ -43,8 +43,6 @@ fn answer(index: Index, max_allowance: Size, request: Request) -> Reply {
     only_one_list_is_right(rules.eligible_ads(index.catalog, request), request.count, outcome.hits)
   }
 
-  prove every hit in outcome.hits { rules.may_appear(index.catalog, request, hit.advertiser) }
-
   var ads = List<ListedAd>()
   for at, hit in outcome.hits {
     invariant rules.shows_all(index.catalog, request, ads, outcome.hits[..at])

@@ -76,7 +76,6 @@ pub fn new(
   proved require has_no_name_twice(advertisers)
 
   for at, advertiser in advertisers {
-    invariant is_in_catalog_order(advertisers[..at])
     invariant every earlier in 0..at {
       exclusions.is_in_order(
         advertisers[earlier].first_exclusion,
@@ -128,11 +127,6 @@ fn total(sizes: [u8]) -> Size {
 fn ad_ids(take ads: Ads) -> AdIds {
   var marks: List<Size> = [0]
   for mark in 0..ads.id_sizes.size.ceil_div(ads_per_mark) {
-    invariant marks.size == mark + 1
-    invariant every at, place in marks {
-      place == ads.id_sizes[..min(at * ads_per_mark, ads.id_sizes.size)].sum()
-    }
-
     marks.push(marks[mark] + total(ads.id_sizes[mark * ads_per_mark..].first_items(ads_per_mark)))
   }
 
@@ -154,9 +148,6 @@ fn owners(advertisers: [Advertiser], ad_count: Size) -> List<Size> {
 
   var found = List<Size>(), owner: Size = 0
   for mark in 0..ad_count / ads_per_mark + 2 {
-    invariant found.size == mark and owner <= owner_of(advertisers, mark * ads_per_mark)
-    invariant every at in 0..mark { found[at] == owner_of(advertisers, at * ads_per_mark) }
-
     while advertisers.get(owner + 1) is some(next) and next.first_ad <= mark * ads_per_mark {
       invariant owner <= owner_of(advertisers, mark * ads_per_mark)
 

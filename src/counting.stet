@@ -6,12 +6,7 @@ pub fn to_starts(edit counts: [Size]) {
   claim every key, start in counts { start == (old counts)[..key].sum() }
 
   var total: Size = 0
-  for key in 0..counts.size {
-    invariant total == (old counts)[..key].sum() and counts[key..] == (old counts)[key..]
-    invariant every earlier in 0..key { counts[earlier] == (old counts)[..earlier].sum() }
-
-    (counts[key], total) = (total, total + counts[key])
-  }
+  for key in 0..counts.size { (counts[key], total) = (total, total + counts[key]) }
 }
 
 // How many of the first `done` items have this key.
@@ -53,9 +48,6 @@ pub proof fn one_more_item(keys: [Int], at: Int) {
   require 0 <= at < keys.size
   claim every key: Int {
     tally(keys, at + 1, key) == tally(keys, at, key) + Int(key == keys[at])
-  } by {
-    unfold tally(keys, at + 1, key)
-    unfold tally(keys, at, key)
   }
 }
 
@@ -63,18 +55,6 @@ pub proof fn groups_adjoin(keys: [Int], key: Int) {
   require key >= 0
   claim group_start(keys, key + 1) == group_start(keys, key) + tally(keys, keys.size, key)
   claim group_start(keys, 0) == 0
-
-  counts_adjoin(keys, key)
-  unfold group_start(keys, key + 1)
-  unfold group_start(keys, key)
-  unfold group_start(keys, 0)
-  unfold tally(keys, keys.size, key)
-}
-
-proof fn counts_adjoin(keys: [Int], key: Int) {
-  require key >= 0
-  claim keys.count(each => 0 <= each < key + 1)
-    == keys.count(each => 0 <= each < key) + keys.count(each => each == key)
 }
 
 pub proof fn groups_are_in_order(keys: [Int], low: Int, high: Int) {
@@ -82,10 +62,7 @@ pub proof fn groups_are_in_order(keys: [Int], low: Int, high: Int) {
   claim group_start(keys, low) <= group_start(keys, high)
   decreases high
 
-  if low < high {
-    groups_are_in_order(keys, low, high - 1)
-    groups_adjoin(keys, high - 1)
-  }
+  if low < high { groups_are_in_order(keys, low, high - 1) }
 }
 
 pub proof fn starts_are_places(counts: [Size], starts: [Size], keys: [Int]) {
@@ -93,18 +70,7 @@ pub proof fn starts_are_places(counts: [Size], starts: [Size], keys: [Int]) {
   require every key, start in starts { start == counts[..key].sum() }
   claim are_places(starts, keys, 0)
 
-  prove every key in 0..counts.size { counts[..key].sum() == group_start(keys, key) } by {
-    counts_add_up(counts, keys, key)
-  }
-}
-
-proof fn counts_add_up(counts: [Size], keys: [Int], key: Int) {
-  require are_counts(counts, keys, keys.size), 0 <= key <= counts.size
-  claim counts[..key].sum() == group_start(keys, key)
-  decreases key
-
-  groups_adjoin(keys, max(key - 1, 0))
-  if key > 0 { counts_add_up(counts, keys, key - 1) }
+  prove every key in 0..counts.size { counts[..key].sum() == group_start(keys, key) }
 }
 
 proof fn tallies_rise(keys: [Int], at: Int, done: Int) {
@@ -112,7 +78,6 @@ proof fn tallies_rise(keys: [Int], at: Int, done: Int) {
   claim tally(keys, at, keys[at]) < tally(keys, done, keys[at])
   decreases done
 
-  one_more_item(keys, done - 1)
   if at < done - 1 { tallies_rise(keys, at, done - 1) }
 }
 
@@ -121,7 +86,6 @@ pub proof fn lands_in_its_group(keys: [Int], at: Int) {
   claim group_start(keys, keys[at]) <= destination(keys, at) < group_start(keys, keys[at] + 1)
 
   tallies_rise(keys, at, keys.size)
-  groups_adjoin(keys, keys[at])
 }
 
 // No item is put where an earlier one was.

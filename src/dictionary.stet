@@ -73,15 +73,7 @@ inline fn Dictionary.probe(self, from: Size, hash: u64) -> Size {
   }
 
   var slot = from
-  while (@slots[slot] ^ hash) > place_mask and @slots[slot] != 0 {
-    invariant every goal in 0..@slots.size {
-      if leads_to(@slots, from, goal) and (@slots[goal] ^ hash) <= place_mask {
-        leads_to(@slots, slot, goal)
-      }
-    }
-
-    slot = after(@slots, slot)
-  }
+  while (@slots[slot] ^ hash) > place_mask and @slots[slot] != 0 { slot = after(@slots, slot) }
 
   slot
 }
@@ -105,7 +97,6 @@ pub simd fn Dictionary.find(self, text: [u8], span: Span) -> Id {
   claim @has_found(text, span, result)
 
   var slot = @home(span.hash)
-  proof if span.is_phrase(text) { starts_at_home(self, text[span.start..span.end]) }
   loop {
     invariant if span.is_phrase(text) { @is_on_way(text[span.start..span.end], slot) }
 
@@ -141,7 +132,6 @@ pub simd fn Dictionary.find_all(self, text: [u8], spans: [Span], edit ids: [Id])
     for at, span in group {
       invariant every earlier in 0..first + at { @has_found(text, spans[earlier], ids[earlier]) }
 
-      prove @is_good_guess(text, span, places[at])
       if spans.get(first + group_size + at) is some(later) { @slots.prefetch(@home(later.hash)) }
       ids[first + at] = if places[at] == 0 {
         absent
@@ -186,16 +176,6 @@ pub fn Dictionary.add_all(edit self, text: [u8], spans: [Span]) -> List<Id> {
   var ids = List<Id>()
   for at, span in spans {
     invariant (old @phrases).is_prefix_of(@phrases) and ids.size == at
-    invariant every earlier in 0..at {
-      if spans[earlier].is_phrase(text) {
-        ids[earlier] < @size
-          and @phrases[ids[earlier]] == text[spans[earlier].start..spans[earlier].end]
-      }
-    }
-
-    invariant every id in old @size..@size {
-      any each in spans { each.spells(text, @phrases[id]) }
-    }
 
     if spans.get(at + 8) is some(later) { @slots.prefetch(@home(later.hash)) }
     known = @find(text, span)
@@ -221,14 +201,7 @@ fn Dictionary.add(edit self, text: [u8], span: Span) -> Id {
   spec (slots, phrases, places) = (@slots, @phrases, @places)
   @phrases = proof_only(@phrases + [phrase])
   @places = proof_only(@places + [place])
-  prove has_records(@records, @phrases, @places) by {
-    one_more_record(old @records, @records, phrases, places, phrase)
-  }
-
-  prove has_slots(@slots, @seed, @phrases, @places, id) by {
-    unfold has_slots(slots, @seed, phrases, places, id)
-    unfold has_slots(slots, @seed, @phrases, @places, id)
-  }
+  prove has_records(@records, @phrases, @places)
 
   slot = occupy(edit @slots, @seed, span.hash, place)
   proof one_more_slot(slots, @seed, @phrases, @places, id, slot)
@@ -288,7 +261,6 @@ fn Dictionary.grow(edit self) {
 
       proof record_of(@records, @phrases, @places, id)
       span = spelling.span(@records, start, start + @records[start..].find_or_end(0))
-      prove span.end == start + @phrases[id].size
       slots.prefetch(home_in(slots, @seed, span.hash))
       group.push(span)
       start = span.end + 1 + id_size

@@ -162,13 +162,9 @@ pub fn new(take catalog: Catalog) -> Index {
     all.ad_count().ceil_div(batch_size),
     batch => count(all, batch, buckets.size),
   )
-  prove are_batch_counts(all, counts, buckets.size)
   fill(edit buckets, all, counts, layout)
-  spec dealt = buckets
   buckets.parallel_each((number, edit bucket) => {
-    invariant buckets.size == dealt.size
     invariant every earlier in 0..number { is_finished(buckets[earlier], all, earlier, layout) }
-    invariant every later in number..buckets.size { identical(buckets[later], dealt[later]) }
 
     bucket.finish(all, counts, number, layout)
   })
@@ -193,7 +189,6 @@ fn count(all: Keywords, batch: Size, bucket_total: Size) -> Counts {
       and every bucket, count in counts { count == counting.tally(keys, at, bucket) }
     invariant every earlier in 0..at { keys[earlier] < bucket_total }
 
-    prove keys[at] == bucket_of(sketch)
     proof counting.one_more_item(keys, at)
     counts[bucket_of(sketch)] += 1
   }
@@ -222,19 +217,12 @@ fn fill(edit buckets: [Bucket], all: Keywords, counts: [Counts], layout: Layout)
   var hands = List.filled_by(batches_at_once, _ => Hand { entries: List<Size>.filled(largest, 0) })
   var first: Size = 0
   while first < counts.size {
-    invariant first <= counts.size
     invariant every number, bucket in buckets {
       has_batches(bucket, all, counts, number, layout, first)
     }
 
     hands.truncate(counts.size - first)
-    spec hand_count = hands.size
     hands.parallel_each((at, edit hand) => {
-      invariant hands.size == hand_count
-      invariant every earlier in 0..at {
-        hands[earlier].is_dealt(all, first + earlier, counts[first + earlier], layout)
-      }
-
       hand.deal(all, first + at, counts[first + at], layout)
     })
 
@@ -282,10 +270,6 @@ inline fn collect(
   }
 
   for at, hand in hands {
-    invariant every offset, bucket in buckets {
-      has_batches(bucket, _all, counts, first_bucket + offset, _layout, first + at)
-    }
-
     for offset in 0..buckets.size {
       invariant every each, bucket in buckets {
         has_batches(
@@ -360,8 +344,6 @@ inline fn ads_begun_in(all: Keywords, batch: Size, first: Size, size: Size) -> L
 
   var ads_begun = List.filled(size + 1, u16(0))
   for ad in batch * batch_size + 1..min((batch + 1) * batch_size, all.ad_count()) {
-    invariant ads_begun.size == size + 1
-      and begun_before(all, batch * batch_size + 1, ad, first) == 0
     invariant every at, begun in ads_begun {
       begun_before(all, batch * batch_size + 1, ad, first + at + 1)
         == begun_before(all, batch * batch_size + 1, ad, first + at) + begun
@@ -379,7 +361,6 @@ fn Bucket.finish(edit self, _all: Keywords, counts: [Counts], number: Size, layo
   claim is_finished(self, _all, number, layout)
 
   batch_counts = counts.map(it => it[number])
-  prove batch_counts == column(counts, number)
   @sort(batch_counts, layout)
   if not @check_order() { panic("a keyword's list is out of order") }
   proof bucket_is_finished(old self, self, _all, counts, number, layout)
@@ -390,10 +371,6 @@ fn Bucket.check_order(self) -> Bool {
   claim if result { @is_in_order() }
 
   for slot in 0..@starts.size - 1 {
-    invariant every earlier in 0..slot {
-      @entries.is_in_order(@starts.item(earlier), @starts.item(earlier + 1))
-    }
-
     if not @entries.check_order(@starts.at(slot), @starts.at(slot + 1)) { return false }
   }
 
@@ -439,7 +416,6 @@ fn Bucket.sort(edit self, batch_counts: [u32], layout: Layout) {
     }
   } by {
     prove 0 <= at < size
-    prove by_digit[destination(keys, at)] == widened(@entries.item(at), batch, layout)
     if is_one_sort {
       one_sort_groups_slots(sorted, ends, places, keys, at, @entries.item(at), batch, layout)
     }
@@ -477,9 +453,6 @@ inline fn sort_by_digit(
   }
 
   for at in 0..entries.size {
-    invariant are_counts(places, keys, at)
-      and every earlier in 0..at { 0 <= keys[earlier] < places.size }
-
     proof counting.one_more_item(keys, at)
     places[(entries.at(at) >> batch_bits) & digit_mask] += 1
   }
@@ -548,7 +521,6 @@ fn sort_by_slot(edit entries: List<u64>, slot_count: Size, width: packed.Width) 
   for at, entry in entries {
     invariant are_counts(places, keys, at)
 
-    proof counting.one_more_item(keys, at)
     places[Int(entry >> width)] += 1
   }
 
@@ -564,7 +536,6 @@ fn sort_by_slot(edit entries: List<u64>, slot_count: Size, width: packed.Width) 
     proof counting.one_more_item(keys, at)
     proof counting.takes_a_new_place(keys, at)
     edit place = places[Int(entry >> width)]
-    prove place == destination(keys, at)
     sorted[place] = entry
     place += 1
   }
@@ -573,7 +544,6 @@ fn sort_by_slot(edit entries: List<u64>, slot_count: Size, width: packed.Width) 
     counting.lands_in_its_group(keys, at)
     counting.groups_adjoin(keys, keys[at])
     counting.groups_adjoin(keys, max(keys[at] - 1, 0))
-    prove sorted[destination(keys, at)] == entry
   }
 
   entries = sorted

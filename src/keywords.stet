@@ -142,8 +142,6 @@ fn starts_of(counts: [u16]) -> Starts {
 
   prove every ad in 0..counts.size + 1 { starts.start_of(ad) == counts[..ad].sum() } by {
     prove 0 <= counts[ad - ad % 64..ad].sum() <= 63 * max_keywords_per_ad
-    prove counts[..ad].sum() == counts[..ad - ad % 64].sum() + counts[ad - ad % 64..ad].sum()
-    unfold starts.start_of(ad)
   }
 
   starts
@@ -270,8 +268,6 @@ fn Keywords.check_batch(self, batch: Size) -> Bool {
 
   var last_ads = [u16.max_value(); bucket_count]
   for ad in batch * batch_size..min((batch + 1) * batch_size, @ad_count()) {
-    invariant every earlier in batch * batch_size..ad { @has_no_repeat(earlier) }
-
     start = @start(ad)
     stamp = u16(ad % batch_size)
     for at in start..start + @count(ad) {

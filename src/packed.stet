@@ -149,8 +149,6 @@ pub inline fn Packed.check_order(self, start: Size, end: Size) -> Bool {
 
   var last: Size = 0
   for at in start..end {
-    invariant @is_in_order(start, at) and last == if at == start { 0 } else { @item(at - 1) }
-
     number = @at(at)
     if number < last { return false }
     last = number

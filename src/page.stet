@@ -66,9 +66,6 @@ pub fn new(vocabulary: Vocabulary, terms: Map<Text, PageWeight>) -> Page {
   var text = spelling.blank(), ids = List.filled(terms.size, absent)
   spans = spell(edit text, terms)
   vocabulary.keywords.find_all(text, spans, edit ids)
-  prove every at, term in terms.entry_list() {
-    vocabulary.keywords.gives(standard(term.key), ids[at])
-  }
 
   var page = Page { topics: topics_in(vocabulary, text, spans) }
   spec topics = page.topics
@@ -93,7 +90,6 @@ fn spell(edit text: List<u8>, terms: Map<Text, PageWeight>) -> List<Span> {
   spans.reserve_exact(terms.size)
   for position in 0..terms.size {
     invariant spans.size == position
-    invariant every at, span in spans { span.spells(text, standard(terms.entry_list()[at].key)) }
 
     spans.push(spelling.add(edit text, terms.key_at(position)))
   }
@@ -171,10 +167,7 @@ inline fn add_runs(
   word_starts.clear()
   var start = term.start
   while start <= term.end {
-    invariant term.start <= start <= term.end + 1
     invariant start == term.start or start > term.end or text[start - 1] == ' '
-    invariant (old runs).is_prefix_of(runs)
-    invariant every at in old runs.size..runs.size { is_run_of(text, term, runs[at]) }
     invariant if start <= term.end { are_word_starts(word_starts, text, term.start, start) }
     invariant every from in term.start..start {
       every to in from..start {
@@ -199,10 +192,6 @@ inline fn add_runs(
       prove is_run(words, first - term.start, end - term.start)
         and words[first - term.start..end - term.start] == text[first..end]
       runs.push(spelling.span(text, first, end))
-    }
-
-    prove every k in oldest..word_starts.size {
-      runs[before.size + k - oldest].spells(text, text[word_starts[k]..end])
     }
 
     start = end + 1
@@ -231,11 +220,6 @@ proof fn next_word(starts: [Size], text: [u8], first: Int, start: Size, end: Int
   }
 
   claim if text[end] == ' ' { are_word_starts(starts + [start], text, first, end + 1) }
-
-  prove space_count(text[start..end]) == 0
-  prove every from in starts {
-    space_count(text[from..end]) == space_count(text[from..start])
-  }
 }
 
 // Of two spellings of one phrase, only the heavier counts, or else the first.
@@ -308,9 +292,6 @@ pub fn Page.score(self, all: Keywords, ad: Size) -> Int {
   start = all.start(ad)
   var score = 0
   for at in start..start + all.count(ad) {
-    invariant Page.match_at.calls.size == at - start
-    invariant score == range_list(start, at).sum(earlier => @worth(all, earlier))
-
     if @match_at(all, at) is some(share) { score += share.points }
   }
 

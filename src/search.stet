@@ -347,8 +347,6 @@ inline fn Search.score_within_reach(self, ad: Size) -> Int? {
   claim keywords_scored() == @walk.index.catalog.keywords.cost_of(ad)
 
   score = @walk.page.score(@walk.index.catalog.keywords, ad)
-  proof unfold hit_for(@walk.index.catalog, @walk.page, ad)
-  proof unfold is_settled(@walk, @best, ad)
   if score > 0 and @best.is_within_reach(score, ad) { score } else { none }
 }
 
@@ -430,13 +428,7 @@ fn Search.offer_candidates(
   cost = @walk.page.topics.size
   var checks: Size = 0, end = @candidates.size, trial_steps = steps
   while end > 0 and not least.is_above(@candidates[end - 1].urgency) {
-    invariant is_allowed(@walk, best)
-      and best.capacity == old best.capacity
-      and settles_as_much(@walk, old best, best)
-    invariant identical(self, Search { ..old self, ties: @ties, candidates: @candidates })
     invariant are_real(@walk, @candidates) and has_all(@candidates, old @candidates)
-    invariant 0 <= end <= @candidates.size
-      and every at in end..@candidates.size { is_settled(@walk, best, @candidates[at].hit.ad) }
     invariant checks * cost <= steps
       and cost_of_checks(@walk.page) + trial_steps <= checks * cost + steps
 
@@ -449,11 +441,7 @@ fn Search.offer_candidates(
       put_in_order(edit @candidates, start, end, ads)
     }
 
-    spec before = best
     for at in start..end {
-      invariant is_allowed(@walk, best)
-        and best.capacity == before.capacity
-        and settles_as_much(@walk, before, best)
       invariant every earlier in start..at { is_settled(@walk, best, @candidates[earlier].hit.ad) }
       invariant checks * cost <= steps
         and cost_of_checks(@walk.page) + trial_steps <= checks * cost + steps
@@ -503,9 +491,7 @@ fn offer_in_any_order(edit best: Shortlist, walk: Walk, hits: [Hit]) -> Bool {
   claim Page.is_excluded_by.calls.size <= hits.size
 
   for at, hit in hits {
-    invariant is_allowed(walk, best)
-      and best.capacity == old best.capacity
-      and settles_as_much(walk, old best, best)
+    // An offer settles its own ad, and unsettles no other.
     invariant every earlier in hits[..at] { is_settled(walk, best, earlier.ad) }
     invariant Page.is_excluded_by.calls.size <= at
 

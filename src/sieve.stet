@@ -85,7 +85,6 @@ pub fn Sieve.read(edit self, walk: Walk, stretch: Stretch) {
     spec count_before = count
     spec before = @seen
     for depth in run.from.depth..run.to.depth {
-      invariant count <= @new.size and are_new(@new[..count], old @seen, @seen)
       invariant every ad: Size {
         is_marked(@seen, ad)
           == (is_marked(before, ad) or walk.is_between(run.term, run.from.depth, depth, ad))
@@ -144,11 +143,7 @@ pub fn Sieve.keyword_count(self, all: Keywords) -> Size {
   claim result == all.cost_of_all(@new_ads())
 
   var total: Size = 0
-  for at, ad in @new[..@new_count] {
-    invariant total == all.cost_of_all(@new[..at])
-
-    total += all.count(ad)
-  }
+  for ad in @new[..@new_count] { total += all.count(ad) }
 
   total
 }
@@ -261,8 +256,6 @@ proof fn sketch_is_a_ceiling(all: Keywords, page: Page, at: Int, grade_ceiling: 
   claim page.worth(all, at)
     <= page.bucket_weights[all.sketches[at] / grade_count] * grade_ceiling
     <= 1_000_000
-
-  prove page.weight_of(all.id_at(at)) <= page.bucket_weights[all.sketches[at] / grade_count]
 }
 
 spec fn is_place_of(all: Keywords, ad: Size, place: Place) -> Bool {

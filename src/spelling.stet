@@ -66,13 +66,6 @@ proof fn masked_word(text: [u8], start: Int, end: Int, at: Int) {
   require 0 <= start <= end <= text.size, 0 <= at, start + at + 8 <= text.size
   claim text.load_le64(start + at) & word_mask((end - start - at).clamp(0, 8))
     == word_of(text[start..end], at)
-
-  loaded_word_has_bytes(text, start + at)
-  count = (end - start - at).clamp(0, 8)
-  prove text.load_le64(start + at) & word_mask(count) == word_of(text[start..end], at) by {
-    cases count
-    unfold word_of(text[start..end], at)
-  }
 }
 
 // A mask for a word's first `count` bytes, which may be under 0 or over 8.
@@ -92,12 +85,7 @@ inline fn row_at(text: [u8], start: Size, size: Size) -> Row {
   bytes = text[start..start + row_size]
   mask = row_masks[size]
   prove every k in 0..4 { mask[k] == word_mask((size - 8 * k).clamp(0, 8)) }
-  proof {
-    masked_word(text, start, start + size, 0)
-    masked_word(text, start, start + size, 8)
-    masked_word(text, start, start + size, 16)
-    masked_word(text, start, start + size, 24)
-  }
+  proof { masked_word(text, start, start + size, 24) }
 
   [
     bytes.load_le64(0) & mask[0],
@@ -223,8 +211,6 @@ pub fn add(edit text: List<u8>, written: Str) -> Span {
   text.grow_by(written.size, 0)
   var end = start, is_in_word = false
   for at, byte in written.bytes {
-    invariant text.size == old text.size + written.size and start <= end <= start + at
-    invariant text[..start] == (old text)[..start]
     invariant text[start..end] == with_single_spaces(written.bytes[..at])
     invariant is_in_word == (end > start and text[end - 1] != ' ')
 

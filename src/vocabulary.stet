@@ -26,7 +26,6 @@ fn Vocabulary.find_all(self, kind: Kind, text: [u8], spans: [Span], edit ids: [I
 fn Vocabulary.add_all(edit self, kind: Kind, text: [u8], spans: [Span]) -> List<Id> {
   if kind is :keyword { return @keywords.add_all(text, spans) }
   for at, span in spans {
-    invariant @longest_topic >= old @longest_topic
     invariant every earlier in spans[..at] {
       earlier.start <= earlier.end <= text.size
         and spelling.space_count(text[earlier.start..earlier.end]) < @longest_topic

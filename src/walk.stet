@@ -199,7 +199,6 @@ pub fn Walk.whole(self) -> Stretch {
     range_list(0, @lists.size).map(term => Mark { depth: 0, ceiling: @points_at(term, 0) })
   var whole = empty_stretch(Urgency { points: 0, place: 1 }, @lists.size, proof_only(tops))
   for term, list in @lists {
-    invariant whole.starts == tops
     invariant every earlier in 0..term {
       whole.ends[earlier].ceiling == 0
         and @is_mark(earlier, tops[earlier])
@@ -272,10 +271,6 @@ inline fn Walk.mark_after(self, least: Urgency, run: Run) -> Mark {
     and if result.depth >= run.from.depth { @is_mark(run.term, result) }
 
   var high = least.last_place(run.from.ceiling, run.to.depth)
-  proof if high >= run.from.depth {
-    points_fall(self, run.term, run.from.depth, high)
-    points_fall(self, run.term, high, run.to.depth)
-  }
 
   if run.to.ceiling == run.from.ceiling { return Mark { ..run.from, depth: high } }
   deepest = @mark(run.term, high)
@@ -285,8 +280,6 @@ inline fn Walk.mark_after(self, least: Urgency, run: Run) -> Mark {
   if lightest < run.from.ceiling {
     var low = max(run.from.depth + 1, least.last_place(lightest, high))
     while low < high {
-      invariant high <= run.to.depth
-
       middle = (low + high) / 2
       is_late = least.is_above(@mark(run.term, middle).urgency())
       (low, high) = (if is_late { low } else { middle + 1 }, if is_late { middle } else { high })
@@ -325,8 +318,6 @@ pub fn Walk.first_sight(self, stretch: Stretch, ad: Size) -> Urgency {
   all = @index.catalog.keywords
   start = all.start(ad)
   for at in start..start + all.count(ad) {
-    invariant Page.match_at.calls.size == at - start
-
     share = @page.match_at(all, at) else continue
     run = stretch.runs.get(stretch.runs.partition_point(run => run.term < share.term)) else continue
     if run.term != share.term or not run.to.ceiling <= share.points <= run.from.ceiling { continue }

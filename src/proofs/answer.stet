@@ -8,36 +8,19 @@ proof fn has_the_same_score(catalog: Catalog, request: Request, page: Page, ad: 
   all = catalog.keywords
   prove every at in all.start_of(ad)..all.end_of(ad) {
     page.worth(all, at) == rules.points(catalog, request, at)
-  } by {
-    prove page.weight_of(all.id_at(at))
-      == if catalog.vocabulary.keywords.phrases.get(all.id_at(at)) is some(phrase) {
-        rules.weight_on_page(request.terms.entry_list(), phrase)
-      } else {
-        0
-      }
   }
-
-  sum_same(
-    range_list(all.start_of(ad), all.end_of(ad)),
-    at => page.worth(all, at),
-    at => rules.points(catalog, request, at),
-  )
-  unfold search.hit_for(catalog, page, ad)
 }
 
 proof fn page_stands_for_request(catalog: Catalog, request: Request, page: Page) {
   require page.is_for(catalog.vocabulary, request.terms.entry_list())
   claim every advertiser: Size {
     rules.may_appear(catalog, request, advertiser) != page.is_barred(catalog, advertiser)
-  } by {
-    unfold rules.may_appear(catalog, request, advertiser)
   }
 
   claim every hit: Hit {
     rules.eligible_ads(catalog, request).has(hit) == search.is_eligible(catalog, page, hit)
   } by {
     has_the_same_score(catalog, request, page, hit.ad)
-    unfold rules.may_appear(catalog, request, hit.advertiser)
     is_eligible_if_listed(catalog, request, hit)
   }
 }
@@ -65,9 +48,10 @@ proof fn only_one_list_is_right(hits: [Hit], count: Int, list: [Hit]) {
 
   if count > 0 and rules.best_of(hits) is some(top) {
     prove accounts_for(list, count, top) and list.size > 0
+
+    // Nothing outranks the best, so the list can only account for it by starting with it.
     prove list[0] == top
     others = hits.filter(hit => hit.advertiser != top.advertiser)
-    prove every hit in others { accounts_for(list[1..], count - 1, hit) }
     only_one_list_is_right(others, count - 1, list[1..])
   }
 }

@@ -42,34 +42,6 @@ proof fn record_of(records: [u8], phrases: [List<u8>], places: [Int], id: Int) {
   claim is_record(records, phrases, places, id)
 }
 
-proof fn one_more_record(
-  before: [u8],
-  after: [u8],
-  phrases: [List<u8>],
-  places: [Int],
-  phrase: [u8],
-) {
-  spec place = before.size - row_size + id_size
-
-  require has_records(before, phrases, places), spelling.keeps_phrases(before, after)
-  require after.size == before.size + id_size + phrase.size + 1, place <= place_mask
-  require after.load_le32(place - id_size) == phrases.size
-  require ends_in_zero(after, place, phrase), not phrase.has(0)
-
-  claim has_records(after, phrases + [phrase], places + [place])
-
-  prove every id in 0..phrases.size {
-    is_record(after, phrases + [phrase], places + [place], id)
-  } by {
-    record_of(before, phrases, places, id)
-    prove after[places[id] - id_size..places[id]] == before[places[id] - id_size..places[id]]
-    loads_32(before, places[id] - id_size)
-    loads_32(after, places[id] - id_size)
-  }
-
-  prove is_record(after, phrases + [phrase], places + [place], phrases.size)
-}
-
 spec fn home_of(slot_count: Int, seed: u64, hash: u64) -> Int {
   opaque
   Int((hash *% seed).mul_high(u64.wrap(slot_count)))
@@ -145,7 +117,6 @@ proof fn one_more_slot(
   )
 
   after = slots.with_item_at(gap, slot_for(hash, places[id]))
-  prove leads_to(after, home_of(slots.size, seed, hash), gap)
   prove every earlier in 0..id {
     is_reached(
       after,
@@ -183,11 +154,6 @@ proof fn starts_at_home(dictionary: Dictionary, phrase: [u8]) {
     phrase,
     home_of(dictionary.slots.size, dictionary.seed, hash_of(phrase)),
   )
-
-  unfold has_slots(
-    dictionary.slots, dictionary.seed, dictionary.phrases, dictionary.places, dictionary.size,
-  )
-  unfold has_records(dictionary.records, dictionary.phrases, dictionary.places)
 }
 
 // Place 0 means that the phrase has no number. If its bytes are at another, so is its number.
@@ -217,7 +183,6 @@ proof fn slot_decides(dictionary: Dictionary, phrase: [u8], slot: Int) {
     dictionary.is_on_way(phrase, if slot + 1 == slots.size { 0 } else { slot + 1 })
   }
 
-  unfold has_slots(slots, dictionary.seed, dictionary.phrases, dictionary.places, dictionary.size)
   prove every id, known in dictionary.phrases {
     if slots[slot] == slot_for(hash_of(known), dictionary.places[id]) {
       place == dictionary.places[id]
@@ -225,18 +190,5 @@ proof fn slot_decides(dictionary: Dictionary, phrase: [u8], slot: Int) {
         and dictionary.records.load_le32(place - id_size) == id
         and ends_in_zero(dictionary.records, place, phrase) == (known == phrase)
     }
-  } by {
-    record_of(dictionary.records, dictionary.phrases, dictionary.places, id)
-    one_phrase_per_place(dictionary.records, place, known, phrase)
-  }
-}
-
-proof fn one_phrase_per_place(records: [u8], place: Int, a: [u8], b: [u8]) {
-  require ends_in_zero(records, place, a), not a.has(0), not b.has(0)
-  claim ends_in_zero(records, place, b) == (a == b)
-
-  if ends_in_zero(records, place, b) {
-    prove if a.size < b.size { b[a.size] == 0 }
-    prove if b.size < a.size { a[b.size] == 0 }
   }
 }

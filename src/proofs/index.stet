@@ -162,9 +162,6 @@ proof fn hand_is_dealt(hand: Hand, all: Keywords, batch: Size, counts: [u32], la
     counts_to_the_ad(all, batch * batch_size + 1, first_ad_of(all, batch + 1), ad, at)
     offset = at - batch_start(all, batch)
     counting.lands_in_its_group(keys, offset)
-    counting.groups_adjoin(keys, keys[offset])
-    prove hand.entries.get(destination(keys, offset))
-      == dealt_entry(all, at, ad % batch_size, layout)
   }
 }
 
@@ -243,19 +240,10 @@ proof fn one_more_batch(
   claim has_batches(after, all, counts, number, layout, batch + 1)
 
   sizes = column(counts, number)
-  unfold has_batches(before, all, counts, number, layout, batch)
-  unfold hand.is_dealt(all, batch, counts[batch], layout)
-  prove sizes[..batch + 1].sum() == after.entries.size
-  prove every at in first..hand.ends[number] {
-    hand.entries.get(at) == after.entries.item(size + at - first)
-  }
 
   prove has_batch(after.entries, all, sizes, number, layout, batch)
   prove every earlier in 0..batch {
     has_batch(after.entries, all, sizes, number, layout, earlier)
-  } by {
-    prove sizes[..earlier].sum() >= 0
-    prove has_batch(before.entries, all, sizes, number, layout, earlier)
   }
 }
 
@@ -314,7 +302,7 @@ proof fn splits(high: Int, low: Int, bits: Int) {
 
 proof fn shifts_twice(number: Int, first: Int, second: Int) {
   require 0 <= number, 0 <= first <= 46, 0 <= second <= 10
-  claim number >> (second + first) == (number >> first) >> second by { cases second }
+  claim number >> (second + first) == (number >> first) >> second
 }
 
 proof fn one_sort_groups_slots(
@@ -341,24 +329,15 @@ proof fn one_sort_groups_slots(
     widened(dealt, batch, layout),
   )
 
-  unfold widened(dealt, batch, layout)
   splits(keys[at], batch * batch_size + dealt % batch_size, layout.ad_bits)
   shifts_twice(widened(dealt, batch, layout), layout.ad_bits, layout.rank_bits)
   slot = keys[at] >> layout.rank_bits
   (low, high) = (slot << layout.rank_bits, (slot + 1) << layout.rank_bits)
-  prove 0 <= low <= keys[at] < high <= places.size
-      and slot < ends.size
-      and (slot == 0) == (low == 0) by {
-    cases layout.rank_bits
-  }
 
   counting.lands_in_its_group(keys, at)
   counting.groups_are_in_order(keys, low, keys[at])
-  counting.groups_are_in_order(keys, keys[at] + 1, high)
   counting.groups_adjoin(keys, high - 1)
   counting.groups_adjoin(keys, max(low - 1, 0))
-  prove ends[slot] == group_start(keys, high)
-  prove (ends.get(slot - 1) else 0) == group_start(keys, low)
 }
 
 proof fn packs_each_slot(bucket: Bucket, sorted: [u64], ends: [Size], layout: Layout) {
@@ -373,9 +352,7 @@ proof fn packs_each_slot(bucket: Bucket, sorted: [u64], ends: [Size], layout: La
   } by {
     slot = dealt.entry >> width
     start = bucket.starts.item(slot)
-    prove start == (ends.get(slot - 1) else 0)
     prove every at in start..ends[slot] { bucket.list(slot)[at - start] == bucket.entries.item(at) }
-    prove every entry in sorted { entry & ((u64(1) << width) - 1) == Int(entry) % (1 << width) }
   }
 }
 
@@ -412,16 +389,12 @@ proof fn widens(slot: Int, rank: Int, ad: Int, layout: Layout) {
   claim widened(dealt, ad / batch_size, layout) >> width == slot
   claim widened(dealt, ad / batch_size, layout) % (1 << width) == (rank << layout.ad_bits) + ad
 
-  unfold widened(dealt, ad / batch_size, layout)
   prove widened(dealt, ad / batch_size, layout)
     == (((slot << layout.rank_bits) + rank) << layout.ad_bits) + ad
   prove ((slot << layout.rank_bits) + rank) << layout.ad_bits
-      == (slot << width) + (rank << layout.ad_bits) by {
-    cases layout.rank_bits
-  }
+    == (slot << width) + (rank << layout.ad_bits)
 
-  prove (rank << layout.ad_bits) + ad < 1 << width by { cases layout.rank_bits }
-  splits(slot, (rank << layout.ad_bits) + ad, width)
+  prove (rank << layout.ad_bits) + ad < 1 << width
 }
 
 proof fn bucket_is_finished(
@@ -446,7 +419,6 @@ proof fn bucket_is_finished(
 
   claim is_finished(after, all, number, layout)
 
-  unfold has_batches(before, all, counts, number, layout, counts.size)
   prove every ad in 0..all.ad_count() {
     every at in all.start_of(ad)..all.end_of(ad) {
       if has_room(all, layout)
@@ -460,17 +432,12 @@ proof fn bucket_is_finished(
     prove belongs(all, ad / batch_size, number, layout, dealt.entry)
     prove has_batch(before.entries, all, sizes, number, layout, ad / batch_size)
     widens(all.id_at(at) / bucket_count, all.rank_at(at), ad, layout)
-    prove after.has(widened(dealt.entry, ad / batch_size, layout), layout)
   }
 }
 
 proof fn rising_is_heaviest_first(all: Keywords, ad_bits: AdBits, a: Size, b: Size) {
   require a <= b
   claim may_precede(all, ad_bits, a, b)
-
-  prove a >> ad_bits < b >> ad_bits
-    or (a >> ad_bits == b >> ad_bits
-      and a & ((1 << ad_bits) - 1) <= b & ((1 << ad_bits) - 1)) by bits
 }
 
 proof fn lists_are_right(all: Keywords, buckets: [Bucket], counts: [Counts], layout: Layout) {

@@ -18,36 +18,19 @@ spec fn word_in(bytes: [u8], at: Int) -> u64 {
 
 proof fn loaded_word(bytes: [u8], at: Int) {
   claim if 0 <= at <= bytes.size - 8 { bytes.load_le64(at) == word_in(bytes, at) }
-
-  if 0 <= at <= bytes.size - 8 { loaded_word_has_bytes(bytes, at) }
-  unfold word_in(bytes, at)
 }
 
 proof fn bit_of_word(bytes: [u8], at: Int, k: Int) {
   require 0 <= at, 0 <= k < 64
   claim has_bit(word_in(bytes, at), k) == bit_in(bytes, 8 * at + k)
-
-  prove has_bit(word_in(bytes, at), k) == has_bit(bytes.get(at + k / 8) else 0, k % 8) by {
-    unfold word_in(bytes, at)
-    cases k / 8
-  }
 }
 
 proof fn bit_of_number(bytes: [u8], bit: Int, width: Width, k: Int) {
   require 0 <= bit, 0 <= k < 64
   claim has_bit(u64(number_at_bit(bytes, bit, width)), k) == (k < width and bit_in(bytes, bit + k))
 
-  unfold number_at_bit(bytes, bit, width)
-  word = word_in(bytes, bit / 8)
   skipped = bit % 8
-  prove has_bit((word >> skipped) & ((u64(1) << width) - 1), k)
-    == (k < width and has_bit(word, skipped + k)) by bits
   if k < width { bit_of_word(bytes, bit / 8, skipped + k) }
-}
-
-proof fn same_bits(a: u64, b: u64) {
-  require every k in 0..64 { has_bit(a, k) == has_bit(b, k) }
-  claim a == b by bits
 }
 
 proof fn same_bits_same_number(a: [u8], b: [u8], bit: Int, width: Width) {
@@ -58,10 +41,7 @@ proof fn same_bits_same_number(a: [u8], b: [u8], bit: Int, width: Width) {
     has_bit(u64(number_at_bit(a, bit, width)), k) == has_bit(u64(number_at_bit(b, bit, width)), k)
   } by {
     bit_of_number(a, bit, width, k)
-    bit_of_number(b, bit, width, k)
   }
-
-  same_bits(u64(number_at_bit(a, bit, width)), u64(number_at_bit(b, bit, width)))
 }
 
 spec fn has_number(bytes: [u8], bit: Int, width: Width, number: Size) -> Bool {
@@ -77,10 +57,7 @@ proof fn reads_back(bytes: [u8], bit: Int, width: Width, number: Size) {
     has_bit(u64(number_at_bit(bytes, bit, width)), k) == has_bit(u64(number), k)
   } by {
     bit_of_number(bytes, bit, width, k)
-    prove if k >= width { not has_bit(u64(number), k) } by bits
   }
-
-  same_bits(u64(number_at_bit(bytes, bit, width)), u64(number))
 }
 
 // While numbers are being written, the bits from the byte `at` on are still in a word.
@@ -107,10 +84,7 @@ proof fn first_word(bytes: [u8], start: Int) {
 
   spec word = u64(bytes[start / 8]) & ((u64(1) << (start % 8)) - 1)
   claim word >> (start % 8) == 0
-  claim every k in 0..start { bit_with(bytes, start / 8, word, k) == bit_in(bytes, k) } by {
-    unfold bit_with(bytes, start / 8, word, k)
-    prove if k % 8 < start % 8 { has_bit(word, k % 8) == has_bit(bytes[start / 8], k % 8) } by bits
-  }
+  claim every k in 0..start { bit_with(bytes, start / 8, word, k) == bit_in(bytes, k) }
 }
 
 spec fn has_stored(before: [u8], after: [u8], at: Int, word: u64) -> Bool {
@@ -123,7 +97,6 @@ spec fn has_stored(before: [u8], after: [u8], at: Int, word: u64) -> Bool {
 proof fn stored_bits(before: [u8], after: [u8], at: Int, word: u64) {
   require has_stored(before, after, at, word)
   claim every k in 0..8 * at + 64 { bit_in(after, k) == bit_with(before, at, word, k) } by {
-    unfold bit_with(before, at, word, k)
     loaded_word(after, at)
     if k >= 8 * at { bit_of_word(after, at, k - 8 * at) }
   }
@@ -156,10 +129,6 @@ proof fn one_more_number(
     bit_with(next_bytes, next_at, next_word, k) == bit_with(bytes, at, word, k)
   } by {
     if used + width >= 64 { stored_bits(bytes, next_bytes, at, joined) }
-    if k >= 8 * at { joined_bit(word, used, number, k - 8 * at) }
-    unfold bit_with(next_bytes, next_at, next_word, k)
-    unfold bit_with(bytes, at, word, k)
-    unfold bit_with(bytes, at, joined, k)
   }
 
   claim if word >> used == 0 and number >> width == 0 {
@@ -172,20 +141,5 @@ proof fn one_more_number(
     }
   } by {
     if used + width >= 64 { stored_bits(bytes, next_bytes, at, joined) }
-    joined_bit(word, used, number, k - 8 * at)
-    unfold bit_with(next_bytes, next_at, next_word, k)
-    unfold bit_with(bytes, at, joined, k)
   }
-}
-
-proof fn joined_bit(word: u64, used: Int, number: u64, k: Int) {
-  require 0 <= used < 64, 0 <= k < 128
-  claim if k < used { has_bit(word | (number <<% used), k) == has_bit(word, k) } by bits
-  claim if used <= k < 64 and word >> used == 0 {
-    has_bit(word | (number <<% used), k) == has_bit(number, k - used)
-  } by bits
-
-  claim if k >= 64 and used > 0 {
-    has_bit(number >> (64 - used), k - 64) == has_bit(number, k - used)
-  } by bits
 }

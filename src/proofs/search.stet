@@ -156,11 +156,7 @@ proof fn starts_out_sound(search: Search, whole: Stretch) {
   require every ad: Size { not search.sieve.is_seen(ad) }
   claim search.is_sound() and search.cost_ahead() == 0
 
-  unfold search.walk.cost_by(whole.starts)
-
-  prove every ad: Size { not search.walk.has_come_up(whole.starts, ad) } by {
-    unfold search.walk.has_come_up(whole.starts, ad)
-  }
+  prove every ad: Size { not search.walk.has_come_up(whole.starts, ad) }
 }
 
 spec fn lowest_score_of(best: Shortlist) -> Int { best.hits.get(best.capacity - 1)?.score else 0 }
@@ -168,25 +164,6 @@ spec fn lowest_score_of(best: Shortlist) -> Int { best.hits.get(best.capacity - 
 proof fn low_score_is_settled(walk: Walk, best: Shortlist, ad: Size) {
   require walk.page.relevance(walk.index.catalog.keywords, ad) < max(lowest_score_of(best), 1)
   claim is_settled(walk, best, ad)
-
-  unfold is_settled(walk, best, ad)
-  unfold hit_for(walk.index.catalog, walk.page, ad)
-}
-
-proof fn settled_is_complete(search: Search) {
-  require every ad in 0..search.walk.index.catalog.keywords.ad_count() {
-    is_settled(search.walk, search.best, ad)
-  }
-
-  claim search.is_complete()
-
-  prove every hit: Hit {
-    if is_eligible(search.walk.index.catalog, search.walk.page, hit) {
-      accounts_for(search.best.hits, search.best.capacity, hit)
-    }
-  } by {
-    unfold is_settled(search.walk, search.best, hit.ad)
-  }
 }
 
 proof fn ends_under_the_list(search: Search) {
@@ -198,11 +175,8 @@ proof fn ends_under_the_list(search: Search) {
   } by {
     if not search.walk.has_come_up(search.marks, ad) {
       walks.is_under_ceiling(search.walk, search.marks, ad)
-      low_score_is_settled(search.walk, search.best, ad)
     }
   }
-
-  settled_is_complete(search)
 }
 
 // Even with the ceiling's score, the next ad on this term's list would lose to all that are held.
@@ -226,11 +200,8 @@ proof fn ends_in_a_tie(search: Search, term: Int, next: Size) {
       walks.is_under_ceiling(search.walk, search.marks, ad)
       if ad < next { walks.is_below_ceiling(search.walk, search.marks, ad, term) }
       unfold is_settled(search.walk, search.best, ad)
-      unfold hit_for(search.walk.index.catalog, search.walk.page, ad)
     }
   }
-
-  settled_is_complete(search)
 }
 
 spec fn cost_of_hits(walk: Walk, hits: [Hit]) -> Int {

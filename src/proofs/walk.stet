@@ -1,18 +1,6 @@
 // Why no ad that hasn't come up can score more than the ceiling.
 part of walk
 
-proof fn points_fall(walk: Walk, term: Int, earlier: Int, later: Int) {
-  require 0 <= earlier <= later
-  claim walk.points_at(term, later) <= walk.points_at(term, earlier)
-
-  unfold walk.points_at(term, later)
-  unfold walk.points_at(term, earlier)
-  if earlier < later < walk.list_of(term).size {
-    prove walk.index.weight_in(walk.list_of(term)[later])
-      <= walk.index.weight_in(walk.list_of(term)[earlier])
-  }
-}
-
 pub proof fn shortens_a_run(
   before: [Run],
   run: Run,
@@ -27,15 +15,6 @@ pub proof fn shortens_a_run(
   spec left = if middle == run.to { before } else { before + [Run { ..run, from: middle }] }
   claim run.term < starts.size
     and are_runs_between(left + after, starts.with_item_at(run.term, middle), ends)
-
-  all = before + [run] + after
-  prove all[before.size] == run
-  prove left + after
-    == if middle == run.to {
-      all.without(before.size)
-    } else {
-      all.with_item_at(before.size, Run { ..run, from: middle })
-    }
 }
 
 // The ads that have come up by the end of a stretch are the earlier ones and those in its runs.
@@ -44,9 +23,6 @@ pub proof fn passes_its_runs(walk: Walk, stretch: Stretch) {
     walk.has_come_up(stretch.ends, ad)
       == (walk.has_come_up(stretch.starts, ad)
         or any run in stretch.runs { walk.is_between(run.term, run.from.depth, run.to.depth, ad) })
-  } by {
-    unfold walk.has_come_up(stretch.ends, ad)
-    unfold walk.has_come_up(stretch.starts, ad)
   }
 }
 
@@ -57,10 +33,6 @@ pub proof fn passes_one_entry(walk: Walk, marks: [Mark], term: Int, next: Mark) 
   claim every ad: Size {
     walk.has_come_up(marks.with_item_at(term, next), ad)
       == (walk.has_come_up(marks, ad) or ad == walk.index.ad_in(walk.list_of(term)[next.depth - 1]))
-  } by {
-    unfold walk.has_come_up(marks.with_item_at(term, next), ad)
-    unfold walk.has_come_up(marks, ad)
-    prove marks.with_item_at(term, next)[term] == next
   }
 }
 
@@ -68,9 +40,6 @@ pub proof fn stays_come_up(walk: Walk, earlier: [Mark], later: [Mark]) {
   require is_no_later(earlier, later)
   claim every ad: Size {
     if walk.has_come_up(earlier, ad) { walk.has_come_up(later, ad) }
-  } by {
-    unfold walk.has_come_up(earlier, ad)
-    unfold walk.has_come_up(later, ad)
   }
 }
 
@@ -182,11 +151,7 @@ pub proof fn runs_add_up(runs: [Run], starts: [Mark], ends: [Mark]) {
 
   if runs.last() is some(last) {
     others = runs[..runs.size - 1]
-    prove runs == others + [last] + []
-    shortens_a_run(others, last, [], starts, ends, last.to)
     runs_add_up(others, starts.with_item_at(last.term, last.to), ends)
-  } else {
-    prove starts == ends
   }
 }
 
@@ -199,7 +164,6 @@ proof fn cost_of_members(all: Keywords, ads: [Size]) {
   if ads.last() is some(last) {
     others = ads[..ads.size - 1]
     cost_of_members(all, others)
-    prove not others.has(last) and every ad: Size { ads.has(ad) == (others.has(ad) or ad == last) }
     if last < all.ad_count() {
       sum_differs_at(
         range_list(0, all.ad_count()),
@@ -222,16 +186,12 @@ pub proof fn cost_rises_by(walk: Walk, earlier: [Mark], later: [Mark], ads: [Siz
 
   stays_come_up(walk, earlier, later)
   cost_of_members(walk.index.catalog.keywords, ads)
-  unfold walk.cost_by(later)
-  unfold walk.cost_by(earlier)
 }
 
 pub proof fn cost_never_falls(walk: Walk, earlier: [Mark], later: [Mark]) {
   claim if is_no_later(earlier, later) { walk.cost_by(earlier) <= walk.cost_by(later) }
 
   if is_no_later(earlier, later) { stays_come_up(walk, earlier, later) }
-  unfold walk.cost_by(later)
-  unfold walk.cost_by(earlier)
 }
 
 pub proof fn later_is_deeper(earlier: [Mark], later: [Mark]) {
