@@ -14,7 +14,7 @@ SPEC.md is a brief, so these were decided without the owner.
 2. My ad never appears on a page that has a phrase I excluded, even in a hurried reply.
 3. No advertiser appears twice in one list.
 4. Every score is the ad's real score, even in a hurried reply, and the terms shown add up to it.
-5. A search never takes more steps than it was allowed, and never scores an ad that its remaining steps don't cover. It may go over an entry of the index more than once to find where it has to stop, and that's one step.
+5. A search never takes more steps than it was allowed, and never scores an ad that its remaining steps don't cover. It may go over an entry of the index more than once to find where it has to stop, and that's one step. It may try a stretch's exclusions more than once too, but starts no round of checks that its remaining steps don't cover.
 6. A reply depends on the request and the catalog alone, and on nothing about the reader.
 
 ## Other rules
@@ -24,5 +24,6 @@ SPEC.md is a brief, so these were decided without the owner.
 - One bad line in the catalog stops the server from starting, with exit code 1 and the line's number. So does an unknown field, an advertiser that's listed twice, or an ad's id that's used twice by one advertiser.
 - An ad's terms are listed with the most points first, and spelled as the request spelled them.
 - A datagram gets no reply if it doesn't begin as a JSON object does, or if it begins as a reply does.
+- A request's wait is counted from when the server takes it from its socket. Under a flood of slow requests, a reply can come later than `--max-wait` by about the time that one core takes for sixteen of them.
 - Requests and their senders aren't logged or saved.
 - SIGTERM stops the server at once, and requests that are still waiting get no reply.

@@ -68,26 +68,34 @@ Single requests, on another million ads that prune less well, from test/large.py
 The catalog is read on every core. A request runs on one, and so do all the requests from one socket, so send from several.
 
 ## What's proved, and what's tested
-There are two versions of the catalog, the index and the search. The server runs the fast one. The plain one, in src/plain, is only for tests to compare it with.
+The proofs are of the code that the server runs. They start from the catalog as it was loaded and the request as it was read, and end at the reply that's handed to the JSON writer. src/rules.stet states the first four with no index or search in them.
 
-Proved of the server's, for every catalog and request that gets an answer:
-- The steps that a search counts never pass the request's allowance, or the server's.
-- A search's list is in order, is no longer than was asked for, and has no advertiser's number twice.
-- An ad is listed only if its advertiser passed the check against the page's excluded phrases. Finding the ad's advertiser and those phrases, and the lookup that the check makes, are only tested.
+Proved, for every request that gets a list:
+- A reply marked complete is the list that scoring every ad gives, ties included.
+- No reply, however hurried, lists an advertiser whose excluded phrase stands in one of the request's terms.
+- No reply names an advertiser twice.
+- Every list is in order and no longer than was asked for. Each ad has its own advertiser, id and real score, and the terms shown are the request's, with their real points, and add up to that score.
+- The steps that a reply reports never pass the request's allowance, or the server's. It's marked as the best so far only if the steps left are fewer than one move can take, which is to read an entry, score the largest ad, or check an advertiser.
+- A reply has its request's id, and goes to that request's sender.
+
+Proved of the work that a search really does, whatever it reports:
+- It scores no ad that its remaining steps don't cover. In all, it puts a ceiling on no more keywords than its allowance, and makes at most three times as many exact lookups. Finding the listed ads' terms is extra.
+- Each try at a stretch of the index takes in one entry, or no more than there are steps left. Its checks of exclusions cost at most three times the steps left.
+- The number of tries isn't proved, and nor is the work of splitting stretches and putting ties in order. So there's no proof of how long a search takes, or that it ends.
 
 The compiler also checks that a reply is worked out from the request, the catalog and the allowance alone.
 
-Proved of the plain version, and only tested of the server's:
-- A search that ends as complete has found the one list that scoring every ad would give, ties included.
-- No reply, however hurried, lists an advertiser whose excluded phrase stands in one of the request's terms.
-- No reply names an advertiser twice.
-- Every ad that a search finds has its real score, and the points that explain a score add up to it.
+The proofs rely on these, which are checked as the server starts, and stop it if they fail:
+- Each list of the index is in order. That it has every ad with its keyword is proved.
+- No ad has a keyword twice or has too many, and the advertisers and each one's exclusions are in order.
+- Each new phrase comes with its right hash.
 
-Only tested, mostly against the plain version and a separate model that scores every ad:
-- That the server's replies are the plain version's, byte for byte, at any allowance, and that it refuses the same catalogs in the same words.
-- Reading the catalog and the request, splitting text into words, and pairing a page's terms with keywords.
-- Copying a search's ads, scores, terms and status into the reply, and writing that as JSON that fits in a datagram.
+Only tested, mostly against a separate model that scores every ad, and against the simple version in src/plain, which has proofs of its own:
+- That the loaded catalog is what the file says, and that bad files are refused.
+- Reading a request, and splitting text into words. The proofs compare phrases as that leaves them.
+- That an ad's terms come with the most points first, and that the reply is JSON that fits in a datagram.
+- The exact count of steps, and which ads a hurried list has. Replies are the simple version's, byte for byte, at any allowance.
 - That searches finish, and that they skip hopeless ads.
-- Whom the server answers, what it drops under overload, and how it starts and stops.
+- Whom the server answers, what it drops under overload, how late its replies are under a flood from 200 callers, and how it starts and stops.
 
-Indexes and sums that aren't proved safe are checked at run time, and so is the rule that an ad that's on a list isn't offered to it again. One that failed in a search would end only that request.
+Indexes and sums that aren't proved safe are checked at run time. One that failed in a search would end only that request, which would get no reply.
