@@ -35,6 +35,18 @@ fn answer(index: Index, max_allowance: Size, request: Request) -> Reply {
     and listing.steps <= max_allowance
     and (if request.allowance is some(asked) { listing.steps <= asked })
 
+  // The one search gets the whole allowance, and a reply is only hurried if that ran out.
+  spec allowed = min(request.allowance else max_allowance, max_allowance)
+  claim search.best_ads.calls.size <= 1
+  claim before search.best_ads(_, _, _, given) { given == allowed }
+  claim if result is :best_so_far(listing) {
+    search.is_too_few(
+      index.catalog,
+      pages.new(index.catalog.vocabulary, request.terms),
+      allowed - listing.steps,
+    )
+  }
+
   page = pages.new(index.catalog.vocabulary, request.terms)
   allowance = min(request.allowance else max_allowance, max_allowance)
   outcome = search.best_ads(index, page, request.count, allowance)

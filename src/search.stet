@@ -82,7 +82,8 @@ pub spec fn misses_nothing(catalog: Catalog, page: Page, count: Int, hits: [Hit]
   }
 }
 
-spec fn is_too_few(catalog: Catalog, page: Page, steps: Int) -> Bool {
+// No move costs more: to read an entry, to score an ad, or to check an advertiser.
+pub spec fn is_too_few(catalog: Catalog, page: Page, steps: Int) -> Bool {
   steps < 1 or steps < catalog.keywords.most_per_ad or steps < page.topics.size
 }
 
