@@ -31,14 +31,4 @@ proof fn masked_word(text: [u8], start: Int, end: Int, at: Int) {
   require 0 <= start <= end <= text.size, 0 <= at, start + at + 8 <= text.size
   claim text.load_le64(start + at) & word_mask((end - start - at).clamp(0, 8))
     == word_of(text[start..end], at)
-
-  // Without these steps, the search takes a minute.
-  proof {
-    loaded_word_has_bytes(text, start + at)
-    count = (end - start - at).clamp(0, 8)
-    prove text.load_le64(start + at) & word_mask(count) == word_of(text[start..end], at) by {
-      cases count
-      unfold word_of(text[start..end], at)
-    }
-  }
 }
