@@ -180,6 +180,8 @@ test is_left_off {
   "ｐｌａｎｅ", ["plane"]                          => true
   "straße", ["STRASSE"]                            => true
   "事故", ["交通事故現場"]                         => true
+  "タクシー", ["タクシー3台が衝突"]                => true
+  "SNS", ["ユーザーSNS"]                           => true
   "tea", []                                        => true
   "plane crash", ["plane", "crash"]                => false
   "plane crash", ["crash plane", "plane to crash"] => false
