@@ -21,3 +21,23 @@ test "a phrase has the same words inside a longer text" (before: Text, inside: T
   expect words_of("{before} {inside} {after}")
     == words_of(before) + words_of(inside) + words_of(after)
 }
+
+// The characters that have one of Unicode's properties.
+fn having(property: Str) -> Set<Char> {
+  ranges = unicode.property_ranges(property) else panic("an unknown property")
+  var found = Set<Char>()
+  for range in ranges.chunks(2) {
+    for code in range[0]..=range[1] { found.add(Char.of(u32(code)) else panic("a surrogate")) }
+  }
+
+  found
+}
+
+// "scx" has a script's own characters, and those that it shares with others.
+test "nothing that's written without spaces is joined to the word beside it" {
+  script = each("Han", "Hiragana", "Katakana", "Thai", "Lao", "Khmer", "Myanmar")
+  for c in having("scx={script}").difference(having("scx=Latin")) {
+    words = words_of("7{c}x")
+    expect (c, words.first(), words.last()) == (c, "7", "x")
+  }
+}
