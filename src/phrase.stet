@@ -45,6 +45,9 @@ fn is_word_part(c: Char) -> Bool {
 // These scripts put no spaces between words. With each character as a word, an excluded phrase is
 // still found inside a longer run.
 fn is_word_by_itself(c: Char) -> Bool {
-  c > '\u{7f}'
-    and unicode.script(c) is :han | :hiragana | :katakana | :thai | :lao | :khmer | :myanmar
+  if c <= '\u{7f}' { return false }
+
+  // The range has the signs that Han and the kana share, such as ー, which are in no one script.
+  c is '\u{3000}'..='\u{30ff}'
+    or unicode.script(c) is :han | :hiragana | :katakana | :thai | :lao | :khmer | :myanmar
 }

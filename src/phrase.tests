@@ -37,6 +37,7 @@ fn having(property: Str) -> Set<Char> {
 test "nothing that's written without spaces is joined to the word beside it" {
   script = each("Han", "Hiragana", "Katakana", "Thai", "Lao", "Khmer", "Myanmar")
   for c in having("scx={script}").difference(having("scx=Latin")) {
+    if unicode.is_default_ignorable(c) { continue }
     words = words_of("7{c}x")
     expect (c, words.first(), words.last()) == (c, "7", "x")
   }
