@@ -182,6 +182,8 @@ test is_left_off {
   "事故", ["交通事故現場"]                         => true
   "タクシー", ["タクシー3台が衝突"]                => true
   "SNS", ["ユーザーSNS"]                           => true
+  "yangın", ["İSTANBUL'DA YANGIN"]                 => true
+  "intihar", ["İntihar"]                           => true
   "tea", []                                        => true
   "plane crash", ["plane", "crash"]                => false
   "plane crash", ["crash plane", "plane to crash"] => false
