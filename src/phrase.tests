@@ -42,3 +42,21 @@ test "nothing that's written without spaces is joined to the word beside it" {
     expect (c, words.first(), words.last()) == (c, "7", "x")
   }
 }
+
+// Turkish and Azerbaijani pair i with İ, and ı with I.
+fn turkish_upper(text: Str) -> Text { unicode.upper(text.replace("i", "İ")) }
+fn turkish_lower(text: Str) -> Text { unicode.lower(text.replace("İ", "i").replace("I", "ı")) }
+
+test "no letter's case changes a phrase's words" {
+  for c in having("Cased") {
+    text = "x{c}x{c}"
+    for recased in [
+      unicode.upper(text),
+      unicode.lower(text),
+      turkish_upper(text),
+      turkish_lower(text),
+    ] {
+      expect words_of(recased) == words_of(text)
+    }
+  }
+}
