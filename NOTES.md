@@ -5,6 +5,7 @@ SPEC.md is a brief, so these were decided without the owner.
 - **What is the allowance counted in?** Steps of work, and not time. The same request then always gets the same reply, on any machine. README.md says what a step is, and how long they take.
 - **Must `steps` and hurried lists stay the same from one version to the next?** They were kept, byte for byte, when the server was tuned. That ties it to the order in which src/plain reads the index. A server that was free to read and count in another way could be faster.
 - **How far does an exclusion reach?** "plane crash" disqualifies when those words stand together inside one of the request's terms, as in "fatal plane crash". It doesn't when "plane" and "crash" come as two terms, since the server can't tell that they stood together. There is no stemming and no list of related words, so "crashes" has to be excluded by itself.
+- **Are Turkish i and ı one letter?** Yes, since "YANGIN" has to match "yangın", and "RAIN" has to match "rain". So "kır" also matches "kir". To tell them apart, requests and catalogs would have to name their language.
 - **What makes an ad relevant?** Only the weights of the terms that equal its keywords. There are no bids and no budgets.
 - **How do ads change?** By restarting the server with a new catalog. A new exclusion doesn't apply until then.
 - **Who wins a tie?** The ad that comes first in the catalog.

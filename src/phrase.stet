@@ -34,8 +34,12 @@ fn fold(text: Str) -> Text {
     visible.push_char(if is_word_part(c) { c } else { ' ' })
   }
 
-  unicode.nfkc(unicode.fold_full(unicode.nfkc(visible)))
+  unicode.nfkc(with_one_i(unicode.fold_full(unicode.nfkc(visible))))
 }
+
+// I is the capital of i in English, and of ı in Turkish, where i has İ. A term doesn't say which
+// language it's in, so all four are one letter. Folding has left İ as an i and a dot.
+fn with_one_i(folded: Str) -> Text { folded.replace("ı", "i").replace("i\u{307}", "i") }
 
 fn is_word_part(c: Char) -> Bool {
   unicode.is_letter(c)
