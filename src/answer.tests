@@ -184,6 +184,8 @@ test is_left_off {
   "SNS", ["ユーザーSNS"]                           => true
   "yangın", ["İSTANBUL'DA YANGIN"]                 => true
   "intihar", ["İntihar"]                           => true
+  "crash", ["delay=\u{338}crash"]                  => true
+  "crash", ["☺\u{301}crash"]                       => true
   "tea", []                                        => true
   "plane crash", ["plane", "crash"]                => false
   "plane crash", ["crash plane", "plane to crash"] => false
