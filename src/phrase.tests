@@ -60,3 +60,20 @@ test "no letter's case changes a phrase's words" {
     }
   }
 }
+
+test "a character has the same words whether it comes whole or in parts" {
+  for c in having("Grapheme_Base") {
+    text = "x{c}x"
+    parts = unicode.nfd(text)
+    if parts != text { expect words_of(parts) == words_of(text) }
+  }
+}
+
+test "a mark that isn't on a letter is never joined to the next word" {
+  before = each("", " ", "-", "☺", "事")
+  for mark in having("Mn").union(having("Mc")) {
+    // This one is a Greek letter that's written under another.
+    if mark == '\u{345}' { continue }
+    expect words_of("{before}{mark}x").last() == "x"
+  }
+}
