@@ -12,7 +12,8 @@ pub fn words_of(text: Str) -> Phrase {
   var words = List<Text>(), word = ""
   for c in fold(text).chars {
     if is_word_part(c) and not is_word_by_itself(c) {
-      word.push_char(c)
+      // A mark belongs to what's before it, so it can't begin a word.
+      if not (word.is_empty() and is_mark(c)) { word.push_char(c) }
       continue
     }
 
@@ -42,9 +43,10 @@ fn fold(text: Str) -> Text {
 fn with_one_i(folded: Str) -> Text { folded.replace("ı", "i").replace("i\u{307}", "i") }
 
 fn is_word_part(c: Char) -> Bool {
-  unicode.is_letter(c)
-    or unicode.category(c) is :decimal_number | :letter_number | :nonspacing_mark | :spacing_mark
+  unicode.is_letter(c) or unicode.category(c) is :decimal_number | :letter_number or is_mark(c)
 }
+
+fn is_mark(c: Char) -> Bool { unicode.category(c) is :nonspacing_mark | :spacing_mark }
 
 // These scripts put no spaces between words. With each character as a word, an excluded phrase is
 // still found inside a longer run.
