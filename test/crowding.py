@@ -1,0 +1,75 @@
+#!/usr/bin/env python3
+"""Checks that an advertiser can't slow the server's start by how it spells its keywords or ids.
+
+The spellings are aimed at a hash whose keys are known, as they are if they're in the source.
+"""
+import itertools
+import json
+import os
+import struct
+import subprocess
+
+KEYS = [0xFF358DCCAA6C78A5, 0x8BFF4B93962EACC9, 0x4B33FF2ED433D4A3, 0x4D5A2DFF1DE1AA47]
+
+# These have the same 64 bits of hash with those keys. Finding them took nine seconds.
+TWINS = ["cecmepfhfpeihgmn".ljust(32, "q"), "ajagpknopbimdjfh".ljust(32, "q")]
+
+
+def mix(a, b):
+    high, low = divmod(a * b, 1 << 64)
+    return high ^ low
+
+
+def known_hash(text):
+    a, b, c, d = struct.unpack("<4Q", text.encode().ljust(32, b"\0"))
+    return mix(a ^ KEYS[0], b ^ KEYS[1]) ^ mix(c ^ KEYS[2], d ^ KEYS[3])
+
+
+def ads_with_keywords_of(pieces):
+    words = ["".join(chosen) for chosen in itertools.product(pieces, repeat=15)]
+    return [
+        {"id": str(first), "keywords": dict.fromkeys(words[first : first + 1000], 1)}
+        for first in range(0, len(words), 1000)
+    ]
+
+
+def ads_with_ids(is_wanted):
+    ids = itertools.islice(filter(is_wanted, map(str, itertools.count())), 100_000)
+    return [{"id": it, "keywords": {"tea": 1}} for it in ids]
+
+
+def seconds_to_start(ads):
+    """It's the processor's time, which other work on the machine hardly changes."""
+    with open("crowded.jsonl", "w") as file:
+        json.dump({"advertiser": "x", "ads": ads}, file)
+    address = f"127.0.0.1:{os.environ['PORT']}"
+    command = [os.environ["PROGRAM"], "--listen", address, "--catalog", "crowded.jsonl"]
+    before = os.times()
+    with subprocess.Popen(command, stdout=subprocess.PIPE) as server:
+        try:
+            assert server.stdout.readline().startswith(b"listening")
+        finally:
+            server.kill()
+    return os.times().children_user - before.children_user
+
+
+def is_no_slower(name, ordinary, aimed):
+    usual, taken = seconds_to_start(ordinary), seconds_to_start(aimed)
+    print(f"{name}: {taken:.2f} s, against {usual:.2f} s for ordinary ones")
+    return taken < 3 * usual + 0.5
+
+
+def main():
+    assert known_hash(TWINS[0]) == known_hash(TWINS[1])
+    verdicts = [
+        is_no_slower(
+            "keywords", ads_with_keywords_of(["a" * 32, "b" * 32]), ads_with_keywords_of(TWINS)
+        ),
+        is_no_slower(
+            "ids", ads_with_ids(lambda _: True), ads_with_ids(lambda it: known_hash(it) >> 61 == 0)
+        ),
+    ]
+    assert all(verdicts), "the start was slow"
+
+
+main()
