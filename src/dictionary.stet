@@ -2,7 +2,8 @@
 part proofs/dictionary
 
 import masks
-import ./spelling { Span, hash_of, row_size }
+import ./hasher as hashers { Hasher }
+import ./spelling { Span, row_size }
 
 pub type Id = u32
 
@@ -11,7 +12,7 @@ pub const absent: Id = 0xffff_ffff
 
 pub type Dictionary {
   pub readonly size: Size = 0,
-  seed: u64,  // It's odd. Nobody who doesn't know it can choose phrases that crowd together.
+  hasher: Hasher,
   slots: List<u64> = List.filled(32, u64(0)),  // 0, or some bits of a hash and a phrase's place
   records: List<u8> = spelling.blank(),  // For each phrase, its number, its bytes and a 0.
   pub readonly phrases: ProofOnly<List<List<u8>>> = proof_only([]),  // by their numbers
@@ -20,7 +21,7 @@ pub type Dictionary {
   claim @phrases.size == @size and @size <= absent
   claim has_no_phrase_twice(@phrases)
   claim has_records(@records, @phrases, @places)
-  claim has_slots(@slots, @seed, @phrases, @places, @size)
+  claim has_slots(@slots, @hasher, @phrases, @places, @size)
 
 spec fn has_no_phrase_twice(phrases: [List<u8>]) -> Bool {
   every later in 0..phrases.size {
@@ -37,6 +38,11 @@ pub spec fn Dictionary.gives(self, phrase: [u8], id: Id) -> Bool {
   }
 }
 
+// The span is a phrase's, and this is its hash.
+spec fn Dictionary.is_hash(self, text: [u8], span: Span, hash: u64) -> Bool {
+  span.is_phrase(text) and hash == @hasher.hash_of(text[span.start..span.end])
+}
+
 // If the span is a phrase's, this is its number.
 pub spec fn Dictionary.has_found(self, text: [u8], span: Span, id: Id) -> Bool {
   not span.is_phrase(text) or @gives(text[span.start..span.end], id)
@@ -44,24 +50,26 @@ pub spec fn Dictionary.has_found(self, text: [u8], span: Span, id: Id) -> Bool {
 
 const id_size = 4
 const place_mask: u64 = (1 << 44) - 1
+const stirring: u64 = 0x9e37_79b9_7f4a_7c15
 
 pub fn new(seed: u64) -> Dictionary {
   claim result.size == 0
 
-  Dictionary { seed: seed | 1 }
+  Dictionary { hasher: hashers.new(seed) }
 }
 
-inline fn home_in(slots: [u64], seed: u64, hash: u64) -> Size {
-  claim result == home_of(slots.size, seed, hash)
+// A slot keeps a hash's top bits to tell it from its neighbors, so those alone mustn't place it.
+inline fn home_in(slots: [u64], hash: u64) -> Size {
+  claim result == home_of(slots.size, hash)
 
-  Int((hash *% seed).mul_high(u64(slots.size)))
+  Int((hash *% stirring).mul_high(u64(slots.size)))
 }
 
 inline fn after(slots: [u64], slot: Size) -> Size {
   if slot + 1 == slots.size { 0 } else { slot + 1 }
 }
 
-inline fn Dictionary.home(self, hash: u64) -> Size { home_in(@slots, @seed, hash) }
+inline fn Dictionary.home(self, hash: u64) -> Size { home_in(@slots, hash) }
 
 // The first slot from this one on that's empty or may have the phrase.
 inline fn Dictionary.probe(self, from: Size, hash: u64) -> Size {
@@ -93,15 +101,24 @@ inline fn Dictionary.is_at(self, place: Size, text: [u8], span: Span) -> Bool {
   masks.bitmask_x32(k => a[k] != b[k]).trailing_zeros() >= size and b[size] == 0
 }
 
-pub simd fn Dictionary.find(self, text: [u8], span: Span) -> Id {
-  claim @has_found(text, span, result)
+inline fn Dictionary.hashes_of(self, text: [u8], spans: [Span]) -> List<u64> {
+  claim result.size == spans.size
+  claim every at, span in spans {
+    if span.is_phrase(text) { @is_hash(text, span, result[at]) }
+  }
 
-  var slot = @home(span.hash)
+  spans.map(span => @hasher.hash(text, span))
+}
+
+simd fn Dictionary.find(self, text: [u8], span: Span, hash: u64) -> Id {
+  claim if @is_hash(text, span, hash) { @has_found(text, span, result) }
+
+  var slot = @home(hash)
   loop {
-    invariant if span.is_phrase(text) { @is_on_way(text[span.start..span.end], slot) }
+    invariant if @is_hash(text, span, hash) { @is_on_way(text[span.start..span.end], slot) }
 
-    slot = @probe(slot, span.hash)
-    proof if span.is_phrase(text) { slot_decides(self, text[span.start..span.end], slot) }
+    slot = @probe(slot, hash)
+    proof if @is_hash(text, span, hash) { slot_decides(self, text[span.start..span.end], slot) }
     place = Int(@slots[slot] & place_mask)
     if place == 0 { return absent }
     if @is_at(place, text, span) { return @records.load_le32(place - id_size) }
@@ -109,36 +126,53 @@ pub simd fn Dictionary.find(self, text: [u8], span: Span) -> Id {
   }
 }
 
-const group_size = 64
-
-pub simd fn Dictionary.find_all(self, text: [u8], spans: [Span], edit ids: [Id]) {
+pub fn Dictionary.find_all(self, text: [u8], spans: [Span], edit ids: [Id]) {
   require ids.size == spans.size
   claim every at, span in spans { @has_found(text, span, ids[at]) }
 
+  @find_by_hashes(text, spans, @hashes_of(text, spans), edit ids)
+}
+
+const group_size = 64
+
+simd fn Dictionary.find_by_hashes(self, text: [u8], spans: [Span], hashes: [u64], edit ids: [Id]) {
+  require ids.size == spans.size, hashes.size == spans.size
+  claim every at, span in spans {
+    if @is_hash(text, span, hashes[at]) { @has_found(text, span, ids[at]) }
+  }
+
   var places: [Size; group_size] = [0; group_size], first: Size = 0
-  for span in spans.first_items(group_size) { @slots.prefetch(@home(span.hash)) }
+  for hash in hashes.first_items(group_size) { @slots.prefetch(@home(hash)) }
   while first < spans.size {
-    invariant every at in 0..min(first, spans.size) { @has_found(text, spans[at], ids[at]) }
+    invariant every at in 0..min(first, spans.size) {
+      if @is_hash(text, spans[at], hashes[at]) { @has_found(text, spans[at], ids[at]) }
+    }
 
     group = spans[first..].first_items(group_size)
     for at, span in group {
-      invariant every earlier in 0..at { @is_good_guess(text, group[earlier], places[earlier]) }
+      invariant every earlier in 0..at {
+        @is_good_guess(text, group[earlier], hashes[first + earlier], places[earlier])
+      }
 
-      places[at] = @first_guess(text, span)
+      places[at] = @first_guess(text, span, hashes[first + at])
       @records.prefetch(places[at] - id_size)
       @records.prefetch(places[at] + row_size - 1)
     }
 
     for at, span in group {
-      invariant every earlier in 0..first + at { @has_found(text, spans[earlier], ids[earlier]) }
+      invariant every earlier in 0..first + at {
+        if @is_hash(text, spans[earlier], hashes[earlier]) {
+          @has_found(text, spans[earlier], ids[earlier])
+        }
+      }
 
-      if spans.get(first + group_size + at) is some(later) { @slots.prefetch(@home(later.hash)) }
+      if hashes.get(first + group_size + at) is some(later) { @slots.prefetch(@home(later)) }
       ids[first + at] = if places[at] == 0 {
         absent
       } else if @is_at(places[at], text, span) {
         @records.load_le32(places[at] - id_size)
       } else {
-        @find(text, span)
+        @find(text, span, hashes[first + at])
       }
     }
 
@@ -147,11 +181,11 @@ pub simd fn Dictionary.find_all(self, text: [u8], spans: [Span], edit ids: [Id])
 }
 
 // The place of the first record that may be the phrase's, or 0 if there's none.
-inline fn Dictionary.first_guess(self, text: [u8], span: Span) -> Size {
-  claim @is_good_guess(text, span, result)
+inline fn Dictionary.first_guess(self, text: [u8], span: Span, hash: u64) -> Size {
+  claim @is_good_guess(text, span, hash, result)
 
-  slot = @probe(@home(span.hash), span.hash)
-  proof if span.is_phrase(text) {
+  slot = @probe(@home(hash), hash)
+  proof if @is_hash(text, span, hash) {
     starts_at_home(self, text[span.start..span.end])
     slot_decides(self, text[span.start..span.end], slot)
   }
@@ -173,12 +207,13 @@ pub fn Dictionary.add_all(edit self, text: [u8], spans: [Span]) -> List<Id> {
     any span in spans { span.spells(text, @phrases[id]) }
   }
 
+  hashes = @hashes_of(text, spans)
   var ids = List<Id>()
   for at, span in spans {
-    invariant (old @phrases).is_prefix_of(@phrases) and ids.size == at
+    invariant (old @phrases).is_prefix_of(@phrases) and ids.size == at and @hasher == old @hasher
 
-    if spans.get(at + 8) is some(later) { @slots.prefetch(@home(later.hash)) }
-    known = @find(text, span)
+    if hashes.get(at + 8) is some(later) { @slots.prefetch(@home(later)) }
+    known = @find(text, span, hashes[at])
     ids.push(if known == absent { @add(text, span) } else { known })
   }
 
@@ -187,7 +222,7 @@ pub fn Dictionary.add_all(edit self, text: [u8], spans: [Span]) -> List<Id> {
 
 fn Dictionary.add(edit self, text: [u8], span: Span) -> Id {
   proved require @has_found(text, span, absent)
-  claim span.is_phrase(text)
+  claim span.is_phrase(text) and @hasher == old @hasher
   claim result == old @size and @phrases == old @phrases + [text[span.start..span.end]]
 
   // The scanner that makes the spans isn't proved.
@@ -203,8 +238,8 @@ fn Dictionary.add(edit self, text: [u8], span: Span) -> Id {
   @places = proof_only(@places + [place])
   prove has_records(@records, @phrases, @places)
 
-  slot = occupy(edit @slots, @seed, span.hash, place)
-  proof one_more_slot(slots, @seed, @phrases, @places, id, slot)
+  slot = occupy(edit @slots, @hasher.hash(text, span), place)
+  proof one_more_slot(slots, @hasher, @phrases, @places, id, slot)
   @size += 1
   id
 }
@@ -225,11 +260,11 @@ inline fn add_record(edit records: List<u8>, id: Id, phrase: [u8]) -> Size {
 }
 
 // Returns the slot that it filled.
-inline fn occupy(edit slots: [u64], seed: u64, hash: u64, place: Size) -> Size {
-  claim is_first_gap(old slots, home_of(slots.size, seed, hash), result)
+inline fn occupy(edit slots: [u64], hash: u64, place: Size) -> Size {
+  claim is_first_gap(old slots, home_of(slots.size, hash), result)
   claim slots == (old slots).with_item_at(result, slot_for(hash, place))
 
-  home = home_in(slots, seed, hash)
+  home = home_in(slots, hash)
   var slot = home
   while slots[slot] != 0 {
     invariant if home < slots.size { is_full_between(slots, home, slot) } else { slot == home }
@@ -241,38 +276,42 @@ inline fn occupy(edit slots: [u64], seed: u64, hash: u64, place: Size) -> Size {
   slot
 }
 
+data Record { place: Size, hash: u64 }
+
 // The earliest phrases tend to be the commonest, and going in order leaves them at their homes.
 fn Dictionary.grow(edit self) {
   claim @phrases == old @phrases and @records == old @records and @size == old @size
+  claim @hasher == old @hasher
 
   var slots = List.filled(@slots.size * 2, u64(0))
-  var start = id_size, group = List<Span>(), first: Size = 0
+  var start = id_size, group = List<Record>(), first: Size = 0
   while first < @size {
     invariant first <= @size and start == place_of(@records, @places, first)
-    invariant has_slots(slots, @seed, @phrases, @places, first)
+    invariant has_slots(slots, @hasher, @phrases, @places, first)
 
     group.clear()
     end = min(first + group_size, @size)
     for id in first..end {
       invariant group.size == id - first and start == place_of(@records, @places, id)
       invariant every at, each in group {
-        each.start == @places[first + at] and each.hash == hash_of(@phrases[first + at])
+        each.place == @places[first + at] and each.hash == @hasher.hash_of(@phrases[first + at])
       }
 
       proof record_of(@records, @phrases, @places, id)
-      span = spelling.span(@records, start, start + @records[start..].find_or_end(0))
-      slots.prefetch(home_in(slots, @seed, span.hash))
-      group.push(span)
+      span = Span { start, end: start + @records[start..].find_or_end(0) }
+      hash = @hasher.hash(@records, span)
+      slots.prefetch(home_in(slots, hash))
+      group.push(Record { place: start, hash })
       start = span.end + 1 + id_size
     }
 
-    for at, span in group {
-      invariant has_slots(slots, @seed, @phrases, @places, first + at)
+    for at, record in group {
+      invariant has_slots(slots, @hasher, @phrases, @places, first + at)
 
       spec before = slots
-      slot = occupy(edit slots, @seed, span.hash, span.start)
+      slot = occupy(edit slots, record.hash, record.place)
       proof record_of(@records, @phrases, @places, first + at)
-      proof one_more_slot(before, @seed, @phrases, @places, first + at, slot)
+      proof one_more_slot(before, @hasher, @phrases, @places, first + at, slot)
     }
 
     first = end

@@ -31,20 +31,29 @@ test "a lookup with another phrase's hash isn't taken for it" {
 
   known = each(0..12)
   _ = dictionary.add_all(text, [spans[known]])
-  dictionary.find_all(text, spans.map(span => Span { ..span, hash: spans[known].hash }), edit found)
+  hashes = List.filled(12, dictionary.hasher.hash(text, spans[known]))
+  dictionary.find_by_hashes(text, spans, hashes, edit found)
   expect found == List.filled_by(12, n => if n == known { Id(0) } else { absent })
 }
 
-// With a seed of 1, phrases whose slots keep the same bits of their hashes have the same home too.
+// The phrases of a group have the same home in a new table, and keep the same bits of their hashes.
 test "phrases that look alike in their slots are told apart" {
-  var dictionary = new(1), text = spelling.blank()
-  all = List.filled_by(10_000, n => spelling.add(edit text, "{numbered_phrase(n)} {n}"))
-  groups = all.group_by(span => span.hash & ~place_mask).values()
-  spans = groups.filter(group => group.size > 1).flatten()
-  expect spans.size >= 12
+  empty = new(1)
+  var text = spelling.blank()
+  all = List.filled_by(50_000, n => spelling.add(edit text, "{numbered_phrase(n)} {n}"))
+  groups = all
+    .group_by(span => {
+      hash = empty.hasher.hash(text, span)
+      (empty.home(hash), hash & ~place_mask)
+    })
+    .values()
+    .filter(group => group.size > 1)
+  expect groups.size >= 6
 
-  var found = List.filled(spans.size, Id(0))
-  expect dictionary.add_all(text, spans) == List.filled_by(spans.size, n => Id(n))
-  dictionary.find_all(text, spans, edit found)
-  expect found == List.filled_by(spans.size, n => Id(n))
+  for spans in groups {
+    var dictionary = copy empty, found = List.filled(spans.size, Id(0))
+    expect dictionary.add_all(text, spans) == List.filled_by(spans.size, n => Id(n))
+    dictionary.find_all(text, spans, edit found)
+    expect found == List.filled_by(spans.size, n => Id(n))
+  }
 }

@@ -27,11 +27,11 @@ pub data Draft {
 const usual_keyword_size = 20
 
 // Reads the lines from `start` to `end` of `text`.
-pub fn read(take text: List<u8>, start: Size, end: Size) -> Draft {
+pub fn read(take text: List<u8>, start: Size, end: Size, seed: u64) -> Draft {
   text.truncate(end)
   text.push('\n')
   text.extend(spelling.blank())
-  var draft = Draft { text }, checks = Checks {}, at = start
+  var draft = Draft { text }, checks = Checks(seed), at = start
   draft.keywords.reserve_exact((end - start) / usual_keyword_size)
   draft.weights.reserve_exact((end - start) / usual_keyword_size)
   while at < end {

@@ -1,7 +1,7 @@
 // loading.tests checks that both ways of reading a line are right.
 fn is_scanned(line: Str) -> Bool {
   var draft = Draft { text: concat([line, "\n", spelling.blank()]) }
-  var checks = Checks {}
+  var checks = Checks(1)
   var at: Size = 0
   draft.scan_line(edit checks, edit at)
 }

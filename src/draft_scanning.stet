@@ -2,10 +2,10 @@
 // `decode_line`, which can say what's wrong.
 part of draft
 
-type Checks {
-  keywords: Repeats = scanner.repeats(),
-  ids: Repeats = scanner.repeats(),
-  id_spans: List<Span> = [],
+type Checks { seed: u64, keywords: Repeats, ids: Repeats, id_spans: List<Span> = [] }
+
+fn Checks.new(seed: u64) -> Checks {
+  Checks { seed, keywords: scanner.repeats(seed), ids: scanner.repeats(seed) }
 }
 
 // Moves `at` to the next line, or else returns false and adds nothing.
@@ -19,7 +19,7 @@ fn Draft.scan_line(edit self, edit checks: Checks, edit at: Size) -> Bool {
     @ads.ids.truncate(id_bytes)
     @ads.id_sizes.truncate(ad_count)
     @ads.keyword_counts.truncate(ad_count)
-    checks = Checks {}
+    checks = Checks(checks.seed)
     return false
   }
 
@@ -90,7 +90,7 @@ inline fn Draft.scan_ads(edit self, edit checks: Checks, edit at: Size) -> Size 
     goes_on = has_more(@text, edit at, ']')
   }
 
-  checks.ids.refuse(checks.id_spans, first)
+  checks.ids.refuse(@text, checks.id_spans, first)
   checks.id_spans.size - first
 }
 
@@ -120,7 +120,7 @@ inline fn Draft.scan_keywords(edit self, edit checks: Checks, edit at: Size) fai
   }
 
   if @keywords.size - first > max_keywords_per_ad { fail Unusual {} }
-  checks.keywords.refuse(@keywords, first)
+  checks.keywords.refuse(@text, @keywords, first)
   @ads.keyword_counts.push(u16(@keywords.size - first))
 }
 

@@ -1,4 +1,5 @@
 import random
+import ./dictionary
 import ./loading
 import ./plain/catalog as plain_catalog
 import ./plain/index as plain_index
@@ -11,7 +12,9 @@ fn expect_same_lists(contents: [u8]) {
   for words, id in expected.catalog.keyword_ids {
     var text = spelling.blank()
     span = spelling.add_exactly(edit text, words.join(" "))
-    list = index.postings(index.catalog.vocabulary.keywords.find(text, span))
+    var found = [dictionary.absent]
+    index.catalog.vocabulary.keywords.find_all(text, [span], edit found)
+    list = index.postings(found[0])
     expect List.filled_by(list.size, at => (index.ad_of(list.at(at)), index.weight_of(list.at(at))))
       == expected.lists[id].map(entry => (entry.ad, Int(entry.weight)))
   }

@@ -102,24 +102,31 @@ fn Joined.finish(take self, take vocabulary: Vocabulary) -> Catalog {
 
 // Reads the lines that begin from `start` up to `end`. `read_at` fills its buffer, if the file goes
 // on for that long.
-fn draft_of<E>(start: Size, end: Size, read_at: fn(Size, edit [u8]) -> Int fails E) -> Draft
-    fails E {
+fn draft_of<E>(
+  start: Size,
+  end: Size,
+  seed: u64,
+  read_at: fn(Size, edit [u8]) -> Int fails E,
+) -> Draft fails E {
   // A line begins after a line break, so this looks at the byte before the piece too.
   from = max(start - 1, 0)
   var text = List<u8>()
   text.reserve_exact(2 * (end - from))
   _ = read_more(edit text, from, end - from, read_at)
   first = if start == 0 { 0 } else { text.find_or_end('\n') + 1 }
-  if first >= text.size { return drafts.read(text, 0, 0) }
+  if first >= text.size { return drafts.read(text, 0, 0, seed) }
 
   var searched = text.size - 1, more = 1 << 13
   loop {
     if text[searched..].find('\n') is some(at) {
-      return drafts.read(text, first, searched + at + 1)
+      return drafts.read(text, first, searched + at + 1, seed)
     }
 
     searched = text.size
-    if not read_more(edit text, from, more, read_at) { return drafts.read(text, first, searched) }
+    if not read_more(edit text, from, more, read_at) {
+      return drafts.read(text, first, searched, seed)
+    }
+
     more = min(2 * more, default_piece_size)
   }
 }
@@ -150,7 +157,7 @@ inline fn read_pieces<E: Copy>(
       Joined {},
       piece => section_of(
         piece,
-        draft_of(piece * piece_size, min((piece + 1) * piece_size, size), read_at),
+        draft_of(piece * piece_size, min((piece + 1) * piece_size, size), seed, read_at),
       ),
       (edit joined, take section) => joined.accept(section),
     )

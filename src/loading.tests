@@ -6,7 +6,9 @@ import ./spelling
 fn number_in(numbers: dictionary.Dictionary, words: [Text]) -> dictionary.Id {
   var text = spelling.blank()
   span = spelling.add_exactly(edit text, words.join(" "))
-  numbers.find(text, span)
+  var found = [absent]
+  numbers.find_all(text, [span], edit found)
+  found[0]
 }
 
 fn expect_same_catalog(fast: Catalog, expected: plain.Catalog) {

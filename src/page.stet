@@ -178,7 +178,7 @@ inline fn add_runs(
 
       prove is_run(words, first - term.start, end - term.start)
         and words[first - term.start..end - term.start] == text[first..end]
-      runs.push(spelling.span(text, first, end))
+      runs.push(Span { start: first, end })
     }
 
     start = end + 1

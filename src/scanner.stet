@@ -5,6 +5,7 @@
 // break and a row of other bytes after it. No function moves past a line break.
 import json
 import masks
+import ./hasher as hashers { Hasher }
 import ./spelling { Span, row_size }
 
 pub data Unusual {}
@@ -93,7 +94,7 @@ inline fn standard_size(row: [u8]) -> Int? {
 // Reads the rest of a string if it's a short phrase in the standard spelling, as most are.
 pub inline fn standard_phrase(text: [u8], edit at: Size) -> Span? {
   size = try standard_size(text[at..at + row_size])
-  span = spelling.span(text, at, at + size)
+  span = Span { start: at, end: at + size }
   at += size + 1
   span
 }
@@ -123,7 +124,7 @@ pub inline fn standard_members(
     (weight, count) = leading_number(member.load_le32(digits_at))
     if digits_at + count != end or not 1 <= weight <= 1000 { break }
 
-    phrases.push(spelling.span(text, at + start, at + start + size))
+    phrases.push(Span { start: at + start, end: at + start + size })
     weights.push(u16(weight))
     at += end + 1
     if member[end] == '}' { return true }
@@ -138,7 +139,7 @@ pub inline fn simple_string(text: [u8], edit at: Size) -> Span? {
   stops = masks.bitmask_x32(k => (i8.wrap(row[k]) < 32) | (row[k] == '"') | (row[k] == '\\'))
   size = stops.trailing_zeros()
   if size >= row_size or row[size] != '"' { return none }
-  span = spelling.span(text, at, at + size)
+  span = Span { start: at, end: at + size }
   at += size + 1
   span
 }
@@ -170,21 +171,27 @@ pub inline fn begin_string(text: [u8], edit at: Size) fails Unusual {
 }
 
 // Notices a phrase that comes twice in a group. It goes by hashes alone, so it may be too wary.
-pub type Repeats { slots: List<Size> = [] }  // 0, or one more than a position in the list of spans
+pub type Repeats {
+  hasher: Hasher,
+  slots: List<Size> = [],  // 0, or one more than a position in the list of spans
+  hashes: List<u64> = [],  // the latest group's
+}
 
-pub fn repeats() -> Repeats { Repeats {} }
+pub fn repeats(seed: u64) -> Repeats { Repeats { hasher: hashers.new(seed) } }
 
 // The group is the spans from `first` on. Each call must be given a later group of the same list.
-pub inline fn Repeats.refuse(edit self, spans: [Span], first: Size) fails Unusual {
+pub inline fn Repeats.refuse(edit self, text: [u8], spans: [Span], first: Size) fails Unusual {
   @slots.grow_to(max(1024, 4 * (spans.size - first)), 0)
-  for at in first..spans.size {
-    hash = spans[at].hash
+  @hashes.grow_to(spans.size - first, 0)
+  for at, span in spans[first..] {
+    hash = @hasher.hash(text, span)
     var slot = Int(hash.mul_high(u64(@slots.size)))
     while @slots[slot] > first {
-      if spans[@slots[slot] - 1].hash == hash { fail Unusual {} }
+      if @hashes[@slots[slot] - 1 - first] == hash { fail Unusual {} }
       slot = if slot == 0 { @slots.size - 1 } else { slot - 1 }
     }
 
-    @slots[slot] = at + 1
+    @slots[slot] = first + at + 1
+    @hashes[at] = hash
   }
 }

@@ -1,23 +1,16 @@
 // Phrases in their one standard spelling, which is their words with a space between each two. Many
 // of them share one run of bytes, so that none needs memory of its own.
-part proofs/spelling
-
 import ./phrase
 
 // Most phrases fit in a row of this many bytes, which is hashed and compared with no loop.
 pub const row_size = 32
 
-type Row = [u64; 4]
-
 // Where a phrase is in some text. That text goes on for at least a row after it.
-pub data Span { start: Size, end: Size, hash: u64 }
+pub data Span { start: Size, end: Size }
 
-// The span has these bytes and their hash. A dictionary ends each phrase with a 0, so none has one.
+// The span has these bytes. A dictionary ends each phrase with a 0, so none has one.
 pub spec fn Span.spells(self, text: [u8], bytes: [u8]) -> Bool {
-  @start <= @end <= text.size - row_size
-    and text[@start..@end] == bytes
-    and @hash == hash_of(bytes)
-    and not bytes.has(0)
+  @start <= @end <= text.size - row_size and text[@start..@end] == bytes and not bytes.has(0)
 }
 
 pub spec fn Span.is_phrase(self, text: [u8]) -> Bool {
@@ -27,84 +20,11 @@ pub spec fn Span.is_phrase(self, text: [u8]) -> Bool {
 pub fn Span.check_phrase(self, text: [u8]) -> Bool {
   claim result == @is_phrase(text)
 
-  @start <= @end <= text.size - row_size
-    and self == span(text, @start, @end)
-    and not text[@start..@end].has(0)
-}
-
-// A phrase's hash depends on its own bytes alone, and not on where it is or what follows it.
-pub spec fn hash_of(bytes: [u8]) -> u64 {
-  opaque
-  if bytes.size <= row_size { hash_row(row_of(bytes, 0)) } else { hash_before(bytes, bytes.size) }
-}
-
-// A mask for a word's first `count` bytes, which may be under 0 or over 8.
-fn word_mask(count: Int) -> u64 {
-  if count >= 8 { u64.max_value() } else { (u64(1) << (8 * max(count, 0))) - 1 }
-}
-
-const row_masks: List<Row> = List.filled_by(row_size + 1, size => {
-  [word_mask(size), word_mask(size - 8), word_mask(size - 16), word_mask(size - 24)]
-})
-
-// The `size` bytes at `start`, and then zeros.
-inline fn row_at(text: [u8], start: Size, size: Size) -> Row {
-  claim start + row_size <= text.size and size <= row_size
-  claim result == row_of(text[start..start + size], 0)
-
-  bytes = text[start..start + row_size]
-  mask = row_masks[size]
-  prove every k in 0..4 { mask[k] == word_mask((size - 8 * k).clamp(0, 8)) }
-  proof { masked_word(text, start, start + size, 24) }
-
-  [
-    bytes.load_le64(0) & mask[0],
-    bytes.load_le64(8) & mask[1],
-    bytes.load_le64(16) & mask[2],
-    bytes.load_le64(24) & mask[3],
-  ]
-}
-
-inline fn mix(a: u64, b: u64) -> u64 { (a *% b) ^ a.mul_high(b) }
-
-// Each constant has a byte that's never in UTF-8, so no text can make a factor 0.
-inline fn hash_row(row: Row) -> u64 {
-  mix(row[0] ^ 0xff35_8dcc_aa6c_78a5, row[1] ^ 0x8bff_4b93_962e_acc9)
-    ^ mix(row[2] ^ 0x4b33_ff2e_d433_d4a3, row[3] ^ 0x4d5a_2dff_1de1_aa47)
-}
-
-fn hash_long(text: [u8], start: Size, end: Size) -> u64 {
-  proved require start <= end
-  claim if end <= text.size { result == hash_before(text[start..end], end - start) }
-
-  var hash: u64 = 0
-  for row in 0..(end - start).ceil_div(row_size) {
-    invariant if end <= text.size { hash == hash_before(text[start..end], row * row_size) }
-
-    at = start + row * row_size
-    prove if end <= text.size {
-      row_of(text[at..min(end, at + row_size)], 0) == row_of(text[start..end], row * row_size)
-    }
-
-    hash = mix(hash, 0x9e37_79b9_7f4a_7c15) ^ hash_row(row_at(text, at, min(end - at, row_size)))
-  }
-
-  hash
-}
-
-pub inline fn span(text: [u8], start: Size, end: Size) -> Span {
-  claim result.start == start and result.end == end
-  claim if start <= end <= text.size { result.hash == hash_of(text[start..end]) }
-
-  if end - start > row_size {
-    return Span { start, end, hash: hash_long(text, start, end) }
-  }
-
-  Span { start, end, hash: hash_row(row_at(text, start, end - start)) }
+  @start <= @end <= text.size - row_size and not text[@start..@end].has(0)
 }
 
 pub fn Span.is_same_phrase(self, other: Span, text: [u8]) -> Bool {
-  @hash == other.hash and text[@start..@end] == text[other.start..other.end]
+  text[@start..@end] == text[other.start..other.end]
 }
 
 pub spec fn space_count(bytes: [u8]) -> Int { bytes.count(byte => byte == ' ') }
@@ -139,7 +59,7 @@ pub fn add_exactly(edit text: List<u8>, bytes: [u8]) -> Span {
   text.truncate(start)
   text.extend(bytes)
   text.grow_by(row_size, 0)
-  span(text, start, start + bytes.size)
+  Span { start, end: start + bytes.size }
 }
 
 pub spec fn keeps_phrases(before: [u8], after: [u8]) -> Bool {
@@ -194,7 +114,7 @@ pub fn add(edit text: List<u8>, written: Str) -> Span {
   if end > start and not is_in_word { end -= 1 }
   text[end..end + 2].fill(0)  // the spaces that were written after the last word
   text.truncate(end + row_size)
-  span(text, start, end)
+  Span { start, end }
 }
 
 const standard_ascii: List<u8> = List.filled_by(256, n => {

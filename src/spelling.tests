@@ -5,10 +5,6 @@ fn expect_standard(phrases: [Text]) {
     words = phrase.words_of(phrases[at])
     expect text[added.start..added.end] == words.join(" ").bytes
     expect added.word_count(text) == words.size
-
-    // A hash doesn't depend on where a phrase is, or what follows it.
-    var alone = blank()
-    expect add_exactly(edit alone, words.join(" ")).hash == added.hash
   }
 
   expect text.ends_with(blank())

@@ -42,9 +42,9 @@ proof fn record_of(records: [u8], phrases: [List<u8>], places: [Int], id: Int) {
   claim is_record(records, phrases, places, id)
 }
 
-spec fn home_of(slot_count: Int, seed: u64, hash: u64) -> Int {
+spec fn home_of(slot_count: Int, hash: u64) -> Int {
   opaque
-  Int((hash *% seed).mul_high(u64.wrap(slot_count)))
+  Int((hash *% stirring).mul_high(u64.wrap(slot_count)))
 }
 
 spec fn slot_for(hash: u64, place: Int) -> u64 {
@@ -77,25 +77,31 @@ spec fn is_reached(slots: [u64], from: Int, value: u64) -> Bool {
 }
 
 // The slots hold the first `count` phrases, each where a lookup will come to it.
-spec fn has_slots(slots: [u64], seed: u64, phrases: [List<u8>], places: [Int], count: Int) -> Bool {
+spec fn has_slots(
+  slots: [u64],
+  hasher: Hasher,
+  phrases: [List<u8>],
+  places: [Int],
+  count: Int,
+) -> Bool {
   opaque
   0 <= count <= phrases.size
     and places.size == phrases.size
     and (every slot in slots {
-      slot == 0 or any id in 0..count { slot == slot_for(hash_of(phrases[id]), places[id]) }
+      slot == 0 or any id in 0..count { slot == slot_for(hasher.hash_of(phrases[id]), places[id]) }
     })
     and every id in 0..count {
       is_reached(
         slots,
-        home_of(slots.size, seed, hash_of(phrases[id])),
-        slot_for(hash_of(phrases[id]), places[id]),
+        home_of(slots.size, hasher.hash_of(phrases[id])),
+        slot_for(hasher.hash_of(phrases[id]), places[id]),
       )
     }
 }
 
 proof fn one_more_slot(
   slots: [u64],
-  seed: u64,
+  hasher: Hasher,
   phrases: [List<u8>],
   places: [Int],
   id: Int,
@@ -103,14 +109,14 @@ proof fn one_more_slot(
 ) {
   require 0 <= id < phrases.size, places.size == phrases.size, 0 < places[id] <= place_mask
 
-  spec hash = hash_of(phrases[id])
+  spec hash = hasher.hash_of(phrases[id])
 
-  require has_slots(slots, seed, phrases, places, id)
-  require is_first_gap(slots, home_of(slots.size, seed, hash), gap)
+  require has_slots(slots, hasher, phrases, places, id)
+  require is_first_gap(slots, home_of(slots.size, hash), gap)
 
   claim has_slots(
     slots.with_item_at(gap, slot_for(hash, places[id])),
-    seed,
+    hasher,
     phrases,
     places,
     id + 1,
@@ -120,16 +126,16 @@ proof fn one_more_slot(
   prove every earlier in 0..id {
     is_reached(
       after,
-      home_of(slots.size, seed, hash_of(phrases[earlier])),
-      slot_for(hash_of(phrases[earlier]), places[earlier]),
+      home_of(slots.size, hasher.hash_of(phrases[earlier])),
+      slot_for(hasher.hash_of(phrases[earlier]), places[earlier]),
     )
   } by {
     stays_reached(
       slots,
       gap,
       slot_for(hash, places[id]),
-      home_of(slots.size, seed, hash_of(phrases[earlier])),
-      slot_for(hash_of(phrases[earlier]), places[earlier]),
+      home_of(slots.size, hasher.hash_of(phrases[earlier])),
+      slot_for(hasher.hash_of(phrases[earlier]), places[earlier]),
     )
   }
 }
@@ -143,7 +149,7 @@ proof fn stays_reached(slots: [u64], gap: Int, added: u64, from: Int, value: u64
 spec fn Dictionary.is_on_way(self, phrase: [u8], slot: Int) -> Bool {
   every id, known in @phrases {
     if known == phrase {
-      is_reached(@slots, slot, slot_for(hash_of(phrase), @places[id]))
+      is_reached(@slots, slot, slot_for(@hasher.hash_of(phrase), @places[id]))
         and 0 < @places[id] <= place_mask
     }
   }
@@ -152,7 +158,7 @@ spec fn Dictionary.is_on_way(self, phrase: [u8], slot: Int) -> Bool {
 proof fn starts_at_home(dictionary: Dictionary, phrase: [u8]) {
   claim dictionary.is_on_way(
     phrase,
-    home_of(dictionary.slots.size, dictionary.seed, hash_of(phrase)),
+    home_of(dictionary.slots.size, dictionary.hasher.hash_of(phrase)),
   )
 }
 
@@ -168,8 +174,8 @@ spec fn Dictionary.is_decided_at(self, phrase: [u8], place: Int) -> Bool {
   }
 }
 
-spec fn Dictionary.is_good_guess(self, text: [u8], span: Span, place: Int) -> Bool {
-  not span.is_phrase(text) or @is_decided_at(text[span.start..span.end], place)
+spec fn Dictionary.is_good_guess(self, text: [u8], span: Span, hash: u64, place: Int) -> Bool {
+  not @is_hash(text, span, hash) or @is_decided_at(text[span.start..span.end], place)
 }
 
 proof fn slot_decides(dictionary: Dictionary, phrase: [u8], slot: Int) {
@@ -184,7 +190,7 @@ proof fn slot_decides(dictionary: Dictionary, phrase: [u8], slot: Int) {
   }
 
   prove every id, known in dictionary.phrases {
-    if slots[slot] == slot_for(hash_of(known), dictionary.places[id]) {
+    if slots[slot] == slot_for(dictionary.hasher.hash_of(known), dictionary.places[id]) {
       place == dictionary.places[id]
         and id_size <= place <= dictionary.records.size
         and dictionary.records.load_le32(place - id_size) == id

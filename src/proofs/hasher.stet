@@ -1,13 +1,13 @@
 // Why a phrase's hash depends on its own bytes alone.
-part of spelling
+part of hasher
 
 // The hash of the rows that begin before `end`.
-spec fn hash_before(bytes: [u8], end: Int) -> u64 {
+spec fn Hasher.hash_before(self, bytes: [u8], end: Int) -> u64 {
   decreases end
 
   if end <= 0 { return 0 }
   last = (end - 1) / row_size * row_size
-  mix(hash_before(bytes, last), 0x9e37_79b9_7f4a_7c15) ^ hash_row(row_of(bytes, last))
+  mix(@hash_before(bytes, last), 0x9e37_79b9_7f4a_7c15) ^ @hash_row(row_of(bytes, last))
 }
 
 spec fn row_of(bytes: [u8], at: Int) -> Row {
