@@ -49,8 +49,8 @@ pub spec fn Dictionary.has_found(self, text: [u8], span: Span, id: Id) -> Bool {
 }
 
 const id_size = 4
-const place_mask: u64 = (1 << 44) - 1
-const stirring: u64 = 0x9e37_79b9_7f4a_7c15
+const place_bits = 44
+const place_mask: u64 = (1 << place_bits) - 1
 
 pub fn new(seed: u64) -> Dictionary {
   claim result.size == 0
@@ -58,11 +58,11 @@ pub fn new(seed: u64) -> Dictionary {
   Dictionary { hasher: hashers.new(seed) }
 }
 
-// A slot keeps a hash's top bits to tell it from its neighbors, so those alone mustn't place it.
+// A slot keeps a hash's top bits to tell it from its neighbors, so the rest choose its home.
 inline fn home_in(slots: [u64], hash: u64) -> Size {
   claim result == home_of(slots.size, hash)
 
-  Int((hash *% stirring).mul_high(u64(slots.size)))
+  Int((hash <<% (64 - place_bits)).mul_high(u64(slots.size)))
 }
 
 inline fn after(slots: [u64], slot: Size) -> Size {

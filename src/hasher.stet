@@ -1,18 +1,18 @@
-// Hashes phrases, a row at a time.
+// Hashes phrases, a row at a time. Advertisers write them, so the hash has secret keys. Otherwise
+// one could choose phrases that crowd together in a table, and make every lookup slow.
 part proofs/hasher
 
+import random
 import ./spelling { Span, row_size }
 
 type Row = [u64; 4]
 
 pub type Hasher { keys: Row }
 
-pub fn new(_seed: u64) -> Hasher {
-  Hasher {
-    keys: [
-      0xff35_8dcc_aa6c_78a5, 0x8bff_4b93_962e_acc9, 0x4b33_ff2e_d433_d4a3, 0x4d5a_2dff_1de1_aa47,
-    ],
-  }
+// Each key is drawn by itself. Anyone who knew how two differ could swap the bytes that they cover.
+pub fn new(seed: u64) -> Hasher {
+  var rng = random.new(seed)
+  Hasher { keys: [rng.next(), rng.next(), rng.next(), rng.next()] }
 }
 
 // A phrase's hash depends on its own bytes alone, and not on where it is or what follows it.
@@ -57,8 +57,11 @@ inline fn row_at(text: [u8], start: Size, size: Size) -> Row {
 
 inline fn mix(a: u64, b: u64) -> u64 { (a *% b) ^ a.mul_high(b) }
 
+inline fn stirred(hash: u64) -> u64 { mix(hash, 0x9e37_79b9_7f4a_7c15) }
+
+// Unless they were stirred, the hashes of phrases that are alike would bunch up with some keys.
 inline fn Hasher.hash_row(self, row: Row) -> u64 {
-  mix(row[0] ^ @keys[0], row[1] ^ @keys[1]) ^ mix(row[2] ^ @keys[2], row[3] ^ @keys[3])
+  stirred(mix(row[0] ^ @keys[0], row[1] ^ @keys[1]) ^ mix(row[2] ^ @keys[2], row[3] ^ @keys[3]))
 }
 
 fn Hasher.hash_long(self, text: [u8], start: Size, end: Size) -> u64 {
@@ -74,7 +77,7 @@ fn Hasher.hash_long(self, text: [u8], start: Size, end: Size) -> u64 {
       row_of(text[at..min(end, at + row_size)], 0) == row_of(text[start..end], row * row_size)
     }
 
-    hash = mix(hash, 0x9e37_79b9_7f4a_7c15) ^ @hash_row(row_at(text, at, min(end - at, row_size)))
+    hash = stirred(hash) ^ @hash_row(row_at(text, at, min(end - at, row_size)))
   }
 
   hash

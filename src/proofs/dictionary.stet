@@ -44,7 +44,7 @@ proof fn record_of(records: [u8], phrases: [List<u8>], places: [Int], id: Int) {
 
 spec fn home_of(slot_count: Int, hash: u64) -> Int {
   opaque
-  Int((hash *% stirring).mul_high(u64.wrap(slot_count)))
+  Int((hash <<% (64 - place_bits)).mul_high(u64.wrap(slot_count)))
 }
 
 spec fn slot_for(hash: u64, place: Int) -> u64 {

@@ -7,7 +7,7 @@ spec fn Hasher.hash_before(self, bytes: [u8], end: Int) -> u64 {
 
   if end <= 0 { return 0 }
   last = (end - 1) / row_size * row_size
-  mix(@hash_before(bytes, last), 0x9e37_79b9_7f4a_7c15) ^ @hash_row(row_of(bytes, last))
+  stirred(@hash_before(bytes, last)) ^ @hash_row(row_of(bytes, last))
 }
 
 spec fn row_of(bytes: [u8], at: Int) -> Row {
