@@ -5,10 +5,17 @@ SPEC.md is a brief, so these were decided without the owner.
 - **What is the allowance counted in?** Steps of work, and not time. The same request then always gets the same reply, on any machine. README.md says what a step is, and how long they take.
 - **Must `steps` and hurried lists stay the same from one version to the next?** They were kept, byte for byte, when the server was tuned. That ties it to the order in which src/plain reads the index. A server that was free to read and count in another way could be faster.
 - **How far does an exclusion reach?** "plane crash" disqualifies when those words stand together inside one of the request's terms, as in "fatal plane crash". It doesn't when "plane" and "crash" come as two terms, since the server can't tell that they stood together. There is no stemming and no list of related words, so "crashes" has to be excluded by itself.
+- **Should an exclusion catch other spellings of its words?** It doesn't, so each of these pages still gets the ad. Catching them would make exclusions looser than keywords, and bar some harmless pages too.
+  - Accents left off or added: "ΠΟΛΕΜΟΣ" for "πόλεμος", as Greek capitals are usually written, and Arabic with vowel marks or stretched letters.
+  - Words joined or split: "COVID19" for "covid-19", "US" for "u.s.", Korean "교통사고" or "사고가" for "사고", "Boeingʼs" with the letter U+02BC as its apostrophe, and a zero-width space inside a word.
+  - Look-alikes: "ⓒⓡⓐⓢⓗ", "CO₂" for "co2", and the radicals that text from a PDF can have in place of Chinese characters.
 - **Are Turkish i and ı one letter?** Yes, since "YANGIN" has to match "yangın", and "RAIN" has to match "rain". So "kır" also matches "kir". To tell them apart, requests and catalogs would have to name their language.
 - **What makes an ad relevant?** Only the weights of the terms that equal its keywords. There are no bids and no budgets.
 - **How do ads change?** By restarting the server with a new catalog. A new exclusion doesn't apply until then.
 - **Who wins a tie?** The ad that comes first in the catalog.
+- **When are two advertisers the same?** Only when their names are, byte for byte. "Stride" and "stride" can be in one list, and don't share exclusions. Names that differ only in case or spaces could be refused instead.
+- **How late may a reply be under a flood?** A request's wait is counted from when the server takes it from its socket, so a reply can come later than `--max-wait` by about the time that one core takes for sixteen requests. With the defaults, replies took about 60 ms. With a large allowance and requests of 11 ms, they took 200 ms. Callers need a deadline of their own. Fewer threads would cut that, and leave cores idle when there are few callers.
+- **How much memory may waiting requests take?** Each thread holds up to 4096, of any size, and there are sixteen threads for each core. A flood of 60 KB datagrams from this machine took 0.6 GB with the defaults, and 2.4 GB with `--max-wait 1s`. Only trusted senders can do that. A limit in bytes would leave more requests in the system's buffer, where their wait isn't counted.
 
 ## Rules that must always hold
 1. A reply marked complete is the list that scoring every ad would give, with ties broken the same way.
@@ -19,12 +26,12 @@ SPEC.md is a brief, so these were decided without the owner.
 6. A reply depends on the request and the catalog alone, and on nothing about the reader.
 
 ## Other rules
-- A word is a run of letters and digits, so "C++" is the word "c". Accents count, and invisible characters don't. In Chinese, Japanese, Thai, Lao, Khmer and Burmese, each character is a word.
+- A word is a run of letters and digits, so "C++" is the word "c". Accents count if they're on a letter or a digit. Invisible characters don't, except that a zero-width space ends a word. In Chinese, Japanese, Thai, Lao, Khmer and Burmese, each character is a word, so a phrase can have only 32 of them.
 - If an ad or a request spells one phrase in two ways, only the heavier counts. The very same spelling twice is refused.
 - A request's term that has no words matches nothing. In the catalog, such a keyword or exclusion is an error.
 - One bad line in the catalog stops the server from starting, with exit code 1 and the line's number. So does an unknown field, an advertiser that's listed twice, or an ad's id that's used twice by one advertiser.
+- A catalog that's empty, or cut short at the end of a line, is served as it is. The line that the server prints as it starts has the number of ads.
 - An ad's terms are listed with the most points first, and spelled as the request spelled them.
 - A datagram gets no reply if it doesn't begin as a JSON object does, or if it begins as a reply does.
-- A request's wait is counted from when the server takes it from its socket. Under a flood of slow requests, a reply can come later than `--max-wait` by about the time that one core takes for sixteen of them.
 - Requests and their senders aren't logged or saved.
 - SIGTERM stops the server at once, and requests that are still waiting get no reply.

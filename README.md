@@ -22,7 +22,7 @@ The reply is one line, which is wrapped here. Skyway's ad for Boston is missing 
 | Option | Default | Meaning |
 |-|-|-|
 | `--allowance STEPS` | 100000 | The most work that a request gets |
-| `--max-wait TIME` | 50ms | A request that has waited longer for its turn is dropped, unless no other is waiting |
+| `--max-wait TIME` | 50ms | A request that has waited longer for its turn is dropped, unless no other is waiting on its thread |
 | `--trust NETWORK` | none | A network to answer besides this machine, such as `10.1.0.0/16`. It can be repeated. Replies are larger than requests and senders can be forged, so name only your own |
 
 ## The catalog
@@ -65,6 +65,8 @@ Single requests, on another million ads that prune less well, from test/large.py
 | 100,000 | 44% | 92% | 0.6 ms | 1.0 ms |
 | 100,000,000 | 100% | 100% | 0.8 ms | 3.5 ms |
 
+At the default allowance, the slowest request that anyone has built takes about 12 ms. It has 570 terms, and a catalog made to tie on all of them.
+
 The catalog is read on every core. A request runs on one, and so do all the requests from one socket, so send from several.
 
 ## What's proved, and what's tested
@@ -75,7 +77,7 @@ Proved, for every request that gets a list:
 - No reply, however hurried, lists an advertiser whose excluded phrase stands in one of the request's terms.
 - No reply names an advertiser twice.
 - Every list is in order and no longer than was asked for. Each ad has its own advertiser, id and real score, and the terms shown are the request's, with their real points, and add up to that score.
-- The steps that a reply reports never pass the request's allowance, or the server's. It's marked as the best so far only if the steps left are fewer than one move can take, which is to read an entry, score the largest ad, or check an advertiser.
+- The steps that a reply reports never pass the request's allowance, or the server's. It's marked as the best so far only if the steps that it leaves are fewer than one move can take, which is to read an entry, score the largest ad, or check an advertiser. That it really took the steps that it reports is only tested.
 - A reply has its request's id, and goes to that request's sender.
 
 Proved of the work that a search really does, whatever it reports:
@@ -83,18 +85,19 @@ Proved of the work that a search really does, whatever it reports:
 - Each try at a stretch of the index takes in one entry, or no more than there are steps left. Its checks of exclusions cost at most three times the steps left.
 - The number of tries isn't proved, and nor is the work of splitting stretches and putting ties in order. So there's no proof of how long a search takes, or that it ends.
 
-The compiler also checks that a reply is worked out from the request, the catalog and the allowance alone.
+The compiler also checks that a reply is worked out from the request, the loaded catalog and the allowance alone. Each start lays the catalog out differently, and it's only tested that this doesn't change the steps or a hurried list.
 
 The proofs rely on these, which are checked as the server starts, and stop it if they fail:
 - Each list of the index is in order. That it has every ad with its keyword is proved.
 - No ad has a keyword twice or has too many, and the advertisers and each one's exclusions are in order.
-- Each new phrase comes with its right hash.
+- No phrase has a zero byte in it, once it's been split into words.
 
 Only tested, mostly against a separate model that scores every ad, and against the simple version in src/plain, which has proofs of its own:
 - That the loaded catalog is what the file says, and that bad files are refused.
-- Reading a request, and splitting text into words. The proofs compare phrases as that leaves them.
+- Reading a request, and splitting text into words. The proofs compare phrases as that leaves them, so they say nothing of an exclusion that's missed because of how it's spelled. NOTES.md lists the known ones.
 - That an ad's terms come with the most points first, and that the reply is JSON that fits in a datagram.
 - The exact count of steps, and which ads a hurried list has. Replies are the simple version's, byte for byte, at any allowance.
+- That an advertiser can't slow the start by choosing keywords or ids whose hashes collide.
 - That searches finish, and that they skip hopeless ads.
 - Whom the server answers, what it drops under overload, how late its replies are under a flood from 200 callers, and how it starts and stops.
 
