@@ -286,6 +286,7 @@ fn Dictionary.grow(edit self) {
   var slots = List.filled(@slots.size * 2, u64(0))
   var start = id_size, group = List<Record>(), first: Size = 0
   while first < @size {
+    // The new table has the phrases before `first`, and `start` is where the next one is.
     invariant first <= @size and start == place_of(@records, @places, first)
     invariant has_slots(slots, @hasher, @phrases, @places, first)
 
