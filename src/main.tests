@@ -1,14 +1,16 @@
 // These tests run the real main on a simulated network and clock.
+import json
 import tasks
 import server/scenarios { checkpoint, run_command, send_sigterm, udp_connect_to, write_bytes }
+import ./protocol { Reply }
 
 with scenarios
 
 const example: [u8] = embed "../example/catalog.jsonl"
 const arguments: List<Str> = ["--listen", "127.0.0.1:8090", "--catalog", "ads.jsonl"]
 
-fn with_server(options: [Str] = [], scenario: fn()) {
-  scenarios.run(main, settings: arguments + options, files: [("ads.jsonl", example)], scenario)
+fn with_server(options: [Str] = [], catalog: [u8] = example, scenario: fn()) {
+  scenarios.run(main, settings: arguments + options, files: [("ads.jsonl", catalog)], scenario)
 }
 
 // Sends one datagram, and returns the reply, which is empty if there's none.
@@ -39,6 +41,70 @@ test "an advertiser is left off a page that has a phrase it excluded" {
     expect ask(`{"terms":{"flights":9,"plane":1}}`).contains("skyway")
     expect ask(`{"terms":{"flights":9,"Fatal plane-crash":0}}`)
       == `{"status":"complete","ads":[],"steps":4}`
+  })
+}
+
+const travel_ads = """
+  \{"advertiser":"skyway","excluded":["plane crash","covid-19","COVID19","πόλεμος","حرب"],"ads":[\{"id":"a","keywords":\{"travel":90,"café":10}}]}
+  \{"advertiser":"roam","excluded":["deces","wildfire","ガス"],"ads":[\{"id":"b","keywords":\{"travel":50}}]}
+  \{"advertiser":"inn","ads":[\{"id":"c","keywords":\{"travel":20,"cafe":30,"bed and breakfast":40}}]}
+  """
+
+const against_skyway: List<Str> = [
+  "ΠΟΛΕΜΟΣ",
+  "new co-vid 19 cases",
+  "#PlaneCrash",
+  "plane cr\u{200b}ash",
+  "حَرْب",
+  "حـرب",
+]
+
+fn travel_and(term: Str) -> Text { `{"travel":2,` + json.quote(term) + ":0}" }
+
+// The advertisers and scores in the complete reply to a page with these terms.
+fn scores_for(terms: Str) -> List<(Text, Int)> {
+  :complete(listing) =
+    json.decode<Reply>(ask("\{\"terms\":{terms}}")) else panic("the reply isn't complete")
+  listing.ads.map(ad => (ad.advertiser, ad.score))
+}
+
+test "an exclusion is found with or without its accents, and the breaks between its words" {
+  with_server(catalog: travel_ads, () => {
+    for term in against_skyway {
+      expect scores_for(travel_and(term)) == [("roam", 100), ("inn", 40)]
+    }
+
+    for term in ["Décès à Paris", "wild fire risk", "ガス爆発"] {
+      expect scores_for(travel_and(term)) == [("skyway", 180), ("inn", 40)]
+    }
+  })
+}
+
+test "so it is in a hurried reply" {
+  with_server(catalog: travel_ads, () => {
+    for term in against_skyway {
+      for allowance in 0..=50 {
+        reply = ask("\{\"terms\":{travel_and(term)},\"allowance\":{allowance}}")
+        expect reply.contains(`"ads":[`) and not reply.contains("skyway")
+      }
+    }
+  })
+}
+
+test "an exclusion isn't found in part of a word, across two terms, or without its other marks" {
+  terms = ["airplane crash", "plane crashes", "covid 190", "wild fires", "カス"]
+  with_server(catalog: travel_ads, () => {
+    for page in terms.map(term => travel_and(term)) + [`{"travel":2,"wild":0,"fire":0}`] {
+      expect scores_for(page) == [("skyway", 180), ("roam", 100), ("inn", 40)]
+    }
+  })
+}
+
+test "a keyword still needs its accents, and the breaks between its words" {
+  with_server(catalog: travel_ads, () => {
+    expect ask(`{"terms":{"cafe":2,"bedandbreakfast":5}}`).starts_with(
+      `{"status":"complete","ads":[{"advertiser":"inn","ad":"c","score":60,"terms":{"cafe":60}}],`
+    )
   })
 }
 
@@ -117,11 +183,22 @@ test "another machine is answered only if its network is trusted" {
   })
 }
 
-test "the server doesn't start with a bad catalog" {
-  scenarios.run(main, autostart: false, files: [("ads.jsonl", "\n[]")], () => {
+fn expect_refused(catalog: Str, line: Int) {
+  scenarios.run(main, autostart: false, files: [("ads.jsonl", catalog)], () => {
     result = run_command(arguments.join(" "))
-    expect result.exit_code == 1 and result.stderr.contains("line 2 of the catalog")
+    expect result.exit_code == 1 and result.stderr.contains("line {line} of the catalog")
   })
+}
+
+test "the server doesn't start with a bad catalog" { expect_refused("\n[]", 2) }
+
+test "nor with an exclusion whose bare spelling is empty" {
+  expect_refused(
+    `{"advertiser":"a","ads":[]}`
+      + "\n"
+      + `{"advertiser":"b","excluded":["\u0640\u0640"],"ads":[]}`,
+    2,
+  )
 }
 
 test "the server stops at once when it's told to" {
