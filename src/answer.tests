@@ -1,14 +1,29 @@
 // Compares replies with a model that scores every ad, and that shares no code with the server.
 import random
+import unicode
 import ./entry as entries { AdEntry, AdvertiserEntry }
 import ./index as indexes
 import ./loading
+import ./phrase
 
 data Case { advertisers: List<AdvertiserEntry>, request: Request }
 
 // With so few words and weights, most cases have ties, shared keywords and exclusions.
 fn some_phrase(edit rng: random.Rng, max_words: Int) -> Text {
-  List.filled_by(1 + rng.below(max_words), _ => ["a", "b", "c", "ab"][rng.below(4)]).join(" ")
+  List.filled_by(1 + rng.below(max_words), _ => ["a", "b", "c", "ab", "á"][rng.below(5)]).join(" ")
+}
+
+// These two are only for what `some_phrase` makes.
+fn bare(words: Str) -> Text { words.replace("á", "a").replace(" ", "") }
+
+fn bare_runs(term: Str) -> List<Text> {
+  words = term.split(' ').list()
+  var runs = List<Text>()
+  for start in 0..words.size {
+    for end in start + 1..=words.size { runs.push(bare(words[start..end].join(" "))) }
+  }
+
+  runs
 }
 
 fn some_case(seed: u64) -> Case {
@@ -46,10 +61,9 @@ fn Case.index(self) -> Index { index_of(@advertisers) }
 // Every ad that matches the page and may be shown on it, in the catalog's order.
 fn Case.eligible_ads(self) -> List<ListedAd> {
   var eligible = List<ListedAd>()
+  runs = @request.terms.keys().flat_map(term => bare_runs(term))
   for entry in @advertisers {
-    is_excluded =
-      entry.excluded.any(words => @request.terms.any((term, _) => " {term} ".contains(" {words} ")))
-    if is_excluded { continue }
+    if entry.excluded.any(words => runs.has(bare(words))) { continue }
     for ad in entry.ads {
       var terms = Map<Text, Int>()
       for term, weight in @request.terms {
@@ -195,4 +209,77 @@ test is_left_off {
 test "the longest excluded phrase is found anywhere in a longer term" {
   longest = List.filled_by(32, i => "w{i}").join(" ")
   expect is_left_off(longest, [each("", "and then ") + longest + each("", " again")])
+}
+
+// Each bit of `breaks` puts a break after one of the letters.
+fn broken_up(letters: Str, breaks: u8, gap: Str) -> Text {
+  var text = ""
+  for at, letter in letters.char_list() {
+    text.push_char(letter)
+    if (breaks >> at) & 1 == 1 { text.add(gap) }
+  }
+
+  text
+}
+
+test "it doesn't matter where an exclusion or a page breaks its words" (ours: u8, theirs: u8) {
+  letters = each("covid19", "décès", "πόλεμος", "교통사고", "sns事故")
+  excluded = broken_up(letters, ours, " ")
+  written = broken_up(letters, theirs, each(" ", "-", "\u{200b}"))
+  expect is_left_off(excluded, ["the {written} news"])
+  expect not is_left_off(excluded, ["x{written}"]) and not is_left_off("{excluded}x", [written])
+}
+
+fn is_accent(c: Char) -> Bool {
+  c is '\u{300}'..='\u{36f}' | '\u{64b}'..='\u{65f}' | '\u{640}'
+}
+
+fn in_category(name: Str) -> List<Char> {
+  var found = List<Char>()
+  for range in (unicode.category_ranges(name) else panic("an unknown category")).chunks(2) {
+    for code in range[0]..=range[1] { found.push(Char.of(u32(code)) else panic("a surrogate")) }
+  }
+
+  found
+}
+
+// The words have always had a Greek letter in place of this mark.
+const iota_below = '\u{345}'
+
+test "an accent makes no difference to an exclusion, and any other mark does" {
+  for mark in in_category("Mn") + in_category("Mc") + ['\u{640}'] {
+    if mark == iota_below or unicode.is_default_ignorable(mark) { continue }
+    marked = "x{mark}x"
+    expect (mark, is_left_off("xx", [marked])) == (mark, is_accent(mark))
+    expect (mark, is_left_off(marked, ["xx"])) == (mark, is_accent(mark))
+  }
+}
+
+test "nor does an accent that's part of a letter" {
+  for letter in in_category("L") {
+    parts = unicode.nfd("{letter}").char_list()
+    if not parts.any(c => is_accent(c)) or parts.has(iota_below) { continue }
+    plain = parts.filter(c => not is_accent(c)).map(c => "{c}").join("")
+    expect is_left_off("x{letter}", ["x{plain}"]) and is_left_off("x{plain}", ["x{letter}"])
+  }
+}
+
+test "an exclusion is found in up to 32 words, even if some are only stretches" {
+  count = each(1, 31, 32, 33)
+  expect is_left_off("a".repeat(count), ["b {"a ".repeat(count)}b"]) == (count <= 32)
+  expect is_left_off("a b", ["a {"\u{640} ".repeat(count - 1)}b"]) == (count < 32)
+}
+
+test "an exclusion that stands in a term word for word always bars the page" (
+  before: Text,
+  excluded: Text,
+  after: Text,
+) {
+  words = phrase.words_of(excluded)
+  term = "{before.last_bytes(100)} {excluded} {after.first_bytes(100)}"
+
+  // A catalog or a request would be refused for these.
+  if words.size > 32 or words.all(word => word.chars.all(c => is_accent(c))) { return }
+  if json.quote(term).size > 4000 { return }
+  expect is_left_off(excluded, [term])
 }
