@@ -46,8 +46,17 @@ The reply is one datagram, so read it with a buffer of 64 KB. Its `status` is `c
 
 - **Scores.** Each term that equals one of an ad's keywords adds the page's weight times the ad's, and the ad's `terms` shows those points. Case and punctuation don't matter. An ad with no points isn't listed.
 - **Order.** The higher score comes first, and in a tie, the ad that's earlier in the catalog. Each advertiser gets only its best ad.
-- **Exclusions.** An advertiser is left out if a phrase that it excluded stands anywhere inside one of the terms. The server sees only the terms, so send any phrase that might be excluded whole.
+- **Exclusions.** An advertiser is left out if a phrase that it excluded stands anywhere inside one of the terms, as the next section says. The server sees only the terms, so send any phrase that might be excluded whole.
 - **Steps.** It takes a step to read an entry of the index, to look for one of an ad's keywords on the page, or to check an advertiser against one excludable phrase that the page has. Reading the request and writing the reply aren't counted. The count is that of a search that reads one entry at a time, though the server reads them in bulk.
+
+## What an exclusion catches
+A phrase's bare spelling is its words with their accents dropped, and nothing between them. An exclusion bars a page if its bare spelling is that of 1 to 32 whole words in a row, inside one term. So "πόλεμος" bars "ΠΟΛΕΜΟΣ", "covid-19" bars "COVID19", "plane crash" bars "#PlaneCrash", and "wildfire" bars "wild fire risk". Part of a word is never enough, so "plane crash" doesn't bar "airplane crash", and two terms are never joined.
+
+The accents are U+0300 to U+036F and Arabic's marks U+064B to U+065F, whether they come apart or as part of a letter, and Arabic's stretch U+0640. Other marks count, so "ガス" doesn't bar "カス". Keywords are stricter, and "cafe" earns nothing from "café".
+
+Advertisers should know two limits:
+- **Some harmless pages are barred.** "u.s." bars "contact us".
+- **Some spellings are missed,** and have to be excluded by themselves. They're word endings, such as "plane crashes" for "plane crash", Korean compounds, such as "교통사고" for "사고", and look-alike characters, such as "ⓒⓡⓐⓢⓗ" for "crash".
 
 ## Speed
 These are for four cores. `slow/load.py FOLDER tmp/main` makes up a catalog of a million ads with about twelve keywords each, and has eight callers send 10,000 pages of 25 to 100 terms. Given two programs, it also checks that their replies are the same.

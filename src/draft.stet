@@ -17,7 +17,7 @@ pub data Draft {
   text: List<u8>,  // what the spans point into
   line_count: Int = 0,
   advertisers: List<Advertiser> = [],
-  exclusions: List<Span> = [],
+  exclusions: List<Span> = [],  // their bare spellings
   ads: Ads = Ads {},
   keywords: List<Span> = [],
   weights: List<u16> = [],    // for each keyword
@@ -61,13 +61,24 @@ fn Draft.decode_line(edit self, start: Size, end: Size) fails Problem {
     exclusion_count: entry.excluded.size,
   })
 
-  for written in entry.excluded { @exclusions.push(checked_phrase(edit @text, written)) }
+  for written in entry.excluded {
+    standard = checked_phrase(edit @text, written)
+    if not @add_exclusion(standard) { fail :bad_phrase(written) }
+  }
 
   var ad_ids = Set<Text>()
   for ad in entry.ads {
     if not ad_ids.add(ad.id) { fail :repeated_ad(ad.id) }
     @add_ad(ad)
   }
+}
+
+// Returns false if the phrase's bare spelling is empty.
+fn Draft.add_exclusion(edit self, standard: Span) -> Bool {
+  bare = spelling.add_bare(edit @text, standard)
+  if bare.end == bare.start { return false }
+  @exclusions.push(bare)
+  true
 }
 
 // Two spellings of one phrase become one keyword, with the greater weight.

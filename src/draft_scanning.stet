@@ -60,7 +60,8 @@ inline fn Draft.scan_exclusions(edit self, edit at: Size) -> Size fails Unusual 
   first = @exclusions.size
   var goes_on = begin(@text, edit at, '[', ']')
   while goes_on {
-    @exclusions.push(scan_phrase(edit @text, edit at))
+    standard = scan_phrase(edit @text, edit at)
+    if not @add_exclusion(standard) { fail Unusual {} }
     goes_on = has_more(@text, edit at, ']')
   }
 

@@ -26,12 +26,14 @@ fn expect_same_catalog(fast: Catalog, expected: plain.Catalog) {
   }
 
   expect fast.vocabulary.topics.size == expected.all_excluded.size
-  expect fast.vocabulary.longest_topic == expected.longest_excluded
+  sizes = Set.of(expected.all_excluded.map(bare => bare.size))
+  expect fast.vocabulary.has_topic_of_size
+    == List.filled_by((sizes.keys().max() else -1) + 1, size => sizes.has(size))
   expect fast.advertisers.map(it => it.name) == expected.advertisers.map(it => it.name)
   for at, advertiser in expected.advertisers {
-    for words in expected.all_excluded {
-      topic = number_in(fast.vocabulary.topics, words)
-      expect fast.excludes(at, topic) == advertiser.excluded.has(words)
+    for bare in expected.all_excluded {
+      topic = number_in(fast.vocabulary.topics, [bare])
+      expect fast.excludes(at, topic) == advertiser.excluded.has(bare)
     }
   }
 }

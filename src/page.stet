@@ -1,12 +1,10 @@
 // A request's terms in the catalog's numbering, and what they make each ad worth.
-part proofs/page
-
 import ./catalog { Catalog }
 import ./dictionary { Dictionary, Id, absent }
-import ./entry { Weight }
+import ./entry { Weight, max_phrase_words }
 import ./keywords { Keywords, bucket_count, bucket_of }
 import ./protocol { PageWeight }
-import ./spelling { Span, has_run, is_run, space_count, standard }
+import ./spelling { Span, has_bare_run, standard }
 import ./vocabulary { Vocabulary }
 
 // `position` says which of the request's terms this is.
@@ -59,7 +57,7 @@ pub spec fn Page.has_terms(
 }
 
 pub spec fn mentions(vocabulary: Vocabulary, words: [u8], topic: Id) -> Bool {
-  vocabulary.topics.phrases.get(topic) is some(excluded) and has_run(words, excluded)
+  vocabulary.topics.phrases.get(topic) is some(excluded) and has_bare_run(words, excluded)
 }
 
 pub fn new(vocabulary: Vocabulary, terms: Map<Text, PageWeight>) -> Page {
@@ -99,7 +97,8 @@ fn spell(edit text: List<u8>, terms: Map<Text, PageWeight>) -> List<Span> {
   spans
 }
 
-// An excluded phrase counts wherever it stands in a term, so this tries each run of its words.
+// An excluded phrase counts wherever it stands in a term, so this tries the bare spelling of each
+// run of its words.
 fn topics_in(vocabulary: Vocabulary, text: [u8], terms: [Span]) -> List<Id> {
   proved require every term in terms { term.is_phrase(text) }
   claim every topic: Id {
@@ -107,81 +106,39 @@ fn topics_in(vocabulary: Vocabulary, text: [u8], terms: [Span]) -> List<Id> {
       == any term in terms { mentions(vocabulary, text[term.start..term.end], topic) }
   }
 
-  var runs = List<Span>(), word_starts = List<Size>()
-  for at, term in terms {
-    invariant every run in runs {
-      any each in terms { is_run_of(text, each, run) }
-    }
-
-    invariant every earlier in 0..at {
-      has_runs_of(runs, text, terms[earlier], vocabulary.longest_topic)
-    }
-
-    add_runs(edit runs, edit word_starts, text, term, vocabulary.longest_topic)
+  var bare = List<u8>(), runs = List<Span>(), bounds = List<Size>()
+  for term in terms {
+    add_bare_words(edit bare, edit bounds, text[term.start..term.end])
+    add_runs(edit runs, bounds, vocabulary.has_topic_of_size)
   }
 
+  if bare.has(0) { panic("a word has only letters, digits and marks") }
+  bare.grow_by(spelling.row_size, 0)
   var topics = List.filled(runs.size, absent)
-  vocabulary.topics.find_all(text, runs, edit topics)
-  prove every at, run in runs {
-    run.is_phrase(text) and vocabulary.topics.gives(text[run.start..run.end], topics[at])
-  }
-
-  prove every topic: Id {
-    (topic != absent and topics.has(topic))
-      == any term in terms { mentions(vocabulary, text[term.start..term.end], topic) }
-  }
-
+  vocabulary.topics.find_all(bare, runs, edit topics)
   topics.retain(topic => topic != absent)
   topics.sort()
   topics.dedup()
   topics
 }
 
-// `word_starts` is scratch space.
-inline fn add_runs(
-  edit runs: List<Span>,
-  edit word_starts: List<Size>,
-  text: [u8],
-  term: Span,
-  longest: Size,
-) {
-  proved require term.is_phrase(text)
-  claim (old runs).is_prefix_of(runs)
-  claim every at in old runs.size..runs.size { is_run_of(text, term, runs[at]) }
-  claim has_runs_of(runs, text, term, longest)
+// Sets `bounds` to where each of the term's words begins in `bare`, and then where the last ends.
+fn add_bare_words(edit bare: List<u8>, edit bounds: List<Size>, term: [u8]) {
+  bounds.clear()
+  bounds.push(bare.size)
+  for word in term.split(' ') {
+    spelling.add_bare_word(edit bare, word)
+    bounds.push(bare.size)
+  }
+}
 
-  spec words = text[term.start..term.end]
-  word_starts.clear()
-  var start = term.start
-  while start <= term.end {
-    invariant start == term.start or start > term.end or text[start - 1] == ' '
-    invariant if start <= term.end { are_word_starts(word_starts, text, term.start, start) }
-    invariant every from in term.start..start {
-      every to in from..start {
-        if is_run(words, from - term.start, to - term.start)
-            and space_count(text[from..to]) < longest {
-          any run in runs { run.spells(text, text[from..to]) }
-        }
-      }
+// Only a run that's the size of some topic is worth looking up.
+fn add_runs(edit runs: List<Span>, bounds: [Size], has_topic_of_size: [Bool]) {
+  for first, start in bounds {
+    for end in bounds[first + 1..].first_items(max_phrase_words) {
+      is_wanted = has_topic_of_size.get(end - start) else break
+      if is_wanted { runs.push(Span { start, end }) }
     }
-
-    end = start + text[start..term.end].find_or_end(' ')
-    proof next_word(word_starts, text, term.start, start, end)
-    word_starts.push(start)
-    spec (before, oldest) = (runs, max(word_starts.size - longest, 0))
-    for at, first in word_starts.last_items(longest) {
-      invariant before.is_prefix_of(runs) and runs.size == before.size + at
-      invariant every k in before.size..runs.size {
-        runs[k].spells(text, text[word_starts[oldest + k - before.size]..end])
-          and is_run_of(text, term, runs[k])
-      }
-
-      prove is_run(words, first - term.start, end - term.start)
-        and words[first - term.start..end - term.start] == text[first..end]
-      runs.push(Span { start: first, end })
-    }
-
-    start = end + 1
   }
 }
 

@@ -5,6 +5,7 @@ import unicode
 pub type Phrase = List<Text>
 
 const zero_width_space = '\u{200b}'
+const arabic_stretch = "\u{640}"
 
 // Case, punctuation, invisible characters and variants such as full-width letters make no
 // difference. Accents do.
@@ -23,6 +24,17 @@ pub fn words_of(text: Str) -> Phrase {
 
   if not word.is_empty() { words.push(word) }
   words
+}
+
+// Exclusions are compared by these. A letter that has parts is left in them, so that it comes out
+// the same whichever accents it had.
+pub fn without_accents(word: Str) -> Text {
+  var bare = ""
+  for c in unicode.nfd(word.replace(arabic_stretch, "")).chars {
+    if c is not '\u{300}'..='\u{36f}' | '\u{64b}'..='\u{65f}' { bare.push_char(c) }
+  }
+
+  bare
 }
 
 fn fold(text: Str) -> Text {

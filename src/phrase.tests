@@ -17,6 +17,15 @@ test spaced {
   ""                   => ""
 }
 
+test without_accents {
+  "décès"                  => "deces"
+  "πόλεμοσ"                => "πολεμοσ"
+  "أَمـن"                   => "امن"
+  "\u{640}\u{64b}"         => ""
+  "ガ"                     => "カ\u{3099}"
+  "x\u{610}\u{640}\u{670}" => "x\u{670}\u{610}"
+}
+
 test "a phrase has the same words inside a longer text" (before: Text, inside: Text, after: Text) {
   expect words_of("{before} {inside} {after}")
     == words_of(before) + words_of(inside) + words_of(after)

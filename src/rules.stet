@@ -4,7 +4,7 @@ import ./catalog { Catalog, owner_of }
 import ./dictionary { Id }
 import ./protocol { ListedAd, PageWeight, Request }
 import ./shortlist { Hit, is_ranked, outranks }
-import ./spelling { has_run, standard }
+import ./spelling { has_bare_run, standard }
 
 // The weight of the heaviest term that spells this phrase, or 0.
 pub spec fn weight_on_page(terms: [MapEntry<Text, PageWeight>], phrase: [u8]) -> Int {
@@ -39,13 +39,14 @@ pub spec fn scored(catalog: Catalog, request: Request, ad: Size) -> Hit {
   Hit { ad, advertiser: owner_of(catalog.advertisers, ad), score: score(catalog, request, ad) }
 }
 
-// No phrase that the advertiser excluded stands in any of the request's terms.
+// No phrase that the advertiser excluded stands in any of the request's terms, with or without its
+// accents or the breaks between its words. The catalog has each one's bare spelling.
 pub spec fn may_appear(catalog: Catalog, request: Request, advertiser: Int) -> Bool {
   opaque
   every topic: Id {
     if catalog.has_excluded(advertiser, topic)
         and catalog.vocabulary.topics.phrases.get(topic) is some(excluded) {
-      every term in request.terms.entry_list() { not has_run(standard(term.key), excluded) }
+      every term in request.terms.entry_list() { not has_bare_run(standard(term.key), excluded) }
     }
   }
 }

@@ -21,14 +21,28 @@ fn Sampler.space(edit self) -> Text {
 fn Sampler.word(edit self) -> Text {
   if @is_wrong() { return @pick([`\ud800`, `\x`, "\t", `"`, "w ".repeat(32)]) }
   if @is_odd() {
-    return @pick(["A", "é", `\u00e9`, `\u0061`, `b\"`, `\\b`, "事故", "a-b", "", "a ", "ß"])
+    return @pick([
+      "A",
+      "é",
+      `\u00e9`,
+      `\u0061`,
+      `b\"`,
+      `\\b`,
+      "事故",
+      "a-b",
+      "",
+      "a ",
+      "ß",
+      "á",
+      "\u{640}",
+    ])
   }
 
   @pick(["a", "b", "c", "ab", "ss", "7", "z0", "thirteenbytes", "sixteenbyteslong", "a".repeat(31)])
 }
 
 pub fn Sampler.phrase(edit self) -> Text {
-  if @is_wrong() { return @pick([`""`, `" "`, `"?"`, "7", "null"]) }
+  if @is_wrong() { return @pick([`""`, `" "`, `"?"`, `"\u0640"`, "7", "null"]) }
   "\"{List.filled_by(1 + @rng.below(3), _ => @word()).join(" ")}{if @is_odd() { "!" } else { "" }}\""
 }
 

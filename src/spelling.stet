@@ -1,5 +1,8 @@
 // Phrases in their one standard spelling, which is their words with a space between each two. Many
 // of them share one run of bytes, so that none needs memory of its own.
+//
+// Exclusions go by a looser, bare spelling, which has no accents and nothing between the words.
+import ./entry { max_phrase_words }
 import ./phrase
 
 // Most phrases fit in a row of this many bytes, which is hashed and compared with no loop.
@@ -25,23 +28,6 @@ pub fn Span.check_phrase(self, text: [u8]) -> Bool {
 
 pub fn Span.is_same_phrase(self, other: Span, text: [u8]) -> Bool {
   text[@start..@end] == text[other.start..other.end]
-}
-
-pub spec fn space_count(bytes: [u8]) -> Int { bytes.count(byte => byte == ' ') }
-
-// In a standard spelling, the bytes from `start` to `end` are some whole words.
-pub spec fn is_run(words: [u8], start: Int, end: Int) -> Bool {
-  0 <= start <= end <= words.size
-    and (start == 0 or words[start - 1] == ' ')
-    and (end == words.size or words[end] == ' ')
-}
-
-// The words of `part` stand together and in order, somewhere in `words`.
-pub spec fn has_run(words: [u8], part: [u8]) -> Bool {
-  opaque
-  any start in 0..words.size + 1 {
-    is_run(words, start, start + part.size) and words[start..start + part.size] == part
-  }
 }
 
 pub fn Span.word_count(self, text: [u8]) -> Size {
@@ -120,3 +106,48 @@ pub fn add(edit text: List<u8>, written: Str) -> Span {
 const standard_ascii: List<u8> = List.filled_by(256, n => {
   if u8(n).is_letter() or u8(n).is_digit() { u8(n).lower_ascii() } else { ' ' }
 })
+
+pub spec fn bare(words: [List<u8>]) -> [u8] { words.flat_map(word => bare_word(word)) }
+
+pub spec fn bare_word(word: [u8]) -> List<u8> {
+  opaque
+  if word.is_ascii() { word } else { without_accents(word).bytes }
+}
+
+fn without_accents(word: [u8]) -> Text { phrase.without_accents(word.utf8_lossy()) }
+
+// `part` is the bare spelling of 1 to 32 whole words in a row, in this standard spelling.
+pub spec fn has_bare_run(spelled: [u8], part: [u8]) -> Bool {
+  opaque
+  words = spelled.parts(' ')
+  any end in 1..words.size + 1 {
+    any start in max(end - max_phrase_words, 0)..end { bare(words[start..end]) == part }
+  }
+}
+
+pub inline fn add_bare_word(edit bytes: List<u8>, word: [u8]) {
+  claim bytes == old bytes + bare_word(word)
+
+  if word.is_ascii() { bytes.extend(word) } else { bytes.extend(without_accents(word)) }
+}
+
+// Adds the bare spelling of a phrase that's already in the text.
+pub fn add_bare(edit text: List<u8>, span: Span) -> Span {
+  if not text[span.start..span.end].is_ascii() {
+    var bytes = List<u8>()
+    for word in text[span.start..span.end].split(' ') { add_bare_word(edit bytes, word) }
+    return add_exactly(edit text, bytes)
+  }
+
+  start = text.size - row_size
+  text.grow_by(span.end - span.start, 0)
+  var end = start
+  for at in span.start..span.end {
+    byte = text[at]
+    text[end] = byte
+    end += Int(byte != ' ')
+  }
+
+  text.truncate(end + row_size)
+  Span { start, end }
+}

@@ -5,12 +5,17 @@ fn expect_standard(phrases: [Text]) {
     words = phrase.words_of(phrases[at])
     expect text[added.start..added.end] == words.join(" ").bytes
     expect added.word_count(text) == words.size
+    bare_span = add_bare(edit text, added)
+    expect text[bare_span.start..bare_span.end]
+      == words.map(word => phrase.without_accents(word)).join("").bytes
   }
 
   expect text.ends_with(blank())
 }
 
-test "a phrase's standard spelling is its words" (phrases: List<Text>) { expect_standard(phrases) }
+test "a phrase's standard and bare spellings are its words" (phrases: List<Text>) {
+  expect_standard(phrases)
+}
 
 test "every ASCII character is read as it is in other text" {
   c = Char(u8(each(0..128)))

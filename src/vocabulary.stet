@@ -5,10 +5,10 @@ import ./spelling { Span }
 
 pub type Vocabulary {
   pub readonly keywords: Dictionary,
-  pub readonly topics: Dictionary,       // what any advertiser has excluded
-  pub readonly longest_topic: Size = 0,  // in words
+  pub readonly topics: Dictionary,  // the bare spellings of what any advertiser has excluded
+  pub readonly has_topic_of_size: List<Bool> = [],  // in bytes, up to the longest
 }
-  claim every topic in @topics.phrases { spelling.space_count(topic) < @longest_topic }
+  claim every topic in @topics.phrases { @has_topic_of_size.get(topic.size) == true }
 
 // While the catalog is read, the cores share one vocabulary. Which number a phrase gets depends on
 // their timing, and no reply depends on that.
@@ -25,14 +25,9 @@ fn Vocabulary.find_all(self, kind: Kind, text: [u8], spans: [Span], edit ids: [I
 
 fn Vocabulary.add_all(edit self, kind: Kind, text: [u8], spans: [Span]) -> List<Id> {
   if kind is :keyword { return @keywords.add_all(text, spans) }
-  for at, span in spans {
-    invariant every earlier in spans[..at] {
-      earlier.start <= earlier.end <= text.size
-        and spelling.space_count(text[earlier.start..earlier.end]) < @longest_topic
-    }
-
-    words = text[span.start..span.end].count(byte => byte == ' ') + 1
-    @longest_topic = max(@longest_topic, words)
+  for span in spans {
+    @has_topic_of_size.grow_to(span.end - span.start + 1, false)
+    @has_topic_of_size[span.end - span.start] = true
   }
 
   @topics.add_all(text, spans)

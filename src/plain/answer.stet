@@ -2,7 +2,7 @@
 import json
 import ./catalog { Catalog }
 import ./index { Index }
-import ./page as pages { Page, has_run }
+import ./page as pages { Page, has_bare_run }
 import ../phrase
 import ../protocol { ListedAd, Listing, Reply, Request }
 import ./search
@@ -29,7 +29,7 @@ spec fn respects_exclusions(catalog: Catalog, request: Request, ad: ListedAd) ->
   every advertiser in catalog.advertisers {
     if advertiser.name == ad.advertiser {
       every excluded in advertiser.excluded {
-        every term, _ in request.terms { not has_run(phrase.words_of(term), excluded) }
+        every term, _ in request.terms { not has_bare_run(phrase.words_of(term), excluded) }
       }
     }
   }

@@ -9,7 +9,7 @@ import ../phrase { Phrase }
 pub type KeywordId = u32
 
 pub data Keyword { id: KeywordId, weight: Weight }
-pub data Advertiser { name: Name, excluded: Set<Phrase> }
+pub data Advertiser { name: Name, excluded: Set<Text> }  // by their bare spellings
 
 // `advertiser` is a position in the catalog's list of them.
 pub data Ad { id: Name, advertiser: Size, keywords: List<Keyword> }
@@ -18,14 +18,11 @@ pub type Catalog {
   pub readonly advertisers: List<Advertiser> = [],
   pub readonly ads: List<Ad> = [],  // in the file's order, which breaks ties
   pub readonly keyword_ids: Map<Phrase, KeywordId> = Map(),
-  pub readonly all_excluded: Set<Phrase> = Set(),  // what any advertiser has excluded
-  pub readonly longest_excluded: Size = 0,         // in words
+  pub readonly all_excluded: Set<Text> = Set(),  // what any advertiser has excluded
   names: Set<Text> = Set(),
 }
   claim every advertiser in @advertisers {
-    every words in advertiser.excluded {
-      @all_excluded.has(words) and 1 <= words.size <= @longest_excluded
-    }
+    every bare in advertiser.excluded { @all_excluded.has(bare) }
   }
 
   claim every later, advertiser in @advertisers {
@@ -67,14 +64,11 @@ pub fn parse(contents: [u8]) -> Catalog fails BadLine {
 pub fn Catalog.add(edit self, entry: AdvertiserEntry) fails Problem {
   if @names.has(entry.advertiser) { fail :repeated_advertiser(entry.advertiser) }
 
-  var excluded = Set<Phrase>(), longest = @longest_excluded
+  var excluded = Set<Text>()
   for text in entry.excluded {
-    invariant longest >= @longest_excluded
-    invariant every known in excluded { 1 <= known.size <= longest }
-
-    words = checked_phrase(text)
-    longest = max(longest, words.size)
-    excluded.add(words)
+    bare = bare_spelling(checked_phrase(text))
+    if bare.is_empty() { fail :bad_phrase(text) }
+    excluded.add(bare)
   }
 
   var ads = List<Ad>(), ad_ids = Set<Text>()
@@ -85,7 +79,6 @@ pub fn Catalog.add(edit self, entry: AdvertiserEntry) fails Problem {
   }
 
   @all_excluded.add_all(excluded)
-  @longest_excluded = longest
   @names.add(entry.advertiser)
   @advertisers.push(Advertiser { name: entry.advertiser, excluded })
   @ads.append(ads)
@@ -106,6 +99,11 @@ fn number_keywords(edit ids: Map<Phrase, KeywordId>, ad: AdEntry) -> List<Keywor
   }
 
   keywords
+}
+
+// The words with their accents dropped, and nothing between them.
+pub fn bare_spelling(words: [Text]) -> Text {
+  words.map(word => phrase.without_accents(word)).join("")
 }
 
 fn checked_phrase(text: Str) -> Phrase fails Problem {

@@ -1,7 +1,7 @@
 // A request's terms in the catalog's numbering, and what they make each ad worth.
-import ./catalog { Ad, Advertiser, Catalog, Keyword, KeywordId }
-import ../entry { Weight }
-import ../phrase { Phrase }
+import ./catalog { Ad, Advertiser, Catalog, Keyword, KeywordId, bare_spelling }
+import ../entry { Weight, max_phrase_words }
+import ../phrase
 import ../protocol { PageWeight }
 
 // `text` is spelled as it was in the request.
@@ -13,15 +13,17 @@ pub data Match { term: Text, points: Int }
 pub type Page {
   pub readonly terms: List<Term> = [],  // only those that can add to a score
   pub readonly positions: Map<KeywordId, Size> = Map(),  // where each keyword is in `terms`
-  pub readonly topics: Set<Phrase> = Set(),  // the phrases on the page that someone has excluded
+  pub readonly topics: Set<Text> = Set(),  // the phrases on the page that someone has excluded
 }
   claim every keyword, at in @positions { at < @terms.size and @terms[at].keyword == keyword }
   claim every at, term in @terms { @positions.get(term.keyword) == at }
 
-// The words of `part` stand together and in order, somewhere in `words`.
-pub spec fn has_run(words: [Text], part: [Text]) -> Bool {
+// `part` is the bare spelling of 1 to 32 of the words in a row.
+pub spec fn has_bare_run(words: [Text], part: Str) -> Bool {
   opaque
-  any start in 0..words.size - part.size + 1 { words[start..start + part.size] == part }
+  any end in 1..words.size + 1 {
+    any start in max(end - max_phrase_words, 0)..end { bare_spelling(words[start..end]) == part }
+  }
 }
 
 pub fn new(catalog: Catalog, terms: Map<Text, PageWeight>) -> Page {
@@ -29,14 +31,14 @@ pub fn new(catalog: Catalog, terms: Map<Text, PageWeight>) -> Page {
   claim every advertiser in catalog.advertisers {
     every excluded in advertiser.excluded {
       result.topics.has(excluded)
-        == any text, _ in terms { has_run(phrase.words_of(text), excluded) }
+        == any text, _ in terms { has_bare_run(phrase.words_of(text), excluded) }
     }
   }
 
   var page = Page {}
   for text, page_weight in terms {
     invariant every topic in page.topics {
-      any term, _ in terms { has_run(phrase.words_of(term), topic) }
+      any term, _ in terms { has_bare_run(phrase.words_of(term), topic) }
     }
 
     invariant every term, _ in terms {
@@ -53,30 +55,22 @@ pub fn new(catalog: Catalog, terms: Map<Text, PageWeight>) -> Page {
   page
 }
 
-spec fn has_topics_of(topics: Set<Phrase>, catalog: Catalog, words: [Text]) -> Bool {
+spec fn has_topics_of(topics: Set<Text>, catalog: Catalog, words: [Text]) -> Bool {
   every topic in catalog.all_excluded {
-    if 1 <= topic.size <= catalog.longest_excluded and has_run(words, topic) { topics.has(topic) }
+    if has_bare_run(words, topic) { topics.has(topic) }
   }
 }
 
 // An excluded phrase counts wherever it stands in a term, so this tries each run of its words.
-fn add_topics(edit topics: Set<Phrase>, catalog: Catalog, words: [Text]) {
+fn add_topics(edit topics: Set<Text>, catalog: Catalog, words: [Text]) {
   claim every topic in old topics { topics.has(topic) }
-  claim every topic in topics { (old topics).has(topic) or has_run(words, topic) }
+  claim every topic in topics { (old topics).has(topic) or has_bare_run(words, topic) }
   claim has_topics_of(topics, catalog, words)
 
-  for size in 1..min(words.size, catalog.longest_excluded) + 1 {
-    invariant every topic in catalog.all_excluded {
-      if 1 <= topic.size < size and has_run(words, topic) { topics.has(topic) }
-    }
-
-    for start in 0..words.size - size + 1 {
-      invariant every at in 0..start {
-        if catalog.all_excluded.has(words[at..at + size]) { topics.has(words[at..at + size]) }
-      }
-
-      run = words[start..start + size]
-      if catalog.all_excluded.has(run) { topics.add(copy run) }
+  for end in 1..words.size + 1 {
+    for start in max(end - max_phrase_words, 0)..end {
+      run = bare_spelling(words[start..end])
+      if catalog.all_excluded.has(run) { topics.add(run) }
     }
   }
 }
