@@ -1,4 +1,6 @@
 // A request's terms in the catalog's numbering, and what they make each ad worth.
+part proofs/page
+
 import ./catalog { Catalog }
 import ./dictionary { Dictionary, Id, absent }
 import ./entry { Weight, max_phrase_words }
@@ -107,15 +109,35 @@ fn topics_in(vocabulary: Vocabulary, text: [u8], terms: [Span]) -> List<Id> {
   }
 
   var bare = List<u8>(), runs = List<Span>(), bounds = List<Size>()
-  for term in terms {
-    add_bare_words(edit bare, edit bounds, text[term.start..term.end])
+  for at, term in terms {
+    invariant every run in runs {
+      any each in terms { is_run_of(text[each.start..each.end], bare, run) }
+    }
+
+    invariant every earlier in terms[..at] {
+      has_runs_of(runs, bare, text[earlier.start..earlier.end], vocabulary.has_topic_of_size)
+    }
+
+    words = text[term.start..term.end]
+    add_bare_words(edit bare, edit bounds, words)
     add_runs(edit runs, bounds, vocabulary.has_topic_of_size)
+    proof has_every_run(runs, bounds, bare, words, vocabulary.has_topic_of_size)
   }
 
   if bare.has(0) { panic("a word has only letters, digits and marks") }
+  spec unpadded = bare
   bare.grow_by(spelling.row_size, 0)
   var topics = List.filled(runs.size, absent)
   vocabulary.topics.find_all(bare, runs, edit topics)
+  prove every at, run in runs {
+    run.is_phrase(bare) and vocabulary.topics.gives(unpadded[run.start..run.end], topics[at])
+  }
+
+  prove every topic: Id {
+    (topic != absent and topics.has(topic))
+      == any term in terms { mentions(vocabulary, text[term.start..term.end], topic) }
+  }
+
   topics.retain(topic => topic != absent)
   topics.sort()
   topics.dedup()
@@ -124,18 +146,44 @@ fn topics_in(vocabulary: Vocabulary, text: [u8], terms: [Span]) -> List<Id> {
 
 // Sets `bounds` to where each of the term's words begins in `bare`, and then where the last ends.
 fn add_bare_words(edit bare: List<u8>, edit bounds: List<Size>, term: [u8]) {
+  claim (old bare).is_prefix_of(bare) and are_bounds(bounds, bare, term.parts(' '))
+
+  spec words = term.parts(' ')
   bounds.clear()
   bounds.push(bare.size)
   for word in term.split(' ') {
+    invariant (old bare).is_prefix_of(bare) and bounds.last() == bare.size
+    invariant 1 <= bounds.size <= words.size + 1 and _rest.remaining() == words[bounds.size - 1..]
+    invariant are_bounds(bounds, bare, words[..bounds.size - 1])
+
+    spec before = bare
     spelling.add_bare_word(edit bare, word)
+    proof next_word(bounds, before, words, bounds.size - 1, bare.size)
     bounds.push(bare.size)
   }
 }
 
 // Only a run that's the size of some topic is worth looking up.
 fn add_runs(edit runs: List<Span>, bounds: [Size], has_topic_of_size: [Bool]) {
+  proved require is_ascending(bounds)
+  claim (old runs).is_prefix_of(runs)
+  claim every at in old runs.size..runs.size { is_between(bounds, runs[at]) }
+  claim every first in 0..bounds.size { has_runs_from(runs, bounds, first, has_topic_of_size) }
+
   for first, start in bounds {
-    for end in bounds[first + 1..].first_items(max_phrase_words) {
+    invariant (old runs).is_prefix_of(runs)
+    invariant every at in old runs.size..runs.size { is_between(bounds, runs[at]) }
+    invariant every earlier in 0..first { has_runs_from(runs, bounds, earlier, has_topic_of_size) }
+
+    spec before = runs
+    for last in first + 1..min(first + max_phrase_words + 1, bounds.size) {
+      invariant before.is_prefix_of(runs)
+      invariant every at in old runs.size..runs.size { is_between(bounds, runs[at]) }
+      invariant every earlier in first + 1..last {
+        has_if_wanted(runs, Span { start, end: bounds[earlier] }, has_topic_of_size)
+      }
+
+      end = bounds[last]
       is_wanted = has_topic_of_size.get(end - start) else break
       if is_wanted { runs.push(Span { start, end }) }
     }

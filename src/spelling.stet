@@ -125,6 +125,16 @@ pub spec fn has_bare_run(spelled: [u8], part: [u8]) -> Bool {
   }
 }
 
+// The looser spelling lets no ad onto a page that has an excluded phrase word for word.
+pub proof fn same_words_are_found(spelled: [u8], excluded: [List<u8>], start: Size) {
+  spec words = spelled.parts(' ')
+
+  require 1 <= excluded.size <= max_phrase_words, start + excluded.size <= words.size
+  require words[start..start + excluded.size] == excluded
+
+  claim has_bare_run(spelled, bare(excluded))
+}
+
 pub inline fn add_bare_word(edit bytes: List<u8>, word: [u8]) {
   claim bytes == old bytes + bare_word(word)
 

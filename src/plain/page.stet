@@ -61,6 +61,10 @@ spec fn has_topics_of(topics: Set<Text>, catalog: Catalog, words: [Text]) -> Boo
   }
 }
 
+spec fn has_if_excluded(topics: Set<Text>, catalog: Catalog, run: [Text]) -> Bool {
+  topics.has(bare_spelling(run)) or not catalog.all_excluded.has(bare_spelling(run))
+}
+
 // An excluded phrase counts wherever it stands in a term, so this tries each run of its words.
 fn add_topics(edit topics: Set<Text>, catalog: Catalog, words: [Text]) {
   claim every topic in old topics { topics.has(topic) }
@@ -68,7 +72,19 @@ fn add_topics(edit topics: Set<Text>, catalog: Catalog, words: [Text]) {
   claim has_topics_of(topics, catalog, words)
 
   for end in 1..words.size + 1 {
+    invariant every earlier in 1..end {
+      every start in max(earlier - max_phrase_words, 0)..earlier {
+        has_if_excluded(topics, catalog, words[start..earlier])
+      }
+    }
+
+    spec before = topics
     for start in max(end - max_phrase_words, 0)..end {
+      invariant every topic in before { topics.has(topic) }
+      invariant every at in max(end - max_phrase_words, 0)..start {
+        has_if_excluded(topics, catalog, words[at..end])
+      }
+
       run = bare_spelling(words[start..end])
       if catalog.all_excluded.has(run) { topics.add(run) }
     }

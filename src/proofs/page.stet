@@ -1,0 +1,104 @@
+// Why trying the runs that begin at each word finds every excluded phrase in a term.
+part of page
+
+// Between any two bounds, `bare` has the bare spelling of the words between them.
+spec fn are_bounds(bounds: [Size], bare: [u8], words: [List<u8>]) -> Bool {
+  opaque
+
+  claim if result { bounds.size == words.size + 1 }
+
+  bounds.size == words.size + 1 and every end in 0..bounds.size {
+    every start in 0..end + 1 {
+      bounds[start] <= bounds[end] <= bare.size
+        and bare[bounds[start]..bounds[end]] == spelling.bare(words[start..end])
+    }
+  }
+}
+
+proof fn between_bounds(bounds: [Size], bare: [u8], words: [List<u8>], start: Int, end: Int) {
+  require are_bounds(bounds, bare, words), 0 <= start <= end <= words.size
+  claim bounds[start] <= bounds[end] <= bare.size
+  claim bare[bounds[start]..bounds[end]] == spelling.bare(words[start..end])
+}
+
+proof fn next_word(bounds: [Size], bare: [u8], words: [List<u8>], count: Int, bound: Size) {
+  require 0 <= count < words.size, are_bounds(bounds, bare, words[..count])
+
+  spec longer = bare + spelling.bare_word(words[count])
+
+  require bounds[count] == bare.size, bound == longer.size
+
+  claim are_bounds(bounds + [bound], longer, words[..count + 1])
+
+  prove every start in 0..count + 1 {
+    bounds[start] <= bare.size
+      and longer[bounds[start]..bound] == spelling.bare(words[start..count + 1])
+  } by {
+    between_bounds(bounds, bare, words[..count], start, count)
+    prove words[..count][start..count] == words[start..count]
+    prove words[start..count + 1] == words[start..count] + [words[count]]
+    prove spelling.bare(words[start..count + 1])
+      == spelling.bare(words[start..count]) + spelling.bare_word(words[count])
+  }
+}
+
+spec fn is_in(bare: [u8], run: Span) -> Bool { run.start <= run.end <= bare.size }
+
+spec fn is_run_of(term: [u8], bare: [u8], run: Span) -> Bool {
+  is_in(bare, run) and has_bare_run(term, bare[run.start..run.end])
+}
+
+spec fn has_run(runs: [Span], bare: [u8], part: [u8]) -> Bool {
+  any run in runs { is_in(bare, run) and bare[run.start..run.end] == part }
+}
+
+// They have each run of the term's words that's the size of some topic.
+spec fn has_runs_of(runs: [Span], bare: [u8], term: [u8], has_topic_of_size: [Bool]) -> Bool {
+  every part: List<u8> {
+    if has_bare_run(term, part) and has_topic_of_size.get(part.size) == true {
+      has_run(runs, bare, part)
+    }
+  }
+}
+
+spec fn is_ascending(bounds: [Size]) -> Bool {
+  every later in 0..bounds.size {
+    every earlier in 0..later { bounds[earlier] <= bounds[later] }
+  }
+}
+
+// The run goes from one bound to another, and has 1 to 32 words.
+spec fn is_between(bounds: [Size], run: Span) -> Bool {
+  any end in 1..bounds.size {
+    any start in max(end - max_phrase_words, 0)..end {
+      run.start == bounds[start] and run.end == bounds[end]
+    }
+  }
+}
+
+spec fn has_if_wanted(runs: [Span], run: Span, has_topic_of_size: [Bool]) -> Bool {
+  has_topic_of_size.get(run.end - run.start) != true or runs.has(run)
+}
+
+spec fn has_runs_from(runs: [Span], bounds: [Size], first: Int, has_topic_of_size: [Bool]) -> Bool {
+  require 0 <= first < bounds.size
+
+  every last in first + 1..min(first + max_phrase_words + 1, bounds.size) {
+    has_if_wanted(runs, Span { start: bounds[first], end: bounds[last] }, has_topic_of_size)
+  }
+}
+
+proof fn has_every_run(
+  runs: [Span],
+  bounds: [Size],
+  bare: [u8],
+  term: [u8],
+  has_topic_of_size: [Bool],
+) {
+  require are_bounds(bounds, bare, term.parts(' '))
+  require every first in 0..bounds.size { has_runs_from(runs, bounds, first, has_topic_of_size) }
+  claim has_runs_of(runs, bare, term, has_topic_of_size)
+  claim every run: Span {
+    if is_between(bounds, run) { is_run_of(term, bare, run) }
+  }
+}
