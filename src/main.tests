@@ -201,6 +201,29 @@ test "nor with an exclusion whose bare spelling is empty" {
   )
 }
 
+fn catalog_of(names: [Str]) -> Text {
+  names.map(name => `{"advertiser":` + json.quote(name) + `,"ads":[]}`).join("\n")
+}
+
+test "nor with two names that differ only in case or white space" {
+  (first, later) = each(("Stride", "stride "), ("Stride Co", " strideco"), ("École", "éCOLE"))
+  expect_refused(catalog_of([first, "quench", later]), 3)
+}
+
+test "it starts with names that differ in punctuation or accents" {
+  with_server(catalog: catalog_of(["A&B", "AB", "École", "Ecole"]), () => {
+    expect scores_for(`{"tea":1}`).is_empty()
+  })
+}
+
+test "a reply spells a name as the catalog does, and ids may differ only in case" {
+  catalog = `{"advertiser":" Stride Co","ads":[`
+    + `{"id":"a","keywords":{"tea":1}},{"id":"A","keywords":{"tea":2}}]}`
+  with_server(catalog: catalog, () => {
+    expect ask(`{"terms":{"tea":1}}`).contains(`[{"advertiser":" Stride Co","ad":"A",`)
+  })
+}
+
 test "the server stops at once when it's told to" {
   with_server(() => {
     since = checkpoint()
