@@ -4,6 +4,7 @@ import ./draft { Ads }
 import ./entry { Name }
 import ./keywords { Keywords }
 import ./packed { Packed }
+import ./phrase { name_key }
 import ./vocabulary { Vocabulary }
 
 // Its ads and its exclusions run up to the next advertiser's first.
@@ -32,7 +33,9 @@ pub type Catalog {
 
 pub spec fn has_no_name_twice(advertisers: [Advertiser]) -> Bool {
   every later in 0..advertisers.size {
-    every earlier in 0..later { advertisers[earlier].name != advertisers[later].name }
+    every earlier in 0..later {
+      name_key(advertisers[earlier].name) != name_key(advertisers[later].name)
+    }
   }
 }
 

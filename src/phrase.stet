@@ -1,5 +1,5 @@
 // Turns text into words. Keywords, exclusions and a page's terms all go through here, so that how
-// a phrase is written doesn't change what it matches.
+// a phrase is written doesn't change what it matches. Advertisers' names are compared here too.
 import unicode
 
 pub type Phrase = List<Text>
@@ -48,6 +48,18 @@ fn fold(text: Str) -> Text {
   }
 
   unicode.nfkc(with_one_i(unicode.fold_full(unicode.nfkc(visible))))
+}
+
+// Two names are one advertiser's if this is the same. Case and white space make no difference, and
+// nor does whether a letter comes whole or in parts. Punctuation and accents do.
+pub fn name_key(name: Str) -> Text {
+  var unspaced = ""
+  for c in name.chars {
+    if not c.is_space() { unspaced.push_char(c) }
+  }
+
+  if unspaced.is_ascii() { return unspaced.lower_ascii() }
+  with_one_i(unicode.nfd(unicode.fold_full(unicode.nfd(unspaced))))
 }
 
 // I is the capital of i in English, and of ı in Turkish, where i has İ. A term doesn't say which

@@ -56,7 +56,7 @@ test "nothing that's written without spaces is joined to the word beside it" {
 fn turkish_upper(text: Str) -> Text { unicode.upper(text.replace("i", "İ")) }
 fn turkish_lower(text: Str) -> Text { unicode.lower(text.replace("İ", "i").replace("I", "ı")) }
 
-test "no letter's case changes a phrase's words" {
+test "no letter's case changes a phrase's words, or whose a name is" {
   for c in having("Cased") {
     text = "x{c}x{c}"
     for recased in [
@@ -66,6 +66,7 @@ test "no letter's case changes a phrase's words" {
       turkish_lower(text),
     ] {
       expect words_of(recased) == words_of(text)
+      expect name_key(recased) == name_key(text)
     }
   }
 }
@@ -85,4 +86,24 @@ test "a mark that isn't on a letter is never joined to the next word" {
     if mark == '\u{345}' { continue }
     expect words_of("{before}{mark}x").last() == "x"
   }
+}
+
+test "white space doesn't change whose a name is, wherever it stands" (before: Text, after: Text) {
+  for space in having("White_Space") {
+    expect name_key("{space}{before}{space}{after}{space}") == name_key("{before}{after}")
+  }
+}
+
+fn is_one_name(a: Str, b: Str) -> Bool { name_key(a) == name_key(b) }
+
+test is_one_name {
+  "Straße", "STRASSE"     => true
+  "Yıldız", "YILDIZ"      => true
+  "İpek", "ipek"          => true
+  "École", "E\u{301}cole" => true
+  "École", "Ecole"        => false
+  "A&B", "AB"             => false
+  "A&B", "A＆B"           => false
+  "Acme™", "Acme TM"      => false
+  "AB", "A\u{200b}B"      => false
 }

@@ -2,6 +2,7 @@
 // nothing here knows of a page, an index or a search. answer.stet claims it of every reply.
 import ./catalog { Catalog, owner_of }
 import ./dictionary { Id }
+import ./phrase { name_key }
 import ./protocol { ListedAd, PageWeight, Request }
 import ./shortlist { Hit, is_ranked, outranks }
 import ./spelling { has_bare_run, standard }
@@ -110,17 +111,20 @@ pub spec fn is_the_best(catalog: Catalog, request: Request, ads: [ListedAd]) -> 
   shows_all(catalog, request, ads, winners(eligible_ads(catalog, request), request.count))
 }
 
-// Rule 2. None of the request's terms has a phrase that the ad's advertiser excluded.
+// Rule 2. None of the request's terms has a phrase that the ad's advertiser excluded, under any
+// spelling of its name.
 pub spec fn respects_exclusions(catalog: Catalog, request: Request, ad: ListedAd) -> Bool {
   every at, advertiser in catalog.advertisers {
-    if advertiser.name == ad.advertiser { may_appear(catalog, request, at) }
+    if name_key(advertiser.name) == name_key(ad.advertiser) { may_appear(catalog, request, at) }
   }
 }
 
-// Rule 3.
+// Rule 3. No two of the names differ only in case or white space.
 pub spec fn has_different_advertisers(ads: [ListedAd]) -> Bool {
   every later in 0..ads.size {
-    every earlier in 0..later { ads[earlier].advertiser != ads[later].advertiser }
+    every earlier in 0..later {
+      name_key(ads[earlier].advertiser) != name_key(ads[later].advertiser)
+    }
   }
 }
 

@@ -3,7 +3,7 @@ import json
 import ./catalog { Catalog }
 import ./index { Index }
 import ./page as pages { Page, has_bare_run }
-import ../phrase
+import ../phrase { name_key }
 import ../protocol { ListedAd, Listing, Reply, Request }
 import ./search
 import ../shortlist { Hit }
@@ -20,14 +20,16 @@ pub fn reply_to(index: Index, max_allowance: Size, datagram: [u8]) -> Text? uses
 
 spec fn has_different_advertisers(ads: [ListedAd]) -> Bool {
   every later in 0..ads.size {
-    every earlier in 0..later { ads[earlier].advertiser != ads[later].advertiser }
+    every earlier in 0..later {
+      name_key(ads[earlier].advertiser) != name_key(ads[later].advertiser)
+    }
   }
 }
 
 // None of the request's terms has a phrase that the ad's advertiser excluded.
 spec fn respects_exclusions(catalog: Catalog, request: Request, ad: ListedAd) -> Bool {
   every advertiser in catalog.advertisers {
-    if advertiser.name == ad.advertiser {
+    if name_key(advertiser.name) == name_key(ad.advertiser) {
       every excluded in advertiser.excluded {
         every term, _ in request.terms { not has_bare_run(phrase.words_of(term), excluded) }
       }

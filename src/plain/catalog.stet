@@ -3,7 +3,7 @@ import json
 import ../entry {
   AdEntry, AdvertiserEntry, BadLine, Name, Problem, Weight, max_keywords_per_ad, max_phrase_words,
 }
-import ../phrase { Phrase }
+import ../phrase { Phrase, name_key }
 
 // Each different phrase has a number, so that a search compares no text.
 pub type KeywordId = u32
@@ -26,8 +26,9 @@ pub type Catalog {
   }
 
   claim every later, advertiser in @advertisers {
-    @names.has(advertiser.name)
-      and every earlier in 0..later { @advertisers[earlier].name != advertiser.name }
+    @names.has(advertiser.name) and every earlier in 0..later {
+      name_key(@advertisers[earlier].name) != name_key(advertiser.name)
+    }
   }
 
   claim every _, id in @keyword_ids { id < @keyword_ids.size }
