@@ -32,6 +32,8 @@ Each line is one advertiser. It's read once, at the start.
 
 Weights are whole numbers from 1 to 1000. An ad has up to 1000 keywords, a phrase up to 32 words, and a name or an id up to 64 bytes. `excluded` may be left out.
 
+Two names that differ only in case or in white space, wherever it stands, are one advertiser listed twice. The server then doesn't start: it exits with code 1, and gives the later line's number. Names that differ in punctuation or accents are distinct. Replies spell a name as the catalog does, and ads' ids are compared byte for byte.
+
 ## Requests and replies
 A request is one datagram of JSON, of up to 4096 bytes. Any other field is refused.
 
@@ -84,7 +86,7 @@ The proofs are of the code that the server runs. They start from the catalog as 
 Proved, for every request that gets a list:
 - A reply marked complete is the list that scoring every ad gives, ties included.
 - No reply, however hurried, lists an advertiser whose excluded phrase stands in one of the request's terms.
-- No reply names an advertiser twice.
+- No reply names an advertiser twice, even under names that differ only in case or white space.
 - Every list is in order and no longer than was asked for. Each ad has its own advertiser, id and real score, and the terms shown are the request's, with their real points, and add up to that score.
 - The steps that a reply reports never pass the request's allowance, or the server's. It's marked as the best so far only if the steps that it leaves are fewer than one move can take, which is to read an entry, score the largest ad, or check an advertiser. That it really took the steps that it reports is only tested.
 - A reply has its request's id, and goes to that request's sender.

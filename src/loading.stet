@@ -8,6 +8,7 @@ import ./draft as drafts { Ads, Draft }
 import ./entry { BadLine, Weight }
 import ./keywords
 import ./packed { Packed }
+import ./phrase { name_key }
 import ./vocabulary as vocabularies { Numbering, Vocabulary, number_all }
 
 // A piece and its draft fit in a core's cache.
@@ -51,7 +52,7 @@ type Joined {
   early: Map<Size, Section> = Map(),  // those that were finished before their turn
   piece_count: Size = 0,
   line_count: Int = 0,
-  names: Set<Text> = Set(),
+  name_keys: Set<Text> = Set(),
   advertisers: List<Advertiser> = [],
   ads: Ads = Ads {},
   exclusions: Packed = packed.new(1),
@@ -59,7 +60,7 @@ type Joined {
   has_weight: [Bool; 1001] = [false; 1001],
 }
   claim has_no_name_twice(@advertisers)
-  claim every advertiser in @advertisers { @names.has(advertiser.name) }
+  claim every advertiser in @advertisers { @name_keys.has(name_key(advertiser.name)) }
 
 fn Joined.accept(edit self, take section: Section) fails BadLine {
   @early.put(section.piece, section)
@@ -70,7 +71,7 @@ fn Joined.append(edit self, section: Section) fails BadLine {
   var first_ad = @ads.id_sizes.size, first_exclusion = @exclusions.size
   for advertiser in section.advertisers {
     name = advertiser.name
-    if not @names.add(name) {
+    if not @name_keys.add(name_key(name)) {
       fail BadLine { number: @line_count + advertiser.line, problem: :repeated_advertiser(name) }
     }
 

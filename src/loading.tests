@@ -70,6 +70,14 @@ test "a piece may end anywhere" {
   expect_read_as_plain(contents, each(1..65))
 }
 
+test "a name that's listed again in another case is refused, whichever pieces the two are in" {
+  contents = `{"advertiser":"a b","ads":[]}` + "\n" + `{"advertiser":"AB","ads":[]}`
+  expect parse(contents, 1, each(1..65)) fails BadLine {
+    number: 2,
+    problem: :repeated_advertiser("AB"),
+  }
+}
+
 fn one_ad(keywords: [Text]) -> Text {
   `{"advertiser":"x","ads":[{"id":"a","keywords":{`
     + keywords.map(it => "\"{it}\":1").join(",")

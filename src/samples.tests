@@ -48,7 +48,7 @@ pub fn Sampler.phrase(edit self) -> Text {
 
 pub fn Sampler.name(edit self, number: Int) -> Text {
   if @is_wrong() {
-    return @pick([`""`, `"0"`, `"\u0030"`, `"\n"`, "\"{"n".repeat(65)}\"", "null"])
+    return @pick([`""`, `"0"`, `" 0"`, `"\u0030"`, `"\n"`, "\"{"n".repeat(65)}\"", "null"])
   }
 
   "\"{number}{if @is_odd() { @pick(["é", `\"`, `\u00e9`, " X", "\u{7f}", "n".repeat(63)]) } else { "" }}\""

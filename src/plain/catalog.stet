@@ -19,14 +19,14 @@ pub type Catalog {
   pub readonly ads: List<Ad> = [],  // in the file's order, which breaks ties
   pub readonly keyword_ids: Map<Phrase, KeywordId> = Map(),
   pub readonly all_excluded: Set<Text> = Set(),  // what any advertiser has excluded
-  names: Set<Text> = Set(),
+  name_keys: Set<Text> = Set(),
 }
   claim every advertiser in @advertisers {
     every bare in advertiser.excluded { @all_excluded.has(bare) }
   }
 
   claim every later, advertiser in @advertisers {
-    @names.has(advertiser.name) and every earlier in 0..later {
+    @name_keys.has(name_key(advertiser.name)) and every earlier in 0..later {
       name_key(@advertisers[earlier].name) != name_key(advertiser.name)
     }
   }
@@ -63,7 +63,8 @@ pub fn parse(contents: [u8]) -> Catalog fails BadLine {
 }
 
 pub fn Catalog.add(edit self, entry: AdvertiserEntry) fails Problem {
-  if @names.has(entry.advertiser) { fail :repeated_advertiser(entry.advertiser) }
+  key = name_key(entry.advertiser)
+  if @name_keys.has(key) { fail :repeated_advertiser(entry.advertiser) }
 
   var excluded = Set<Text>()
   for text in entry.excluded {
@@ -80,7 +81,7 @@ pub fn Catalog.add(edit self, entry: AdvertiserEntry) fails Problem {
   }
 
   @all_excluded.add_all(excluded)
-  @names.add(entry.advertiser)
+  @name_keys.add(key)
   @advertisers.push(Advertiser { name: entry.advertiser, excluded })
   @ads.append(ads)
 }
