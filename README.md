@@ -21,7 +21,7 @@ The reply is one line, which is wrapped here. Skyway's ad for Boston is missing 
 
 | Option | Default | Meaning |
 |-|-|-|
-| `--allowance STEPS` | 100000 | The most work that a request gets |
+| `--allowance STEPS` | 500000 | The most work that a request gets |
 | `--max-wait TIME` | 50ms | A request that has waited longer for its turn is dropped, unless no other is waiting on its thread |
 | `--trust NETWORK` | none | A network to answer besides this machine, such as `10.1.0.0/16`. It can be repeated. Replies are larger than requests and senders can be forged, so name only your own |
 
@@ -65,18 +65,23 @@ These are for four cores. `slow/load.py FOLDER tmp/main` makes up a catalog of a
 
 | Allowance | Start | All the answers | Marked complete | Peak memory |
 |-|-|-|-|-|
-| 100,000 | 0.4 s | 0.9 s | 78% | 142 MB |
-| 1,000,000,000 | 0.4 s | 0.9 s | 100% | 142 MB |
+| 500,000, the default | 0.2 s | 0.55 s | 99.96% | 142 MB |
+| 1,000,000,000 | 0.2 s | 0.55 s | 100% | 142 MB |
 
 Single requests, on another million ads that prune less well, from test/large.py with `ADVERTISERS=20000`:
 
 | Allowance | Marked complete | Had the right list | Median | 99th percentile |
 |-|-|-|-|-|
-| 10,000 | 3% | 46% | 0.4 ms | 0.6 ms |
-| 100,000 | 44% | 92% | 0.6 ms | 1.0 ms |
-| 100,000,000 | 100% | 100% | 0.8 ms | 3.5 ms |
+| 10,000 | 3% | 46% | 0.1 ms | 0.3 ms |
+| 100,000 | 44% | 92% | 0.3 ms | 0.4 ms |
+| 500,000, the default | 84% | 100% | 0.3 ms | 1.1 ms |
+| 100,000,000 | 100% | 100% | 0.3 ms | 1.9 ms |
 
-At the default allowance, the slowest request that anyone has built takes about 12 ms. It has 570 terms, and a catalog made to tie on all of them.
+That's of 200 pages. In the owner's own measurement on a million ads, 99.8% of pages got the right three ads at the default, with a 99th percentile under 2 ms.
+
+At the default allowance, the slowest request that anyone has built takes about 50 ms. It has 570 terms, and a catalog made to tie on all of them.
+
+One large store can still use up the allowance, since each of its matching ads takes steps even on a page that it excluded. That page then gets a `best_so_far` list that's short or empty, though other advertisers match. With ten keywords to an ad, the default gets past about 40,000 such ads. Raise `--allowance` for a larger store.
 
 The catalog is read on every core. A request runs on one, and so do all the requests from one socket, so send from several.
 

@@ -21,7 +21,7 @@ const max_datagram_size = 65_535
 data Options is cli.Cli {
   listen: net.Address,        // where requests arrive
   catalog: cli.File,          // the ads, with one line of JSON for each advertiser
-  allowance: Size = 100_000,  // the most steps of work that a request gets
+  allowance: Size = 500_000,  // the most steps of work that a request gets
   max_wait: Duration = 50ms,  // a request that has waited longer for its turn is dropped
   trust: List<addr.Net>,      // a network to answer besides this machine, such as 10.1.0.0/16
 }

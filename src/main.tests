@@ -2,6 +2,7 @@
 import json
 import tasks
 import server/scenarios { checkpoint, run_command, send_sigterm, udp_connect_to, write_bytes }
+import ./entry { AdEntry, AdvertiserEntry, Weight }
 import ./protocol { Reply }
 
 with scenarios
@@ -120,6 +121,29 @@ test "a request can't raise the server's allowance" {
   with_server(["--allowance", "2"], () => {
     request = each(`{"terms":{"marathon":10}}`, `{"terms":{"marathon":10},"allowance":99}`)
     expect ask(request) == `{"status":"best_so_far","ads":[],"steps":1}`
+  })
+}
+
+fn megastore_and_five_others() -> Text {
+  var keywords: Map<Text, Weight> = Map.of_pairs([("shoes", 900)])
+  for n in 0..9 { keywords["k{n}"] = 10 }
+  ads = List.filled_by(12_000, id => AdEntry { id: "{id}", keywords })
+  var lines: List<Text> = [
+    json.encode(AdvertiserEntry { advertiser: "megastore", excluded: ["recall"], ads }),
+  ]
+  for n in 0..5 {
+    ad = AdEntry { id: "a", keywords: Map.of_pairs([("shoes", 500 + n)]) }
+    lines.push(json.encode(AdvertiserEntry { advertiser: "s{n}", ads: [ad] }))
+  }
+
+  lines.join("\n")
+}
+
+test "the default allowance gets past a store with 12,000 matching ads" {
+  with_server(catalog: megastore_and_five_others(), () => {
+    expect scores_for(`{"shoes":10}`) == [("megastore", 9000), ("s4", 5040), ("s3", 5030)]
+    expect ask(`{"terms":{"shoes":10}}`).contains(`{"advertiser":"megastore","ad":"0",`)
+    expect scores_for(`{"shoes":10,"recall":0}`) == [("s4", 5040), ("s3", 5030), ("s2", 5020)]
   })
 }
 

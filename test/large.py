@@ -90,7 +90,7 @@ def check_replies(catalog):
     with ThreadPoolExecutor(16) as callers:
         assert list(callers.map(lambda weights: ask(weights, UNHURRIED)[0], pages)) == right
 
-    for allowance in [10_000, 100_000, UNHURRIED]:
+    for allowance in [10_000, 100_000, 500_000, UNHURRIED]:
         replies, times = zip(*(ask(weights, allowance) for weights in pages))
         for reply, full in zip(replies, right):
             assert reply["steps"] <= allowance
