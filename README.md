@@ -26,7 +26,7 @@ The reply is one line, which is wrapped here. Skyway's ad for Boston is missing 
 | `--trust NETWORK` | none | A network to answer besides this machine, such as `10.1.0.0/16`. It can be repeated. Replies are larger than requests and senders can be forged, so name only your own |
 
 ## The catalog
-Each line is one advertiser. It's read once, at the start.
+Each line is one advertiser. It's read once, at the start, so ads and exclusions change by a restart.
 
     {"advertiser": "skyway", "excluded": ["plane crash"], "ads": [{"id": "boston", "keywords": {"boston": 80, "flights": 90}}]}
 
@@ -44,9 +44,9 @@ A request is one datagram of JSON, of up to 4096 bytes. Any other field is refus
 | `allowance` | Optional. A number of steps, which counts if it's lower than the server's |
 | `id` | Optional. Text of up to 64 bytes, which comes back in the reply |
 
-The reply is one datagram, so read it with a buffer of 64 KB. Its `status` is `complete`, `best_so_far`, or `refused` with a `reason`.
+The reply is one datagram, so read it with a buffer of 64 KB. Its `status` is `complete`, `best_so_far`, or `refused` with a `reason`. Keep a deadline of your own, since the allowance limits steps and not time, and a reply can be lost, or late under a flood.
 
-- **Scores.** Each term that equals one of an ad's keywords adds the page's weight times the ad's, and the ad's `terms` shows those points. Case and punctuation don't matter. An ad with no points isn't listed.
+- **Scores.** Each term that equals one of an ad's keywords adds the page's weight times the ad's, and the ad's `terms` shows those points. Case and punctuation don't matter. An ad with no points isn't listed. There are no bids or budgets.
 - **Order.** The higher score comes first, and in a tie, the ad that's earlier in the catalog. Each advertiser gets only its best ad.
 - **Exclusions.** An advertiser is left out if a phrase that it excluded stands anywhere inside one of the terms, as the next section says. The server sees only the terms, so send any phrase that might be excluded whole.
 - **Steps.** It takes a step to read an entry of the index, to look for one of an ad's keywords on the page, or to check an advertiser against one excludable phrase that the page has. Reading the request and writing the reply aren't counted. The count is that of a search that reads one entry at a time, though the server reads them in bulk.
@@ -85,12 +85,17 @@ One large store can still use up the allowance, since each of its matching ads t
 
 The catalog is read on every core. A request runs on one, and so do all the requests from one socket, so send from several.
 
+### Under a flood
+A request's wait is counted from when the server takes it from its socket, so a reply can come later than `--max-wait` by about the time that one core takes for sixteen requests. With the defaults, replies took about 60 ms in a flood of 1 ms requests, and 0.8 s in a flood of the slowest one above.
+
+Each thread holds up to 4096 waiting requests, of any size, and there are sixteen threads for each core. A flood of 60 KB datagrams took 0.6 GB with the default `--max-wait`, and 2.4 GB with `--max-wait 1s`. Only trusted senders can do that.
+
 ## What's proved, and what's tested
 The proofs are of the code that the server runs. They start from the catalog as it was loaded and the request as it was read, and end at the reply that's handed to the JSON writer. src/rules.stet states the first four with no index or search in them.
 
 Proved, for every request that gets a list:
 - A reply marked complete is the list that scoring every ad gives, ties included.
-- No reply, however hurried, lists an advertiser whose excluded phrase stands in one of the request's terms.
+- No reply, however hurried, lists an advertiser if one of its exclusions has the bare spelling of 1 to 32 whole words in a row, in one of the request's terms. That takes in every term that has the exclusion word for word. A complete reply bars nobody else.
 - No reply names an advertiser twice, even under names that differ only in case or white space.
 - Every list is in order and no longer than was asked for. Each ad has its own advertiser, id and real score, and the terms shown are the request's, with their real points, and add up to that score.
 - The steps that a reply reports never pass the request's allowance, or the server's. It's marked as the best so far only if the steps that it leaves are fewer than one move can take, which is to read an entry, score the largest ad, or check an advertiser. That it really took the steps that it reports is only tested.
@@ -109,8 +114,9 @@ The proofs rely on these, which are checked as the server starts, and stop it if
 - No phrase has a zero byte in it, once it's been split into words.
 
 Only tested, mostly against a separate model that scores every ad, and against the simple version in src/plain, which has proofs of its own:
-- That the loaded catalog is what the file says, and that bad files are refused.
-- Reading a request, and splitting text into words. The proofs compare phrases as that leaves them, so they say nothing of an exclusion that's missed because of how it's spelled. NOTES.md lists the known ones.
+- That the loaded catalog is what the file says, with each exclusion in its bare spelling, and that bad files are refused.
+- Reading a request, splitting text into words, and dropping a word's accents. The proofs compare phrases as those leave them, so they say nothing of a spelling that those get wrong.
+- Taking the case and the white space out of a name, which the proofs share with the server in the same way.
 - That an ad's terms come with the most points first, and that the reply is JSON that fits in a datagram.
 - The exact count of steps, and which ads a hurried list has. Replies are the simple version's, byte for byte, at any allowance.
 - That an advertiser can't slow the start by choosing keywords or ids whose hashes collide.
