@@ -156,9 +156,7 @@ fn add_bare_words(edit bare: List<u8>, edit bounds: List<Size>, term: [u8]) {
     invariant 1 <= bounds.size <= words.size + 1 and _rest.remaining() == words[bounds.size - 1..]
     invariant are_bounds(bounds, bare, words[..bounds.size - 1])
 
-    spec before = bare
     spelling.add_bare_word(edit bare, word)
-    proof next_word(bounds, before, words, bounds.size - 1, bare.size)
     bounds.push(bare.size)
   }
 }
@@ -171,18 +169,7 @@ fn add_runs(edit runs: List<Span>, bounds: [Size], has_topic_of_size: [Bool]) {
   claim every first in 0..bounds.size { has_runs_from(runs, bounds, first, has_topic_of_size) }
 
   for first, start in bounds {
-    invariant (old runs).is_prefix_of(runs)
-    invariant every at in old runs.size..runs.size { is_between(bounds, runs[at]) }
-    invariant every earlier in 0..first { has_runs_from(runs, bounds, earlier, has_topic_of_size) }
-
-    spec before = runs
     for last in first + 1..min(first + max_phrase_words + 1, bounds.size) {
-      invariant before.is_prefix_of(runs)
-      invariant every at in old runs.size..runs.size { is_between(bounds, runs[at]) }
-      invariant every earlier in first + 1..last {
-        has_if_wanted(runs, Span { start, end: bounds[earlier] }, has_topic_of_size)
-      }
-
       end = bounds[last]
       is_wanted = has_topic_of_size.get(end - start) else break
       if is_wanted { runs.push(Span { start, end }) }

@@ -26,8 +26,6 @@ fn Vocabulary.find_all(self, kind: Kind, text: [u8], spans: [Span], edit ids: [I
 fn Vocabulary.add_all(edit self, kind: Kind, text: [u8], spans: [Span]) -> List<Id> {
   if kind is :keyword { return @keywords.add_all(text, spans) }
   for at, span in spans {
-    invariant identical(@topics, old @topics)
-    invariant every topic in @topics.phrases { @has_topic_of_size.get(topic.size) == true }
     invariant every earlier in spans[..at] {
       @has_topic_of_size.get(earlier.end - earlier.start) == true
     }

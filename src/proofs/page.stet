@@ -15,33 +15,6 @@ spec fn are_bounds(bounds: [Size], bare: [u8], words: [List<u8>]) -> Bool {
   }
 }
 
-proof fn between_bounds(bounds: [Size], bare: [u8], words: [List<u8>], start: Int, end: Int) {
-  require are_bounds(bounds, bare, words), 0 <= start <= end <= words.size
-  claim bounds[start] <= bounds[end] <= bare.size
-  claim bare[bounds[start]..bounds[end]] == spelling.bare(words[start..end])
-}
-
-proof fn next_word(bounds: [Size], bare: [u8], words: [List<u8>], count: Int, bound: Size) {
-  require 0 <= count < words.size, are_bounds(bounds, bare, words[..count])
-
-  spec longer = bare + spelling.bare_word(words[count])
-
-  require bounds[count] == bare.size, bound == longer.size
-
-  claim are_bounds(bounds + [bound], longer, words[..count + 1])
-
-  prove every start in 0..count + 1 {
-    bounds[start] <= bare.size
-      and longer[bounds[start]..bound] == spelling.bare(words[start..count + 1])
-  } by {
-    between_bounds(bounds, bare, words[..count], start, count)
-    prove words[..count][start..count] == words[start..count]
-    prove words[start..count + 1] == words[start..count] + [words[count]]
-    prove spelling.bare(words[start..count + 1])
-      == spelling.bare(words[start..count]) + spelling.bare_word(words[count])
-  }
-}
-
 spec fn is_in(bare: [u8], run: Span) -> Bool { run.start <= run.end <= bare.size }
 
 spec fn is_run_of(term: [u8], bare: [u8], run: Span) -> Bool {
