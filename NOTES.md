@@ -27,7 +27,7 @@ These were decided without the owner.
 - A catalog that's empty, or cut short at the end of a line, is served as it is. The line that the server prints as it starts has the number of ads.
 - An ad's terms are listed with the most points first, and in a tie, in the order of the ad's keywords. One whose weight came from a term is spelled as the request spelled it.
 - An empty list of passages counts as having `passages`, both for the request's size and for the reply's. A null in place of `terms` or `passages` is refused.
-- A request with neither `terms` nor `passages` is told that `terms` is needed.
+- A request with neither `terms` nor `passages` is told that `terms` is needed. One that isn't JSON gets the higher limit on its size if it has `"passages"` anywhere, which only changes the reason for its refusal.
 - The 4,096 bytes of an ad's `terms` take in its braces, quotes and escapes. If the first term doesn't fit, `terms` is empty, and `other` is the whole score.
 - A datagram gets no reply if it doesn't begin as a JSON object does, or if it begins as a reply does.
 - Requests and their senders aren't logged or saved.

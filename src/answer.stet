@@ -42,12 +42,12 @@ fn answer(index: Index, max_allowance: Size, request: Request) -> Reply {
   claim if result is :best_so_far(listing) {
     search.is_too_few(
       index.catalog,
-      pages.new(index.catalog.vocabulary, request.terms),
+      pages.new(index.catalog.vocabulary, request),
       allowed - listing.steps,
     )
   }
 
-  page = pages.new(index.catalog.vocabulary, request.terms)
+  page = pages.new(index.catalog.vocabulary, request)
   allowance = min(request.allowance else max_allowance, max_allowance)
   outcome = search.best_ads(index, page, request.count, allowance)
   proof page_stands_for_request(index.catalog, request, page)
@@ -67,8 +67,7 @@ fn answer(index: Index, max_allowance: Size, request: Request) -> Reply {
 }
 
 fn listed(catalog: Catalog, request: Request, page: Page, hit: Hit) -> ListedAd {
-  proved require page.is_for(catalog.vocabulary, request.terms.entry_list())
-    and search.is_real(catalog, page, hit)
+  proved require page.is_for(catalog.vocabulary, request) and search.is_real(catalog, page, hit)
   claim rules.shows(catalog, request, result, hit)
 
   shares = page.explain(catalog.keywords, hit.ad)

@@ -5,6 +5,7 @@ import ./entry as entries { AdEntry, AdvertiserEntry }
 import ./index as indexes
 import ./loading
 import ./phrase
+import ./protocol { Passage }
 
 data Case { advertisers: List<AdvertiserEntry>, request: Request }
 
@@ -177,13 +178,19 @@ test "a term is never longer in a reply than a request could spell it" {
   expect json.quote("\n\t\r\u{8}\u{c}") == `"\n\t\r\b\f"`
 }
 
-// Whether an ad that would win is left off a page that also has these terms.
-fn is_left_off(excluded: Str, terms: [Text]) -> Bool {
+// Whether an ad that would win is left off a page that also has these texts. It has to make no
+// difference whether they're terms or passages.
+fn is_left_off(excluded: Str, texts: [Text]) -> Bool {
   ad = AdEntry { id: "a", keywords: Map.of_pairs([("tea", 1)]) }
   index = index_of([AdvertiserEntry { advertiser: "x", excluded: [excluded], ads: [ad] }])
-  var request = Request { id: none, terms: Map.of(terms, term => (term, 0)), allowance: none }
+  var request = Request { id: none, terms: Map.of(texts, term => (term, 0)), allowance: none }
   request.terms["tea"] = 1
-  ask_unhurried(index, request).ads.is_empty()
+  is_barred = ask_unhurried(index, request).ads.is_empty()
+
+  request.terms = Map.of_pairs([("tea", 1)])
+  request.passages = texts.map(text => Passage { text, weight: 0 })
+  expect ask_unhurried(index, request).ads.is_empty() == is_barred
+  is_barred
 }
 
 test is_left_off {

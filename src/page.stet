@@ -1,11 +1,12 @@
-// A request's terms in the catalog's numbering, and what they make each ad worth.
+// A request's phrases in the catalog's numbering, and what they make each ad worth.
 part proofs/page
 
 import ./catalog { Catalog }
 import ./dictionary { Dictionary, Id, absent }
 import ./entry { Weight, max_phrase_words }
 import ./keywords { Keywords, bucket_count, bucket_of }
-import ./protocol { PageWeight }
+import ./protocol { PageWeight, Passage, Request }
+import ./rules
 import ./spelling { Span, has_bare_run, standard }
 import ./vocabulary { Vocabulary }
 
@@ -27,10 +28,13 @@ pub type Page {
   claim @bucket_weights.size == bucket_count and every weight in @bucket_weights { weight <= 1000 }
   claim every term in @terms { @bucket_weights[term.keyword % bucket_count] >= term.weight }
 
-// The page has the request's terms with their weights, and the excluded phrases that stand in them.
-pub spec fn Page.is_for(self, vocabulary: Vocabulary, terms: [MapEntry<Text, PageWeight>]) -> Bool {
+// The page has the request's terms with their weights, and the excluded phrases that stand in it.
+pub spec fn Page.is_for(self, vocabulary: Vocabulary, request: Request) -> Bool {
+  terms = request.terms.entry_list()
   @has_terms(vocabulary.keywords, terms, terms.size) and every topic: Id {
-    @topics.has(topic) == any term in terms { mentions(vocabulary, standard(term.key), topic) }
+    @topics.has(topic)
+      == (vocabulary.topics.phrases.get(topic) is some(excluded)
+        and rules.stands_in(request, excluded))
   }
 }
 
@@ -62,12 +66,13 @@ pub spec fn mentions(vocabulary: Vocabulary, words: [u8], topic: Id) -> Bool {
   vocabulary.topics.phrases.get(topic) is some(excluded) and has_bare_run(words, excluded)
 }
 
-pub fn new(vocabulary: Vocabulary, terms: Map<Text, PageWeight>) -> Page {
-  claim result.is_for(vocabulary, terms.entry_list())
+pub fn new(vocabulary: Vocabulary, request: Request) -> Page {
+  claim result.is_for(vocabulary, request)
 
+  terms = request.terms
   var text = spelling.blank(), ids = List.filled(terms.size, absent)
-  spans = spell(edit text, terms)
-  vocabulary.keywords.find_all(text, spans, edit ids)
+  spans = spell(edit text, terms, request.all_passages())
+  vocabulary.keywords.find_all(text, spans[..terms.size], edit ids)
 
   var page = Page { topics: topics_in(vocabulary, text, spans) }
   spec topics = page.topics
@@ -84,23 +89,28 @@ pub fn new(vocabulary: Vocabulary, terms: Map<Text, PageWeight>) -> Page {
   page
 }
 
-fn spell(edit text: List<u8>, terms: Map<Text, PageWeight>) -> List<Span> {
-  claim result.size == terms.size
-  claim every at, span in result { span.spells(text, standard(terms.entry_list()[at].key)) }
+// Returns the terms' spans, and then the passages'.
+fn spell(edit text: List<u8>, terms: Map<Text, PageWeight>, passages: [Passage]) -> List<Span> {
+  claim result.size == terms.size + passages.size
+  claim every at, term in terms.entry_list() { result[at].spells(text, standard(term.key)) }
+  claim every at, passage in passages {
+    result[terms.size + at].spells(text, standard(passage.text))
+  }
 
   var spans = List<Span>()
-  spans.reserve_exact(terms.size)
+  spans.reserve_exact(terms.size + passages.size)
   for position in 0..terms.size {
     invariant spans.size == position
 
     spans.push(spelling.add(edit text, terms.key_at(position)))
   }
 
+  for passage in passages { spans.push(spelling.add(edit text, passage.text)) }
   spans
 }
 
-// An excluded phrase counts wherever it stands in a term, so this tries the bare spelling of each
-// run of its words.
+// An excluded phrase counts wherever it stands in a term or a passage, so this tries the bare
+// spelling of each run of its words. Here a passage is just a long term.
 fn topics_in(vocabulary: Vocabulary, text: [u8], terms: [Span]) -> List<Id> {
   proved require every term in terms { term.is_phrase(text) }
   claim every topic: Id {

@@ -1,19 +1,28 @@
 // What goes over the wire. A request is one datagram of JSON, and so is its reply.
-import json { Json }
+import json { Json, RawJson }
 
-pub const max_request_size = 4096
+const max_size_of_terms_alone = 4096
+const max_size_with_passages = 60_000
 
 pub type RequestId = Text where it.size <= 64
 pub type Count = Int where 1 <= it <= 10
 
-// A term of weight 0 adds to no score, but exclusions still see it.
+// A term or a passage of weight 0 adds to no score, but exclusions still see it.
 pub type PageWeight = Int where 0 <= it <= 1000
+
+// Some of the page's own text, such as its headline.
+pub data Passage { text: Text, weight: PageWeight }
 
 pub data Request is Json {
   id: RequestId?,  // comes back in the reply, since datagrams can be lost or reordered
-  terms: Map<Text, PageWeight>,
+  terms: Map<Text, PageWeight> = Map(),
+  passages: List<Passage>? = none,  // An empty list has the limits of a request with passages.
   count: Count = 3,
   allowance: Size?,  // in steps, for a caller that's in more of a hurry than the server
+}
+
+pub fn Request.all_passages(self) -> [Passage] {
+  if @passages is some(passages) { passages } else { [] }
 }
 
 // `terms` has each term's share of the score.
@@ -33,11 +42,38 @@ pub fn deserves_reply(datagram: [u8]) -> Bool {
 
 // An unknown field is refused, so a caller can't come to send facts about the reader.
 pub fn read_request(datagram: [u8]) -> Request fails Refusal {
-  if datagram.size > max_request_size {
-    fail refusal(datagram, "a request can have at most {max_request_size} bytes")
+  fields = fields_of(datagram)
+  max_size = if fields.has_passages { max_size_with_passages } else { max_size_of_terms_alone }
+  if datagram.size > max_size {
+    fail refusal(datagram, "a request can have at most {max_size} bytes")
   }
 
-  json.decode_strict<Request>(datagram) catch e { fail refusal(datagram, e.public_message()) }
+  request = json.decode_strict<Request>(datagram) catch e {
+    fail refusal(datagram, e.public_message())
+  }
+
+  if fields.has_passages and request.passages is none {
+    fail refusal(datagram, `"passages": is null`)
+  }
+
+  if not fields.has_terms and not fields.has_passages {
+    fail refusal(datagram, `"terms": is needed`)
+  }
+
+  request
+}
+
+data Fields { has_terms: Bool, has_passages: Bool }
+data RawFields is Json { terms: RawJson?, passages: RawJson? }
+
+// Which of the two a datagram has, whatever their values. If it isn't JSON, this guesses, so that
+// an article with a stray quote in it is refused for that and not for its size.
+fn fields_of(datagram: [u8]) -> Fields {
+  raw = json.decode<RawFields>(datagram) catch _ {
+    return Fields { has_terms: true, has_passages: datagram.contains(`"passages"`) }
+  }
+
+  Fields { has_terms: raw.terms is not none, has_passages: raw.passages is not none }
 }
 
 data IdOnly is Json { id: RequestId? }

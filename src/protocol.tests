@@ -19,6 +19,8 @@ test reason_for {
   `{"terms":{},"reader":"ann"}` => `"reader": line 1: the name at column 13 isn't allowed here`
   `{"terms":{},"allowance":-1}` => `"allowance": must be at least 0, and not too large`
   `{}`                          => `"terms": is needed`
+  `{"count":3}`                 => `"terms": is needed`
+  `{"terms":null}`              => `"terms": is null`
   `{"terms":`                   => `must be JSON, but ends too soon`
 }
 
@@ -26,6 +28,51 @@ test "a request may be as long as the limit, and no longer" {
   request = `{"id":"a","terms":{}}`
   expect read_request(request.pad_end(4096)) succeeds
   expect read_request(request.pad_end(4097)) fails Refusal { id: some("a"), .. }
+}
+
+fn reason_for_passages(passages: Str) -> Text { reason_for(`{"passages":` + passages + "}") }
+
+test reason_for_passages {
+  `[]`                                 => "accepted"
+  `[{"text":"","weight":0},{"weight":1000,"text":"a"}]` => "accepted"
+  `[{"text":"a","weight":1001}]`       => `"passages[0].weight": must be 0 to 1000`
+  `[{"text":"a","weight":-1}]`         => `"passages[0].weight": must be 0 to 1000`
+  `[{"text":"a","weight":0.5}]`        => `"passages[0].weight": must be a whole number`
+  `[{"text":"a"}]`                     => `"passages[0].weight": is needed`
+  `[{"weight":1}]`                     => `"passages[0].text": is needed`
+  `[{"text":"a","weight":1,"url":""}]` => `"passages[0].url": line 1: the name at column 37 isn't allowed here`
+  `[["a",1]]`                          => `"passages[0]": must be an object`
+  `null`                               => `"passages": is null`
+  `null,"terms":{}`                    => `"passages": is null`
+  `[],"terms":null`                    => `"terms": is null`
+  `[],"passages":[]`                   => `"passages": appears twice`
+}
+
+test "a request with passages has a higher limit, however it spells their name" {
+  request = each(`{"id":"a","passages":[]}`, `{"id":"a","terms":{},"p\u0061ssages":[]}`)
+  expect read_request(request.pad_end(60_000)) succeeds
+  expect read_request(request.pad_end(60_001)) fails Refusal {
+    id: some("a"),
+    reason: "a request can have at most 60000 bytes",
+  }
+}
+
+test "a term or an id that's called passages doesn't raise the limit" {
+  request = each(`{"terms":{"passages":1}}`, `{"id":"passages","terms":{}}`)
+  expect reason_for(request.pad_end(4097)) == "a request can have at most 4096 bytes"
+}
+
+test "a long request that isn't JSON is told so, if it seems to have passages" {
+  text = "word ".repeat(1000)
+  expect reason_for(`{"passages":[{"text":"` + text) == "must be JSON, but ends too soon"
+  expect reason_for(`{"terms":{"` + text) == "a request can have at most 4096 bytes"
+}
+
+test "a refusal fits in a datagram, however long the name that it quotes" {
+  name = json.quote(each("\\", "\u{7f}", "é").repeat(29_000))
+  member = each("{name}:1", "\"terms\":\{{name}:1001}")
+  expect read_request(`{"passages":[],` + member + "}") fails Refusal { .. }
+  expect json.quote(reason_for(`{"passages":[],` + member + "}")).size < 4096
 }
 
 test "no reply is ever answered" (reply: Reply) { expect not deserves_reply(json.encode(reply)) }

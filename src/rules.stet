@@ -40,16 +40,21 @@ pub spec fn scored(catalog: Catalog, request: Request, ad: Size) -> Hit {
   Hit { ad, advertiser: owner_of(catalog.advertisers, ad), score: score(catalog, request, ad) }
 }
 
-// No phrase that the advertiser excluded stands in any of the request's terms, with or without its
-// accents or the breaks between its words. The catalog has each one's bare spelling.
+// No phrase that the advertiser excluded stands in any of the request's terms or passages, with or
+// without its accents or the breaks between its words. The catalog has each one's bare spelling.
 pub spec fn may_appear(catalog: Catalog, request: Request, advertiser: Int) -> Bool {
   opaque
   every topic: Id {
     if catalog.has_excluded(advertiser, topic)
         and catalog.vocabulary.topics.phrases.get(topic) is some(excluded) {
-      every term in request.terms.entry_list() { not has_bare_run(standard(term.key), excluded) }
+      not stands_in(request, excluded)
     }
   }
+}
+
+pub spec fn stands_in(request: Request, excluded: [u8]) -> Bool {
+  (any term in request.terms.entry_list() { has_bare_run(standard(term.key), excluded) })
+    or any passage in request.all_passages() { has_bare_run(standard(passage.text), excluded) }
 }
 
 // Every ad that matches the page and may be shown on it.
@@ -111,8 +116,8 @@ pub spec fn is_the_best(catalog: Catalog, request: Request, ads: [ListedAd]) -> 
   shows_all(catalog, request, ads, winners(eligible_ads(catalog, request), request.count))
 }
 
-// Rule 2. None of the request's terms has a phrase that the ad's advertiser excluded, under any
-// spelling of its name.
+// Rule 2. None of the request's terms or passages has a phrase that the ad's advertiser excluded,
+// under any spelling of its name.
 pub spec fn respects_exclusions(catalog: Catalog, request: Request, ad: ListedAd) -> Bool {
   every at, advertiser in catalog.advertisers {
     if name_key(advertiser.name) == name_key(ad.advertiser) { may_appear(catalog, request, at) }

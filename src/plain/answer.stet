@@ -2,7 +2,7 @@
 import json
 import ./catalog { Catalog }
 import ./index { Index }
-import ./page as pages { Page, has_bare_run }
+import ./page as pages { Page, stands_in }
 import ../phrase { name_key }
 import ../protocol { ListedAd, Listing, Reply, Request }
 import ./search
@@ -26,12 +26,12 @@ spec fn has_different_advertisers(ads: [ListedAd]) -> Bool {
   }
 }
 
-// None of the request's terms has a phrase that the ad's advertiser excluded.
+// None of the request's terms or passages has a phrase that the ad's advertiser excluded.
 spec fn respects_exclusions(catalog: Catalog, request: Request, ad: ListedAd) -> Bool {
   every advertiser in catalog.advertisers {
     if name_key(advertiser.name) == name_key(ad.advertiser) {
       every excluded in advertiser.excluded {
-        every term, _ in request.terms { not has_bare_run(phrase.words_of(term), excluded) }
+        not stands_in(request.terms, request.all_passages(), excluded)
       }
     }
   }
@@ -44,7 +44,7 @@ fn answer(index: Index, max_allowance: Size, request: Request) -> Reply {
     and has_different_advertisers(listing.ads)
     and every ad in listing.ads { respects_exclusions(index.catalog, request, ad) }
 
-  page = pages.new(index.catalog, request.terms)
+  page = pages.new(index.catalog, request.terms, request.all_passages())
   allowance = min(request.allowance else max_allowance, max_allowance)
   outcome = search.best_ads(index, page, request.count, allowance)
   ads = outcome.hits.map(hit => listed(index.catalog, page, hit))

@@ -2,7 +2,7 @@
 import ./catalog { Ad, Advertiser, Catalog, Keyword, KeywordId, bare_spelling }
 import ../entry { Weight, max_phrase_words }
 import ../phrase
-import ../protocol { PageWeight }
+import ../protocol { PageWeight, Passage }
 
 // `text` is spelled as it was in the request.
 pub data Term { text: Text, keyword: KeywordId, weight: Weight }
@@ -26,12 +26,16 @@ pub spec fn has_bare_run(words: [Text], part: Str) -> Bool {
   }
 }
 
-pub fn new(catalog: Catalog, terms: Map<Text, PageWeight>) -> Page {
+pub spec fn stands_in(terms: Map<Text, PageWeight>, passages: [Passage], part: Str) -> Bool {
+  (any text, _ in terms { has_bare_run(phrase.words_of(text), part) })
+    or any passage in passages { has_bare_run(phrase.words_of(passage.text), part) }
+}
+
+pub fn new(catalog: Catalog, terms: Map<Text, PageWeight>, passages: [Passage] = []) -> Page {
   claim every term in result.terms { term.keyword < catalog.keyword_ids.size }
   claim every advertiser in catalog.advertisers {
     every excluded in advertiser.excluded {
-      result.topics.has(excluded)
-        == any text, _ in terms { has_bare_run(phrase.words_of(text), excluded) }
+      result.topics.has(excluded) == stands_in(terms, passages, excluded)
     }
   }
 
@@ -52,6 +56,10 @@ pub fn new(catalog: Catalog, terms: Map<Text, PageWeight>) -> Page {
     }
   }
 
+  for passage in passages {
+    add_topics(edit page.topics, catalog, phrase.words_of(passage.text))
+  }
+
   page
 }
 
@@ -65,7 +73,7 @@ spec fn has_if_excluded(topics: Set<Text>, catalog: Catalog, run: [Text]) -> Boo
   topics.has(bare_spelling(run)) or not catalog.all_excluded.has(bare_spelling(run))
 }
 
-// An excluded phrase counts wherever it stands in a term, so this tries each run of its words.
+// An excluded phrase counts wherever it stands, so this tries each run of the words.
 fn add_topics(edit topics: Set<Text>, catalog: Catalog, words: [Text]) {
   claim every topic in old topics { topics.has(topic) }
   claim every topic in topics { (old topics).has(topic) or has_bare_run(words, topic) }

@@ -2,7 +2,7 @@
 part of answer
 
 proof fn has_the_same_score(catalog: Catalog, request: Request, page: Page, ad: Size) {
-  require page.is_for(catalog.vocabulary, request.terms.entry_list())
+  require page.is_for(catalog.vocabulary, request)
   claim search.hit_for(catalog, page, ad) == rules.scored(catalog, request, ad)
 
   all = catalog.keywords
@@ -12,7 +12,7 @@ proof fn has_the_same_score(catalog: Catalog, request: Request, page: Page, ad: 
 }
 
 proof fn page_stands_for_request(catalog: Catalog, request: Request, page: Page) {
-  require page.is_for(catalog.vocabulary, request.terms.entry_list())
+  require page.is_for(catalog.vocabulary, request)
   claim every advertiser: Size {
     rules.may_appear(catalog, request, advertiser) != page.is_barred(catalog, advertiser)
   }
