@@ -71,7 +71,7 @@ fn listed(catalog: Catalog, request: Request, page: Page, hit: Hit) -> ListedAd 
   claim rules.shows(catalog, request, result, hit)
 
   shares = page.explain(catalog.keywords, hit.ad)
-  var terms = Map<Text, Int>()
+  var terms = Map<Text, Int>(), size = "\{".size
   for at, share in shares {
     invariant terms.values().sum() == shares[..at].sum(each => each.points)
     invariant every term, points in terms {
@@ -81,15 +81,25 @@ fn listed(catalog: Catalog, request: Request, page: Page, hit: Hit) -> ListedAd 
     }
 
     term = request.terms.key_at(page.terms[share.term].position)
+    if request.passages is not none {
+      size += size_as_sent(term, share.points)
+      if size > protocol.max_terms_size { break }
+    }
+
     prove not terms.has(term)
     prove rules.is_share(catalog, request, hit.ad, term, share.points)
     terms[term] = share.points
   }
 
+  left_out = shares[terms.size..]
   ListedAd {
     advertiser: catalog.advertisers[hit.advertiser].name,
     ad: catalog.ad_ids.at(hit.ad),
     score: hit.score,
     terms,
+    other: if left_out.is_empty() { none } else { left_out.sum(share => share.points) },
   }
 }
+
+// The last byte is a comma, or the object's closing brace.
+fn size_as_sent(term: Str, points: Int) -> Size { "{json.quote(term)}:{points},".size }

@@ -178,6 +178,42 @@ test "a term is never longer in a reply than a request could spell it" {
   expect json.quote("\n\t\r\u{8}\u{c}") == `"\n\t\r\b\f"`
 }
 
+// How an ad is listed if its keywords are the request's terms, and each has a weight of 1.
+fn shown_for(terms: [(Text, protocol.PageWeight)], passages: List<Passage>?) -> ListedAd {
+  ad = AdEntry { id: "a", keywords: Map.of(terms, term => (term.0, 1)) }
+  index = index_of([AdvertiserEntry { advertiser: "x", ads: [ad] }])
+  request = Request { id: none, terms: Map.of_pairs(terms), passages, allowance: none }
+  ask_unhurried(index, request).ads[0]
+}
+
+test "with passages, an ad's terms have up to 4,096 bytes as they're sent" {
+  filler = each("", "é", "\"", "\n", "\u{1}")
+  start = "b" + filler.repeat(100)
+  fitting = start + "b".repeat(4096 - `{"a":1000,:70}`.size - json.quote(start).size)
+  full = shown_for([(fitting, 70), ("a", 1000)], some([]))
+  expect json.encode(full.terms).size == 4096 and full.other is none
+
+  over = shown_for([(fitting + "b", 70), ("a", 1000)], some([]))
+  expect over.terms == Map.of_pairs([("a", 1000)]) and over.other == 70
+}
+
+test "terms stop at the first that doesn't fit, even if a later one would" {
+  long = "b".repeat(5000)
+  second = shown_for([("c", 1), (long, 20), ("a", 300)], some([]))
+  expect second.terms == Map.of_pairs([("a", 300)]) and second.other == 21
+
+  first = shown_for([("c", 1), (long, 20)], some([]))
+  expect first.terms.is_empty() and first.other == 21
+}
+
+test "without passages, no term is left out" {
+  keywords: Map<Text, entries.Weight> = Map.of(List.filled_by(400, n => n), n => ("k{n}", 1000))
+  index = index_of([AdvertiserEntry { advertiser: "x", ads: [AdEntry { id: "a", keywords }] }])
+  request = Request { id: none, terms: Map.of(keywords.keys(), it => (it, 9)), allowance: none }
+  ad = ask_unhurried(index, request).ads[0]
+  expect ad.terms.size == 400 and json.encode(ad.terms).size > 4096 and ad.other is none
+}
+
 // Whether an ad that would win is left off a page that also has these texts. It has to make no
 // difference whether they're terms or passages.
 fn is_left_off(excluded: Str, texts: [Text]) -> Bool {

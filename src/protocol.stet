@@ -25,8 +25,17 @@ pub fn Request.all_passages(self) -> [Passage] {
   if @passages is some(passages) { passages } else { [] }
 }
 
-// `terms` has each term's share of the score.
-pub data ListedAd { advertiser: Text, ad: Text, score: Int, terms: Map<Text, Int> }
+pub data ListedAd {
+  advertiser: Text,
+  ad: Text,
+  score: Int,
+  terms: Map<Text, Int>,  // each one's share of the score
+  other: Int? = none,     // the points of those that didn't fit
+}
+
+// In a reply to a request with passages, an ad's `terms` object has at most this many bytes, so
+// that ten fit in a datagram. Without passages, the request's own size sees to that.
+pub const max_terms_size = 4096
 
 pub data Listing { id: RequestId?, ads: List<ListedAd>, steps: Size }
 pub data Refusal { id: RequestId?, reason: Text }

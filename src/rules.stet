@@ -85,12 +85,14 @@ pub spec fn best_of(hits: [Hit]) -> Hit? {
   if best_of(hits[..hits.size - 1]) is some(top) and not outranks(last, top) { top } else { last }
 }
 
-// The reply shows the hit's own advertiser, ad and score, and terms that add up to that score.
+// The reply shows the hit's own advertiser, ad and score, and terms that add up to that score. Only
+// a request with passages can have some of them left out, and then `other` has the rest.
 pub spec fn shows(catalog: Catalog, request: Request, ad: ListedAd, hit: Hit) -> Bool {
   catalog.advertisers.get(hit.advertiser)?.name == ad.advertiser
     and ad.ad.bytes == catalog.ad_ids.id_of(hit.ad)
     and ad.score == hit.score
-    and ad.terms.values().sum() == ad.score
+    and ad.terms.values().sum() + (ad.other else 0) == ad.score
+    and (if ad.other is some(rest) { rest > 0 and request.passages is not none })
     and every term, share in ad.terms { is_share(catalog, request, hit.ad, term, share) }
 }
 

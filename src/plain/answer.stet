@@ -2,7 +2,7 @@
 import json
 import ./catalog { Catalog }
 import ./index { Index }
-import ./page as pages { Page, stands_in }
+import ./page as pages { Match, Page, stands_in }
 import ../phrase { name_key }
 import ../protocol { ListedAd, Listing, Reply, Request }
 import ./search
@@ -47,17 +47,32 @@ fn answer(index: Index, max_allowance: Size, request: Request) -> Reply {
   page = pages.new(index.catalog, request.terms, request.all_passages())
   allowance = min(request.allowance else max_allowance, max_allowance)
   outcome = search.best_ads(index, page, request.count, allowance)
-  ads = outcome.hits.map(hit => listed(index.catalog, page, hit))
+  ads = outcome.hits.map(hit => listed(index.catalog, request, page, hit))
   listing = Listing { id: request.id, ads, steps: outcome.steps }
   if outcome.is_complete { :complete(listing) } else { :best_so_far(listing) }
 }
 
-fn listed(catalog: Catalog, page: Page, hit: Hit) -> ListedAd {
+fn listed(catalog: Catalog, request: Request, page: Page, hit: Hit) -> ListedAd {
   ad = catalog.ads[hit.ad]
+  var terms = Map<Text, Int>(), other = 0
+  for share in page.explain(ad) {
+    if request.passages is none or (other == 0 and has_room(terms, share)) {
+      terms[share.term] = share.points
+    } else {
+      other += share.points
+    }
+  }
+
   ListedAd {
     advertiser: catalog.advertisers[hit.advertiser].name,
     ad: ad.id,
     score: hit.score,
-    terms: Map.of(page.explain(ad), share => (share.term, share.points)),
+    terms,
+    other: if other > 0 { other } else { none },
   }
+}
+
+fn has_room(take terms: Map<Text, Int>, share: Match) -> Bool {
+  terms[share.term] = share.points
+  json.encode(terms).size <= 4096
 }
