@@ -75,15 +75,15 @@ fn listed(catalog: Catalog, request: Request, page: Page, hit: Hit) -> ListedAd 
   for at, share in shares {
     invariant terms.values().sum() == shares[..at].sum(each => each.points)
     invariant every term, points in terms {
-      rules.is_share(catalog, request, hit.ad, term, points) and any earlier in shares[..at] {
-        term == request.terms.key_at(page.terms[earlier.term].position)
-      }
+      rules.is_share(catalog, request, hit.ad, term, points)
+        and any earlier in shares[..at] { term == page.spelling_of(request, earlier.term) }
     }
 
-    term = request.terms.key_at(page.terms[share.term].position)
+    term = page.spelling_of(request, share.term)
     if request.passages is not none {
+      // One keyword's standard spelling can be a term that spells another. NOTES.md has an example.
       size += size_as_sent(term, share.points)
-      if size > protocol.max_terms_size { break }
+      if size > protocol.max_terms_size or terms.has(term) { break }
     }
 
     prove not terms.has(term)

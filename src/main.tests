@@ -3,7 +3,7 @@ import json
 import tasks
 import server/scenarios { checkpoint, run_command, send_sigterm, udp_connect_to, write_bytes }
 import ./entry { AdEntry, AdvertiserEntry, Weight }
-import ./protocol { Reply }
+import ./protocol { Passage, Reply }
 
 with scenarios
 
@@ -106,6 +106,122 @@ test "a keyword still needs its accents, and the breaks between its words" {
     expect ask(`{"terms":{"cafe":2,"bedandbreakfast":5}}`).starts_with(
       `{"status":"complete","ads":[{"advertiser":"inn","ad":"c","score":60,"terms":{"cafe":60}}],`
     )
+  })
+}
+
+const article_ads = """
+  \{"advertiser":"stride","ads":[\{"id":"a","keywords":\{"Running Shoes":50,"shoes":10}},\{"id":"b","keywords":\{"marathon":30}}]}
+  \{"advertiser":"skyway","excluded":["plane crash"],"ads":[\{"id":"c","keywords":\{"Boston":40,"東京":5}}]}
+  \{"advertiser":"inn","ads":[\{"id":"d","keywords":\{"café":20,"bora bora":7}}]}
+  """
+
+const article: List<(Text, Int)> = [
+  ("Best Running-Shoes for Boston", 10),
+  ("The Boston marathon is hard on shoes.", 2),
+]
+
+const stride_on_article =
+  `{"advertiser":"stride","ad":"a","score":620,"terms":{"running shoes":500,"shoes":120}}`
+
+fn skyway_with(term: Str, points: Int) -> Text {
+  `{"advertiser":"skyway","ad":"c",` + "\"score\":{points},\"terms\":\{\"{term}\":{points}}}"
+}
+
+// `more` has any other fields, with a comma before each.
+fn request_with(passages: [(Text, Int)], more: Str = "") -> Text {
+  sent = passages.map(((text, weight)) => Passage { text, weight })
+  "\{\"passages\":{json.encode(sent)}{more}}"
+}
+
+// The JSON of each ad in the complete reply.
+fn ads_for(passages: [(Text, Int)], more: Str = "") -> List<Text> {
+  reply = json.parse(ask(request_with(passages, more)))
+  expect reply.at("status").text() == "complete"
+  reply.at("ads").items().map(ad => ad.json())
+}
+
+test "keywords are found in a page's own text" {
+  with_server(catalog: article_ads, () => {
+    expect ads_for(article) == [stride_on_article, skyway_with("boston", 480)]
+  })
+}
+
+test "a keyword weighs what its three heaviest places do, up to 1000, and they may overlap" {
+  with_server(catalog: article_ads, () => {
+    expect ads_for([("boston boston boston boston", 2), ("Boston", 5)])
+      == [skyway_with("boston", 360)]
+    expect ads_for([("Boston, Boston", 600)]) == [skyway_with("boston", 40_000)]
+    expect ads_for([("Bora Bora Bora", 3)])
+      == [`{"advertiser":"inn","ad":"d","score":42,"terms":{"bora bora":42}}`]
+  })
+}
+
+test "of a term and the passages, only the heavier counts, and in a tie it's the term" {
+  with_server(catalog: article_ads, () => {
+    for (weight, term, points) in [(11, "boston", 480), (12, "BOSTON", 480), (13, "BOSTON", 520)] {
+      expect ads_for(article, ",\"terms\":\{\"BOSTON\":{weight}}")
+        == [stride_on_article, skyway_with(term, points)]
+    }
+
+    expect ads_for([], `,"terms":{"best running shoes":10}`).is_empty()
+  })
+}
+
+test "a keyword needs its whole words and their accents, in one passage" {
+  with_server(catalog: article_ads, () => {
+    expect ads_for([("running", 3), ("shoes, cafe, Bostonian", 3), ("東京タワー", 3)]) == [
+      `{"advertiser":"stride","ad":"a","score":30,"terms":{"shoes":30}}`,
+      skyway_with("東 京", 15),
+    ]
+  })
+}
+
+test "an exclusion is found at the end of a long passage of no weight, at any allowance" {
+  passages = article + [("word ".repeat(11_000) + "#PlaneCrash", 0)]
+  with_server(catalog: article_ads, () => {
+    expect ads_for(passages) == [stride_on_article]
+    for allowance in 0..=50 {
+      reply = ask(request_with(passages, ",\"allowance\":{allowance}"))
+      expect reply.contains(`"ads":[`) and not reply.contains("skyway")
+    }
+  })
+}
+
+test "passages aren't joined, and a term or a passage bars an ad that the other earned" {
+  with_server(catalog: article_ads, () => {
+    expect ads_for([("Boston by plane", 1), ("crash course", 1)]) == [skyway_with("boston", 40)]
+    expect ads_for([("crash in Boston", 1)], `,"terms":{"plane":0}`) == [skyway_with("boston", 40)]
+    expect ads_for([("Boston", 1)], `,"terms":{"plane crash":0}`).is_empty()
+    expect ads_for([("plane crash", 0)], `,"terms":{"boston":1}`).is_empty()
+  })
+}
+
+test "the points of the terms that don't fit are in other" {
+  names = List.filled_by(1000, n => "k{n.zero_pad(3)}")
+  var ad = AdEntry { id: "a", keywords: Map() }
+  for n, name in names { ad.keywords[name] = n + 1 }
+  shown = List.filled_by(372, n => "\"k{999 - n}\":{1000 - n}").join(",")
+  with_server(catalog: json.encode(AdvertiserEntry { advertiser: "x", ads: [ad] }), () => {
+    expect ads_for([(names.join(" "), 1)])
+      == [`{"advertiser":"x","ad":"a","score":500500,"terms":{` + shown + `},"other":197506}`]
+  })
+}
+
+test "a request with passages may be empty, or have up to 60,000 bytes" {
+  longest = "Boston".pad_start(60_000 - request_with([("", 1)]).size)
+  with_server(catalog: article_ads, () => {
+    expect ads_for([]).is_empty() and ads_for([("", 5)]).is_empty()
+    expect ads_for([(longest, 1)]) == [skyway_with("boston", 40)]
+    for request in [
+      request_with([(" {longest}", 1)]),
+      `{"count":3}`,
+      `{"terms":{}}`.pad_end(4097),
+      `{"passages":[{"text":"a","weight":1001}]}`,
+      `{"passages":[{"text":"a"}]}`,
+      `{"passages":[{"text":"a","weight":1,"kind":"body"}]}`,
+    ] {
+      expect ask(request).starts_with(`{"status":"refused"`)
+    }
   })
 }
 

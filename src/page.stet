@@ -5,20 +5,25 @@ import ./catalog { Catalog }
 import ./dictionary { Dictionary, Id, absent }
 import ./entry { Weight, max_phrase_words }
 import ./keywords { Keywords, bucket_count, bucket_of }
+import ./places
 import ./protocol { PageWeight, Passage, Request }
 import ./rules
 import ./spelling { Span, has_bare_run, standard }
 import ./vocabulary { Vocabulary }
 
-// `position` says which of the request's terms this is.
-pub data Term { position: Size, keyword: Id, weight: Weight }
+// What gave a keyword its weight: the request's term at this position, or the passages, which spell
+// it here in the page's text.
+pub type Source = term(position: Size) | passages(spelling: Span)
+
+pub data Term { source: Source, keyword: Id, weight: Weight }
 
 // One term's share of a score. `term` is a position in the page's terms.
 pub data Match { term: Size, rank: Size, points: Int }
 
 pub type Page {
+  pub readonly text: List<u8>,  // the standard spellings of the request's terms and passages
   pub readonly terms: List<Term> = [],  // only those that can add to a score
-  pub readonly topics: List<Id> = [],   // the phrases on the page that someone has excluded
+  pub readonly topics: List<Id> = [],  // the phrases on the page that someone has excluded
   // The weight of the heaviest term in each bucket, or 0.
   pub readonly bucket_weights: List<u32> = List.filled(bucket_count, u32(0)),
   pub readonly positions: Map<Id, Size> = Map(),  // where each keyword is in `terms`
@@ -48,10 +53,11 @@ pub spec fn Page.has_terms(
   require count <= terms.size
 
   (every term in @terms {
-    term.position < count
+    term.source is :term(position)
+      and position < count
       and term.keyword < keywords.size
-      and keywords.phrases[term.keyword] == standard(terms[term.position].key)
-      and term.weight == terms[term.position].value
+      and keywords.phrases[term.keyword] == standard(terms[position].key)
+      and term.weight == terms[position].value
   })
     and every at in 0..count {
       every keyword: Id {
@@ -74,15 +80,23 @@ pub fn new(vocabulary: Vocabulary, request: Request) -> Page {
   spans = spell(edit text, terms, request.all_passages())
   vocabulary.keywords.find_all(text, spans[..terms.size], edit ids)
 
-  var page = Page { topics: topics_in(vocabulary, text, spans) }
+  tallies = places.tally(vocabulary, request.all_passages(), text, spans[terms.size..])
+  var page = Page { topics: topics_in(vocabulary, text, spans), text }
   spec topics = page.topics
-  page.positions.reserve(terms.size)
+  page.positions.reserve(terms.size + tallies.size)
   for position, keyword in ids {
     invariant page.topics == topics
       and page.has_terms(vocabulary.keywords, terms.entry_list(), position)
 
     if keyword != absent and Weight.of(terms.value_at(position)) is some(weight) {
-      page.add_term(Term { position, keyword, weight })
+      page.add_term(Term { source: :term(position), keyword, weight })
+    }
+  }
+
+  // These come second, so that a term wins a tie.
+  for keyword, tally in tallies {
+    if Weight.of(tally.heaviest.weight()) is some(weight) {
+      page.add_term(Term { source: :passages(tally.spelling), keyword, weight })
     }
   }
 
@@ -201,6 +215,14 @@ fn Page.add_term(edit self, term: Term) {
     @terms.push(term)
   } else if term.weight > @terms[at].weight {
     @terms[at] = term
+  }
+}
+
+// How a reply shows one of the page's terms.
+pub fn Page.spelling_of(self, request: Request, term: Size) -> Text {
+  match @terms[term].source {
+    :term(position) => request.terms.key_at(position)
+    :passages(span) => @text[span.start..span.end].utf8() else panic("words are whole characters")
   }
 }
 

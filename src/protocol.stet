@@ -11,7 +11,7 @@ pub type Count = Int where 1 <= it <= 10
 pub type PageWeight = Int where 0 <= it <= 1000
 
 // Some of the page's own text, such as its headline.
-pub data Passage { text: Text, weight: PageWeight }
+pub data Passage is Json { text: Text, weight: PageWeight }
 
 pub data Request is Json {
   id: RequestId?,  // comes back in the reply, since datagrams can be lost or reordered

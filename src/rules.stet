@@ -3,12 +3,12 @@
 import ./catalog { Catalog, owner_of }
 import ./dictionary { Id }
 import ./phrase { name_key }
-import ./protocol { ListedAd, PageWeight, Request }
+import ./protocol { ListedAd, PageWeight, Passage, Request }
 import ./shortlist { Hit, is_ranked, outranks }
 import ./spelling { has_bare_run, standard }
 
 // The weight of the heaviest term that spells this phrase, or 0.
-pub spec fn weight_on_page(terms: [MapEntry<Text, PageWeight>], phrase: [u8]) -> Int {
+pub spec fn weight_in_terms(terms: [MapEntry<Text, PageWeight>], phrase: [u8]) -> Int {
   claim 0 <= result <= 1000
   claim every term in terms {
     if standard(term.key) == phrase { term.value <= result }
@@ -17,8 +17,40 @@ pub spec fn weight_on_page(terms: [MapEntry<Text, PageWeight>], phrase: [u8]) ->
   claim result == 0 or any term in terms { standard(term.key) == phrase and term.value == result }
 
   last = terms.last() else return 0
-  others = weight_on_page(terms[..terms.size - 1], phrase)
+  others = weight_in_terms(terms[..terms.size - 1], phrase)
   if standard(last.key) == phrase { max(last.value, others) } else { others }
+}
+
+// The phrase's words stand whole and in a row, from this byte on, in this standard spelling.
+pub spec fn is_place(words: [u8], phrase: [u8], start: Int) -> Bool {
+  end = start + phrase.size
+  0 <= start <= end <= words.size
+    and words[start..end] == phrase
+    and (start == 0 or words[start - 1] == ' ')
+    and (end == words.size or words[end] == ' ')
+}
+
+// The passage's weight at each of the phrase's places on the page.
+pub spec fn weights_at_places(passages: [Passage], phrase: [u8]) -> [Int] {
+  passages.flat_map(passage => {
+    words = standard(passage.text)
+    range_list(0, words.size)
+      .filter(start => is_place(words, phrase, start))
+      .map(_ => passage.weight)
+  })
+}
+
+pub spec fn weight_in_passages(passages: [Passage], phrase: [u8]) -> Int {
+  min(weights_at_places(passages, phrase).sorted().last_items(3).sum(), 1000)
+}
+
+pub spec fn weight_on_page(request: Request, phrase: [u8]) -> Int {
+  claim 0 <= result <= 1000
+
+  max(
+    weight_in_terms(request.terms.entry_list(), phrase),
+    weight_in_passages(request.all_passages(), phrase),
+  )
 }
 
 // What the keyword at this position adds to its ad's score.
@@ -26,7 +58,7 @@ pub spec fn points(catalog: Catalog, request: Request, at: Int) -> Int {
   claim 0 <= result <= 1_000_000
 
   phrase = catalog.vocabulary.keywords.phrases.get(catalog.keywords.id_at(at)) else return 0
-  weight_on_page(request.terms.entry_list(), phrase) * catalog.keywords.weight_at(at)
+  weight_on_page(request, phrase) * catalog.keywords.weight_at(at)
 }
 
 pub spec fn score(catalog: Catalog, request: Request, ad: Size) -> Int {
@@ -96,17 +128,25 @@ pub spec fn shows(catalog: Catalog, request: Request, ad: ListedAd, hit: Hit) ->
     and every term, share in ad.terms { is_share(catalog, request, hit.ad, term, share) }
 }
 
-// The request has this term, which is one of the ad's keywords, and these are their two weights
-// multiplied.
+// The term is one of the ad's keywords, and these are its points.
 pub spec fn is_share(catalog: Catalog, request: Request, ad: Size, term: Str, share: Int) -> Bool {
   opaque
-  request.terms.get(term) is some(weight)
-    and share > 0
-    and any at in catalog.keywords.start_of(ad)..catalog.keywords.end_of(ad) {
-      catalog.vocabulary.keywords.phrases.get(catalog.keywords.id_at(at)) is some(phrase)
-        and phrase == standard(term)
-        and share == weight * catalog.keywords.weight_at(at)
-    }
+  share > 0 and any at in catalog.keywords.start_of(ad)..catalog.keywords.end_of(ad) {
+    catalog.vocabulary.keywords.phrases.get(catalog.keywords.id_at(at)) is some(phrase)
+      and is_shown_as(request, phrase, term)
+      and share == points(catalog, request, at)
+  }
+}
+
+// A keyword is shown as the request's heaviest term for it, unless the passages make it heavier.
+// Then it's shown in its standard spelling.
+pub spec fn is_shown_as(request: Request, phrase: [u8], term: Str) -> Bool {
+  weight = weight_in_terms(request.terms.entry_list(), phrase)
+  if weight_in_passages(request.all_passages(), phrase) > weight {
+    term.bytes == phrase
+  } else {
+    standard(term) == phrase and request.terms.get(term) is some(sent) and sent == weight
+  }
 }
 
 pub spec fn shows_all(catalog: Catalog, request: Request, ads: [ListedAd], hits: [Hit]) -> Bool {

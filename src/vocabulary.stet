@@ -1,13 +1,20 @@
 // Each different phrase has a number, so that a search compares no text.
 import masks
 import ./dictionary { Dictionary, Id, absent }
+import ./entry { max_phrase_words }
 import ./spelling { Span }
 
 pub type Vocabulary {
   pub readonly keywords: Dictionary,
   pub readonly topics: Dictionary,  // the bare spellings of what any advertiser has excluded
-  pub readonly has_topic_of_size: List<Bool> = [],  // in bytes, up to the longest
+  pub readonly has_keyword_of_size: List<Bool> = [],  // in bytes, up to the longest
+  pub readonly has_topic_of_size: List<Bool> = [],
 }
+  claim every keyword in @keywords.phrases {
+    @has_keyword_of_size.get(keyword.size) == true
+      and keyword.count(byte => byte == ' ') < max_phrase_words
+  }
+
   claim every topic in @topics.phrases { @has_topic_of_size.get(topic.size) == true }
 
 // While the catalog is read, the cores share one vocabulary. Which number a phrase gets depends on
@@ -24,17 +31,32 @@ fn Vocabulary.find_all(self, kind: Kind, text: [u8], spans: [Span], edit ids: [I
 }
 
 fn Vocabulary.add_all(edit self, kind: Kind, text: [u8], spans: [Span]) -> List<Id> {
-  if kind is :keyword { return @keywords.add_all(text, spans) }
-  for at, span in spans {
-    invariant every earlier in spans[..at] {
-      @has_topic_of_size.get(earlier.end - earlier.start) == true
-    }
-
-    @has_topic_of_size.grow_to(span.end - span.start + 1, false)
-    @has_topic_of_size[span.end - span.start] = true
+  if kind is :topic {
+    add_sizes(edit @has_topic_of_size, spans)
+    return @topics.add_all(text, spans)
   }
 
-  @topics.add_all(text, spans)
+  // Reading a file isn't proved, and a keyword that's too long would be missed in a passage.
+  if spans.any(span => span.word_count(text) > max_phrase_words) {
+    panic("a keyword has too many words")
+  }
+
+  add_sizes(edit @has_keyword_of_size, spans)
+  @keywords.add_all(text, spans)
+}
+
+fn add_sizes(edit has_size: List<Bool>, spans: [Span]) {
+  claim every span in spans { has_size.get(span.end - span.start) == true }
+  claim every size, had in old has_size {
+    if had { has_size.get(size) == true }
+  }
+
+  for at, span in spans {
+    invariant every earlier in spans[..at] { has_size.get(earlier.end - earlier.start) == true }
+
+    has_size.grow_to(span.end - span.start + 1, false)
+    has_size[span.end - span.start] = true
+  }
 }
 
 fn Vocabulary.hand_over(edit self) -> Vocabulary { replace(edit self, new(0)) }

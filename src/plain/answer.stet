@@ -73,6 +73,7 @@ fn listed(catalog: Catalog, request: Request, page: Page, hit: Hit) -> ListedAd 
 }
 
 fn has_room(take terms: Map<Text, Int>, share: Match) -> Bool {
+  if terms.has(share.term) { return false }
   terms[share.term] = share.points
   json.encode(terms).size <= 4096
 }

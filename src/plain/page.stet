@@ -1,10 +1,10 @@
-// A request's terms in the catalog's numbering, and what they make each ad worth.
+// A request's phrases in the catalog's numbering, and what they make each ad worth.
 import ./catalog { Ad, Advertiser, Catalog, Keyword, KeywordId, bare_spelling }
 import ../entry { Weight, max_phrase_words }
-import ../phrase
+import ../phrase { Phrase }
 import ../protocol { PageWeight, Passage }
 
-// `text` is spelled as it was in the request.
+// `text` is a term as the request spelled it, or the words that were found in a passage.
 pub data Term { text: Text, keyword: KeywordId, weight: Weight }
 
 // One term's share of a score.
@@ -60,7 +60,30 @@ pub fn new(catalog: Catalog, terms: Map<Text, PageWeight>, passages: [Passage] =
     add_topics(edit page.topics, catalog, phrase.words_of(passage.text))
   }
 
+  for words, weights in weights_at_places(catalog, passages) {
+    total = min(weights.sorted().last_items(3).sum(), 1000)
+    if catalog.keyword_ids.get(words) is some(keyword) and Weight.of(total) is some(weight) {
+      page.add_term(Term { text: words.join(" "), keyword, weight })
+    }
+  }
+
   page
+}
+
+// For each keyword in the passages, the passage's weight at each of its places.
+fn weights_at_places(catalog: Catalog, passages: [Passage]) -> Map<Phrase, List<Int>> {
+  var found = Map<Phrase, List<Int>>()
+  for passage in passages {
+    words = phrase.words_of(passage.text)
+    for start in 0..words.size {
+      for end in start + 1..=min(start + max_phrase_words, words.size) {
+        run = words[start..end]
+        if catalog.keyword_ids.has(run) { found.get_or_insert(run, []).push(passage.weight) }
+      }
+    }
+  }
+
+  found
 }
 
 spec fn has_topics_of(topics: Set<Text>, catalog: Catalog, words: [Text]) -> Bool {
