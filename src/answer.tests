@@ -53,22 +53,49 @@ fn some_case(seed: u64) -> Case {
   Case { advertisers, request }
 }
 
+// Every other one has no terms.
+fn some_case_with_passages(seed: u64) -> Case {
+  var case = some_case(seed), rng = random.new(~seed)
+  heaviest = [2, 9, 1000][rng.below(3)]
+  if rng.below(2) == 0 { case.request.terms.clear() }
+  case.request.passages = List.filled_by(rng.below(7), _ => {
+    Passage { text: some_phrase(edit rng, 8), weight: rng.below(heaviest + 1) }
+  })
+
+  case
+}
+
 fn index_of(advertisers: [AdvertiserEntry]) -> Index {
   indexes.new(loading.parse(advertisers.map(entry => json.encode(entry)).join("\n"), 1))
 }
 
 fn Case.index(self) -> Index { index_of(@advertisers) }
 
+// This too is only for what `some_phrase` makes.
+fn Case.weight_of(self, keyword: Str) -> Int {
+  var weights = List<Int>()
+  for passage in @request.passages else [] {
+    padded = " {passage.text} ".bytes
+    for at in 0..padded.size {
+      if padded[at..].starts_with(" {keyword} ") { weights.push(passage.weight) }
+    }
+  }
+
+  in_passages = min(weights.sorted_by(weight => -weight).first_items(3).sum(), 1000)
+  max(in_passages, @request.terms.get(keyword) else 0)
+}
+
 // Every ad that matches the page and may be shown on it, in the catalog's order.
 fn Case.eligible_ads(self) -> List<ListedAd> {
   var eligible = List<ListedAd>()
-  runs = @request.terms.keys().flat_map(term => bare_runs(term))
+  texts = @request.terms.keys() + (@request.passages else []).map(passage => passage.text)
+  runs = texts.flat_map(text => bare_runs(text))
   for entry in @advertisers {
     if entry.excluded.any(words => runs.has(bare(words))) { continue }
     for ad in entry.ads {
       var terms = Map<Text, Int>()
-      for term, weight in @request.terms {
-        if weight > 0 and ad.keywords.has(term) { terms[term] = weight * ad.keywords[term] }
+      for keyword, weight in ad.keywords {
+        if @weight_of(keyword) > 0 { terms[keyword] = weight * @weight_of(keyword) }
       }
 
       score = terms.values().sum()
@@ -106,8 +133,14 @@ test "a complete reply is what scoring every ad gives" {
   expect ask_unhurried(case.index(), case.request).ads == case.best_ads()
 }
 
+test "so it is with passages" {
+  case = some_case_with_passages(u64(each(0..1000)))
+  expect ask_unhurried(case.index(), case.request).ads == case.best_ads()
+}
+
 test "wherever a search is cut short, it says so and lists only what may be shown" {
-  case = some_case(u64(each(0..300)))
+  seed = u64(each(0..300))
+  case = if each(false, true) { some_case_with_passages(seed) } else { some_case(seed) }
   index = case.index()
   eligible = case.eligible_ads()
   unhurried = ask_unhurried(index, case.request)
@@ -212,6 +245,49 @@ test "without passages, no term is left out" {
   request = Request { id: none, terms: Map.of(keywords.keys(), it => (it, 9)), allowance: none }
   ad = ask_unhurried(index, request).ads[0]
   expect ad.terms.size == 400 and json.encode(ad.terms).size > 4096 and ad.other is none
+}
+
+test "the largest reply to a request with passages fits in a datagram" {
+  ending = each("", "é", "ﷺ")
+  words = List.filled_by(1000, n => "{n}{ending}")
+  keywords: Map<Text, entries.Weight> = Map.of(words, word => (word, 1000))
+  catalog = List.filled_by(10, number => {
+    name = "{number}".pad_end(64, '"')
+    AdvertiserEntry { advertiser: name, ads: [AdEntry { id: name, keywords }] }
+  })
+
+  passages: List<Passage> = [Passage { text: words.join(" "), weight: 1000 }]
+  request = Request { id: "\u{1}".repeat(64), passages, count: 10, allowance: none }
+  listing = ask_unhurried(index_of(catalog), request)
+  expect listing.ads.size == 10 and json.encode(Reply.complete(listing)).size <= 65_507
+  for ad in listing.ads {
+    expect 4000 < json.encode(ad.terms).size <= 4096
+    expect ad.score == 1_000_000_000 and ad.other == ad.score - ad.terms.values().sum()
+  }
+}
+
+// How an ad with these keywords, each of weight 1, is listed on a page with one passage.
+fn shown_on(
+  text: Str,
+  keywords: [Text],
+  terms: Map<Text, protocol.PageWeight> = Map(),
+) -> ListedAd {
+  ad = AdEntry { id: "a", keywords: Map.of(keywords, keyword => (keyword, 1)) }
+  index = index_of([AdvertiserEntry { advertiser: "x", ads: [ad] }])
+  passages: List<Passage> = [Passage { text, weight: 1 }]
+  ask_unhurried(index, Request { id: none, terms, passages, allowance: none }).ads[0]
+}
+
+test "the longest keyword counts once, wherever it stands in a long passage" {
+  longest = List.filled_by(32, i => "w{i}").join(" ")
+  text = "{"x".repeat(each(0, 1) * 850 + each(0..200))} {longest}{each("", " again")}"
+  expect shown_on(text, [longest]).terms == Map.of_pairs([(longest, 1)])
+}
+
+test "an ad's terms never have one name twice, and still add up" {
+  (one_dot, two_dots) = ("i\u{307}", "i\u{307}\u{307}")
+  ad = shown_on(two_dots, ["i", two_dots], Map.of_pairs([(one_dot, 5)]))
+  expect ad.score == 6 and ad.terms == Map.of_pairs([(one_dot, 5)]) and ad.other == 1
 }
 
 // Whether an ad that would win is left off a page that also has these texts. It has to make no

@@ -268,10 +268,12 @@ test "callers that ask at once each get the reply that they would get alone" {
     `{"id":"a","terms":{"marathon":1}}`,
     `{"id":"b","terms":{"marathon":1,"doping":0}}`,
     `{"id":"c","terms":{"marathon":1},"allowance":3}`,
+    `{"id":"d","passages":[{"text":"A marathon in Boston","weight":1}]}`,
+    `{"id":"e","passages":[{"text":"Doping at the marathon","weight":1}]}`,
   ]
   with_server(() => {
     alone = requests.map(request => ask(request))
-    together = simulate(only: [], () => tasks.map_index(3, i => ask(requests[i], "client-{i}")))
+    together = simulate(only: [], () => tasks.map_index(5, i => ask(requests[i], "client-{i}")))
     expect together == alone
   })
 }

@@ -94,6 +94,11 @@ pub fn Sampler.object(edit self, take members: List<(Text, Text)>) -> Text {
   "\{{@separated(members.map(((name, value)) => "{name}{@space()}:{gap}{value}"))}}"
 }
 
+pub fn Sampler.passage(edit self) -> Text {
+  text = List.filled_by(@rng.below(12), _ => @word()).join(@pick([" ", ", ", "’"]))
+  @object([(`"text"`, "\"{text}\""), (`"weight"`, @number(0, 1000))])
+}
+
 fn Sampler.ad(edit self, number: Int) -> Text {
   keywords = List.filled_by(@rng.below(6), _ => (@phrase(), @number(1, 1000)))
   @object([(`"id"`, @name(number)), (`"keywords"`, @object(keywords))])

@@ -8,7 +8,7 @@ import ./loading
 import ./plain/answer as plain_answer
 import ./plain/catalog as plain_catalog
 import ./plain/index as plain_index
-import ./protocol { Reply, Request }
+import ./protocol { Passage, Reply, Request }
 import ./samples
 
 // Few different weights make ties common, among both scores and urgencies.
@@ -57,14 +57,27 @@ fn Shape.request(self, edit rng: random.Rng) -> Request {
   request
 }
 
-fn expect_same_replies(seed: u64) {
+// A passage gives many keywords one weight, so there are more ties still.
+fn Shape.passages(self, edit rng: random.Rng) -> List<Passage> {
+  List.filled_by(rng.below(5), _ => {
+    words = List.filled_by(rng.below([5, 20, 150][rng.below(3)]), _ => {
+      if rng.below(80) == 0 { "topic {rng.below(8)}" } else { @word(edit rng) }
+    })
+
+    Passage { text: words.join(" "), weight: @weight_step * rng.below(@weight_count + 1) }
+  })
+}
+
+fn expect_same_replies(seed: u64, has_passages: Bool = false) {
   var rng = random.new(seed)
   shape = some_shape(edit rng)
   contents = shape.catalog(edit rng)
   fast = indexes.new(loading.parse(contents, seed))
   plain = plain_index.new(plain_catalog.parse(contents))
   for _ in 0..4 {
-    request = json.encode(shape.request(edit rng))
+    var sent = shape.request(edit rng)
+    if has_passages { sent.passages = shape.passages(edit rng) }
+    request = json.encode(sent)
     unhurried = plain_answer.reply_to(plain, 1 << 56, request) else panic("no reply")
     expect answer.reply_to(fast, 1 << 56, request) == unhurried
 
@@ -83,6 +96,13 @@ test "a reply is the plain search's, byte for byte, at any allowance" {
 }
 
 test "so it is in any other catalog" (seed: u64) { expect_same_replies(seed) }
+
+test "so it is with passages" {
+  set_time_limit(120s)
+  for seed in 0..200 { expect_same_replies(u64(seed), has_passages: true) }
+}
+
+test "and with any other passages" (seed: u64) { expect_same_replies(seed, has_passages: true) }
 
 // The early entries are cheap, so a long stretch seems affordable. But each later ad is within
 // reach, and has to be checked against all of the page's topics.
@@ -124,6 +144,14 @@ fn expect_same_replies_to_odd_text(seed: u64) {
   for _ in 0..8 {
     terms = List.filled_by(sampler.rng.below(12), _ => (sampler.phrase(), sampler.number(0, 1000)))
     request = `{"terms":` + sampler.object(terms + [(`"?"`, "1")]) + "}"
+    expect answer.reply_to(fast, 1000, request) == plain_answer.reply_to(plain, 1000, request)
+  }
+
+  for _ in 0..8 {
+    terms = List.filled_by(sampler.rng.below(4), _ => (sampler.phrase(), sampler.number(0, 1000)))
+    passages = List.filled_by(sampler.rng.below(6), _ => sampler.passage())
+    request =
+      sampler.object([(`"terms"`, sampler.object(terms)), (`"passages"`, sampler.list(passages))])
     expect answer.reply_to(fast, 1000, request) == plain_answer.reply_to(plain, 1000, request)
   }
 }
