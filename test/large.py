@@ -56,6 +56,30 @@ def page():
     return terms(main, 12, 15) | terms(other, 4, 0)
 
 
+def article():
+    """A headline and a body, with 2,000 words in all. One word in ten is about a subject."""
+    main, other = draw(SUBJECTS, 2)
+
+    def text(own, second, common):
+        phrases = [f"s{main} w{word}" for word in draw(SUBJECT_WORDS, own)]
+        phrases += [f"s{other} w{word}" for word in draw(SUBJECT_WORDS, second)]
+        phrases += [f"c{word}" for word in draw(COMMON_WORDS, common)]
+        rng.shuffle(phrases)
+        return "“" + " ".join(phrases) + "”"
+
+    return [{"text": text(3, 0, 4), "weight": 10}, {"text": text(75, 22, 1796), "weight": 2}]
+
+
+def weights_in(passages):
+    """Each phrase of one or two words, with the weight that its places give it."""
+    places = {}
+    for passage in passages:
+        words = passage["text"].strip("“”").split()
+        for phrase in words + [" ".join(pair) for pair in zip(words, words[1:])]:
+            places.setdefault(phrase, []).append(passage["weight"])
+    return {phrase: min(sum(sorted(at)[-3:]), 1000) for phrase, at in places.items()}
+
+
 def score_every_ad(catalog, weights):
     best = []
     for entry in catalog:
@@ -69,9 +93,10 @@ def score_every_ad(catalog, weights):
     return sorted((ad for ad in best if ad["score"] > 0), key=lambda ad: -ad["score"])[:5]
 
 
-def ask(weights, allowance):
-    """Returns the reply, and how many milliseconds it took."""
-    request = json.dumps({"terms": weights, "count": 5, "allowance": allowance}).encode()
+def ask(sent, allowance):
+    """Takes terms or a list of passages. Returns the reply, and how many milliseconds it took."""
+    field = "passages" if isinstance(sent, list) else "terms"
+    request = json.dumps({field: sent, "count": 5, "allowance": allowance}).encode()
     with socket.socket(socket.AF_INET, socket.SOCK_DGRAM) as caller:
         caller.settimeout(30)
         start = time.monotonic()
@@ -80,18 +105,18 @@ def ask(weights, allowance):
         return json.loads(reply), (time.monotonic() - start) * 1000
 
 
-def check_replies(catalog):
-    pages = [page() for _ in range(200)]
-    right = [ask(weights, UNHURRIED)[0] for weights in pages]
+def check_replies(catalog, make_page, weights_of):
+    pages = [make_page() for _ in range(200)]
+    right = [ask(sent, UNHURRIED)[0] for sent in pages]
     assert all(reply["status"] == "complete" for reply in right)
-    for weights, reply in zip(pages[:10], right):
-        assert reply["ads"] == score_every_ad(catalog, weights), weights
+    for sent, reply in zip(pages[:10], right):
+        assert reply["ads"] == score_every_ad(catalog, weights_of(sent)), sent
 
     with ThreadPoolExecutor(16) as callers:
-        assert list(callers.map(lambda weights: ask(weights, UNHURRIED)[0], pages)) == right
+        assert list(callers.map(lambda sent: ask(sent, UNHURRIED)[0], pages)) == right
 
     for allowance in [10_000, 100_000, 500_000, UNHURRIED]:
-        replies, times = zip(*(ask(weights, allowance) for weights in pages))
+        replies, times = zip(*(ask(sent, allowance) for sent in pages))
         for reply, full in zip(replies, right):
             assert reply["steps"] <= allowance
             assert reply == full or reply["status"] == "best_so_far"
@@ -99,7 +124,8 @@ def check_replies(catalog):
         same = sum(a["ads"] == b["ads"] for a, b in zip(replies, right)) / len(pages)
         times = sorted(times)
         print(
-            f"{allowance} steps: {complete:.0%} complete, {same:.0%} the right list, "
+            f"{make_page.__name__}s at {allowance} steps: "
+            f"{complete:.0%} complete, {same:.0%} the right list, "
             f"{times[100]:.1f} ms at the median, {times[197]:.1f} ms at the 99th percentile"
         )
 
@@ -163,7 +189,8 @@ def main():
         file.writelines(json.dumps(entry) + "\n" for entry in catalog)
 
     with serving("--allowance", str(UNHURRIED), "--max-wait", "30s"):
-        check_replies(catalog)
+        check_replies(catalog, page, dict)
+        check_replies(catalog, article, weights_in)
     with serving("--allowance", str(UNHURRIED), "--max-wait", "1ms"):
         check_overload()
     check_pipe()
