@@ -465,7 +465,16 @@ fn put_in_order(edit candidates: [Candidate], start: Size, end: Size, ads: [Size
   claim every candidate in candidates { (old candidates).has(candidate) }
   claim every candidate in old candidates { candidates.has(candidate) }
 
-  candidates[start..end].sort_by(it => ads.find(it.hit.ad) else panic("it has an entry"))
+  places = first_places(ads)
+  candidates[start..end].sort_by(it => places.get(it.hit.ad) else panic("it has an entry"))
+}
+
+// Passages can make thousands of entries tie, which is too many to search for each.
+fn first_places(items: [Size]) -> Map<Size, Size> {
+  var places = Map<Size, Size>()
+  places.reserve(items.size)
+  for at, item in items { _ = places.get_or_insert(item, at) }
+  places
 }
 
 // Finding out takes some of `steps`. If there aren't enough, it's taken to matter.
@@ -533,7 +542,8 @@ fn Search.step_through(edit self, stretch: Stretch) -> Ending? {
   var runs = copy stretch.runs
   if runs.size > 1 {
     entries = @ties.entries_at(@walk, runs[0].from.urgency())
-    runs.sort_by(run => entries.find_where(it => it.term == run.term) else panic("it has an entry"))
+    places = first_places(entries.map(entry => entry.term))
+    runs.sort_by(run => places.get(run.term) else panic("it has an entry"))
   }
 
   for at, run in runs {

@@ -1,0 +1,78 @@
+#!/usr/bin/env python3
+"""Sends the built server the slowest requests that we know of, and prints how long they took.
+
+The page is 60,000 bytes of one-letter words. Each run of 1 to 32 of them is the one keyword of some
+ad, so the page has about 870,000 keywords. The server gives up on a request after ten seconds of
+work, so a search whose time grew with the square of that would get no reply.
+"""
+import json
+import os
+import random
+import socket
+import string
+import subprocess
+import time
+
+ADDRESS = ("127.0.0.1", int(os.environ["PORT"]))
+rng = random.Random(1)
+
+WORDS = rng.choices(string.ascii_lowercase + string.digits, k=29_975)
+TEXT = " ".join(WORDS)
+REQUEST = ('{"count":10,"passages":[{"weight":1,"text":"%s"}]}' % TEXT).ljust(60_000).encode()
+
+
+def places_of_keywords():
+    """How many places each has, in the order of their first ones."""
+    places = {}
+    for start in range(0, len(TEXT), 2):
+        for end in range(start + 1, min(start + 64, len(TEXT) + 1), 2):
+            places[TEXT[start:end]] = places.get(TEXT[start:end], 0) + 1
+    return places
+
+
+PLACES = places_of_keywords()
+
+
+def is_barred(number):
+    return number % 2 == 1
+
+
+def ask(weight_of):
+    """Returns the reply, the seconds that it took, and the server's peak memory in MB."""
+    with open("slowest.jsonl", "w") as file:
+        for number, keyword in enumerate(PLACES):
+            excluded = '"a"' if is_barred(number) else ""
+            ad = '{"id":"a","keywords":{"%s":%d}}' % (keyword, weight_of(number))
+            file.write('{"advertiser":"%d","excluded":[%s],"ads":[%s]}\n' % (number, excluded, ad))
+
+    command = [os.environ["PROGRAM"], "--listen", "%s:%d" % ADDRESS, "--catalog", "slowest.jsonl"]
+    with subprocess.Popen(command, stdout=subprocess.PIPE) as server:
+        try:
+            assert server.stdout.readline().startswith(b"listening")
+            with socket.socket(socket.AF_INET, socket.SOCK_DGRAM) as caller:
+                caller.settimeout(60)
+                start = time.monotonic()
+                caller.sendto(REQUEST, ADDRESS)
+                reply = caller.recv(65535)
+                seconds = time.monotonic() - start
+            with open(f"/proc/{server.pid}/status") as status:
+                peak = next(line for line in status if line.startswith("VmHWM"))
+            return json.loads(reply), seconds, int(peak.split()[1]) / 1000
+        finally:
+            server.kill()
+
+
+def check(name, weight_of):
+    reply, seconds, peak = ask(weight_of)
+    print(f"{len(PLACES)} keywords with {name}: {seconds * 1000:.0f} ms, and {peak:.0f} MB in all")
+    assert reply["status"] == "best_so_far" and len(reply["ads"]) == 10
+    keywords = list(PLACES)
+    for ad in reply["ads"]:
+        number = int(ad["advertiser"])
+        score = weight_of(number) * min(PLACES[keywords[number]], 3)
+        assert not is_barred(number)
+        assert ad["score"] == score and ad["terms"] == {keywords[number]: score}
+
+
+assert len(REQUEST) == 60_000
+check("one weight", lambda number: 5)
