@@ -104,6 +104,31 @@ test "so it is with passages" {
 
 test "and with any other passages" (seed: u64) { expect_same_replies(seed, has_passages: true) }
 
+test "so it is on a page with thousands of keywords" {
+  var rng = random.new(u64(each(0..3)))
+  weight_count = each(1, 2, 1000)
+  most_ads = each(1, 3)
+  words = List.filled_by(4000, n => "w{n}")
+  var lines = List<Text>()
+  for word in words {
+    ads = List.filled_by(1 + rng.below(most_ads), id => {
+      AdEntry { id: "{id}", keywords: Map.of_pairs([(word, 1 + rng.below(weight_count))]) }
+    })
+
+    excluded: List<Text> = if rng.below(2) == 0 { ["w0"] } else { [] }
+    lines.push(json.encode(AdvertiserEntry { advertiser: word, excluded, ads }))
+  }
+
+  fast = indexes.new(loading.parse(lines.join("\n"), 1))
+  plain = plain_index.new(plain_catalog.parse(lines.join("\n")))
+  passages = words.chunks(4).map(some_words => Passage { text: some_words.join(" "), weight: 1 })
+  request = json.encode(Request { id: none, passages, count: 10, allowance: none })
+  for allowance in [rng.below(2000), rng.below(10_000), 1 << 56] {
+    expect answer.reply_to(fast, allowance, request)
+      == plain_answer.reply_to(plain, allowance, request)
+  }
+}
+
 // The early entries are cheap, so a long stretch seems affordable. But each later ad is within
 // reach, and has to be checked against all of the page's topics.
 test "so it is when the checks of exclusions use up the allowance" {

@@ -6,6 +6,7 @@
 // are left to ties.stet.
 part proofs/walk
 
+import sorted
 import ./entry { Weight }
 import ./index { Index, Postings }
 import ./keywords { Keywords }
@@ -289,16 +290,19 @@ inline fn Walk.mark_after(self, least: Urgency, run: Run) -> Mark {
   @mark(run.term, high)
 }
 
+// Going by one run is quick, but each split may then take off only a few entries, and copy all the
+// other runs. That matters with more runs than this.
+const many_runs = 1000
+
 // An urgency that splits a stretch into two that aren't empty, or none if all of its entries tie.
 pub fn Walk.middle_of(self, stretch: Stretch) -> Urgency? {
   claim if result is none {
     every run in stretch.runs { run.to.depth == run.from.depth + 1 }
   }
 
+  if stretch.runs.size > many_runs and @median_of(stretch) is some(median) { return median }
   longest = try stretch.runs.max_by(run => run.size())
-  if longest.size() > 1 {
-    return @mark(longest.term, longest.from.depth + (longest.size() - 1) / 2).urgency()
-  }
+  if longest.size() > 1 { return @urgency_halfway(longest) }
 
   // Each run is one entry, so take the more urgent of two that differ.
   one = longest.from.urgency()
@@ -308,6 +312,28 @@ pub fn Walk.middle_of(self, stretch: Stretch) -> Urgency? {
   }
 
   none
+}
+
+inline fn Walk.urgency_halfway(self, run: Run) -> Urgency {
+  @mark(run.term, run.from.depth + (run.size() - 1) / 2).urgency()
+}
+
+// The median of the runs' middles, or if none is less urgent than that, the next one up. Returns
+// none if they all tie.
+fn Walk.median_of(self, stretch: Stretch) -> Urgency? {
+  var middles = stretch.runs.map(run => @urgency_halfway(run))
+  sorted.select_nth(edit middles, middles.size / 2, (a, b) => a.is_above(b))
+  median = middles[middles.size / 2]
+  if middles.any(middle => median.is_above(middle)) { return median }
+
+  var next: Urgency? = none
+  for middle in middles {
+    if middle.is_above(median) and (next is none or (next is some(it) and it.is_above(middle))) {
+      next = middle
+    }
+  }
+
+  next
 }
 
 // The urgency of the first entry that has this ad, which must be in the stretch.

@@ -2,7 +2,7 @@
 """Sends the built server the slowest requests that we know of, and prints how long they took.
 
 The page is 60,000 bytes of one-letter words. Each run of 1 to 32 of them is the one keyword of some
-ad, so the page has about 870,000 keywords. The server gives up on a request after ten seconds of
+ad, so the page has about 890,000 keywords. The server gives up on a request after ten seconds of
 work, so a search whose time grew with the square of that would get no reply.
 """
 import json
@@ -76,3 +76,5 @@ def check(name, weight_of):
 
 assert len(REQUEST) == 60_000
 check("one weight", lambda number: 5)
+check("rising weights", lambda number: 1 + number // 1000)
+check("falling weights", lambda number: 1000 - number // 1000)
