@@ -187,9 +187,32 @@ pub fn Catalog.prefetch_exclusions(self, advertiser: Size) {
   if start < end { @exclusions.prefetch_range(start, end) }
 }
 
-pub fn Catalog.excludes(self, advertiser: Size, topic: Id) -> Bool {
-  claim result == @has_excluded(advertiser, topic)
+// An article can have hundreds of topics, so this goes through whichever list is shorter.
+pub fn Catalog.excludes(self, advertiser: Size, topics: [Id]) -> Bool {
+  proved require are_in_order(topics)
+  claim result == any topic in topics { @has_excluded(advertiser, topic) }
 
   (start, end) = @exclusions_of(advertiser)
-  @exclusions.has_in_order(start, end, topic)
+  if topics.size <= end - start {
+    return topics.any(topic => @exclusions.has_in_order(start, end, topic))
+  }
+
+  for at in start..end {
+    if has_in_order(topics, @exclusions.at(at)) { return true }
+  }
+
+  false
+}
+
+pub spec fn are_in_order(topics: [Id]) -> Bool {
+  every later in 0..topics.size {
+    every earlier in 0..later { topics[earlier] <= topics[later] }
+  }
+}
+
+fn has_in_order(topics: [Id], wanted: Size) -> Bool {
+  proved require are_in_order(topics)
+  claim result == any topic in topics { topic == wanted }
+
+  topics.get(topics.partition_point(topic => topic < wanted)) is some(found) and found == wanted
 }

@@ -33,7 +33,7 @@ fn expect_same_catalog(fast: Catalog, expected: plain.Catalog) {
   for at, advertiser in expected.advertisers {
     for bare in expected.all_excluded {
       topic = number_in(fast.vocabulary.topics, [bare])
-      expect fast.excludes(at, topic) == advertiser.excluded.has(bare)
+      expect fast.excludes(at, [topic]) == advertiser.excluded.has(bare)
     }
   }
 }

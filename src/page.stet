@@ -1,7 +1,7 @@
 // A request's phrases in the catalog's numbering, and what they make each ad worth.
 part proofs/page
 
-import ./catalog { Catalog }
+import ./catalog { Catalog, are_in_order }
 import ./dictionary { Dictionary, Id, absent }
 import ./entry { Weight, max_phrase_words }
 import ./keywords { Keywords, bucket_count, bucket_of }
@@ -28,6 +28,7 @@ pub type Page {
   pub readonly bucket_weights: List<u32> = List.filled(bucket_count, u32(0)),
   pub readonly positions: Map<Id, Size> = Map(),  // where each keyword is in `terms`
 }
+  claim are_in_order(@topics)
   claim every keyword, at in @positions { at < @terms.size and @terms[at].keyword == keyword }
   claim every at, term in @terms { @positions.get(term.keyword) == at }
   claim @bucket_weights.size == bucket_count and every weight in @bucket_weights { weight <= 1000 }
@@ -127,6 +128,7 @@ fn spell(edit text: List<u8>, terms: Map<Text, PageWeight>, passages: [Passage])
 // spelling of each run of its words. Here a passage is just a long term.
 fn topics_in(vocabulary: Vocabulary, text: [u8], terms: [Span]) -> List<Id> {
   proved require every term in terms { term.is_phrase(text) }
+  claim are_in_order(result)
   claim every topic: Id {
     result.has(topic)
       == any term in terms { mentions(vocabulary, text[term.start..term.end], topic) }
@@ -233,7 +235,7 @@ pub spec fn Page.is_barred(self, catalog: Catalog, advertiser: Int) -> Bool {
 pub fn Page.is_excluded_by(self, catalog: Catalog, advertiser: Size) -> Bool {
   claim result == @is_barred(catalog, advertiser)
 
-  @topics.any(topic => catalog.excludes(advertiser, topic))
+  catalog.excludes(advertiser, @topics)
 }
 
 // What a score means: the total, over an ad's keywords, of its weight times the page's.
