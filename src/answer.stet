@@ -9,6 +9,7 @@ import ./protocol { ListedAd, Listing, Reply, Request }
 import ./rules
 import ./search
 import ./shortlist { Hit, accounts_for, has_no_advertiser_twice, is_ranked }
+import ./spelling
 
 // This sees no sender, clock or earlier request, so nothing about the reader can change a reply.
 pub fn reply_to(index: Index, max_allowance: Size, datagram: [u8]) -> Text? uses nothing {
@@ -73,16 +74,22 @@ fn listed(catalog: Catalog, request: Request, page: Page, hit: Hit) -> ListedAd 
   shares = page.explain(catalog.keywords, hit.ad)
   var terms = Map<Text, Int>(), size = "\{".size
   for at, share in shares {
-    invariant terms.values().sum() == shares[..at].sum(each => each.points)
-    invariant every term, points in terms {
-      rules.is_share(catalog, request, hit.ad, term, points)
-        and any earlier in shares[..at] { term == page.spelling_of(request, earlier.term) }
+    invariant terms.size == at and terms.values().sum() == shares[..at].sum(each => each.points)
+    invariant every term, points in terms { rules.is_share(catalog, request, hit.ad, term, points) }
+    invariant if request.passages is none {
+      every term, _ in terms {
+        any earlier in shares[..at] {
+          spelling.standard(term)
+            == catalog.vocabulary.keywords.phrases[page.terms[earlier.term].keyword]
+        }
+      }
     }
 
     term = page.spelling_of(request, share.term)
     if request.passages is not none {
-      // One keyword's standard spelling can be a term that spells another. NOTES.md has an example.
       size += size_as_sent(term, share.points)
+
+      // In odd text, a keyword's standard spelling can be a term for another, as NOTES.md says.
       if size > protocol.max_terms_size or terms.has(term) { break }
     }
 

@@ -5,7 +5,7 @@ import ./catalog { Catalog, are_in_order }
 import ./dictionary { Dictionary, Id, absent }
 import ./entry { Weight, max_phrase_words }
 import ./keywords { Keywords, bucket_count, bucket_of }
-import ./places
+import ./places { Tally }
 import ./protocol { PageWeight, Passage, Request }
 import ./rules
 import ./spelling { Span, has_bare_run, standard }
@@ -34,18 +34,44 @@ pub type Page {
   claim @bucket_weights.size == bucket_count and every weight in @bucket_weights { weight <= 1000 }
   claim every term in @terms { @bucket_weights[term.keyword % bucket_count] >= term.weight }
 
-// The page has the request's terms with their weights, and the excluded phrases that stand in it.
+// The page has the request's keywords with their weights, and the excluded phrases that stand in
+// it.
 pub spec fn Page.is_for(self, vocabulary: Vocabulary, request: Request) -> Bool {
-  terms = request.terms.entry_list()
-  @has_terms(vocabulary.keywords, terms, terms.size) and every topic: Id {
+  @has_keywords(vocabulary.keywords, request) and every topic: Id {
     @topics.has(topic)
       == (vocabulary.topics.phrases.get(topic) is some(excluded)
         and rules.stands_in(request, excluded))
   }
 }
 
-// It has the first `count` of them. Of two spellings of one keyword, it has the heavier.
-pub spec fn Page.has_terms(
+pub spec fn Page.has_keywords(self, keywords: Dictionary, request: Request) -> Bool {
+  (every term in @terms {
+    term.keyword < keywords.size
+      and @is_source(term.source, request, keywords.phrases[term.keyword])
+  })
+    and every keyword: Id {
+      if keyword < keywords.size {
+        @weight_of(keyword) == rules.weight_on_page(request, keywords.phrases[keyword])
+      }
+    }
+}
+
+pub spec fn Page.is_source(self, source: Source, request: Request, phrase: [u8]) -> Bool {
+  terms = request.terms.entry_list()
+  in_terms = rules.weight_in_terms(terms, phrase)
+  in_passages = rules.weight_in_passages(request.all_passages(), phrase)
+  match source {
+    :term(at) => in_terms >= in_passages
+      and at < terms.size
+      and standard(terms[at].key) == phrase
+      and terms[at].value == in_terms
+    :passages(span) => in_passages > in_terms and span.spells(@text, phrase)
+  }
+}
+
+// It has the first `count` of the request's terms, and nothing else. Of two spellings of one
+// keyword, it has the heavier.
+spec fn Page.has_terms(
   self,
   keywords: Dictionary,
   terms: [MapEntry<Text, PageWeight>],
@@ -69,7 +95,7 @@ pub spec fn Page.has_terms(
     }
 }
 
-pub spec fn mentions(vocabulary: Vocabulary, words: [u8], topic: Id) -> Bool {
+spec fn mentions(vocabulary: Vocabulary, words: [u8], topic: Id) -> Bool {
   vocabulary.topics.phrases.get(topic) is some(excluded) and has_bare_run(words, excluded)
 }
 
@@ -83,10 +109,11 @@ pub fn new(vocabulary: Vocabulary, request: Request) -> Page {
 
   tallies = places.tally(vocabulary, request.all_passages(), text, spans[terms.size..])
   var page = Page { topics: topics_in(vocabulary, text, spans), text }
-  spec topics = page.topics
+  spec (topics, spelled) = (page.topics, page.text)
   page.positions.reserve(terms.size + tallies.size)
   for position, keyword in ids {
     invariant page.topics == topics
+      and page.text == spelled
       and page.has_terms(vocabulary.keywords, terms.entry_list(), position)
 
     if keyword != absent and Weight.of(terms.value_at(position)) is some(weight) {
@@ -94,13 +121,9 @@ pub fn new(vocabulary: Vocabulary, request: Request) -> Page {
     }
   }
 
-  // These come second, so that a term wins a tie.
-  for keyword, tally in tallies {
-    if Weight.of(tally.heaviest.weight()) is some(weight) {
-      page.add_term(Term { source: :passages(tally.spelling), keyword, weight })
-    }
-  }
-
+  spec before = page
+  page.add_tallies(tallies)
+  proof has_every_keyword(before, page, vocabulary.keywords, request, tallies)
   page
 }
 
@@ -120,7 +143,12 @@ fn spell(edit text: List<u8>, terms: Map<Text, PageWeight>, passages: [Passage])
     spans.push(spelling.add(edit text, terms.key_at(position)))
   }
 
-  for passage in passages { spans.push(spelling.add(edit text, passage.text)) }
+  for at, passage in passages {
+    invariant spans.size == terms.size + at
+
+    spans.push(spelling.add(edit text, passage.text))
+  }
+
   spans
 }
 
@@ -205,10 +233,15 @@ fn add_runs(edit runs: List<Span>, bounds: [Size], has_topic_of_size: [Bool]) {
 
 // Of two spellings of one phrase, only the heavier counts, or else the first.
 fn Page.add_term(edit self, term: Term) {
-  claim @topics == old @topics
-  claim every held in @terms { held == term or (old @terms).has(held) }
-  claim @weight_of(term.keyword) >= term.weight
-  claim every keyword: Id { @weight_of(keyword) >= (old self).weight_of(keyword) }
+  claim @topics == old @topics and @text == old @text
+  claim every held in @terms {
+    (old @terms).has(held) or (held == term and term.weight > (old self).weight_of(term.keyword))
+  }
+
+  claim every keyword: Id {
+    @weight_of(keyword)
+      == max((old self).weight_of(keyword), if keyword == term.keyword { term.weight } else { 0 })
+  }
 
   edit heaviest = @bucket_weights[term.keyword % bucket_count]
   heaviest = max(heaviest, u32(term.weight))
@@ -220,8 +253,45 @@ fn Page.add_term(edit self, term: Term) {
   }
 }
 
+// These come after the request's terms, so that a term wins a tie.
+fn Page.add_tallies(edit self, tallies: Map<Id, Tally>) {
+  claim @topics == old @topics and @text == old @text
+  claim every held in @terms {
+    (old @terms).has(held) or is_tallied(held, old self, tallies)
+  }
+
+  claim every keyword: Id {
+    @weight_of(keyword) == max((old self).weight_of(keyword), places.weight_of(tallies, keyword))
+  }
+
+  for keyword, tally in tallies {
+    invariant @topics == old @topics and @text == old @text
+    invariant every held in @terms {
+      (old @terms).has(held) or is_tallied(held, old self, tallies)
+    }
+
+    invariant every other: Id {
+      @weight_of(other) == max(
+        (old self).weight_of(other),
+        if _rest.has(other) { 0 } else { places.weight_of(tallies, other) },
+      )
+    }
+
+    if Weight.of(tally.heaviest.weight()) is some(weight) {
+      @add_term(Term { source: :passages(tally.spelling), keyword, weight })
+    }
+  }
+}
+
 // How a reply shows one of the page's terms.
 pub fn Page.spelling_of(self, request: Request, term: Size) -> Text {
+  claim term < @terms.size
+  claim every phrase: List<u8> {
+    if @is_source(@terms[term].source, request, phrase) {
+      rules.is_shown_as(request, phrase, result)
+    }
+  }
+
   match @terms[term].source {
     :term(position) => request.terms.key_at(position)
     :passages(span) => @text[span.start..span.end].utf8() else panic("words are whole characters")

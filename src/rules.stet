@@ -30,18 +30,44 @@ pub spec fn is_place(words: [u8], phrase: [u8], start: Int) -> Bool {
     and (end == words.size or words[end] == ' ')
 }
 
+pub spec fn places_in(words: [u8], phrase: [u8]) -> [Int] {
+  range_list(0, words.size).filter(start => is_place(words, phrase, start))
+}
+
 // The passage's weight at each of the phrase's places on the page.
 pub spec fn weights_at_places(passages: [Passage], phrase: [u8]) -> [Int] {
-  passages.flat_map(passage => {
-    words = standard(passage.text)
-    range_list(0, words.size)
-      .filter(start => is_place(words, phrase, start))
-      .map(_ => passage.weight)
-  })
+  claim every weight in result { 0 <= weight <= 1000 }
+
+  last = passages.last() else return []
+  weights_at_places(passages[..passages.size - 1], phrase)
+    + places_in(standard(last.text), phrase).map(_ => last.weight)
+}
+
+// Takes the heaviest, and goes on with the others until it has `count`.
+pub spec fn sum_of_heaviest(weights: [Int], count: Int) -> Int {
+  decreases count
+
+  if count <= 0 or weights.is_empty() { return 0 }
+  at = position_of_heaviest(weights)
+  weights[at] + sum_of_heaviest(weights[..at] + weights[at + 1..], count - 1)
+}
+
+pub spec fn position_of_heaviest(weights: [Int]) -> Int {
+  require weights.size > 0
+  claim 0 <= result < weights.size and every weight in weights { weight <= weights[result] }
+
+  last = weights.size - 1
+  if last == 0 { return 0 }
+  earlier = position_of_heaviest(weights[..last])
+  if weights[last] > weights[earlier] { last } else { earlier }
 }
 
 pub spec fn weight_in_passages(passages: [Passage], phrase: [u8]) -> Int {
-  min(weights_at_places(passages, phrase).sorted().last_items(3).sum(), 1000)
+  opaque
+
+  claim result <= 1000 and if passages.is_empty() { result == 0 }
+
+  min(sum_of_heaviest(weights_at_places(passages, phrase), 3), 1000)
 }
 
 pub spec fn weight_on_page(request: Request, phrase: [u8]) -> Int {

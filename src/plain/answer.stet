@@ -53,6 +53,8 @@ fn answer(index: Index, max_allowance: Size, request: Request) -> Reply {
 }
 
 fn listed(catalog: Catalog, request: Request, page: Page, hit: Hit) -> ListedAd {
+  claim catalog.advertisers.get(hit.advertiser)?.name == result.advertiser
+
   ad = catalog.ads[hit.ad]
   var terms = Map<Text, Int>(), other = 0
   for share in page.explain(ad) {
@@ -72,8 +74,8 @@ fn listed(catalog: Catalog, request: Request, page: Page, hit: Hit) -> ListedAd 
   }
 }
 
-fn has_room(take terms: Map<Text, Int>, share: Match) -> Bool {
-  if terms.has(share.term) { return false }
-  terms[share.term] = share.points
-  json.encode(terms).size <= 4096
+fn has_room(terms: Map<Text, Int>, share: Match) -> Bool {
+  var more = copy terms
+  more[share.term] = share.points
+  not terms.has(share.term) and json.encode(more).size <= 4096
 }

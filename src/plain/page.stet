@@ -56,7 +56,14 @@ pub fn new(catalog: Catalog, terms: Map<Text, PageWeight>, passages: [Passage] =
     }
   }
 
-  for passage in passages {
+  spec in_terms = page.topics
+  for at, passage in passages {
+    invariant every topic in in_terms { page.topics.has(topic) }
+    invariant every topic in page.topics { stands_in(terms, passages, topic) }
+    invariant every earlier in passages[..at] {
+      has_topics_of(page.topics, catalog, phrase.words_of(earlier.text))
+    }
+
     add_topics(edit page.topics, catalog, phrase.words_of(passage.text))
   }
 

@@ -1,4 +1,5 @@
-// Why trying the runs that begin at each word finds every excluded phrase in a term.
+// Why trying the runs that begin at each word finds every excluded phrase in a term, and
+// why each keyword ends up with the heavier of its two weights.
 part of page
 
 // Between any two bounds, `bare` has the bare spelling of the words between them.
@@ -74,4 +75,46 @@ proof fn has_every_run(
   claim every run: Span {
     if is_between(bounds, run) { is_run_of(term, bare, run) }
   }
+}
+
+// The passages gave the term a greater weight than its keyword had before.
+spec fn is_tallied(term: Term, before: Page, tallies: Map<Id, Tally>) -> Bool {
+  tallies.get(term.keyword) is some(tally)
+    and term.source is :passages(span)
+    and span == tally.spelling
+    and term.weight > before.weight_of(term.keyword)
+}
+
+proof fn has_every_keyword(
+  before: Page,
+  page: Page,
+  keywords: Dictionary,
+  request: Request,
+  tallies: Map<Id, Tally>,
+) {
+  spec terms = request.terms.entry_list()
+
+  require before.has_terms(keywords, terms, terms.size),
+    places.are_spelled(tallies, keywords, page.text)
+  require every keyword: Id {
+    if keyword < keywords.size {
+      places.weight_of(tallies, keyword)
+        == rules.weight_in_passages(request.all_passages(), keywords.phrases[keyword])
+    }
+  }
+
+  require every held in page.terms { before.terms.has(held) or is_tallied(held, before, tallies) }
+  require every keyword: Id {
+    page.weight_of(keyword) == max(before.weight_of(keyword), places.weight_of(tallies, keyword))
+  }
+
+  claim page.has_keywords(keywords, request)
+
+  prove every keyword: Id {
+    if keyword < keywords.size {
+      before.weight_of(keyword) == rules.weight_in_terms(terms, keywords.phrases[keyword])
+    }
+  }
+
+  prove every held in page.terms { page.weight_of(held.keyword) == held.weight }
 }
