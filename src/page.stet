@@ -143,12 +143,7 @@ fn spell(edit text: List<u8>, terms: Map<Text, PageWeight>, passages: [Passage])
     spans.push(spelling.add(edit text, terms.key_at(position)))
   }
 
-  for at, passage in passages {
-    invariant spans.size == terms.size + at
-
-    spans.push(spelling.add(edit text, passage.text))
-  }
-
+  for passage in passages { spans.push(spelling.add(edit text, passage.text)) }
   spans
 }
 

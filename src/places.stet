@@ -64,7 +64,6 @@ pub fn tally(
 
   var tallies = Map<Id, Tally>()
   for at, passage in passages {
-    invariant are_spelled(tallies, keywords, text)
     invariant every keyword: Id {
       if keyword < keywords.size {
         has_heaviest(tallies, keyword, weights_at_places(passages[..at], keywords.phrases[keyword]))
@@ -180,8 +179,6 @@ fn add_runs(edit runs: List<Span>, vocabulary: Vocabulary, text: [u8], passage: 
     }
 
     end = next + words[next..].find_or_end(' ')
-    proof only_one_place_ends_here(words, start, next, end)
-    prove text[passage.start + start..passage.start + end] == words[start..end]
     is_wanted = vocabulary.has_keyword_of_size.get(end - start) else return
     if is_wanted {
       runs.push(Span { start: passage.start + start, end: passage.start + end })

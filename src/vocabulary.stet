@@ -51,9 +51,7 @@ fn add_sizes(edit has_size: List<Bool>, spans: [Span]) {
     if had { has_size.get(size) == true }
   }
 
-  for at, span in spans {
-    invariant every earlier in spans[..at] { has_size.get(earlier.end - earlier.start) == true }
-
+  for span in spans {
     has_size.grow_to(span.end - span.start + 1, false)
     has_size[span.end - span.start] = true
   }

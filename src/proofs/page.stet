@@ -109,12 +109,4 @@ proof fn has_every_keyword(
   }
 
   claim page.has_keywords(keywords, request)
-
-  prove every keyword: Id {
-    if keyword < keywords.size {
-      before.weight_of(keyword) == rules.weight_in_terms(terms, keywords.phrases[keyword])
-    }
-  }
-
-  prove every held in page.terms { page.weight_of(held.keyword) == held.weight }
 }

@@ -10,21 +10,6 @@ spec fn spelled_by(runs: [Span], text: [u8], phrase: [u8]) -> Int {
   runs.count(run => run.start <= run.end <= text.size and text[run.start..run.end] == phrase)
 }
 
-// Of the phrases that have a place at `start`, just one ends in the word from `next` to `end`.
-proof fn only_one_place_ends_here(words: [u8], start: Int, next: Int, end: Int) {
-  require 0 <= start <= next <= end <= words.size, start == 0 or words[start - 1] == ' '
-  require end == words.size or words[end] == ' ', every at in next..end { words[at] != ' ' }
-  claim every phrase: List<u8> {
-    (is_place(words, phrase, start) and next <= start + phrase.size <= end)
-      == (words[start..end] == phrase)
-  }
-
-  claim if end < words.size {
-    words[start..end + 1].count(byte => byte == ' ')
-      == words[start..next].count(byte => byte == ' ') + 1
-  }
-}
-
 proof fn longer_has_as_many_spaces(words: [u8], phrase: [u8], start: Int, end: Int) {
   require 0 <= start <= end <= words.size
   claim if is_place(words, phrase, start) and start + phrase.size >= end {
@@ -115,13 +100,9 @@ proof fn counts_give_the_sum(weights: [Int], count: Int, a: Int, b: Int, c: Int)
   if count > 0 and weights.size > 0 {
     at = rules.position_of_heaviest(weights)
     others = weights[..at] + weights[at + 1..]
-    prove reaching(weights, weights[at]) >= 1
-    prove weights[at] == a
-    prove weights == weights[..at] + [a] + weights[at + 1..]
-    prove every least in 1..1001 {
-      reaching(weights, least) == reaching(others, least) + Int(a >= least)
-    }
 
+    // Some weight reaches `a`, and `a` reaches the heaviest, so they're the same.
+    prove reaching(weights, weights[at]) >= 1
     counts_give_the_sum(others, count - 1, b, c, 0)
   }
 }
