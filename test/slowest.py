@@ -33,16 +33,12 @@ def places_of_keywords():
 PLACES = places_of_keywords()
 
 
-def is_barred(number):
-    return number % 2 == 1
-
-
-def ask(weight_of):
+def ask(ads):
     """Returns the reply, the seconds that it took, and the server's peak memory in MB."""
     with open("slowest.jsonl", "w") as file:
-        for number, keyword in enumerate(PLACES):
-            excluded = '"a"' if is_barred(number) else ""
-            ad = '{"id":"a","keywords":{"%s":%d}}' % (keyword, weight_of(number))
+        for number, (keyword, weight, is_barred) in enumerate(ads):
+            excluded = '"a"' if is_barred else ""
+            ad = '{"id":"a","keywords":{"%s":%d}}' % (keyword, weight)
             file.write('{"advertiser":"%d","excluded":[%s],"ads":[%s]}\n' % (number, excluded, ad))
 
     command = [os.environ["PROGRAM"], "--listen", "%s:%d" % ADDRESS, "--catalog", "slowest.jsonl"]
@@ -62,19 +58,34 @@ def ask(weight_of):
             server.kill()
 
 
-def check(name, weight_of):
-    reply, seconds, peak = ask(weight_of)
-    print(f"{len(PLACES)} keywords with {name}: {seconds * 1000:.0f} ms, and {peak:.0f} MB in all")
+def check(name, ads):
+    """Each ad is a keyword, its weight, and whether the ad's advertiser excludes the page."""
+    reply, seconds, peak = ask(ads)
+    print(f"{len(ads)} ads with {name}: {seconds * 1000:.0f} ms, and {peak:.0f} MB in all")
     assert reply["status"] == "best_so_far" and len(reply["ads"]) == 10
-    keywords = list(PLACES)
     for ad in reply["ads"]:
-        number = int(ad["advertiser"])
-        score = weight_of(number) * min(PLACES[keywords[number]], 3)
-        assert not is_barred(number)
-        assert ad["score"] == score and ad["terms"] == {keywords[number]: score}
+        keyword, weight, is_barred = ads[int(ad["advertiser"])]
+        score = weight * min(PLACES[keyword], 3)
+        assert not is_barred
+        assert ad["score"] == score and ad["terms"] == {keyword: score}
+
+
+def in_page_order(weight_of):
+    return [(keyword, weight_of(at), at % 2 == 1) for at, keyword in enumerate(PLACES)]
+
+
+def shuffled():
+    """Large ties, whose order matters since most of their ads are barred."""
+    keywords = [keyword for keyword, count in PLACES.items() if count == 1] * 3
+    rng.shuffle(keywords)
+    return [
+        (keyword, rng.choice([999, 1000]) if at < 90_000 else 1, rng.random() < 0.99)
+        for at, keyword in enumerate(keywords)
+    ]
 
 
 assert len(REQUEST) == 60_000
-check("one weight", lambda number: 5)
-check("rising weights", lambda number: 1 + number // 1000)
-check("falling weights", lambda number: 1000 - number // 1000)
+check("one weight", in_page_order(lambda at: 5))
+check("rising weights", in_page_order(lambda at: 1 + at // 1000))
+check("falling weights", in_page_order(lambda at: 1000 - at // 1000))
+check("three weights, shuffled", shuffled())
