@@ -2,6 +2,8 @@
 
 ## Open questions
 These were decided without the owner.
+- **Should articles get a larger allowance, or cheaper checks of exclusions?** At the default, none of the articles in README.md gets a complete list, and 55% get the right one. At 2,000,000 steps 98% do, in 14 ms. A check takes a step for each excludable phrase on the page, and an article has hundreds. The ticket changes neither rule, so both are left as they are.
+- **Is a flood of the slowest requests with passages acceptable?** The owner accepted replies that were 0.8 s late. With passages, and a catalog made to be slow, one request takes 1 s, and a flood of them makes replies 13 s late and takes 4.3 GB. A limit on a page's keywords would help, but the ticket gives none, and has phrases found in full.
 - **What if a term and a passage's keyword would be shown by the same text, and are different keywords?** It takes odd text, such as an i with two dots above it, which loses one dot each time that its words are found. An object can't have one name twice, so the later of the two counts as not fitting, and it and the rest go in `other`.
 
 ## Rules that must always hold

@@ -1,6 +1,6 @@
 # Best Ads Before the Deadline
 
-A UDP server that picks the most relevant ads for a page's words. It reads an index of advertisers' keywords from the heaviest entries down, stops as soon as no unseen ad can win, and says whether it got that far within its allowance of work. It uses nothing about the reader.
+A UDP server that picks the most relevant ads for a page, from its own text or a list of its terms. It reads an index of advertisers' keywords from the heaviest entries down, stops as soon as no unseen ad can win, and says whether it got that far within its allowance of work. It uses nothing about the reader.
 
 ## Try it
 
@@ -19,6 +19,18 @@ The reply is one line, which is wrapped here. Skyway's ad for Boston is missing 
       {"advertiser":"stride","ad":"racer","score":600,"terms":{"Marathon":600}},
       {"advertiser":"quench","ad":"sport","score":500,"terms":{"Marathon":500}}],"steps":12}
 
+Or send the page's own text, and the server finds the keywords in it:
+
+    printf '%s' '{"count":2,"passages":[{"text":"Best Running-Shoes for Boston","weight":10},
+      {"text":"The Boston marathon is hard on running shoes.","weight":2}]}' | dd bs=65535 iflag=fullblock status=none >&3
+    dd bs=65535 count=1 status=none <&3
+
+"running shoes" is in the headline and the body, so it weighs 12 on the page, and Stride gives it 90. The first `dd` keeps the request in one datagram.
+
+    {"status":"complete","ads":[
+      {"advertiser":"stride","ad":"racer","score":1200,"terms":{"running shoes":1080,"marathon":120}},
+      {"advertiser":"skyway","ad":"boston","score":960,"terms":{"boston":960}}],"steps":9}
+
 | Option | Default | Meaning |
 |-|-|-|
 | `--allowance STEPS` | 500000 | The most work that a request gets |
@@ -35,24 +47,27 @@ Weights are whole numbers from 1 to 1000. An ad has up to 1000 keywords, a phras
 Two names that differ only in case or in white space, wherever it stands, are one advertiser listed twice. The server then doesn't start: it exits with code 1, and gives the later line's number. Names that differ in punctuation or accents are distinct. Replies spell a name as the catalog does, and ads' ids are compared byte for byte.
 
 ## Requests and replies
-A request is one datagram of JSON, of up to 4096 bytes. Any other field is refused.
+A request is one datagram of JSON, with `terms`, `passages` or both. It can have 60,000 bytes with `passages`, and 4096 without. A longer one is refused, and so is any other field.
 
 | Field | Meaning |
 |-|-|
 | `terms` | The page's words and phrases, each with a weight from 0 to 1000. One of weight 0 counts only for exclusions |
+| `passages` | The page's own text, as a list of `{"text": …, "weight": …}`, with weights as for terms. The list, or a text, may be empty |
 | `count` | How many ads to list at most, from 1 to 10. The default is 3 |
 | `allowance` | Optional. A number of steps, which counts if it's lower than the server's |
 | `id` | Optional. Text of up to 64 bytes, which comes back in the reply |
 
 The reply is one datagram, so read it with a buffer of 64 KB. Its `status` is `complete`, `best_so_far`, or `refused` with a `reason`. Keep a deadline of your own, since the allowance limits steps and not time, and a reply can be lost, or late under a flood.
 
-- **Scores.** Each term that equals one of an ad's keywords adds the page's weight times the ad's, and the ad's `terms` shows those points. Case and punctuation don't matter. An ad with no points isn't listed. There are no bids or budgets.
+- **Scores.** Each of an ad's keywords adds its weight on the page times the ad's, and the ad's `terms` shows those points. A term gives its weight to the keyword that it equals whole. Case and punctuation don't matter. An ad with no points isn't listed. There are no bids or budgets.
+- **Passages.** A keyword has a place wherever its words stand whole and in a row, inside one passage, and places may overlap. It weighs the sum of the passage's weight at its three heaviest places on the page, up to 1000. If a term spells it too, only the heavier weight counts, and in a tie it's the term's. A keyword whose weight came from passages is shown in lower case, with one space between words.
+- **Long lists of terms.** In a reply to a request with `passages`, an ad's `terms` object has at most 4096 bytes. Terms go in with the most points first, and stop at the first that doesn't fit. The ad's `other` then has the points of the rest, and is absent otherwise.
 - **Order.** The higher score comes first, and in a tie, the ad that's earlier in the catalog. Each advertiser gets only its best ad.
-- **Exclusions.** An advertiser is left out if a phrase that it excluded stands anywhere inside one of the terms, as the next section says. The server sees only the terms, so send any phrase that might be excluded whole.
-- **Steps.** It takes a step to read an entry of the index, to look for one of an ad's keywords on the page, or to check an advertiser against one excludable phrase that the page has. Reading the request and writing the reply aren't counted. The count is that of a search that reads one entry at a time, though the server reads them in bulk.
+- **Exclusions.** An advertiser is left out if a phrase that it excluded stands anywhere inside one of the terms or passages, as the next section says. The server sees only what it's sent, so send the whole text, or any phrase that might be excluded whole.
+- **Steps.** It takes a step to read an entry of the index, to look for one of an ad's keywords on the page, or to check an advertiser against one excludable phrase that the page has. Reading the request and writing the reply aren't counted. Finding phrases in passages is part of reading it, and is done in full at any allowance. The count is that of a search that reads one entry at a time, though the server reads them in bulk.
 
 ## What an exclusion catches
-A phrase's bare spelling is its words with their accents dropped, and nothing between them. An exclusion bars a page if its bare spelling is that of 1 to 32 whole words in a row, inside one term. So "πόλεμος" bars "ΠΟΛΕΜΟΣ", "covid-19" bars "COVID19", "plane crash" bars "#PlaneCrash", and "wildfire" bars "wild fire risk". Part of a word is never enough, so "plane crash" doesn't bar "airplane crash", and two terms are never joined.
+A phrase's bare spelling is its words with their accents dropped, and nothing between them. An exclusion bars a page if its bare spelling is that of 1 to 32 whole words in a row, inside one term or passage. So "πόλεμος" bars "ΠΟΛΕΜΟΣ", "covid-19" bars "COVID19", "plane crash" bars "#PlaneCrash", and "wildfire" bars "wild fire risk". Part of a word is never enough, so "plane crash" doesn't bar "airplane crash", and a term or a passage is never joined to another.
 
 The accents are U+0300 to U+036F and Arabic's marks U+064B to U+065F, whether they come apart or as part of a letter, and Arabic's stretch U+0640. Other marks count, so "ガス" doesn't bar "カス". Keywords are stricter, and "cafe" earns nothing from "café".
 
@@ -79,25 +94,42 @@ Single requests, on another million ads that prune less well, from test/large.py
 
 That's of 200 pages. In the owner's own measurement on a million ads, 99.8% of pages got the right three ads at the default, with a 99th percentile under 2 ms.
 
-At the default allowance, the slowest request that anyone has built takes about 50 ms. It has 570 terms, and a catalog made to tie on all of them.
-
 One large store can still use up the allowance, since each of its matching ads takes steps even on a page that it excluded. That page then gets a `best_so_far` list that's short or empty, though other advertisers match. With ten keywords to an ad, the default gets past about 40,000 such ads. Raise `--allowance` for a larger store.
 
 The catalog is read on every core. A request runs on one, and so do all the requests from one socket, so send from several.
 
+### Articles
+test/large.py also sends 200 articles of 2,000 words to those million ads, and asks for five ads. A list is right if it's the same as the complete one.
+
+| Allowance | Marked complete | Had the right list | Median | 99th percentile |
+|-|-|-|-|-|
+| 10,000 | 0% | 0% | 0.6 ms | 0.8 ms |
+| 100,000 | 0% | 4% | 1.0 ms | 1.4 ms |
+| 500,000, the default | 0% | 55% | 3.8 ms | 4.4 ms |
+| 2,000,000 | 0% | 98% | 14 ms | 17 ms |
+| 100,000,000 | 100% | 100% | 40 ms | 71 ms |
+
+So expect `best_so_far` for an article. It has hundreds of keywords, so few ads can be ruled out unseen. These articles also have over 700 words that someone has excluded, and checking one advertiser takes a step for each. Finding the phrases takes about half a millisecond.
+
+### The slowest requests
+These are the slowest that anyone has built, at the default allowance. Each needs a catalog that's made for it.
+
+- **Without passages, about 50 ms.** It has 570 terms, and the catalog ties on all of them.
+- **With passages, about 1 s.** It's 60,000 bytes of one-letter words, and nearly every run of up to 32 of them is a keyword, which makes 880,000. Those are in 2.7 million ads that mostly tie, and mostly exclude the page. test/slowest.py builds it. A lower allowance helps only so far, since finding that many keywords takes about 0.2 s.
+
 ### Under a flood
-A request's wait is counted from when the server takes it from its socket, so a reply can come later than `--max-wait` by about the time that one core takes for sixteen requests. With the defaults, replies took about 60 ms in a flood of 1 ms requests, and 0.8 s in a flood of the slowest one above.
+A request's wait is counted from when the server takes it from its socket, so a reply can come later than `--max-wait` by about the time that one core takes for sixteen requests. With the defaults, replies took about 60 ms in a flood of 1 ms requests, 100 ms in a flood of articles, and 0.8 s in a flood of the slowest request without passages. In a flood of the slowest with passages they took 13 s, and the server's memory reached 4.3 GB.
 
 Each thread holds up to 4096 waiting requests, of any size, and there are sixteen threads for each core. A flood of 60 KB datagrams took 0.6 GB with the default `--max-wait`, and 2.4 GB with `--max-wait 1s`. Only trusted senders can do that.
 
 ## What's proved, and what's tested
 The proofs are of the code that the server runs. They start from the catalog as it was loaded and the request as it was read, and end at the reply that's handed to the JSON writer. src/rules.stet states the first four with no index or search in them.
 
-Proved, for every request that gets a list:
-- A reply marked complete is the list that scoring every ad gives, ties included.
-- No reply, however hurried, lists an advertiser if one of its exclusions has the bare spelling of 1 to 32 whole words in a row, in one of the request's terms. That takes in every term that has the exclusion word for word. A complete reply bars nobody else.
+Proved, for every request that gets a list, with passages or without:
+- A reply marked complete is the list that scoring every ad gives, ties included. That takes in finding every place of every keyword in the passages, and weighing it by its three heaviest or by a heavier term.
+- No reply, however hurried, lists an advertiser if one of its exclusions has the bare spelling of 1 to 32 whole words in a row, in one of the request's terms or passages. That takes in every one that has the exclusion word for word. A complete reply bars nobody else.
 - No reply names an advertiser twice, even under names that differ only in case or white space.
-- Every list is in order and no longer than was asked for. Each ad has its own advertiser, id and real score, and the terms shown are the request's, with their real points, and add up to that score.
+- Every list is in order and no longer than was asked for. Each ad has its own advertiser, id and real score, and the terms shown are its keywords, with their real points. Each is spelled as the term that gave it its weight, or as its words if passages did. They and `other` add up to that score, and only a request with passages can get an `other`.
 - The steps that a reply reports never pass the request's allowance, or the server's. It's marked as the best so far only if the steps that it leaves are fewer than one move can take, which is to read an entry, score the largest ad, or check an advertiser. That it really took the steps that it reports is only tested.
 - A reply has its request's id, and goes to that request's sender.
 
@@ -110,14 +142,15 @@ The compiler also checks that a reply is worked out from the request, the loaded
 
 The proofs rely on these, which are checked as the server starts, and stop it if they fail:
 - Each list of the index is in order. That it has every ad with its keyword is proved.
+- No keyword has over 32 words.
 - No ad has a keyword twice or has too many, and the advertisers and each one's exclusions are in order.
 - No phrase has a zero byte in it, once it's been split into words.
 
 Only tested, mostly against a separate model that scores every ad, and against the simple version in src/plain, which has proofs of its own:
 - That the loaded catalog is what the file says, with each exclusion in its bare spelling, and that bad files are refused.
-- Reading a request, splitting text into words, and dropping a word's accents. The proofs compare phrases as those leave them, so they say nothing of a spelling that those get wrong.
+- Reading a request and limiting its size, splitting text into words, and dropping a word's accents. The proofs compare phrases as those leave them, so they say nothing of a spelling that those get wrong.
 - Taking the case and the white space out of a name, which the proofs share with the server in the same way.
-- That an ad's terms come with the most points first, and that the reply is JSON that fits in a datagram.
+- That an ad's terms come with the most points first, which of them are left for `other`, and that the reply is JSON that fits in a datagram.
 - The exact count of steps, and which ads a hurried list has. Replies are the simple version's, byte for byte, at any allowance.
 - That an advertiser can't slow the start by choosing keywords or ids whose hashes collide.
 - That searches finish, and that they skip hopeless ads.

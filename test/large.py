@@ -115,7 +115,7 @@ def check_replies(catalog, make_page, weights_of):
     with ThreadPoolExecutor(16) as callers:
         assert list(callers.map(lambda sent: ask(sent, UNHURRIED)[0], pages)) == right
 
-    for allowance in [10_000, 100_000, 500_000, UNHURRIED]:
+    for allowance in [10_000, 100_000, 500_000, 2_000_000, UNHURRIED]:
         replies, times = zip(*(ask(sent, allowance) for sent in pages))
         for reply, full in zip(replies, right):
             assert reply["steps"] <= allowance
