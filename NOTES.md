@@ -2,19 +2,20 @@
 
 ## Open questions
 These were decided without the owner.
-- **Should articles get a larger allowance, or cheaper checks of exclusions?** At the default, none of the articles in README.md gets a complete list, and 55% get the right one. At 2,000,000 steps 98% do, in 14 ms. A check takes a step for each excludable phrase on the page, and an article has hundreds. The ticket changes neither rule, so both are left as they are.
-- **Is a flood of the slowest requests with passages acceptable?** The owner accepted replies that were 0.8 s late. With passages, and a catalog made to be slow, one request takes 1 s, and a flood of them makes replies 13 s late and takes 4.3 GB. A limit on a page's keywords would help, but the ticket gives none, and has phrases found in full.
-- **What if a term and a passage's keyword would be shown by the same text, and are different keywords?** It takes odd text, such as an i with two dots above it, which loses one dot each time that its words are found. An object can't have one name twice, so the later of the two counts as not fitting, and it and the rest go in `other`.
+- **Does a house ad fill the slot on a page that its advertiser excluded?** No. The ticket puts it at the end of any short list, but doesn't lift rule 2. So the list stays short, and the request isn't refused.
+- **Does it fill the slot if its advertiser is already in the list?** No, because of rule 3. The ad that the search found stays as it is, with no `house` field, even if it's the house ad itself.
 
 ## Rules that must always hold
-1. A reply marked complete is the list that scoring every ad would give, with ties broken the same way. With passages, it has the ads and scores that I'd get by finding every keyword in them myself.
-2. My ad never appears on a page that has a phrase I excluded, with or without its accents or the breaks between its words, anywhere in a term or a passage, however long the page or hurried the reply. Every page that has its words just as I wrote them is among those.
-3. No advertiser appears twice in one list, even under names that differ only in case or white space.
-4. Every score is the ad's real score, even in a hurried reply, and the terms shown and `other` add up to it.
+1. Apart from a house ad, a reply marked complete is the list that scoring every ad would give, with ties broken the same way. With passages, it has the ads and scores that I'd get by finding every keyword in them myself.
+2. My ad never appears on a page that has a phrase I excluded, with or without its accents or the breaks between its words, anywhere in a term or a passage, however long the page or hurried the reply, and even as a house ad. Every page that has its words just as I wrote them is among those.
+3. No advertiser appears twice in one list, even with a house ad, or under names that differ only in case or white space.
+4. Every score is the ad's real score, even in a hurried reply or for a house ad, and the terms shown and `other` add up to it.
 5. A search never takes more steps than it was allowed, and never scores an ad that its remaining steps don't cover. It may go over an entry of the index more than once to find where it has to stop, and that's one step. It may try a stretch's exclusions more than once too, but starts no round of checks that its remaining steps don't cover.
 6. A reply depends on the request and the catalog alone, and on nothing about the reader. So `steps` and hurried lists never change between starts of one version, though they may between versions.
 7. Every reply fits in one datagram, and a passage's text is never cut short.
 8. Passages change nothing for a request that has none: it gets the same reply as before they came, about as fast.
+9. A house ad never displaces an ad. The other ads, the status and the steps are just what they'd be without `house`.
+10. A request without `house` gets the same reply as before house ads came, about as fast.
 
 ## Other rules
 - A word is a run of letters and digits, so "C++" is the word "c". A mark is part of a word if it's on a letter or a digit. Invisible characters aren't, except that a zero-width space ends a word. In Chinese, Japanese, Thai, Lao, Khmer and Burmese, each character is a word, so a phrase can have only 32 of them.
@@ -31,6 +32,9 @@ These were decided without the owner.
 - An empty list of passages counts as having `passages`, both for the request's size and for the reply's. A null in place of `terms` or `passages` is refused.
 - A request with neither `terms` nor `passages` is told that `terms` is needed. One that isn't JSON gets the higher limit on its size if it has `"passages"` anywhere, which only changes the reason for its refusal.
 - The 4,096 bytes of an ad's `terms` take in its braces, quotes and escapes. If the first term doesn't fit, `terms` is empty, and `other` is the whole score.
+- In very odd text, a term and a different keyword from a passage can be shown by the same name. The later of the two counts as not fitting, so it and the rest go in `other`.
+- A house ad is last even in a hurried list whose other ads score less than it does.
+- The advertiser in `house` may be written with more than 64 bytes, since white space doesn't count. A request that has another fault is refused for that, before its `house` is looked for in the catalog.
 - A datagram gets no reply if it doesn't begin as a JSON object does, or if it begins as a reply does.
 - Requests and their senders aren't logged or saved.
 - SIGTERM stops the server at once, and requests that are still waiting get no reply.
