@@ -1,10 +1,13 @@
 // The advertisers and their ads, laid out for searching. loading.stet reads them from a file.
+import ./chains { Chains }
 import ./dictionary { Id }
 import ./draft { Ads }
 import ./entry { Name }
+import ./hasher as hashers { Hasher }
 import ./keywords { Keywords }
 import ./packed { Packed }
 import ./phrase { name_key }
+import ./spelling { Span }
 import ./vocabulary { Vocabulary }
 
 // Its ads and its exclusions run up to the next advertiser's first.
@@ -14,9 +17,12 @@ pub data Advertiser { name: Name, first_ad: Size, first_exclusion: Size }
 pub type Catalog {
   pub readonly vocabulary: Vocabulary,
   pub readonly advertisers: List<Advertiser>,
-  owners: List<Size>,  // the advertiser of one in every `ads_per_mark` ads
+  name_keys: Set<Text>,  // in the advertisers' order
+  owners: List<Size>,    // the advertiser of one in every `ads_per_mark` ads
   exclusions: Packed,
   pub readonly ad_ids: AdIds,
+  hasher: Hasher,
+  ads_by_id: Chains,
   pub readonly keywords: Keywords,
 }
   claim has_no_name_twice(@advertisers)
@@ -72,9 +78,11 @@ pub spec fn Catalog.has_excluded(self, advertiser: Int, topic: Id) -> Bool {
 pub fn new(
   take vocabulary: Vocabulary,
   take advertisers: List<Advertiser>,
+  take name_keys: Set<Text>,
   take exclusions: Packed,
   take ads: Ads,
   take keywords: Keywords,
+  seed: u64,
 ) -> Catalog {
   proved require has_no_name_twice(advertisers)
 
@@ -97,12 +105,18 @@ pub fn new(
   }
 
   if not keywords.check_no_repeats() { panic("an ad has a keyword twice") }
+
+  ids = ad_ids(ads)
+  hasher = hashers.new(seed)
   Catalog {
     vocabulary,
+    name_keys,
+    ads_by_id: chains_of(hasher, advertisers, ids),
+    hasher,
     owners: owners(advertisers, keywords.ad_count()),
     advertisers,
     exclusions,
-    ad_ids: ad_ids(ads),
+    ad_ids: ids,
     keywords,
   }
 }
@@ -133,6 +147,7 @@ fn ad_ids(take ads: Ads) -> AdIds {
     marks.push(marks[mark] + total(ads.id_sizes[mark * ads_per_mark..].first_items(ads_per_mark)))
   }
 
+  ads.ids.extend(spelling.blank())  // so that a span can point to the last id
   AdIds { text: ads.ids, sizes: ads.id_sizes, marks }
 }
 
@@ -141,6 +156,32 @@ pub fn AdIds.at(self, ad: Size) -> Str {
 
   start = @marks[ad / ads_per_mark] + total(@sizes[ad - ad % ads_per_mark..ad])
   @text[start..start + @sizes[ad]].utf8() else panic("an ad's id was read as text")
+}
+
+// Many advertisers may use one id, so an ad's hash takes in its advertiser too.
+inline fn hash_ad(hasher: Hasher, advertiser: Size, text: [u8], id: Span) -> u64 {
+  hasher.hash(text, id) +% u64(advertiser)
+}
+
+fn chains_of(hasher: Hasher, advertisers: [Advertiser], ids: AdIds) -> Chains {
+  var ads = chains.new(ids.sizes.size), owner: Size = 0, start: Size = 0
+  for ad, size in ids.sizes {
+    while advertisers.get(owner + 1) is some(next) and next.first_ad <= ad { owner += 1 }
+    ads.push(hash_ad(hasher, owner, ids.text, Span { start, end: start + size }))
+    start += size
+  }
+
+  ads
+}
+
+// Case and white space make no difference.
+pub fn Catalog.find_advertiser(self, name: Str) -> Size? { try @name_keys.position(name_key(name)) }
+
+pub fn Catalog.find_ad(self, advertiser: Size, id: Str) -> Size? {
+  var text = spelling.blank()
+  span = spelling.add_exactly(edit text, id)
+  @ads_by_id.candidates(hash_ad(@hasher, advertiser, text, span))
+    .first_where(ad => @advertiser_of(ad) == advertiser and @ad_ids.at(ad) == id)
 }
 
 pub fn Catalog.ad_count(self) -> Size { @keywords.ad_count() }

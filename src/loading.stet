@@ -90,15 +90,15 @@ fn Joined.append(edit self, section: Section) fails BadLine {
   @line_count += section.line_count
 }
 
-fn Joined.finish(take self, take vocabulary: Vocabulary) -> Catalog {
-  Joined { advertisers, ads, exclusions, keywords: all, has_weight, .. } = take self
+fn Joined.finish(take self, take vocabulary: Vocabulary, seed: u64) -> Catalog {
+  Joined { advertisers, name_keys, ads, exclusions, keywords: all, has_weight, .. } = take self
   var weights = List<Weight>()
   for weight, is_used in has_weight {
     if is_used { weights.push(weight) }
   }
 
   ranked = keywords.new(all, ads.keyword_counts, weights)
-  catalog.new(vocabulary, advertisers, exclusions, ads, ranked)
+  catalog.new(vocabulary, advertisers, name_keys, exclusions, ads, ranked, seed)
 }
 
 // Reads the lines that begin from `start` up to `end`. `read_at` fills its buffer, if the file goes
@@ -163,7 +163,7 @@ inline fn read_pieces<E: Copy>(
       (edit joined, take section) => joined.accept(section),
     )
 
-    joined.finish(Numbering.hand_over())
+    joined.finish(Numbering.hand_over(), seed)
   }
 }
 

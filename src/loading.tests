@@ -17,6 +17,7 @@ fn expect_same_catalog(fast: Catalog, expected: plain.Catalog) {
   expect fast.ad_count() == expected.ads.size
   for at, ad in expected.ads {
     expect fast.ad_ids.at(at) == ad.id and fast.advertiser_of(at) == ad.advertiser
+    expect fast.find_ad(ad.advertiser, ad.id) == at
     first = fast.keywords.start(at)
     expect fast.keywords.count(at) == ad.keywords.size
     for offset, keyword in ad.keywords {
@@ -31,6 +32,7 @@ fn expect_same_catalog(fast: Catalog, expected: plain.Catalog) {
     == List.filled_by((sizes.keys().max() else -1) + 1, size => sizes.has(size))
   expect fast.advertisers.map(it => it.name) == expected.advertisers.map(it => it.name)
   for at, advertiser in expected.advertisers {
+    expect fast.find_advertiser(advertiser.name) == at
     for bare in expected.all_excluded {
       topic = number_in(fast.vocabulary.topics, [bare])
       expect fast.excludes(at, [topic]) == advertiser.excluded.has(bare)
