@@ -5,7 +5,7 @@ import json
 import ./catalog as catalogs { Catalog }
 import ./index { Index }
 import ./page as pages { Page }
-import ./protocol { ListedAd, Listing, Reply, Request }
+import ./protocol { ListedAd, Listing, Refusal, Reply, Request }
 import ./rules
 import ./search
 import ./shortlist { Hit, accounts_for, has_no_advertiser_twice, is_ranked }
@@ -48,6 +48,7 @@ fn answer(index: Index, max_allowance: Size, request: Request) -> Reply {
     )
   }
 
+  _ = find_house_ad(index.catalog, request) catch refusal { return :refused(refusal) }
   page = pages.new(index.catalog.vocabulary, request)
   allowance = min(request.allowance else max_allowance, max_allowance)
   outcome = search.best_ads(index, page, request.count, allowance)
@@ -65,6 +66,15 @@ fn answer(index: Index, max_allowance: Size, request: Request) -> Reply {
 
   listing = Listing { id: request.id, ads, steps: outcome.steps }
   if outcome.is_complete { :complete(listing) } else { :best_so_far(listing) }
+}
+
+// Returns none if the request doesn't name one.
+fn find_house_ad(catalog: Catalog, request: Request) -> Size? fails Refusal {
+  house = try request.house
+  advertiser = catalog.find_advertiser(house.advertiser)
+    else fail Refusal { id: request.id, reason: `"house.advertiser": is unknown` }
+  catalog.find_ad(advertiser, house.ad)
+    else fail Refusal { id: request.id, reason: `"house.ad": is unknown` }
 }
 
 fn listed(catalog: Catalog, request: Request, page: Page, hit: Hit) -> ListedAd {

@@ -3,7 +3,7 @@ import json
 import tasks
 import server/scenarios { checkpoint, run_command, send_sigterm, udp_connect_to, write_bytes }
 import ./entry { AdEntry, AdvertiserEntry, Weight }
-import ./protocol { Passage, Reply }
+import ./protocol { House, Passage, Reply }
 
 with scenarios
 
@@ -221,6 +221,45 @@ test "a request with passages may be empty, or have up to 60,000 bytes" {
       `{"passages":[{"text":"a","weight":1,"kind":"body"}]}`,
     ] {
       expect ask(request).starts_with(`{"status":"refused"`)
+    }
+  })
+}
+
+const house_ads = """
+  \{"advertiser":"stride","ads":[\{"id":"a","keywords":\{"shoes":10}}]}
+  \{"advertiser":"skyway","ads":[\{"id":"c","keywords":\{"boston":40}}]}
+  \{"advertiser":"Daily Post","ads":[\{"id":"subscribe","keywords":\{}},\{"id":"puzzles","keywords":\{"crossword":5}}]}
+  """
+
+// `fields` has the request's other fields.
+fn ask_with_house(fields: Str, advertiser: Str = "Daily Post", ad: Str = "subscribe") -> Text {
+  ask("\{{fields},\"house\":{json.encode(House { advertiser, ad })}}")
+}
+
+test "a house ad that isn't in the catalog is refused, even if the list would be full" {
+  page = `"terms":{"shoes":2,"boston":1},"count":2`
+  with_server(catalog: house_ads, () => {
+    expect ask_with_house(page).starts_with(`{"status":"complete"`)
+    expect ask_with_house(page, "Daily-Post")
+      == `{"status":"refused","reason":"\"house.advertiser\": is unknown"}`
+    expect ask_with_house(`"id":"p",` + page, "Daily-Post")
+      == `{"status":"refused","id":"p","reason":"\"house.advertiser\": is unknown"}`
+    for ad in ["Subscribe", "a"] {
+      expect ask_with_house(`"id":"p",` + page, ad: ad)
+        == `{"status":"refused","id":"p","reason":"\"house.ad\": is unknown"}`
+    }
+  })
+}
+
+test "so is one that's malformed, or that comes with no page" {
+  with_server(catalog: house_ads, () => {
+    for request in [
+      `{"id":"p","house":{"advertiser":"Daily Post","ad":"subscribe"}}`,
+      `{"id":"p","terms":{"shoes":2},"house":null}`,
+      `{"id":"p","terms":{"shoes":2},"house":{"advertiser":"Daily Post"}}`,
+      `{"id":"p","terms":{"shoes":2},"house":{"advertiser":"Daily Post","ad":"subscribe","x":1}}`,
+    ] {
+      expect ask(request).starts_with(`{"status":"refused","id":"p",`)
     }
   })
 }

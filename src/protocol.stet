@@ -13,12 +13,16 @@ pub type PageWeight = Int where 0 <= it <= 1000
 // Some of the page's own text, such as its headline.
 pub data Passage is Json { text: Text, weight: PageWeight }
 
+// The ad that fills a slot if the list is short. White space can make `advertiser` any length.
+pub data House is Json { advertiser: Text, ad: Text }
+
 pub data Request is Json {
   id: RequestId?,  // comes back in the reply, since datagrams can be lost or reordered
   terms: Map<Text, PageWeight> = Map(),
   passages: List<Passage>? = none,  // An empty list has the limits of a request with passages.
   count: Count = 3,
   allowance: Size?,  // in steps, for a caller that's in more of a hurry than the server
+  house: House? = none,
 }
 
 pub fn Request.all_passages(self) -> [Passage] {
@@ -65,6 +69,8 @@ pub fn read_request(datagram: [u8]) -> Request fails Refusal {
     fail refusal(datagram, `"passages": is null`)
   }
 
+  if fields.has_house and request.house is none { fail refusal(datagram, `"house": is null`) }
+
   if not fields.has_terms and not fields.has_passages {
     fail refusal(datagram, `"terms": is needed`)
   }
@@ -72,17 +78,21 @@ pub fn read_request(datagram: [u8]) -> Request fails Refusal {
   request
 }
 
-data Fields { has_terms: Bool, has_passages: Bool }
-data RawFields is Json { terms: RawJson?, passages: RawJson? }
+data Fields { has_terms: Bool, has_passages: Bool, has_house: Bool = false }
+data RawFields is Json { terms: RawJson?, passages: RawJson?, house: RawJson? }
 
-// Which of the two a datagram has, whatever their values. If it isn't JSON, this guesses, so that
+// Which of these a datagram has, whatever their values. If it isn't JSON, this guesses, so that
 // an article with a stray quote in it is refused for that and not for its size.
 fn fields_of(datagram: [u8]) -> Fields {
   raw = json.decode<RawFields>(datagram) catch _ {
     return Fields { has_terms: true, has_passages: datagram.contains(`"passages"`) }
   }
 
-  Fields { has_terms: raw.terms is not none, has_passages: raw.passages is not none }
+  Fields {
+    has_terms: raw.terms is not none,
+    has_passages: raw.passages is not none,
+    has_house: raw.house is not none,
+  }
 }
 
 data IdOnly is Json { id: RequestId? }

@@ -48,6 +48,31 @@ test reason_for_passages {
   `[],"passages":[]`                   => `"passages": appears twice`
 }
 
+fn reason_for_house(house: Str) -> Text { reason_for(`{"terms":{},"house":` + house + "}") }
+
+test reason_for_house {
+  `{"ad":"a","advertiser":"x"}`          => "accepted"
+  `null`                                 => `"house": is null`
+  `"x"`                                  => `"house": must be an object`
+  `["x","a"]`                            => `"house": must be an object`
+  `{"advertiser":"x"}`                   => `"house.ad": is needed`
+  `{"ad":"a"}`                           => `"house.advertiser": is needed`
+  `{"advertiser":"x","ad":null}`         => `"house.ad": is null`
+  `{"advertiser":"x","ad":7}`            => `"house.ad": must be a string`
+  `{"advertiser":"x","ad":"a","ad":"a"}` => `"house.ad": appears twice`
+  `{"advertiser":"x","ad":"a","url":""}` => `"house.url": line 1: the name at column 48 isn't allowed here`
+  `null,"house":null`                    => `"house": appears twice`
+}
+
+test "a house ad doesn't stand in for terms, or change the limit on a request's size" {
+  house = `"house":{"advertiser":"x","ad":"a"}}`
+  expect reason_for("\{" + house) == `"terms": is needed`
+  (start, limit) = each((`{"terms":{},`, 4096), (`{"passages":[],`, 60_000))
+  expect reason_for((start + house).pad_end(limit)) == "accepted"
+  expect reason_for((start + house).pad_end(limit + 1))
+    == "a request can have at most {limit} bytes"
+}
+
 test "a request with passages has a higher limit, however it spells their name" {
   request = each(`{"id":"a","passages":[]}`, `{"id":"a","terms":{},"p\u0061ssages":[]}`)
   expect read_request(request.pad_end(60_000)) succeeds

@@ -4,7 +4,7 @@ import ./catalog { Catalog }
 import ./index { Index }
 import ./page as pages { Match, Page, stands_in }
 import ../phrase { name_key }
-import ../protocol { ListedAd, Listing, Reply, Request }
+import ../protocol { ListedAd, Listing, Refusal, Reply, Request }
 import ./search
 import ../shortlist { Hit }
 
@@ -15,7 +15,19 @@ pub fn reply_to(index: Index, max_allowance: Size, datagram: [u8]) -> Text? uses
     return json.encode(Reply.refused(refusal))
   }
 
+  _ = find_house_ad(index.catalog, request) catch refusal {
+    return json.encode(Reply.refused(refusal))
+  }
+
   json.encode(answer(index, max_allowance, request))
+}
+
+fn find_house_ad(catalog: Catalog, request: Request) -> Size? fails Refusal {
+  house = try request.house
+  advertiser = catalog.advertisers.find_where(it => name_key(it.name) == name_key(house.advertiser))
+    else fail Refusal { id: request.id, reason: `"house.advertiser": is unknown` }
+  catalog.ads.find_where(ad => ad.advertiser == advertiser and ad.id == house.ad)
+    else fail Refusal { id: request.id, reason: `"house.ad": is unknown` }
 }
 
 spec fn has_different_advertisers(ads: [ListedAd]) -> Bool {
