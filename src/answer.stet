@@ -48,7 +48,7 @@ fn answer(index: Index, max_allowance: Size, request: Request) -> Reply {
     )
   }
 
-  _ = find_house_ad(index.catalog, request) catch refusal { return :refused(refusal) }
+  house_ad = find_house_ad(index.catalog, request) catch refusal { return :refused(refusal) }
   page = pages.new(index.catalog.vocabulary, request)
   allowance = min(request.allowance else max_allowance, max_allowance)
   outcome = search.best_ads(index, page, request.count, allowance)
@@ -64,6 +64,10 @@ fn answer(index: Index, max_allowance: Size, request: Request) -> Reply {
     ads.push(listed(index.catalog, request, page, hit))
   }
 
+  if house_ad is some(ad) and fill(index.catalog, request, page, outcome.hits, ad) is some(last) {
+    ads.push(last)
+  }
+
   listing = Listing { id: request.id, ads, steps: outcome.steps }
   if outcome.is_complete { :complete(listing) } else { :best_so_far(listing) }
 }
@@ -75,6 +79,20 @@ fn find_house_ad(catalog: Catalog, request: Request) -> Size? fails Refusal {
     else fail Refusal { id: request.id, reason: `"house.advertiser": is unknown` }
   catalog.find_ad(advertiser, house.ad)
     else fail Refusal { id: request.id, reason: `"house.ad": is unknown` }
+}
+
+// Returns the house ad as it's shown after these hits, or none if it may not follow them. Like any
+// other ad, it's kept off a page that its advertiser excluded, and a list that already has them.
+fn fill(catalog: Catalog, request: Request, page: Page, hits: [Hit], ad: Size) -> ListedAd? {
+  advertiser = catalog.advertiser_of(ad)
+  if hits.size >= request.count
+      or hits.any(hit => hit.advertiser == advertiser)
+      or page.is_excluded_by(catalog, advertiser) {
+    return none
+  }
+
+  hit = Hit { ad, advertiser, score: page.score(catalog.keywords, ad) }
+  ListedAd { ..listed(catalog, request, page, hit), house: true }
 }
 
 fn listed(catalog: Catalog, request: Request, page: Page, hit: Hit) -> ListedAd {

@@ -236,6 +236,73 @@ fn ask_with_house(fields: Str, advertiser: Str = "Daily Post", ad: Str = "subscr
   ask("\{{fields},\"house\":{json.encode(House { advertiser, ad })}}")
 }
 
+const stride_on_shoes = `{"advertiser":"stride","ad":"a","score":20,"terms":{"shoes":20}}`
+const subscribe = `{"advertiser":"Daily Post","ad":"subscribe","score":0,"terms":{},"house":true}`
+
+fn reply_of(status: Str, ads: [Text], steps: Int) -> Text {
+  "\{\"status\":\"{status}\",\"ads\":[{ads.join(",")}],\"steps\":{steps}}"
+}
+
+test "a house ad ends a short list, takes no steps, and is spelled as in the catalog" {
+  with_server(catalog: house_ads, () => {
+    expect ask(`{"terms":{"shoes":2}}`) == reply_of("complete", [stride_on_shoes], 2)
+    for name in ["Daily Post", "dailypost", "Daily".pad_end(200) + "POST"] {
+      expect ask_with_house(`"terms":{"shoes":2}`, name)
+        == reply_of("complete", [stride_on_shoes, subscribe], 2)
+    }
+  })
+}
+
+test "a house ad never displaces an ad" {
+  page = `"terms":{"shoes":2,"boston":1}`
+  found: List<Text> = [skyway_with("boston", 40), stride_on_shoes]
+  with_server(catalog: house_ads, () => {
+    expect ask_with_house(page + `,"count":2`) == reply_of("complete", found, 4)
+    expect ask_with_house(page + `,"count":3`) == reply_of("complete", found + [subscribe], 4)
+  })
+}
+
+test "a house ad needs no points, and no allowance" {
+  with_server(catalog: house_ads, () => {
+    puzzles = `{"advertiser":"Daily Post","ad":"puzzles","score":0,"terms":{},"house":true}`
+    expect ask_with_house(`"passages":[{"text":"Rain all week","weight":1}]`, ad: "puzzles")
+      == reply_of("complete", [puzzles], 0)
+    expect ask_with_house(`"terms":{"shoes":2},"allowance":0`)
+      == reply_of("best_so_far", [subscribe], 0)
+  })
+}
+
+test "a house ad that a hurried search missed has its real score" {
+  puzzles =
+    `{"advertiser":"Daily Post","ad":"puzzles","score":35,"terms":{"Crossword":35},"house":true}`
+  with_server(catalog: house_ads, () => {
+    expect ask_with_house(`"terms":{"Crossword":7},"allowance":0`, ad: "puzzles")
+      == reply_of("best_so_far", [puzzles], 0)
+  })
+}
+
+test "a house ad is left out if its advertiser is already listed" {
+  puzzles = `{"advertiser":"Daily Post","ad":"puzzles","score":5,"terms":{"crossword":5}}`
+  with_server(catalog: house_ads, () => {
+    for ad in ["subscribe", "puzzles"] {
+      expect ask_with_house(`"terms":{"crossword":1}`, "DAILYPOST", ad)
+        == reply_of("complete", [puzzles], 2)
+    }
+  })
+}
+
+test "a house ad is left off a page that its advertiser excluded, at any allowance" {
+  with_server(catalog: travel_ads, () => {
+    expect ask_with_house(`"terms":{"plane":0}`, "skyway", "a").contains(`"house":true`)
+    for page in [`"terms":{"#PlaneCrash":0}`, `"passages":[{"text":"Ο ΠΟΛΕΜΟΣ","weight":0}]`] {
+      for allowance in [0, 1, 1000] {
+        expect ask_with_house("{page},\"allowance\":{allowance}", "skyway", "a")
+          == reply_of("complete", [], 0)
+      }
+    }
+  })
+}
+
 test "a house ad that isn't in the catalog is refused, even if the list would be full" {
   page = `"terms":{"shoes":2,"boston":1},"count":2`
   with_server(catalog: house_ads, () => {
@@ -309,10 +376,12 @@ test "callers that ask at once each get the reply that they would get alone" {
     `{"id":"c","terms":{"marathon":1},"allowance":3}`,
     `{"id":"d","passages":[{"text":"A marathon in Boston","weight":1}]}`,
     `{"id":"e","passages":[{"text":"Doping at the marathon","weight":1}]}`,
+    `{"id":"f","terms":{"marathon":1},"house":{"advertiser":"skyway","ad":"boston"}}`,
+    `{"id":"g","terms":{"strike":1},"house":{"advertiser":"skyway","ad":"boston"}}`,
   ]
   with_server(() => {
     alone = requests.map(request => ask(request))
-    together = simulate(only: [], () => tasks.map_index(5, i => ask(requests[i], "client-{i}")))
+    together = simulate(only: [], () => tasks.map_index(7, i => ask(requests[i], "client-{i}")))
     expect together == alone
   })
 }

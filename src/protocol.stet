@@ -35,6 +35,7 @@ pub data ListedAd {
   score: Int,
   terms: Map<Text, Int>,  // each one's share of the score
   other: Int? = none,     // the points of those that didn't fit
+  house: Bool? = none,    // true for a house ad, and left out for any other
 }
 
 // In a reply to a request with passages, an ad's `terms` object has at most this many bytes, so
