@@ -5,7 +5,7 @@ import ./entry as entries { AdEntry, AdvertiserEntry }
 import ./index as indexes
 import ./loading
 import ./phrase
-import ./protocol { Passage }
+import ./protocol { House, Passage }
 
 data Case { advertisers: List<AdvertiserEntry>, request: Request }
 
@@ -85,9 +85,9 @@ fn Case.weight_of(self, keyword: Str) -> Int {
   max(in_passages, @request.terms.get(keyword) else 0)
 }
 
-// Every ad that matches the page and may be shown on it, in the catalog's order.
-fn Case.eligible_ads(self) -> List<ListedAd> {
-  var eligible = List<ListedAd>()
+// Every ad that may be shown on the page, in the catalog's order.
+fn Case.allowed_ads(self) -> List<ListedAd> {
+  var allowed = List<ListedAd>()
   texts = @request.terms.keys() + (@request.passages else []).map(passage => passage.text)
   runs = texts.flat_map(text => bare_runs(text))
   for entry in @advertisers {
@@ -99,14 +99,14 @@ fn Case.eligible_ads(self) -> List<ListedAd> {
       }
 
       score = terms.values().sum()
-      if score > 0 {
-        eligible.push(ListedAd { advertiser: entry.advertiser, ad: ad.id, score, terms })
-      }
+      allowed.push(ListedAd { advertiser: entry.advertiser, ad: ad.id, score, terms })
     }
   }
 
-  eligible
+  allowed
 }
+
+fn Case.eligible_ads(self) -> List<ListedAd> { @allowed_ads().filter(ad => ad.score > 0) }
 
 fn Case.best_ads(self) -> List<ListedAd> {
   var best = List<ListedAd>()
@@ -158,6 +158,42 @@ test "wherever a search is cut short, it says so and lists only what may be show
     // More work never makes the list worse.
     for place, ad in earlier { expect listing.ads[place].score >= ad.score }
     earlier = listing.ads
+  }
+}
+
+// What a listing becomes if its request names this house ad.
+fn Case.filled(self, take listing: Listing, house: House) -> Listing {
+  if listing.ads.size < @request.count
+      and listing.ads.all(ad => ad.advertiser != house.advertiser) {
+    for ad in @allowed_ads() {
+      if ad.advertiser == house.advertiser and ad.ad == house.ad {
+        listing.ads.push(ListedAd { ..ad, house: true })
+      }
+    }
+  }
+
+  listing
+}
+
+test "any ad can be the house ad, at any allowance, and it changes nothing else" {
+  seed = u64(each(0..150))
+  case = if each(false, true) { some_case_with_passages(seed) } else { some_case(seed) }
+  index = case.index()
+  steps = ask_unhurried(index, case.request).steps
+  houses = case.advertisers.flat_map(entry => {
+    entry.ads.map(ad => House { advertiser: entry.advertiser, ad: ad.id })
+  })
+
+  for allowance in [0, steps / 4, steps / 2, steps] {
+    request = Request { ..case.request, allowance }
+    without = ask(index, request)
+    for house in houses {
+      expect ask(index, Request { ..request, house }) == match without {
+        :complete(listing) => Reply.complete(case.filled(listing, house))
+        :best_so_far(listing) => :best_so_far(case.filled(listing, house))
+        :refused(_) => panic("the request was refused")
+      }
+    }
   }
 }
 
@@ -264,6 +300,15 @@ test "the largest reply to a request with passages fits in a datagram" {
     expect 4000 < json.encode(ad.terms).size <= 4096
     expect ad.score == 1_000_000_000 and ad.other == ad.score - ad.terms.values().sum()
   }
+
+  // A house ad's terms have the same limit.
+  house = House { advertiser: catalog[0].advertiser, ad: catalog[0].ads[0].id }
+  expect ask(index_of(catalog), Request { ..request, house, allowance: 0 })
+    == :best_so_far(Listing {
+      id: request.id,
+      ads: [ListedAd { ..listing.ads[0], house: true }],
+      steps: 0,
+    })
 }
 
 // How an ad with these keywords, each of weight 1, is listed on a page with one passage.

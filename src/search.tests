@@ -8,7 +8,7 @@ import ./loading
 import ./plain/answer as plain_answer
 import ./plain/catalog as plain_catalog
 import ./plain/index as plain_index
-import ./protocol { Passage, Reply, Request }
+import ./protocol { House, Passage, Reply, Request }
 import ./samples
 
 // Few different weights make ties common, among both scores and urgencies.
@@ -68,7 +68,7 @@ fn Shape.passages(self, edit rng: random.Rng) -> List<Passage> {
   })
 }
 
-fn expect_same_replies(seed: u64, has_passages: Bool = false) {
+fn expect_same_replies(seed: u64, has_passages: Bool = false, has_house: Bool = false) {
   var rng = random.new(seed)
   shape = some_shape(edit rng)
   contents = shape.catalog(edit rng)
@@ -77,6 +77,10 @@ fn expect_same_replies(seed: u64, has_passages: Bool = false) {
   for _ in 0..4 {
     var sent = shape.request(edit rng)
     if has_passages { sent.passages = shape.passages(edit rng) }
+    if has_house and rng.choice(plain.catalog.ads) is some(ad) {
+      sent.house = House { advertiser: plain.catalog.advertisers[ad.advertiser].name, ad: ad.id }
+    }
+
     request = json.encode(sent)
     unhurried = plain_answer.reply_to(plain, 1 << 56, request) else panic("no reply")
     expect answer.reply_to(fast, 1 << 56, request) == unhurried
@@ -103,6 +107,10 @@ test "so it is with passages" {
 }
 
 test "and with any other passages" (seed: u64) { expect_same_replies(seed, has_passages: true) }
+
+test "so it is with a house ad" (seed: u64, has_passages: Bool) {
+  expect_same_replies(seed, has_passages, has_house: true)
+}
 
 test "so it is on a page with thousands of keywords" {
   var rng = random.new(u64(each(0..3)))
@@ -177,6 +185,14 @@ fn expect_same_replies_to_odd_text(seed: u64) {
     passages = List.filled_by(sampler.rng.below(6), _ => sampler.passage())
     request =
       sampler.object([(`"terms"`, sampler.object(terms)), (`"passages"`, sampler.list(passages))])
+    expect answer.reply_to(fast, 1000, request) == plain_answer.reply_to(plain, 1000, request)
+  }
+
+  for number in 0..8 {
+    house =
+      sampler.object([(`"advertiser"`, sampler.name(number)), (`"ad"`, sampler.name(number % 3))])
+    request =
+      sampler.object([(`"passages"`, sampler.list([sampler.passage()])), (`"house"`, house)])
     expect answer.reply_to(fast, 1000, request) == plain_answer.reply_to(plain, 1000, request)
   }
 }

@@ -15,11 +15,11 @@ pub fn reply_to(index: Index, max_allowance: Size, datagram: [u8]) -> Text? uses
     return json.encode(Reply.refused(refusal))
   }
 
-  _ = find_house_ad(index.catalog, request) catch refusal {
+  house_ad = find_house_ad(index.catalog, request) catch refusal {
     return json.encode(Reply.refused(refusal))
   }
 
-  json.encode(answer(index, max_allowance, request))
+  json.encode(answer(index, max_allowance, request, house_ad))
 }
 
 fn find_house_ad(catalog: Catalog, request: Request) -> Size? fails Refusal {
@@ -49,7 +49,7 @@ spec fn respects_exclusions(catalog: Catalog, request: Request, ad: ListedAd) ->
   }
 }
 
-fn answer(index: Index, max_allowance: Size, request: Request) -> Reply {
+fn answer(index: Index, max_allowance: Size, request: Request, house_ad: Size?) -> Reply {
   claim result is :complete(listing) | :best_so_far(listing)
     and listing.steps <= max_allowance
     and (if request.allowance is some(asked) { listing.steps <= asked })
@@ -59,7 +59,17 @@ fn answer(index: Index, max_allowance: Size, request: Request) -> Reply {
   page = pages.new(index.catalog, request.terms, request.all_passages())
   allowance = min(request.allowance else max_allowance, max_allowance)
   outcome = search.best_ads(index, page, request.count, allowance)
-  ads = outcome.hits.map(hit => listed(index.catalog, request, page, hit))
+  var ads = outcome.hits.map(hit => listed(index.catalog, request, page, hit))
+  if house_ad is some(at) and ads.size < request.count {
+    ad = index.catalog.ads[at]
+    owner = index.catalog.advertisers[ad.advertiser]
+    if not page.is_excluded_by(owner)
+        and ads.all(other => name_key(other.advertiser) != name_key(owner.name)) {
+      hit = Hit { ad: at, advertiser: ad.advertiser, score: page.score(ad) }
+      ads.push(ListedAd { ..listed(index.catalog, request, page, hit), house: true })
+    }
+  }
+
   listing = Listing { id: request.id, ads, steps: outcome.steps }
   if outcome.is_complete { :complete(listing) } else { :best_so_far(listing) }
 }
