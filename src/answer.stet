@@ -2,7 +2,7 @@
 part proofs/answer
 
 import json
-import ./catalog as catalogs { Catalog }
+import ./catalog as catalogs { Catalog, owner_of }
 import ./index { Index }
 import ./page as pages { Page }
 import ./protocol { ListedAd, Listing, Refusal, Reply, Request }
@@ -26,15 +26,29 @@ pub fn reply_to(index: Index, max_allowance: Size, datagram: [u8]) -> Text? uses
 }
 
 fn answer(index: Index, max_allowance: Size, request: Request) -> Reply {
-  claim if result is :complete(listing) { rules.is_the_best(index.catalog, request, listing.ads) }
-  claim result is :complete(listing) | :best_so_far(listing)
-    and rules.has_different_advertisers(listing.ads)
-    and rules.is_truthful(index.catalog, request, listing.ads)
-    and every ad in listing.ads { rules.respects_exclusions(index.catalog, request, ad) }
-  claim result is :complete(listing) | :best_so_far(listing)
-    and listing.id == request.id
-    and listing.steps <= max_allowance
-    and (if request.allowance is some(asked) { listing.steps <= asked })
+  claim if result is :complete(listing) {
+    rules.is_the_best(index.catalog, request, rules.without_house_ad(listing.ads))
+  }
+
+  claim if result is :complete(listing) | :best_so_far(listing) {
+    rules.has_different_advertisers(listing.ads)
+      and rules.is_truthful(index.catalog, request, rules.without_house_ad(listing.ads))
+      and rules.is_filled(index.catalog, request, listing.ads)
+      and listing.ads.size <= request.count
+      and every ad in listing.ads { rules.respects_exclusions(index.catalog, request, ad) }
+  }
+
+  claim if result is :complete(listing) | :best_so_far(listing) {
+    listing.id == request.id
+      and listing.steps <= max_allowance
+      and (if request.allowance is some(asked) { listing.steps <= asked })
+  }
+
+  claim if result is :refused(refusal) {
+    refusal.id == request.id
+      and request.house is some(house)
+      and rules.is_refusal_for(index.catalog, house, refusal.reason)
+  }
 
   // The one search gets the whole allowance, and a reply is only hurried if that ran out.
   spec allowed = min(request.allowance else max_allowance, max_allowance)
@@ -46,6 +60,15 @@ fn answer(index: Index, max_allowance: Size, request: Request) -> Reply {
       pages.new(index.catalog.vocabulary, request),
       allowed - listing.steps,
     )
+  }
+
+  // A house ad displaces nothing: the other ads, the status and the steps are the search's.
+  claim if result is :complete(listing) | :best_so_far(listing) {
+    found =
+      search.best_ads(index, pages.new(index.catalog.vocabulary, request), request.count, allowed)
+    (result is :complete(_)) == found.is_complete
+      and listing.steps == found.steps
+      and rules.shows_all(index.catalog, request, rules.without_house_ad(listing.ads), found.hits)
   }
 
   house_ad = find_house_ad(index.catalog, request) catch refusal { return :refused(refusal) }
@@ -74,6 +97,16 @@ fn answer(index: Index, max_allowance: Size, request: Request) -> Reply {
 
 // Returns none if the request doesn't name one.
 fn find_house_ad(catalog: Catalog, request: Request) -> Size? fails Refusal {
+  claim if request.house is some(house) {
+    if fails Refusal { id, reason } {
+      id == request.id and rules.is_refusal_for(catalog, house, reason)
+    } else {
+      succeeds and result is some(ad) and rules.is_named(catalog, house, ad)
+    }
+  } else {
+    succeeds and result is none
+  }
+
   house = try request.house
   advertiser = catalog.find_advertiser(house.advertiser)
     else fail Refusal { id: request.id, reason: `"house.advertiser": is unknown` }
@@ -84,6 +117,18 @@ fn find_house_ad(catalog: Catalog, request: Request) -> Size? fails Refusal {
 // Returns the house ad as it's shown after these hits, or none if it may not follow them. Like any
 // other ad, it's kept off a page that its advertiser excluded, and a list that already has them.
 fn fill(catalog: Catalog, request: Request, page: Page, hits: [Hit], ad: Size) -> ListedAd? {
+  proved require page.is_for(catalog.vocabulary, request) and ad < catalog.keywords.ad_count()
+  spec owner = owner_of(catalog.advertisers, ad)
+  claim (result is not none)
+    == (hits.size < request.count
+      and rules.may_appear(catalog, request, owner)
+      and every hit in hits { hit.advertiser != owner })
+  claim if result is some(last) {
+    last.house == true and rules.shows(catalog, request, last, rules.scored(catalog, request, ad))
+  }
+
+  proof page_stands_for_request(catalog, request, page)
+  proof has_the_same_score(catalog, request, page, ad)
   advertiser = catalog.advertiser_of(ad)
   if hits.size >= request.count
       or hits.any(hit => hit.advertiser == advertiser)
@@ -96,8 +141,10 @@ fn fill(catalog: Catalog, request: Request, page: Page, hits: [Hit], ad: Size) -
 }
 
 fn listed(catalog: Catalog, request: Request, page: Page, hit: Hit) -> ListedAd {
-  proved require page.is_for(catalog.vocabulary, request) and search.is_real(catalog, page, hit)
-  claim rules.shows(catalog, request, result, hit)
+  proved require page.is_for(catalog.vocabulary, request)
+  proved require hit.ad < catalog.keywords.ad_count()
+    and hit == search.hit_for(catalog, page, hit.ad)
+  claim rules.shows(catalog, request, result, hit) and result.house is none
 
   shares = page.explain(catalog.keywords, hit.ad)
   var terms = Map<Text, Int>(), size = "\{".size

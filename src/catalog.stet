@@ -26,6 +26,7 @@ pub type Catalog {
   pub readonly keywords: Keywords,
 }
   claim has_no_name_twice(@advertisers)
+  claim are_keys_of(@name_keys, @advertisers)
   claim is_in_catalog_order(@advertisers)
   claim every mark, owner in @owners { owner == owner_of(@advertisers, mark * ads_per_mark) }
   claim every at, advertiser in @advertisers {
@@ -36,6 +37,24 @@ pub type Catalog {
   }
 
   claim every ad in 0..@keywords.ad_count() { @keywords.has_no_repeat(ad) }
+  claim @ads_by_id.hashes.size == @keywords.ad_count()
+  claim are_hashes_of(@ads_by_id.hashes, @hasher, @advertisers, @ad_ids)
+
+pub spec fn are_keys_of(name_keys: Set<Text>, advertisers: [Advertiser]) -> Bool {
+  name_keys.size == advertisers.size
+    and every at, advertiser in advertisers { name_keys.position(name_key(advertiser.name)) == at }
+}
+
+spec fn are_hashes_of(
+  hashes: [u64],
+  hasher: Hasher,
+  advertisers: [Advertiser],
+  ids: AdIds,
+) -> Bool {
+  every ad, hash in hashes {
+    hash == hash_of_ad(hasher, owner_of(advertisers, ad), ids.id_of(ad))
+  }
+}
 
 pub spec fn has_no_name_twice(advertisers: [Advertiser]) -> Bool {
   every later in 0..advertisers.size {
@@ -84,7 +103,7 @@ pub fn new(
   take keywords: Keywords,
   seed: u64,
 ) -> Catalog {
-  proved require has_no_name_twice(advertisers)
+  proved require has_no_name_twice(advertisers) and are_keys_of(name_keys, advertisers)
 
   for at, advertiser in advertisers {
     invariant every earlier in 0..at {
@@ -111,7 +130,7 @@ pub fn new(
   Catalog {
     vocabulary,
     name_keys,
-    ads_by_id: chains_of(hasher, advertisers, ids),
+    ads_by_id: chains_of(hasher, advertisers, ids, keywords.ad_count()),
     hasher,
     owners: owners(advertisers, keywords.ad_count()),
     advertisers,
@@ -159,25 +178,70 @@ pub fn AdIds.at(self, ad: Size) -> Str {
 }
 
 // Many advertisers may use one id, so an ad's hash takes in its advertiser too.
+spec fn hash_of_ad(hasher: Hasher, advertiser: Int, id: [u8]) -> u64 {
+  opaque
+  hasher.hash_of(id) +% u64.wrap(advertiser)
+}
+
 inline fn hash_ad(hasher: Hasher, advertiser: Size, text: [u8], id: Span) -> u64 {
+  require id.start <= id.end <= text.size
+  claim result == hash_of_ad(hasher, advertiser, text[id.start..id.end])
+
   hasher.hash(text, id) +% u64(advertiser)
 }
 
-fn chains_of(hasher: Hasher, advertisers: [Advertiser], ids: AdIds) -> Chains {
-  var ads = chains.new(ids.sizes.size), owner: Size = 0, start: Size = 0
-  for ad, size in ids.sizes {
-    while advertisers.get(owner + 1) is some(next) and next.first_ad <= ad { owner += 1 }
-    ads.push(hash_ad(hasher, owner, ids.text, Span { start, end: start + size }))
-    start += size
+fn chains_of(hasher: Hasher, advertisers: [Advertiser], ids: AdIds, ad_count: Size) -> Chains {
+  proved require is_in_catalog_order(advertisers)
+  claim result.hashes.size == ad_count and are_hashes_of(result.hashes, hasher, advertisers, ids)
+
+  var ads = chains.new(ad_count), owner: Size = 0, start: Size = 0
+  for ad in 0..ad_count {
+    invariant ads.hashes.size == ad and are_hashes_of(ads.hashes, hasher, advertisers, ids)
+    invariant ad <= ids.sizes.size and start == ids.sizes[..ad].sum()
+    invariant owner <= owner_of(advertisers, ad)
+
+    while advertisers.get(owner + 1) is some(next) and next.first_ad <= ad {
+      invariant owner <= owner_of(advertisers, ad)
+
+      owner += 1
+    }
+
+    end = start + ids.sizes[ad]
+    hash = hash_ad(hasher, owner, ids.text, Span { start, end })
+    prove owner == owner_of(advertisers, ad)
+    prove end == ids.sizes[..ad + 1].sum()
+    prove ids.id_of(ad) == ids.text[start..end]
+    ads.push(hash)
+    start = end
   }
 
   ads
 }
 
 // Case and white space make no difference.
-pub fn Catalog.find_advertiser(self, name: Str) -> Size? { try @name_keys.position(name_key(name)) }
+pub spec fn Catalog.is_called(self, advertiser: Int, name: Str) -> Bool {
+  @advertisers.get(advertiser) is some(found) and name_key(found.name) == name_key(name)
+}
+
+pub fn Catalog.find_advertiser(self, name: Str) -> Size? {
+  claim every at: Size { (result == at) == @is_called(at, name) }
+
+  try @name_keys.position(name_key(name))
+}
+
+pub spec fn Catalog.is_ad(self, ad: Int, advertiser: Int, id: Str) -> Bool {
+  0 <= ad < @keywords.ad_count()
+    and owner_of(@advertisers, ad) == advertiser
+    and @ad_ids.id_of(ad) == id.bytes
+}
 
 pub fn Catalog.find_ad(self, advertiser: Size, id: Str) -> Size? {
+  claim if result is some(ad) {
+    @is_ad(ad, advertiser, id)
+  } else {
+    every ad: Size { not @is_ad(ad, advertiser, id) }
+  }
+
   var text = spelling.blank()
   span = spelling.add_exactly(edit text, id)
   @ads_by_id.candidates(hash_ad(@hasher, advertiser, text, span))

@@ -3,7 +3,7 @@
 import cores
 import io
 import sorted/numbers
-import ./catalog { Advertiser, Catalog, has_no_name_twice }
+import ./catalog { Advertiser, Catalog, are_keys_of, has_no_name_twice }
 import ./draft as drafts { Ads, Draft }
 import ./entry { BadLine, Weight }
 import ./keywords
@@ -60,7 +60,7 @@ type Joined {
   has_weight: [Bool; 1001] = [false; 1001],
 }
   claim has_no_name_twice(@advertisers)
-  claim every advertiser in @advertisers { @name_keys.has(name_key(advertiser.name)) }
+  claim are_keys_of(@name_keys, @advertisers)
 
 fn Joined.accept(edit self, take section: Section) fails BadLine {
   @early.put(section.piece, section)

@@ -3,7 +3,7 @@
 import ./catalog { Catalog, owner_of }
 import ./dictionary { Id }
 import ./phrase { name_key }
-import ./protocol { ListedAd, PageWeight, Passage, Request }
+import ./protocol { House, ListedAd, PageWeight, Passage, Request }
 import ./shortlist { Hit, is_ranked, outranks }
 import ./spelling { has_bare_run, standard }
 
@@ -176,7 +176,9 @@ pub spec fn is_shown_as(request: Request, phrase: [u8], term: Str) -> Bool {
 }
 
 pub spec fn shows_all(catalog: Catalog, request: Request, ads: [ListedAd], hits: [Hit]) -> Bool {
-  ads.size == hits.size and every place, ad in ads { shows(catalog, request, ad, hits[place]) }
+  ads.size == hits.size and every place, ad in ads {
+    ad.house is none and shows(catalog, request, ad, hits[place])
+  }
 }
 
 // Rule 1. The list is the one that scoring every ad gives.
@@ -208,4 +210,53 @@ pub spec fn is_truthful(catalog: Catalog, request: Request, ads: [ListedAd]) -> 
       and is_ranked(hits)
       and every hit in hits { eligible_ads(catalog, request).has(hit) }
   }
+}
+
+// The ads that the search found. Only the last of a list can be a house ad.
+pub spec fn without_house_ad(ads: [ListedAd]) -> [ListedAd] {
+  if ads.last() is some(last) and last.house == true { ads[..ads.size - 1] } else { ads }
+}
+
+pub spec fn is_named(catalog: Catalog, house: House, ad: Size) -> Bool {
+  owner = owner_of(catalog.advertisers, ad)
+  catalog.is_called(owner, house.advertiser) and catalog.is_ad(ad, owner, house.ad)
+}
+
+// There's a slot left, and rules 2 and 3 let this advertiser have it.
+pub spec fn has_slot_for(
+  catalog: Catalog,
+  request: Request,
+  ads: [ListedAd],
+  advertiser: Int,
+) -> Bool {
+  ads.size < request.count
+    and may_appear(catalog, request, advertiser)
+    and every ad in ads { not catalog.is_called(advertiser, ad.advertiser) }
+}
+
+// The list ends with the house ad that the request named if there's a slot for it, and otherwise
+// has none. Its score and its terms are real.
+pub spec fn is_filled(catalog: Catalog, request: Request, ads: [ListedAd]) -> Bool {
+  found = without_house_ad(ads)
+  house = request.house else return ads.size == found.size
+  any ad: Size {
+    is_named(catalog, house, ad)
+      and if has_slot_for(catalog, request, found, owner_of(catalog.advertisers, ad)) {
+        ads.size == found.size + 1
+          and shows(catalog, request, ads[found.size], scored(catalog, request, ad))
+      } else {
+        ads.size == found.size
+      }
+  }
+}
+
+// The catalog has no such ad, and the reason says which part of its name is unknown.
+pub spec fn is_refusal_for(catalog: Catalog, house: House, reason: Str) -> Bool {
+  (every ad: Size { not is_named(catalog, house, ad) })
+    and reason
+      == if (any at: Size { catalog.is_called(at, house.advertiser) }) {
+        `"house.ad": is unknown`
+      } else {
+        `"house.advertiser": is unknown`
+      }
 }
