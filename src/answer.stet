@@ -95,6 +95,14 @@ fn answer(index: Index, max_allowance: Size, request: Request) -> Reply {
   if outcome.is_complete { :complete(listing) } else { :best_so_far(listing) }
 }
 
+// `house` makes no difference to the page either, so the search is the same with it and without.
+pub proof fn page_ignores_house(catalog: Catalog, request: Request) {
+  claim identical(
+    pages.new(catalog.vocabulary, request),
+    pages.new(catalog.vocabulary, Request { ..request, house: none }),
+  )
+}
+
 // Returns none if the request doesn't name one.
 fn find_house_ad(catalog: Catalog, request: Request) -> Size? fails Refusal {
   claim if request.house is some(house) {
