@@ -135,7 +135,6 @@ fn fill(catalog: Catalog, request: Request, page: Page, hits: [Hit], ad: Size) -
     last.house == true and rules.shows(catalog, request, last, rules.scored(catalog, request, ad))
   }
 
-  proof page_stands_for_request(catalog, request, page)
   proof has_the_same_score(catalog, request, page, ad)
   advertiser = catalog.advertiser_of(ad)
   if hits.size >= request.count

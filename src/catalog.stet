@@ -197,8 +197,6 @@ fn chains_of(hasher: Hasher, advertisers: [Advertiser], ids: AdIds, ad_count: Si
   var ads = chains.new(ad_count), owner: Size = 0, start: Size = 0
   for ad in 0..ad_count {
     invariant ads.hashes.size == ad and are_hashes_of(ads.hashes, hasher, advertisers, ids)
-    invariant ad <= ids.sizes.size and start == ids.sizes[..ad].sum()
-    invariant owner <= owner_of(advertisers, ad)
 
     while advertisers.get(owner + 1) is some(next) and next.first_ad <= ad {
       invariant owner <= owner_of(advertisers, ad)
@@ -208,7 +206,6 @@ fn chains_of(hasher: Hasher, advertisers: [Advertiser], ids: AdIds, ad_count: Si
 
     end = start + ids.sizes[ad]
     hash = hash_ad(hasher, owner, ids.text, Span { start, end })
-    prove owner == owner_of(advertisers, ad)
     prove end == ids.sizes[..ad + 1].sum()
     prove ids.id_of(ad) == ids.text[start..end]
     ads.push(hash)

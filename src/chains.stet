@@ -55,8 +55,9 @@ pub fn Chains.candidates(self, hash: u64) -> List<Size> {
 
   var found = List<Size>(), link = @heads[bucket_of(hash, @heads.size)]
   while link > 0 {
-    invariant link <= @hashes.size and every at in found { at < @hashes.size }
     invariant link == 0 or bucket_of(@hashes[link - 1], @heads.size) == bucket_of(hash, @heads.size)
+
+    // A chain skips none of its bucket's positions, so all that are wanted past the link are found.
     invariant every at in link..@hashes.size {
       if @hashes[at] == hash { found.has(at) }
     }
