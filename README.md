@@ -31,6 +31,17 @@ Or send the page's own text, and the server finds the keywords in it:
       {"advertiser":"stride","ad":"racer","score":1200,"terms":{"running shoes":1080,"marathon":120}},
       {"advertiser":"skyway","ad":"boston","score":960,"terms":{"boston":960}}],"steps":9}
 
+To fill a slot that would be empty, name one of the catalog's ads as the house ad:
+
+    printf '{"terms":{"hiking":2},"house":{"advertiser":"quench","ad":"sport"}}' >&3
+    dd bs=65535 count=1 status=none <&3
+
+Only one ad matches, so the house ad follows it.
+
+    {"status":"complete","ads":[
+      {"advertiser":"stride","ad":"trail","score":160,"terms":{"hiking":160}},
+      {"advertiser":"quench","ad":"sport","score":0,"terms":{},"house":true}],"steps":3}
+
 | Option | Default | Meaning |
 |-|-|-|
 | `--allowance STEPS` | 500000 | The most work that a request gets |
@@ -42,7 +53,7 @@ Each line is one advertiser. It's read once, at the start, so ads and exclusions
 
     {"advertiser": "skyway", "excluded": ["plane crash"], "ads": [{"id": "boston", "keywords": {"boston": 80, "flights": 90}}]}
 
-Weights are whole numbers from 1 to 1000. An ad has up to 1000 keywords, a phrase up to 32 words, and a name or an id up to 64 bytes. `excluded` may be left out.
+Weights are whole numbers from 1 to 1000. An ad has up to 1000 keywords, a phrase up to 32 words, and a name or an id up to 64 bytes. `excluded` may be left out. An ad whose `keywords` is `{}` can only appear as a house ad.
 
 Two names that differ only in case or in white space, wherever it stands, are one advertiser listed twice. The server then doesn't start: it exits with code 1, and gives the later line's number. Names that differ in punctuation or accents are distinct. Replies spell a name as the catalog does, and ads' ids are compared byte for byte.
 
@@ -55,15 +66,17 @@ A request is one datagram of JSON, with `terms`, `passages` or both. It can have
 | `passages` | The page's own text, as a list of `{"text": …, "weight": …}`, with weights as for terms. The list, or a text, may be empty |
 | `count` | How many ads to list at most, from 1 to 10. The default is 3 |
 | `allowance` | Optional. A number of steps, which counts if it's lower than the server's |
+| `house` | Optional. An ad to fill a short list with, as `{"advertiser": …, "ad": …}` |
 | `id` | Optional. Text of up to 64 bytes, which comes back in the reply |
 
 The reply is one datagram, so read it with a buffer of 64 KB. Its `status` is `complete`, `best_so_far`, or `refused` with a `reason`. Keep a deadline of your own, since the allowance limits steps and not time, and a reply can be lost, or late under a flood.
 
-- **Scores.** Each of an ad's keywords adds its weight on the page times the ad's, and the ad's `terms` shows those points. A term gives its weight to the keyword that it equals whole. Case and punctuation don't matter. An ad with no points isn't listed. There are no bids or budgets.
+- **Scores.** Each of an ad's keywords adds its weight on the page times the ad's, and the ad's `terms` shows those points. A term gives its weight to the keyword that it equals whole. Case and punctuation don't matter. An ad with no points isn't listed, except as a house ad. There are no bids or budgets.
 - **Passages.** A keyword has a place wherever its words stand whole and in a row, inside one passage, and places may overlap. It weighs the sum of the passage's weight at its three heaviest places on the page, up to 1000. If a term spells it too, only the heavier weight counts, and in a tie it's the term's. A keyword whose weight came from passages is shown in lower case, with one space between words.
 - **Long lists of terms.** In a reply to a request with `passages`, an ad's `terms` object has at most 4096 bytes. Terms go in with the most points first, and stop at the first that doesn't fit. The ad's `other` then has the points of the rest, and is absent otherwise.
 - **Order.** The higher score comes first, and in a tie, the ad that's earlier in the catalog. Each advertiser gets only its best ad.
 - **Exclusions.** An advertiser is left out if a phrase that it excluded stands anywhere inside one of the terms or passages, as the next section says. The server sees only what it's sent, so send the whole text, or any phrase that might be excluded whole.
+- **House ads.** If the list has fewer ads than `count`, complete or not, the house ad goes at its end, once, with its real score and `"house":true`. It needs no points and takes no steps, and the rest of the reply is what it would be without it. The list stays short if the house ad's advertiser is already in it, or excluded a phrase that's on the page. The advertiser is found without regard to case or white space, and the id byte for byte. If either is unknown, the request is refused with a reason that says which, even if the list would be full.
 - **Steps.** It takes a step to read an entry of the index, to look for one of an ad's keywords on the page, or to check an advertiser against one excludable phrase that the page has. Reading the request and writing the reply aren't counted. Finding phrases in passages is part of reading it, and is done in full at any allowance. The count is that of a search that reads one entry at a time, though the server reads them in bulk.
 
 ## What an exclusion catches
@@ -80,8 +93,8 @@ These are for four cores. `slow/load.py FOLDER tmp/main` makes up a catalog of a
 
 | Allowance | Start | All the answers | Marked complete | Peak memory |
 |-|-|-|-|-|
-| 500,000, the default | 0.2 s | 0.55 s | 99.96% | 142 MB |
-| 1,000,000,000 | 0.2 s | 0.55 s | 100% | 142 MB |
+| 500,000, the default | 0.2 s | 0.55 s | 99.96% | 146 MB |
+| 1,000,000,000 | 0.2 s | 0.55 s | 100% | 146 MB |
 
 Single requests, on another million ads that prune less well, from test/large.py with `ADVERTISERS=20000`:
 
@@ -95,6 +108,8 @@ Single requests, on another million ads that prune less well, from test/large.py
 That's of 200 pages. In the owner's own measurement on a million ads, 99.8% of pages got the right three ads at the default, with a 99th percentile under 2 ms.
 
 One large store can still use up the allowance, since each of its matching ads takes steps even on a page that it excluded. That page then gets a `best_so_far` list that's short or empty, though other advertisers match. With ten keywords to an ad, the default gets past about 40,000 such ads. Raise `--allowance` for a larger store.
+
+A house ad adds a few microseconds, even if one advertiser has all the million ads, or each has its own. test/house.py measures that.
 
 The catalog is read on every core. A request runs on one, and so do all the requests from one socket, so send from several.
 
@@ -123,18 +138,22 @@ A request's wait is counted from when the server takes it from its socket, so a 
 Each thread holds up to 4096 waiting requests, of any size, and there are sixteen threads for each core. A flood of 60 KB datagrams took 0.6 GB with the default `--max-wait`, and 2.4 GB with `--max-wait 1s`. Only trusted senders can do that.
 
 ## What's proved, and what's tested
-The proofs are of the code that the server runs. They start from the catalog as it was loaded and the request as it was read, and end at the reply that's handed to the JSON writer. src/rules.stet states the first four with no index or search in them.
+The proofs are of the code that the server runs. They start from the catalog as it was loaded and the request as it was read, and end at the reply that's handed to the JSON writer. src/rules.stet states the first five with no index or search in them.
 
 Proved, for every request that gets a list, with passages or without:
-- A reply marked complete is the list that scoring every ad gives, ties included. That takes in finding every place of every keyword in the passages, and weighing it by its three heaviest or by a heavier term.
-- No reply, however hurried, lists an advertiser if one of its exclusions has the bare spelling of 1 to 32 whole words in a row, in one of the request's terms or passages. That takes in every one that has the exclusion word for word. A complete reply bars nobody else.
-- No reply names an advertiser twice, even under names that differ only in case or white space.
-- Every list is in order and no longer than was asked for. Each ad has its own advertiser, id and real score, and the terms shown are its keywords, with their real points. Each is spelled as the term that gave it its weight, or as its words if passages did. They and `other` add up to that score, and only a request with passages can get an `other`.
+- Apart from a house ad, a reply marked complete is the list that scoring every ad gives, ties included. That takes in finding every place of every keyword in the passages, and weighing it by its three heaviest or by a heavier term.
+- No reply, however hurried, lists an advertiser if one of its exclusions has the bare spelling of 1 to 32 whole words in a row, in one of the request's terms or passages. That takes in every one that has the exclusion word for word. That goes for a house ad too. A complete reply bars nobody else.
+- No reply names an advertiser twice, even with a house ad, or under names that differ only in case or white space.
+- Every list is in order, apart from a house ad, and no longer than was asked for. Each ad has its own advertiser, id and real score, and the terms shown are its keywords, with their real points. Each is spelled as the term that gave it its weight, or as its words if passages did. They and `other` add up to that score, and only a request with passages can get an `other`.
+- A list ends with the house ad that was named just when it has room, and that ad's advertiser is neither listed nor barred. No other ad is marked as one.
+- The other ads and their scores, the status and the steps are what they'd be without `house`.
 - The steps that a reply reports never pass the request's allowance, or the server's. It's marked as the best so far only if the steps that it leaves are fewer than one move can take, which is to read an entry, score the largest ad, or check an advertiser. That it really took the steps that it reports is only tested.
 - A reply has its request's id, and goes to that request's sender.
 
+It's also proved that a request that has been read is refused just when its house ad isn't in the catalog, with its id and a reason that names the unknown part.
+
 Proved of the work that a search really does, whatever it reports:
-- It scores no ad that its remaining steps don't cover. In all, it puts a ceiling on no more keywords than its allowance, and makes at most three times as many exact lookups. Finding the listed ads' terms is extra.
+- It scores no ad that its remaining steps don't cover. In all, it puts a ceiling on no more keywords than its allowance, and makes at most three times as many exact lookups. Finding the listed ads' terms is extra, and so is scoring and checking a house ad.
 - Each try at a stretch of the index takes in one entry, or no more than there are steps left. Its checks of exclusions cost at most three times the steps left.
 - The number of tries isn't proved, and nor is the work of splitting stretches and putting ties in order. So there's no proof of how long a search takes, or that it ends.
 
@@ -153,6 +172,7 @@ Only tested, mostly against a separate model that scores every ad, and against t
 - That an ad's terms come with the most points first, which of them are left for `other`, and that the reply is JSON that fits in a datagram.
 - The exact count of steps, and which ads a hurried list has. Replies are the simple version's, byte for byte, at any allowance.
 - That an advertiser can't slow the start by choosing keywords or ids whose hashes collide.
+- That finding a house ad is quick.
 - That searches finish, and that they skip hopeless ads.
 - Whom the server answers, what it drops under overload, how late its replies are under a flood from 200 callers, and how it starts and stops.
 
