@@ -138,42 +138,46 @@ A request's wait is counted from when the server takes it from its socket, so a 
 Each thread holds up to 4096 waiting requests, of any size, and there are sixteen threads for each core. A flood of 60 KB datagrams took 0.6 GB with the default `--max-wait`, and 2.4 GB with `--max-wait 1s`. Only trusted senders can do that.
 
 ## What's proved, and what's tested
-The proofs are of the code that the server runs. They start from the catalog as it was loaded and the request as it was read, and end at the reply that's handed to the JSON writer. src/rules.stet states the first five with no index or search in them.
+The proofs are of the code that the server runs. src/rules.stet states the rules for a list, with no index or search in them. Three gaps apply to all that's proved:
+- **Reading and writing are only tested.** The proofs start from the catalog as it was loaded and the request as it was read, and end before the reply is written as JSON.
+- **What counts as a word is only tested.** So is dropping accents, and taking the case and white space out of a name. The proofs use the server's own code for these, so a phrase that it splits wrongly can get past an exclusion. REVIEWS.md has such a case.
+- **It isn't proved that a reply comes,** or that one is ever marked complete. A search that gave up at once, and reported its whole allowance as spent, would be caught only by the tests.
 
-Proved, for every request that gets a list, with passages or without:
-- Apart from a house ad, a reply marked complete is the list that scoring every ad gives, ties included. That takes in finding every place of every keyword in the passages, and weighing it by its three heaviest or by a heavier term.
-- No reply, however hurried, lists an advertiser if one of its exclusions has the bare spelling of 1 to 32 whole words in a row, in one of the request's terms or passages. That takes in every one that has the exclusion word for word. That goes for a house ad too. A complete reply bars nobody else.
-- No reply names an advertiser twice, even with a house ad, or under names that differ only in case or white space.
-- Every list is in order, apart from a house ad, and no longer than was asked for. Each ad has its own advertiser, id and real score, and the terms shown are its keywords, with their real points. Each is spelled as the term that gave it its weight, or as its words if passages did. They and `other` add up to that score, and only a request with passages can get an `other`.
-- A list ends with the house ad that was named just when it has room, and that ad's advertiser is neither listed nor barred. No other ad is marked as one.
-- The other ads and their scores, the status and the steps are what they'd be without `house`.
-- The steps that a reply reports never pass the request's allowance, or the server's. It's marked as the best so far only if the steps that it leaves are fewer than one move can take, which is to read an entry, score the largest ad, or check an advertiser. That it really took the steps that it reports is only tested.
-- A reply has its request's id, and goes to that request's sender.
+### Proved of every list
+- **Complete lists.** Apart from a house ad, a list marked complete is the one that scoring every ad gives, ties included. That covers finding and weighing the keywords in passages.
+- **Exclusions.** An advertiser is never listed on a page that one of its exclusions bars, as "What an exclusion catches" defines that, even in a hurried reply or as a house ad. An exclusion always bars a page that has the same words in a row, in one term or passage.
+- **No repeats.** No advertiser is listed twice, even with a house ad, or under names that differ only in case or white space.
+- **Order and length.** A list is in order, apart from a house ad, and is no longer than was asked for.
+- **Scores.** Each ad has its own advertiser, id and real score. Its terms are its own keywords, with their real points, spelled as the term that gave the weight, or as plain words if passages did. They and `other` add up to the score, and only a request with passages can get an `other`.
+- **House ads.** The house ad ends the list just when there's room and its advertiser is neither listed nor barred. No other ad is marked as one. The other ads and their scores, the status and the steps are what they'd be without `house`.
+- **Steps.** The reported steps never pass the request's allowance, or the server's. A list is marked `best_so_far` only if they leave too few for the costliest move, which is to read an entry, score the largest ad, or check an advertiser.
+- **Delivery.** The reply has its request's id, and goes only to that request's sender.
 
-It's also proved that a request that has been read is refused just when its house ad isn't in the catalog, with its id and a reason that names the unknown part.
+It's also proved that a well-formed request is refused just when its house ad isn't in the catalog. The refusal has the request's id, and says whether the advertiser or the ad is unknown.
 
-Proved of the work that a search really does, whatever it reports:
-- It scores no ad that its remaining steps don't cover. In all, it puts a ceiling on no more keywords than its allowance, and makes at most three times as many exact lookups. Finding the listed ads' terms is extra, and so is scoring and checking a house ad.
-- Each try at a stretch of the index takes in one entry, or no more than there are steps left. Its checks of exclusions cost at most three times the steps left.
-- The number of tries isn't proved, and nor is the work of splitting stretches and putting ties in order. So there's no proof of how long a search takes, or that it ends.
+The compiler checks that a reply is worked out from the request, the loaded catalog and the allowance alone.
 
-The compiler also checks that a reply is worked out from the request, the loaded catalog and the allowance alone. Each start lays the catalog out differently, and it's only tested that this doesn't change the steps or a hurried list.
+### Proved of the work that a search really does
+- It scores no ad that its remaining steps don't cover. In all, it estimates no more keywords than its allowance, and looks up at most three times that number exactly. Reading the request, finding the listed ads' terms and adding a house ad are extra.
+- It reads the index in batches. A batch has one entry, or no more than there are steps left, and its checks of exclusions cost at most three times the steps left.
 
-The proofs rely on these, which are checked as the server starts, and stop it if they fail:
+A batch may be split and tried again. There's no proved limit on that, or on the work of putting ties in order. So there's no proof of how long a search takes, or that it ends.
+
+### Checked as the server runs
+The proofs rely on these, which are checked at the start, and stop the server if they fail:
 - Each list of the index is in order. That it has every ad with its keyword is proved.
 - No keyword has over 32 words.
 - No ad has a keyword twice or has too many, and the advertisers and each one's exclusions are in order.
 - No phrase has a zero byte in it, once it's been split into words.
 
-Only tested, mostly against a separate model that scores every ad, and against the simple version in src/plain, which has proofs of its own:
-- That the loaded catalog is what the file says, with each exclusion in its bare spelling, and that bad files are refused.
-- Reading a request and limiting its size, splitting text into words, and dropping a word's accents. The proofs compare phrases as those leave them, so they say nothing of a spelling that those get wrong.
-- Taking the case and the white space out of a name, which the proofs share with the server in the same way.
-- That an ad's terms come with the most points first, which of them are left for `other`, and that the reply is JSON that fits in a datagram.
-- The exact count of steps, and which ads a hurried list has. Replies are the simple version's, byte for byte, at any allowance.
-- That an advertiser can't slow the start by choosing keywords or ids whose hashes collide.
-- That finding a house ad is quick.
-- That searches finish, and that they skip hopeless ads.
-- Whom the server answers, what it drops under overload, how late its replies are under a flood from 200 callers, and how it starts and stops.
+A request's phrases are checked for zero bytes too, and arithmetic and positions in lists are checked wherever they aren't proved safe. A check that failed during a request would end only that request, which would get no reply.
 
-Indexes and sums that aren't proved safe are checked at run time. One that failed in a search would end only that request, which would get no reply.
+### Only tested
+Besides the three gaps above, these are only tested. The tests mostly compare the server with a separate model that scores every ad, and with the simple version in src/plain, which has proofs of its own.
+- That bad catalogs, and malformed or oversized requests, are refused.
+- That an ad's terms come with the most points first, which of them are left for `other`, and that the reply fits in a datagram.
+- That the reported steps are the ones really taken, and which ads a hurried list has. Replies are the simple version's, byte for byte, at any allowance.
+- That a restart changes neither the steps nor a hurried list, though each start lays the catalog out differently.
+- That searches skip hopeless ads, and that finding a house ad is quick.
+- That an advertiser can't slow the start by choosing keywords or ids whose hashes collide.
+- Whom the server answers, what it drops under overload, how late its replies are under a flood from 200 callers, and how it starts and stops.
