@@ -62,12 +62,13 @@ const against_skyway: List<Str> = [
 
 fn travel_and(term: Str) -> Text { `{"travel":2,` + json.quote(term) + ":0}" }
 
-// The advertisers and scores in the complete reply to a page with these terms.
-fn scores_for(terms: Str) -> List<(Text, Int)> {
-  :complete(listing) =
-    json.decode<Reply>(ask("\{\"terms\":{terms}}")) else panic("the reply isn't complete")
+// The advertisers and scores in a complete reply.
+fn scores_in(reply: Str) -> List<(Text, Int)> {
+  :complete(listing) = json.decode<Reply>(reply) else panic("the reply isn't complete")
   listing.ads.map(ad => (ad.advertiser, ad.score))
 }
+
+fn scores_for(terms: Str) -> List<(Text, Int)> { scores_in(ask("\{\"terms\":{terms}}")) }
 
 test "an exclusion is found with or without its accents, and the breaks between its words" {
   with_server(catalog: travel_ads, () => {
@@ -328,6 +329,45 @@ test "so is one that's malformed, or that comes with no page" {
     ] {
       expect ask(request).starts_with(`{"status":"refused","id":"p",`)
     }
+  })
+}
+
+const sign_ads = """
+  \{"advertiser":"air","excluded":["사고","시위","plane crash","911","co2"],"ads":[\{"id":"a","keywords":\{"travel":80}}]}
+  \{"advertiser":"rail","excluded":["CO₂"],"ads":[\{"id":"b","keywords":\{"travel":50}}]}
+  \{"advertiser":"inn","ads":[\{"id":"c","keywords":\{"서울":7,"boston":5,"top 3":3,"H₂O":2}}]}
+  """
+
+fn travel_page(text: Str, more: Str = "") -> Text {
+  request_with([(text, 1)], `,"terms":{"travel":1}` + more)
+}
+
+fn scores_beside(text: Str) -> List<(Text, Int)> { scores_in(ask(travel_page(text))) }
+
+fn expect_air_is_never_the_house_ad(text: Str) {
+  house = `"house":{"advertiser":"air","ad":"a"}`
+  for allowance in 0..=50 {
+    reply = ask(travel_page(text, ",{house},\"allowance\":{allowance}"))
+    expect reply.contains(`"ads":[`) and not reply.contains(`"air"`)
+  }
+}
+
+test "a Korean dot, bar or dash hides neither an exclusion nor a keyword" {
+  with_server(catalog: sign_ads, () => {
+    for text in ["서울 사건ㆍ사고", "서울 사건\u{119e}사고", "서울 속보ㅣ사고", "서울ㅡ사고"] {
+      expect scores_beside(text) == [("rail", 50), ("inn", 7)]
+      expect_air_is_never_the_house_ad(text)
+    }
+
+    expect scores_beside("서울ㆍ부산") == [("air", 80), ("rail", 50), ("inn", 7)]
+  })
+}
+
+test "a Korean syllable is the same whole or in parts, and a compound is one word" {
+  with_server(catalog: sign_ads, () => {
+    expect scores_beside("시위") == [("rail", 50)]
+    expect scores_beside("\u{1109}\u{1175}\u{110b}\u{1171}") == [("rail", 50)]
+    expect scores_beside("교통사고") == [("air", 80), ("rail", 50)]
   })
 }
 
