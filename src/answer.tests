@@ -197,6 +197,62 @@ test "any ad can be the house ad, at any allowance, and it changes nothing else"
   }
 }
 
+// Each of these parts words as a space does.
+const signs: List<Str> = [" ", "·", "⚠️", "ㆍ", "\u{119e}", "ㅣ", "\u{ffdc}", "ㅡ", "\u{ffda}"]
+
+// Writes what `some_phrase` made in another way, which has the same words.
+fn with_signs(edit rng: random.Rng, plain: Str) -> Text {
+  var text: Text = signs[rng.below(signs.size)]
+  for word in plain.split(' ') { text.add(word + signs[rng.below(signs.size)]) }
+  text
+}
+
+// Each keyword, exclusion, term and passage is written in a way of its own.
+fn Case.with_signs(take self, seed: u64) -> Case {
+  var rng = random.new(seed)
+  for edit entry in @advertisers {
+    for edit excluded in entry.excluded { excluded = with_signs(edit rng, excluded) }
+    for edit ad in entry.ads {
+      ad.keywords = Map.of(ad.keywords.entry_list(), it => (with_signs(edit rng, it.key), it.value))
+    }
+  }
+
+  @request.terms =
+    Map.of(@request.terms.entry_list(), it => (with_signs(edit rng, it.key), it.value))
+  if edit @request.passages is some(passages) {
+    for edit passage in passages { passage.text = with_signs(edit rng, passage.text) }
+  }
+
+  self
+}
+
+// A reply spells its terms as the request did, so this leaves them out.
+fn without_terms(take reply: Reply) -> Reply {
+  if edit reply is :complete(listing) | :best_so_far(listing) {
+    for edit ad in listing.ads { ad.terms.clear() }
+  }
+
+  reply
+}
+
+test "the signs that a phrase is written with change no list, even if hurried or with a house ad" {
+  seed = u64(each(0..200))
+  plain = some_case_with_passages(seed)
+  signed = plain.with_signs(seed)
+  (plain_index, signed_index) = (plain.index(), signed.index())
+  listing = ask_unhurried(signed_index, signed.request)
+  expect listing.ads.map(ad => (ad.advertiser, ad.ad, ad.score))
+    == plain.best_ads().map(ad => (ad.advertiser, ad.ad, ad.score))
+
+  for entry in plain.advertisers {
+    house = entry.ads.first().map(ad => House { advertiser: entry.advertiser, ad: ad.id })
+    for allowance in [0, listing.steps / 2, listing.steps] {
+      expect without_terms(ask(signed_index, Request { ..signed.request, allowance, house }))
+        == without_terms(ask(plain_index, Request { ..plain.request, allowance, house }))
+    }
+  }
+}
+
 // A thousand advertisers each have one ad for tea.
 fn tea_shops(weight_of: fn(Int) -> Int) -> Index {
   var catalog = List<AdvertiserEntry>()

@@ -52,6 +52,44 @@ test "nothing that's written without spaces is joined to the word beside it" {
   }
 }
 
+// Between them, these begin and end in each way that a word can. One has its syllables in parts,
+// and one is a Korean consonant that a vowel after it would join.
+const neighbors: List<Str> = [
+  "crash",
+  "911",
+  "사고",
+  "\u{1109}\u{1175}",
+  "ㅋ",
+  "حرب",
+  "事故",
+  "नदी",
+]
+
+// Whatever stands beside it, the sign adds these words and changes no other.
+fn expect_apart(sign: Str, own_words: [Text] = []) {
+  for word in neighbors {
+    words = words_of(word)
+    expect (sign, words_of("{sign}{word}{sign}{word}{sign}"))
+      == (sign, own_words + words + own_words + words + own_words)
+  }
+}
+
+// The dot, the bar and the dash. Unicode calls them letters.
+const korean_signs: List<Char> = ['ㆍ', '\u{119e}', 'ㅣ', '\u{ffdc}', 'ㅡ', '\u{ffda}']
+
+test "whatever a reader takes for punctuation, a symbol or a space parts words" {
+  for c in having(each("P", "S", "White_Space")).keys() + korean_signs { expect_apart("{c}") }
+}
+
+test "any other Korean letter is part of its word, whole or in parts" {
+  for c in having("Hangul").intersection(having("L")) {
+    if korean_signs.has(c) or unicode.is_default_ignorable(c) { continue }
+    word = "사{c}고"
+    expect words_of(word) == [unicode.nfkc(word)]
+    expect words_of(unicode.nfd(word)) == [unicode.nfkc(word)]
+  }
+}
+
 // Turkish and Azerbaijani pair i with İ, and ı with I.
 fn turkish_upper(text: Str) -> Text { unicode.upper(text.replace("i", "İ")) }
 fn turkish_lower(text: Str) -> Text { unicode.lower(text.replace("İ", "i").replace("I", "ı")) }
