@@ -2,27 +2,29 @@
 
 ## Open questions
 These were decided without the owner.
+- **Is a Korean syllable that's typed as separate letters, such as "ㅅㅣ" for "시", one that comes in parts?** No. Its ㅣ is the very character of the headline bar, so it always parts words, or "ㅋㅋㅣ사고" would hide "사고". So "시위" doesn't bar "ㅅㅣㅇㅟ". A syllable's parts are the ones that Unicode splits it into, such as U+1109 U+1175. The dot parts words even in an old syllable that has it as a vowel.
 - **Does a house ad fill the slot on a page that its advertiser excluded?** No. The ticket puts it at the end of any short list, but doesn't lift rule 2. So the list stays short, and the request isn't refused.
 - **Does it fill the slot if its advertiser is already in the list?** No, because of rule 3. The ad that the search found stays as it is, with no `house` field, even if it's the house ad itself.
 
 ## Rules that must always hold
 1. Apart from a house ad, a reply marked complete is the list that scoring every ad would give, with ties broken the same way. With passages, it has the ads and scores that I'd get by finding every keyword in them myself.
-2. My ad never appears on a page that has a phrase I excluded, with or without its accents or the breaks between its words, anywhere in a term or a passage, however long the page or hurried the reply, and even as a house ad. Every page that has its words just as I wrote them is among those.
+2. My ad never appears on a page that has a phrase I excluded, with or without its accents or the breaks between its words, anywhere in a term or a passage, whatever punctuation stands before or after it, however long the page or hurried the reply, and even as a house ad. Every page that has its words just as I wrote them is among those.
 3. No advertiser appears twice in one list, even with a house ad, or under names that differ only in case or white space.
 4. Every score is the ad's real score, even in a hurried reply or for a house ad, and the terms shown and `other` add up to it.
 5. A search never takes more steps than it was allowed, and never scores an ad that its remaining steps don't cover. It may go over an entry of the index more than once to find where it has to stop, and that's one step. It may try a stretch's exclusions more than once too, but starts no round of checks that its remaining steps don't cover.
 6. A reply depends on the request and the catalog alone, and on nothing about the reader. So `steps` and hurried lists never change between starts of one version, though they may between versions.
 7. Every reply fits in one datagram, and a passage's text is never cut short.
-8. Passages change nothing for a request that has none: it gets the same reply as before they came, about as fast.
+8. Passages change nothing for a request that has none: it gets the same reply as before they came, about as fast, apart from the signs of rule 11.
 9. A house ad never displaces an ad. The other ads, the status and the steps are just what they'd be without `house`.
-10. A request without `house` gets the same reply as before house ads came, about as fast.
+10. A request without `house` gets the same reply as before house ads came, about as fast, apart from the signs of rule 11.
+11. The signs that README.md lists under "Signs" are read alike in keywords, exclusions, terms and passages, and not in names or ids. Where neither the catalog nor the page has one, the list and its steps are what they were before those signs were known, about as fast.
 
 ## Other rules
 - A word is a run of letters and digits, so "C++" is the word "c". A mark is part of a word if it's on a letter or a digit. Invisible characters aren't, except that a zero-width space ends a word. In Chinese, Japanese, Thai, Lao, Khmer and Burmese, each character is a word, so a phrase can have only 32 of them.
 - Turkish i and ı are one letter, so "YANGIN" matches "yangın", and "kır" matches "kir". Names share it, so "Kır" and "Kir" can't both be listed.
 - The Greek iota that's written under a letter is the letter ι, and not an accent. So "τραγῳδία" bars "ΤΡΑΓΩΙΔΙΑ", and not "ΤΡΑΓΩΔΙΑ".
 - If an ad or a request spells one phrase in two ways, only the heavier counts. The very same spelling twice is refused.
-- A request's term that has no words matches nothing. In the catalog, such a keyword or exclusion is an error, and so is an exclusion whose bare spelling is empty.
+- A request's term that has no words matches nothing. In the catalog, such a keyword or exclusion is an error, even if it's a sign such as "ㅡㅡ", and so is an exclusion whose bare spelling is empty.
 - An advertiser may have several exclusions with one bare spelling. On a page they're one phrase, which takes one step to check.
 - A word that's nothing but Arabic's stretch adds nothing to a bare spelling, but is one of the 32 words in a row.
 - One bad line in the catalog stops the server from starting, with exit code 1 and the line's number. So does an unknown field, an advertiser that's listed twice, or an ad's id that's used twice by one advertiser.

@@ -79,6 +79,10 @@ The reply is one datagram, so read it with a buffer of 64 KB. Its `status` is `c
 - **House ads.** If the list has fewer ads than `count`, complete or not, the house ad goes at its end, once, with its real score and `"house":true`. It needs no points and takes no steps, and the rest of the reply is what it would be without it. The list stays short if the house ad's advertiser is already in it, or excluded a phrase that's on the page. The advertiser is found without regard to case or white space, and the id byte for byte. If either is unknown, the request is refused with a reason that says which, even if the list would be full.
 - **Steps.** It takes a step to read an entry of the index, to look for one of an ad's keywords on the page, or to check an advertiser against one excludable phrase that the page has. Reading the request and writing the reply aren't counted. Finding phrases in passages is part of reading it, and is done in full at any allowance. The count is that of a search that reads one entry at a time, though the server reads them in bulk.
 
+## Signs
+Punctuation, symbols and spaces part words. So do these, in keywords, exclusions, terms and passages alike:
+- **The Korean dot, bar and dash,** which are ㆍ (U+318D or U+119E), ㅣ (U+3163 or U+FFDC) and ㅡ (U+3161 or U+FFDA). So "사고" bars "사건ㆍ사고". An ordinary syllable is the same whether it comes whole or in parts.
+
 ## What an exclusion catches
 A phrase's bare spelling is its words with their accents dropped, and nothing between them. An exclusion bars a page if its bare spelling is that of 1 to 32 whole words in a row, inside one term or passage. So "πόλεμος" bars "ΠΟΛΕΜΟΣ", "covid-19" bars "COVID19", "plane crash" bars "#PlaneCrash", and "wildfire" bars "wild fire risk". Part of a word is never enough, so "plane crash" doesn't bar "airplane crash", and a term or a passage is never joined to another.
 

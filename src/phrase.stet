@@ -67,7 +67,14 @@ pub fn name_key(name: Str) -> Text {
 fn with_one_i(folded: Str) -> Text { folded.replace("ı", "i").replace("i\u{307}", "i") }
 
 fn is_word_part(c: Char) -> Bool {
+  if is_sign(c) { return false }
   unicode.is_letter(c) or unicode.category(c) is :decimal_number | :letter_number or is_mark(c)
+}
+
+// Unicode calls these letters, but they're written between words: the Korean dot, bar and dash,
+// each in two forms. Normalizing would turn the bar and the dash into the vowels of a syllable.
+fn is_sign(c: Char) -> Bool {
+  c is '\u{318d}' | '\u{119e}' | '\u{3163}' | '\u{ffdc}' | '\u{3161}' | '\u{ffda}'
 }
 
 fn is_mark(c: Char) -> Bool { unicode.category(c) is :nonspacing_mark | :spacing_mark }
