@@ -371,6 +371,34 @@ test "a Korean syllable is the same whole or in parts, and a compound is one wor
   })
 }
 
+test "an emoji hides neither an exclusion nor a keyword" {
+  with_server(catalog: sign_ads, () => {
+    for text in [
+      "ℹ\u{fe0f}Plane crash near Boston",
+      "ℹ\u{fe0f}Boston plane crash",
+      "Boston plane crashℹ\u{fe0f}",
+      "Boston plane crashℹ",
+      "Boston plane crash3\u{fe0f}\u{20e3} dead",
+      "Boston plane crash3\u{20e3} dead",
+    ] {
+      expect scores_beside(text) == [("rail", 50), ("inn", 5)]
+      expect_air_is_never_the_house_ad(text)
+    }
+  })
+}
+
+test "a keycap's digit is still a word, and a raised digit still parts words" {
+  with_server(catalog: sign_ads, () => {
+    for text in ["Top3\u{fe0f}\u{20e3}", "Top 3\u{fe0f}\u{20e3}"] {
+      expect scores_beside(text) == [("air", 80), ("rail", 50), ("inn", 3)]
+    }
+
+    for text in ["9\u{fe0f}\u{20e3}1\u{fe0f}\u{20e3}1\u{fe0f}\u{20e3}", "plane crash¹"] {
+      expect scores_beside(text) == [("rail", 50)]
+    }
+  })
+}
+
 test "a search that runs out of steps returns the best so far" {
   with_server(() => {
     expect ask(`{"terms":{"marathon":10},"allowance":5}`)
