@@ -198,12 +198,29 @@ test "any ad can be the house ad, at any allowance, and it changes nothing else"
 }
 
 // Each of these parts words as a space does.
-const signs: List<Str> = [" ", "·", "⚠️", "ㆍ", "\u{119e}", "ㅣ", "\u{ffdc}", "ㅡ", "\u{ffda}"]
+const signs: List<Str> = [
+  " ",
+  "·",
+  "⚠️",
+  "ℹ",
+  "ℹ\u{fe0f}",
+  "ㆍ",
+  "\u{119e}",
+  "ㅣ",
+  "\u{ffdc}",
+  "ㅡ",
+  "\u{ffda}",
+]
 
-// Writes what `some_phrase` made in another way, which has the same words.
+// Writes what `some_phrase` made in another way. The word c is always 3, and as a keycap it needs
+// nothing to part it from its neighbors.
 fn with_signs(edit rng: random.Rng, plain: Str) -> Text {
-  var text: Text = signs[rng.below(signs.size)]
-  for word in plain.split(' ') { text.add(word + signs[rng.below(signs.size)]) }
+  keycap = ["3\u{20e3}", "3\u{fe0f}\u{20e3}", " 3 "][rng.below(3)]
+  var text = ""
+  for c in " {plain} ".replace(" c ", keycap).replace("c", "3").chars {
+    if c == ' ' { text.add(signs[rng.below(signs.size)]) } else { text.push_char(c) }
+  }
+
   text
 }
 

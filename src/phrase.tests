@@ -81,6 +81,26 @@ test "whatever a reader takes for punctuation, a symbol or a space parts words" 
   for c in having(each("P", "S", "White_Space")).keys() + korean_signs { expect_apart("{c}") }
 }
 
+// Longer emoji are made of these, joined or with a skin tone or tags. Unicode lists the digits too,
+// for their keycaps, and keeps room among the pictographs for emoji to come.
+test "no emoji joins the word beside it" {
+  ending = each("", "\u{fe0f}", "\u{fe0e}", "\u{1f3fd}", "\u{200d}♀\u{fe0f}", "\u{e0067}\u{e007f}")
+  for c in having("Emoji").union(having("Extended_Pictographic")) {
+    if not c.is_digit() { expect_apart("{c}{ending}") }
+  }
+}
+
+test "a keycap's digit is a word by itself, and any other digit is part of its word" {
+  cap = each("", "\u{fe0f}", "\u{fe0e}") + "\u{20e3}"
+  for c in having("Nd") {
+    expect_apart("{c}{cap}", [unicode.nfkc("{c}")])
+    if not is_word_by_itself(c) { expect spaced("x{c}x{cap}") == unicode.nfkc("x{c}x") }
+  }
+
+  for key in ["#", "*", "", "²"] { expect_apart("-{key}{cap}") }
+  expect spaced("top10{cap}{cap} 20 {cap}") == "top1 0 20"
+}
+
 test "any other Korean letter is part of its word, whole or in parts" {
   for c in having("Hangul").intersection(having("L")) {
     if korean_signs.has(c) or unicode.is_default_ignorable(c) { continue }
