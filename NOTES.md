@@ -8,7 +8,7 @@ These were decided without the owner.
 
 ## Rules that must always hold
 1. Apart from a house ad, a reply marked complete is the list that scoring every ad would give, with ties broken the same way. With passages, it has the ads and scores that I'd get by finding every keyword in them myself.
-2. My ad never appears on a page that has a phrase I excluded, with or without its accents or the breaks between its words, anywhere in a term or a passage, whatever punctuation stands before or after it, however long the page or hurried the reply, and even as a house ad. Every page that has its words just as I wrote them is among those.
+2. My ad never appears on a page that has a phrase I excluded, with or without its accents or the breaks between its words, anywhere in a term or a passage, whatever emoji or punctuation stands before or after it, however long the page or hurried the reply, and even as a house ad. Every page that has its words just as I wrote them is among those.
 3. No advertiser appears twice in one list, even with a house ad, or under names that differ only in case or white space.
 4. Every score is the ad's real score, even in a hurried reply or for a house ad, and the terms shown and `other` add up to it.
 5. A search never takes more steps than it was allowed, and never scores an ad that its remaining steps don't cover. It may go over an entry of the index more than once to find where it has to stop, and that's one step. It may try a stretch's exclusions more than once too, but starts no round of checks that its remaining steps don't cover.
@@ -21,10 +21,11 @@ These were decided without the owner.
 
 ## Other rules
 - A word is a run of letters and digits, so "C++" is the word "c". A mark is part of a word if it's on a letter or a digit. Invisible characters aren't, except that a zero-width space ends a word. In Chinese, Japanese, Thai, Lao, Khmer and Burmese, each character is a word, so a phrase can have only 32 of them.
+- A keycap's digit may be of any script, and any invisible character but a zero-width space may stand between it and U+20E3. With U+FE0F alone, a digit is an ordinary one.
 - Turkish i and ı are one letter, so "YANGIN" matches "yangın", and "kır" matches "kir". Names share it, so "Kır" and "Kir" can't both be listed.
 - The Greek iota that's written under a letter is the letter ι, and not an accent. So "τραγῳδία" bars "ΤΡΑΓΩΙΔΙΑ", and not "ΤΡΑΓΩΔΙΑ".
 - If an ad or a request spells one phrase in two ways, only the heavier counts. The very same spelling twice is refused.
-- A request's term that has no words matches nothing. In the catalog, such a keyword or exclusion is an error, even if it's a sign such as "ㅡㅡ", and so is an exclusion whose bare spelling is empty.
+- A request's term that has no words matches nothing. In the catalog, such a keyword or exclusion is an error, even if it's a sign such as "ㅡㅡ" or "ℹ️", and so is an exclusion whose bare spelling is empty.
 - An advertiser may have several exclusions with one bare spelling. On a page they're one phrase, which takes one step to check.
 - A word that's nothing but Arabic's stretch adds nothing to a bare spelling, but is one of the 32 words in a row.
 - One bad line in the catalog stops the server from starting, with exit code 1 and the line's number. So does an unknown field, an advertiser that's listed twice, or an ad's id that's used twice by one advertiser.

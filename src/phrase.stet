@@ -5,6 +5,7 @@ import unicode
 pub type Phrase = List<Text>
 
 const zero_width_space = '\u{200b}'
+const keycap = '\u{20e3}'
 const arabic_stretch = "\u{640}"
 
 // Case, punctuation, invisible characters and variants such as full-width letters make no
@@ -44,10 +45,18 @@ fn fold(text: Str) -> Text {
   var visible = ""
   for c in text.chars {
     if unicode.is_default_ignorable(c) and c != zero_width_space { continue }
+    if c == keycap { part_last_digit(edit visible) }
     visible.push_char(if is_word_part(c) { c } else { ' ' })
   }
 
   unicode.nfkc(with_one_i(unicode.fold_full(unicode.nfkc(visible))))
+}
+
+// A keycap comes after its digit, which is then a word by itself.
+fn part_last_digit(edit text: Text) {
+  last = text.pop() else return
+  if unicode.is_digit(last) { text.push(' ') }
+  text.push_char(last)
 }
 
 // Two names are one advertiser's if this is the same. Case and white space make no difference, and
@@ -71,10 +80,10 @@ fn is_word_part(c: Char) -> Bool {
   unicode.is_letter(c) or unicode.category(c) is :decimal_number | :letter_number or is_mark(c)
 }
 
-// Unicode calls these letters, but they're written between words: the Korean dot, bar and dash,
-// each in two forms. Normalizing would turn the bar and the dash into the vowels of a syllable.
+// Unicode calls these letters, but they're written between words: the emoji ℹ, and two forms each
+// of the Korean dot, bar and dash. Normalizing would turn most of them into ordinary vowels.
 fn is_sign(c: Char) -> Bool {
-  c is '\u{318d}' | '\u{119e}' | '\u{3163}' | '\u{ffdc}' | '\u{3161}' | '\u{ffda}'
+  c is '\u{2139}' | '\u{318d}' | '\u{119e}' | '\u{3163}' | '\u{ffdc}' | '\u{3161}' | '\u{ffda}'
 }
 
 fn is_mark(c: Char) -> Bool { unicode.category(c) is :nonspacing_mark | :spacing_mark }
