@@ -501,6 +501,37 @@ test "another machine is answered only if its network is trusted" {
   })
 }
 
+// Whether a server that listens on every address replies to a request from this one. The simulated
+// network has no way back to a forged address, so this looks at what the server sends.
+fn is_answered(sender: Str, network: Str) -> Bool {
+  var settings: List<Str> = ["--listen", "[::]:8090", "--catalog", "ads.jsonl"]
+  if not network.is_empty() { settings += ["--trust", network] }
+  earlier = Udp.reply.calls.size
+  scenarios.run(main, settings: settings, files: [("ads.jsonl", example)], () => {
+    :ok(socket) = Udp.listen(net.any_host(sender), 9000) else panic("no socket")
+    expect Udp.send(socket, "127.0.0.1", 8090, `{"terms":{}}`) is :sent
+    scenarios.wait(1s)
+  })
+
+  Udp.reply.calls.size > earlier
+}
+
+test is_answered {
+  "127.0.0.1", ""                  => true
+  "127.9.9.9", ""                  => true
+  "::1", ""                        => true
+  "::ffff:127.0.0.1", ""           => true
+  "2001:db8::1", ""                => false
+  "2002:7f00:1::1", ""             => false
+  "64:ff9b::7f00:1", ""            => false
+  "::7f00:1", ""                   => false
+  "10.1.2.3", ""                   => false
+  "10.1.2.3", "10.1.0.0/16"        => true
+  "::ffff:10.1.2.3", "10.1.0.0/16" => true
+  "2002:a01:203::1", "10.1.0.0/16" => false
+  "2002:7f00:1::1", "2002::/16"    => true
+}
+
 fn expect_refused(catalog: Str, line: Int) {
   scenarios.run(main, autostart: false, files: [("ads.jsonl", catalog)], () => {
     result = run_command(arguments.join(" "))
