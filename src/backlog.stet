@@ -4,9 +4,9 @@
 // With this many waiting, the rest stay in the system's buffer until there's room.
 const max_size = 4096
 
-data Waiting<T> { since: MonotonicTime, item: T }
+pub data Waiting<T> { since: MonotonicTime, item: T }
 
-pub type Backlog<T> { max_wait: Duration, waiting: Deque<Waiting<T>> = Deque() }
+pub type Backlog<T> { max_wait: Duration, pub readonly waiting: Deque<Waiting<T>> = Deque() }
 
 pub fn new<T>(max_wait: Duration) -> Backlog<T> { Backlog { max_wait } }
 

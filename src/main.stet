@@ -30,13 +30,34 @@ data Server { index: Index, allowance: Size, max_wait: Duration, trusted: List<a
 data Datagram { sender: net.Peer, bytes: List<u8> }
 data SocketFailed {}
 
+// 127.0.0.0/8, its ::ffff: form, and ::1. No other IPv6 address stands for an IPv4 one.
+spec fn is_on_loopback(sender: addr.Addr) -> Bool {
+  match sender {
+    :v4(number) => 0x7f00_0000 <= number <= 0x7fff_ffff
+    :v6(high, low) => high == 0 and (low == 1 or 0xffff_7f00_0000 <= low <= 0xffff_7fff_ffff)
+  }
+}
+
+spec fn Server.may_answer(self, sender: net.Peer) -> Bool {
+  sender.endpoint() is some(from)
+    and (is_on_loopback(from.address) or any network in @trusted { network.contains(from.address) })
+}
+
+spec fn Server.may_answer_all(self, backlog: Backlog<Datagram>) -> Bool {
+  every waiting in backlog.waiting { @may_answer(waiting.item.sender) }
+}
+
 // A reply can be many times the size of its request, and a sender's address can be forged. If
 // anyone were answered, the server could be used to flood a stranger.
 fn is_trusted(sender: addr.Addr, trusted: [addr.Net]) -> Bool {
+  claim result == (is_on_loopback(sender) or any network in trusted { network.contains(sender) })
+
   sender.unmapped().scope() is :loopback or trusted.any(network => network.contains(sender))
 }
 
 fn Server.admit(self, edit backlog: Backlog<Datagram>, take datagram: Datagram) {
+  claim if @may_answer_all(old backlog) { @may_answer_all(backlog) }
+
   if datagram.sender.endpoint() is some(sender) and is_trusted(sender.address, @trusted) {
     backlog.push(datagram, Clock.monotonic())
   }
@@ -44,6 +65,8 @@ fn Server.admit(self, edit backlog: Backlog<Datagram>, take datagram: Datagram) 
 
 // Moves what has arrived into the backlog, which starts its clock. Waits only if there's no work.
 fn Server.receive(self, socket: net.Socket, edit backlog: Backlog<Datagram>) {
+  claim if @may_answer_all(old backlog) { @may_answer_all(backlog) }
+
   if backlog.is_empty() {
     var bytes = List<u8>()
     match Udp.receive(socket, edit bytes, max_datagram_size) {
@@ -62,6 +85,9 @@ fn Server.receive(self, socket: net.Socket, edit backlog: Backlog<Datagram>) {
 
 // A panic ends only this request.
 fn Server.handle(self, socket: net.Socket, datagram: Datagram) {
+  // No stranger gets the server's work, or a reply. Nothing else replies, as main claims.
+  proved require @may_answer(datagram.sender)
+
   // What goes out is the reply to this datagram at the server's allowance, and it goes to the
   // sender.
   claim before Udp.reply(_, receiver, sent) {
@@ -83,6 +109,8 @@ fn Server.handle(self, socket: net.Socket, datagram: Datagram) {
 fn Server.serve(self, socket: net.Socket) {
   var backlog = backlogs.new<Datagram>(@max_wait)
   while not tasks.is_canceled() {
+    invariant @may_answer_all(backlog)
+
     @receive(socket, edit backlog)
     semaphore.with_permit(Searching, () => {
       if backlog.pop(Clock.monotonic()) is some(datagram) { @handle(socket, datagram) }
@@ -112,6 +140,9 @@ fn thread_count(core_count: Int) -> Int {
 // The exit code is 2 for a bad option, and 1 for any other failure.
 fn main() {
   claim never uses Udp.reply except [Server.handle]
+  claim before Server.serve(running, _) {
+    any cli.read<Options>(_, _, _, _, _) returned options { running.trusted == options.trust }
+  }
 
   Options { listen: address, catalog: file, allowance, max_wait, trust } =
     cli.read<Options>("best-ads")
