@@ -18,6 +18,7 @@ These were decided without the owner.
 9. A house ad never displaces an ad. The other ads, the status and the steps are just what they'd be without `house`.
 10. A request without `house` gets the same reply as before house ads came, about as fast, apart from the signs of rule 11.
 11. The signs that README.md lists under "Signs" are read alike in keywords, exclusions, terms and passages, and not in names or ids. Where neither the catalog nor the page has one, the list and its steps are what they were before those signs were known, about as fast.
+12. No sender is answered unless it's on loopback or in a network that I named.
 
 ## Other rules
 - A word is a run of letters and digits, so "C++" is the word "c". A mark is part of a word if it's on a letter or a digit. Invisible characters aren't, except that a zero-width space ends a word. In Chinese, Japanese, Thai, Lao, Khmer and Burmese, each character is a word, so a phrase can have only 32 of them.
@@ -39,5 +40,6 @@ These were decided without the owner.
 - A house ad is last even in a hurried list whose other ads score less than it does.
 - The advertiser in `house` may be written with more than 64 bytes, since white space doesn't count. A request that has another fault is refused for that, before its `house` is looked for in the catalog.
 - A datagram gets no reply if it doesn't begin as a JSON object does, or if it begins as a reply does.
+- `--trust ::/0` takes in no IPv4 sender, even in its `::ffff:` form. That needs an IPv4 network, or one that's written in that form.
 - Requests and their senders aren't logged or saved.
 - SIGTERM stops the server at once, and requests that are still waiting get no reply.

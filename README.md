@@ -46,7 +46,9 @@ Only one ad matches, so the house ad follows it.
 |-|-|-|
 | `--allowance STEPS` | 500000 | The most work that a request gets |
 | `--max-wait TIME` | 50ms | A request that has waited longer for its turn is dropped, unless no other is waiting on its thread |
-| `--trust NETWORK` | none | A network to answer besides this machine, such as `10.1.0.0/16`. It can be repeated. Replies are larger than requests and senders can be forged, so name only your own |
+| `--trust NETWORK` | none | A network to answer besides loopback, such as `10.1.0.0/16`. It can be repeated. Replies are larger than requests and senders can be forged, so name only your own |
+
+A sender is answered only if it's `::1`, in 127.0.0.0/8, or in a network named by `--trust`. So a caller that uses this machine's network address still needs `--trust`. An IPv4 address and its `::ffff:` form are one sender, and no other IPv6 address stands for an IPv4 one.
 
 ## The catalog
 Each line is one advertiser. It's read once, at the start, so ads and exclusions change by a restart.
@@ -160,6 +162,8 @@ The proofs are of the code that the server runs. src/rules.stet states the rules
 
 It's also proved that a well-formed request is refused just when its house ad isn't in the catalog. The refusal has the request's id, and says whether the advertiser or the ad is unknown.
 
+It's proved that no reply, not even a refusal, goes to a sender that's neither on loopback nor in a network named by `--trust`. That goes by the address in the datagram, which can be forged. That the others are answered is only tested.
+
 The compiler checks that a reply is worked out from the request, the loaded catalog and the allowance alone.
 
 ### Proved of the work that a search really does
@@ -185,4 +189,4 @@ Besides the three gaps above, these are only tested. The tests mostly compare th
 - That a restart changes neither the steps nor a hurried list, though each start lays the catalog out differently.
 - That searches skip hopeless ads, and that finding a house ad is quick.
 - That an advertiser can't slow the start by choosing keywords or ids whose hashes collide.
-- Whom the server answers, what it drops under overload, how late its replies are under a flood from 200 callers, and how it starts and stops.
+- That the server answers the senders it trusts, what it drops under overload, how late its replies are under a flood from 200 callers, and how it starts and stops.

@@ -23,7 +23,9 @@ data Options is cli.Cli {
   catalog: cli.File,          // the ads, with one line of JSON for each advertiser
   allowance: Size = 500_000,  // the most steps of work that a request gets
   max_wait: Duration = 50ms,  // a request that has waited longer for its turn is dropped
-  trust: List<addr.Net>,      // a network to answer besides this machine, such as 10.1.0.0/16
+  // a network to answer, such as 10.1.0.0/16, besides loopback (::1 and 127.0.0.0/8). A caller that
+  // uses this machine's network address still needs --trust
+  trust: List<addr.Net>,
 }
 
 data Server { index: Index, allowance: Size, max_wait: Duration, trusted: List<addr.Net> }
@@ -52,7 +54,13 @@ spec fn Server.may_answer_all(self, backlog: Backlog<Datagram>) -> Bool {
 fn is_trusted(sender: addr.Addr, trusted: [addr.Net]) -> Bool {
   claim result == (is_on_loopback(sender) or any network in trusted { network.contains(sender) })
 
-  sender.unmapped().scope() is :loopback or trusted.any(network => network.contains(sender))
+  // `scope` won't do here, since it takes 2002:7f00:1::1 for the 127.0.0.1 inside it.
+  is_local = match sender.unmapped() {
+    :v4(number) => number >> 24 == 127
+    :v6(high, low) => high == 0 and low == 1
+  }
+
+  is_local or trusted.any(network => network.contains(sender))
 }
 
 fn Server.admit(self, edit backlog: Backlog<Datagram>, take datagram: Datagram) {

@@ -483,6 +483,8 @@ test trusts {
   "::ffff:10.1.2.3", "10.1.0.0/16" => true
   "10.2.2.3", "10.1.0.0/16"        => false
   "127.0.0.1", "10.1.0.0/16"       => true
+  "::ffff:10.1.2.3", "::/0"        => false
+  "10.1.2.3", "::ffff:a01:0/112"   => true
 }
 
 test "another machine is answered only if its network is trusted" {
@@ -530,6 +532,15 @@ test is_answered {
   "::ffff:10.1.2.3", "10.1.0.0/16" => true
   "2002:a01:203::1", "10.1.0.0/16" => false
   "2002:7f00:1::1", "2002::/16"    => true
+}
+
+test "a caller that uses this machine's network address needs --trust, as --help says" {
+  expect not is_answered("10.0.0.1", "") and is_answered("10.0.0.1", "10.0.0.1")
+  scenarios.run(main, autostart: false, () => {
+    expect scenarios.main_host().address() == "10.0.0.1"
+    help = run_command("--help").stdout
+    expect help.contains("::1 and 127.0.0.0/8") and help.contains("this machine's network address")
+  })
 }
 
 fn expect_refused(catalog: Str, line: Int) {
