@@ -399,6 +399,16 @@ test "a keycap's digit is still a word, and a raised digit still parts words" {
   })
 }
 
+test "a lowered digit is the ordinary digit" {
+  with_server(catalog: sign_ads, () => {
+    expect scores_beside("CO₂ rises").is_empty() and scores_beside("CO2 rises").is_empty()
+    expect scores_beside("Smith & Co") == [("air", 80), ("rail", 50)]
+    expect scores_beside("h2o") == [("air", 80), ("rail", 50), ("inn", 2)]
+    expect ask(travel_page("h2o")).contains(`"ad":"c","score":2,"terms":{"h2o":2}}`)
+    expect_air_is_never_the_house_ad("CO₂ rises")
+  })
+}
+
 test "a search that runs out of steps returns the best so far" {
   with_server(() => {
     expect ask(`{"terms":{"marathon":10},"allowance":5}`)
