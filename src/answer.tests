@@ -212,13 +212,17 @@ const signs: List<Str> = [
   "\u{ffda}",
 ]
 
-// Writes what `some_phrase` made in another way. The word c is always 3, and as a keycap it needs
-// nothing to part it from its neighbors.
+// Writes what `some_phrase` made in another way. Each b becomes a 2, which may be lowered. Each c
+// becomes a 3, which as a keycap needs nothing to part it from its neighbors.
 fn with_signs(edit rng: random.Rng, plain: Str) -> Text {
   keycap = ["3\u{20e3}", "3\u{fe0f}\u{20e3}", " 3 "][rng.below(3)]
   var text = ""
   for c in " {plain} ".replace(" c ", keycap).replace("c", "3").chars {
-    if c == ' ' { text.add(signs[rng.below(signs.size)]) } else { text.push_char(c) }
+    match c {
+      ' ' => text.add(signs[rng.below(signs.size)])
+      'b' => text.add(["2", "₂"][rng.below(2)])
+      else => text.push_char(c)
+    }
   }
 
   text

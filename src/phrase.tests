@@ -101,6 +101,21 @@ test "a keycap's digit is a word by itself, and any other digit is part of its w
   expect spaced("top10{cap}{cap} 20 {cap}") == "top1 0 20"
 }
 
+test "a lowered digit is the ordinary one, wherever it stands" (before: Text, after: Text) {
+  for value, lowered in "₀₁₂₃₄₅₆₇₈₉".char_list() {
+    for ending in ["", "\u{301}", "\u{20e3}", "\u{fe0f}\u{20e3}"] {
+      expect words_of("{before}{lowered}{ending}{after}")
+        == words_of("{before}{value}{ending}{after}")
+    }
+  }
+}
+
+test "a raised digit parts words, as does any other number that isn't a digit or a letter" {
+  for c in having("No") {
+    if c is not '₀'..='₉' { expect_apart("{c}") }
+  }
+}
+
 test "any other Korean letter is part of its word, whole or in parts" {
   for c in having("Hangul").intersection(having("L")) {
     if korean_signs.has(c) or unicode.is_default_ignorable(c) { continue }
@@ -161,6 +176,9 @@ test is_one_name {
   "École", "E\u{301}cole" => true
   "École", "Ecole"        => false
   "A&B", "AB"             => false
+  "H₂O", "H2O"            => false
+  "가ㆍ나", "가 나"       => false
+  "ℹ Hub", "Hub"          => false
   "A&B", "A＆B"           => false
   "Acme™", "Acme TM"      => false
   "AB", "A\u{200b}B"      => false
