@@ -22,7 +22,7 @@ These were decided without the owner.
 
 ## Other rules
 - A word is a run of letters and digits, so "C++" is the word "c". A mark is part of a word if it's on a letter or a digit. Invisible characters aren't, except that a zero-width space ends a word. In Chinese, Japanese, Thai, Lao, Khmer and Burmese, each character is a word, so a phrase can have only 32 of them.
-- A keycap's digit may be of any script, and any invisible character but a zero-width space may stand between it and U+20E3. With U+FE0F alone, a digit is an ordinary one.
+- A keycap's digit may be lowered or of any script, and any invisible character but a zero-width space may stand between it and U+20E3. With U+FE0F alone, a digit is an ordinary one.
 - Turkish i and ı are one letter, so "YANGIN" matches "yangın", and "kır" matches "kir". Names share it, so "Kır" and "Kir" can't both be listed.
 - The Greek iota that's written under a letter is the letter ι, and not an accent. So "τραγῳδία" bars "ΤΡΑΓΩΙΔΙΑ", and not "ΤΡΑΓΩΔΙΑ".
 - If an ad or a request spells one phrase in two ways, only the heavier counts. The very same spelling twice is refused.

@@ -82,9 +82,10 @@ The reply is one datagram, so read it with a buffer of 64 KB. Its `status` is `c
 - **Steps.** It takes a step to read an entry of the index, to look for one of an ad's keywords on the page, or to check an advertiser against one excludable phrase that the page has. Reading the request and writing the reply aren't counted. Finding phrases in passages is part of reading it, and is done in full at any allowance. The count is that of a search that reads one entry at a time, though the server reads them in bulk.
 
 ## Signs
-Punctuation, symbols and spaces part words. So do these, in keywords, exclusions, terms and passages alike:
-- **The Korean dot, bar and dash,** which are ㆍ (U+318D or U+119E), ㅣ (U+3163 or U+FFDC) and ㅡ (U+3161 or U+FFDA). So "사고" bars "사건ㆍ사고". An ordinary syllable is the same whether it comes whole or in parts.
-- **Every emoji,** even ℹ (U+2139), which looks like a letter. A keycap's digit, which is one followed by U+20E3 with or without U+FE0F between, is a word by itself. So "Top3️⃣" is "top 3", and "911" bars "9️⃣1️⃣1️⃣".
+Punctuation, symbols and spaces part words. These rules hold too, in keywords, exclusions, terms and passages alike:
+- **The Korean dot, bar and dash part words.** They're ㆍ (U+318D or U+119E), ㅣ (U+3163 or U+FFDC) and ㅡ (U+3161 or U+FFDA). So "사고" bars "사건ㆍ사고". An ordinary syllable is the same whether it comes whole or in parts.
+- **No emoji joins the word beside it.** ℹ (U+2139) parts words, with or without U+FE0F. A keycap's digit, which is one followed by U+20E3 with or without U+FE0F between, is a word by itself. So "Top3️⃣" is "top 3", and "911" bars "9️⃣1️⃣1️⃣".
+- **A lowered digit is the ordinary digit,** from U+2080 to U+2089, so "CO₂" is "co2". A raised digit parts words, since it's often a footnote.
 
 ## What an exclusion catches
 A phrase's bare spelling is its words with their accents dropped, and nothing between them. An exclusion bars a page if its bare spelling is that of 1 to 32 whole words in a row, inside one term or passage. So "πόλεμος" bars "ΠΟΛΕΜΟΣ", "covid-19" bars "COVID19", "plane crash" bars "#PlaneCrash", and "wildfire" bars "wild fire risk". Part of a word is never enough, so "plane crash" doesn't bar "airplane crash", and a term or a passage is never joined to another.
