@@ -17,7 +17,10 @@ test reason_for {
   `{"terms":{},"count":0}`      => `"count": must be 1 to 10`
   `{"terms":{},"count":11}`     => `"count": must be 1 to 10`
   `{"terms":{},"reader":"ann"}` => `"reader": line 1: the name at column 13 isn't allowed here`
-  `{"terms":{},"mouse":1}`      => `"mouse": line 1: the name at column 13 isn't allowed here`
+  `{"terms":{},"zebra":0}`      => `"zebra": line 1: the name at column 13 isn't allowed here`
+  `{"terms":{},"hous":{}}`      => `"hous": line 1: hous isn't allowed here. Did you mean house?`
+  `{"terms":{},"mouse":1}`      => `"mouse": line 1: mouse isn't allowed here. Did you mean house?`
+  `{"terms":{},"messages":0}`   => `"messages": line 1: messages isn't allowed here. Did you mean passages?`
   `{"terms":{},"allowance":-1}` => `"allowance": must be at least 0, and not too large`
   `{}`                          => `"terms": is needed`
   `{"count":3}`                 => `"terms": is needed`
