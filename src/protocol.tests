@@ -28,6 +28,30 @@ test reason_for {
   `{"terms":`                   => `must be JSON, but ends too soon`
 }
 
+const good_fields: List<(Str, Str)> = [
+  ("id", `"a"`),
+  ("terms", `{}`),
+  ("passages", `[]`),
+  ("count", "1"),
+  ("allowance", "1"),
+  ("house", `{"advertiser":"x","ad":"a"}`),
+]
+
+// Each bit of `others` puts one of the good fields in the request.
+test "a misspelled field is offered the right one, whichever others the request has" {
+  (meant, value) = each(good_fields)
+  name = each(meant.upper_ascii(), "{meant}{meant.last_bytes(1)}")
+  others = each(0..64)
+  var members = List<Text>()
+  for at, (field, its_value) in good_fields {
+    if (others >> at) & 1 == 1 { members.push("\"{field}\":{its_value}") }
+  }
+
+  members.insert(each(0, members.size), "\"{name}\":{value}")
+  expect reason_for("\{{members.join(",")}}")
+    == "\"{name}\": line 1: {name} isn't allowed here. Did you mean {meant}?"
+}
+
 test "a request may be as long as the limit, and no longer" {
   request = `{"id":"a","terms":{}}`
   expect read_request(request.pad_end(4096)) succeeds
