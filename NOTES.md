@@ -14,9 +14,9 @@ These were decided without the owner.
 5. A search never takes more steps than it was allowed, and never scores an ad that its remaining steps don't cover. It may go over an entry of the index more than once to find where it has to stop, and that's one step. It may try a stretch's exclusions more than once too, but starts no round of checks that its remaining steps don't cover.
 6. A reply depends on the request and the catalog alone, and on nothing about the reader. So `steps` and hurried lists never change between starts of one version, though they may between versions.
 7. Every reply fits in one datagram, and a passage's text is never cut short.
-8. Passages change nothing for a request that has none: it gets the same reply as before they came, about as fast, apart from the signs of rule 11.
+8. Passages change nothing for a request that has none: it gets the same reply as before they came, about as fast, apart from a refusal's wording and the signs of rule 11.
 9. A house ad never displaces an ad. The other ads, the status and the steps are just what they'd be without `house`.
-10. A request without `house` gets the same reply as before house ads came, about as fast, apart from the signs of rule 11.
+10. A request without `house` gets the same reply as before house ads came, about as fast, apart from a refusal's wording and the signs of rule 11.
 11. The signs that README.md lists under "Signs" are read alike in keywords, exclusions, terms and passages, and not in names or ids. Where neither the catalog nor the page has one, the list and its steps are what they were before those signs were known, about as fast.
 12. No sender is answered unless it's on loopback or in a network that I named.
 
@@ -35,6 +35,7 @@ These were decided without the owner.
 - An ad's terms are listed with the most points first, and in a tie, in the order of the ad's keywords. One whose weight came from a term is spelled as the request spelled it.
 - An empty list of passages counts as having `passages`, both for the request's size and for the reply's. A null in place of `terms` or `passages` is refused.
 - A request with neither `terms` nor `passages` is told that `terms` is needed. One that isn't JSON gets the higher limit on its size if it has `"passages"` anywhere, which only changes the reason for its refusal.
+- The refusal of an unknown field offers any field that's like it, as in "Did you mean house?", whichever others the request has.
 - The 4,096 bytes of an ad's `terms` take in its braces, quotes and escapes. If the first term doesn't fit, `terms` is empty, and `other` is the whole score.
 - In very odd text, a term and a different keyword from a passage can be shown by the same name. The later of the two counts as not fitting, so it and the rest go in `other`.
 - A house ad is last even in a hurried list whose other ads score less than it does.

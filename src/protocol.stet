@@ -63,7 +63,7 @@ pub fn read_request(datagram: [u8]) -> Request fails Refusal {
   }
 
   request = json.decode_strict<Request>(datagram) catch e {
-    fail refusal(datagram, reason_of(datagram, fields, e))
+    fail refusal(datagram, e.public_message())
   }
 
   if fields.has_passages and request.passages is none {
@@ -79,24 +79,6 @@ pub fn read_request(datagram: [u8]) -> Request fails Refusal {
   request
 }
 
-data WithoutHouse is Json {
-  id: RequestId?,
-  terms: Map<Text, PageWeight> = Map(),
-  passages: List<Passage>? = none,
-  count: Count = 3,
-  allowance: Size?,
-}
-
-// The decoder offers a field's name for any that's like it. A request without `house` has to get
-// the reply that it always has, so it's never offered that one.
-fn reason_of(datagram: [u8], fields: Fields, error: json.Error) -> Text {
-  if not fields.has_house {
-    _ = json.decode_strict<WithoutHouse>(datagram) catch e { return e.public_message() }
-  }
-
-  error.public_message()
-}
-
 data Fields { has_terms: Bool, has_passages: Bool, has_house: Bool }
 data RawFields is Json { terms: RawJson?, passages: RawJson?, house: RawJson? }
 
@@ -107,7 +89,7 @@ fn fields_of(datagram: [u8]) -> Fields {
     return Fields {
       has_terms: true,
       has_passages: datagram.contains(`"passages"`),
-      has_house: datagram.contains(`"house"`),
+      has_house: false,
     }
   }
 
