@@ -1,10 +1,8 @@
 # Notes
 
 ## Open questions
-These were decided without the owner.
+This was decided without the owner.
 - **Is a Korean syllable that's typed as separate letters, such as "ㅅㅣ" for "시", one that comes in parts?** No. Its ㅣ is the very character of the headline bar, so it always parts words, or "ㅋㅋㅣ사고" would hide "사고". So "시위" doesn't bar "ㅅㅣㅇㅟ". A syllable's parts are the ones that Unicode splits it into, such as U+1109 U+1175. The dot parts words even in an old syllable that has it as a vowel.
-- **Does a house ad fill the slot on a page that its advertiser excluded?** No. The ticket puts it at the end of any short list, but doesn't lift rule 2. So the list stays short, and the request isn't refused.
-- **Does it fill the slot if its advertiser is already in the list?** No, because of rule 3. The ad that the search found stays as it is, with no `house` field, even if it's the house ad itself.
 
 ## Rules that must always hold
 1. Apart from a house ad, a reply marked complete is the list that scoring every ad would give, with ties broken the same way. With passages, it has the ads and scores that I'd get by finding every keyword in them myself.
@@ -38,6 +36,7 @@ These were decided without the owner.
 - The refusal of an unknown field offers any field that's like it, as in "Did you mean house?", whichever others the request has.
 - The 4,096 bytes of an ad's `terms` take in its braces, quotes and escapes. If the first term doesn't fit, `terms` is empty, and `other` is the whole score.
 - In very odd text, a term and a different keyword from a passage can be shown by the same name. The later of the two counts as not fitting, so it and the rest go in `other`.
+- If the search finds the house ad itself, it's listed as any other ad is, with no `house` field.
 - A house ad is last even in a hurried list whose other ads score less than it does.
 - The advertiser in `house` may be written with more than 64 bytes, since white space doesn't count. A request that has another fault is refused for that, before its `house` is looked for in the catalog.
 - A datagram gets no reply if it doesn't begin as a JSON object does, or if it begins as a reply does.

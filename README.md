@@ -73,6 +73,8 @@ A request is one datagram of JSON, with `terms`, `passages` or both. It can have
 
 The reply is one datagram, so read it with a buffer of 64 KB. Its `status` is `complete`, `best_so_far`, or `refused` with a `reason`. Keep a deadline of your own, since the allowance limits steps and not time, and a reply can be lost, or late under a flood.
 
+Much of a batch that's sent at once from one socket can be dropped under `--max-wait`, with no notice, even by an idle server. Its requests are answered one at a time, and they all start waiting together. So send the next when a reply comes, use several sockets, or raise `--max-wait`.
+
 - **Scores.** Each of an ad's keywords adds its weight on the page times the ad's, and the ad's `terms` shows those points. A term gives its weight to the keyword that it equals whole. Case and punctuation don't matter. An ad with no points isn't listed, except as a house ad. There are no bids or budgets.
 - **Passages.** A keyword has a place wherever its words stand whole and in a row, inside one passage, and places may overlap. It weighs the sum of the passage's weight at its three heaviest places on the page, up to 1000. If a term spells it too, only the heavier weight counts, and in a tie it's the term's. A keyword whose weight came from passages is shown in lower case, with one space between words.
 - **Long lists of terms.** In a reply to a request with `passages`, an ad's `terms` object has at most 4096 bytes. Terms go in with the most points first, and stop at the first that doesn't fit. The ad's `other` then has the points of the rest, and is absent otherwise.
@@ -92,9 +94,11 @@ A phrase's bare spelling is its words with their accents dropped, and nothing be
 
 The accents are U+0300 to U+036F and Arabic's marks U+064B to U+065F, whether they come apart or as part of a letter, and Arabic's stretch U+0640. Other marks count, so "ガス" doesn't bar "カス". Keywords are stricter, and "cafe" earns nothing from "café".
 
-Advertisers should know two limits:
-- **Some harmless pages are barred.** "u.s." bars "contact us".
+Advertisers should know these limits:
+- **Some harmless pages are barred.** "u.s." bars "contact us". An apostrophe parts words too, so "sex" bars "the mayor's ex-wife".
 - **Some spellings are missed,** and have to be excluded by themselves. They're word endings, such as "plane crashes" for "plane crash", Korean compounds, such as "교통사고" for "사고", and look-alike characters, such as "ⓒⓡⓐⓢⓗ" for "crash".
+- **So are prefixes, and other scripts' digits.** "حرب" misses "الحرب", and "covid-19" misses "covid-١٩".
+- **A keyword can earn inside a longer word in scripts without spaces,** such as Chinese, Japanese and Thai, where each character is a word. "京都" (Kyoto) earns from "東京都" (Tokyo).
 
 ## Speed
 These are for four cores. `slow/load.py FOLDER tmp/main` makes up a catalog of a million ads with about twelve keywords each, and has eight callers send 10,000 pages of 25 to 100 terms. Given two programs, it also checks that their replies are the same.
@@ -148,7 +152,7 @@ Each thread holds up to 4096 waiting requests, of any size, and there are sixtee
 ## What's proved, and what's tested
 The proofs are of the code that the server runs. src/rules.stet states the rules for a list, with no index or search in them. Three gaps apply to all that's proved:
 - **Reading and writing are only tested.** The proofs start from the catalog as it was loaded and the request as it was read, and end before the reply is written as JSON.
-- **What counts as a word is only tested.** So is dropping accents, and taking the case and white space out of a name. The proofs use the server's own code for these, so a phrase that it splits wrongly can get past an exclusion. REVIEWS.md has such a case.
+- **What counts as a word is only tested.** So is dropping accents, and taking the case and white space out of a name. The proofs use the server's own code for these, so a phrase that it splits wrongly can get past an exclusion. The rules under "Signs" are among these. Their tests try every punctuation mark, symbol and emoji that Unicode lists.
 - **It isn't proved that a reply comes,** or that one is ever marked complete. A search that gave up at once, and reported its whole allowance as spent, would be caught only by the tests.
 
 ### Proved of every list

@@ -406,6 +406,10 @@ test "the longest keyword counts once, wherever it stands in a long passage" {
   expect shown_on(text, [longest]).terms == Map.of_pairs([(longest, 1)])
 }
 
+test "a keyword earns inside a longer word in a script without spaces" {
+  expect shown_on("東京都", ["京都"]).score == 1
+}
+
 test "an ad's terms never have one name twice, and still add up" {
   (one_dot, two_dots) = ("i\u{307}", "i\u{307}\u{307}")
   ad = shown_on(two_dots, ["i", two_dots], Map.of_pairs([(one_dot, 5)]))
@@ -445,6 +449,9 @@ test is_left_off {
   "plane crash", ["plane", "crash"]                => false
   "plane crash", ["crash plane", "plane to crash"] => false
   "war", ["software", "warm", ""]                  => false
+  "sex", ["the mayor's ex-wife"]                   => true
+  "حرب", ["الحرب"]                                 => false
+  "covid-19", ["covid-١٩"]                         => false
 }
 
 test "the longest excluded phrase is found anywhere in a longer term" {
