@@ -148,7 +148,7 @@ fn thread_count(core_count: Int) -> Int {
 // The exit code is 2 for a bad option, and 1 for any other failure.
 fn main() {
   claim never uses Udp.reply except [Server.handle]
-  claim before Server.serve(running, _) {
+  claim before Server.handle(running, _, _) {
     any cli.read<Options>(_, _, _, _, _) returned options { running.trusted == options.trust }
   }
 
