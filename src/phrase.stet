@@ -55,7 +55,7 @@ fn fold(text: Str) -> Text {
 // A keycap comes after its digit, which is then a word by itself.
 fn part_last_digit(edit text: Text) {
   last = text.pop() else return
-  if is_digit(last) { text.push(' ') }
+  if unicode.is_digit(last) or is_lowered_digit(last) { text.push(' ') }
   text.push_char(last)
 }
 
@@ -76,12 +76,12 @@ pub fn name_key(name: Str) -> Text {
 fn with_one_i(folded: Str) -> Text { folded.replace("ı", "i").replace("i\u{307}", "i") }
 
 fn is_word_part(c: Char) -> Bool {
-  if is_sign(c) { return false }
-  unicode.is_letter(c) or is_digit(c) or unicode.category(c) is :letter_number or is_mark(c)
+  if unicode.is_letter(c) { return not is_sign(c) }
+  unicode.category(c) is :decimal_number | :letter_number or is_mark(c) or is_lowered_digit(c)
 }
 
 // Normalizing makes a lowered digit the ordinary one. A raised one is often a footnote.
-fn is_digit(c: Char) -> Bool { unicode.is_digit(c) or c is '\u{2080}'..='\u{2089}' }
+fn is_lowered_digit(c: Char) -> Bool { c is '\u{2080}'..='\u{2089}' }
 
 // Unicode calls these letters, but they're written between words: the emoji ℹ, and two forms each
 // of the Korean dot, bar and dash. Normalizing would turn most of them into ordinary vowels.
