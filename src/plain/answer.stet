@@ -60,6 +60,8 @@ fn answer(index: Index, max_allowance: Size, request: Request, house_ad: Size?) 
   allowance = min(request.allowance else max_allowance, max_allowance)
   outcome = search.best_ads(index, page, request.count, allowance)
   var ads = outcome.hits.map(hit => listed(index.catalog, request, page, hit))
+  prove every ad in ads { respects_exclusions(index.catalog, request, ad) }
+
   if house_ad is some(at) and ads.size < request.count {
     ad = index.catalog.ads[at]
     owner = index.catalog.advertisers[ad.advertiser]
