@@ -1,9 +1,10 @@
 // These tests run the real main on a simulated network and clock.
 import json
 import tasks
-import server/scenarios { checkpoint, run_command, send_sigterm, udp_connect_to, write_bytes }
+import server/scenarios { checkpoint, run_command, send_sigterm }
 import ./entry { AdEntry, AdvertiserEntry, Weight }
-import ./protocol { House, Passage, Reply }
+import ./protocol { House }
+import ./scenes/client { Request, ads_in, ask, scores_in, send }
 
 with scenarios
 
@@ -14,22 +15,16 @@ fn with_server(options: [Str] = [], catalog: [u8] = example, scenario: fn()) {
   scenarios.run(main, settings: arguments + options, files: [("ads.jsonl", catalog)], scenario)
 }
 
-// Sends one datagram, and returns the reply, which is empty if there's none.
-fn ask(request: Str, client: Str = "client") -> Text {
-  udp_connect_to(client, 8090)
-  write_bytes(client, request, 1s).bytes().utf8_lossy()
-}
-
 test "a request is answered under its id" {
   with_server(() => {
-    expect ask(`{"id":"a","terms":{"tea":1}}`)
+    expect send(`{"id":"a","terms":{"tea":1}}`)
       == `{"status":"complete","id":"a","ads":[],"steps":0}`
   })
 }
 
 test "a page gets each advertiser's best ad, with the terms behind its score" {
   with_server(() => {
-    expect ask(`{"terms":{"Marathon":10,"running shoes":5,"Boston":2},"count":2}`)
+    expect send(`{"terms":{"Marathon":10,"running shoes":5,"Boston":2},"count":2}`)
       == `{"status":"complete","ads":[`
         + `{"advertiser":"stride","ad":"racer","score":1050,`
         + `"terms":{"Marathon":600,"running shoes":450}},`
@@ -39,8 +34,8 @@ test "a page gets each advertiser's best ad, with the terms behind its score" {
 
 test "an advertiser is left off a page that has a phrase it excluded" {
   with_server(() => {
-    expect ask(`{"terms":{"flights":9,"plane":1}}`).contains("skyway")
-    expect ask(`{"terms":{"flights":9,"Fatal plane-crash":0}}`)
+    expect ask(Request { terms: [("flights", 9), ("plane", 1)] }).contains("skyway")
+    expect ask(Request { terms: [("flights", 9), ("Fatal plane-crash", 0)] })
       == `{"status":"complete","ads":[],"steps":4}`
   })
 }
@@ -60,24 +55,16 @@ const against_skyway: List<Str> = [
   "حـرب",
 ]
 
-fn travel_and(term: Str) -> Text { `{"travel":2,` + json.quote(term) + ":0}" }
-
-// The advertisers and scores in a complete reply.
-fn scores_in(reply: Str) -> List<(Text, Int)> {
-  :complete(listing) = json.decode<Reply>(reply) else panic("the reply isn't complete")
-  listing.ads.map(ad => (ad.advertiser, ad.score))
-}
-
-fn scores_for(terms: Str) -> List<(Text, Int)> { scores_in(ask("\{\"terms\":{terms}}")) }
-
 test "an exclusion is found with or without its accents, and the breaks between its words" {
   with_server(catalog: travel_ads, () => {
     for term in against_skyway {
-      expect scores_for(travel_and(term)) == [("roam", 100), ("inn", 40)]
+      expect scores_in(ask(Request { terms: [("travel", 2), (term, 0)] }))
+        == [("roam", 100), ("inn", 40)]
     }
 
     for term in ["Décès à Paris", "wild fire risk", "ガス爆発"] {
-      expect scores_for(travel_and(term)) == [("skyway", 180), ("inn", 40)]
+      expect scores_in(ask(Request { terms: [("travel", 2), (term, 0)] }))
+        == [("skyway", 180), ("inn", 40)]
     }
   })
 }
@@ -86,7 +73,7 @@ test "so it is in a hurried reply" {
   with_server(catalog: travel_ads, () => {
     for term in against_skyway {
       for allowance in 0..=50 {
-        reply = ask("\{\"terms\":{travel_and(term)},\"allowance\":{allowance}}")
+        reply = ask(Request { terms: [("travel", 2), (term, 0)], allowance })
         expect reply.contains(`"ads":[`) and not reply.contains("skyway")
       }
     }
@@ -94,17 +81,25 @@ test "so it is in a hurried reply" {
 }
 
 test "an exclusion isn't found in part of a word, across two terms, or without its other marks" {
-  terms = ["airplane crash", "plane crashes", "covid 190", "wild fires", "カス"]
+  harmless: List<List<Text>> = [
+    ["airplane crash"],
+    ["plane crashes"],
+    ["covid 190"],
+    ["wild fires"],
+    ["カス"],
+    ["wild", "fire"],
+  ]
   with_server(catalog: travel_ads, () => {
-    for page in terms.map(term => travel_and(term)) + [`{"travel":2,"wild":0,"fire":0}`] {
-      expect scores_for(page) == [("skyway", 180), ("roam", 100), ("inn", 40)]
+    for others in harmless {
+      terms: List<(Text, Int)> = [("travel", 2)] + others.map(term => (term, 0))
+      expect scores_in(ask(Request { terms })) == [("skyway", 180), ("roam", 100), ("inn", 40)]
     }
   })
 }
 
 test "a keyword still needs its accents, and the breaks between its words" {
   with_server(catalog: travel_ads, () => {
-    expect ask(`{"terms":{"cafe":2,"bedandbreakfast":5}}`).starts_with(
+    expect ask(Request { terms: [("cafe", 2), ("bedandbreakfast", 5)] }).starts_with(
       `{"status":"complete","ads":[{"advertiser":"inn","ad":"c","score":60,"terms":{"cafe":60}}],`
     )
   })
@@ -128,31 +123,20 @@ fn skyway_with(term: Str, points: Int) -> Text {
   `{"advertiser":"skyway","ad":"c",` + "\"score\":{points},\"terms\":\{\"{term}\":{points}}}"
 }
 
-// `more` has any other fields, with a comma before each.
-fn request_with(passages: [(Text, Int)], more: Str = "") -> Text {
-  sent = passages.map(((text, weight)) => Passage { text, weight })
-  "\{\"passages\":{json.encode(sent)}{more}}"
-}
-
-// The JSON of each ad in the complete reply.
-fn ads_for(passages: [(Text, Int)], more: Str = "") -> List<Text> {
-  reply = json.parse(ask(request_with(passages, more)))
-  expect reply.at("status").text() == "complete"
-  reply.at("ads").items().map(ad => ad.json())
-}
-
 test "keywords are found in a page's own text" {
   with_server(catalog: article_ads, () => {
-    expect ads_for(article) == [stride_on_article, skyway_with("boston", 480)]
+    expect ads_in(ask(Request { passages: article }))
+      == [stride_on_article, skyway_with("boston", 480)]
   })
 }
 
 test "a keyword weighs what its three heaviest places do, up to 1000, and they may overlap" {
   with_server(catalog: article_ads, () => {
-    expect ads_for([("boston boston boston boston", 2), ("Boston", 5)])
+    expect ads_in(ask(Request { passages: [("boston boston boston boston", 2), ("Boston", 5)] }))
       == [skyway_with("boston", 360)]
-    expect ads_for([("Boston, Boston", 600)]) == [skyway_with("boston", 40_000)]
-    expect ads_for([("Bora Bora Bora", 3)])
+    expect ads_in(ask(Request { passages: [("Boston, Boston", 600)] }))
+      == [skyway_with("boston", 40_000)]
+    expect ads_in(ask(Request { passages: [("Bora Bora Bora", 3)] }))
       == [`{"advertiser":"inn","ad":"d","score":42,"terms":{"bora bora":42}}`]
   })
 }
@@ -160,17 +144,18 @@ test "a keyword weighs what its three heaviest places do, up to 1000, and they m
 test "of a term and the passages, only the heavier counts, and in a tie it's the term" {
   with_server(catalog: article_ads, () => {
     for (weight, term, points) in [(11, "boston", 480), (12, "BOSTON", 480), (13, "BOSTON", 520)] {
-      expect ads_for(article, ",\"terms\":\{\"BOSTON\":{weight}}")
+      expect ads_in(ask(Request { passages: article, terms: [("BOSTON", weight)] }))
         == [stride_on_article, skyway_with(term, points)]
     }
 
-    expect ads_for([], `,"terms":{"best running shoes":10}`).is_empty()
+    expect ads_in(ask(Request { passages: [], terms: [("best running shoes", 10)] })).is_empty()
   })
 }
 
 test "a keyword needs its whole words and their accents, in one passage" {
   with_server(catalog: article_ads, () => {
-    expect ads_for([("running", 3), ("shoes, cafe, Bostonian", 3), ("東京タワー", 3)]) == [
+    page = Request { passages: [("running", 3), ("shoes, cafe, Bostonian", 3), ("東京タワー", 3)] }
+    expect ads_in(ask(page)) == [
       `{"advertiser":"stride","ad":"a","score":30,"terms":{"shoes":30}}`,
       skyway_with("東 京", 15),
     ]
@@ -180,9 +165,9 @@ test "a keyword needs its whole words and their accents, in one passage" {
 test "an exclusion is found at the end of a long passage of no weight, at any allowance" {
   passages = article + [("word ".repeat(11_000) + "#PlaneCrash", 0)]
   with_server(catalog: article_ads, () => {
-    expect ads_for(passages) == [stride_on_article]
+    expect ads_in(ask(Request { passages })) == [stride_on_article]
     for allowance in 0..=50 {
-      reply = ask(request_with(passages, ",\"allowance\":{allowance}"))
+      reply = ask(Request { passages, allowance })
       expect reply.contains(`"ads":[`) and not reply.contains("skyway")
     }
   })
@@ -190,10 +175,14 @@ test "an exclusion is found at the end of a long passage of no weight, at any al
 
 test "passages aren't joined, and a term or a passage bars an ad that the other earned" {
   with_server(catalog: article_ads, () => {
-    expect ads_for([("Boston by plane", 1), ("crash course", 1)]) == [skyway_with("boston", 40)]
-    expect ads_for([("crash in Boston", 1)], `,"terms":{"plane":0}`) == [skyway_with("boston", 40)]
-    expect ads_for([("Boston", 1)], `,"terms":{"plane crash":0}`).is_empty()
-    expect ads_for([("plane crash", 0)], `,"terms":{"boston":1}`).is_empty()
+    expect ads_in(ask(Request { passages: [("Boston by plane", 1), ("crash course", 1)] }))
+      == [skyway_with("boston", 40)]
+    expect ads_in(ask(Request { passages: [("crash in Boston", 1)], terms: [("plane", 0)] }))
+      == [skyway_with("boston", 40)]
+    expect ads_in(ask(Request { passages: [("Boston", 1)], terms: [("plane crash", 0)] }))
+      .is_empty()
+    expect ads_in(ask(Request { passages: [("plane crash", 0)], terms: [("boston", 1)] }))
+      .is_empty()
   })
 }
 
@@ -203,25 +192,26 @@ test "the points of the terms that don't fit are in other" {
   for n, name in names { ad.keywords[name] = n + 1 }
   shown = List.filled_by(372, n => "\"k{999 - n}\":{1000 - n}").join(",")
   with_server(catalog: json.encode(AdvertiserEntry { advertiser: "x", ads: [ad] }), () => {
-    expect ads_for([(names.join(" "), 1)])
+    expect ads_in(ask(Request { passages: [(names.join(" "), 1)] }))
       == [`{"advertiser":"x","ad":"a","score":500500,"terms":{` + shown + `},"other":197506}`]
   })
 }
 
 test "a request with passages may be empty, or have up to 60,000 bytes" {
-  longest = "Boston".pad_start(60_000 - request_with([("", 1)]).size)
+  longest = "Boston".pad_start(60_000 - Request { passages: [("", 1)] }.datagram().size)
   with_server(catalog: article_ads, () => {
-    expect ads_for([]).is_empty() and ads_for([("", 5)]).is_empty()
-    expect ads_for([(longest, 1)]) == [skyway_with("boston", 40)]
+    expect ads_in(ask(Request { passages: [] })).is_empty()
+      and ads_in(ask(Request { passages: [("", 5)] })).is_empty()
+    expect ads_in(ask(Request { passages: [(longest, 1)] })) == [skyway_with("boston", 40)]
     for request in [
-      request_with([(" {longest}", 1)]),
+      Request { passages: [(" {longest}", 1)] }.datagram(),
       `{"count":3}`,
       `{"terms":{}}`.pad_end(4097),
       `{"passages":[{"text":"a","weight":1001}]}`,
       `{"passages":[{"text":"a"}]}`,
       `{"passages":[{"text":"a","weight":1,"kind":"body"}]}`,
     ] {
-      expect ask(request).starts_with(`{"status":"refused"`)
+      expect send(request).starts_with(`{"status":"refused"`)
     }
   })
 }
@@ -232,10 +222,8 @@ const house_ads = """
   \{"advertiser":"Daily Post","ads":[\{"id":"subscribe","keywords":\{}},\{"id":"puzzles","keywords":\{"crossword":5}}]}
   """
 
-// `fields` has the request's other fields.
-fn ask_with_house(fields: Str, advertiser: Str = "Daily Post", ad: Str = "subscribe") -> Text {
-  ask("\{{fields},\"house\":{json.encode(House { advertiser, ad })}}")
-}
+const subscribe_ad = House { advertiser: "Daily Post", ad: "subscribe" }
+const puzzles_ad = House { advertiser: "Daily Post", ad: "puzzles" }
 
 const stride_on_shoes = `{"advertiser":"stride","ad":"a","score":20,"terms":{"shoes":20}}`
 const subscribe = `{"advertiser":"Daily Post","ad":"subscribe","score":0,"terms":{},"house":true}`
@@ -246,29 +234,29 @@ fn reply_of(status: Str, ads: [Text], steps: Int) -> Text {
 
 test "a house ad ends a short list, takes no steps, and is spelled as in the catalog" {
   with_server(catalog: house_ads, () => {
-    expect ask(`{"terms":{"shoes":2}}`) == reply_of("complete", [stride_on_shoes], 2)
-    for name in ["Daily Post", "dailypost", "Daily".pad_end(200) + "POST"] {
-      expect ask_with_house(`"terms":{"shoes":2}`, name)
+    expect ask(Request { terms: [("shoes", 2)] }) == reply_of("complete", [stride_on_shoes], 2)
+    for advertiser in ["Daily Post", "dailypost", "Daily".pad_end(200) + "POST"] {
+      expect ask(Request { terms: [("shoes", 2)], house: House { advertiser, ad: "subscribe" } })
         == reply_of("complete", [stride_on_shoes, subscribe], 2)
     }
   })
 }
 
 test "a house ad never displaces an ad" {
-  page = `"terms":{"shoes":2,"boston":1}`
+  page = Request { terms: [("shoes", 2), ("boston", 1)], house: subscribe_ad }
   found: List<Text> = [skyway_with("boston", 40), stride_on_shoes]
   with_server(catalog: house_ads, () => {
-    expect ask_with_house(page + `,"count":2`) == reply_of("complete", found, 4)
-    expect ask_with_house(page + `,"count":3`) == reply_of("complete", found + [subscribe], 4)
+    expect ask(Request { ..page, count: 2 }) == reply_of("complete", found, 4)
+    expect ask(Request { ..page, count: 3 }) == reply_of("complete", found + [subscribe], 4)
   })
 }
 
 test "a house ad needs no points, and no allowance" {
   with_server(catalog: house_ads, () => {
     puzzles = `{"advertiser":"Daily Post","ad":"puzzles","score":0,"terms":{},"house":true}`
-    expect ask_with_house(`"passages":[{"text":"Rain all week","weight":1}]`, ad: "puzzles")
+    expect ask(Request { passages: [("Rain all week", 1)], house: puzzles_ad })
       == reply_of("complete", [puzzles], 0)
-    expect ask_with_house(`"terms":{"shoes":2},"allowance":0`)
+    expect ask(Request { terms: [("shoes", 2)], allowance: 0, house: subscribe_ad })
       == reply_of("best_so_far", [subscribe], 0)
   })
 }
@@ -277,7 +265,7 @@ test "a house ad that a hurried search missed has its real score" {
   puzzles =
     `{"advertiser":"Daily Post","ad":"puzzles","score":35,"terms":{"Crossword":35},"house":true}`
   with_server(catalog: house_ads, () => {
-    expect ask_with_house(`"terms":{"Crossword":7},"allowance":0`, ad: "puzzles")
+    expect ask(Request { terms: [("Crossword", 7)], allowance: 0, house: puzzles_ad })
       == reply_of("best_so_far", [puzzles], 0)
   })
 }
@@ -286,34 +274,38 @@ test "a house ad is left out if its advertiser is already listed" {
   puzzles = `{"advertiser":"Daily Post","ad":"puzzles","score":5,"terms":{"crossword":5}}`
   with_server(catalog: house_ads, () => {
     for ad in ["subscribe", "puzzles"] {
-      expect ask_with_house(`"terms":{"crossword":1}`, "DAILYPOST", ad)
-        == reply_of("complete", [puzzles], 2)
+      house = House { advertiser: "DAILYPOST", ad }
+      expect ask(Request { terms: [("crossword", 1)], house }) == reply_of("complete", [puzzles], 2)
     }
   })
 }
 
 test "a house ad is left off a page that its advertiser excluded, at any allowance" {
+  house = House { advertiser: "skyway", ad: "a" }
   with_server(catalog: travel_ads, () => {
-    expect ask_with_house(`"terms":{"plane":0}`, "skyway", "a").contains(`"house":true`)
-    for page in [`"terms":{"#PlaneCrash":0}`, `"passages":[{"text":"Ο ΠΟΛΕΜΟΣ","weight":0}]`] {
+    expect ask(Request { terms: [("plane", 0)], house }).contains(`"house":true`)
+    for page in [
+      Request { terms: [("#PlaneCrash", 0)] },
+      Request { passages: [("Ο ΠΟΛΕΜΟΣ", 0)] },
+    ] {
       for allowance in [0, 1, 1000] {
-        expect ask_with_house("{page},\"allowance\":{allowance}", "skyway", "a")
-          == reply_of("complete", [], 0)
+        expect ask(Request { ..page, allowance, house }) == reply_of("complete", [], 0)
       }
     }
   })
 }
 
 test "a house ad that isn't in the catalog is refused, even if the list would be full" {
-  page = `"terms":{"shoes":2,"boston":1},"count":2`
+  page = Request { terms: [("shoes", 2), ("boston", 1)], count: 2 }
+  misspelled = House { advertiser: "Daily-Post", ad: "subscribe" }
   with_server(catalog: house_ads, () => {
-    expect ask_with_house(page).starts_with(`{"status":"complete"`)
-    expect ask_with_house(page, "Daily-Post")
+    expect ask(Request { ..page, house: subscribe_ad }).starts_with(`{"status":"complete"`)
+    expect ask(Request { ..page, house: misspelled })
       == `{"status":"refused","reason":"\"house.advertiser\": is unknown"}`
-    expect ask_with_house(`"id":"p",` + page, "Daily-Post")
+    expect ask(Request { ..page, id: "p", house: misspelled })
       == `{"status":"refused","id":"p","reason":"\"house.advertiser\": is unknown"}`
     for ad in ["Subscribe", "a"] {
-      expect ask_with_house(`"id":"p",` + page, ad: ad)
+      expect ask(Request { ..page, id: "p", house: House { advertiser: "Daily Post", ad } })
         == `{"status":"refused","id":"p","reason":"\"house.ad\": is unknown"}`
     }
   })
@@ -327,7 +319,7 @@ test "so is one that's malformed, or that comes with no page" {
       `{"id":"p","terms":{"shoes":2},"house":{"advertiser":"Daily Post"}}`,
       `{"id":"p","terms":{"shoes":2},"house":{"advertiser":"Daily Post","ad":"subscribe","x":1}}`,
     ] {
-      expect ask(request).starts_with(`{"status":"refused","id":"p",`)
+      expect send(request).starts_with(`{"status":"refused","id":"p",`)
     }
   })
 }
@@ -338,16 +330,13 @@ const sign_ads = """
   \{"advertiser":"inn","ads":[\{"id":"c","keywords":\{"서울":7,"boston":5,"top 3":3,"H₂O":2}}]}
   """
 
-fn travel_page(text: Str, more: Str = "") -> Text {
-  request_with([(text, 1)], `,"terms":{"travel":1}` + more)
-}
-
-fn scores_beside(text: Str) -> List<(Text, Int)> { scores_in(ask(travel_page(text))) }
+// Air and rail both earn from this page, unless its text bars them.
+fn travel_page(text: Str) -> Request { Request { terms: [("travel", 1)], passages: [(text, 1)] } }
 
 fn expect_air_is_never_the_house_ad(text: Str) {
-  house = `"house":{"advertiser":"air","ad":"a"}`
+  house = House { advertiser: "air", ad: "a" }
   for allowance in 0..=50 {
-    reply = ask(travel_page(text, ",{house},\"allowance\":{allowance}"))
+    reply = ask(Request { ..travel_page(text), allowance, house })
     expect reply.contains(`"ads":[`) and not reply.contains(`"air"`)
   }
 }
@@ -355,19 +344,19 @@ fn expect_air_is_never_the_house_ad(text: Str) {
 test "a Korean dot, bar or dash hides neither an exclusion nor a keyword" {
   with_server(catalog: sign_ads, () => {
     for text in ["서울 사건ㆍ사고", "서울 사건\u{119e}사고", "서울 속보ㅣ사고", "서울ㅡ사고"] {
-      expect scores_beside(text) == [("rail", 50), ("inn", 7)]
+      expect scores_in(ask(travel_page(text))) == [("rail", 50), ("inn", 7)]
       expect_air_is_never_the_house_ad(text)
     }
 
-    expect scores_beside("서울ㆍ부산") == [("air", 80), ("rail", 50), ("inn", 7)]
+    expect scores_in(ask(travel_page("서울ㆍ부산"))) == [("air", 80), ("rail", 50), ("inn", 7)]
   })
 }
 
 test "a Korean syllable is the same whole or in parts, and a compound is one word" {
   with_server(catalog: sign_ads, () => {
-    expect scores_beside("시위") == [("rail", 50)]
-    expect scores_beside("\u{1109}\u{1175}\u{110b}\u{1171}") == [("rail", 50)]
-    expect scores_beside("교통사고") == [("air", 80), ("rail", 50)]
+    expect scores_in(ask(travel_page("시위"))) == [("rail", 50)]
+    expect scores_in(ask(travel_page("\u{1109}\u{1175}\u{110b}\u{1171}"))) == [("rail", 50)]
+    expect scores_in(ask(travel_page("교통사고"))) == [("air", 80), ("rail", 50)]
   })
 }
 
@@ -381,7 +370,7 @@ test "an emoji hides neither an exclusion nor a keyword" {
       "Boston plane crash3\u{fe0f}\u{20e3} dead",
       "Boston plane crash3\u{20e3} dead",
     ] {
-      expect scores_beside(text) == [("rail", 50), ("inn", 5)]
+      expect scores_in(ask(travel_page(text))) == [("rail", 50), ("inn", 5)]
       expect_air_is_never_the_house_ad(text)
     }
   })
@@ -390,20 +379,21 @@ test "an emoji hides neither an exclusion nor a keyword" {
 test "a keycap's digit is still a word, and a raised digit still parts words" {
   with_server(catalog: sign_ads, () => {
     for text in ["Top3\u{fe0f}\u{20e3}", "Top 3\u{fe0f}\u{20e3}"] {
-      expect scores_beside(text) == [("air", 80), ("rail", 50), ("inn", 3)]
+      expect scores_in(ask(travel_page(text))) == [("air", 80), ("rail", 50), ("inn", 3)]
     }
 
     for text in ["9\u{fe0f}\u{20e3}1\u{fe0f}\u{20e3}1\u{fe0f}\u{20e3}", "plane crash¹"] {
-      expect scores_beside(text) == [("rail", 50)]
+      expect scores_in(ask(travel_page(text))) == [("rail", 50)]
     }
   })
 }
 
 test "a lowered digit is the ordinary digit" {
   with_server(catalog: sign_ads, () => {
-    expect scores_beside("CO₂ rises").is_empty() and scores_beside("CO2 rises").is_empty()
-    expect scores_beside("Smith & Co") == [("air", 80), ("rail", 50)]
-    expect scores_beside("h2o") == [("air", 80), ("rail", 50), ("inn", 2)]
+    expect scores_in(ask(travel_page("CO₂ rises"))).is_empty()
+      and scores_in(ask(travel_page("CO2 rises"))).is_empty()
+    expect scores_in(ask(travel_page("Smith & Co"))) == [("air", 80), ("rail", 50)]
+    expect scores_in(ask(travel_page("h2o"))) == [("air", 80), ("rail", 50), ("inn", 2)]
     expect ask(travel_page("h2o")).contains(`"ad":"c","score":2,"terms":{"h2o":2}}`)
     expect_air_is_never_the_house_ad("CO₂ rises")
   })
@@ -411,7 +401,7 @@ test "a lowered digit is the ordinary digit" {
 
 test "a search that runs out of steps returns the best so far" {
   with_server(() => {
-    expect ask(`{"terms":{"marathon":10},"allowance":5}`)
+    expect ask(Request { terms: [("marathon", 10)], allowance: 5 })
       == `{"status":"best_so_far","ads":[`
         + `{"advertiser":"stride","ad":"racer","score":600,"terms":{"marathon":600}}],"steps":4}`
   })
@@ -419,8 +409,9 @@ test "a search that runs out of steps returns the best so far" {
 
 test "a request can't raise the server's allowance" {
   with_server(["--allowance", "2"], () => {
-    request = each(`{"terms":{"marathon":10}}`, `{"terms":{"marathon":10},"allowance":99}`)
-    expect ask(request) == `{"status":"best_so_far","ads":[],"steps":1}`
+    page = Request { terms: [("marathon", 10)] }
+    expect ask(each(page, Request { ..page, allowance: 99 }))
+      == `{"status":"best_so_far","ads":[],"steps":1}`
   })
 }
 
@@ -441,9 +432,11 @@ fn megastore_and_five_others() -> Text {
 
 test "the default allowance gets past a store with 12,000 matching ads" {
   with_server(catalog: megastore_and_five_others(), () => {
-    expect scores_for(`{"shoes":10}`) == [("megastore", 9000), ("s4", 5040), ("s3", 5030)]
-    expect ask(`{"terms":{"shoes":10}}`).contains(`{"advertiser":"megastore","ad":"0",`)
-    expect scores_for(`{"shoes":10,"recall":0}`) == [("s4", 5040), ("s3", 5030), ("s2", 5020)]
+    expect scores_in(ask(Request { terms: [("shoes", 10)] }))
+      == [("megastore", 9000), ("s4", 5040), ("s3", 5030)]
+    expect ask(Request { terms: [("shoes", 10)] }).contains(`{"advertiser":"megastore","ad":"0",`)
+    expect scores_in(ask(Request { terms: [("shoes", 10), ("recall", 0)] }))
+      == [("s4", 5040), ("s3", 5030), ("s2", 5020)]
   })
 }
 
@@ -458,25 +451,25 @@ test "callers that ask at once each get the reply that they would get alone" {
     `{"id":"g","terms":{"strike":1},"house":{"advertiser":"skyway","ad":"boston"}}`,
   ]
   with_server(() => {
-    alone = requests.map(request => ask(request))
-    together = simulate(only: [], () => tasks.map_index(7, i => ask(requests[i], "client-{i}")))
+    alone = requests.map(request => send(request))
+    together = simulate(only: [], () => tasks.map_index(7, i => send(requests[i], "client-{i}")))
     expect together == alone
   })
 }
 
 test "a bad request is refused with the reason, and the server carries on" {
   with_server(() => {
-    expect ask(`{"id":"a"}`) == `{"status":"refused","id":"a","reason":"\"terms\": is needed"}`
-    expect ask(`{"terms":{}}`.pad_end(60_000))
+    expect send(`{"id":"a"}`) == `{"status":"refused","id":"a","reason":"\"terms\": is needed"}`
+    expect send(`{"terms":{}}`.pad_end(60_000))
       == `{"status":"refused","reason":"a request can have at most 4096 bytes"}`
-    expect ask(`{"terms":{}}`).starts_with(`{"status":"complete"`)
+    expect send(`{"terms":{}}`).starts_with(`{"status":"complete"`)
   })
 }
 
 test "a datagram that isn't a request gets no reply" {
   with_server(() => {
-    expect ask("GET / HTTP/1.1") == ""
-    expect ask(ask(`{}`)) == ""
+    expect send("GET / HTTP/1.1") == ""
+    expect send(send(`{}`)) == ""
   })
 }
 
@@ -582,7 +575,7 @@ test "nor with two names that differ only in case or white space" {
 
 test "it starts with names that differ in punctuation or accents" {
   with_server(catalog: catalog_of(["A&B", "AB", "École", "Ecole"]), () => {
-    expect scores_for(`{"tea":1}`).is_empty()
+    expect scores_in(ask(Request { terms: [("tea", 1)] })).is_empty()
   })
 }
 
@@ -590,7 +583,7 @@ test "a reply spells a name as the catalog does, and ids may differ only in case
   catalog = `{"advertiser":" Stride Co","ads":[`
     + `{"id":"a","keywords":{"tea":1}},{"id":"A","keywords":{"tea":2}}]}`
   with_server(catalog: catalog, () => {
-    expect ask(`{"terms":{"tea":1}}`).contains(`[{"advertiser":" Stride Co","ad":"A",`)
+    expect ask(Request { terms: [("tea", 1)] }).contains(`[{"advertiser":" Stride Co","ad":"A",`)
   })
 }
 
