@@ -32,6 +32,14 @@ test "a page gets each advertiser's best ad, with the terms behind its score" {
   })
 }
 
+// Whatever point the search is cut short at, the reply is a list without this advertiser.
+fn expect_kept_off(advertiser: Str, page: Request) {
+  for allowance in 0..=50 {
+    reply = ask(Request { ..page, allowance })
+    expect reply.contains(`"ads":[`) and not reply.contains(advertiser)
+  }
+}
+
 test "an advertiser is left off a page that has a phrase it excluded" {
   with_server(() => {
     expect ask(Request { terms: [("flights", 9), ("plane", 1)] }).contains("skyway")
@@ -72,10 +80,7 @@ test "an exclusion is found with or without its accents, and the breaks between 
 test "so it is in a hurried reply" {
   with_server(catalog: travel_ads, () => {
     for term in against_skyway {
-      for allowance in 0..=50 {
-        reply = ask(Request { terms: [("travel", 2), (term, 0)], allowance })
-        expect reply.contains(`"ads":[`) and not reply.contains("skyway")
-      }
+      expect_kept_off("skyway", Request { terms: [("travel", 2), (term, 0)] })
     }
   })
 }
@@ -166,10 +171,7 @@ test "an exclusion is found at the end of a long passage of no weight, at any al
   passages = article + [("word ".repeat(11_000) + "#PlaneCrash", 0)]
   with_server(catalog: article_ads, () => {
     expect ads_in(ask(Request { passages })) == [stride_on_article]
-    for allowance in 0..=50 {
-      reply = ask(Request { passages, allowance })
-      expect reply.contains(`"ads":[`) and not reply.contains("skyway")
-    }
+    expect_kept_off("skyway", Request { passages })
   })
 }
 
@@ -333,19 +335,13 @@ const sign_ads = """
 // Air and rail both earn from this page, unless its text bars them.
 fn travel_page(text: Str) -> Request { Request { terms: [("travel", 1)], passages: [(text, 1)] } }
 
-fn expect_air_is_never_the_house_ad(text: Str) {
-  house = House { advertiser: "air", ad: "a" }
-  for allowance in 0..=50 {
-    reply = ask(Request { ..travel_page(text), allowance, house })
-    expect reply.contains(`"ads":[`) and not reply.contains(`"air"`)
-  }
-}
+const air_ad = House { advertiser: "air", ad: "a" }
 
 test "a Korean dot, bar or dash hides neither an exclusion nor a keyword" {
   with_server(catalog: sign_ads, () => {
     for text in ["서울 사건ㆍ사고", "서울 사건\u{119e}사고", "서울 속보ㅣ사고", "서울ㅡ사고"] {
       expect scores_in(ask(travel_page(text))) == [("rail", 50), ("inn", 7)]
-      expect_air_is_never_the_house_ad(text)
+      expect_kept_off("air", Request { ..travel_page(text), house: air_ad })
     }
 
     expect scores_in(ask(travel_page("서울ㆍ부산"))) == [("air", 80), ("rail", 50), ("inn", 7)]
@@ -371,7 +367,7 @@ test "an emoji hides neither an exclusion nor a keyword" {
       "Boston plane crash3\u{20e3} dead",
     ] {
       expect scores_in(ask(travel_page(text))) == [("rail", 50), ("inn", 5)]
-      expect_air_is_never_the_house_ad(text)
+      expect_kept_off("air", Request { ..travel_page(text), house: air_ad })
     }
   })
 }
@@ -395,7 +391,7 @@ test "a lowered digit is the ordinary digit" {
     expect scores_in(ask(travel_page("Smith & Co"))) == [("air", 80), ("rail", 50)]
     expect scores_in(ask(travel_page("h2o"))) == [("air", 80), ("rail", 50), ("inn", 2)]
     expect ask(travel_page("h2o")).contains(`"ad":"c","score":2,"terms":{"h2o":2}}`)
-    expect_air_is_never_the_house_ad("CO₂ rises")
+    expect_kept_off("air", Request { ..travel_page("CO₂ rises"), house: air_ad })
   })
 }
 
