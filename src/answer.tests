@@ -133,7 +133,7 @@ test "a complete reply is what scoring every ad gives" {
   expect ask_unhurried(case.index(), case.request).ads == case.best_ads()
 }
 
-test "so it is with passages" {
+test "a complete reply to a request with passages is what scoring every ad gives" {
   case = some_case_with_passages(u64(each(0..1000)))
   expect ask_unhurried(case.index(), case.request).ads == case.best_ads()
 }
@@ -503,7 +503,7 @@ test "an accent makes no difference to an exclusion, and any other mark does" {
   }
 }
 
-test "nor does an accent that's part of a letter" {
+test "an accent that's part of a letter makes no difference to an exclusion" {
   for letter in in_category("L") {
     parts = unicode.nfd("{letter}").char_list()
     if not parts.any(c => is_accent(c)) or parts.has(iota_below) { continue }

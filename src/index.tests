@@ -25,7 +25,8 @@ test "each keyword has the list that the plain index gives it" {
   expect_same_lists(sampler.catalog())
 }
 
-test "so it does with more keywords than buckets, and more batches than are dealt at once" {
+// There are more batches than are dealt at once.
+test "the lists are the plain index's with more keywords than buckets, and many batches" {
   set_time_limit(120s)
   var rng = random.new(1)
   ads = List.filled_by(batches_at_once * batch_size + 99, id => {

@@ -62,9 +62,11 @@ test "a catalog is read or refused just as the plain reader does it" {
   for seed in 0..1500 { expect_sample_read_as_plain(u64(seed)) }
 }
 
-test "so is any other" (seed: u64) { expect_sample_read_as_plain(seed) }
+test "a catalog from any seed is read or refused just as the plain reader does it" (seed: u64) {
+  expect_sample_read_as_plain(seed)
+}
 
-test "a piece may end anywhere" {
+test "a catalog is read the same wherever its pieces end" {
   contents = `{"advertiser":"a","ads":[]}`
     + "\n\n\r\n"
     + `{"advertiser":"b","ads":[]}`

@@ -77,7 +77,7 @@ test "an exclusion is found with or without its accents, and the breaks between 
   })
 }
 
-test "so it is in a hurried reply" {
+test "an exclusion is found in a hurried reply, with or without its accents and breaks" {
   with_server(catalog: travel_ads, () => {
     for term in against_skyway {
       expect_kept_off("skyway", Request { terms: [("travel", 2), (term, 0)] })
@@ -313,7 +313,7 @@ test "a house ad that isn't in the catalog is refused, even if the list would be
   })
 }
 
-test "so is one that's malformed, or that comes with no page" {
+test "a house ad that's malformed, or that comes with no page, is refused" {
   with_server(catalog: house_ads, () => {
     for request in [
       `{"id":"p","house":{"advertiser":"Daily Post","ad":"subscribe"}}`,
@@ -551,7 +551,7 @@ fn expect_refused(catalog: Str, line: Int) {
 
 test "the server doesn't start with a bad catalog" { expect_refused("\n[]", 2) }
 
-test "nor with an exclusion whose bare spelling is empty" {
+test "the server doesn't start with an exclusion whose bare spelling is empty" {
   expect_refused(
     `{"advertiser":"a","ads":[]}`
       + "\n"
@@ -564,12 +564,12 @@ fn catalog_of(names: [Str]) -> Text {
   names.map(name => `{"advertiser":` + json.quote(name) + `,"ads":[]}`).join("\n")
 }
 
-test "nor with two names that differ only in case or white space" {
+test "the server doesn't start with two names that differ only in case or white space" {
   (first, later) = each(("Stride", "stride "), ("Stride Co", " strideco"), ("École", "éCOLE"))
   expect_refused(catalog_of([first, "quench", later]), 3)
 }
 
-test "it starts with names that differ in punctuation or accents" {
+test "the server starts with names that differ in punctuation or accents" {
   with_server(catalog: catalog_of(["A&B", "AB", "École", "Ecole"]), () => {
     expect scores_in(ask(Request { terms: [("tea", 1)] })).is_empty()
   })

@@ -116,7 +116,7 @@ test "a raised digit parts words, as does any other number that isn't a digit or
   }
 }
 
-test "any other Korean letter is part of its word, whole or in parts" {
+test "a Korean letter that isn't a dot, bar or dash is part of its word, whole or in parts" {
   for c in having("Hangul").intersection(having("L")) {
     if korean_signs.has(c) or unicode.is_default_ignorable(c) { continue }
     word = "사{c}고"

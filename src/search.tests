@@ -99,20 +99,24 @@ test "a reply is the plain search's, byte for byte, at any allowance" {
   for seed in 0..300 { expect_same_replies(u64(seed)) }
 }
 
-test "so it is in any other catalog" (seed: u64) { expect_same_replies(seed) }
+test "a reply is the plain search's in a catalog from any seed" (seed: u64) {
+  expect_same_replies(seed)
+}
 
-test "so it is with passages" {
+test "a reply to a request with passages is the plain search's" {
   set_time_limit(120s)
   for seed in 0..200 { expect_same_replies(u64(seed), has_passages: true) }
 }
 
-test "and with any other passages" (seed: u64) { expect_same_replies(seed, has_passages: true) }
+test "a reply to passages from any seed is the plain search's" (seed: u64) {
+  expect_same_replies(seed, has_passages: true)
+}
 
-test "so it is with a house ad" (seed: u64, has_passages: Bool) {
+test "a reply to a request with a house ad is the plain search's" (seed: u64, has_passages: Bool) {
   expect_same_replies(seed, has_passages, has_house: true)
 }
 
-test "so it is on a page with thousands of keywords" {
+test "a reply is the plain search's on a page with thousands of keywords" {
   var rng = random.new(u64(each(0..3)))
   weight_count = each(1, 2, 1000)
   most_ads = each(1, 3)
@@ -139,7 +143,7 @@ test "so it is on a page with thousands of keywords" {
 
 // The early entries are cheap, so a long stretch seems affordable. But each later ad is within
 // reach, and has to be checked against all of the page's topics.
-test "so it is when the checks of exclusions use up the allowance" {
+test "a reply is the plain search's when the checks of exclusions use up the allowance" {
   topics = List.filled_by(30, n => "t{n}")
   var entries: List<AdvertiserEntry> = [
     AdvertiserEntry { advertiser: "picky", excluded: topics, ads: [] },
@@ -197,8 +201,10 @@ fn expect_same_replies_to_odd_text(seed: u64) {
   }
 }
 
-test "so it is however the phrases are written" {
+test "a reply is the plain search's however the phrases are written" {
   for seed in 0..300 { expect_same_replies_to_odd_text(u64(seed)) }
 }
 
-test "and in any other spelling" (seed: u64) { expect_same_replies_to_odd_text(seed) }
+test "a reply is the plain search's for spellings from any seed" (seed: u64) {
+  expect_same_replies_to_odd_text(seed)
+}
