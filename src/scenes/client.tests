@@ -48,3 +48,7 @@ pub fn ads_in(reply: Str) -> List<Text> {
   expect parsed.at("status").text() == "complete"
   parsed.at("ads").items().map(ad => ad.json())
 }
+
+pub fn reply_of(status: Str, ads: [Text], steps: Int) -> Text {
+  "\{\"status\":\"{status}\",\"ads\":[{ads.join(",")}],\"steps\":{steps}}"
+}
