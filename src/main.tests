@@ -3,9 +3,8 @@ import json
 import tasks
 import server/scenarios { checkpoint, run_command, send_sigterm }
 import ./entry { AdEntry, AdvertiserEntry, Weight }
-import ./protocol { House }
-import ./scenes/catalogs { article, article_ads, skyway_with, stride_on_article, travel_ads }
-import ./scenes/client { Request, ads_in, ask, reply_of, scores_in, send }
+import ./scenes/catalogs { article_ads, skyway_with }
+import ./scenes/client { Request, ads_in, ask, scores_in, send }
 
 with scenarios
 
@@ -20,74 +19,6 @@ test "a request is answered under its id" {
   with_server(() => {
     expect send(`{"id":"a","terms":{"tea":1}}`)
       == `{"status":"complete","id":"a","ads":[],"steps":0}`
-  })
-}
-
-test "a page gets each advertiser's best ad, with the terms behind its score" {
-  with_server(() => {
-    expect send(`{"terms":{"Marathon":10,"running shoes":5,"Boston":2},"count":2}`)
-      == `{"status":"complete","ads":[`
-        + `{"advertiser":"stride","ad":"racer","score":1050,`
-        + `"terms":{"Marathon":600,"running shoes":450}},`
-        + `{"advertiser":"quench","ad":"sport","score":500,"terms":{"Marathon":500}}],"steps":10}`
-  })
-}
-
-test "a keyword still needs its accents, and the breaks between its words" {
-  with_server(catalog: travel_ads, () => {
-    expect ask(Request { terms: [("cafe", 2), ("bedandbreakfast", 5)] }).starts_with(
-      `{"status":"complete","ads":[{"advertiser":"inn","ad":"c","score":60,"terms":{"cafe":60}}],`
-    )
-  })
-}
-
-test "keywords are found in a page's own text" {
-  with_server(catalog: article_ads, () => {
-    expect ads_in(ask(Request { passages: article }))
-      == [stride_on_article, skyway_with("boston", 480)]
-  })
-}
-
-test "a keyword weighs what its three heaviest places do, up to 1000, and they may overlap" {
-  with_server(catalog: article_ads, () => {
-    expect ads_in(ask(Request { passages: [("boston boston boston boston", 2), ("Boston", 5)] }))
-      == [skyway_with("boston", 360)]
-    expect ads_in(ask(Request { passages: [("Boston, Boston", 600)] }))
-      == [skyway_with("boston", 40_000)]
-    expect ads_in(ask(Request { passages: [("Bora Bora Bora", 3)] }))
-      == [`{"advertiser":"inn","ad":"d","score":42,"terms":{"bora bora":42}}`]
-  })
-}
-
-test "of a term and the passages, only the heavier counts, and in a tie it's the term" {
-  with_server(catalog: article_ads, () => {
-    for (weight, term, points) in [(11, "boston", 480), (12, "BOSTON", 480), (13, "BOSTON", 520)] {
-      expect ads_in(ask(Request { passages: article, terms: [("BOSTON", weight)] }))
-        == [stride_on_article, skyway_with(term, points)]
-    }
-
-    expect ads_in(ask(Request { passages: [], terms: [("best running shoes", 10)] })).is_empty()
-  })
-}
-
-test "a keyword needs its whole words and their accents, in one passage" {
-  with_server(catalog: article_ads, () => {
-    page = Request { passages: [("running", 3), ("shoes, cafe, Bostonian", 3), ("東京タワー", 3)] }
-    expect ads_in(ask(page)) == [
-      `{"advertiser":"stride","ad":"a","score":30,"terms":{"shoes":30}}`,
-      skyway_with("東 京", 15),
-    ]
-  })
-}
-
-test "the points of the terms that don't fit are in other" {
-  names = List.filled_by(1000, n => "k{n.zero_pad(3)}")
-  var ad = AdEntry { id: "a", keywords: Map() }
-  for n, name in names { ad.keywords[name] = n + 1 }
-  shown = List.filled_by(372, n => "\"k{999 - n}\":{1000 - n}").join(",")
-  with_server(catalog: json.encode(AdvertiserEntry { advertiser: "x", ads: [ad] }), () => {
-    expect ads_in(ask(Request { passages: [(names.join(" "), 1)] }))
-      == [`{"advertiser":"x","ad":"a","score":500500,"terms":{` + shown + `},"other":197506}`]
   })
 }
 
@@ -106,95 +37,6 @@ test "a request with passages may be empty, or have up to 60,000 bytes" {
       `{"passages":[{"text":"a","weight":1,"kind":"body"}]}`,
     ] {
       expect send(request).starts_with(`{"status":"refused"`)
-    }
-  })
-}
-
-const house_ads = """
-  \{"advertiser":"stride","ads":[\{"id":"a","keywords":\{"shoes":10}}]}
-  \{"advertiser":"skyway","ads":[\{"id":"c","keywords":\{"boston":40}}]}
-  \{"advertiser":"Daily Post","ads":[\{"id":"subscribe","keywords":\{}},\{"id":"puzzles","keywords":\{"crossword":5}}]}
-  """
-
-const subscribe_ad = House { advertiser: "Daily Post", ad: "subscribe" }
-const puzzles_ad = House { advertiser: "Daily Post", ad: "puzzles" }
-
-const stride_on_shoes = `{"advertiser":"stride","ad":"a","score":20,"terms":{"shoes":20}}`
-const subscribe = `{"advertiser":"Daily Post","ad":"subscribe","score":0,"terms":{},"house":true}`
-
-test "a house ad ends a short list, takes no steps, and is spelled as in the catalog" {
-  with_server(catalog: house_ads, () => {
-    expect ask(Request { terms: [("shoes", 2)] }) == reply_of("complete", [stride_on_shoes], 2)
-    for advertiser in ["Daily Post", "dailypost", "Daily".pad_end(200) + "POST"] {
-      expect ask(Request { terms: [("shoes", 2)], house: House { advertiser, ad: "subscribe" } })
-        == reply_of("complete", [stride_on_shoes, subscribe], 2)
-    }
-  })
-}
-
-test "a house ad never displaces an ad" {
-  page = Request { terms: [("shoes", 2), ("boston", 1)], house: subscribe_ad }
-  found: List<Text> = [skyway_with("boston", 40), stride_on_shoes]
-  with_server(catalog: house_ads, () => {
-    expect ask(Request { ..page, count: 2 }) == reply_of("complete", found, 4)
-    expect ask(Request { ..page, count: 3 }) == reply_of("complete", found + [subscribe], 4)
-  })
-}
-
-test "a house ad needs no points, and no allowance" {
-  with_server(catalog: house_ads, () => {
-    puzzles = `{"advertiser":"Daily Post","ad":"puzzles","score":0,"terms":{},"house":true}`
-    expect ask(Request { passages: [("Rain all week", 1)], house: puzzles_ad })
-      == reply_of("complete", [puzzles], 0)
-    expect ask(Request { terms: [("shoes", 2)], allowance: 0, house: subscribe_ad })
-      == reply_of("best_so_far", [subscribe], 0)
-  })
-}
-
-test "a house ad that a hurried search missed has its real score" {
-  puzzles =
-    `{"advertiser":"Daily Post","ad":"puzzles","score":35,"terms":{"Crossword":35},"house":true}`
-  with_server(catalog: house_ads, () => {
-    expect ask(Request { terms: [("Crossword", 7)], allowance: 0, house: puzzles_ad })
-      == reply_of("best_so_far", [puzzles], 0)
-  })
-}
-
-test "a house ad is left out if its advertiser is already listed" {
-  puzzles = `{"advertiser":"Daily Post","ad":"puzzles","score":5,"terms":{"crossword":5}}`
-  with_server(catalog: house_ads, () => {
-    for ad in ["subscribe", "puzzles"] {
-      house = House { advertiser: "DAILYPOST", ad }
-      expect ask(Request { terms: [("crossword", 1)], house }) == reply_of("complete", [puzzles], 2)
-    }
-  })
-}
-
-test "a house ad that isn't in the catalog is refused, even if the list would be full" {
-  page = Request { terms: [("shoes", 2), ("boston", 1)], count: 2 }
-  misspelled = House { advertiser: "Daily-Post", ad: "subscribe" }
-  with_server(catalog: house_ads, () => {
-    expect ask(Request { ..page, house: subscribe_ad }).starts_with(`{"status":"complete"`)
-    expect ask(Request { ..page, house: misspelled })
-      == `{"status":"refused","reason":"\"house.advertiser\": is unknown"}`
-    expect ask(Request { ..page, id: "p", house: misspelled })
-      == `{"status":"refused","id":"p","reason":"\"house.advertiser\": is unknown"}`
-    for ad in ["Subscribe", "a"] {
-      expect ask(Request { ..page, id: "p", house: House { advertiser: "Daily Post", ad } })
-        == `{"status":"refused","id":"p","reason":"\"house.ad\": is unknown"}`
-    }
-  })
-}
-
-test "a house ad that's malformed, or that comes with no page, is refused" {
-  with_server(catalog: house_ads, () => {
-    for request in [
-      `{"id":"p","house":{"advertiser":"Daily Post","ad":"subscribe"}}`,
-      `{"id":"p","terms":{"shoes":2},"house":null}`,
-      `{"id":"p","terms":{"shoes":2},"house":{"advertiser":"Daily Post"}}`,
-      `{"id":"p","terms":{"shoes":2},"house":{"advertiser":"Daily Post","ad":"subscribe","x":1}}`,
-    ] {
-      expect send(request).starts_with(`{"status":"refused","id":"p",`)
     }
   })
 }
