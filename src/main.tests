@@ -1,10 +1,8 @@
-// These tests run the real main on a simulated network and clock.
+// These tests run the real main on a simulated network and clock. They cover how it starts and
+// stops, and who it answers. Those in src/scenes use `with_server`, and cover what it answers.
 import json
-import tasks
 import server/scenarios { checkpoint, run_command, send_sigterm }
-import ./entry { AdEntry, AdvertiserEntry, Weight }
-import ./scenes/catalogs { article_ads, skyway_with }
-import ./scenes/client { Request, ads_in, ask, scores_in, send }
+import ./scenes/client { Request, ask, scores_in }
 
 with scenarios
 
@@ -13,106 +11,6 @@ const arguments: List<Str> = ["--listen", "127.0.0.1:8090", "--catalog", "ads.js
 
 pub fn with_server(options: [Str] = [], catalog: [u8] = example, scenario: fn()) {
   scenarios.run(main, settings: arguments + options, files: [("ads.jsonl", catalog)], scenario)
-}
-
-test "a request is answered under its id" {
-  with_server(() => {
-    expect send(`{"id":"a","terms":{"tea":1}}`)
-      == `{"status":"complete","id":"a","ads":[],"steps":0}`
-  })
-}
-
-test "a request with passages may be empty, or have up to 60,000 bytes" {
-  longest = "Boston".pad_start(60_000 - Request { passages: [("", 1)] }.datagram().size)
-  with_server(catalog: article_ads, () => {
-    expect ads_in(ask(Request { passages: [] })).is_empty()
-      and ads_in(ask(Request { passages: [("", 5)] })).is_empty()
-    expect ads_in(ask(Request { passages: [(longest, 1)] })) == [skyway_with("boston", 40)]
-    for request in [
-      Request { passages: [(" {longest}", 1)] }.datagram(),
-      `{"count":3}`,
-      `{"terms":{}}`.pad_end(4097),
-      `{"passages":[{"text":"a","weight":1001}]}`,
-      `{"passages":[{"text":"a"}]}`,
-      `{"passages":[{"text":"a","weight":1,"kind":"body"}]}`,
-    ] {
-      expect send(request).starts_with(`{"status":"refused"`)
-    }
-  })
-}
-
-test "a search that runs out of steps returns the best so far" {
-  with_server(() => {
-    expect ask(Request { terms: [("marathon", 10)], allowance: 5 })
-      == `{"status":"best_so_far","ads":[`
-        + `{"advertiser":"stride","ad":"racer","score":600,"terms":{"marathon":600}}],"steps":4}`
-  })
-}
-
-test "a request can't raise the server's allowance" {
-  with_server(["--allowance", "2"], () => {
-    page = Request { terms: [("marathon", 10)] }
-    expect ask(each(page, Request { ..page, allowance: 99 }))
-      == `{"status":"best_so_far","ads":[],"steps":1}`
-  })
-}
-
-fn megastore_and_five_others() -> Text {
-  var keywords: Map<Text, Weight> = Map.of_pairs([("shoes", 900)])
-  for n in 0..9 { keywords["k{n}"] = 10 }
-  ads = List.filled_by(12_000, id => AdEntry { id: "{id}", keywords })
-  var lines: List<Text> = [
-    json.encode(AdvertiserEntry { advertiser: "megastore", excluded: ["recall"], ads }),
-  ]
-  for n in 0..5 {
-    ad = AdEntry { id: "a", keywords: Map.of_pairs([("shoes", 500 + n)]) }
-    lines.push(json.encode(AdvertiserEntry { advertiser: "s{n}", ads: [ad] }))
-  }
-
-  lines.join("\n")
-}
-
-test "the default allowance gets past a store with 12,000 matching ads" {
-  with_server(catalog: megastore_and_five_others(), () => {
-    expect scores_in(ask(Request { terms: [("shoes", 10)] }))
-      == [("megastore", 9000), ("s4", 5040), ("s3", 5030)]
-    expect ask(Request { terms: [("shoes", 10)] }).contains(`{"advertiser":"megastore","ad":"0",`)
-    expect scores_in(ask(Request { terms: [("shoes", 10), ("recall", 0)] }))
-      == [("s4", 5040), ("s3", 5030), ("s2", 5020)]
-  })
-}
-
-test "callers that ask at once each get the reply that they would get alone" {
-  requests = [
-    `{"id":"a","terms":{"marathon":1}}`,
-    `{"id":"b","terms":{"marathon":1,"doping":0}}`,
-    `{"id":"c","terms":{"marathon":1},"allowance":3}`,
-    `{"id":"d","passages":[{"text":"A marathon in Boston","weight":1}]}`,
-    `{"id":"e","passages":[{"text":"Doping at the marathon","weight":1}]}`,
-    `{"id":"f","terms":{"marathon":1},"house":{"advertiser":"skyway","ad":"boston"}}`,
-    `{"id":"g","terms":{"strike":1},"house":{"advertiser":"skyway","ad":"boston"}}`,
-  ]
-  with_server(() => {
-    alone = requests.map(request => send(request))
-    together = simulate(only: [], () => tasks.map_index(7, i => send(requests[i], "client-{i}")))
-    expect together == alone
-  })
-}
-
-test "a bad request is refused with the reason, and the server carries on" {
-  with_server(() => {
-    expect send(`{"id":"a"}`) == `{"status":"refused","id":"a","reason":"\"terms\": is needed"}`
-    expect send(`{"terms":{}}`.pad_end(60_000))
-      == `{"status":"refused","reason":"a request can have at most 4096 bytes"}`
-    expect send(`{"terms":{}}`).starts_with(`{"status":"complete"`)
-  })
-}
-
-test "a datagram that isn't a request gets no reply" {
-  with_server(() => {
-    expect send("GET / HTTP/1.1") == ""
-    expect send(send(`{}`)) == ""
-  })
 }
 
 fn trusts(sender: Str, networks: Str) -> Bool {
