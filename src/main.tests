@@ -2,6 +2,7 @@
 // stops, and who it answers. Those in src/scenes use `with_server`, and cover what it answers.
 import json
 import server/scenarios { checkpoint, run_command, send_sigterm }
+import ./scenes/catalogs { air_inn_and_post }
 import ./scenes/client { Request, ask, scores_in }
 
 with scenarios
@@ -86,6 +87,27 @@ test "a caller that uses this machine's network address needs --trust, as --help
   })
 }
 
+test "the line that the server prints as it starts has the number of ads" {
+  (catalog, ending) = each((air_inn_and_post, "with 4 ads"), ("", "with 0 ads"))
+  scenarios.run(main, autostart: false, files: [("ads.jsonl", catalog)], () => {
+    since = checkpoint()
+    scenarios.start(arguments.map(argument => "{argument}"))
+    expect since.output().trim_end().ends_with(ending)
+  })
+}
+
+test "an empty catalog is served" {
+  with_server(catalog: "", () => {
+    expect ask(Request { terms: [("tea", 1)] }) == `{"status":"complete","ads":[],"steps":0}`
+  })
+}
+
+test "a bad option stops the server from starting, with exit code 2" {
+  scenarios.run(main, autostart: false, files: [("ads.jsonl", air_inn_and_post)], () => {
+    expect run_command("{arguments.join(" ")} --allowance -1").exit_code == 2
+  })
+}
+
 fn expect_refused(catalog: Str, line: Int) {
   scenarios.run(main, autostart: false, files: [("ads.jsonl", catalog)], () => {
     result = run_command(arguments.join(" "))
@@ -102,6 +124,14 @@ test "the server doesn't start with an exclusion whose bare spelling is empty" {
       + `{"advertiser":"b","excluded":["\u0640\u0640"],"ads":[]}`,
     2,
   )
+}
+
+test "the server doesn't start with an exclusion or a keyword that's only a sign" {
+  line = each(
+    `{"advertiser":"x","excluded":["ℹ️"],"ads":[]}`,
+    `{"advertiser":"x","ads":[{"id":"a","keywords":{"ㅡㅡ":1}}]}`,
+  )
+  expect_refused("{air_inn_and_post}\n{line}", 4)
 }
 
 fn catalog_of(names: [Str]) -> Text {

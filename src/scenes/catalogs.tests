@@ -23,3 +23,9 @@ pub const stride_on_article =
 pub fn skyway_with(term: Str, points: Int) -> Text {
   `{"advertiser":"skyway","ad":"c",` + "\"score\":{points},\"terms\":\{\"{term}\":{points}}}"
 }
+
+pub const air_inn_and_post = """
+  \{"advertiser":"air","excluded":["covid-19","COVID19","τραγῳδία","시위"],"ads":[\{"id":"a","keywords":\{"travel":80}}]}
+  \{"advertiser":"inn","ads":[\{"id":"b","keywords":\{"tea":3,"jam":6,"C++":2}}]}
+  \{"advertiser":"post","ads":[\{"id":"c","keywords":\{"news":50,"sport":50,"rain":50}},\{"id":"d","keywords":\{}}]}
+  """

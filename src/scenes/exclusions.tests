@@ -2,7 +2,9 @@
 import server/scenarios
 import ../main { with_server }
 import ../protocol { House }
-import ./catalogs { article, article_ads, skyway_with, stride_on_article, travel_ads }
+import ./catalogs {
+  air_inn_and_post, article, article_ads, skyway_with, stride_on_article, travel_ads,
+}
 import ./client { Request, ads_in, ask, reply_of, scores_in }
 
 with scenarios
@@ -71,6 +73,19 @@ test "an exclusion isn't found in part of a word, across two terms, or without i
   })
 }
 
+test "two exclusions with one bare spelling take one step to check" {
+  with_server(catalog: air_inn_and_post, () => {
+    expect ask(Request { terms: [("travel", 1), ("covid 19", 0)] }) == reply_of("complete", [], 3)
+  })
+}
+
+test "an iota that's written under a letter is a letter of an exclusion, and not an accent" {
+  with_server(catalog: air_inn_and_post, () => {
+    expect scores_in(ask(Request { terms: [("travel", 1), ("ΤΡΑΓΩΙΔΙΑ", 0)] })).is_empty()
+    expect scores_in(ask(Request { terms: [("travel", 1), ("ΤΡΑΓΩΔΙΑ", 0)] })) == [("air", 80)]
+  })
+}
+
 test "an exclusion is found at the end of a long passage of no weight, at any allowance" {
   passages = article + [("word ".repeat(11_000) + "#PlaneCrash", 0)]
   with_server(catalog: article_ads, () => {
@@ -134,6 +149,12 @@ test "a Korean syllable is the same whole or in parts, and a compound is one wor
     expect scores_in(ask(travel_page("시위"))) == [("rail", 50)]
     expect scores_in(ask(travel_page("\u{1109}\u{1175}\u{110b}\u{1171}"))) == [("rail", 50)]
     expect scores_in(ask(travel_page("교통사고"))) == [("air", 80), ("rail", 50)]
+  })
+}
+
+test "a Korean bar parts words even in a syllable that's typed as separate letters" {
+  with_server(catalog: air_inn_and_post, () => {
+    expect scores_in(ask(Request { terms: [("travel", 1), ("ㅅㅣㅇㅟ", 0)] })) == [("air", 80)]
   })
 }
 

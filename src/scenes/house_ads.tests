@@ -2,7 +2,7 @@
 import server/scenarios
 import ../main { with_server }
 import ../protocol { House }
-import ./catalogs { skyway_with }
+import ./catalogs { air_inn_and_post, skyway_with }
 import ./client { Request, ask, reply_of, send }
 
 with scenarios
@@ -57,6 +57,17 @@ test "a house ad that a hurried search missed has its real score" {
   })
 }
 
+test "a house ad is last in a hurried list, even if its score is the highest" {
+  page = Request { terms: [("travel", 1), ("news", 1), ("sport", 1), ("rain", 1)], allowance: 2 }
+  air = `{"advertiser":"air","ad":"a","score":80,"terms":{"travel":80}}`
+  post = `{"advertiser":"post","ad":"c","score":150,`
+    + `"terms":{"news":50,"sport":50,"rain":50},"house":true}`
+  with_server(catalog: air_inn_and_post, () => {
+    expect ask(Request { ..page, house: House { advertiser: "post", ad: "c" } })
+      == reply_of("best_so_far", [air, post], 2)
+  })
+}
+
 test "a house ad is left out if its advertiser is already listed" {
   puzzles = `{"advertiser":"Daily Post","ad":"puzzles","score":5,"terms":{"crossword":5}}`
   with_server(catalog: house_ads, () => {
@@ -93,5 +104,12 @@ test "a house ad that's malformed, or that comes with no page, is refused" {
     ] {
       expect send(request).starts_with(`{"status":"refused","id":"p",`)
     }
+  })
+}
+
+test "a request with another fault is refused for that, and not for an unknown house ad" {
+  with_server(catalog: air_inn_and_post, () => {
+    expect ask(Request { terms: [], count: 0, house: House { advertiser: "nobody", ad: "x" } })
+      == `{"status":"refused","reason":"\"count\": must be 1 to 10"}`
   })
 }

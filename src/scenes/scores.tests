@@ -3,7 +3,9 @@ import json
 import server/scenarios
 import ../entry { AdEntry, AdvertiserEntry }
 import ../main { with_server }
-import ./catalogs { article, article_ads, skyway_with, stride_on_article, travel_ads }
+import ./catalogs {
+  air_inn_and_post, article, article_ads, skyway_with, stride_on_article, travel_ads,
+}
 import ./client { Request, ads_in, ask, send }
 
 with scenarios
@@ -62,6 +64,13 @@ test "a keyword needs its whole words and their accents, in one passage" {
       `{"advertiser":"stride","ad":"a","score":30,"terms":{"shoes":30}}`,
       skyway_with("東 京", 15),
     ]
+  })
+}
+
+test "terms with the same points are in the order of the ad's keywords" {
+  with_server(catalog: air_inn_and_post, () => {
+    expect ads_in(ask(Request { terms: [("jam", 1), ("c", 3), ("tea", 2)] }))
+      == [`{"advertiser":"inn","ad":"b","score":18,"terms":{"tea":6,"jam":6,"c":6}}`]
   })
 }
 
