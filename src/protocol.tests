@@ -121,6 +121,29 @@ test "a long request that isn't JSON is told so, if it seems to have passages" {
   expect reason_for(`{"terms":{"` + text) == "a request can have at most 4096 bytes"
 }
 
+test "a request with several faults is refused for its size, its JSON, a null, and then its page" {
+  expect reason_for(`{"count":0,"house":null}`.pad_end(4097))
+    == "a request can have at most 4096 bytes"
+  expect reason_for(`{"passages":null,"house":null,"count":0}`) == `"count": must be 1 to 10`
+  expect reason_for(`{"house":null,"passages": null }`) == `"passages": is null`
+  expect reason_for(`{"house": null }`) == `"house": is null`
+}
+
+test "a refusal has the request's id even if another field is repeated" {
+  expect read_request(`{"id":"a","terms":{},"terms":{}}`) fails Refusal {
+    id: some("a"),
+    reason: `"terms": appears twice`,
+  }
+}
+
+test "an id that can't be read is left out of a refusal, and doesn't change the limit on size" {
+  id = each(`"id":7`, `"id":"a","id":"b"`)
+  expect read_request(("\{" + id + `,"terms":{"passages":1}}`).pad_end(4097)) fails Refusal {
+    id: none,
+    reason: "a request can have at most 4096 bytes",
+  }
+}
+
 test "a refusal fits in a datagram, however long the name that it quotes" {
   name = json.quote(each("\\", "\u{7f}", "é").repeat(29_000))
   member = each("{name}:1", "\"terms\":\{{name}:1001}")
