@@ -54,52 +54,50 @@ pub fn deserves_reply(datagram: [u8]) -> Bool {
   datagram.trim_start().starts_with("\{") and not datagram.starts_with(`{"status":`)
 }
 
-// An unknown field is refused, so a caller can't come to send facts about the reader.
+// A request with several faults is refused for the first in this order: its size, what's wrong with
+// its JSON, a null `passages`, a null `house`, and having no page. Only then does answer.stet look
+// for its house ad in the catalog.
 pub fn read_request(datagram: [u8]) -> Request fails Refusal {
   fields = fields_of(datagram)
-  max_size = if fields.has_passages { max_size_with_passages } else { max_size_of_terms_alone }
+  max_size = max_size_of(datagram, fields)
   if datagram.size > max_size {
     fail refusal(datagram, "a request can have at most {max_size} bytes")
   }
 
+  // An unknown field is refused, so a caller can't come to send facts about the reader.
   request = json.decode_strict<Request>(datagram) catch e {
     fail refusal(datagram, e.public_message())
   }
 
-  if fields.has_passages and request.passages is none {
-    fail refusal(datagram, `"passages": is null`)
-  }
-
-  if fields.has_house and request.house is none { fail refusal(datagram, `"house": is null`) }
-
-  if not fields.has_terms and not fields.has_passages {
-    fail refusal(datagram, `"terms": is needed`)
-  }
-
+  sent = fields else panic("what can be read strictly can be read loosely")
+  if is_null(sent.passages) { fail refusal(datagram, `"passages": is null`) }
+  if is_null(sent.house) { fail refusal(datagram, `"house": is null`) }
+  if sent.terms is none and sent.passages is none { fail refusal(datagram, `"terms": is needed`) }
   request
 }
 
-data Fields { has_terms: Bool, has_passages: Bool, has_house: Bool }
-data RawFields is Json { terms: RawJson?, passages: RawJson?, house: RawJson? }
+// These fields as they were sent, right or wrong. Each is none only if it was left out, which a
+// Request can't tell from a null or an empty `terms`.
+data Fields is Json { terms: RawJson?, passages: RawJson?, house: RawJson? }
 
-// Which of these a datagram has, whatever their values. If it isn't JSON, this guesses, so that
-// an article with a stray quote in it is refused for that and not for its size.
-fn fields_of(datagram: [u8]) -> Fields {
-  raw = json.decode<RawFields>(datagram) catch _ {
-    return Fields {
-      has_terms: true,
-      has_passages: datagram.contains(`"passages"`),
-      has_house: false,
-    }
-  }
-
-  Fields {
-    has_terms: raw.terms is not none,
-    has_passages: raw.passages is not none,
-    has_house: raw.house is not none,
-  }
+// Returns none if the datagram isn't JSON, or repeats one of the fields.
+fn fields_of(datagram: [u8]) -> Fields? {
+  json.decode<Fields>(datagram) catch _ { none }
 }
 
+fn is_null(field: RawJson?) -> Bool { field?.text() == "null" }
+
+fn max_size_of(datagram: [u8], fields: Fields?) -> Size {
+  has_passages = match fields {
+    some(sent) => sent.passages is not none
+    // This is a guess, so that an article with a stray quote is refused for that, and not its size.
+    none => datagram.contains(`"passages"`)
+  }
+
+  if has_passages { max_size_with_passages } else { max_size_of_terms_alone }
+}
+
+// The id is read apart from `Fields`, so that a fault in either doesn't hide the other.
 data IdOnly is Json { id: RequestId? }
 
 // A refusal has the request's id, if that much of it can be read.
