@@ -4,6 +4,8 @@
 // With this many waiting, the rest stay in the system's buffer until there's room.
 const max_size = 4096
 
+// This and `waiting` are public only so that trust.stet can claim who sent what's in a backlog.
+// No code outside this file should need them.
 pub data Waiting<T> { since: MonotonicTime, item: T }
 
 pub type Backlog<T> { max_wait: Duration, pub readonly waiting: Deque<Waiting<T>> = Deque() }

@@ -1,6 +1,7 @@
 // best-ads --listen HOST:PORT --catalog FILE [OPTIONS]
 //
 // A UDP server that picks the most relevant ads for a page's words. README.md has the protocol.
+// This file has the options, the threads and their sockets, and trust.stet says who is answered.
 
 import addr
 import cli
@@ -14,6 +15,7 @@ import ./answer
 import ./backlog as backlogs { Backlog }
 import ./index as indexes { Index }
 import ./loading
+import ./trust { Datagram, admit, may_answer, may_answer_all }
 
 // No datagram is larger, so a request that's too long gets a refusal and not silence.
 const max_datagram_size = 65_535
@@ -29,56 +31,16 @@ data Options is cli.Cli {
 }
 
 data Server { index: Index, allowance: Size, max_wait: Duration, trusted: List<addr.Net> }
-data Datagram { sender: net.Peer, bytes: List<u8> }
 data SocketFailed {}
-
-// 127.0.0.0/8, its ::ffff: form, and ::1. No other IPv6 address stands for an IPv4 one.
-spec fn is_on_loopback(sender: addr.Addr) -> Bool {
-  match sender {
-    :v4(number) => 0x7f00_0000 <= number <= 0x7fff_ffff
-    :v6(high, low) => high == 0 and (low == 1 or 0xffff_7f00_0000 <= low <= 0xffff_7fff_ffff)
-  }
-}
-
-spec fn Server.may_answer(self, sender: net.Peer) -> Bool {
-  sender.endpoint() is some(from)
-    and (is_on_loopback(from.address) or any network in @trusted { network.contains(from.address) })
-}
-
-spec fn Server.may_answer_all(self, backlog: Backlog<Datagram>) -> Bool {
-  every waiting in backlog.waiting { @may_answer(waiting.item.sender) }
-}
-
-// A reply can be many times the size of its request, and a sender's address can be forged. If
-// anyone were answered, the server could be used to flood a stranger.
-fn is_trusted(sender: addr.Addr, trusted: [addr.Net]) -> Bool {
-  claim result == (is_on_loopback(sender) or any network in trusted { network.contains(sender) })
-
-  // `scope` won't do here, since it takes 2002:7f00:1::1 for the 127.0.0.1 inside it.
-  is_local = match sender.unmapped() {
-    :v4(number) => number >> 24 == 127
-    :v6(high, low) => high == 0 and low == 1
-  }
-
-  is_local or trusted.any(network => network.contains(sender))
-}
-
-fn Server.admit(self, edit backlog: Backlog<Datagram>, take datagram: Datagram) {
-  claim if @may_answer_all(old backlog) { @may_answer_all(backlog) }
-
-  if datagram.sender.endpoint() is some(sender) and is_trusted(sender.address, @trusted) {
-    backlog.push(datagram, Clock.monotonic())
-  }
-}
 
 // Moves what has arrived into the backlog, which starts its clock. Waits only if there's no work.
 fn Server.receive(self, socket: net.Socket, edit backlog: Backlog<Datagram>) {
-  claim if @may_answer_all(old backlog) { @may_answer_all(backlog) }
+  claim if may_answer_all(old backlog, @trusted) { may_answer_all(backlog, @trusted) }
 
   if backlog.is_empty() {
     var bytes = List<u8>()
     match Udp.receive(socket, edit bytes, max_datagram_size) {
-      :ok(_, sender) => @admit(edit backlog, Datagram { sender, bytes })
+      :ok(_, sender) => admit(edit backlog, Datagram { sender, bytes }, @trusted, Clock.monotonic())
       :refused | :timed_out | :canceled => return
       :closed | :malformed => fail SocketFailed {}
     }
@@ -87,14 +49,14 @@ fn Server.receive(self, socket: net.Socket, edit backlog: Backlog<Datagram>) {
   for _ in 0..backlog.room() {
     var bytes = List<u8>()
     :ok(_, sender) = Udp.receive_now(socket, edit bytes, max_datagram_size) else return
-    @admit(edit backlog, Datagram { sender, bytes })
+    admit(edit backlog, Datagram { sender, bytes }, @trusted, Clock.monotonic())
   }
 }
 
 // A panic ends only this request.
 fn Server.handle(self, socket: net.Socket, datagram: Datagram) {
   // No stranger gets the server's work, or a reply. Nothing else replies, as main claims.
-  proved require @may_answer(datagram.sender)
+  proved require may_answer(datagram.sender, @trusted)
 
   // What goes out is the reply to this datagram at the server's allowance, and it goes to the
   // sender.
@@ -117,7 +79,7 @@ fn Server.handle(self, socket: net.Socket, datagram: Datagram) {
 fn Server.serve(self, socket: net.Socket) {
   var backlog = backlogs.new<Datagram>(@max_wait)
   while not tasks.is_canceled() {
-    invariant @may_answer_all(backlog)
+    invariant may_answer_all(backlog, @trusted)
 
     @receive(socket, edit backlog)
     semaphore.with_permit(Searching, () => {
@@ -152,10 +114,10 @@ fn main() {
     any cli.read<Options>(_, _, _, _, _) returned options { running.trusted == options.trust }
   }
 
-  Options { listen: address, catalog: file, allowance, max_wait, trust } =
+  Options { listen: address, catalog: file, allowance, max_wait, trust: trusted } =
     cli.read<Options>("best-ads")
   index = indexes.new(loading.load(file.path(), u64(Random.below(Int.max_value()))))
-  server = Server { index, allowance, max_wait, trusted: trust }
+  server = Server { index, allowance, max_wait, trusted }
   _serving = serving.begin()
 
   // The threads only read the index, so they share it with no lock.

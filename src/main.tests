@@ -14,23 +14,6 @@ pub fn with_server(options: [Str] = [], catalog: [u8] = example, scenario: fn())
   scenarios.run(main, settings: arguments + options, files: [("ads.jsonl", catalog)], scenario)
 }
 
-fn trusts(sender: Str, networks: Str) -> Bool {
-  is_trusted(addr.parse(sender) else panic("a bad address"), addr.parse_nets(networks))
-}
-
-test trusts {
-  "127.0.0.1", ""                  => true
-  "::1", ""                        => true
-  "::ffff:127.0.0.1", ""           => true
-  "10.1.2.3", ""                   => false
-  "10.1.2.3", "10.1.0.0/16"        => true
-  "::ffff:10.1.2.3", "10.1.0.0/16" => true
-  "10.2.2.3", "10.1.0.0/16"        => false
-  "127.0.0.1", "10.1.0.0/16"       => true
-  "::ffff:10.1.2.3", "::/0"        => false
-  "10.1.2.3", "::ffff:a01:0/112"   => true
-}
-
 test "another machine is answered only if its network is trusted" {
   (network, is_answered) = each(("0.0.0.0/0", true), ("192.0.2.0/24", false))
   settings = ["--listen", "0.0.0.0:8090", "--catalog", "ads.jsonl", "--trust", network]
