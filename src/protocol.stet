@@ -69,10 +69,7 @@ pub fn read_request(datagram: [u8]) -> Request fails Refusal {
     fail refusal(datagram, e.public_message())
   }
 
-  sent = fields else panic("what can be read strictly can be read loosely")
-  if is_null(sent.passages) { fail refusal(datagram, `"passages": is null`) }
-  if is_null(sent.house) { fail refusal(datagram, `"house": is null`) }
-  if sent.terms is none and sent.passages is none { fail refusal(datagram, `"terms": is needed`) }
+  if fields is some(sent) and sent.fault() is some(reason) { fail refusal(datagram, reason) }
   request
 }
 
@@ -80,9 +77,18 @@ pub fn read_request(datagram: [u8]) -> Request fails Refusal {
 // Request can't tell from a null or an empty `terms`.
 data Fields is Json { terms: RawJson?, passages: RawJson?, house: RawJson? }
 
-// Returns none if the datagram isn't JSON, or repeats one of the fields.
+// Returns none if the datagram isn't JSON, or repeats one of the fields. A strict reading refuses
+// both of those.
 fn fields_of(datagram: [u8]) -> Fields? {
   json.decode<Fields>(datagram) catch _ { none }
+}
+
+// The faults that a strict reading lets through.
+fn Fields.fault(self) -> Text? {
+  if is_null(@passages) { return `"passages": is null` }
+  if is_null(@house) { return `"house": is null` }
+  if @terms is none and @passages is none { return `"terms": is needed` }
+  none
 }
 
 fn is_null(field: RawJson?) -> Bool { field?.text() == "null" }
