@@ -1,4 +1,5 @@
 // The advertisers and their ads, laid out for searching. loading.stet reads them from a file.
+import ./ad_ids { AdIds }
 import ./chains { Chains }
 import ./dictionary { Id }
 import ./draft { Ads }
@@ -125,7 +126,7 @@ pub fn new(
 
   if not keywords.check_no_repeats() { panic("an ad has a keyword twice") }
 
-  ids = ad_ids(ads)
+  ids = ad_ids.new(ads)
   hasher = hashers.new(seed)
   Catalog {
     vocabulary,
@@ -138,43 +139,6 @@ pub fn new(
     ad_ids: ids,
     keywords,
   }
-}
-
-// The ids one after another. `marks` has the place of one in every `ads_per_mark`.
-pub type AdIds { text: List<u8>, sizes: List<u8>, marks: List<Size> }
-  claim every mark, place in @marks {
-    place == @sizes[..min(mark * ads_per_mark, @sizes.size)].sum()
-  }
-
-pub spec fn AdIds.id_of(self, ad: Int) -> [u8] {
-  opaque
-  if not 0 <= ad < @sizes.size or @sizes[..ad + 1].sum() > @text.size { return [] }
-  @text[@sizes[..ad].sum()..@sizes[..ad + 1].sum()]
-}
-
-const ads_per_mark = 64
-
-fn total(sizes: [u8]) -> Size {
-  claim result == sizes.sum()
-
-  sizes.sum(size => Int(size))
-}
-
-fn ad_ids(take ads: Ads) -> AdIds {
-  var marks: List<Size> = [0]
-  for mark in 0..ads.id_sizes.size.ceil_div(ads_per_mark) {
-    marks.push(marks[mark] + total(ads.id_sizes[mark * ads_per_mark..].first_items(ads_per_mark)))
-  }
-
-  ads.ids.extend(spelling.blank())  // so that a span can point to the last id
-  AdIds { text: ads.ids, sizes: ads.id_sizes, marks }
-}
-
-pub fn AdIds.at(self, ad: Size) -> Str {
-  claim result.bytes == @id_of(ad)
-
-  start = @marks[ad / ads_per_mark] + total(@sizes[ad - ad % ads_per_mark..ad])
-  @text[start..start + @sizes[ad]].utf8() else panic("an ad's id was read as text")
 }
 
 // Many advertisers may use one id, so an ad's hash takes in its advertiser too.
@@ -246,6 +210,8 @@ pub fn Catalog.find_ad(self, advertiser: Size, id: Str) -> Size? {
 }
 
 pub fn Catalog.ad_count(self) -> Size { @keywords.ad_count() }
+
+const ads_per_mark = 64
 
 fn owners(advertisers: [Advertiser], ad_count: Size) -> List<Size> {
   proved require is_in_catalog_order(advertisers)
