@@ -2,8 +2,9 @@
 part proofs/answer
 
 import json
-import ./catalog as catalogs { Catalog, owner_of }
+import ./catalog as catalogs { Catalog }
 import ./index { Index }
+import ./owners { owner_of }
 import ./page as pages { Page }
 import ./protocol { ListedAd, Listing, Refusal, Reply, Request }
 import ./rules

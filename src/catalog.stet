@@ -1,25 +1,23 @@
 // The advertisers and their ads, laid out for searching. loading.stet reads them from a file.
 import ./ad_ids { AdIds }
+import ./advertiser { Advertiser, are_keys_of, has_no_name_twice, is_in_catalog_order }
 import ./chains { Chains }
 import ./dictionary { Id }
 import ./draft { Ads }
-import ./entry { Name }
 import ./hasher as hashers { Hasher }
 import ./keywords { Keywords }
+import ./owners { Owners, owner_of }
 import ./packed { Packed }
 import ./phrase { name_key }
 import ./spelling { Span }
 import ./vocabulary { Vocabulary }
-
-// Its ads and its exclusions run up to the next advertiser's first.
-pub data Advertiser { name: Name, first_ad: Size, first_exclusion: Size }
 
 // An advertiser or an ad is named by its position in the file, which for ads breaks ties.
 pub type Catalog {
   pub readonly vocabulary: Vocabulary,
   pub readonly advertisers: List<Advertiser>,
   name_keys: Set<Text>,  // in the advertisers' order
-  owners: List<Size>,    // the advertiser of one in every `ads_per_mark` ads
+  owners: Owners,
   exclusions: Packed,
   pub readonly ad_ids: AdIds,
   hasher: Hasher,
@@ -29,7 +27,7 @@ pub type Catalog {
   claim has_no_name_twice(@advertisers)
   claim are_keys_of(@name_keys, @advertisers)
   claim is_in_catalog_order(@advertisers)
-  claim every mark, owner in @owners { owner == owner_of(@advertisers, mark * ads_per_mark) }
+  claim @owners.are_for(@advertisers)
   claim every at, advertiser in @advertisers {
     @exclusions.is_in_order(
       advertiser.first_exclusion,
@@ -41,11 +39,6 @@ pub type Catalog {
   claim @ads_by_id.hashes.size == @keywords.ad_count()
   claim are_hashes_of(@ads_by_id.hashes, @hasher, @advertisers, @ad_ids)
 
-pub spec fn are_keys_of(name_keys: Set<Text>, advertisers: [Advertiser]) -> Bool {
-  name_keys.size == advertisers.size
-    and every at, advertiser in advertisers { name_keys.position(name_key(advertiser.name)) == at }
-}
-
 spec fn are_hashes_of(
   hashes: [u64],
   hasher: Hasher,
@@ -55,31 +48,6 @@ spec fn are_hashes_of(
   every ad, hash in hashes {
     hash == hash_of_ad(hasher, owner_of(advertisers, ad), ids.id_of(ad))
   }
-}
-
-pub spec fn has_no_name_twice(advertisers: [Advertiser]) -> Bool {
-  every later in 0..advertisers.size {
-    every earlier in 0..later {
-      name_key(advertisers[earlier].name) != name_key(advertisers[later].name)
-    }
-  }
-}
-
-spec fn is_in_catalog_order(advertisers: [Advertiser]) -> Bool {
-  every later in 0..advertisers.size {
-    every earlier in 0..later { advertisers[earlier].first_ad <= advertisers[later].first_ad }
-  }
-}
-
-// The last advertiser whose ads begin at or before this one.
-pub spec fn owner_of(advertisers: [Advertiser], ad: Int) -> Int {
-  opaque
-
-  claim 0 <= result < max(advertisers.size, 1)
-  claim result == 0 or advertisers[result].first_ad <= ad
-  claim every later in result + 1..advertisers.size { ad < advertisers[later].first_ad }
-
-  advertisers.find_last_where(advertiser => advertiser.first_ad <= ad) else 0
 }
 
 spec fn exclusions_end(advertisers: [Advertiser], exclusions: Packed, advertiser: Int) -> Int {
@@ -133,7 +101,7 @@ pub fn new(
     name_keys,
     ads_by_id: chains_of(hasher, advertisers, ids, keywords.ad_count()),
     hasher,
-    owners: owners(advertisers, keywords.ad_count()),
+    owners: owners.new(advertisers, keywords.ad_count()),
     advertisers,
     exclusions,
     ad_ids: ids,
@@ -162,12 +130,7 @@ fn chains_of(hasher: Hasher, advertisers: [Advertiser], ids: AdIds, ad_count: Si
   for ad in 0..ad_count {
     invariant ads.hashes.size == ad and are_hashes_of(ads.hashes, hasher, advertisers, ids)
 
-    while advertisers.get(owner + 1) is some(next) and next.first_ad <= ad {
-      invariant owner <= owner_of(advertisers, ad)
-
-      owner += 1
-    }
-
+    owner = owners.follow(advertisers, owner, ad)
     end = start + ids.sizes[ad]
     hash = hash_ad(hasher, owner, ids.text, Span { start, end })
     prove end == ids.sizes[..ad + 1].sum()
@@ -211,39 +174,13 @@ pub fn Catalog.find_ad(self, advertiser: Size, id: Str) -> Size? {
 
 pub fn Catalog.ad_count(self) -> Size { @keywords.ad_count() }
 
-const ads_per_mark = 64
-
-fn owners(advertisers: [Advertiser], ad_count: Size) -> List<Size> {
-  proved require is_in_catalog_order(advertisers)
-  claim every mark, owner in result { owner == owner_of(advertisers, mark * ads_per_mark) }
-
-  var found = List<Size>(), owner: Size = 0
-  for mark in 0..ad_count / ads_per_mark + 2 {
-    while advertisers.get(owner + 1) is some(next) and next.first_ad <= mark * ads_per_mark {
-      invariant owner <= owner_of(advertisers, mark * ads_per_mark)
-
-      owner += 1
-    }
-
-    found.push(owner)
-  }
-
-  found
-}
-
 pub fn Catalog.advertiser_of(self, ad: Size) -> Size {
   claim result == owner_of(@advertisers, ad)
 
-  first = @owners[ad / ads_per_mark]
-  first + @advertisers[first + 1..@owners[ad / ads_per_mark + 1] + 1].partition_point(
-    it => it.first_ad <= ad
-  )
+  @owners.find(@advertisers, ad)
 }
 
-pub inline fn Catalog.prefetch_advertiser(self, ad: Size) {
-  first = @owners[ad / ads_per_mark]
-  for at in first..first + 4 { @advertisers.prefetch(at) }
-}
+pub inline fn Catalog.prefetch_advertiser(self, ad: Size) { @owners.prefetch(@advertisers, ad) }
 
 fn Catalog.exclusions_of(self, advertiser: Size) -> (Size, Size) {
   end = @advertisers.get(advertiser + 1)?.first_exclusion else @exclusions.size

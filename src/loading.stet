@@ -3,7 +3,8 @@
 import cores
 import io
 import sorted/numbers
-import ./catalog { Advertiser, Catalog, are_keys_of, has_no_name_twice }
+import ./advertiser { Advertiser, are_keys_of, has_no_name_twice }
+import ./catalog { Catalog }
 import ./draft as drafts { Ads, Draft }
 import ./entry { BadLine, Weight }
 import ./keywords

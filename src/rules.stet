@@ -1,7 +1,8 @@
 // What a reply must be, in terms of the request and the catalog alone. Nothing here runs, and
 // nothing here knows of a page, an index or a search. answer.stet claims it of every reply.
-import ./catalog { Catalog, owner_of }
+import ./catalog { Catalog }
 import ./dictionary { Id }
+import ./owners { owner_of }
 import ./phrase { name_key }
 import ./protocol { House, ListedAd, PageWeight, Passage, Request }
 import ./shortlist { Hit, is_ranked, outranks }

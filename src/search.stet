@@ -5,8 +5,9 @@
 // steps included, by leaping over whole stretches of the walk, and closing in on where it stops.
 part proofs/search
 
-import ./catalog as catalogs { Catalog, owner_of }
+import ./catalog as catalogs { Catalog }
 import ./index { Index }
+import ./owners { owner_of }
 import ./page { Page }
 import ./shortlist { Hit, Shortlist, accounts_for, has_no_advertiser_twice, is_ranked }
 import ./sieve as sieves { Sieve }
