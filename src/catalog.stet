@@ -4,6 +4,7 @@ import ./advertiser { Advertiser, are_keys_of, has_no_name_twice, is_in_catalog_
 import ./chains { Chains }
 import ./dictionary { Id }
 import ./draft { Ads }
+import ./exclusions { Exclusions, are_in_order }
 import ./hasher as hashers { Hasher }
 import ./keywords { Keywords }
 import ./owners { Owners, owner_of }
@@ -18,7 +19,7 @@ pub type Catalog {
   pub readonly advertisers: List<Advertiser>,
   name_keys: Set<Text>,  // in the advertisers' order
   owners: Owners,
-  exclusions: Packed,
+  exclusions: Exclusions,
   pub readonly ad_ids: AdIds,
   hasher: Hasher,
   ads_by_id: Chains,
@@ -28,13 +29,7 @@ pub type Catalog {
   claim are_keys_of(@name_keys, @advertisers)
   claim is_in_catalog_order(@advertisers)
   claim @owners.are_for(@advertisers)
-  claim every at, advertiser in @advertisers {
-    @exclusions.is_in_order(
-      advertiser.first_exclusion,
-      exclusions_end(@advertisers, @exclusions, at),
-    )
-  }
-
+  claim @exclusions.are_for(@advertisers)
   claim every ad in 0..@keywords.ad_count() { @keywords.has_no_repeat(ad) }
   claim @ads_by_id.hashes.size == @keywords.ad_count()
   claim are_hashes_of(@ads_by_id.hashes, @hasher, @advertisers, @ad_ids)
@@ -50,24 +45,12 @@ spec fn are_hashes_of(
   }
 }
 
-spec fn exclusions_end(advertisers: [Advertiser], exclusions: Packed, advertiser: Int) -> Int {
-  advertisers.get(advertiser + 1)?.first_exclusion else exclusions.size
-}
-
-pub spec fn Catalog.has_excluded(self, advertiser: Int, topic: Id) -> Bool {
-  opaque
-  @advertisers.get(advertiser) is some(found)
-    and any at in found.first_exclusion..exclusions_end(@advertisers, @exclusions, advertiser) {
-      @exclusions.item(at) == topic
-    }
-}
-
 // Reading a file isn't proved, so this checks what a search will rely on.
 pub fn new(
   take vocabulary: Vocabulary,
   take advertisers: List<Advertiser>,
   take name_keys: Set<Text>,
-  take exclusions: Packed,
+  take exclusion_ids: Packed,
   take ads: Ads,
   take keywords: Keywords,
   seed: u64,
@@ -75,20 +58,8 @@ pub fn new(
   proved require has_no_name_twice(advertisers) and are_keys_of(name_keys, advertisers)
 
   for at, advertiser in advertisers {
-    invariant every earlier in 0..at {
-      exclusions.is_in_order(
-        advertisers[earlier].first_exclusion,
-        exclusions_end(advertisers, exclusions, earlier),
-      )
-    }
-
     if at > 0 and advertiser.first_ad < advertisers[at - 1].first_ad {
       panic("the ads are out of order")
-    }
-
-    end = advertisers.get(at + 1)?.first_exclusion else exclusions.size
-    if not exclusions.check_order(advertiser.first_exclusion, end) {
-      panic("an advertiser's exclusions are out of order")
     }
   }
 
@@ -102,8 +73,8 @@ pub fn new(
     ads_by_id: chains_of(hasher, advertisers, ids, keywords.ad_count()),
     hasher,
     owners: owners.new(advertisers, keywords.ad_count()),
+    exclusions: exclusions.new(advertisers, exclusion_ids),
     advertisers,
-    exclusions,
     ad_ids: ids,
     keywords,
   }
@@ -182,42 +153,18 @@ pub fn Catalog.advertiser_of(self, ad: Size) -> Size {
 
 pub inline fn Catalog.prefetch_advertiser(self, ad: Size) { @owners.prefetch(@advertisers, ad) }
 
-fn Catalog.exclusions_of(self, advertiser: Size) -> (Size, Size) {
-  end = @advertisers.get(advertiser + 1)?.first_exclusion else @exclusions.size
-  (@advertisers[advertiser].first_exclusion, end)
+pub spec fn Catalog.has_excluded(self, advertiser: Int, topic: Id) -> Bool {
+  opaque
+  @exclusions.has(@advertisers, advertiser, topic)
 }
 
-pub fn Catalog.prefetch_exclusions(self, advertiser: Size) {
-  (start, end) = @exclusions_of(advertiser)
-  if start < end { @exclusions.prefetch_range(start, end) }
-}
-
-// An article can have hundreds of topics, so this goes through whichever list is shorter.
 pub fn Catalog.excludes(self, advertiser: Size, topics: [Id]) -> Bool {
   proved require are_in_order(topics)
   claim result == any topic in topics { @has_excluded(advertiser, topic) }
 
-  (start, end) = @exclusions_of(advertiser)
-  if topics.size <= end - start {
-    return topics.any(topic => @exclusions.has_in_order(start, end, topic))
-  }
-
-  for at in start..end {
-    if has_in_order(topics, @exclusions.at(at)) { return true }
-  }
-
-  false
+  @exclusions.has_any(@advertisers, advertiser, topics)
 }
 
-pub spec fn are_in_order(topics: [Id]) -> Bool {
-  every later in 0..topics.size {
-    every earlier in 0..later { topics[earlier] <= topics[later] }
-  }
-}
-
-fn has_in_order(topics: [Id], wanted: Size) -> Bool {
-  proved require are_in_order(topics)
-  claim result == any topic in topics { topic == wanted }
-
-  topics.get(topics.partition_point(topic => topic < wanted)) is some(found) and found == wanted
+pub fn Catalog.prefetch_exclusions(self, advertiser: Size) {
+  @exclusions.prefetch(@advertisers, advertiser)
 }

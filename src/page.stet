@@ -1,9 +1,10 @@
 // A request's phrases in the catalog's numbering, and what they make each ad worth.
 part proofs/page
 
-import ./catalog { Catalog, are_in_order }
+import ./catalog { Catalog }
 import ./dictionary { Dictionary, Id, absent }
 import ./entry { Weight, max_phrase_words }
+import ./exclusions { are_in_order }
 import ./keywords { Keywords, bucket_count, bucket_of }
 import ./places { Tally }
 import ./protocol { PageWeight, Passage, Request }
