@@ -1,16 +1,15 @@
 // The advertisers and their ads, laid out for searching. loading.stet reads them from a file.
+// Each part has a module of its own, and this one holds them together.
 import ./ad_ids { AdIds }
+import ./ad_lookup { AdLookup }
 import ./advertiser { Advertiser, are_keys_of, has_no_name_twice, is_in_catalog_order }
-import ./chains { Chains }
 import ./dictionary { Id }
 import ./draft { Ads }
 import ./exclusions { Exclusions, are_in_order }
-import ./hasher as hashers { Hasher }
 import ./keywords { Keywords }
 import ./owners { Owners, owner_of }
 import ./packed { Packed }
 import ./phrase { name_key }
-import ./spelling { Span }
 import ./vocabulary { Vocabulary }
 
 // An advertiser or an ad is named by its position in the file, which for ads breaks ties.
@@ -21,8 +20,7 @@ pub type Catalog {
   owners: Owners,
   exclusions: Exclusions,
   pub readonly ad_ids: AdIds,
-  hasher: Hasher,
-  ads_by_id: Chains,
+  ads_by_id: AdLookup,
   pub readonly keywords: Keywords,
 }
   claim has_no_name_twice(@advertisers)
@@ -31,19 +29,7 @@ pub type Catalog {
   claim @owners.are_for(@advertisers)
   claim @exclusions.are_for(@advertisers)
   claim every ad in 0..@keywords.ad_count() { @keywords.has_no_repeat(ad) }
-  claim @ads_by_id.hashes.size == @keywords.ad_count()
-  claim are_hashes_of(@ads_by_id.hashes, @hasher, @advertisers, @ad_ids)
-
-spec fn are_hashes_of(
-  hashes: [u64],
-  hasher: Hasher,
-  advertisers: [Advertiser],
-  ids: AdIds,
-) -> Bool {
-  every ad, hash in hashes {
-    hash == hash_of_ad(hasher, owner_of(advertisers, ad), ids.id_of(ad))
-  }
-}
+  claim @ads_by_id.is_for(@advertisers, @ad_ids, @keywords.ad_count())
 
 // Reading a file isn't proved, so this checks what a search will rely on.
 pub fn new(
@@ -66,12 +52,10 @@ pub fn new(
   if not keywords.check_no_repeats() { panic("an ad has a keyword twice") }
 
   ids = ad_ids.new(ads)
-  hasher = hashers.new(seed)
   Catalog {
     vocabulary,
     name_keys,
-    ads_by_id: chains_of(hasher, advertisers, ids, keywords.ad_count()),
-    hasher,
+    ads_by_id: ad_lookup.new(advertisers, ids, keywords.ad_count(), seed),
     owners: owners.new(advertisers, keywords.ad_count()),
     exclusions: exclusions.new(advertisers, exclusion_ids),
     advertisers,
@@ -80,38 +64,7 @@ pub fn new(
   }
 }
 
-// Many advertisers may use one id, so an ad's hash takes in its advertiser too.
-spec fn hash_of_ad(hasher: Hasher, advertiser: Int, id: [u8]) -> u64 {
-  opaque
-  hasher.hash_of(id) +% u64.wrap(advertiser)
-}
-
-inline fn hash_ad(hasher: Hasher, advertiser: Size, text: [u8], id: Span) -> u64 {
-  require id.start <= id.end <= text.size
-  claim result == hash_of_ad(hasher, advertiser, text[id.start..id.end])
-
-  hasher.hash(text, id) +% u64(advertiser)
-}
-
-fn chains_of(hasher: Hasher, advertisers: [Advertiser], ids: AdIds, ad_count: Size) -> Chains {
-  proved require is_in_catalog_order(advertisers)
-  claim result.hashes.size == ad_count and are_hashes_of(result.hashes, hasher, advertisers, ids)
-
-  var ads = chains.new(ad_count), owner: Size = 0, start: Size = 0
-  for ad in 0..ad_count {
-    invariant ads.hashes.size == ad and are_hashes_of(ads.hashes, hasher, advertisers, ids)
-
-    owner = owners.follow(advertisers, owner, ad)
-    end = start + ids.sizes[ad]
-    hash = hash_ad(hasher, owner, ids.text, Span { start, end })
-    prove end == ids.sizes[..ad + 1].sum()
-    prove ids.id_of(ad) == ids.text[start..end]
-    ads.push(hash)
-    start = end
-  }
-
-  ads
-}
+pub fn Catalog.ad_count(self) -> Size { @keywords.ad_count() }
 
 // Case and white space make no difference.
 pub spec fn Catalog.is_called(self, advertiser: Int, name: Str) -> Bool {
@@ -137,13 +90,9 @@ pub fn Catalog.find_ad(self, advertiser: Size, id: Str) -> Size? {
     every ad: Size { not @is_ad(ad, advertiser, id) }
   }
 
-  var text = spelling.blank()
-  span = spelling.add_exactly(edit text, id)
-  @ads_by_id.candidates(hash_ad(@hasher, advertiser, text, span))
+  @ads_by_id.candidates(advertiser, id)
     .first_where(ad => @advertiser_of(ad) == advertiser and @ad_ids.at(ad) == id)
 }
-
-pub fn Catalog.ad_count(self) -> Size { @keywords.ad_count() }
 
 pub fn Catalog.advertiser_of(self, ad: Size) -> Size {
   claim result == owner_of(@advertisers, ad)

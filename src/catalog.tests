@@ -44,9 +44,7 @@ test "few ads are compared, even if one advertiser has them all or they all have
 
   for ad in 0..catalog.ad_count() {
     (advertiser, id) = (catalog.advertiser_of(ad), catalog.ad_ids.at(ad))
-    text = concat([id, spelling.blank()])
-    hash = hash_ad(catalog.hasher, advertiser, text, Span { start: 0, end: id.size })
-    expect catalog.ads_by_id.candidates(hash).size < 40
+    expect catalog.ads_by_id.candidates(advertiser, id).size < 40
     expect catalog.find_ad(advertiser, id) == ad
   }
 }
