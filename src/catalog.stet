@@ -102,16 +102,16 @@ pub fn Catalog.advertiser_of(self, ad: Size) -> Size {
 
 pub inline fn Catalog.prefetch_advertiser(self, ad: Size) { @owners.prefetch(@advertisers, ad) }
 
-pub spec fn Catalog.has_excluded(self, advertiser: Int, topic: Id) -> Bool {
+pub spec fn Catalog.has_excluded(self, advertiser: Int, exclusion: Id) -> Bool {
   opaque
-  @exclusions.has(@advertisers, advertiser, topic)
+  @exclusions.has(@advertisers, advertiser, exclusion)
 }
 
-pub fn Catalog.excludes(self, advertiser: Size, topics: [Id]) -> Bool {
-  proved require are_in_order(topics)
-  claim result == any topic in topics { @has_excluded(advertiser, topic) }
+pub fn Catalog.excludes(self, advertiser: Size, on_page: [Id]) -> Bool {
+  proved require are_in_order(on_page)
+  claim result == any exclusion in on_page { @has_excluded(advertiser, exclusion) }
 
-  @exclusions.has_any(@advertisers, advertiser, topics)
+  @exclusions.has_any(@advertisers, advertiser, on_page)
 }
 
 pub fn Catalog.prefetch_exclusions(self, advertiser: Size) {

@@ -32,19 +32,19 @@ fn section_of(piece: Size, take draft: Draft) -> Section {
     take draft
   if bad_line is not none { return Section { piece, line_count, advertisers, bad_line } }
 
-  var topics = number_all(:topic, text, exclusions), first = 0
+  var exclusion_ids = number_all(:exclusion, text, exclusions), first = 0
   for advertiser in advertisers {
-    numbers.sort_u32s(edit topics[first..first + advertiser.exclusion_count])
+    numbers.sort_u32s(edit exclusion_ids[first..first + advertiser.exclusion_count])
     first += advertiser.exclusion_count
   }
 
   var section = Section { piece, line_count, advertisers, bad_line, ads }
-  section.exclusions.reset(packed.width_of(topics.max() else 0))
-  section.exclusions.extend_by(topics.size, at => topics[at])
+  section.exclusions.reset(packed.width_of(exclusion_ids.max() else 0))
+  section.exclusions.extend_by(exclusion_ids.size, at => exclusion_ids[at])
 
-  ids = number_all(:keyword, text, spans)
-  section.keywords.reset(packed.width_of(ids.max() else 0) + keywords.weight_bits)
-  section.keywords.extend_by(ids.size, at => keywords.joined(ids[at], weights[at]))
+  keyword_ids = number_all(:keyword, text, spans)
+  section.keywords.reset(packed.width_of(keyword_ids.max() else 0) + keywords.weight_bits)
+  section.keywords.extend_by(keyword_ids.size, at => keywords.joined(keyword_ids[at], weights[at]))
   for weight in weights { section.has_weight[weight] = true }
   section
 }

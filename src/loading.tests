@@ -26,16 +26,16 @@ fn expect_same_catalog(fast: Catalog, expected: plain.Catalog) {
     }
   }
 
-  expect fast.vocabulary.topics.size == expected.all_excluded.size
+  expect fast.vocabulary.exclusions.size == expected.all_excluded.size
   sizes = Set.of(expected.all_excluded.map(bare => bare.size))
-  expect fast.vocabulary.has_topic_of_size
+  expect fast.vocabulary.has_exclusion_of_size
     == List.filled_by((sizes.keys().max() else -1) + 1, size => sizes.has(size))
   expect fast.advertisers.map(it => it.name) == expected.advertisers.map(it => it.name)
   for at, advertiser in expected.advertisers {
     expect fast.find_advertiser(advertiser.name) == at
     for bare in expected.all_excluded {
-      topic = number_in(fast.vocabulary.topics, [bare])
-      expect fast.excludes(at, [topic]) == advertiser.excluded.has(bare)
+      exclusion = number_in(fast.vocabulary.exclusions, [bare])
+      expect fast.excludes(at, [exclusion]) == advertiser.excluded.has(bare)
     }
   }
 }

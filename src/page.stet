@@ -24,12 +24,12 @@ pub data Match { term: Size, rank: Size, points: Int }
 pub type Page {
   pub readonly text: List<u8>,  // the standard spellings of the request's terms and passages
   pub readonly terms: List<Term> = [],  // only those that can add to a score
-  pub readonly topics: List<Id> = [],  // the phrases on the page that someone has excluded
+  pub readonly exclusions: List<Id> = [],  // the phrases on the page that someone has excluded
   // The weight of the heaviest term in each bucket, or 0.
   pub readonly bucket_weights: List<u32> = List.filled(bucket_count, u32(0)),
   pub readonly positions: Map<Id, Size> = Map(),  // where each keyword is in `terms`
 }
-  claim are_in_order(@topics)
+  claim are_in_order(@exclusions)
   claim every keyword, at in @positions { at < @terms.size and @terms[at].keyword == keyword }
   claim every at, term in @terms { @positions.get(term.keyword) == at }
   claim @bucket_weights.size == bucket_count and every weight in @bucket_weights { weight <= 1000 }
@@ -38,9 +38,9 @@ pub type Page {
 // The page has the request's keywords with their weights, and the excluded phrases that stand in
 // it.
 pub spec fn Page.is_for(self, vocabulary: Vocabulary, request: Request) -> Bool {
-  @has_keywords(vocabulary.keywords, request) and every topic: Id {
-    @topics.has(topic)
-      == (vocabulary.topics.phrases.get(topic) is some(excluded)
+  @has_keywords(vocabulary.keywords, request) and every exclusion: Id {
+    @exclusions.has(exclusion)
+      == (vocabulary.exclusions.phrases.get(exclusion) is some(excluded)
         and rules.stands_in(request, excluded))
   }
 }
@@ -96,8 +96,8 @@ spec fn Page.has_terms(
     }
 }
 
-spec fn mentions(vocabulary: Vocabulary, words: [u8], topic: Id) -> Bool {
-  vocabulary.topics.phrases.get(topic) is some(excluded) and has_bare_run(words, excluded)
+spec fn mentions(vocabulary: Vocabulary, words: [u8], exclusion: Id) -> Bool {
+  vocabulary.exclusions.phrases.get(exclusion) is some(excluded) and has_bare_run(words, excluded)
 }
 
 pub fn new(vocabulary: Vocabulary, request: Request) -> Page {
@@ -109,11 +109,11 @@ pub fn new(vocabulary: Vocabulary, request: Request) -> Page {
   vocabulary.keywords.find_all(text, spans[..terms.size], edit ids)
 
   tallies = places.tally(vocabulary, request.all_passages(), text, spans[terms.size..])
-  var page = Page { topics: topics_in(vocabulary, text, spans), text }
-  spec (topics, spelled) = (page.topics, page.text)
+  var page = Page { exclusions: exclusions_in(vocabulary, text, spans), text }
+  spec (exclusions, spelled) = (page.exclusions, page.text)
   page.positions.reserve(terms.size + tallies.size)
   for position, keyword in ids {
-    invariant page.topics == topics
+    invariant page.exclusions == exclusions
       and page.text == spelled
       and page.has_terms(vocabulary.keywords, terms.entry_list(), position)
 
@@ -150,12 +150,12 @@ fn spell(edit text: List<u8>, terms: Map<Text, PageWeight>, passages: [Passage])
 
 // An excluded phrase counts wherever it stands in a term or a passage, so this tries the bare
 // spelling of each run of its words. Here a passage is just a long term.
-fn topics_in(vocabulary: Vocabulary, text: [u8], terms: [Span]) -> List<Id> {
+fn exclusions_in(vocabulary: Vocabulary, text: [u8], terms: [Span]) -> List<Id> {
   proved require every term in terms { term.is_phrase(text) }
   claim are_in_order(result)
-  claim every topic: Id {
-    result.has(topic)
-      == any term in terms { mentions(vocabulary, text[term.start..term.end], topic) }
+  claim every exclusion: Id {
+    result.has(exclusion)
+      == any term in terms { mentions(vocabulary, text[term.start..term.end], exclusion) }
   }
 
   var bare = List<u8>(), runs = List<Span>(), bounds = List<Size>()
@@ -165,33 +165,34 @@ fn topics_in(vocabulary: Vocabulary, text: [u8], terms: [Span]) -> List<Id> {
     }
 
     invariant every earlier in terms[..at] {
-      has_runs_of(runs, bare, text[earlier.start..earlier.end], vocabulary.has_topic_of_size)
+      has_runs_of(runs, bare, text[earlier.start..earlier.end], vocabulary.has_exclusion_of_size)
     }
 
     words = text[term.start..term.end]
     add_bare_words(edit bare, edit bounds, words)
-    add_runs(edit runs, bounds, vocabulary.has_topic_of_size)
-    proof has_every_run(runs, bounds, bare, words, vocabulary.has_topic_of_size)
+    add_runs(edit runs, bounds, vocabulary.has_exclusion_of_size)
+    proof has_every_run(runs, bounds, bare, words, vocabulary.has_exclusion_of_size)
   }
 
   if bare.has(0) { panic("a word has only letters, digits and marks") }
   spec unpadded = bare
   bare.grow_by(spelling.row_size, 0)
-  var topics = List.filled(runs.size, absent)
-  vocabulary.topics.find_all(bare, runs, edit topics)
+  var exclusions = List.filled(runs.size, absent)
+  vocabulary.exclusions.find_all(bare, runs, edit exclusions)
   prove every at, run in runs {
-    run.is_phrase(bare) and vocabulary.topics.gives(unpadded[run.start..run.end], topics[at])
+    run.is_phrase(bare)
+      and vocabulary.exclusions.gives(unpadded[run.start..run.end], exclusions[at])
   }
 
-  prove every topic: Id {
-    (topic != absent and topics.has(topic))
-      == any term in terms { mentions(vocabulary, text[term.start..term.end], topic) }
+  prove every exclusion: Id {
+    (exclusion != absent and exclusions.has(exclusion))
+      == any term in terms { mentions(vocabulary, text[term.start..term.end], exclusion) }
   }
 
-  topics.retain(topic => topic != absent)
-  topics.sort()
-  topics.dedup()
-  topics
+  exclusions.retain(exclusion => exclusion != absent)
+  exclusions.sort()
+  exclusions.dedup()
+  exclusions
 }
 
 // Sets `bounds` to where each of the term's words begins in `bare`, and then where the last ends.
@@ -211,17 +212,17 @@ fn add_bare_words(edit bare: List<u8>, edit bounds: List<Size>, term: [u8]) {
   }
 }
 
-// Only a run that's the size of some topic is worth looking up.
-fn add_runs(edit runs: List<Span>, bounds: [Size], has_topic_of_size: [Bool]) {
+// Only a run that's the size of some exclusion is worth looking up.
+fn add_runs(edit runs: List<Span>, bounds: [Size], has_exclusion_of_size: [Bool]) {
   proved require is_ascending(bounds)
   claim (old runs).is_prefix_of(runs)
   claim every at in old runs.size..runs.size { is_between(bounds, runs[at]) }
-  claim every first in 0..bounds.size { has_runs_from(runs, bounds, first, has_topic_of_size) }
+  claim every first in 0..bounds.size { has_runs_from(runs, bounds, first, has_exclusion_of_size) }
 
   for first, start in bounds {
     for last in first + 1..min(first + max_phrase_words + 1, bounds.size) {
       end = bounds[last]
-      is_wanted = has_topic_of_size.get(end - start) else break
+      is_wanted = has_exclusion_of_size.get(end - start) else break
       if is_wanted { runs.push(Span { start, end }) }
     }
   }
@@ -229,7 +230,7 @@ fn add_runs(edit runs: List<Span>, bounds: [Size], has_topic_of_size: [Bool]) {
 
 // Of two spellings of one phrase, only the heavier counts, or else the first.
 fn Page.add_term(edit self, term: Term) {
-  claim @topics == old @topics and @text == old @text
+  claim @exclusions == old @exclusions and @text == old @text
   claim every held in @terms {
     (old @terms).has(held) or (held == term and term.weight > (old self).weight_of(term.keyword))
   }
@@ -251,7 +252,7 @@ fn Page.add_term(edit self, term: Term) {
 
 // These come after the request's terms, so that a term wins a tie.
 fn Page.add_tallies(edit self, tallies: Map<Id, Tally>) {
-  claim @topics == old @topics and @text == old @text
+  claim @exclusions == old @exclusions and @text == old @text
   claim every held in @terms {
     (old @terms).has(held) or is_tallied(held, old self, tallies)
   }
@@ -261,7 +262,7 @@ fn Page.add_tallies(edit self, tallies: Map<Id, Tally>) {
   }
 
   for keyword, tally in tallies {
-    invariant @topics == old @topics and @text == old @text
+    invariant @exclusions == old @exclusions and @text == old @text
     invariant every held in @terms {
       (old @terms).has(held) or is_tallied(held, old self, tallies)
     }
@@ -295,13 +296,13 @@ pub fn Page.spelling_of(self, request: Request, term: Size) -> Text {
 }
 
 pub spec fn Page.is_barred(self, catalog: Catalog, advertiser: Int) -> Bool {
-  any topic in @topics { catalog.has_excluded(advertiser, topic) }
+  any exclusion in @exclusions { catalog.has_excluded(advertiser, exclusion) }
 }
 
 pub fn Page.is_excluded_by(self, catalog: Catalog, advertiser: Size) -> Bool {
   claim result == @is_barred(catalog, advertiser)
 
-  catalog.excludes(advertiser, @topics)
+  catalog.excludes(advertiser, @exclusions)
 }
 
 // What a score means: the total, over an ad's keywords, of its weight times the page's.

@@ -103,9 +103,9 @@ pub spec fn scored(catalog: Catalog, request: Request, ad: Size) -> Hit {
 // without its accents or the breaks between its words. The catalog has each one's bare spelling.
 pub spec fn may_appear(catalog: Catalog, request: Request, advertiser: Int) -> Bool {
   opaque
-  every topic: Id {
-    if catalog.has_excluded(advertiser, topic)
-        and catalog.vocabulary.topics.phrases.get(topic) is some(excluded) {
+  every exclusion: Id {
+    if catalog.has_excluded(advertiser, exclusion)
+        and catalog.vocabulary.exclusions.phrases.get(exclusion) is some(excluded) {
       not stands_in(request, excluded)
     }
   }

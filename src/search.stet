@@ -22,7 +22,7 @@ data Candidate { hit: Hit, urgency: Urgency }
 type Ending = complete | out_of_steps
 
 // It takes a step to read an entry of the index, to look for one of an ad's keywords on the page,
-// or to look for one of the page's topics among an advertiser's exclusions.
+// or to look for one of the page's exclusions among an advertiser's.
 type Search {
   walk: read Walk,
   allowance: Size,
@@ -53,7 +53,7 @@ spec fn keywords_sifted() -> Int {
 }
 
 // What the checks of exclusions so far would cost, in steps.
-spec fn cost_of_checks(page: Page) -> Int { Page.is_excluded_by.calls.size * page.topics.size }
+spec fn cost_of_checks(page: Page) -> Int { Page.is_excluded_by.calls.size * page.exclusions.size }
 
 // The hit is a real ad with its real score, which matches the page.
 pub spec fn is_real(catalog: Catalog, page: Page, hit: Hit) -> Bool {
@@ -85,7 +85,7 @@ pub spec fn misses_nothing(catalog: Catalog, page: Page, count: Int, hits: [Hit]
 
 // No move costs more: to read an entry, to score an ad, or to check an advertiser.
 pub spec fn is_too_few(catalog: Catalog, page: Page, steps: Int) -> Bool {
-  steps < 1 or steps < catalog.keywords.most_per_ad or steps < page.topics.size
+  steps < 1 or steps < catalog.keywords.most_per_ad or steps < page.exclusions.size
 }
 
 // Each new stretch aims to make the part that has been walked this many times as long.
@@ -272,7 +272,7 @@ fn Search.sift(edit self, stretch: Stretch) -> Bool {
   }
 
   var best = copy @best
-  if hits.size * @walk.page.topics.size <= left - sifted.keyword_count
+  if hits.size * @walk.page.exclusions.size <= left - sifted.keyword_count
       and offer_in_any_order(edit best, @walk, hits)
       and @land(stretch, best, sifted.keyword_count, hits.size) {
     return true
@@ -327,7 +327,7 @@ fn Search.hits_among(self, ads: [Size]) -> List<Hit> {
 
     score = @score_within_reach(ad) else continue
     hit = Hit { ad, advertiser: catalog.advertiser_of(ad), score }
-    if not @walk.page.topics.is_empty() { catalog.prefetch_exclusions(hit.advertiser) }
+    if not @walk.page.exclusions.is_empty() { catalog.prefetch_exclusions(hit.advertiser) }
     hits.push(hit)
   }
 
@@ -399,7 +399,7 @@ fn Search.land(
     and @sifted_marks == old @sifted_marks
 
   ceiling = @ceiling - stretch.drop
-  steps = stretch.size + keyword_count + checks * @walk.page.topics.size
+  steps = stretch.size + keyword_count + checks * @walk.page.exclusions.size
   if ceiling <= best.lowest_score() or not @spend(steps) { return false }
   (@best, @ceiling, @depth) = (best, ceiling, @depth + stretch.size)
   @marks = proof_only(stretch.ends)
@@ -427,7 +427,7 @@ fn Search.offer_candidates(
 
   claim cost_of_checks(old @walk.page) <= 2 * steps
 
-  cost = @walk.page.topics.size
+  cost = @walk.page.exclusions.size
   var checks: Size = 0, end = @candidates.size, trial_steps = steps
   while end > 0 and not least.is_above(@candidates[end - 1].urgency) {
     invariant are_real(@walk, @candidates) and has_all(@candidates, old @candidates)
@@ -485,7 +485,7 @@ fn order_may_matter(best: Shortlist, walk: Walk, tied: [Candidate], edit steps: 
 
   hits = tied.map(candidate => candidate.hit).filter(hit => best.is_within_reach(hit.score, hit.ad))
   if hits.size <= 1 { return false }
-  steps = Size.of(steps - hits.size * walk.page.topics.size) else return true
+  steps = Size.of(steps - hits.size * walk.page.exclusions.size) else return true
   var after = copy best
   not offer_in_any_order(edit after, walk, hits)
 }
@@ -509,7 +509,7 @@ fn offer_in_any_order(edit best: Shortlist, walk: Walk, hits: [Hit]) -> Bool {
     offer(edit best, walk, hit)
   }
 
-  walk.page.topics.is_empty()
+  walk.page.exclusions.is_empty()
     or hits.all(hit => best.is_within_reach(hit.score, hit.ad) or best.hits.has(hit))
 }
 
@@ -606,7 +606,7 @@ fn Search.step(edit self, run: Run) -> Ending? {
   catalog = @walk.index.catalog
   if not @spend(catalog.keywords.count(ad)) { return :out_of_steps }
   score = @score_within_reach(ad) else return none
-  if not @spend(@walk.page.topics.size) { return :out_of_steps }
+  if not @spend(@walk.page.exclusions.size) { return :out_of_steps }
   offer(edit @best, @walk, Hit { ad, advertiser: catalog.advertiser_of(ad), score })
   none
 }

@@ -142,11 +142,11 @@ test "a reply is the plain search's on a page with thousands of keywords" {
 }
 
 // The early entries are cheap, so a long stretch seems affordable. But each later ad is within
-// reach, and has to be checked against all of the page's topics.
+// reach, and has to be checked against all of the page's exclusions.
 test "a reply is the plain search's when the checks of exclusions use up the allowance" {
-  topics = List.filled_by(30, n => "t{n}")
+  phrases = List.filled_by(30, n => "t{n}")
   var entries: List<AdvertiserEntry> = [
-    AdvertiserEntry { advertiser: "picky", excluded: topics, ads: [] },
+    AdvertiserEntry { advertiser: "picky", excluded: phrases, ads: [] },
   ]
   for number in 0..300 {
     keywords: List<(Text, entry.Weight)> = if number < 200 {
@@ -165,7 +165,7 @@ test "a reply is the plain search's when the checks of exclusions use up the all
   contents = entries.map(it => json.encode(it)).join("\n")
   fast = indexes.new(loading.parse(contents, 1))
   plain = plain_index.new(plain_catalog.parse(contents))
-  request = `{"terms":{"a":1,"b":1,"` + topics.join(" ") + `":0}}`
+  request = `{"terms":{"a":1,"b":1,"` + phrases.join(" ") + `":0}}`
   for allowance in 0..4500 by 37 {
     expect answer.reply_to(fast, allowance, request)
       == plain_answer.reply_to(plain, allowance, request)

@@ -6,34 +6,36 @@ import ./spelling { Span }
 
 pub type Vocabulary {
   pub readonly keywords: Dictionary,
-  pub readonly topics: Dictionary,  // the bare spellings of what any advertiser has excluded
+  pub readonly exclusions: Dictionary,  // the bare spellings of what any advertiser has excluded
   pub readonly has_keyword_of_size: List<Bool> = [],  // in bytes, up to the longest
-  pub readonly has_topic_of_size: List<Bool> = [],
+  pub readonly has_exclusion_of_size: List<Bool> = [],
 }
   claim every keyword in @keywords.phrases {
     @has_keyword_of_size.get(keyword.size) == true
       and keyword.count(byte => byte == ' ') < max_phrase_words
   }
 
-  claim every topic in @topics.phrases { @has_topic_of_size.get(topic.size) == true }
+  claim every exclusion in @exclusions.phrases {
+    @has_exclusion_of_size.get(exclusion.size) == true
+  }
 
 // While the catalog is read, the cores share one vocabulary. Which number a phrase gets depends on
 // their timing, and no reply depends on that.
 pub locked port Numbering = Vocabulary { find_all, add_all, hand_over }
 
-pub type Kind = keyword | topic
+pub type Kind = keyword | exclusion
 
 fn Vocabulary.find_all(self, kind: Kind, text: [u8], spans: [Span], edit ids: [Id]) {
   match kind {
     :keyword => @keywords.find_all(text, spans, edit ids)
-    :topic => @topics.find_all(text, spans, edit ids)
+    :exclusion => @exclusions.find_all(text, spans, edit ids)
   }
 }
 
 fn Vocabulary.add_all(edit self, kind: Kind, text: [u8], spans: [Span]) -> List<Id> {
-  if kind is :topic {
-    add_sizes(edit @has_topic_of_size, spans)
-    return @topics.add_all(text, spans)
+  if kind is :exclusion {
+    add_sizes(edit @has_exclusion_of_size, spans)
+    return @exclusions.add_all(text, spans)
   }
 
   // Reading a file isn't proved, and a keyword that's too long would be missed in a passage.
@@ -60,7 +62,7 @@ fn add_sizes(edit has_size: List<Bool>, spans: [Span]) {
 fn Vocabulary.hand_over(edit self) -> Vocabulary { replace(edit self, new(0)) }
 
 pub fn new(seed: u64) -> Vocabulary {
-  Vocabulary { keywords: dictionary.new(seed), topics: dictionary.new(seed) }
+  Vocabulary { keywords: dictionary.new(seed), exclusions: dictionary.new(seed) }
 }
 
 // Cores look phrases up side by side, and a few at a time, so that one with new phrases to add

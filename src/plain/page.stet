@@ -13,7 +13,7 @@ pub data Match { term: Text, points: Int }
 pub type Page {
   pub readonly terms: List<Term> = [],  // only those that can add to a score
   pub readonly positions: Map<KeywordId, Size> = Map(),  // where each keyword is in `terms`
-  pub readonly topics: Set<Text> = Set(),  // the phrases on the page that someone has excluded
+  pub readonly exclusions: Set<Text> = Set(),  // the phrases on the page that someone has excluded
 }
   claim every keyword, at in @positions { at < @terms.size and @terms[at].keyword == keyword }
   claim every at, term in @terms { @positions.get(term.keyword) == at }
@@ -35,36 +35,36 @@ pub fn new(catalog: Catalog, terms: Map<Text, PageWeight>, passages: [Passage] =
   claim every term in result.terms { term.keyword < catalog.keyword_ids.size }
   claim every advertiser in catalog.advertisers {
     every excluded in advertiser.excluded {
-      result.topics.has(excluded) == stands_in(terms, passages, excluded)
+      result.exclusions.has(excluded) == stands_in(terms, passages, excluded)
     }
   }
 
   var page = Page {}
   for text, page_weight in terms {
-    invariant every topic in page.topics {
-      any term, _ in terms { has_bare_run(phrase.words_of(term), topic) }
+    invariant every exclusion in page.exclusions {
+      any term, _ in terms { has_bare_run(phrase.words_of(term), exclusion) }
     }
 
     invariant every term, _ in terms {
-      _rest.has(term) or has_topics_of(page.topics, catalog, phrase.words_of(term))
+      _rest.has(term) or has_exclusions_of(page.exclusions, catalog, phrase.words_of(term))
     }
 
     words = phrase.words_of(text)
-    add_topics(edit page.topics, catalog, words)
+    add_exclusions(edit page.exclusions, catalog, words)
     if catalog.keyword_ids.get(words) is some(keyword) and Weight.of(page_weight) is some(weight) {
       page.add_term(Term { text, keyword, weight })
     }
   }
 
-  spec in_terms = page.topics
+  spec in_terms = page.exclusions
   for at, passage in passages {
-    invariant every topic in in_terms { page.topics.has(topic) }
-    invariant every topic in page.topics { stands_in(terms, passages, topic) }
+    invariant every exclusion in in_terms { page.exclusions.has(exclusion) }
+    invariant every exclusion in page.exclusions { stands_in(terms, passages, exclusion) }
     invariant every earlier in passages[..at] {
-      has_topics_of(page.topics, catalog, phrase.words_of(earlier.text))
+      has_exclusions_of(page.exclusions, catalog, phrase.words_of(earlier.text))
     }
 
-    add_topics(edit page.topics, catalog, phrase.words_of(passage.text))
+    add_exclusions(edit page.exclusions, catalog, phrase.words_of(passage.text))
   }
 
   for words, weights in weights_at_places(catalog, passages) {
@@ -93,38 +93,41 @@ fn weights_at_places(catalog: Catalog, passages: [Passage]) -> Map<Phrase, List<
   found
 }
 
-spec fn has_topics_of(topics: Set<Text>, catalog: Catalog, words: [Text]) -> Bool {
-  every topic in catalog.all_excluded {
-    if has_bare_run(words, topic) { topics.has(topic) }
+spec fn has_exclusions_of(exclusions: Set<Text>, catalog: Catalog, words: [Text]) -> Bool {
+  every exclusion in catalog.all_excluded {
+    if has_bare_run(words, exclusion) { exclusions.has(exclusion) }
   }
 }
 
-spec fn has_if_excluded(topics: Set<Text>, catalog: Catalog, run: [Text]) -> Bool {
-  topics.has(bare_spelling(run)) or not catalog.all_excluded.has(bare_spelling(run))
+spec fn has_if_excluded(exclusions: Set<Text>, catalog: Catalog, run: [Text]) -> Bool {
+  exclusions.has(bare_spelling(run)) or not catalog.all_excluded.has(bare_spelling(run))
 }
 
 // An excluded phrase counts wherever it stands, so this tries each run of the words.
-fn add_topics(edit topics: Set<Text>, catalog: Catalog, words: [Text]) {
-  claim every topic in old topics { topics.has(topic) }
-  claim every topic in topics { (old topics).has(topic) or has_bare_run(words, topic) }
-  claim has_topics_of(topics, catalog, words)
+fn add_exclusions(edit exclusions: Set<Text>, catalog: Catalog, words: [Text]) {
+  claim every exclusion in old exclusions { exclusions.has(exclusion) }
+  claim every exclusion in exclusions {
+    (old exclusions).has(exclusion) or has_bare_run(words, exclusion)
+  }
+
+  claim has_exclusions_of(exclusions, catalog, words)
 
   for end in 1..words.size + 1 {
     invariant every earlier in 1..end {
       every start in max(earlier - max_phrase_words, 0)..earlier {
-        has_if_excluded(topics, catalog, words[start..earlier])
+        has_if_excluded(exclusions, catalog, words[start..earlier])
       }
     }
 
-    spec before = topics
+    spec before = exclusions
     for start in max(end - max_phrase_words, 0)..end {
-      invariant every topic in before { topics.has(topic) }
+      invariant every exclusion in before { exclusions.has(exclusion) }
       invariant every at in max(end - max_phrase_words, 0)..start {
-        has_if_excluded(topics, catalog, words[at..end])
+        has_if_excluded(exclusions, catalog, words[at..end])
       }
 
       run = bare_spelling(words[start..end])
-      if catalog.all_excluded.has(run) { topics.add(run) }
+      if catalog.all_excluded.has(run) { exclusions.add(run) }
     }
   }
 }
@@ -141,7 +144,7 @@ fn Page.add_term(edit self, take term: Term) {
 }
 
 pub fn Page.is_excluded_by(self, advertiser: Advertiser) -> Bool {
-  @topics.any(topic => advertiser.excluded.has(topic))
+  @exclusions.any(exclusion => advertiser.excluded.has(exclusion))
 }
 
 pub spec fn Page.worth(self, keyword: Keyword) -> Int {

@@ -8,7 +8,7 @@ import ./walk as walks
 pub data Outcome { hits: List<Hit>, is_complete: Bool, steps: Size }
 
 // It takes a step to read an entry of the index, to look for one of an ad's keywords on the page,
-// or to look for one of the page's topics among an advertiser's exclusions.
+// or to look for one of the page's exclusions among an advertiser's.
 type Meter { allowance: Size, steps: Size = 0 }
   claim @steps <= @allowance
 
@@ -25,7 +25,9 @@ pub spec fn is_eligible(catalog: Catalog, page: Page, hit: Hit) -> Bool {
     and hit.advertiser == catalog.ads[hit.ad].advertiser
     and hit.score == page.relevance(catalog.ads[hit.ad].keywords)
     and hit.score > 0
-    and every topic in page.topics { not catalog.advertisers[hit.advertiser].excluded.has(topic) }
+    and every exclusion in page.exclusions {
+      not catalog.advertisers[hit.advertiser].excluded.has(exclusion)
+    }
 }
 
 // What's true of every list, even a hurried one.
@@ -97,7 +99,7 @@ fn fill(edit best: Shortlist, edit meter: Meter, index: Index, page: Page) -> Bo
     score = page.score(ad)
     if score == 0 or not best.is_within_reach(score, at) { continue }
 
-    if not meter.spend(page.topics.size) { return false }
+    if not meter.spend(page.exclusions.size) { return false }
     if page.is_excluded_by(index.catalog.advertisers[ad.advertiser]) { continue }
     best.offer(Hit { ad: at, advertiser: ad.advertiser, score })
   }

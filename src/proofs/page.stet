@@ -26,10 +26,10 @@ spec fn has_run(runs: [Span], bare: [u8], part: [u8]) -> Bool {
   any run in runs { is_in(bare, run) and bare[run.start..run.end] == part }
 }
 
-// They have each run of the term's words that's the size of some topic.
-spec fn has_runs_of(runs: [Span], bare: [u8], term: [u8], has_topic_of_size: [Bool]) -> Bool {
+// They have each run of the term's words that's the size of some exclusion.
+spec fn has_runs_of(runs: [Span], bare: [u8], term: [u8], has_exclusion_of_size: [Bool]) -> Bool {
   every part: List<u8> {
-    if has_bare_run(term, part) and has_topic_of_size.get(part.size) == true {
+    if has_bare_run(term, part) and has_exclusion_of_size.get(part.size) == true {
       has_run(runs, bare, part)
     }
   }
@@ -50,15 +50,20 @@ spec fn is_between(bounds: [Size], run: Span) -> Bool {
   }
 }
 
-spec fn has_if_wanted(runs: [Span], run: Span, has_topic_of_size: [Bool]) -> Bool {
-  has_topic_of_size.get(run.end - run.start) != true or runs.has(run)
+spec fn has_if_wanted(runs: [Span], run: Span, has_exclusion_of_size: [Bool]) -> Bool {
+  has_exclusion_of_size.get(run.end - run.start) != true or runs.has(run)
 }
 
-spec fn has_runs_from(runs: [Span], bounds: [Size], first: Int, has_topic_of_size: [Bool]) -> Bool {
+spec fn has_runs_from(
+  runs: [Span],
+  bounds: [Size],
+  first: Int,
+  has_exclusion_of_size: [Bool],
+) -> Bool {
   require 0 <= first < bounds.size
 
   every last in first + 1..min(first + max_phrase_words + 1, bounds.size) {
-    has_if_wanted(runs, Span { start: bounds[first], end: bounds[last] }, has_topic_of_size)
+    has_if_wanted(runs, Span { start: bounds[first], end: bounds[last] }, has_exclusion_of_size)
   }
 }
 
@@ -67,11 +72,14 @@ proof fn has_every_run(
   bounds: [Size],
   bare: [u8],
   term: [u8],
-  has_topic_of_size: [Bool],
+  has_exclusion_of_size: [Bool],
 ) {
   require are_bounds(bounds, bare, term.parts(' '))
-  require every first in 0..bounds.size { has_runs_from(runs, bounds, first, has_topic_of_size) }
-  claim has_runs_of(runs, bare, term, has_topic_of_size)
+  require every first in 0..bounds.size {
+    has_runs_from(runs, bounds, first, has_exclusion_of_size)
+  }
+
+  claim has_runs_of(runs, bare, term, has_exclusion_of_size)
   claim every run: Span {
     if is_between(bounds, run) { is_run_of(term, bare, run) }
   }
