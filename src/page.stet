@@ -149,26 +149,26 @@ fn spell(edit text: List<u8>, terms: Map<Text, PageWeight>, passages: [Passage])
 }
 
 // An excluded phrase counts wherever it stands in a term or a passage, so this tries the bare
-// spelling of each run of its words. Here a passage is just a long term.
-fn exclusions_in(vocabulary: Vocabulary, text: [u8], terms: [Span]) -> List<Id> {
-  proved require every term in terms { term.is_phrase(text) }
+// spelling of each run of their words. `spans` has the standard spellings of both.
+fn exclusions_in(vocabulary: Vocabulary, text: [u8], spans: [Span]) -> List<Id> {
+  proved require every span in spans { span.is_phrase(text) }
   claim are_in_order(result)
   claim every exclusion: Id {
     result.has(exclusion)
-      == any term in terms { mentions(vocabulary, text[term.start..term.end], exclusion) }
+      == any span in spans { mentions(vocabulary, text[span.start..span.end], exclusion) }
   }
 
   var bare = List<u8>(), runs = List<Span>(), bounds = List<Size>()
-  for at, term in terms {
+  for at, span in spans {
     invariant every run in runs {
-      any each in terms { is_run_of(text[each.start..each.end], bare, run) }
+      any each in spans { is_run_of(text[each.start..each.end], bare, run) }
     }
 
-    invariant every earlier in terms[..at] {
+    invariant every earlier in spans[..at] {
       has_runs_of(runs, bare, text[earlier.start..earlier.end], vocabulary.has_exclusion_of_size)
     }
 
-    words = text[term.start..term.end]
+    words = text[span.start..span.end]
     add_bare_words(edit bare, edit bounds, words)
     add_runs(edit runs, bounds, vocabulary.has_exclusion_of_size)
     proof has_every_run(runs, bounds, bare, words, vocabulary.has_exclusion_of_size)
@@ -186,7 +186,7 @@ fn exclusions_in(vocabulary: Vocabulary, text: [u8], terms: [Span]) -> List<Id> 
 
   prove every exclusion: Id {
     (exclusion != absent and exclusions.has(exclusion))
-      == any term in terms { mentions(vocabulary, text[term.start..term.end], exclusion) }
+      == any span in spans { mentions(vocabulary, text[span.start..span.end], exclusion) }
   }
 
   exclusions.retain(exclusion => exclusion != absent)
@@ -195,14 +195,14 @@ fn exclusions_in(vocabulary: Vocabulary, text: [u8], terms: [Span]) -> List<Id> 
   exclusions
 }
 
-// Sets `bounds` to where each of the term's words begins in `bare`, and then where the last ends.
-fn add_bare_words(edit bare: List<u8>, edit bounds: List<Size>, term: [u8]) {
-  claim (old bare).is_prefix_of(bare) and are_bounds(bounds, bare, term.parts(' '))
+// Sets `bounds` to where each of the words begins in `bare`, and then where the last ends.
+fn add_bare_words(edit bare: List<u8>, edit bounds: List<Size>, spelled: [u8]) {
+  claim (old bare).is_prefix_of(bare) and are_bounds(bounds, bare, spelled.parts(' '))
 
-  spec words = term.parts(' ')
+  spec words = spelled.parts(' ')
   bounds.clear()
   bounds.push(bare.size)
-  for word in term.split(' ') {
+  for word in spelled.split(' ') {
     invariant (old bare).is_prefix_of(bare) and bounds.last() == bare.size
     invariant 1 <= bounds.size <= words.size + 1 and _rest.remaining() == words[bounds.size - 1..]
     invariant are_bounds(bounds, bare, words[..bounds.size - 1])

@@ -1,5 +1,5 @@
-// Why trying the runs that begin at each word finds every excluded phrase in a term, and
-// why each keyword ends up with the heavier of its two weights.
+// Why trying the runs that begin at each word finds every excluded phrase in a term or a passage,
+// and why each keyword ends up with the heavier of its two weights.
 part of page
 
 // Between any two bounds, `bare` has the bare spelling of the words between them.
@@ -18,18 +18,23 @@ spec fn are_bounds(bounds: [Size], bare: [u8], words: [List<u8>]) -> Bool {
 
 spec fn is_in(bare: [u8], run: Span) -> Bool { run.start <= run.end <= bare.size }
 
-spec fn is_run_of(term: [u8], bare: [u8], run: Span) -> Bool {
-  is_in(bare, run) and has_bare_run(term, bare[run.start..run.end])
+spec fn is_run_of(spelled: [u8], bare: [u8], run: Span) -> Bool {
+  is_in(bare, run) and has_bare_run(spelled, bare[run.start..run.end])
 }
 
 spec fn has_run(runs: [Span], bare: [u8], part: [u8]) -> Bool {
   any run in runs { is_in(bare, run) and bare[run.start..run.end] == part }
 }
 
-// They have each run of the term's words that's the size of some exclusion.
-spec fn has_runs_of(runs: [Span], bare: [u8], term: [u8], has_exclusion_of_size: [Bool]) -> Bool {
+// They have each run of these words that's the size of some exclusion.
+spec fn has_runs_of(
+  runs: [Span],
+  bare: [u8],
+  spelled: [u8],
+  has_exclusion_of_size: [Bool],
+) -> Bool {
   every part: List<u8> {
-    if has_bare_run(term, part) and has_exclusion_of_size.get(part.size) == true {
+    if has_bare_run(spelled, part) and has_exclusion_of_size.get(part.size) == true {
       has_run(runs, bare, part)
     }
   }
@@ -71,17 +76,17 @@ proof fn has_every_run(
   runs: [Span],
   bounds: [Size],
   bare: [u8],
-  term: [u8],
+  spelled: [u8],
   has_exclusion_of_size: [Bool],
 ) {
-  require are_bounds(bounds, bare, term.parts(' '))
+  require are_bounds(bounds, bare, spelled.parts(' '))
   require every first in 0..bounds.size {
     has_runs_from(runs, bounds, first, has_exclusion_of_size)
   }
 
-  claim has_runs_of(runs, bare, term, has_exclusion_of_size)
+  claim has_runs_of(runs, bare, spelled, has_exclusion_of_size)
   claim every run: Span {
-    if is_between(bounds, run) { is_run_of(term, bare, run) }
+    if is_between(bounds, run) { is_run_of(spelled, bare, run) }
   }
 }
 
