@@ -163,7 +163,7 @@ fn listed(catalog: Catalog, request: Request, page: Page, hit: Hit) -> ListedAd 
       every term, _ in terms {
         any earlier in shares[..at] {
           spelling.standard(term)
-            == catalog.vocabulary.keywords.phrases[page.terms[earlier.term].keyword]
+            == catalog.vocabulary.keywords.phrases[page.keywords[earlier.term].id]
         }
       }
     }

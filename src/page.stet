@@ -16,24 +16,25 @@ import ./vocabulary { Vocabulary }
 // it here in the page's text.
 pub type Source = term(position: Size) | passages(spelling: Span)
 
-pub data Term { source: Source, keyword: Id, weight: Weight }
+// A keyword that the page has, from a term or from its passages.
+pub data PageKeyword { source: Source, id: Id, weight: Weight }
 
 // One term's share of a score. `term` is a position in the page's terms.
 pub data Match { term: Size, rank: Size, points: Int }
 
 pub type Page {
   pub readonly text: List<u8>,  // the standard spellings of the request's terms and passages
-  pub readonly terms: List<Term> = [],  // only those that can add to a score
+  pub readonly keywords: List<PageKeyword> = [],  // only those that can add to a score
   pub readonly exclusions: List<Id> = [],  // the phrases on the page that someone has excluded
-  // The weight of the heaviest term in each bucket, or 0.
+  // The weight of the heaviest keyword in each bucket, or 0.
   pub readonly bucket_weights: List<u32> = List.filled(bucket_count, u32(0)),
-  pub readonly positions: Map<Id, Size> = Map(),  // where each keyword is in `terms`
+  pub readonly positions: Map<Id, Size> = Map(),  // where each is in `keywords`
 }
   claim are_in_order(@exclusions)
-  claim every keyword, at in @positions { at < @terms.size and @terms[at].keyword == keyword }
-  claim every at, term in @terms { @positions.get(term.keyword) == at }
+  claim every keyword, at in @positions { at < @keywords.size and @keywords[at].id == keyword }
+  claim every at, held in @keywords { @positions.get(held.id) == at }
   claim @bucket_weights.size == bucket_count and every weight in @bucket_weights { weight <= 1000 }
-  claim every term in @terms { @bucket_weights[term.keyword % bucket_count] >= term.weight }
+  claim every held in @keywords { @bucket_weights[held.id % bucket_count] >= held.weight }
 
 // The page has the request's keywords with their weights, and the excluded phrases that stand in
 // it.
@@ -46,9 +47,8 @@ pub spec fn Page.is_for(self, vocabulary: Vocabulary, request: Request) -> Bool 
 }
 
 pub spec fn Page.has_keywords(self, keywords: Dictionary, request: Request) -> Bool {
-  (every term in @terms {
-    term.keyword < keywords.size
-      and @is_source(term.source, request, keywords.phrases[term.keyword])
+  (every held in @keywords {
+    held.id < keywords.size and @is_source(held.source, request, keywords.phrases[held.id])
   })
     and every keyword: Id {
       if keyword < keywords.size {
@@ -80,12 +80,12 @@ spec fn Page.has_terms(
 ) -> Bool {
   require count <= terms.size
 
-  (every term in @terms {
-    term.source is :term(position)
+  (every held in @keywords {
+    held.source is :term(position)
       and position < count
-      and term.keyword < keywords.size
-      and keywords.phrases[term.keyword] == standard(terms[position].key)
-      and term.weight == terms[position].value
+      and held.id < keywords.size
+      and keywords.phrases[held.id] == standard(terms[position].key)
+      and held.weight == terms[position].value
   })
     and every at in 0..count {
       every keyword: Id {
@@ -118,7 +118,7 @@ pub fn new(vocabulary: Vocabulary, request: Request) -> Page {
       and page.has_terms(vocabulary.keywords, terms.entry_list(), position)
 
     if keyword != absent and Weight.of(terms.value_at(position)) is some(weight) {
-      page.add_term(Term { source: :term(position), keyword, weight })
+      page.add_keyword(PageKeyword { source: :term(position), id: keyword, weight })
     }
   }
 
@@ -229,32 +229,32 @@ fn add_runs(edit runs: List<Span>, bounds: [Size], has_exclusion_of_size: [Bool]
 }
 
 // Of two spellings of one phrase, only the heavier counts, or else the first.
-fn Page.add_term(edit self, term: Term) {
+fn Page.add_keyword(edit self, added: PageKeyword) {
   claim @exclusions == old @exclusions and @text == old @text
-  claim every held in @terms {
-    (old @terms).has(held) or (held == term and term.weight > (old self).weight_of(term.keyword))
+  claim every held in @keywords {
+    (old @keywords).has(held) or (held == added and added.weight > (old self).weight_of(added.id))
   }
 
   claim every keyword: Id {
     @weight_of(keyword)
-      == max((old self).weight_of(keyword), if keyword == term.keyword { term.weight } else { 0 })
+      == max((old self).weight_of(keyword), if keyword == added.id { added.weight } else { 0 })
   }
 
-  edit heaviest = @bucket_weights[term.keyword % bucket_count]
-  heaviest = max(heaviest, u32(term.weight))
-  at = @positions.get_or_insert(term.keyword, @terms.size)
-  if at == @terms.size {
-    @terms.push(term)
-  } else if term.weight > @terms[at].weight {
-    @terms[at] = term
+  edit heaviest = @bucket_weights[added.id % bucket_count]
+  heaviest = max(heaviest, u32(added.weight))
+  at = @positions.get_or_insert(added.id, @keywords.size)
+  if at == @keywords.size {
+    @keywords.push(added)
+  } else if added.weight > @keywords[at].weight {
+    @keywords[at] = added
   }
 }
 
 // These come after the request's terms, so that a term wins a tie.
 fn Page.add_tallies(edit self, tallies: Map<Id, Tally>) {
   claim @exclusions == old @exclusions and @text == old @text
-  claim every held in @terms {
-    (old @terms).has(held) or is_tallied(held, old self, tallies)
+  claim every held in @keywords {
+    (old @keywords).has(held) or is_tallied(held, old self, tallies)
   }
 
   claim every keyword: Id {
@@ -263,8 +263,8 @@ fn Page.add_tallies(edit self, tallies: Map<Id, Tally>) {
 
   for keyword, tally in tallies {
     invariant @exclusions == old @exclusions and @text == old @text
-    invariant every held in @terms {
-      (old @terms).has(held) or is_tallied(held, old self, tallies)
+    invariant every held in @keywords {
+      (old @keywords).has(held) or is_tallied(held, old self, tallies)
     }
 
     invariant every other: Id {
@@ -275,21 +275,21 @@ fn Page.add_tallies(edit self, tallies: Map<Id, Tally>) {
     }
 
     if Weight.of(tally.heaviest.weight()) is some(weight) {
-      @add_term(Term { source: :passages(tally.spelling), keyword, weight })
+      @add_keyword(PageKeyword { source: :passages(tally.spelling), id: keyword, weight })
     }
   }
 }
 
-// How a reply shows one of the page's terms.
+// How a reply shows one of the page's keywords.
 pub fn Page.spelling_of(self, request: Request, term: Size) -> Text {
-  claim term < @terms.size
+  claim term < @keywords.size
   claim every phrase: List<u8> {
-    if @is_source(@terms[term].source, request, phrase) {
+    if @is_source(@keywords[term].source, request, phrase) {
       rules.is_shown_as(request, phrase, result)
     }
   }
 
-  match @terms[term].source {
+  match @keywords[term].source {
     :term(position) => request.terms.key_at(position)
     :passages(span) => @text[span.start..span.end].utf8() else panic("words are whole characters")
   }
@@ -321,7 +321,7 @@ pub spec fn Page.worth(self, all: Keywords, at: Int) -> Int {
 pub spec fn Page.weight_of(self, keyword: Id) -> Int {
   claim 0 <= result <= 1000
 
-  if @positions.get(keyword) is some(term) { @terms[term].weight } else { 0 }
+  if @positions.get(keyword) is some(term) { @keywords[term].weight } else { 0 }
 }
 
 // What the keyword at this position adds to its ad's score, or none if the page doesn't have it.
@@ -331,12 +331,12 @@ pub inline fn Page.match_at(self, all: Keywords, at: Size) -> Match? {
   if @bucket_weights[bucket_of(all.sketches[at])] == 0 { return none }
   keyword = all.at(at)
   term = try @positions.get(keyword.id)
-  Match { term, rank: keyword.rank, points: @terms[term].weight * all.weights[keyword.rank] }
+  Match { term, rank: keyword.rank, points: @keywords[term].weight * all.weights[keyword.rank] }
 }
 
 pub spec fn Page.is_match(self, all: Keywords, at: Int, share: Match) -> Bool {
-  share.term < @terms.size
-    and @terms[share.term].keyword == all.id_at(at)
+  share.term < @keywords.size
+    and @keywords[share.term].id == all.id_at(at)
     and share.points == @worth(all, at)
     and share.points > 0
 }
@@ -354,14 +354,14 @@ pub fn Page.score(self, all: Keywords, ad: Size) -> Int {
   score
 }
 
-// The terms behind an ad's score, with the largest share first.
+// The keywords behind an ad's score, with the largest share first.
 pub fn Page.explain(self, all: Keywords, ad: Size) -> List<Match> {
   claim result.sum(share => share.points) == @relevance(all, ad)
   claim every share in result {
     any at in all.start_of(ad)..all.end_of(ad) { @is_match(all, at, share) }
   }
 
-  claim if all.has_no_repeat(ad) { has_no_term_twice(result) }
+  claim if all.has_no_repeat(ad) { has_no_keyword_twice(result) }
 
   start = all.start(ad)
   var matches = List<Match>()
@@ -372,7 +372,7 @@ pub fn Page.explain(self, all: Keywords, ad: Size) -> List<Match> {
       any earlier in start..at { @is_match(all, earlier, share) }
     }
 
-    invariant if all.has_no_repeat(ad) { has_no_term_twice(matches) }
+    invariant if all.has_no_repeat(ad) { has_no_keyword_twice(matches) }
 
     if @match_at(all, at) is some(share) { matches.push(share) }
   }
@@ -381,7 +381,7 @@ pub fn Page.explain(self, all: Keywords, ad: Size) -> List<Match> {
   matches
 }
 
-pub spec fn has_no_term_twice(matches: [Match]) -> Bool {
+pub spec fn has_no_keyword_twice(matches: [Match]) -> Bool {
   every later in 0..matches.size {
     every earlier in 0..later { matches[earlier].term != matches[later].term }
   }

@@ -23,7 +23,7 @@ inline fn cursor_at(walk: Walk, term: Size, depth: Size) -> Cursor {
 }
 
 fn Ties.restart(edit self, walk: Walk) {
-  term_count = walk.page.terms.size
+  term_count = walk.page.keywords.size
   @cursors = List.filled_by(term_count, term => cursor_at(walk, term, 0))
   @turns = no_turns(term_count)
   for term in 0..term_count {

@@ -89,20 +89,20 @@ fn empty_stretch(least: Urgency, room: Size, take at: ProofOnly<List<Mark>>) -> 
   stretch
 }
 
-data TermList { entries: Postings, page_weight: Weight }
+data KeywordList { entries: Postings, page_weight: Weight }
 
 pub type Walk {
   pub readonly index: read Index,
   pub readonly page: read Page,
-  lists: List<TermList>,
+  lists: List<KeywordList>,
 }
-  claim @lists.size == @page.terms.size and every term, list in @lists {
-    list.entries.items() == @index.list_of(@page.terms[term].keyword)
-      and list.page_weight == @page.terms[term].weight
+  claim @lists.size == @page.keywords.size and every term, list in @lists {
+    list.entries.items() == @index.list_of(@page.keywords[term].id)
+      and list.page_weight == @page.keywords[term].weight
   }
 
 pub spec fn Walk.list_of(self, term: Int) -> [Size] {
-  if @page.terms.get(term) is some(found) { @index.list_of(found.keyword) } else { [] }
+  if @page.keywords.get(term) is some(found) { @index.list_of(found.id) } else { [] }
 }
 
 // What an entry adds to its ad's score, or 0 past the end of its list.
@@ -112,7 +112,7 @@ pub spec fn Walk.points_at(self, term: Int, depth: Int) -> Int {
   claim 0 <= result <= 1_000_000
 
   entry = @list_of(term).get(depth) else return 0
-  @page.terms[term].weight * @index.weight_in(entry)
+  @page.keywords[term].weight * @index.weight_in(entry)
 }
 
 pub spec fn Walk.is_mark(self, term: Int, mark: Mark) -> Bool {
@@ -122,7 +122,7 @@ pub spec fn Walk.is_mark(self, term: Int, mark: Mark) -> Bool {
 }
 
 pub spec fn Walk.is_point(self, marks: [Mark]) -> Bool {
-  marks.size == @page.terms.size and every term, mark in marks { @is_mark(term, mark) }
+  marks.size == @page.keywords.size and every term, mark in marks { @is_mark(term, mark) }
 }
 
 pub spec fn Walk.has(self, stretch: Stretch) -> Bool {
@@ -161,10 +161,10 @@ pub spec fn has_no_ad_twice(ads: [Size]) -> Bool {
 pub fn new(index: Index, page: Page) -> Walk {
   claim identical(result.index, index) and identical(result.page, page)
 
-  for term in page.terms { index.prefetch_postings(term.keyword) }
-  lists = page.terms.map(term => TermList {
-    entries: index.postings(term.keyword),
-    page_weight: term.weight,
+  for held in page.keywords { index.prefetch_postings(held.id) }
+  lists = page.keywords.map(held => KeywordList {
+    entries: index.postings(held.id),
+    page_weight: held.weight,
   })
 
   for list in lists { list.entries.prefetch(0, 1) }

@@ -5,18 +5,18 @@ import ../phrase { Phrase }
 import ../protocol { PageWeight, Passage }
 
 // `text` is a term as the request spelled it, or the words that were found in a passage.
-pub data Term { text: Text, keyword: KeywordId, weight: Weight }
+pub data PageKeyword { text: Text, id: KeywordId, weight: Weight }
 
-// One term's share of a score.
+// One keyword's share of a score. `term` is its name in a reply's `terms`.
 pub data Match { term: Text, points: Int }
 
 pub type Page {
-  pub readonly terms: List<Term> = [],  // only those that can add to a score
-  pub readonly positions: Map<KeywordId, Size> = Map(),  // where each keyword is in `terms`
+  pub readonly keywords: List<PageKeyword> = [],  // only those that can add to a score
+  pub readonly positions: Map<KeywordId, Size> = Map(),  // where each is in `keywords`
   pub readonly exclusions: Set<Text> = Set(),  // the phrases on the page that someone has excluded
 }
-  claim every keyword, at in @positions { at < @terms.size and @terms[at].keyword == keyword }
-  claim every at, term in @terms { @positions.get(term.keyword) == at }
+  claim every keyword, at in @positions { at < @keywords.size and @keywords[at].id == keyword }
+  claim every at, held in @keywords { @positions.get(held.id) == at }
 
 // `part` is the bare spelling of 1 to 32 of the words in a row.
 pub spec fn has_bare_run(words: [Text], part: Str) -> Bool {
@@ -32,7 +32,7 @@ pub spec fn stands_in(terms: Map<Text, PageWeight>, passages: [Passage], part: S
 }
 
 pub fn new(catalog: Catalog, terms: Map<Text, PageWeight>, passages: [Passage] = []) -> Page {
-  claim every term in result.terms { term.keyword < catalog.keyword_ids.size }
+  claim every held in result.keywords { held.id < catalog.keyword_ids.size }
   claim every advertiser in catalog.advertisers {
     every excluded in advertiser.excluded {
       result.exclusions.has(excluded) == stands_in(terms, passages, excluded)
@@ -52,7 +52,7 @@ pub fn new(catalog: Catalog, terms: Map<Text, PageWeight>, passages: [Passage] =
     words = phrase.words_of(text)
     add_exclusions(edit page.exclusions, catalog, words)
     if catalog.keyword_ids.get(words) is some(keyword) and Weight.of(page_weight) is some(weight) {
-      page.add_term(Term { text, keyword, weight })
+      page.add_keyword(PageKeyword { text, id: keyword, weight })
     }
   }
 
@@ -70,7 +70,7 @@ pub fn new(catalog: Catalog, terms: Map<Text, PageWeight>, passages: [Passage] =
   for words, weights in weights_at_places(catalog, passages) {
     total = min(weights.sorted().last_items(3).sum(), 1000)
     if catalog.keyword_ids.get(words) is some(keyword) and Weight.of(total) is some(weight) {
-      page.add_term(Term { text: words.join(" "), keyword, weight })
+      page.add_keyword(PageKeyword { text: words.join(" "), id: keyword, weight })
     }
   }
 
@@ -133,12 +133,12 @@ fn add_exclusions(edit exclusions: Set<Text>, catalog: Catalog, words: [Text]) {
 }
 
 // Of two spellings of one phrase, only the heavier counts, or else the first.
-fn Page.add_term(edit self, take term: Term) {
-  match @positions.get(term.keyword) {
-    some(at) => if term.weight > @terms[at].weight { @terms[at] = term }
+fn Page.add_keyword(edit self, take added: PageKeyword) {
+  match @positions.get(added.id) {
+    some(at) => if added.weight > @keywords[at].weight { @keywords[at] = added }
     none => {
-      @positions[term.keyword] = @terms.size
-      @terms.push(term)
+      @positions[added.id] = @keywords.size
+      @keywords.push(added)
     }
   }
 }
@@ -148,7 +148,7 @@ pub fn Page.is_excluded_by(self, advertiser: Advertiser) -> Bool {
 }
 
 pub spec fn Page.worth(self, keyword: Keyword) -> Int {
-  if @positions.get(keyword.id) is some(at) { keyword.weight * @terms[at].weight } else { 0 }
+  if @positions.get(keyword.id) is some(at) { keyword.weight * @keywords[at].weight } else { 0 }
 }
 
 // What a score means: the total, over an ad's keywords, of its weight times the page's.
@@ -162,7 +162,7 @@ fn Page.points(self, keyword: Keyword) -> Int {
   claim result == @worth(keyword)
 
   at = @positions.get(keyword.id) else return 0
-  @terms[at].weight * keyword.weight
+  @keywords[at].weight * keyword.weight
 }
 
 pub fn Page.score(self, ad: Ad) -> Int {
@@ -171,14 +171,14 @@ pub fn Page.score(self, ad: Ad) -> Int {
   ad.keywords.sum(keyword => @points(keyword))
 }
 
-// The terms behind an ad's score, with the largest share first.
+// The keywords behind an ad's score, with the largest share first.
 pub fn Page.explain(self, ad: Ad) -> List<Match> {
   claim result.sum(share => share.points) == @relevance(ad.keywords)
 
   var matches = List<Match>()
   for keyword in ad.keywords {
     at = @positions.get(keyword.id) else continue
-    matches.push(Match { term: @terms[at].text, points: @points(keyword) })
+    matches.push(Match { term: @keywords[at].text, points: @points(keyword) })
   }
 
   matches.sort_by(share => -share.points)

@@ -57,7 +57,7 @@ pub proof fn only_one_list_is_right(catalog: Catalog, page: Page, count: Int, a:
 
 pub fn best_ads(index: Index, page: Page, count: Size, allowance: Size) -> Outcome {
   require count >= 1
-  proved require every term in page.terms { term.keyword < index.lists.size }
+  proved require every held in page.keywords { held.id < index.lists.size }
   claim is_fit_to_show(index.catalog, page, count, result.hits)
   claim if result.is_complete { misses_nothing(index.catalog, page, count, result.hits) }
   claim result.steps <= allowance
@@ -71,7 +71,7 @@ pub fn best_ads(index: Index, page: Page, count: Size, allowance: Size) -> Outco
 // stopping early can leave out a good ad, but can't let in a bad one.
 fn fill(edit best: Shortlist, edit meter: Meter, index: Index, page: Page) -> Bool {
   proved require best.hits.is_empty()
-  proved require every term in page.terms { term.keyword < index.lists.size }
+  proved require every held in page.keywords { held.id < index.lists.size }
   claim meter.allowance == old meter.allowance and best.capacity == old best.capacity
   claim every hit in best.hits { is_eligible(index.catalog, page, hit) }
   claim if result {

@@ -21,8 +21,8 @@ pub type Walk {
   depths: List<Size>,  // how many entries of each term's list have been read
   turns: Heap<Turn>,
 }
-  claim @depths.size == @page.terms.size and @term_ceilings.size == @page.terms.size
-  claim every term in @page.terms { term.keyword < @index.lists.size }
+  claim @depths.size == @page.keywords.size and @term_ceilings.size == @page.keywords.size
+  claim every held in @page.keywords { held.id < @index.lists.size }
   claim every term, depth in @depths {
     depth <= list_of(@index, @page, term).size
       and @term_ceilings[term] == term_ceiling(@index, @page, term, depth)
@@ -31,13 +31,11 @@ pub type Walk {
 
   claim @ceiling == @term_ceilings.sum()
 
-fn list_of(index: Index, page: Page, term: Size) -> [Entry] {
-  index.lists[page.terms[term].keyword]
-}
+fn list_of(index: Index, page: Page, term: Size) -> [Entry] { index.lists[page.keywords[term].id] }
 
 fn term_ceiling(index: Index, page: Page, term: Size, depth: Size) -> Int {
   list = list_of(index, page, term)
-  if depth < list.size { page.terms[term].weight * list[depth].weight } else { 0 }
+  if depth < list.size { page.keywords[term].weight * list[depth].weight } else { 0 }
 }
 
 // Each list is read in proportion to its ceiling. So a search that's cut short has looked where the
@@ -56,17 +54,17 @@ fn prefetch(index: Index, upcoming: [Entry]) {
 }
 
 pub fn new(index: Index, page: Page) -> Walk {
-  proved require every term in page.terms { term.keyword < index.lists.size }
+  proved require every held in page.keywords { held.id < index.lists.size }
   claim identical(result.index, index) and identical(result.page, page)
   claim every ad: Int { not result.seen.has(ad) }
 
-  term_ceilings = List.filled_by(page.terms.size, term => term_ceiling(index, page, term, 0))
+  term_ceilings = List.filled_by(page.keywords.size, term => term_ceiling(index, page, term, 0))
   var turns = Heap<Turn>()
   for term, ceiling in term_ceilings {
     if ceiling > 0 { turns.push(turn(term, ceiling, 0), is_sooner) }
   }
 
-  depths = List<Size>.filled(page.terms.size, 0)
+  depths = List<Size>.filled(page.keywords.size, 0)
   Walk { index, page, ceiling: term_ceilings.sum(), term_ceilings, depths, turns }
 }
 

@@ -90,12 +90,12 @@ proof fn has_every_run(
   }
 }
 
-// The passages gave the term a greater weight than its keyword had before.
-spec fn is_tallied(term: Term, before: Page, tallies: Map<Id, Tally>) -> Bool {
-  tallies.get(term.keyword) is some(tally)
-    and term.source is :passages(span)
+// The passages gave the keyword a greater weight than it had before.
+spec fn is_tallied(held: PageKeyword, before: Page, tallies: Map<Id, Tally>) -> Bool {
+  tallies.get(held.id) is some(tally)
+    and held.source is :passages(span)
     and span == tally.spelling
-    and term.weight > before.weight_of(term.keyword)
+    and held.weight > before.weight_of(held.id)
 }
 
 proof fn has_every_keyword(
@@ -116,7 +116,10 @@ proof fn has_every_keyword(
     }
   }
 
-  require every held in page.terms { before.terms.has(held) or is_tallied(held, before, tallies) }
+  require every held in page.keywords {
+    before.keywords.has(held) or is_tallied(held, before, tallies)
+  }
+
   require every keyword: Id {
     page.weight_of(keyword) == max(before.weight_of(keyword), places.weight_of(tallies, keyword))
   }

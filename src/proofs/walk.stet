@@ -46,7 +46,7 @@ pub proof fn stays_come_up(walk: Walk, earlier: [Mark], later: [Mark]) {
 // No two keywords draw on the same term, so if each is within its term's ceiling, their total is
 // within the ceilings' total.
 proof fn within_total(page: Page, all: Keywords, start: Int, end: Int, marks: [Mark]) {
-  require marks.size == page.terms.size, every mark in marks { mark.ceiling >= 0 }
+  require marks.size == page.keywords.size, every mark in marks { mark.ceiling >= 0 }
   require every later in start..end {
     every earlier in start..later { all.id_at(earlier) != all.id_at(later) }
   }

@@ -4,7 +4,7 @@ part of walk
 // No two keywords draw on the same term, so if each is within its term's ceiling, their total is
 // within the ceilings' total.
 proof fn within_total(page: Page, keywords: [Keyword], ceilings: [Int]) {
-  require ceilings.size == page.terms.size, every ceiling in ceilings { ceiling >= 0 }
+  require ceilings.size == page.keywords.size, every ceiling in ceilings { ceiling >= 0 }
   require every later in 0..keywords.size {
     every earlier in 0..later { keywords[earlier].id != keywords[later].id }
   }
