@@ -163,12 +163,12 @@ fn listed(catalog: Catalog, request: Request, page: Page, hit: Hit) -> ListedAd 
       every term, _ in terms {
         any earlier in shares[..at] {
           spelling.standard(term)
-            == catalog.vocabulary.keywords.phrases[page.keywords[earlier.term].id]
+            == catalog.vocabulary.keywords.phrases[page.keywords[earlier.page_keyword].id]
         }
       }
     }
 
-    term = page.spelling_of(request, share.term)
+    term = page.spelling_of(request, share.page_keyword)
     if request.passages is not none {
       size += size_as_sent(term, share.points)
 

@@ -19,8 +19,9 @@ pub type Source = term(position: Size) | passages(spelling: Span)
 // A keyword that the page has, from a term or from its passages.
 pub data PageKeyword { source: Source, id: Id, weight: Weight }
 
-// One term's share of a score. `term` is a position in the page's terms.
-pub data Match { term: Size, rank: Size, points: Int }
+// One keyword's share of a score. Here and in a search, a `page_keyword` is a position in the
+// page's `keywords`.
+pub data Match { page_keyword: Size, rank: Size, points: Int }
 
 pub type Page {
   pub readonly text: List<u8>,  // the standard spellings of the request's terms and passages
@@ -281,15 +282,15 @@ fn Page.add_tallies(edit self, tallies: Map<Id, Tally>) {
 }
 
 // How a reply shows one of the page's keywords.
-pub fn Page.spelling_of(self, request: Request, term: Size) -> Text {
-  claim term < @keywords.size
+pub fn Page.spelling_of(self, request: Request, page_keyword: Size) -> Text {
+  claim page_keyword < @keywords.size
   claim every phrase: List<u8> {
-    if @is_source(@keywords[term].source, request, phrase) {
+    if @is_source(@keywords[page_keyword].source, request, phrase) {
       rules.is_shown_as(request, phrase, result)
     }
   }
 
-  match @keywords[term].source {
+  match @keywords[page_keyword].source {
     :term(position) => request.terms.key_at(position)
     :passages(span) => @text[span.start..span.end].utf8() else panic("words are whole characters")
   }
@@ -321,7 +322,7 @@ pub spec fn Page.worth(self, all: Keywords, at: Int) -> Int {
 pub spec fn Page.weight_of(self, keyword: Id) -> Int {
   claim 0 <= result <= 1000
 
-  if @positions.get(keyword) is some(term) { @keywords[term].weight } else { 0 }
+  if @positions.get(keyword) is some(page_keyword) { @keywords[page_keyword].weight } else { 0 }
 }
 
 // What the keyword at this position adds to its ad's score, or none if the page doesn't have it.
@@ -330,13 +331,17 @@ pub inline fn Page.match_at(self, all: Keywords, at: Size) -> Match? {
 
   if @bucket_weights[bucket_of(all.sketches[at])] == 0 { return none }
   keyword = all.at(at)
-  term = try @positions.get(keyword.id)
-  Match { term, rank: keyword.rank, points: @keywords[term].weight * all.weights[keyword.rank] }
+  page_keyword = try @positions.get(keyword.id)
+  Match {
+    page_keyword,
+    rank: keyword.rank,
+    points: @keywords[page_keyword].weight * all.weights[keyword.rank],
+  }
 }
 
 pub spec fn Page.is_match(self, all: Keywords, at: Int, share: Match) -> Bool {
-  share.term < @keywords.size
-    and @keywords[share.term].id == all.id_at(at)
+  share.page_keyword < @keywords.size
+    and @keywords[share.page_keyword].id == all.id_at(at)
     and share.points == @worth(all, at)
     and share.points > 0
 }
@@ -383,6 +388,6 @@ pub fn Page.explain(self, all: Keywords, ad: Size) -> List<Match> {
 
 pub spec fn has_no_keyword_twice(matches: [Match]) -> Bool {
   every later in 0..matches.size {
-    every earlier in 0..later { matches[earlier].term != matches[later].term }
+    every earlier in 0..later { matches[earlier].page_keyword != matches[later].page_keyword }
   }
 }

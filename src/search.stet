@@ -439,7 +439,8 @@ fn Search.offer_candidates(
     while start > 0 and not urgency.is_above(@candidates[start - 1].urgency) { start -= 1 }
     if end - start > 1
         and order_may_matter(best, @walk, @candidates[start..end], edit trial_steps) {
-      ads = @ties.entries_at(@walk, urgency).map(entry => @walk.ad_at(entry.term, entry.depth))
+      ads = @ties.entries_at(@walk, urgency)
+        .map(entry => @walk.ad_at(entry.page_keyword, entry.depth))
       put_in_order(edit @candidates, start, end, ads)
     }
 
@@ -543,8 +544,8 @@ fn Search.step_through(edit self, stretch: Stretch) -> Ending? {
   var runs = copy stretch.runs
   if runs.size > 1 {
     entries = @ties.entries_at(@walk, runs[0].from.urgency())
-    places = first_places(entries.map(entry => entry.term))
-    runs.sort_by(run => places.get(run.term) else panic("it has an entry"))
+    places = first_places(entries.map(entry => entry.page_keyword))
+    runs.sort_by(run => places.get(run.page_keyword) else panic("it has an entry"))
   }
 
   for at, run in runs {
@@ -569,10 +570,10 @@ fn Search.step_through(edit self, stretch: Stretch) -> Ending? {
 
 // Reads a run of one entry. Returns none if the search goes on after it.
 fn Search.step(edit self, run: Run) -> Ending? {
-  proved require @is_sound() and @marks.get(run.term) == run.from
-  proved require @walk.is_mark(run.term, run.to) and run.to.depth == run.from.depth + 1
+  proved require @is_sound() and @marks.get(run.page_keyword) == run.from
+  proved require @walk.is_mark(run.page_keyword, run.to) and run.to.depth == run.from.depth + 1
   claim if result is none {
-    @is_sound() and @marks == (old @marks).with_item_at(run.term, run.to)
+    @is_sound() and @marks == (old @marks).with_item_at(run.page_keyword, run.to)
   }
 
   claim if result == :complete { @is_complete() }
@@ -584,23 +585,23 @@ fn Search.step(edit self, run: Run) -> Ending? {
   }
 
   // An unseen ad can at best tie with the ceiling, and then it isn't earlier than this one.
-  ad = @walk.ad_at(run.term, run.from.depth)
+  ad = @walk.ad_at(run.page_keyword, run.from.depth)
   if not @best.is_within_reach(@ceiling, ad) {
-    proof ends_in_a_tie(self, run.term, ad)
+    proof ends_in_a_tie(self, run.page_keyword, ad)
     return :complete
   }
 
   if not @spend(1) { return :out_of_steps }
-  proof walks.passes_one_entry(@walk, @marks, run.term, run.to)
+  proof walks.passes_one_entry(@walk, @marks, run.page_keyword, run.to)
   proof walks.cost_rises_by(
     @walk,
     @marks,
-    @marks.with_item_at(run.term, run.to),
+    @marks.with_item_at(run.page_keyword, run.to),
     if @sieve.is_seen(ad) { [] } else { [ad] },
   )
   @depth += 1
   @ceiling -= run.from.ceiling - run.to.ceiling
-  @marks = proof_only(@marks.with_item_at(run.term, run.to))
+  @marks = proof_only(@marks.with_item_at(run.page_keyword, run.to))
   if not @sieve.see(ad) { return none }
 
   catalog = @walk.index.catalog

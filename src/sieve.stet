@@ -75,19 +75,19 @@ pub fn Sieve.read(edit self, walk: Walk, stretch: Stretch) {
     invariant every ad: Size {
       is_marked(@seen, ad)
         == (is_marked(old @seen, ad) or any earlier in stretch.runs[..at] {
-          walk.is_between(earlier.term, earlier.from.depth, earlier.to.depth, ad)
+          walk.is_between(earlier.page_keyword, earlier.from.depth, earlier.to.depth, ad)
         })
     }
 
     invariant count <= stretch.runs[..at].sum(earlier => earlier.to.depth - earlier.from.depth)
 
-    entries = walk.entries(run.term)
+    entries = walk.entries(run.page_keyword)
     spec count_before = count
     spec before = @seen
     for depth in run.from.depth..run.to.depth {
       invariant every ad: Size {
         is_marked(@seen, ad)
-          == (is_marked(before, ad) or walk.is_between(run.term, run.from.depth, depth, ad))
+          == (is_marked(before, ad) or walk.is_between(run.page_keyword, run.from.depth, depth, ad))
       }
 
       invariant count <= count_before + depth - run.from.depth

@@ -1,4 +1,4 @@
-// The order in which a search reads the index's lists for a page's terms. Each is read from its
+// The order in which a search reads the index's lists for a page's keywords. Each is read from its
 // heaviest entry down, and in proportion to its ceiling. So a search that's cut short has looked
 // where the most points are, and one long list can't hold up the short ones.
 //
@@ -19,22 +19,23 @@ pub inline fn Urgency.is_above(self, other: Urgency) -> Bool {
   @points * other.place > other.points * @place
 }
 
-// A place in one term's list. `ceiling` is the points of the entry there, or 0 at the end.
+// A place in one keyword's list. `ceiling` is the points of the entry there, or 0 at the end.
 pub data Mark { depth: Size, ceiling: Int }
 
 pub inline fn Mark.urgency(self) -> Urgency { Urgency { points: @ceiling, place: @depth + 1 } }
 
-// A point in the walk has a mark for each term. This is how many entries come before it.
+// A point in the walk has a mark for each keyword. This is how many entries come before it.
 pub spec fn depth_at(marks: [Mark]) -> Int { marks.sum(mark => mark.depth) }
 
 pub spec fn ceiling_at(marks: [Mark]) -> Int { marks.sum(mark => mark.ceiling) }
 
 pub spec fn is_no_later(marks: [Mark], other: [Mark]) -> Bool {
-  marks.size == other.size and every term, mark in marks { mark.depth <= other[term].depth }
+  marks.size == other.size
+    and every page_keyword, mark in marks { mark.depth <= other[page_keyword].depth }
 }
 
-// The entries of one term's list from one mark up to another.
-pub data Run { term: Size, from: Mark, to: Mark }
+// The entries of one keyword's list from one mark up to another.
+pub data Run { page_keyword: Size, from: Mark, to: Mark }
 
 pub inline fn Run.size(self) -> Size { @to.depth - @from.depth }
 
@@ -51,31 +52,31 @@ pub type Stretch {
   claim @size == depth_at(@ends) - depth_at(@starts)
   claim @drop == ceiling_at(@starts) - ceiling_at(@ends)
 
-// There's one run for each term whose marks differ.
+// There's one run for each keyword whose marks differ.
 pub spec fn are_runs_between(runs: [Run], starts: [Mark], ends: [Mark]) -> Bool {
   starts.size == ends.size
     and (every run in runs { is_run_between(run, starts, ends) })
-    and (every term, start in starts {
-      start == ends[term] or any run in runs { run.term == term }
+    and (every page_keyword, start in starts {
+      start == ends[page_keyword] or any run in runs { run.page_keyword == page_keyword }
     })
     and every later in 0..runs.size {
-      every earlier in 0..later { runs[earlier].term != runs[later].term }
+      every earlier in 0..later { runs[earlier].page_keyword != runs[later].page_keyword }
     }
 }
 
 spec fn is_run_between(run: Run, starts: [Mark], ends: [Mark]) -> Bool {
-  starts.get(run.term) == run.from
-    and ends.get(run.term) == run.to
+  starts.get(run.page_keyword) == run.from
+    and ends.get(run.page_keyword) == run.to
     and run.from.depth < run.to.depth
 }
 
 inline fn Stretch.add(edit self, run: Run) {
-  proved require @starts.get(run.term) == run.from and @ends[run.term] == run.from
+  proved require @starts.get(run.page_keyword) == run.from and @ends[run.page_keyword] == run.from
   proved require if run.from.depth == run.to.depth { run.from == run.to }
-  claim @starts == old @starts and @ends == (old @ends).with_item_at(run.term, run.to)
+  claim @starts == old @starts and @ends == (old @ends).with_item_at(run.page_keyword, run.to)
 
   if run.size() == 0 { return }
-  @ends = proof_only(@ends.with_item_at(run.term, run.to))
+  @ends = proof_only(@ends.with_item_at(run.page_keyword, run.to))
   @runs.push(run)
   @size += run.size()
   @drop += run.from.ceiling - run.to.ceiling
@@ -96,50 +97,51 @@ pub type Walk {
   pub readonly page: read Page,
   lists: List<KeywordList>,
 }
-  claim @lists.size == @page.keywords.size and every term, list in @lists {
-    list.entries.items() == @index.list_of(@page.keywords[term].id)
-      and list.page_weight == @page.keywords[term].weight
+  claim @lists.size == @page.keywords.size and every page_keyword, list in @lists {
+    list.entries.items() == @index.list_of(@page.keywords[page_keyword].id)
+      and list.page_weight == @page.keywords[page_keyword].weight
   }
 
-pub spec fn Walk.list_of(self, term: Int) -> [Size] {
-  if @page.keywords.get(term) is some(found) { @index.list_of(found.id) } else { [] }
+pub spec fn Walk.list_of(self, page_keyword: Int) -> [Size] {
+  if @page.keywords.get(page_keyword) is some(found) { @index.list_of(found.id) } else { [] }
 }
 
 // What an entry adds to its ad's score, or 0 past the end of its list.
-pub spec fn Walk.points_at(self, term: Int, depth: Int) -> Int {
+pub spec fn Walk.points_at(self, page_keyword: Int, depth: Int) -> Int {
   opaque
 
   claim 0 <= result <= 1_000_000
 
-  entry = @list_of(term).get(depth) else return 0
-  @page.keywords[term].weight * @index.weight_in(entry)
+  entry = @list_of(page_keyword).get(depth) else return 0
+  @page.keywords[page_keyword].weight * @index.weight_in(entry)
 }
 
-pub spec fn Walk.is_mark(self, term: Int, mark: Mark) -> Bool {
-  mark.depth <= @list_of(term).size
-    and mark.ceiling == @points_at(term, mark.depth)
-    and (mark.ceiling == 0) == (mark.depth == @list_of(term).size)
+pub spec fn Walk.is_mark(self, page_keyword: Int, mark: Mark) -> Bool {
+  mark.depth <= @list_of(page_keyword).size
+    and mark.ceiling == @points_at(page_keyword, mark.depth)
+    and (mark.ceiling == 0) == (mark.depth == @list_of(page_keyword).size)
 }
 
 pub spec fn Walk.is_point(self, marks: [Mark]) -> Bool {
-  marks.size == @page.keywords.size and every term, mark in marks { @is_mark(term, mark) }
+  marks.size == @page.keywords.size
+    and every page_keyword, mark in marks { @is_mark(page_keyword, mark) }
 }
 
 pub spec fn Walk.has(self, stretch: Stretch) -> Bool {
   @is_point(stretch.starts) and @is_point(stretch.ends)
 }
 
-// The ad has an entry from one depth up to another of a term's list.
-pub spec fn Walk.is_between(self, term: Int, from: Int, to: Int, ad: Int) -> Bool {
+// The ad has an entry from one depth up to another of a keyword's list.
+pub spec fn Walk.is_between(self, page_keyword: Int, from: Int, to: Int, ad: Int) -> Bool {
   any depth in from..to {
-    @list_of(term).get(depth) is some(entry) and @index.ad_in(entry) == ad
+    @list_of(page_keyword).get(depth) is some(entry) and @index.ad_in(entry) == ad
   }
 }
 
 // The ad has an entry before this point.
 pub spec fn Walk.has_come_up(self, marks: [Mark], ad: Int) -> Bool {
   opaque
-  any term, mark in marks { @is_between(term, 0, mark.depth, ad) }
+  any page_keyword, mark in marks { @is_between(page_keyword, 0, mark.depth, ad) }
 }
 
 // The steps that it takes to score every ad that has come up by this point.
@@ -171,22 +173,23 @@ pub fn new(index: Index, page: Page) -> Walk {
   Walk { index, page, lists }
 }
 
-pub inline fn Walk.entries(self, term: Size) -> read Postings {
-  claim result.items() == @list_of(term)
+pub inline fn Walk.entries(self, page_keyword: Size) -> read Postings {
+  claim result.items() == @list_of(page_keyword)
 
-  @lists[term].entries
+  @lists[page_keyword].entries
 }
 
-pub fn Walk.ad_at(self, term: Size, depth: Size) -> Size {
-  claim if @list_of(term).get(depth) is some(entry) { result == @index.ad_in(entry) }
+pub fn Walk.ad_at(self, page_keyword: Size, depth: Size) -> Size {
+  claim if @list_of(page_keyword).get(depth) is some(entry) { result == @index.ad_in(entry) }
 
-  @index.ad_of(@entries(term).at(depth))
+  @index.ad_of(@entries(page_keyword).at(depth))
 }
 
-pub inline fn Walk.mark(self, term: Size, depth: Size) -> Mark {
-  claim result.depth == depth and if depth <= @list_of(term).size { @is_mark(term, result) }
+pub inline fn Walk.mark(self, page_keyword: Size, depth: Size) -> Mark {
+  claim result.depth == depth
+    and if depth <= @list_of(page_keyword).size { @is_mark(page_keyword, result) }
 
-  list = @lists[term]
+  list = @lists[page_keyword]
   if depth == list.entries.size { return Mark { depth, ceiling: 0 } }
   Mark { depth, ceiling: list.page_weight * @index.weight_of(list.entries.at(depth)) }
 }
@@ -196,20 +199,24 @@ pub fn Walk.whole(self) -> Stretch {
   claim @has(result) and every mark in result.starts { mark.depth == 0 }
   claim every mark in result.ends { mark.ceiling == 0 }
 
-  spec tops =
-    range_list(0, @lists.size).map(term => Mark { depth: 0, ceiling: @points_at(term, 0) })
+  spec tops = range_list(0, @lists.size)
+    .map(page_keyword => Mark { depth: 0, ceiling: @points_at(page_keyword, 0) })
   var whole = empty_stretch(Urgency { points: 0, place: 1 }, @lists.size, proof_only(tops))
-  for term, list in @lists {
-    invariant every earlier in 0..term {
+  for page_keyword, list in @lists {
+    invariant every earlier in 0..page_keyword {
       whole.ends[earlier].ceiling == 0
         and @is_mark(earlier, tops[earlier])
         and @is_mark(earlier, whole.ends[earlier])
     }
 
-    invariant every later in term..tops.size { whole.ends[later] == tops[later] }
+    invariant every later in page_keyword..tops.size { whole.ends[later] == tops[later] }
 
-    prove @points_at(term, list.entries.size) == 0
-    whole.add(Run { term, from: @mark(term, 0), to: Mark { depth: list.entries.size, ceiling: 0 } })
+    prove @points_at(page_keyword, list.entries.size) == 0
+    whole.add(Run {
+      page_keyword,
+      from: @mark(page_keyword, 0),
+      to: Mark { depth: list.entries.size, ceiling: 0 },
+    })
   }
 
   whole
@@ -230,7 +237,9 @@ pub fn Walk.split_off(self, edit stretch: Stretch, least: Urgency) -> Stretch {
     invariant every later in at..runs.size { stretch.runs[later] == runs[later] }
     invariant first.starts == starts and @is_point(first.ends) and is_no_later(first.ends, ends)
     invariant are_runs_between(stretch.runs[..kept] + runs[at..], first.ends, ends)
-    invariant every later in at..runs.size { first.ends[runs[later].term] == runs[later].from }
+    invariant every later in at..runs.size {
+      first.ends[runs[later].page_keyword] == runs[later].from
+    }
 
     run = stretch.runs[at]
     spec (earlier, middles) = (stretch.runs[..kept], first.ends)
@@ -254,7 +263,8 @@ pub fn Walk.split_off(self, edit stretch: Stretch, least: Urgency) -> Stretch {
 // Asks for the memory that `split_off` will read, so that its waits overlap.
 pub fn Walk.prefetch(self, stretch: Stretch, least: Urgency) {
   for run in stretch.runs {
-    @entries(run.term).prefetch(run.from.depth, least.last_place(run.from.ceiling, run.to.depth))
+    @entries(run.page_keyword)
+      .prefetch(run.from.depth, least.last_place(run.from.ceiling, run.to.depth))
   }
 }
 
@@ -265,29 +275,29 @@ inline fn Urgency.last_place(self, points: Int, limit: Size) -> Size {
 
 // The run's first entry must be as urgent as `least`.
 inline fn Walk.mark_after(self, least: Urgency, run: Run) -> Mark {
-  proved require @is_mark(run.term, run.from)
-    and @is_mark(run.term, run.to)
+  proved require @is_mark(run.page_keyword, run.from)
+    and @is_mark(run.page_keyword, run.to)
     and run.from.depth < run.to.depth
   claim result.depth <= run.to.depth
-    and if result.depth >= run.from.depth { @is_mark(run.term, result) }
+    and if result.depth >= run.from.depth { @is_mark(run.page_keyword, result) }
 
   var high = least.last_place(run.from.ceiling, run.to.depth)
 
   if run.to.ceiling == run.from.ceiling { return Mark { ..run.from, depth: high } }
-  deepest = @mark(run.term, high)
+  deepest = @mark(run.page_keyword, high)
   if deepest.ceiling == run.from.ceiling { return deepest }
 
-  lightest = @mark(run.term, high - 1).ceiling
+  lightest = @mark(run.page_keyword, high - 1).ceiling
   if lightest < run.from.ceiling {
     var low = max(run.from.depth + 1, least.last_place(lightest, high))
     while low < high {
       middle = (low + high) / 2
-      is_late = least.is_above(@mark(run.term, middle).urgency())
+      is_late = least.is_above(@mark(run.page_keyword, middle).urgency())
       (low, high) = (if is_late { low } else { middle + 1 }, if is_late { middle } else { high })
     }
   }
 
-  @mark(run.term, high)
+  @mark(run.page_keyword, high)
 }
 
 // Going by one run is quick, but each split may then take off only a few entries, and copy all the
@@ -315,7 +325,7 @@ pub fn Walk.middle_of(self, stretch: Stretch) -> Urgency? {
 }
 
 inline fn Walk.urgency_halfway(self, run: Run) -> Urgency {
-  @mark(run.term, run.from.depth + (run.size() - 1) / 2).urgency()
+  @mark(run.page_keyword, run.from.depth + (run.size() - 1) / 2).urgency()
 }
 
 // The median of the runs' middles, or if none is less urgent than that, the next one up. Returns
@@ -345,9 +355,16 @@ pub fn Walk.first_sight(self, stretch: Stretch, ad: Size) -> Urgency {
   start = all.start(ad)
   for at in start..start + all.count(ad) {
     share = @page.match_at(all, at) else continue
-    run = stretch.runs.get(stretch.runs.partition_point(run => run.term < share.term)) else continue
-    if run.term != share.term or not run.to.ceiling <= share.points <= run.from.ceiling { continue }
-    depth = @entries(run.term).depth_of(@index.entry(share.rank, ad), run.from.depth, run.to.depth)
+    run = stretch.runs.get(
+      stretch.runs.partition_point(run => run.page_keyword < share.page_keyword)
+    ) else continue
+    if run.page_keyword != share.page_keyword
+        or not run.to.ceiling <= share.points <= run.from.ceiling {
+      continue
+    }
+
+    depth = @entries(run.page_keyword)
+      .depth_of(@index.entry(share.rank, ad), run.from.depth, run.to.depth)
     urgency = Urgency { points: share.points, place: depth + 1 }
     if depth < run.to.depth and urgency.is_above(first) { first = urgency }
   }

@@ -1,4 +1,4 @@
-// Reads the index's lists for a page's terms, each from its heaviest entry down, and keeps a
+// Reads the index's lists for a page's keywords, each from its heaviest entry down, and keeps a
 // ceiling on the score of any ad that hasn't come up yet. This is Fagin's threshold algorithm.
 part proofs/walk
 
@@ -7,8 +7,8 @@ import ./catalog { Keyword }
 import ./index { Entry, Index }
 import ./page { Page }
 
-// A term whose list has entries left. Their order only decides how soon a search ends.
-data Turn { term: Size, urgency: F64 }
+// A keyword whose list has entries left. Their order only decides how soon a search ends.
+data Turn { page_keyword: Size, urgency: F64 }
 
 fn is_sooner(a: Turn, b: Turn) -> Bool { a.urgency > b.urgency }
 
@@ -16,32 +16,34 @@ pub type Walk {
   pub readonly index: read Index,
   pub readonly page: read Page,
   pub readonly seen: BitSet = BitSet.new(),  // the ads that have come up
-  pub readonly ceiling: Int,  // the total of `term_ceilings`
-  term_ceilings: List<Int>,  // the most that each term can add to an unseen ad's score
-  depths: List<Size>,  // how many entries of each term's list have been read
+  pub readonly ceiling: Int,  // the total of `keyword_ceilings`
+  keyword_ceilings: List<Int>,  // the most that each keyword can add to an unseen ad's score
+  depths: List<Size>,  // how many entries of each keyword's list have been read
   turns: Heap<Turn>,
 }
-  claim @depths.size == @page.keywords.size and @term_ceilings.size == @page.keywords.size
+  claim @depths.size == @page.keywords.size and @keyword_ceilings.size == @page.keywords.size
   claim every held in @page.keywords { held.id < @index.lists.size }
-  claim every term, depth in @depths {
-    depth <= list_of(@index, @page, term).size
-      and @term_ceilings[term] == term_ceiling(@index, @page, term, depth)
-      and every at in 0..depth { @seen.has(list_of(@index, @page, term)[at].ad) }
+  claim every page_keyword, depth in @depths {
+    depth <= list_of(@index, @page, page_keyword).size
+      and @keyword_ceilings[page_keyword] == keyword_ceiling(@index, @page, page_keyword, depth)
+      and every at in 0..depth { @seen.has(list_of(@index, @page, page_keyword)[at].ad) }
   }
 
-  claim @ceiling == @term_ceilings.sum()
+  claim @ceiling == @keyword_ceilings.sum()
 
-fn list_of(index: Index, page: Page, term: Size) -> [Entry] { index.lists[page.keywords[term].id] }
+fn list_of(index: Index, page: Page, page_keyword: Size) -> [Entry] {
+  index.lists[page.keywords[page_keyword].id]
+}
 
-fn term_ceiling(index: Index, page: Page, term: Size, depth: Size) -> Int {
-  list = list_of(index, page, term)
-  if depth < list.size { page.keywords[term].weight * list[depth].weight } else { 0 }
+fn keyword_ceiling(index: Index, page: Page, page_keyword: Size, depth: Size) -> Int {
+  list = list_of(index, page, page_keyword)
+  if depth < list.size { page.keywords[page_keyword].weight * list[depth].weight } else { 0 }
 }
 
 // Each list is read in proportion to its ceiling. So a search that's cut short has looked where the
 // most points are, and one long list can't hold up the short ones.
-fn turn(term: Size, ceiling: Int, depth: Size) -> Turn {
-  Turn { term, urgency: F64(ceiling) / F64(depth + 1) }
+fn turn(page_keyword: Size, ceiling: Int, depth: Size) -> Turn {
+  Turn { page_keyword, urgency: F64(ceiling) / F64(depth + 1) }
 }
 
 // A search spends most of its time waiting for memory. An ad's record points to its keywords, so
@@ -58,18 +60,21 @@ pub fn new(index: Index, page: Page) -> Walk {
   claim identical(result.index, index) and identical(result.page, page)
   claim every ad: Int { not result.seen.has(ad) }
 
-  term_ceilings = List.filled_by(page.keywords.size, term => term_ceiling(index, page, term, 0))
+  keyword_ceilings = List.filled_by(
+    page.keywords.size,
+    page_keyword => keyword_ceiling(index, page, page_keyword, 0),
+  )
   var turns = Heap<Turn>()
-  for term, ceiling in term_ceilings {
-    if ceiling > 0 { turns.push(turn(term, ceiling, 0), is_sooner) }
+  for page_keyword, ceiling in keyword_ceilings {
+    if ceiling > 0 { turns.push(turn(page_keyword, ceiling, 0), is_sooner) }
   }
 
   depths = List<Size>.filled(page.keywords.size, 0)
-  Walk { index, page, ceiling: term_ceilings.sum(), term_ceilings, depths, turns }
+  Walk { index, page, ceiling: keyword_ceilings.sum(), keyword_ceilings, depths, turns }
 }
 
-fn Walk.next_term(self) -> Size {
-  @turns.peek()?.term else panic("a term with a ceiling always has a turn")
+fn Walk.next_keyword(self) -> Size {
+  @turns.peek()?.page_keyword else panic("a keyword with a ceiling always has a turn")
 }
 
 // The ad in the next entry, or none once every list has been read.
@@ -91,19 +96,19 @@ pub fn Walk.next_ad(self) -> Size? {
   }
 
   if @ceiling == 0 { return none }
-  term = @next_term()
+  page_keyword = @next_keyword()
   prove every at, ad in @index.catalog.ads {
     if not @seen.has(at)
-        and term < @depths.size
-        and @depths[term] < list_of(@index, @page, term).size
-        and at < list_of(@index, @page, term)[@depths[term]].ad {
+        and page_keyword < @depths.size
+        and @depths[page_keyword] < list_of(@index, @page, page_keyword).size
+        and at < list_of(@index, @page, page_keyword)[@depths[page_keyword]].ad {
       @page.relevance(ad.keywords) < @ceiling
     }
   } by {
-    earlier_is_below_ceiling(self, at, term)
+    earlier_is_below_ceiling(self, at, page_keyword)
   }
 
-  list_of(@index, @page, term)[@depths[term]].ad
+  list_of(@index, @page, page_keyword)[@depths[page_keyword]].ad
 }
 
 // Moves past the next entry, and returns false if its ad had come up before.
@@ -114,15 +119,15 @@ pub fn Walk.advance(edit self) -> Bool {
     and result == (not (old @seen).has(next))
     and every ad: Int { @seen.has(ad) == (ad == next or (old @seen).has(ad)) }
 
-  term = @next_term()
-  is_new = @seen.add(list_of(@index, @page, term)[@depths[term]].ad)
-  @depths[term] += 1
-  prefetch(@index, list_of(@index, @page, term)[@depths[term]..])
-  lowered = term_ceiling(@index, @page, term, @depths[term])
-  @ceiling += lowered - @term_ceilings[term]
-  @term_ceilings[term] = lowered
+  page_keyword = @next_keyword()
+  is_new = @seen.add(list_of(@index, @page, page_keyword)[@depths[page_keyword]].ad)
+  @depths[page_keyword] += 1
+  prefetch(@index, list_of(@index, @page, page_keyword)[@depths[page_keyword]..])
+  lowered = keyword_ceiling(@index, @page, page_keyword, @depths[page_keyword])
+  @ceiling += lowered - @keyword_ceilings[page_keyword]
+  @keyword_ceilings[page_keyword] = lowered
   if lowered > 0 {
-    @turns.replace_first(turn(term, lowered, @depths[term]), is_sooner)
+    @turns.replace_first(turn(page_keyword, lowered, @depths[page_keyword]), is_sooner)
   } else {
     @turns.pop(is_sooner)
   }

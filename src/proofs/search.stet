@@ -179,12 +179,13 @@ proof fn ends_under_the_list(search: Search) {
   }
 }
 
-// Even with the ceiling's score, the next ad on this term's list would lose to all that are held.
-proof fn ends_in_a_tie(search: Search, term: Int, next: Size) {
+// Even with the ceiling's score, the next ad on this keyword's list would lose to all that are
+// held.
+proof fn ends_in_a_tie(search: Search, page_keyword: Int, next: Size) {
   spec walk = search.walk
 
-  require search.is_sound(), 0 <= term < search.marks.size
-  require walk.list_of(term).get(search.marks[term].depth) is some(entry)
+  require search.is_sound(), 0 <= page_keyword < search.marks.size
+  require walk.list_of(page_keyword).get(search.marks[page_keyword].depth) is some(entry)
     and walk.index.ad_in(entry) == next
   require search.best.hits.size == search.best.capacity
   require every held in search.best.hits {
@@ -198,7 +199,10 @@ proof fn ends_in_a_tie(search: Search, term: Int, next: Size) {
   } by {
     if not search.walk.has_come_up(search.marks, ad) {
       walks.is_under_ceiling(search.walk, search.marks, ad)
-      if ad < next { walks.is_below_ceiling(search.walk, search.marks, ad, term) }
+      if ad < next {
+        walks.is_below_ceiling(search.walk, search.marks, ad, page_keyword)
+      }
+
       unfold is_settled(search.walk, search.best, ad)
     }
   }

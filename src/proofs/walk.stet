@@ -13,26 +13,28 @@ pub proof fn shortens_a_run(
   require middle == run.to or middle.depth < run.to.depth
 
   spec left = if middle == run.to { before } else { before + [Run { ..run, from: middle }] }
-  claim run.term < starts.size
-    and are_runs_between(left + after, starts.with_item_at(run.term, middle), ends)
+  claim run.page_keyword < starts.size
+    and are_runs_between(left + after, starts.with_item_at(run.page_keyword, middle), ends)
 }
 
 // The ads that have come up by the end of a stretch are the earlier ones and those in its runs.
 pub proof fn passes_its_runs(walk: Walk, stretch: Stretch) {
   claim every ad: Size {
     walk.has_come_up(stretch.ends, ad)
-      == (walk.has_come_up(stretch.starts, ad)
-        or any run in stretch.runs { walk.is_between(run.term, run.from.depth, run.to.depth, ad) })
+      == (walk.has_come_up(stretch.starts, ad) or any run in stretch.runs {
+        walk.is_between(run.page_keyword, run.from.depth, run.to.depth, ad)
+      })
   }
 }
 
-pub proof fn passes_one_entry(walk: Walk, marks: [Mark], term: Int, next: Mark) {
-  require 0 <= term < marks.size,
-    next.depth == marks[term].depth + 1,
-    next.depth <= walk.list_of(term).size
+pub proof fn passes_one_entry(walk: Walk, marks: [Mark], page_keyword: Int, next: Mark) {
+  require 0 <= page_keyword < marks.size,
+    next.depth == marks[page_keyword].depth + 1,
+    next.depth <= walk.list_of(page_keyword).size
   claim every ad: Size {
-    walk.has_come_up(marks.with_item_at(term, next), ad)
-      == (walk.has_come_up(marks, ad) or ad == walk.index.ad_in(walk.list_of(term)[next.depth - 1]))
+    walk.has_come_up(marks.with_item_at(page_keyword, next), ad)
+      == (walk.has_come_up(marks, ad)
+        or ad == walk.index.ad_in(walk.list_of(page_keyword)[next.depth - 1]))
   }
 }
 
@@ -43,7 +45,7 @@ pub proof fn stays_come_up(walk: Walk, earlier: [Mark], later: [Mark]) {
   }
 }
 
-// No two keywords draw on the same term, so if each is within its term's ceiling, their total is
+// No two of an ad's keywords share a list, so if each is within its list's ceiling, their total is
 // within the ceilings' total.
 proof fn within_total(page: Page, all: Keywords, start: Int, end: Int, marks: [Mark]) {
   require marks.size == page.keywords.size, every mark in marks { mark.ceiling >= 0 }
@@ -52,8 +54,8 @@ proof fn within_total(page: Page, all: Keywords, start: Int, end: Int, marks: [M
   }
 
   require every at in start..end {
-    if page.positions.get(all.id_at(at)) is some(term) {
-      page.worth(all, at) <= marks[term].ceiling
+    if page.positions.get(all.id_at(at)) is some(page_keyword) {
+      page.worth(all, at) <= marks[page_keyword].ceiling
     }
   }
 
@@ -62,10 +64,13 @@ proof fn within_total(page: Page, all: Keywords, start: Int, end: Int, marks: [M
 
   if start < end {
     match page.positions.get(all.id_at(end - 1)) {
-      some(term) => within_total(page, all, start, end - 1, marks.with_item_at(term, Mark {
-        depth: 0,
-        ceiling: 0,
-      }))
+      some(page_keyword) => within_total(
+        page,
+        all,
+        start,
+        end - 1,
+        marks.with_item_at(page_keyword, Mark { depth: 0, ceiling: 0 }),
+      )
       none => within_total(page, all, start, end - 1, marks)
     }
   }
@@ -73,31 +78,32 @@ proof fn within_total(page: Page, all: Keywords, start: Int, end: Int, marks: [M
 
 // An ad that hasn't come up has its entry in the unread part of the list, so it's no heavier than
 // the next one. If it's earlier than that one's ad it's lighter, since equal weights are in order.
-proof fn within_its_list(walk: Walk, marks: [Mark], ad: Int, at: Int, term: Int) {
+proof fn within_its_list(walk: Walk, marks: [Mark], ad: Int, at: Int, page_keyword: Int) {
   spec all = walk.index.catalog.keywords
 
   require walk.is_point(marks), 0 <= ad < all.ad_count(), not walk.has_come_up(marks, ad)
-  require all.start_of(ad) <= at < all.end_of(ad), walk.page.positions.get(all.id_at(at)) == term
+  require all.start_of(ad) <= at < all.end_of(ad),
+    walk.page.positions.get(all.id_at(at)) == page_keyword
 
   spec worth = walk.page.worth(all, at)
-  claim worth <= marks[term].ceiling
+  claim worth <= marks[page_keyword].ceiling
   claim if worth > 0
-      and walk.list_of(term).get(marks[term].depth) is some(next)
+      and walk.list_of(page_keyword).get(marks[page_keyword].depth) is some(next)
       and ad < walk.index.ad_in(next) {
-    worth < marks[term].ceiling
+    worth < marks[page_keyword].ceiling
   }
 
-  list = walk.list_of(term)
+  list = walk.list_of(page_keyword)
   weight = walk.index.catalog.keywords.weight_at(at)
   unfold walk.has_come_up(marks, ad)
-  unfold walk.points_at(term, marks[term].depth)
-  prove not walk.is_between(term, 0, marks[term].depth, ad)
+  unfold walk.points_at(page_keyword, marks[page_keyword].depth)
+  prove not walk.is_between(page_keyword, 0, marks[page_keyword].depth, ad)
   if weight > 0 {
-    prove any depth in marks[term].depth..list.size {
+    prove any depth in marks[page_keyword].depth..list.size {
       walk.index.ad_in(list[depth]) == ad and walk.index.weight_in(list[depth]) == weight
     }
 
-    next = list[marks[term].depth]
+    next = list[marks[page_keyword].depth]
     prove weight <= walk.index.weight_in(next) - Int(ad < walk.index.ad_in(next))
   }
 }
@@ -110,8 +116,8 @@ pub proof fn is_under_ceiling(walk: Walk, marks: [Mark], ad: Int) {
 
   all = walk.index.catalog.keywords
   prove every at in all.start_of(ad)..all.end_of(ad) {
-    if walk.page.positions.get(all.id_at(at)) is some(term) {
-      walk.page.worth(all, at) <= marks[term].ceiling
+    if walk.page.positions.get(all.id_at(at)) is some(page_keyword) {
+      walk.page.worth(all, at) <= marks[page_keyword].ceiling
     }
   } by {
     within_its_list(walk, marks, ad, at, walk.page.positions[all.id_at(at)])
@@ -120,7 +126,7 @@ pub proof fn is_under_ceiling(walk: Walk, marks: [Mark], ad: Int) {
   within_total(walk.page, all, all.start_of(ad), all.end_of(ad), marks)
 }
 
-// One that's earlier than some list's next ad falls at least a point short on that term.
+// One that's earlier than some list's next ad falls at least a point short on that keyword.
 pub proof fn is_below_ceiling(walk: Walk, marks: [Mark], ad: Int, short: Int) {
   require walk.is_point(marks),
     0 <= ad < walk.index.catalog.keywords.ad_count(),
@@ -132,8 +138,8 @@ pub proof fn is_below_ceiling(walk: Walk, marks: [Mark], ad: Int, short: Int) {
   all = walk.index.catalog.keywords
   lowered = marks.with_item_at(short, Mark { depth: 0, ceiling: marks[short].ceiling - 1 })
   prove every at in all.start_of(ad)..all.end_of(ad) {
-    if walk.page.positions.get(all.id_at(at)) is some(term) {
-      walk.page.worth(all, at) <= lowered[term].ceiling
+    if walk.page.positions.get(all.id_at(at)) is some(page_keyword) {
+      walk.page.worth(all, at) <= lowered[page_keyword].ceiling
     }
   } by {
     within_its_list(walk, marks, ad, at, walk.page.positions[all.id_at(at)])
@@ -151,7 +157,7 @@ pub proof fn runs_add_up(runs: [Run], starts: [Mark], ends: [Mark]) {
 
   if runs.last() is some(last) {
     others = runs[..runs.size - 1]
-    runs_add_up(others, starts.with_item_at(last.term, last.to), ends)
+    runs_add_up(others, starts.with_item_at(last.page_keyword, last.to), ends)
   }
 }
 

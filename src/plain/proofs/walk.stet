@@ -1,7 +1,7 @@
 // Why no unseen ad can score more than a walk's ceiling.
 part of walk
 
-// No two keywords draw on the same term, so if each is within its term's ceiling, their total is
+// No two of an ad's keywords share a list, so if each is within its list's ceiling, their total is
 // within the ceilings' total.
 proof fn within_total(page: Page, keywords: [Keyword], ceilings: [Int]) {
   require ceilings.size == page.keywords.size, every ceiling in ceilings { ceiling >= 0 }
@@ -10,7 +10,9 @@ proof fn within_total(page: Page, keywords: [Keyword], ceilings: [Int]) {
   }
 
   require every keyword in keywords {
-    if page.positions.get(keyword.id) is some(term) { page.worth(keyword) <= ceilings[term] }
+    if page.positions.get(keyword.id) is some(page_keyword) {
+      page.worth(keyword) <= ceilings[page_keyword]
+    }
   }
 
   claim page.relevance(keywords) <= ceilings.sum()
@@ -19,7 +21,7 @@ proof fn within_total(page: Page, keywords: [Keyword], ceilings: [Int]) {
   if keywords.last() is some(last) {
     others = keywords[..keywords.size - 1]
     match page.positions.get(last.id) {
-      some(term) => within_total(page, others, ceilings.with_item_at(term, 0))
+      some(page_keyword) => within_total(page, others, ceilings.with_item_at(page_keyword, 0))
       none => within_total(page, others, ceilings)
     }
   }
@@ -32,11 +34,11 @@ proof fn unseen_is_under_ceiling(walk: Walk, at: Size) {
   claim walk.page.relevance(walk.index.catalog.ads[at].keywords) <= walk.ceiling
 
   keywords = walk.index.catalog.ads[at].keywords
-  within_total(walk.page, keywords, walk.term_ceilings)
+  within_total(walk.page, keywords, walk.keyword_ceilings)
 }
 
-// An unseen ad that's earlier than some list's next one falls at least a point short on that term,
-// since equal weights are listed in the catalog's order.
+// An unseen ad that's earlier than some list's next one falls at least a point short on that
+// keyword, since equal weights are listed in the catalog's order.
 proof fn earlier_is_below_ceiling(walk: Walk, at: Size, short: Size) {
   require at < walk.index.catalog.ads.size, not walk.seen.has(at)
   require short < walk.depths.size, walk.depths[short] < list_of(walk.index, walk.page, short).size
@@ -44,6 +46,6 @@ proof fn earlier_is_below_ceiling(walk: Walk, at: Size, short: Size) {
   claim walk.page.relevance(walk.index.catalog.ads[at].keywords) < walk.ceiling
 
   keywords = walk.index.catalog.ads[at].keywords
-  lowered = walk.term_ceilings.with_item_at(short, walk.term_ceilings[short] - 1)
+  lowered = walk.keyword_ceilings.with_item_at(short, walk.keyword_ceilings[short] - 1)
   within_total(walk.page, keywords, lowered)
 }
