@@ -10,7 +10,7 @@ pub fn to_starts(edit counts: [Size]) {
 }
 
 // How many of the first `done` items have this key.
-pub spec fn tally(keys: [Int], done: Int, key: Int) -> Int {
+pub spec fn occurrences(keys: [Int], done: Int, key: Int) -> Int {
   opaque
 
   require 0 <= done <= keys.size
@@ -32,28 +32,29 @@ pub spec fn group_start(keys: [Int], key: Int) -> Int {
 pub spec fn destination(keys: [Int], at: Int) -> Int {
   require 0 <= at < keys.size
 
-  group_start(keys, keys[at]) + tally(keys, at, keys[at])
+  group_start(keys, keys[at]) + occurrences(keys, at, keys[at])
 }
 
 pub spec fn are_counts(counts: [Size], keys: [Int], done: Int) -> Bool {
-  0 <= done <= keys.size and every key, count in counts { count == tally(keys, done, key) }
+  0 <= done <= keys.size and every key, count in counts { count == occurrences(keys, done, key) }
 }
 
 pub spec fn are_places(places: [Size], keys: [Int], done: Int) -> Bool {
-  0 <= done <= keys.size
-    and every key, place in places { place == group_start(keys, key) + tally(keys, done, key) }
+  0 <= done <= keys.size and every key, place in places {
+    place == group_start(keys, key) + occurrences(keys, done, key)
+  }
 }
 
 pub proof fn one_more_item(keys: [Int], at: Int) {
   require 0 <= at < keys.size
   claim every key: Int {
-    tally(keys, at + 1, key) == tally(keys, at, key) + Int(key == keys[at])
+    occurrences(keys, at + 1, key) == occurrences(keys, at, key) + Int(key == keys[at])
   }
 }
 
 pub proof fn groups_adjoin(keys: [Int], key: Int) {
   require key >= 0
-  claim group_start(keys, key + 1) == group_start(keys, key) + tally(keys, keys.size, key)
+  claim group_start(keys, key + 1) == group_start(keys, key) + occurrences(keys, keys.size, key)
   claim group_start(keys, 0) == 0
 }
 
@@ -73,19 +74,19 @@ pub proof fn starts_are_places(counts: [Size], starts: [Size], keys: [Int]) {
   prove every key in 0..counts.size { counts[..key].sum() == group_start(keys, key) }
 }
 
-proof fn tallies_rise(keys: [Int], at: Int, done: Int) {
+proof fn occurrences_rise(keys: [Int], at: Int, done: Int) {
   require 0 <= at < done <= keys.size
-  claim tally(keys, at, keys[at]) < tally(keys, done, keys[at])
+  claim occurrences(keys, at, keys[at]) < occurrences(keys, done, keys[at])
   decreases done
 
-  if at < done - 1 { tallies_rise(keys, at, done - 1) }
+  if at < done - 1 { occurrences_rise(keys, at, done - 1) }
 }
 
 pub proof fn lands_in_its_group(keys: [Int], at: Int) {
   require 0 <= at < keys.size, keys[at] >= 0
   claim group_start(keys, keys[at]) <= destination(keys, at) < group_start(keys, keys[at] + 1)
 
-  tallies_rise(keys, at, keys.size)
+  occurrences_rise(keys, at, keys.size)
 }
 
 // No item is put where an earlier one was.
@@ -94,7 +95,7 @@ pub proof fn takes_a_new_place(keys: [Int], at: Int) {
   claim every earlier in 0..at { destination(keys, earlier) != destination(keys, at) } by {
     lands_in_its_group(keys, earlier)
     lands_in_its_group(keys, at)
-    tallies_rise(keys, earlier, at)
+    occurrences_rise(keys, earlier, at)
     if keys[earlier] < keys[at] { groups_are_in_order(keys, keys[earlier] + 1, keys[at]) }
     if keys[at] < keys[earlier] { groups_are_in_order(keys, keys[at] + 1, keys[earlier]) }
   }

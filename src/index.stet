@@ -186,7 +186,7 @@ fn count(all: Keywords, batch: Size, bucket_total: Size) -> Counts {
   var counts = List.filled(bucket_total, u32(0))
   for at, sketch in all.sketches[first_keyword_of(all, batch)..first_keyword_of(all, batch + 1)] {
     invariant counts.size == bucket_total
-      and every bucket, count in counts { count == counting.tally(keys, at, bucket) }
+      and every bucket, count in counts { count == counting.occurrences(keys, at, bucket) }
     invariant every earlier in 0..at { keys[earlier] < bucket_total }
 
     proof counting.one_more_item(keys, at)

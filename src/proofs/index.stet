@@ -50,7 +50,7 @@ spec fn buckets_in(all: Keywords, batch: Int) -> [Int] {
 spec fn are_bucket_counts(all: Keywords, batch: Int, counts: [u32]) -> Bool {
   keys = buckets_in(all, batch)
   (every key in keys { key < counts.size })
-    and every bucket, count in counts { count == counting.tally(keys, keys.size, bucket) }
+    and every bucket, count in counts { count == counting.occurrences(keys, keys.size, bucket) }
 }
 
 spec fn are_batch_counts(all: Keywords, counts: [Counts], bucket_total: Int) -> Bool {
