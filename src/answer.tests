@@ -156,7 +156,7 @@ test "wherever a search is cut short, it says so and lists only what may be show
     expect listing.ads.map(ad => -ad.score).is_sorted()
 
     // More work never makes the list worse.
-    for place, ad in earlier { expect listing.ads[place].score >= ad.score }
+    for at, ad in earlier { expect listing.ads[at].score >= ad.score }
     earlier = listing.ads
   }
 }

@@ -160,7 +160,7 @@ pub inline fn Packed.check_order(self, start: Size, end: Size) -> Bool {
 // Whether the numbers from `start` to `end`, which must be in order, have this one.
 pub fn Packed.has_in_order(self, start: Size, end: Size, number: Size) -> Bool {
   claim if @is_in_order(start, end) {
-    result == any place in start..end { @item(place) == number }
+    result == any position in start..end { @item(position) == number }
   }
 
   at = @first_at_least(start, end, number)

@@ -12,7 +12,7 @@ test "lists of any widths can be joined" (parts: List<(Width, List<u64>)>) {
   expect joined.numbers() == expected
 }
 
-test "the largest numbers are kept at each width and each place in a word" {
+test "the largest numbers are kept at each width and each position in a word" {
   width = each(1..57)
   largest = (1 << width) - 1
   var list = new(width), expected = List<Size>()

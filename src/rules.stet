@@ -177,9 +177,8 @@ pub spec fn is_shown_as(request: Request, phrase: [u8], term: Str) -> Bool {
 }
 
 pub spec fn shows_all(catalog: Catalog, request: Request, ads: [ListedAd], hits: [Hit]) -> Bool {
-  ads.size == hits.size and every place, ad in ads {
-    ad.house is none and shows(catalog, request, ad, hits[place])
-  }
+  ads.size == hits.size
+    and every at, ad in ads { ad.house is none and shows(catalog, request, ad, hits[at]) }
 }
 
 // Rule 1. The list is the one that scoring every ad gives.

@@ -168,14 +168,14 @@ fn Search.ending(self) -> Ending? {
   if @ceiling < max(@best.lowest_score(), 1) { :complete } else { none }
 }
 
-// If no weight fell, the lists would be read to a total depth of `place`, less what's rounded off
+// If no weight fell, the lists would be read to a total depth of `ordinal`, less what's rounded off
 // each. So this has at least one entry.
 fn Search.next_stretch(self, edit rest: Stretch) -> Stretch {
   proved require @walk.has(rest)
   claim @walk.has(result) and @walk.has(rest)
   claim result.starts == old rest.starts and result.ends == rest.starts
 
-  least = Urgency { points: @ceiling, place: growth * @depth + rest.runs.size }
+  least = Urgency { points: @ceiling, ordinal: growth * @depth + rest.runs.size }
   @walk.prefetch(rest, least)
   @walk.split_off(edit rest, least)
 }
@@ -467,16 +467,16 @@ fn put_in_order(edit candidates: [Candidate], start: Size, end: Size, ads: [Size
   claim every candidate in candidates { (old candidates).has(candidate) }
   claim every candidate in old candidates { candidates.has(candidate) }
 
-  places = first_places(ads)
-  candidates[start..end].sort_by(it => places.get(it.hit.ad) else panic("it has an entry"))
+  positions = first_positions(ads)
+  candidates[start..end].sort_by(it => positions.get(it.hit.ad) else panic("it has an entry"))
 }
 
 // Passages can make thousands of entries tie, which is too many to search for each.
-fn first_places(items: [Size]) -> Map<Size, Size> {
-  var places = Map<Size, Size>()
-  places.reserve(items.size)
-  for at, item in items { _ = places.get_or_insert(item, at) }
-  places
+fn first_positions(items: [Size]) -> Map<Size, Size> {
+  var positions = Map<Size, Size>()
+  positions.reserve(items.size)
+  for at, item in items { _ = positions.get_or_insert(item, at) }
+  positions
 }
 
 // Finding out takes some of `steps`. If there aren't enough, it's taken to matter.
@@ -544,8 +544,8 @@ fn Search.step_through(edit self, stretch: Stretch) -> Ending? {
   var runs = copy stretch.runs
   if runs.size > 1 {
     entries = @ties.entries_at(@walk, runs[0].from.urgency())
-    places = first_places(entries.map(entry => entry.page_keyword))
-    runs.sort_by(run => places.get(run.page_keyword) else panic("it has an entry"))
+    positions = first_positions(entries.map(entry => entry.page_keyword))
+    runs.sort_by(run => positions.get(run.page_keyword) else panic("it has an entry"))
   }
 
   for at, run in runs {

@@ -80,6 +80,6 @@ pub fn Shortlist.offer(edit self, hit: Hit) {
     _ = @hits.pop()
   }
 
-  place = @hits.find_where(held => beats(hit.score, hit.ad, held)) else @hits.size
-  @hits.insert(place, hit)
+  at = @hits.find_where(held => beats(hit.score, hit.ad, held)) else @hits.size
+  @hits.insert(at, hit)
 }

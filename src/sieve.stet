@@ -155,7 +155,8 @@ const lanes = 16
 // An ad's start is asked for twice this many ads ahead, and its sketches this many.
 const look_ahead = 32
 
-data Place { start: Size, count: u16 }
+// Which of all the keywords are one ad's.
+data Extent { start: Size, count: u16 }
 
 // Finds the new ads whose sketches say that they may score `least` or more.
 pub simd fn Sieve.sift(self, all: Keywords, page: Page, least: Int) -> Sifted {
@@ -175,17 +176,17 @@ pub simd fn Sieve.sift(self, all: Keywords, page: Page, least: Int) -> Sifted {
   sketches = all.sketches[..]
   new = @new[..@new_count]
 
-  var places = [Place { start: 0, count: 0 }; look_ahead]
+  var extents = [Extent { start: 0, count: 0 }; look_ahead]
   for ad in new.first_items(2 * look_ahead) { all.prefetch_start(ad) }
   for at, ad in new.first_items(look_ahead) {
-    invariant every earlier in 0..at { is_place_of(all, new[earlier], places[earlier]) }
+    invariant every earlier in 0..at { is_extent_of(all, new[earlier], extents[earlier]) }
 
-    places[at] = locate(all, ad)
+    extents[at] = locate(all, ad)
   }
 
   for at, ad in new {
     invariant every later in at..min(at + look_ahead, new.size) {
-      is_place_of(all, new[later], places[later % look_ahead])
+      is_extent_of(all, new[later], extents[later % look_ahead])
     }
 
     invariant keyword_count == all.cost_of_all(new[..at])
@@ -194,9 +195,9 @@ pub simd fn Sieve.sift(self, all: Keywords, page: Page, least: Int) -> Sifted {
       page.relevance(all, new[earlier]) < least or promising.has(new[earlier])
     }
 
-    Place { start, count } = places[at % look_ahead]
+    Extent { start, count } = extents[at % look_ahead]
     prove start == all.start_of(ad) and count == all.count_of(ad) and count <= 1000
-    if new.get(at + look_ahead) is some(later) { places[at % look_ahead] = locate(all, later) }
+    if new.get(at + look_ahead) is some(later) { extents[at % look_ahead] = locate(all, later) }
     if new.get(at + 2 * look_ahead) is some(later) { all.prefetch_start(later) }
 
     // An ad's points can't pass 1,000 keywords times 1,000 times 1,000, which fits.
@@ -258,15 +259,15 @@ proof fn sketch_is_a_ceiling(all: Keywords, page: Page, at: Int, grade_ceiling: 
     <= 1_000_000
 }
 
-spec fn is_place_of(all: Keywords, ad: Size, place: Place) -> Bool {
-  ad < all.ad_count() and place.start == all.start_of(ad) and place.count == all.count_of(ad)
+spec fn is_extent_of(all: Keywords, ad: Size, extent: Extent) -> Bool {
+  ad < all.ad_count() and extent.start == all.start_of(ad) and extent.count == all.count_of(ad)
 }
 
-inline fn locate(all: Keywords, ad: Size) -> Place {
-  claim is_place_of(all, ad, result)
+inline fn locate(all: Keywords, ad: Size) -> Extent {
+  claim is_extent_of(all, ad, result)
 
-  place = Place { start: all.start(ad), count: u16(all.count(ad)) }
-  all.sketches.prefetch(place.start)
-  all.sketches.prefetch(place.start + max(place.count, lanes) - 1)
-  place
+  extent = Extent { start: all.start(ad), count: u16(all.count(ad)) }
+  all.sketches.prefetch(extent.start)
+  all.sketches.prefetch(extent.start + max(extent.count, lanes) - 1)
+  extent
 }

@@ -4,7 +4,7 @@ import ./walk { Urgency, Walk }
 
 pub data Entry { page_keyword: Size, depth: Size }
 
-// A binary heap of the keywords whose lists have entries left. Its first node is 1, and the places
+// A binary heap of the keywords whose lists have entries left. Its first node is 1, and the nodes
 // past its end have no urgency. It moves its items just as the plain walk's Heap does.
 type Turns { size: Size = 0, urgencies: List<F64>, page_keywords: List<Size> }
 
@@ -16,7 +16,7 @@ pub type Ties { turns: Turns = no_turns(0), cursors: List<Cursor> = [], last_ask
 
 pub fn new() -> Ties { Ties {} }
 
-inline fn as_float(urgency: Urgency) -> F64 { F64(urgency.points) / F64(urgency.place) }
+inline fn as_float(urgency: Urgency) -> F64 { F64(urgency.points) / F64(urgency.ordinal) }
 
 inline fn cursor_at(walk: Walk, page_keyword: Size, depth: Size) -> Cursor {
   Cursor { depth, following: as_float(walk.mark(page_keyword, depth + 1).urgency()) }

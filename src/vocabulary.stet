@@ -76,7 +76,7 @@ pub fn number_all(kind: Kind, text: [u8], spans: [Span]) -> List<Id> {
     Numbering.find_all(kind, text, spans[first..end], edit ids[first..end])
   }
 
-  missing = places_of_absent(ids)
+  missing = positions_of_absent(ids)
   if missing.is_empty() { return ids }
   for at, id in Numbering.add_all(kind, text, missing.map(at => spans[at])) {
     ids[missing[at]] = id
@@ -85,12 +85,12 @@ pub fn number_all(kind: Kind, text: [u8], spans: [Span]) -> List<Id> {
   ids
 }
 
-simd fn places_of_absent(ids: [Id]) -> List<Size> {
-  var places = List<Size>(), first: Size = 0
+simd fn positions_of_absent(ids: [Id]) -> List<Size> {
+  var positions = List<Size>(), first: Size = 0
   while first + 32 <= ids.size {
     var found = u64(masks.bitmask_x32(k => ids[first + k] == absent))
     while found != 0 {
-      places.push(first + masks.first_set_bit(found))
+      positions.push(first + masks.first_set_bit(found))
       found = masks.clear_first_set_bit(found)
     }
 
@@ -98,8 +98,8 @@ simd fn places_of_absent(ids: [Id]) -> List<Size> {
   }
 
   for at in first..ids.size {
-    if ids[at] == absent { places.push(at) }
+    if ids[at] == absent { positions.push(at) }
   }
 
-  places
+  positions
 }

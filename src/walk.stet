@@ -12,17 +12,18 @@ import ./index { Index, Postings }
 import ./keywords { Keywords }
 import ./page { Page }
 
-// An entry's points over its place in its list, counting from 1. The more urgent entry comes first.
-pub data Urgency { points: Int, place: Int }
+// An entry's points over its ordinal, which is 1 for the first of its list. The more urgent entry
+// comes first.
+pub data Urgency { points: Int, ordinal: Int }
 
 pub inline fn Urgency.is_above(self, other: Urgency) -> Bool {
-  @points * other.place > other.points * @place
+  @points * other.ordinal > other.points * @ordinal
 }
 
-// A place in one keyword's list. `ceiling` is the points of the entry there, or 0 at the end.
+// A position in one keyword's list. `ceiling` is the points of the entry there, or 0 at the end.
 pub data Mark { depth: Size, ceiling: Int }
 
-pub inline fn Mark.urgency(self) -> Urgency { Urgency { points: @ceiling, place: @depth + 1 } }
+pub inline fn Mark.urgency(self) -> Urgency { Urgency { points: @ceiling, ordinal: @depth + 1 } }
 
 // A point in the walk has a mark for each keyword. This is how many entries come before it.
 pub spec fn depth_at(marks: [Mark]) -> Int { marks.sum(mark => mark.depth) }
@@ -201,7 +202,7 @@ pub fn Walk.whole(self) -> Stretch {
 
   spec tops = range_list(0, @lists.size)
     .map(page_keyword => Mark { depth: 0, ceiling: @points_at(page_keyword, 0) })
-  var whole = empty_stretch(Urgency { points: 0, place: 1 }, @lists.size, proof_only(tops))
+  var whole = empty_stretch(Urgency { points: 0, ordinal: 1 }, @lists.size, proof_only(tops))
   for page_keyword, list in @lists {
     invariant every earlier in 0..page_keyword {
       whole.ends[earlier].ceiling == 0
@@ -264,13 +265,13 @@ pub fn Walk.split_off(self, edit stretch: Stretch, least: Urgency) -> Stretch {
 pub fn Walk.prefetch(self, stretch: Stretch, least: Urgency) {
   for run in stretch.runs {
     @entries(run.page_keyword)
-      .prefetch(run.from.depth, least.last_place(run.from.ceiling, run.to.depth))
+      .prefetch(run.from.depth, least.last_ordinal(run.from.ceiling, run.to.depth))
   }
 }
 
 // How deep a list would be read if all of its entries had these points.
-inline fn Urgency.last_place(self, points: Int, limit: Size) -> Size {
-  min(points * @place / @points, limit)
+inline fn Urgency.last_ordinal(self, points: Int, limit: Size) -> Size {
+  min(points * @ordinal / @points, limit)
 }
 
 // The run's first entry must be as urgent as `least`.
@@ -281,7 +282,7 @@ inline fn Walk.mark_after(self, least: Urgency, run: Run) -> Mark {
   claim result.depth <= run.to.depth
     and if result.depth >= run.from.depth { @is_mark(run.page_keyword, result) }
 
-  var high = least.last_place(run.from.ceiling, run.to.depth)
+  var high = least.last_ordinal(run.from.ceiling, run.to.depth)
 
   if run.to.ceiling == run.from.ceiling { return Mark { ..run.from, depth: high } }
   deepest = @mark(run.page_keyword, high)
@@ -289,7 +290,7 @@ inline fn Walk.mark_after(self, least: Urgency, run: Run) -> Mark {
 
   lightest = @mark(run.page_keyword, high - 1).ceiling
   if lightest < run.from.ceiling {
-    var low = max(run.from.depth + 1, least.last_place(lightest, high))
+    var low = max(run.from.depth + 1, least.last_ordinal(lightest, high))
     while low < high {
       middle = (low + high) / 2
       is_late = least.is_above(@mark(run.page_keyword, middle).urgency())
@@ -350,7 +351,7 @@ fn Walk.median_of(self, stretch: Stretch) -> Urgency? {
 pub fn Walk.first_sight(self, stretch: Stretch, ad: Size) -> Urgency {
   claim Page.match_at.calls.size == @index.catalog.keywords.cost_of(ad)
 
-  var first = Urgency { points: 0, place: 1 }
+  var first = Urgency { points: 0, ordinal: 1 }
   all = @index.catalog.keywords
   start = all.start(ad)
   for at in start..start + all.count(ad) {
@@ -365,7 +366,7 @@ pub fn Walk.first_sight(self, stretch: Stretch, ad: Size) -> Urgency {
 
     depth = @entries(run.page_keyword)
       .depth_of(@index.entry(share.rank, ad), run.from.depth, run.to.depth)
-    urgency = Urgency { points: share.points, place: depth + 1 }
+    urgency = Urgency { points: share.points, ordinal: depth + 1 }
     if depth < run.to.depth and urgency.is_above(first) { first = urgency }
   }
 
