@@ -1,7 +1,7 @@
-// A counting sort counts the items that have each key, turns the counts into places, and then puts
-// each item at its key's next place. This is why that loses none of them.
+// A counting sort counts the items that have each key, turns the counts into positions, and then
+// puts each item at its key's next position. This is why that loses none of them.
 
-// Turns counts into the places where their groups begin.
+// Turns counts into the positions where their groups begin.
 pub fn to_starts(edit counts: [Size]) {
   claim every key, start in counts { start == (old counts)[..key].sum() }
 
@@ -39,9 +39,9 @@ pub spec fn are_counts(counts: [Size], keys: [Int], done: Int) -> Bool {
   0 <= done <= keys.size and every key, count in counts { count == occurrences(keys, done, key) }
 }
 
-pub spec fn are_places(places: [Size], keys: [Int], done: Int) -> Bool {
-  0 <= done <= keys.size and every key, place in places {
-    place == group_start(keys, key) + occurrences(keys, done, key)
+pub spec fn are_positions(positions: [Size], keys: [Int], done: Int) -> Bool {
+  0 <= done <= keys.size and every key, position in positions {
+    position == group_start(keys, key) + occurrences(keys, done, key)
   }
 }
 
@@ -66,10 +66,10 @@ pub proof fn groups_are_in_order(keys: [Int], low: Int, high: Int) {
   if low < high { groups_are_in_order(keys, low, high - 1) }
 }
 
-pub proof fn starts_are_places(counts: [Size], starts: [Size], keys: [Int]) {
+pub proof fn starts_are_positions(counts: [Size], starts: [Size], keys: [Int]) {
   require are_counts(counts, keys, keys.size), starts.size == counts.size
   require every key, start in starts { start == counts[..key].sum() }
-  claim are_places(starts, keys, 0)
+  claim are_positions(starts, keys, 0)
 
   prove every key in 0..counts.size { counts[..key].sum() == group_start(keys, key) }
 }
@@ -90,7 +90,7 @@ pub proof fn lands_in_its_group(keys: [Int], at: Int) {
 }
 
 // No item is put where an earlier one was.
-pub proof fn takes_a_new_place(keys: [Int], at: Int) {
+pub proof fn takes_a_new_position(keys: [Int], at: Int) {
   require 0 <= at < keys.size, every key in keys { key >= 0 }
   claim every earlier in 0..at { destination(keys, earlier) != destination(keys, at) } by {
     lands_in_its_group(keys, earlier)

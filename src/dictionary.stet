@@ -13,15 +13,15 @@ pub const absent: Id = 0xffff_ffff
 pub type Dictionary {
   pub readonly size: Size = 0,
   hasher: Hasher,
-  slots: List<u64> = List.filled(32, u64(0)),  // 0, or some bits of a hash and a phrase's place
+  slots: List<u64> = List.filled(32, u64(0)),  // 0, or some bits of a hash and a phrase's offset
   records: List<u8> = spelling.blank(),  // For each phrase, its number, its bytes and a 0.
   pub readonly phrases: ProofOnly<List<List<u8>>> = proof_only([]),  // by their numbers
-  places: ProofOnly<List<Int>> = proof_only([]),  // where each one's bytes are in `records`
+  offsets: ProofOnly<List<Int>> = proof_only([]),  // where each one's bytes are in `records`
 }
   claim @phrases.size == @size and @size <= absent
   claim has_no_phrase_twice(@phrases)
-  claim has_records(@records, @phrases, @places)
-  claim has_slots(@slots, @hasher, @phrases, @places, @size)
+  claim has_records(@records, @phrases, @offsets)
+  claim has_slots(@slots, @hasher, @phrases, @offsets, @size)
 
 spec fn has_no_phrase_twice(phrases: [List<u8>]) -> Bool {
   every later in 0..phrases.size {
@@ -49,8 +49,8 @@ pub spec fn Dictionary.has_found(self, text: [u8], span: Span, id: Id) -> Bool {
 }
 
 const id_size = 4
-const place_bits = 44
-const place_mask: u64 = (1 << place_bits) - 1
+const offset_bits = 44
+const offset_mask: u64 = (1 << offset_bits) - 1
 
 pub fn new(seed: u64) -> Dictionary {
   claim result.size == 0
@@ -62,7 +62,7 @@ pub fn new(seed: u64) -> Dictionary {
 inline fn home_in(slots: [u64], hash: u64) -> Size {
   claim result == home_of(slots.size, hash)
 
-  Int((hash <<% (64 - place_bits)).mul_high(u64(slots.size)))
+  Int((hash <<% (64 - offset_bits)).mul_high(u64(slots.size)))
 }
 
 inline fn after(slots: [u64], slot: Size) -> Size {
@@ -75,29 +75,30 @@ inline fn Dictionary.home(self, hash: u64) -> Size { home_in(@slots, hash) }
 inline fn Dictionary.probe(self, from: Size, hash: u64) -> Size {
   claim result < @slots.size
   claim every goal in 0..@slots.size {
-    if leads_to(@slots, from, goal) and (@slots[goal] ^ hash) <= place_mask {
+    if leads_to(@slots, from, goal) and (@slots[goal] ^ hash) <= offset_mask {
       leads_to(@slots, result, goal)
     }
   }
 
   var slot = from
-  while (@slots[slot] ^ hash) > place_mask and @slots[slot] != 0 { slot = after(@slots, slot) }
+  while (@slots[slot] ^ hash) > offset_mask and @slots[slot] != 0 { slot = after(@slots, slot) }
 
   slot
 }
 
-inline fn Dictionary.is_at(self, place: Size, text: [u8], span: Span) -> Bool {
+inline fn Dictionary.is_at(self, offset: Size, text: [u8], span: Span) -> Bool {
   claim if span.is_phrase(text) {
-    result == ends_in_zero(@records, place, text[span.start..span.end])
+    result == ends_in_zero(@records, offset, text[span.start..span.end])
   }
 
   size = span.end - span.start
   if size >= row_size {
-    return @records[place..].starts_with(text[span.start..span.end]) and @records[place + size] == 0
+    return @records[offset..].starts_with(text[span.start..span.end])
+      and @records[offset + size] == 0
   }
 
   a = text[span.start..span.start + row_size]
-  b = @records[place..place + row_size]
+  b = @records[offset..offset + row_size]
   masks.bitmask_x32(k => a[k] != b[k]).trailing_zeros() >= size and b[size] == 0
 }
 
@@ -119,9 +120,9 @@ simd fn Dictionary.find(self, text: [u8], span: Span, hash: u64) -> Id {
 
     slot = @probe(slot, hash)
     proof if @is_hash(text, span, hash) { slot_decides(self, text[span.start..span.end], slot) }
-    place = Int(@slots[slot] & place_mask)
-    if place == 0 { return absent }
-    if @is_at(place, text, span) { return @records.load_le32(place - id_size) }
+    offset = Int(@slots[slot] & offset_mask)
+    if offset == 0 { return absent }
+    if @is_at(offset, text, span) { return @records.load_le32(offset - id_size) }
     slot = after(@slots, slot)
   }
 }
@@ -141,7 +142,7 @@ simd fn Dictionary.find_by_hashes(self, text: [u8], spans: [Span], hashes: [u64]
     if @is_hash(text, span, hashes[at]) { @has_found(text, span, ids[at]) }
   }
 
-  var places: [Size; group_size] = [0; group_size], first: Size = 0
+  var offsets: [Size; group_size] = [0; group_size], first: Size = 0
   for hash in hashes.first_items(group_size) { @slots.prefetch(@home(hash)) }
   while first < spans.size {
     invariant every at in 0..min(first, spans.size) {
@@ -151,12 +152,12 @@ simd fn Dictionary.find_by_hashes(self, text: [u8], spans: [Span], hashes: [u64]
     group = spans[first..].first_items(group_size)
     for at, span in group {
       invariant every earlier in 0..at {
-        @is_good_guess(text, group[earlier], hashes[first + earlier], places[earlier])
+        @is_good_guess(text, group[earlier], hashes[first + earlier], offsets[earlier])
       }
 
-      places[at] = @first_guess(text, span, hashes[first + at])
-      @records.prefetch(places[at] - id_size)
-      @records.prefetch(places[at] + row_size - 1)
+      offsets[at] = @first_guess(text, span, hashes[first + at])
+      @records.prefetch(offsets[at] - id_size)
+      @records.prefetch(offsets[at] + row_size - 1)
     }
 
     for at, span in group {
@@ -167,10 +168,10 @@ simd fn Dictionary.find_by_hashes(self, text: [u8], spans: [Span], hashes: [u64]
       }
 
       if hashes.get(first + group_size + at) is some(later) { @slots.prefetch(@home(later)) }
-      ids[first + at] = if places[at] == 0 {
+      ids[first + at] = if offsets[at] == 0 {
         absent
-      } else if @is_at(places[at], text, span) {
-        @records.load_le32(places[at] - id_size)
+      } else if @is_at(offsets[at], text, span) {
+        @records.load_le32(offsets[at] - id_size)
       } else {
         @find(text, span, hashes[first + at])
       }
@@ -180,7 +181,7 @@ simd fn Dictionary.find_by_hashes(self, text: [u8], spans: [Span], hashes: [u64]
   }
 }
 
-// The place of the first record that may be the phrase's, or 0 if there's none.
+// The offset of the first record that may be the phrase's, or 0 if there's none.
 inline fn Dictionary.first_guess(self, text: [u8], span: Span, hash: u64) -> Size {
   claim @is_good_guess(text, span, hash, result)
 
@@ -190,7 +191,7 @@ inline fn Dictionary.first_guess(self, text: [u8], span: Span, hash: u64) -> Siz
     slot_decides(self, text[span.start..span.end], slot)
   }
 
-  Int(@slots[slot] & place_mask)
+  Int(@slots[slot] & offset_mask)
 }
 
 // Returns each phrase's number, which is the next one if the phrase is new.
@@ -227,42 +228,42 @@ fn Dictionary.add(edit self, text: [u8], span: Span) -> Id {
 
   // The scanner that makes the spans isn't proved.
   if not span.check_phrase(text) { panic("a span isn't a phrase's") }
-  if @size == absent or @records.size >= place_mask { panic("too many phrases to number") }
+  if @size == absent or @records.size >= offset_mask { panic("too many phrases to number") }
   if @size * 2 >= @slots.size { @grow() }
 
   id = Id(@size)
   phrase = text[span.start..span.end]
-  place = add_record(edit @records, id, phrase)
-  spec (slots, phrases, places) = (@slots, @phrases, @places)
+  offset = add_record(edit @records, id, phrase)
+  spec (slots, phrases, offsets) = (@slots, @phrases, @offsets)
   @phrases = proof_only(@phrases + [phrase])
-  @places = proof_only(@places + [place])
-  prove has_records(@records, @phrases, @places)
+  @offsets = proof_only(@offsets + [offset])
+  prove has_records(@records, @phrases, @offsets)
 
-  slot = occupy(edit @slots, @hasher.hash(text, span), place)
-  proof one_more_slot(slots, @hasher, @phrases, @places, id, slot)
+  slot = occupy(edit @slots, @hasher.hash(text, span), offset)
+  proof one_more_slot(slots, @hasher, @phrases, @offsets, id, slot)
   @size += 1
   id
 }
 
-// The new record begins in the row of zeros that follows the last. Returns its phrase's place.
+// The new record begins in the row of zeros that follows the last. Returns its phrase's offset.
 inline fn add_record(edit records: List<u8>, id: Id, phrase: [u8]) -> Size {
   claim spelling.keeps_phrases(old records, records)
   claim result == old records.size - row_size + id_size
   claim records.size == old records.size + id_size + phrase.size + 1
   claim records.load_le32(result - id_size) == id and ends_in_zero(records, result, phrase)
 
-  place = records.size - row_size + id_size
+  offset = records.size - row_size + id_size
   records.grow_by(id_size + phrase.size + 1, 0)
-  records[place..place + phrase.size].copy_from(phrase)
-  records[place + phrase.size] = 0
-  records.store_le32(place - id_size, id)
-  place
+  records[offset..offset + phrase.size].copy_from(phrase)
+  records[offset + phrase.size] = 0
+  records.store_le32(offset - id_size, id)
+  offset
 }
 
 // Returns the slot that it filled.
-inline fn occupy(edit slots: [u64], hash: u64, place: Size) -> Size {
+inline fn occupy(edit slots: [u64], hash: u64, offset: Size) -> Size {
   claim is_first_gap(old slots, home_of(slots.size, hash), result)
-  claim slots == (old slots).with_item_at(result, slot_for(hash, place))
+  claim slots == (old slots).with_item_at(result, slot_for(hash, offset))
 
   home = home_in(slots, hash)
   var slot = home
@@ -272,11 +273,11 @@ inline fn occupy(edit slots: [u64], hash: u64, place: Size) -> Size {
     slot = after(slots, slot)
   }
 
-  slots[slot] = (hash & ~place_mask) | u64(place)
+  slots[slot] = (hash & ~offset_mask) | u64(offset)
   slot
 }
 
-data Record { place: Size, hash: u64 }
+data Record { offset: Size, hash: u64 }
 
 // The earliest phrases tend to be the commonest, and going in order leaves them at their homes.
 fn Dictionary.grow(edit self) {
@@ -287,32 +288,32 @@ fn Dictionary.grow(edit self) {
   var start = id_size, group = List<Record>(), first: Size = 0
   while first < @size {
     // The new table has the phrases before `first`, and `start` is where the next one is.
-    invariant first <= @size and start == place_of(@records, @places, first)
-    invariant has_slots(slots, @hasher, @phrases, @places, first)
+    invariant first <= @size and start == offset_of(@records, @offsets, first)
+    invariant has_slots(slots, @hasher, @phrases, @offsets, first)
 
     group.clear()
     end = min(first + group_size, @size)
     for id in first..end {
-      invariant group.size == id - first and start == place_of(@records, @places, id)
+      invariant group.size == id - first and start == offset_of(@records, @offsets, id)
       invariant every at, each in group {
-        each.place == @places[first + at] and each.hash == @hasher.hash_of(@phrases[first + at])
+        each.offset == @offsets[first + at] and each.hash == @hasher.hash_of(@phrases[first + at])
       }
 
-      proof record_of(@records, @phrases, @places, id)
+      proof record_of(@records, @phrases, @offsets, id)
       span = Span { start, end: start + @records[start..].find_or_end(0) }
       hash = @hasher.hash(@records, span)
       slots.prefetch(home_in(slots, hash))
-      group.push(Record { place: start, hash })
+      group.push(Record { offset: start, hash })
       start = span.end + 1 + id_size
     }
 
     for at, record in group {
-      invariant has_slots(slots, @hasher, @phrases, @places, first + at)
+      invariant has_slots(slots, @hasher, @phrases, @offsets, first + at)
 
       spec before = slots
-      slot = occupy(edit slots, record.hash, record.place)
-      proof record_of(@records, @phrases, @places, first + at)
-      proof one_more_slot(before, @hasher, @phrases, @places, first + at, slot)
+      slot = occupy(edit slots, record.hash, record.offset)
+      proof record_of(@records, @phrases, @offsets, first + at)
+      proof one_more_slot(before, @hasher, @phrases, @offsets, first + at, slot)
     }
 
     first = end

@@ -44,7 +44,7 @@ test "phrases that look alike in their slots are told apart" {
   groups = all
     .group_by(span => {
       hash = empty.hasher.hash(text, span)
-      (empty.home(hash), hash & ~place_mask)
+      (empty.home(hash), hash & ~offset_mask)
     })
     .values()
     .filter(group => group.size > 1)

@@ -4,7 +4,7 @@ part proofs/index
 
 import parallel
 import ./catalog { Catalog }
-import ./counting { are_counts, are_places, destination, group_start, is_placed, to_starts }
+import ./counting { are_counts, are_positions, destination, group_start, is_placed, to_starts }
 import ./dictionary { Id }
 import ./keywords { Keywords, bucket_bits, bucket_count, bucket_of }
 import ./packed { Packed }
@@ -134,7 +134,7 @@ const batches_at_once = 4
 type RankBits = Int where 1 <= it <= 10
 
 // Until its bucket is sorted, an entry is the rest of the keyword's number, which is called its
-// slot, and then the rank, and then the ad's place in its batch.
+// slot, and then the rank, and then the ad's position in its batch.
 data Layout { ad_bits: AdBits, rank_bits: RankBits, slot_count: Size }
 
 fn Layout.dealt_width(self) -> packed.Width {
@@ -310,25 +310,25 @@ fn Hand.deal(edit self, all: Keywords, batch: Size, counts: [u32], layout: Layou
   @ends = counts.map(count => Size(count))
   spec sizes = @ends
   to_starts(edit @ends)
-  proof counting.starts_are_places(sizes, @ends, keys)
+  proof counting.starts_are_positions(sizes, @ends, keys)
 
   ads_begun = ads_begun_in(all, batch, first, size)
   spec items = dealt_in(all, batch, layout)
-  var place: u16 = 0
+  var in_batch: u16 = 0
   for at, begun in ads_begun[..size] {
-    invariant place == later_ads_before(all, batch, first + at)
+    invariant in_batch == later_ads_before(all, batch, first + at)
     invariant @ends.size == counts.size
-      and are_places(@ends, keys, at)
+      and are_positions(@ends, keys, at)
       and is_placed(@entries, items, keys, at)
 
-    place += begun
+    in_batch += begun
     keyword = all.at(first + at)
     proof counting.one_more_item(keys, at)
-    proof counting.takes_a_new_place(keys, at)
+    proof counting.takes_a_new_position(keys, at)
     edit end = @ends[keyword.id % bucket_count]
     slot = Int(keyword.id >> bucket_bits)
     prove end == destination(keys, at)
-    @entries[end] = (((slot << layout.rank_bits) + keyword.rank) << batch_bits) + place
+    @entries[end] = (((slot << layout.rank_bits) + keyword.rank) << batch_bits) + in_batch
     end += 1
   }
 
@@ -396,14 +396,14 @@ fn Bucket.sort(edit self, batch_counts: [u32], layout: Layout) {
   // first goes by rank, and a second by slot.
   is_one_sort = (slot_count << rank_bits) <= 4 * size
   digit_mask = if is_one_sort { -1 } else { (1 << rank_bits) - 1 }
-  var places =
+  var positions =
     List<Size>.filled(if is_one_sort { slot_count << rank_bits } else { 1 << rank_bits }, 0)
-  var sorted = sort_by_digit(@entries, batch_counts, digit_mask, edit places, layout)
+  var sorted = sort_by_digit(@entries, batch_counts, digit_mask, edit positions, layout)
   spec (keys, by_digit) = (digits_of(@entries, digit_mask), sorted)
 
   width = layout.sorted_width()
   ends = if is_one_sort {
-    List.filled_by(slot_count, slot => places[((slot + 1) << rank_bits) - 1])
+    List.filled_by(slot_count, slot => positions[((slot + 1) << rank_bits) - 1])
   } else {
     sort_by_slot(edit sorted, slot_count, width)
   }
@@ -417,7 +417,7 @@ fn Bucket.sort(edit self, batch_counts: [u32], layout: Layout) {
   } by {
     prove 0 <= at < size
     if is_one_sort {
-      one_sort_groups_slots(sorted, ends, places, keys, at, @entries.item(at), batch, layout)
+      one_sort_groups_slots(sorted, ends, positions, keys, at, @entries.item(at), batch, layout)
     }
   }
 
@@ -428,18 +428,19 @@ fn Bucket.sort(edit self, batch_counts: [u32], layout: Layout) {
   proof packs_each_slot(self, sorted, slot_ends, layout)
 }
 
-// Gives each entry its ad's whole number. Leaves in `places` where each digit's entries end.
+// Gives each entry its ad's whole number. Leaves in `positions` where each digit's entries end.
 inline fn sort_by_digit(
   entries: Packed,
   batch_counts: [u32],
   digit_mask: Int,
-  edit places: [Size],
+  edit positions: [Size],
   layout: Layout,
 ) -> List<u64> {
   spec keys = digits_of(entries, digit_mask)
-  proved require entries.size == batch_counts.sum() and every place in places { place == 0 }
-  claim result.size == entries.size and are_places(places, keys, entries.size)
-  claim every key in keys { 0 <= key < places.size }
+  proved require entries.size == batch_counts.sum()
+    and every position in positions { position == 0 }
+  claim result.size == entries.size and are_positions(positions, keys, entries.size)
+  claim every key in keys { 0 <= key < positions.size }
   claim every batch in 0..batch_counts.size {
     has_placed(
       result,
@@ -454,18 +455,18 @@ inline fn sort_by_digit(
 
   for at in 0..entries.size {
     proof counting.one_more_item(keys, at)
-    places[(entries.at(at) >> batch_bits) & digit_mask] += 1
+    positions[(entries.at(at) >> batch_bits) & digit_mask] += 1
   }
 
-  spec counts = places
-  to_starts(edit places)
-  proof counting.starts_are_places(counts, places, keys)
+  spec counts = positions
+  to_starts(edit positions)
+  proof counting.starts_are_positions(counts, positions, keys)
 
   var sorted = List.filled(entries.size, u64(0)), first: Size = 0
   for batch, batch_count in batch_counts {
     invariant sorted.size == entries.size
       and first == batch_counts[..batch].sum()
-      and are_places(places, keys, first)
+      and are_positions(positions, keys, first)
     invariant every earlier in 0..batch {
       batch_counts[..earlier + 1].sum() <= first
         and has_placed(
@@ -480,7 +481,7 @@ inline fn sort_by_digit(
     }
 
     for at in first..first + batch_count {
-      invariant sorted.size == entries.size and are_places(places, keys, at)
+      invariant sorted.size == entries.size and are_positions(positions, keys, at)
       invariant has_placed(sorted, entries, keys, batch, first, at, layout)
       invariant every earlier in 0..batch {
         has_placed(
@@ -497,12 +498,12 @@ inline fn sort_by_digit(
       dealt = entries.at(at)
       key = dealt >> batch_bits
       proof counting.one_more_item(keys, at)
-      proof counting.takes_a_new_place(keys, at)
-      edit place = places[key & digit_mask]
-      prove place == destination(keys, at)
-      sorted[place] = (u64(key) << layout.ad_bits) + u64(batch * batch_size + dealt % batch_size)
-      prove sorted[place] == widened(dealt, batch, layout)
-      place += 1
+      proof counting.takes_a_new_position(keys, at)
+      edit position = positions[key & digit_mask]
+      prove position == destination(keys, at)
+      sorted[position] = (u64(key) << layout.ad_bits) + u64(batch * batch_size + dealt % batch_size)
+      prove sorted[position] == widened(dealt, batch, layout)
+      position += 1
     }
 
     first += batch_count
@@ -517,35 +518,35 @@ fn sort_by_slot(edit entries: List<u64>, slot_count: Size, width: packed.Width) 
   claim every entry in old entries { is_in_its_slot(entries, result, width, entry) }
 
   spec keys = entries.map(entry => Int(entry >> width))
-  var places = List<Size>.filled(slot_count, 0), sorted = List.filled(entries.size, u64(0))
+  var positions = List<Size>.filled(slot_count, 0), sorted = List.filled(entries.size, u64(0))
   for at, entry in entries {
-    invariant are_counts(places, keys, at)
+    invariant are_counts(positions, keys, at)
 
-    places[Int(entry >> width)] += 1
+    positions[Int(entry >> width)] += 1
   }
 
-  spec counts = places
-  to_starts(edit places)
-  proof counting.starts_are_places(counts, places, keys)
+  spec counts = positions
+  to_starts(edit positions)
+  proof counting.starts_are_positions(counts, positions, keys)
   for at, entry in entries {
     invariant sorted.size == entries.size
-      and are_places(places, keys, at)
+      and are_positions(positions, keys, at)
       and is_placed(sorted, entries, keys, at)
-    invariant every earlier in 0..at { keys[earlier] < places.size }
+    invariant every earlier in 0..at { keys[earlier] < positions.size }
 
     proof counting.one_more_item(keys, at)
-    proof counting.takes_a_new_place(keys, at)
-    edit place = places[Int(entry >> width)]
-    sorted[place] = entry
-    place += 1
+    proof counting.takes_a_new_position(keys, at)
+    edit position = positions[Int(entry >> width)]
+    sorted[position] = entry
+    position += 1
   }
 
-  prove every at, entry in entries { is_in_its_slot(sorted, places, width, entry) } by {
+  prove every at, entry in entries { is_in_its_slot(sorted, positions, width, entry) } by {
     counting.lands_in_its_group(keys, at)
     counting.groups_adjoin(keys, keys[at])
     counting.groups_adjoin(keys, max(keys[at] - 1, 0))
   }
 
   entries = sorted
-  places
+  positions
 }

@@ -1,60 +1,60 @@
 // Why a lookup finds each phrase that was added, and no other.
 part of dictionary
 
-spec fn ends_in_zero(records: [u8], place: Int, phrase: [u8]) -> Bool {
-  0 <= place
-    and place + phrase.size < records.size
-    and records[place..place + phrase.size] == phrase
-    and records[place + phrase.size] == 0
+spec fn ends_in_zero(records: [u8], offset: Int, phrase: [u8]) -> Bool {
+  0 <= offset
+    and offset + phrase.size < records.size
+    and records[offset..offset + phrase.size] == phrase
+    and records[offset + phrase.size] == 0
 }
 
 // One past the last phrase, it's where the next would go.
-spec fn place_of(records: [u8], places: [Int], id: Int) -> Int {
-  places.get(id) else (records.size - row_size + id_size)
+spec fn offset_of(records: [u8], offsets: [Int], id: Int) -> Int {
+  offsets.get(id) else (records.size - row_size + id_size)
 }
 
-spec fn is_record(records: [u8], phrases: [List<u8>], places: [Int], id: Int) -> Bool {
-  require 0 <= id < phrases.size, places.size == phrases.size
+spec fn is_record(records: [u8], phrases: [List<u8>], offsets: [Int], id: Int) -> Bool {
+  require 0 <= id < phrases.size, offsets.size == phrases.size
 
-  id_size <= places[id] <= place_mask
-    and places[id] + phrases[id].size < records.size - row_size
-    and records.load_le32(places[id] - id_size) == id
-    and ends_in_zero(records, places[id], phrases[id])
+  id_size <= offsets[id] <= offset_mask
+    and offsets[id] + phrases[id].size < records.size - row_size
+    and records.load_le32(offsets[id] - id_size) == id
+    and ends_in_zero(records, offsets[id], phrases[id])
     and not phrases[id].has(0)
-    and place_of(records, places, id + 1) == places[id] + phrases[id].size + 1 + id_size
+    and offset_of(records, offsets, id + 1) == offsets[id] + phrases[id].size + 1 + id_size
 }
 
-spec fn has_records(records: [u8], phrases: [List<u8>], places: [Int]) -> Bool {
+spec fn has_records(records: [u8], phrases: [List<u8>], offsets: [Int]) -> Bool {
   opaque
 
   claim if result {
-    places.size == phrases.size and place_of(records, places, 0) == id_size
+    offsets.size == phrases.size and offset_of(records, offsets, 0) == id_size
   }
 
-  places.size == phrases.size
+  offsets.size == phrases.size
     and records.size >= row_size
-    and place_of(records, places, 0) == id_size
-    and every id in 0..phrases.size { is_record(records, phrases, places, id) }
+    and offset_of(records, offsets, 0) == id_size
+    and every id in 0..phrases.size { is_record(records, phrases, offsets, id) }
 }
 
-proof fn record_of(records: [u8], phrases: [List<u8>], places: [Int], id: Int) {
-  require has_records(records, phrases, places), 0 <= id < phrases.size
-  claim is_record(records, phrases, places, id)
+proof fn record_of(records: [u8], phrases: [List<u8>], offsets: [Int], id: Int) {
+  require has_records(records, phrases, offsets), 0 <= id < phrases.size
+  claim is_record(records, phrases, offsets, id)
 }
 
 spec fn home_of(slot_count: Int, hash: u64) -> Int {
   opaque
-  Int((hash <<% (64 - place_bits)).mul_high(u64.wrap(slot_count)))
+  Int((hash <<% (64 - offset_bits)).mul_high(u64.wrap(slot_count)))
 }
 
-spec fn slot_for(hash: u64, place: Int) -> u64 {
+spec fn slot_for(hash: u64, offset: Int) -> u64 {
   opaque
 
-  claim if 0 < place <= place_mask {
-    result != 0 and result & place_mask == place and (result ^ hash) <= place_mask
+  claim if 0 < offset <= offset_mask {
+    result != 0 and result & offset_mask == offset and (result ^ hash) <= offset_mask
   }
 
-  (hash & ~place_mask) | u64.wrap(place)
+  (hash & ~offset_mask) | u64.wrap(offset)
 }
 
 // No slot is empty from one up to another, going round the end of the table if need be.
@@ -81,20 +81,20 @@ spec fn has_slots(
   slots: [u64],
   hasher: Hasher,
   phrases: [List<u8>],
-  places: [Int],
+  offsets: [Int],
   count: Int,
 ) -> Bool {
   opaque
   0 <= count <= phrases.size
-    and places.size == phrases.size
+    and offsets.size == phrases.size
     and (every slot in slots {
-      slot == 0 or any id in 0..count { slot == slot_for(hasher.hash_of(phrases[id]), places[id]) }
+      slot == 0 or any id in 0..count { slot == slot_for(hasher.hash_of(phrases[id]), offsets[id]) }
     })
     and every id in 0..count {
       is_reached(
         slots,
         home_of(slots.size, hasher.hash_of(phrases[id])),
-        slot_for(hasher.hash_of(phrases[id]), places[id]),
+        slot_for(hasher.hash_of(phrases[id]), offsets[id]),
       )
     }
 }
@@ -103,39 +103,39 @@ proof fn one_more_slot(
   slots: [u64],
   hasher: Hasher,
   phrases: [List<u8>],
-  places: [Int],
+  offsets: [Int],
   id: Int,
   gap: Int,
 ) {
-  require 0 <= id < phrases.size, places.size == phrases.size, 0 < places[id] <= place_mask
+  require 0 <= id < phrases.size, offsets.size == phrases.size, 0 < offsets[id] <= offset_mask
 
   spec hash = hasher.hash_of(phrases[id])
 
-  require has_slots(slots, hasher, phrases, places, id)
+  require has_slots(slots, hasher, phrases, offsets, id)
   require is_first_gap(slots, home_of(slots.size, hash), gap)
 
   claim has_slots(
-    slots.with_item_at(gap, slot_for(hash, places[id])),
+    slots.with_item_at(gap, slot_for(hash, offsets[id])),
     hasher,
     phrases,
-    places,
+    offsets,
     id + 1,
   )
 
-  after = slots.with_item_at(gap, slot_for(hash, places[id]))
+  after = slots.with_item_at(gap, slot_for(hash, offsets[id]))
   prove every earlier in 0..id {
     is_reached(
       after,
       home_of(slots.size, hasher.hash_of(phrases[earlier])),
-      slot_for(hasher.hash_of(phrases[earlier]), places[earlier]),
+      slot_for(hasher.hash_of(phrases[earlier]), offsets[earlier]),
     )
   } by {
     stays_reached(
       slots,
       gap,
-      slot_for(hash, places[id]),
+      slot_for(hash, offsets[id]),
       home_of(slots.size, hasher.hash_of(phrases[earlier])),
-      slot_for(hasher.hash_of(phrases[earlier]), places[earlier]),
+      slot_for(hasher.hash_of(phrases[earlier]), offsets[earlier]),
     )
   }
 }
@@ -149,8 +149,8 @@ proof fn stays_reached(slots: [u64], gap: Int, added: u64, from: Int, value: u64
 spec fn Dictionary.is_on_way(self, phrase: [u8], slot: Int) -> Bool {
   every id, known in @phrases {
     if known == phrase {
-      is_reached(@slots, slot, slot_for(@hasher.hash_of(phrase), @places[id]))
-        and 0 < @places[id] <= place_mask
+      is_reached(@slots, slot, slot_for(@hasher.hash_of(phrase), @offsets[id]))
+        and 0 < @offsets[id] <= offset_mask
     }
   }
 }
@@ -162,20 +162,20 @@ proof fn starts_at_home(dictionary: Dictionary, phrase: [u8]) {
   )
 }
 
-// Place 0 means that the phrase has no number. If its bytes are at another, so is its number.
-spec fn Dictionary.is_decided_at(self, phrase: [u8], place: Int) -> Bool {
-  if place == 0 {
+// Offset 0 means that the phrase has no number. If its bytes are at another, so is its number.
+spec fn Dictionary.is_decided_at(self, phrase: [u8], offset: Int) -> Bool {
+  if offset == 0 {
     @gives(phrase, absent)
   } else {
-    id_size <= place <= @records.size
-      and if ends_in_zero(@records, place, phrase) {
-        @gives(phrase, @records.load_le32(place - id_size))
+    id_size <= offset <= @records.size
+      and if ends_in_zero(@records, offset, phrase) {
+        @gives(phrase, @records.load_le32(offset - id_size))
       }
   }
 }
 
-spec fn Dictionary.is_good_guess(self, text: [u8], span: Span, hash: u64, place: Int) -> Bool {
-  not @is_hash(text, span, hash) or @is_decided_at(text[span.start..span.end], place)
+spec fn Dictionary.is_good_guess(self, text: [u8], span: Span, hash: u64, offset: Int) -> Bool {
+  not @is_hash(text, span, hash) or @is_decided_at(text[span.start..span.end], offset)
 }
 
 proof fn slot_decides(dictionary: Dictionary, phrase: [u8], slot: Int) {
@@ -183,18 +183,18 @@ proof fn slot_decides(dictionary: Dictionary, phrase: [u8], slot: Int) {
 
   require 0 <= slot < slots.size, dictionary.is_on_way(phrase, slot), not phrase.has(0)
 
-  spec place = Int(slots[slot] & place_mask)
-  claim dictionary.is_decided_at(phrase, place)
-  claim if place != 0 and not ends_in_zero(dictionary.records, place, phrase) {
+  spec offset = Int(slots[slot] & offset_mask)
+  claim dictionary.is_decided_at(phrase, offset)
+  claim if offset != 0 and not ends_in_zero(dictionary.records, offset, phrase) {
     dictionary.is_on_way(phrase, if slot + 1 == slots.size { 0 } else { slot + 1 })
   }
 
   prove every id, known in dictionary.phrases {
-    if slots[slot] == slot_for(dictionary.hasher.hash_of(known), dictionary.places[id]) {
-      place == dictionary.places[id]
-        and id_size <= place <= dictionary.records.size
-        and dictionary.records.load_le32(place - id_size) == id
-        and ends_in_zero(dictionary.records, place, phrase) == (known == phrase)
+    if slots[slot] == slot_for(dictionary.hasher.hash_of(known), dictionary.offsets[id]) {
+      offset == dictionary.offsets[id]
+        and id_size <= offset <= dictionary.records.size
+        and dictionary.records.load_le32(offset - id_size) == id
+        and ends_in_zero(dictionary.records, offset, phrase) == (known == phrase)
     }
   }
 }

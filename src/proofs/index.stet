@@ -89,9 +89,9 @@ proof fn counts_to_the_ad(all: Keywords, from: Int, to: Int, ad: Int, at: Int) {
   }
 }
 
-spec fn dealt_entry(all: Keywords, at: Int, place: Int, layout: Layout) -> Int {
+spec fn dealt_entry(all: Keywords, at: Int, in_batch: Int, layout: Layout) -> Int {
   (((Int(all.id_at(at) / bucket_count) << layout.rank_bits) + all.rank_at(at)) << batch_bits)
-    + place
+    + in_batch
 }
 
 spec fn dealt_in(all: Keywords, batch: Int, layout: Layout) -> [Int] {
@@ -143,7 +143,7 @@ proof fn hand_is_dealt(hand: Hand, all: Keywords, batch: Size, counts: [u32], la
   spec keys = buckets_in(all, batch)
 
   require are_bucket_counts(all, batch, counts), hand.ends.size == counts.size
-  require are_places(hand.ends, keys, keys.size),
+  require are_positions(hand.ends, keys, keys.size),
     is_placed(hand.entries, dealt_in(all, batch, layout), keys, keys.size)
 
   claim hand.is_dealt(all, batch, counts, layout)
@@ -151,10 +151,10 @@ proof fn hand_is_dealt(hand: Hand, all: Keywords, batch: Size, counts: [u32], la
   prove every ad in batch * batch_size..first_ad_of(all, batch + 1) {
     every at in all.start_of(ad)..all.end_of(ad) {
       all.id_at(at) % bucket_count < counts.size
-        and any place in hand.ends[all.id_at(at) % bucket_count]
+        and any position in hand.ends[all.id_at(at) % bucket_count]
               - counts[all.id_at(at) % bucket_count]
             ..hand.ends[all.id_at(at) % bucket_count] {
-              hand.entries.get(place) == dealt_entry(all, at, ad % batch_size, layout)
+              hand.entries.get(position) == dealt_entry(all, at, ad % batch_size, layout)
             }
     }
   } by {
@@ -308,7 +308,7 @@ proof fn shifts_twice(number: Int, first: Int, second: Int) {
 proof fn one_sort_groups_slots(
   sorted: [u64],
   ends: [Size],
-  places: [Size],
+  positions: [Size],
   keys: [Int],
   at: Int,
   dealt: Int,
@@ -317,10 +317,10 @@ proof fn one_sort_groups_slots(
 ) {
   require 0 <= at < keys.size, 0 <= dealt, 0 <= batch, fits(dealt, batch, layout)
   require keys[at] == dealt >> batch_bits,
-    keys[at] < places.size,
-    places.size == ends.size << layout.rank_bits
-  require are_places(places, keys, keys.size)
-  require every slot, end in ends { places.get(((slot + 1) << layout.rank_bits) - 1) == end }
+    keys[at] < positions.size,
+    positions.size == ends.size << layout.rank_bits
+  require are_positions(positions, keys, keys.size)
+  require every slot, end in ends { positions.get(((slot + 1) << layout.rank_bits) - 1) == end }
   require sorted.get(destination(keys, at)) == widened(dealt, batch, layout)
   claim is_in_its_slot(
     sorted,
