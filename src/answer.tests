@@ -1,6 +1,7 @@
 // Compares replies with a model that scores every ad, and that shares no code with the server.
 import random
 import unicode
+import ./characters { having }
 import ./entry as entries { AdEntry, AdvertiserEntry }
 import ./index as indexes
 import ./loading
@@ -482,20 +483,11 @@ fn is_accent(c: Char) -> Bool {
   c is '\u{300}'..='\u{36f}' | '\u{64b}'..='\u{65f}' | '\u{640}'
 }
 
-fn in_category(name: Str) -> List<Char> {
-  var found = List<Char>()
-  for range in (unicode.category_ranges(name) else panic("an unknown category")).chunks(2) {
-    for code in range[0]..=range[1] { found.push(Char.of(u32(code)) else panic("a surrogate")) }
-  }
-
-  found
-}
-
 // The words have always had a Greek letter in place of this mark.
 const iota_below = '\u{345}'
 
 test "an accent makes no difference to an exclusion, and any other mark does" {
-  for mark in in_category("Mn") + in_category("Mc") + ['\u{640}'] {
+  for mark in having("Mn").keys() + having("Mc").keys() + ['\u{640}'] {
     if mark == iota_below or unicode.is_default_ignorable(mark) { continue }
     marked = "x{mark}x"
     expect (mark, is_left_off("xx", [marked])) == (mark, is_accent(mark))
@@ -504,7 +496,7 @@ test "an accent makes no difference to an exclusion, and any other mark does" {
 }
 
 test "an accent that's part of a letter makes no difference to an exclusion" {
-  for letter in in_category("L") {
+  for letter in having("L") {
     parts = unicode.nfd("{letter}").char_list()
     if not parts.any(c => is_accent(c)) or parts.has(iota_below) { continue }
     plain = parts.filter(c => not is_accent(c)).map(c => "{c}").join("")

@@ -1,3 +1,11 @@
+// Looks up one phrase, as it's written. Other modules' tests use this.
+pub fn number_in(numbers: Dictionary, phrase: Str) -> Id {
+  var text = spelling.blank(), found = [absent]
+  span = spelling.add_exactly(edit text, phrase)
+  numbers.find_all(text, [span], edit found)
+  found[0]
+}
+
 // Phrases of every length up to three rows, of which many begin with another.
 fn numbered_phrase(n: Int) -> Text { "a".repeat(n % 100) + ["", "b", "é"][n / 100 % 3] }
 

@@ -1,20 +1,15 @@
 import random
-import ./dictionary
+import ./dictionary { number_in }
 import ./loading
 import ./plain/catalog as plain_catalog
 import ./plain/index as plain_index
 import ./samples
-import ./spelling
 
 fn expect_same_lists(contents: [u8]) {
   expected = plain_index.new(plain_catalog.parse(contents) catch _ { return })
   index = new(loading.parse(contents, 1))
   for words, id in expected.catalog.keyword_ids {
-    var text = spelling.blank()
-    span = spelling.add_exactly(edit text, words.join(" "))
-    var found = [dictionary.absent]
-    index.catalog.vocabulary.keywords.find_all(text, [span], edit found)
-    list = index.postings(found[0])
+    list = index.postings(number_in(index.catalog.vocabulary.keywords, words.join(" ")))
     expect List.filled_by(list.size, at => (index.ad_of(list.at(at)), index.weight_of(list.at(at))))
       == expected.lists[id].map(entry => (entry.ad, Int(entry.weight)))
   }

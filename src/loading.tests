@@ -1,18 +1,9 @@
-import ./dictionary { absent }
+import ./dictionary { absent, number_in }
 import ./plain/catalog as plain
 import ./samples
-import ./spelling
-
-fn number_in(numbers: dictionary.Dictionary, words: [Text]) -> dictionary.Id {
-  var text = spelling.blank()
-  span = spelling.add_exactly(edit text, words.join(" "))
-  var found = [absent]
-  numbers.find_all(text, [span], edit found)
-  found[0]
-}
 
 fn expect_same_catalog(fast: Catalog, expected: plain.Catalog) {
-  ids = expected.keyword_ids.map((words, _) => number_in(fast.vocabulary.keywords, words))
+  ids = expected.keyword_ids.map((words, _) => number_in(fast.vocabulary.keywords, words.join(" ")))
   expect fast.vocabulary.keywords.size == ids.size and not ids.has(absent)
   expect fast.ad_count() == expected.ads.size
   for at, ad in expected.ads {
@@ -34,7 +25,7 @@ fn expect_same_catalog(fast: Catalog, expected: plain.Catalog) {
   for at, advertiser in expected.advertisers {
     expect fast.find_advertiser(advertiser.name) == at
     for bare in expected.all_excluded {
-      exclusion = number_in(fast.vocabulary.exclusions, [bare])
+      exclusion = number_in(fast.vocabulary.exclusions, bare)
       expect fast.excludes(at, [exclusion]) == advertiser.excluded.has(bare)
     }
   }

@@ -1,3 +1,5 @@
+import ./characters { having }
+
 fn spaced(text: Str) -> Text { words_of(text).join(" ") }
 
 test spaced {
@@ -29,17 +31,6 @@ test without_accents {
 test "a phrase has the same words inside a longer text" (before: Text, inside: Text, after: Text) {
   expect words_of("{before} {inside} {after}")
     == words_of(before) + words_of(inside) + words_of(after)
-}
-
-// The characters that have one of Unicode's properties.
-fn having(property: Str) -> Set<Char> {
-  ranges = unicode.property_ranges(property) else panic("an unknown property")
-  var found = Set<Char>()
-  for range in ranges.chunks(2) {
-    for code in range[0]..=range[1] { found.add(Char.of(u32(code)) else panic("a surrogate")) }
-  }
-
-  found
 }
 
 // "scx" has a script's own characters, and those that it shares with others.
