@@ -70,6 +70,12 @@ fn index_of(advertisers: [AdvertiserEntry]) -> Index {
   indexes.new(loading.parse(advertisers.map(entry => json.encode(entry)).join("\n"), 1))
 }
 
+// A catalog of one ad, whose keywords all have this weight.
+fn index_of_one_ad(keywords: [Text], weight: entries.Weight = 1, excluded: [Text] = []) -> Index {
+  ad = AdEntry { id: "a", keywords: Map.of(keywords, keyword => (keyword, weight)) }
+  index_of([AdvertiserEntry { advertiser: "x", excluded, ads: [ad] }])
+}
+
 fn Case.index(self) -> Index { index_of(@advertisers) }
 
 // This too is only for what `some_phrase` makes.
@@ -327,8 +333,7 @@ test "a term is never longer in a reply than a request could spell it" {
 
 // How an ad is listed if its keywords are the request's terms, and each has a weight of 1.
 fn shown_for(terms: [(Text, protocol.PageWeight)], passages: List<Passage>?) -> ListedAd {
-  ad = AdEntry { id: "a", keywords: Map.of(terms, term => (term.0, 1)) }
-  index = index_of([AdvertiserEntry { advertiser: "x", ads: [ad] }])
+  index = index_of_one_ad(terms.map(term => term.0))
   request = Request { id: none, terms: Map.of_pairs(terms), passages, allowance: none }
   ask_unhurried(index, request).ads[0]
 }
@@ -354,9 +359,9 @@ test "terms stop at the first that doesn't fit, even if a later one would" {
 }
 
 test "without passages, no term is left out" {
-  keywords: Map<Text, entries.Weight> = Map.of(List.filled_by(400, n => n), n => ("k{n}", 1000))
-  index = index_of([AdvertiserEntry { advertiser: "x", ads: [AdEntry { id: "a", keywords }] }])
-  request = Request { id: none, terms: Map.of(keywords.keys(), it => (it, 9)), allowance: none }
+  keywords = List.filled_by(400, n => "k{n}")
+  index = index_of_one_ad(keywords, weight: 1000)
+  request = Request { id: none, terms: Map.of(keywords, it => (it, 9)), allowance: none }
   ad = ask_unhurried(index, request).ads[0]
   expect ad.terms.size == 400 and json.encode(ad.terms).size > 4096 and ad.other is none
 }
@@ -395,8 +400,7 @@ fn shown_on(
   keywords: [Text],
   terms: Map<Text, protocol.PageWeight> = Map(),
 ) -> ListedAd {
-  ad = AdEntry { id: "a", keywords: Map.of(keywords, keyword => (keyword, 1)) }
-  index = index_of([AdvertiserEntry { advertiser: "x", ads: [ad] }])
+  index = index_of_one_ad(keywords)
   passages: List<Passage> = [Passage { text, weight: 1 }]
   ask_unhurried(index, Request { id: none, terms, passages, allowance: none }).ads[0]
 }
@@ -420,8 +424,7 @@ test "an ad's terms never have one name twice, and still add up" {
 // Whether an ad that would win is left off a page that also has these texts. It has to make no
 // difference whether they're terms or passages.
 fn is_left_off(excluded: Str, texts: [Text]) -> Bool {
-  ad = AdEntry { id: "a", keywords: Map.of_pairs([("tea", 1)]) }
-  index = index_of([AdvertiserEntry { advertiser: "x", excluded: [excluded], ads: [ad] }])
+  index = index_of_one_ad(["tea"], excluded: [excluded])
   var request = Request { id: none, terms: Map.of(texts, term => (term, 0)), allowance: none }
   request.terms["tea"] = 1
   is_barred = ask_unhurried(index, request).ads.is_empty()

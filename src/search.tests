@@ -11,6 +11,23 @@ import ./plain/index as plain_index
 import ./protocol { House, Passage, Reply, Request }
 import ./samples
 
+// One catalog, as the server has it and as the plain version does.
+data Pair { fast: Index, plain: plain_index.Index }
+
+// Fails only if the plain reader refuses the catalog.
+fn pair_of(contents: [u8], seed: u64 = 1) -> Pair {
+  plain = plain_index.new(plain_catalog.parse(contents))
+  catalog = loading.parse(contents, seed) catch e { panic("a good catalog was refused: {e}") }
+  Pair { fast: indexes.new(catalog), plain }
+}
+
+// Returns the reply.
+fn Pair.expect_same_reply(self, allowance: Size, request: Str) -> Text? {
+  expected = plain_answer.reply_to(@plain, allowance, request)
+  expect answer.reply_to(@fast, allowance, request) == expected
+  expected
+}
+
 // Few different weights make ties common, among both scores and urgencies.
 data Shape { word_count: Int, weight_count: Int, weight_step: Int }
 
@@ -71,25 +88,21 @@ fn Shape.passages(self, edit rng: random.Rng) -> List<Passage> {
 fn expect_same_replies(seed: u64, has_passages: Bool = false, has_house: Bool = false) {
   var rng = random.new(seed)
   shape = some_shape(edit rng)
-  contents = shape.catalog(edit rng)
-  fast = indexes.new(loading.parse(contents, seed))
-  plain = plain_index.new(plain_catalog.parse(contents))
+  pair = pair_of(shape.catalog(edit rng), seed)
   for _ in 0..4 {
     var sent = shape.request(edit rng)
     if has_passages { sent.passages = shape.passages(edit rng) }
-    if has_house and rng.choice(plain.catalog.ads) is some(ad) {
-      sent.house = House { advertiser: plain.catalog.advertisers[ad.advertiser].name, ad: ad.id }
+    if has_house and rng.choice(pair.plain.catalog.ads) is some(ad) {
+      owner = pair.plain.catalog.advertisers[ad.advertiser]
+      sent.house = House { advertiser: owner.name, ad: ad.id }
     }
 
     request = json.encode(sent)
-    unhurried = plain_answer.reply_to(plain, 1 << 56, request) else panic("no reply")
-    expect answer.reply_to(fast, 1 << 56, request) == unhurried
-
+    unhurried = pair.expect_same_reply(1 << 56, request) else panic("no reply")
     :complete(listing) = json.decode<Reply>(unhurried) else panic("the search didn't finish")
     steps = listing.steps
     for allowance in [steps, max(steps - 1, 0), rng.below(steps + 1), rng.below(steps / 8 + 1)] {
-      expect answer.reply_to(fast, allowance, request)
-        == plain_answer.reply_to(plain, allowance, request)
+      _ = pair.expect_same_reply(allowance, request)
     }
   }
 }
@@ -131,13 +144,11 @@ test "a reply is the plain search's on a page with thousands of keywords" {
     lines.push(json.encode(AdvertiserEntry { advertiser: word, excluded, ads }))
   }
 
-  fast = indexes.new(loading.parse(lines.join("\n"), 1))
-  plain = plain_index.new(plain_catalog.parse(lines.join("\n")))
+  pair = pair_of(lines.join("\n"))
   passages = words.chunks(4).map(some_words => Passage { text: some_words.join(" "), weight: 1 })
   request = json.encode(Request { id: none, passages, count: 10, allowance: none })
   for allowance in [rng.below(2000), rng.below(10_000), 1 << 56] {
-    expect answer.reply_to(fast, allowance, request)
-      == plain_answer.reply_to(plain, allowance, request)
+    _ = pair.expect_same_reply(allowance, request)
   }
 }
 
@@ -162,26 +173,19 @@ test "a reply is the plain search's when the checks of exclusions use up the all
     })
   }
 
-  contents = entries.map(it => json.encode(it)).join("\n")
-  fast = indexes.new(loading.parse(contents, 1))
-  plain = plain_index.new(plain_catalog.parse(contents))
+  pair = pair_of(entries.map(it => json.encode(it)).join("\n"))
   request = `{"terms":{"a":1,"b":1,"` + phrases.join(" ") + `":0}}`
-  for allowance in 0..4500 by 37 {
-    expect answer.reply_to(fast, allowance, request)
-      == plain_answer.reply_to(plain, allowance, request)
-  }
+  for allowance in 0..4500 by 37 { _ = pair.expect_same_reply(allowance, request) }
 }
 
 // The catalog's scanner and the request's reader each spell a phrase in their own way.
 fn expect_same_replies_to_odd_text(seed: u64) {
   var sampler = samples.sampler(seed)
-  contents = sampler.catalog()
-  plain = plain_index.new(plain_catalog.parse(contents) catch _ { return })
-  fast = indexes.new(loading.parse(contents, seed))
+  pair = pair_of(sampler.catalog(), seed) catch _ { return }
   for _ in 0..8 {
     terms = List.filled_by(sampler.rng.below(12), _ => (sampler.phrase(), sampler.number(0, 1000)))
     request = `{"terms":` + sampler.object(terms + [(`"?"`, "1")]) + "}"
-    expect answer.reply_to(fast, 1000, request) == plain_answer.reply_to(plain, 1000, request)
+    _ = pair.expect_same_reply(1000, request)
   }
 
   for _ in 0..8 {
@@ -189,7 +193,7 @@ fn expect_same_replies_to_odd_text(seed: u64) {
     passages = List.filled_by(sampler.rng.below(6), _ => sampler.passage())
     request =
       sampler.object([(`"terms"`, sampler.object(terms)), (`"passages"`, sampler.list(passages))])
-    expect answer.reply_to(fast, 1000, request) == plain_answer.reply_to(plain, 1000, request)
+    _ = pair.expect_same_reply(1000, request)
   }
 
   for number in 0..8 {
@@ -197,7 +201,7 @@ fn expect_same_replies_to_odd_text(seed: u64) {
       sampler.object([(`"advertiser"`, sampler.name(number)), (`"ad"`, sampler.name(number % 3))])
     request =
       sampler.object([(`"passages"`, sampler.list([sampler.passage()])), (`"house"`, house)])
-    expect answer.reply_to(fast, 1000, request) == plain_answer.reply_to(plain, 1000, request)
+    _ = pair.expect_same_reply(1000, request)
   }
 }
 
