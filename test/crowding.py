@@ -7,7 +7,8 @@ import itertools
 import json
 import os
 import struct
-import subprocess
+
+from server import serving
 
 KEYS = [0xFF358DCCAA6C78A5, 0x8BFF4B93962EACC9, 0x4B33FF2ED433D4A3, 0x4D5A2DFF1DE1AA47]
 
@@ -42,14 +43,9 @@ def seconds_to_start(ads):
     """It's the processor's time, which other work on the machine hardly changes."""
     with open("crowded.jsonl", "w") as file:
         json.dump({"advertiser": "x", "ads": ads}, file)
-    address = f"127.0.0.1:{os.environ['PORT']}"
-    command = [os.environ["PROGRAM"], "--listen", address, "--catalog", "crowded.jsonl"]
     before = os.times()
-    with subprocess.Popen(command, stdout=subprocess.PIPE) as server:
-        try:
-            assert server.stdout.readline().startswith(b"listening")
-        finally:
-            server.kill()
+    with serving("crowded.jsonl"):
+        pass
     return os.times().children_user - before.children_user
 
 

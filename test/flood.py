@@ -5,11 +5,10 @@ import json
 import os
 import random
 import selectors
-import socket
-import subprocess
 import time
 
-ADDRESS = ("127.0.0.1", int(os.environ["PORT"]))
+from server import connect, serving
+
 CALLERS = 200
 MAX_WAIT = 0.3
 SECONDS = 4
@@ -42,13 +41,6 @@ def receive(caller):
     """Returns how many seconds a reply took, and its ads."""
     reply = json.loads(caller.recv(65535))
     return time.monotonic() - float(reply["id"]), reply["ads"]
-
-
-def connect():
-    caller = socket.socket(socket.AF_INET, socket.SOCK_DGRAM)
-    caller.settimeout(30)
-    caller.connect(ADDRESS)
-    return caller
 
 
 def ask_alone():
@@ -102,15 +94,9 @@ def check_flood():
 
 def main():
     write_catalog()
-    command = [os.environ["PROGRAM"], "--listen", "%s:%d" % ADDRESS, "--catalog", "flood.jsonl"]
-    command += ["--allowance", "100000000", "--max-wait", f"{MAX_WAIT}s"]
-    settings = os.environ | {"STET_CORES": str(CORES)}
-    with subprocess.Popen(command, stdout=subprocess.PIPE, env=settings) as server:
-        try:
-            assert server.stdout.readline().startswith(b"listening")
-            check_flood()
-        finally:
-            server.kill()
+    options = ["--allowance", "100000000", "--max-wait", f"{MAX_WAIT}s"]
+    with serving("flood.jsonl", *options, cores=CORES):
+        check_flood()
 
 
 main()

@@ -6,13 +6,11 @@ either list would take milliseconds. The page is tiny, so that nothing else hide
 """
 import contextlib
 import json
-import os
-import socket
 import statistics
-import subprocess
 import time
 
-ADDRESS = ("127.0.0.1", int(os.environ["PORT"]))
+from server import connect, serving
+
 ADS = 1_000_000
 
 
@@ -24,16 +22,8 @@ def caller_for(advertisers):
             ads = ",".join('{"id":"%s","keywords":{"tea":1}}' % it for it in ids)
             file.write('{"advertiser":"%s","ads":[%s]}\n' % (name, ads))
 
-    command = [os.environ["PROGRAM"], "--listen", "%s:%d" % ADDRESS, "--catalog", "house.jsonl"]
-    with subprocess.Popen(command, stdout=subprocess.PIPE) as server:
-        try:
-            assert server.stdout.readline().startswith(b"listening")
-            with socket.socket(socket.AF_INET, socket.SOCK_DGRAM) as caller:
-                caller.settimeout(30)
-                caller.connect(ADDRESS)
-                yield caller
-        finally:
-            server.kill()
+    with serving("house.jsonl"), connect() as caller:
+        yield caller
 
 
 def ask(caller, request):

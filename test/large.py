@@ -10,12 +10,12 @@ import json
 import math
 import os
 import random
-import socket
 import subprocess
 import time
 from concurrent.futures import ThreadPoolExecutor
 
-PORT = int(os.environ["PORT"])
+from server import command, connect, serving
+
 ADVERTISERS = int(os.environ.get("ADVERTISERS", 2000))
 UNHURRIED = 100_000_000
 rng = random.Random(1)
@@ -97,10 +97,9 @@ def ask(sent, allowance):
     """Takes terms or a list of passages. Returns the reply, and how many milliseconds it took."""
     field = "passages" if isinstance(sent, list) else "terms"
     request = json.dumps({field: sent, "count": 5, "allowance": allowance}).encode()
-    with socket.socket(socket.AF_INET, socket.SOCK_DGRAM) as caller:
-        caller.settimeout(30)
+    with connect() as caller:
         start = time.monotonic()
-        caller.sendto(request, ("127.0.0.1", PORT))
+        caller.send(request)
         reply = caller.recv(65535)
         return json.loads(reply), (time.monotonic() - start) * 1000
 
@@ -133,10 +132,9 @@ def check_replies(catalog, make_page, weights_of):
 def check_overload():
     """Of a burst of slow requests, most are dropped, and then the server answers again."""
     slow = json.dumps({"terms": {f"c{word}": 9 for word in range(50)}, "count": 1}).encode()
-    with socket.socket(socket.AF_INET, socket.SOCK_DGRAM) as caller:
-        caller.settimeout(2)
+    with connect(timeout=2) as caller:
         for _ in range(60):
-            caller.sendto(slow, ("127.0.0.1", PORT))
+            caller.send(slow)
         answered = 0
         with contextlib.suppress(TimeoutError):
             while caller.recv(65535):
@@ -145,18 +143,14 @@ def check_overload():
     assert ask(page(), UNHURRIED)[0]["status"] == "complete"
 
 
-def command(catalog):
-    return [os.environ["PROGRAM"], "--listen", f"127.0.0.1:{PORT}", "--catalog", catalog]
-
-
 def check_pipe():
     """A catalog that can't be read in pieces gives the same replies."""
     weights = page()
-    with serving():
+    with serving("large.jsonl"):
         expected = ask(weights, UNHURRIED)[0]
     os.mkfifo("piped.jsonl")
     with subprocess.Popen("cat large.jsonl > piped.jsonl", shell=True):
-        with serving(catalog="piped.jsonl"):
+        with serving("piped.jsonl"):
             assert ask(weights, UNHURRIED)[0] == expected
 
 
@@ -171,27 +165,15 @@ def check_first_bad_line(catalog):
     assert f"line {middle + 1} of the catalog: the advertiser a0 is listed twice" in result.stderr
 
 
-@contextlib.contextmanager
-def serving(*options, catalog="large.jsonl"):
-    server = subprocess.Popen([*command(catalog), *options], stdout=subprocess.PIPE)
-    try:
-        assert server.stdout.readline().startswith(b"listening")
-        yield
-        server.terminate()
-        assert server.wait(10) == 0
-    finally:
-        server.kill()
-
-
 def main():
     catalog = [advertiser(number) for number in range(ADVERTISERS)]
     with open("large.jsonl", "w") as file:
         file.writelines(json.dumps(entry) + "\n" for entry in catalog)
 
-    with serving("--allowance", str(UNHURRIED), "--max-wait", "30s"):
+    with serving("large.jsonl", "--allowance", str(UNHURRIED), "--max-wait", "30s"):
         check_replies(catalog, page, dict)
         check_replies(catalog, article, weights_in)
-    with serving("--allowance", str(UNHURRIED), "--max-wait", "1ms"):
+    with serving("large.jsonl", "--allowance", str(UNHURRIED), "--max-wait", "1ms"):
         check_overload()
     check_pipe()
     check_first_bad_line(catalog)

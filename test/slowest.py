@@ -6,14 +6,12 @@ ad, so the page has about 890,000 keywords. The server gives up on a request aft
 work, so a search whose time grew with the square of that would get no reply.
 """
 import json
-import os
 import random
-import socket
 import string
-import subprocess
 import time
 
-ADDRESS = ("127.0.0.1", int(os.environ["PORT"]))
+from server import connect, serving
+
 rng = random.Random(1)
 
 WORDS = rng.choices(string.ascii_lowercase + string.digits, k=29_975)
@@ -41,21 +39,14 @@ def ask(ads):
             ad = '{"id":"a","keywords":{"%s":%d}}' % (keyword, weight)
             file.write('{"advertiser":"%d","excluded":[%s],"ads":[%s]}\n' % (number, excluded, ad))
 
-    command = [os.environ["PROGRAM"], "--listen", "%s:%d" % ADDRESS, "--catalog", "slowest.jsonl"]
-    with subprocess.Popen(command, stdout=subprocess.PIPE) as server:
-        try:
-            assert server.stdout.readline().startswith(b"listening")
-            with socket.socket(socket.AF_INET, socket.SOCK_DGRAM) as caller:
-                caller.settimeout(60)
-                start = time.monotonic()
-                caller.sendto(REQUEST, ADDRESS)
-                reply = caller.recv(65535)
-                seconds = time.monotonic() - start
-            with open(f"/proc/{server.pid}/status") as status:
-                peak = next(line for line in status if line.startswith("VmHWM"))
-            return json.loads(reply), seconds, int(peak.split()[1]) / 1000
-        finally:
-            server.kill()
+    with serving("slowest.jsonl") as server, connect(timeout=60) as caller:
+        start = time.monotonic()
+        caller.send(REQUEST)
+        reply = caller.recv(65535)
+        seconds = time.monotonic() - start
+        with open(f"/proc/{server.pid}/status") as status:
+            peak = next(line for line in status if line.startswith("VmHWM"))
+    return json.loads(reply), seconds, int(peak.split()[1]) / 1000
 
 
 def check(name, ads):
