@@ -1,7 +1,10 @@
 #!/usr/bin/env python3
 """Checks that an advertiser can't slow the server's start by how it spells its keywords or ids.
 
-The spellings are aimed at a hash whose keys are known, as they are if they're in the source.
+The spellings are aimed at a hash that the server no longer has, whose keys were constants in the
+source. OLD_KEYS and old_hash copy that one, so this script fails if it comes back. They needn't
+follow src/hasher.stet, which draws secret keys at each start. It's src/hasher.tests that aims at
+today's hash.
 """
 import itertools
 import json
@@ -10,9 +13,9 @@ import struct
 
 from server import serving
 
-KEYS = [0xFF358DCCAA6C78A5, 0x8BFF4B93962EACC9, 0x4B33FF2ED433D4A3, 0x4D5A2DFF1DE1AA47]
+OLD_KEYS = [0xFF358DCCAA6C78A5, 0x8BFF4B93962EACC9, 0x4B33FF2ED433D4A3, 0x4D5A2DFF1DE1AA47]
 
-# These have the same 64 bits of hash with those keys. Finding them took nine seconds.
+# These have the same 64 bits of hash with the old keys. Finding them took nine seconds.
 TWINS = ["cecmepfhfpeihgmn".ljust(32, "q"), "ajagpknopbimdjfh".ljust(32, "q")]
 
 
@@ -21,9 +24,9 @@ def mix(a, b):
     return high ^ low
 
 
-def known_hash(text):
+def old_hash(text):
     a, b, c, d = struct.unpack("<4Q", text.encode().ljust(32, b"\0"))
-    return mix(a ^ KEYS[0], b ^ KEYS[1]) ^ mix(c ^ KEYS[2], d ^ KEYS[3])
+    return mix(a ^ OLD_KEYS[0], b ^ OLD_KEYS[1]) ^ mix(c ^ OLD_KEYS[2], d ^ OLD_KEYS[3])
 
 
 def ads_with_keywords_of(pieces):
@@ -56,13 +59,13 @@ def is_no_slower(name, ordinary, aimed):
 
 
 def main():
-    assert known_hash(TWINS[0]) == known_hash(TWINS[1])
+    assert old_hash(TWINS[0]) == old_hash(TWINS[1])
     verdicts = [
         is_no_slower(
             "keywords", ads_with_keywords_of(["a" * 32, "b" * 32]), ads_with_keywords_of(TWINS)
         ),
         is_no_slower(
-            "ids", ads_with_ids(lambda _: True), ads_with_ids(lambda it: known_hash(it) >> 61 == 0)
+            "ids", ads_with_ids(lambda _: True), ads_with_ids(lambda it: old_hash(it) >> 61 == 0)
         ),
     ]
     assert all(verdicts), "the start was slow"
