@@ -25,7 +25,7 @@ These are the ones that neither SPEC.md nor README.md gives.
 - Two spellings of one phrase count once. In an ad or a request it's the heavier that counts, and the very same spelling twice is refused. An advertiser may have several exclusions with one bare spelling, and on a page they take one step to check.
 
 ### The catalog
-- One bad line stops the server from starting, with exit code 1 and the line's number. A line is bad if it has an unknown field, uses an ad's id twice, has a keyword or an exclusion with no words, even a sign such as "ㅡㅡ" or "ℹ️", or has an exclusion whose bare spelling is empty.
+- A line is bad, and so stops the server from starting, if it has an unknown field, uses an ad's id twice, has a keyword or an exclusion with no words, even a sign such as "ㅡㅡ" or "ℹ️", or has an exclusion whose bare spelling is empty.
 - A catalog that's empty, or cut short at the end of a line, is served as it is. The line that the server prints as it starts has the number of ads.
 - In a name, white space is what Unicode calls that, so a no-break space is and a zero-width space isn't. An accented letter is the same whether it comes whole or in parts, and "Straße" is "STRASSE". A full-width letter isn't the ordinary one.
 
@@ -38,9 +38,9 @@ These are the ones that neither SPEC.md nor README.md gives.
 - The advertiser in `house` may be written with more than 64 bytes, since white space doesn't count. A request that has another fault is refused for that, before its `house` is looked for in the catalog.
 
 ### Replies
-- Terms that have the same points are listed in the order of the ad's keywords.
+- An ad's terms that have the same points are listed in the order of the ad's keywords.
 - The 4,096 bytes of an ad's `terms` take in its braces, quotes and escapes. If the first term doesn't fit, `terms` is empty, and `other` is the whole score. In very odd text, a term and a different keyword from a passage can be shown by the same name, and the later of the two counts as not fitting.
-- If the search finds the house ad itself, it's listed as any other ad is, with no `house` field. Otherwise it's last, even in a hurried list whose other ads score less than it does.
+- If the search finds the house ad itself, it's listed as any other ad is, with no `house` field.
 
 ### Running the server
 - `--trust ::/0` takes in no IPv4 sender, even in its `::ffff:` form. That needs an IPv4 network, or one that's written in that form.

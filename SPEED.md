@@ -17,8 +17,6 @@ Single requests, on another million ads that prune less well, from test/large.py
 
 That's of 200 pages. In the owner's own measurement on a million ads, 99.8% of pages got the right three ads at the default, with a 99th percentile under 2 ms.
 
-One large store can still use up the allowance, since each of its matching ads takes steps even on a page that it excluded. That page then gets a `best_so_far` list that's short or empty, though other advertisers match. With ten keywords to an ad, the default gets past about 40,000 such ads. Raise `--allowance` for a larger store.
-
 A house ad adds a few microseconds, even if one advertiser has all the million ads, or each has its own. test/house.py measures that.
 
 The catalog is read on every core. A request runs on one, and so do all the requests from one socket, so send from several.
