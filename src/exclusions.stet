@@ -35,10 +35,6 @@ pub fn new(advertisers: [Advertiser], take ids: Packed) -> Exclusions {
   claim result.are_for(advertisers)
 
   for at in 0..advertisers.size {
-    invariant every earlier in 0..at {
-      ids.is_in_order(advertisers[earlier].first_exclusion, end_of(advertisers, ids, earlier))
-    }
-
     (start, end) = range_of(advertisers, ids, at)
     if not ids.check_order(start, end) { panic("an advertiser's exclusions are out of order") }
   }

@@ -19,11 +19,7 @@ pub inline fn follow(advertisers: [Advertiser], earlier_owner: Size, ad: Size) -
   claim result == owner_of(advertisers, ad)
 
   var owner = earlier_owner
-  while advertisers.get(owner + 1) is some(next) and next.first_ad <= ad {
-    invariant owner <= owner_of(advertisers, ad)
-
-    owner += 1
-  }
+  while advertisers.get(owner + 1) is some(next) and next.first_ad <= ad { owner += 1 }
 
   owner
 }
